@@ -1,0 +1,176 @@
+// Reads holdings statements, such as "v.3:no.1-4,6 (1990), v.4-5".
+//
+// Anything that isn't understood is refused. Skipping a note such as "(lacks no.3)" would count a
+// copy that isn't on the shelf.
+import scan
+
+// The volume of an issue that has only a number. It sorts before every numbered volume.
+pub const no_volume = -1
+
+// One end of a range. It's the whole volume if it has no issue.
+pub data Point { volume: Int where no_volume <= it <= u32.max_value(), issue: u32? }
+
+// Every issue from `first` to `last`, both included.
+pub data Range { first: Point, last: Point } where is_in_order(first, last)
+
+pub data Unreadable { message: Text }
+
+const digits = ascii_set("0123456789")
+const letters = ascii_set_where(c => c is 'a'..='z')
+const date_punctuation = ascii_set(" -/:.,")
+
+const parts_of_year: List<Text> = [
+  "january", "february", "march", "april", "may", "june", "july", "august", "september", "october",
+  "november", "december", "spring", "summer", "autumn", "fall", "winter",
+]
+
+pub fn Point.text(self) -> Text {
+  issue = @issue else return "v.{@volume}"
+  if @volume == no_volume { "no.{issue}" } else { "v.{@volume}:no.{issue}" }
+}
+
+fn is_in_order(first: Point, last: Point) -> Bool {
+  (Int(first.volume), first.issue else 0) <= (Int(last.volume), last.issue else u32.max_value())
+}
+
+pub fn parse(statement: Str) -> List<Range> {
+  text = statement.lower_ascii().replace("–", "-")
+  var scanner = scan.new(text), ranges = List<Range>()
+  loop {
+    from = read_unit(edit scanner, ranges.last()?.last)
+    to = if scanner.eat_token("-") { read_unit(edit scanner, from.last) } else { from }
+    if to != from { _ = range_of(from.last, to.first) }
+    ranges.push(range_of(from.first, to.last))
+
+    if scanner.skip_to_token() is none { return ranges }
+    if not (scanner.eat_token(",") or scanner.eat_token(";")) {
+      fail expected(scanner, "a comma or the end")
+    }
+  }
+}
+
+fn range_of(first: Point, last: Point) -> Range {
+  if not is_in_order(first, last) {
+    fail Unreadable { message: "{first.text()} to {last.text()} runs backwards" }
+  }
+
+  Range { first, last }
+}
+
+// Reads one volume or issue, which is a range because it may be a combined one, such as "no.7/8".
+// A number with no caption continues at the level of `previous`.
+fn read_unit(edit scanner: scan.Scanner, previous: Point?) -> Range {
+  if eat_caption(edit scanner, ["vol", "v"]) { return read_volume(edit scanner) }
+
+  before = previous else {
+    if not eat_issue_caption(edit scanner) { fail expected(scanner, "v. or no.") }
+    return read_issue(edit scanner, no_volume)
+  }
+
+  // "v.3, no.4" is refused here, since catalogers use it to mean one issue and not all of v.3.
+  if before.issue is none or is_at_volume_and_issue(scanner) { return read_volume(edit scanner) }
+
+  _ = eat_issue_caption(edit scanner)
+  read_issue(edit scanner, before.volume)
+}
+
+// Whether something like "4:6" or "4(1991):6" comes next.
+fn is_at_volume_and_issue(scanner: scan.Scanner) -> Bool {
+  var ahead = copy scanner
+  if ahead.eat_word(digits).is_empty() { return false }
+  if ahead.eat_token("(") {
+    _ = ahead.eat_until(')')
+    _ = ahead.eat(")")
+  }
+
+  ahead.eat_token(":")
+}
+
+fn read_volume(edit scanner: scan.Scanner) -> Range {
+  (first, last) = read_combined(edit scanner, "a volume number")
+  skip_date(edit scanner, may_name_months: false)
+
+  if first == last {
+    has_colon = scanner.eat_token(":")
+    if eat_issue_caption(edit scanner) or has_colon { return read_issue(edit scanner, first) }
+  }
+
+  range_of(Point { volume: first, issue: none }, Point { volume: last, issue: none })
+}
+
+fn read_issue(edit scanner: scan.Scanner, volume: Int) -> Range {
+  (first, last) = read_combined(edit scanner, "an issue number")
+  skip_date(edit scanner, may_name_months: true)
+  range_of(Point { volume, issue: first }, Point { volume, issue: last })
+}
+
+fn read_combined(edit scanner: scan.Scanner, what: Str) -> (u32, u32) {
+  first = read_number(edit scanner, what)
+  (first, if scanner.eat_token("/") { read_number(edit scanner, what) } else { first })
+}
+
+fn read_number(edit scanner: scan.Scanner, what: Str) -> u32 {
+  written = scanner.eat_word(digits)
+  if written.is_empty() { fail expected(scanner, what) }
+  if written.to_int() is some(wide) and u32.of(wide) is some(number) { return number }
+  fail Unreadable { message: "{written} is too large for {what}" }
+}
+
+fn eat_issue_caption(edit scanner: scan.Scanner) -> Bool { eat_caption(edit scanner, ["no", "nr"]) }
+
+fn eat_caption(edit scanner: scan.Scanner, spellings: [Str]) -> Bool {
+  for spelling in spellings {
+    if scanner.eat_keyword(spelling, letters) {
+      _ = scanner.eat(".")
+      return true
+    }
+  }
+
+  false
+}
+
+// Passes over a date in parentheses, which has to have a year, so that "v.5(3)" isn't taken for all
+// of v.5. For the same reason, only an issue's date may name months: "v.5 (1990:Jan.-June)" is half
+// a volume.
+fn skip_date(edit scanner: scan.Scanner, may_name_months: Bool) {
+  if not scanner.eat_token("(") { return }
+
+  date = scanner.eat_until(')')
+  if not scanner.eat(")") { fail expected(scanner, "a closing parenthesis") }
+  if is_years(date) or (may_name_months and is_issue_date(date)) { return }
+
+  wanted = if may_name_months { "a date" } else { "a year or a range of years" }
+  fail Unreadable { message: "({date}) isn't {wanted}" }
+}
+
+// Accepts "1990", "1990-1992" and "1990/91".
+fn is_years(date: Str) -> Bool {
+  var scanner = scan.new(date)
+  loop {
+    if scanner.eat_word(digits).size != 4 { return false }
+    if scanner.eat_token("/") and scanner.eat_word(digits).size is not 2 | 4 { return false }
+    if not (scanner.eat_token("-") or scanner.eat_token(",")) {
+      return scanner.skip_to_token() is none
+    }
+  }
+}
+
+// Accepts numbers, months and seasons, if there's a year among them.
+fn is_issue_date(date: Str) -> Bool {
+  var has_year = false
+  for word in date.split_in(date_punctuation) {
+    if word.bytes.all(byte => byte.is_digit()) {
+      if word.size == 4 { has_year = true }
+    } else if word.size < 3 or not parts_of_year.any(name => name.starts_with(word)) {
+      return false
+    }
+  }
+
+  has_year
+}
+
+fn expected(scanner: scan.Scanner, what: Str) -> Unreadable {
+  rest = scanner.rest.trim()
+  place = if rest.is_empty() { "the end" } else { "\"{rest}\"" }
+  Unreadable { message: "expected {what} at {place}" }
+}

@@ -1,0 +1,78 @@
+// Writes out both ends of each range, or else the reason for refusing the statement.
+fn reading(statement: Str) -> Text {
+  ranges = parse(statement) catch e { return e.message }
+  ranges.map(range => "{range.first.text()}..{range.last.text()}").join(" ")
+}
+
+test "volumes, issues and ranges" {
+  expect reading("v.3") == "v.3..v.3"
+  expect reading("v.3-5") == "v.3..v.5"
+  expect reading("v.3:no.2") == "v.3:no.2..v.3:no.2"
+  expect reading("v.3:no.1-6") == "v.3:no.1..v.3:no.6"
+  expect reading("v.3:no.7-v.4:no.6") == "v.3:no.7..v.4:no.6"
+  expect reading("v.3:no.7-v.5") == "v.3:no.7..v.5"
+  expect reading("v.1-3:no.6") == "v.1..v.3:no.6"
+  expect reading("no.101-124") == "no.101..no.124"
+}
+
+test "a bare number continues at the level before it" {
+  expect reading("v.1,3") == "v.1..v.1 v.3..v.3"
+  expect reading("v.3:no.1-4,6") == "v.3:no.1..v.3:no.4 v.3:no.6..v.3:no.6"
+  expect reading("v.3:no.7-v.4:no.2; no.5") == "v.3:no.7..v.4:no.2 v.4:no.5..v.4:no.5"
+  expect reading("v.3:7-4:6") == "v.3:no.7..v.4:no.6"
+  expect reading("v.3(1990):7-4(1991):6") == "v.3:no.7..v.4:no.6"
+}
+
+test "a combined number stands for all of its parts" {
+  expect reading("v.3:no.7/8") == "v.3:no.7..v.3:no.8"
+  expect reading("v.3:no.1/2-11/12") == "v.3:no.1..v.3:no.12"
+  expect reading("v.3/4") == "v.3..v.4"
+}
+
+test "spelling, spaces and dates don't matter" {
+  expect reading(" Vol. 3 Nr. 1 – 6 ") == "v.3:no.1..v.3:no.6"
+  expect reading("v3no1") == "v.3:no.1..v.3:no.1"
+  expect reading("v.3(1990/91)-v.5 (1992-1993)") == "v.3..v.5"
+  expect reading("v.3:no.1-9 (1990:Jan.-Sept.)") == "v.3:no.1..v.3:no.9"
+}
+
+test "what could be read as more than is held is refused" {
+  expect reading("v.3 (lacks no.2)") == "(lacks no.2) isn't a year or a range of years"
+  expect reading("v.3:no.1-6 (1990 lacks 2)") == "(1990 lacks 2) isn't a date"
+  expect reading("v.5(3)") == "(3) isn't a year or a range of years"
+  expect reading("v.5 (1990:Jan.-June)") == "(1990:jan.-june) isn't a year or a range of years"
+  expect reading("v.3, no.4") == `expected a volume number at "no.4"`
+  expect reading("v.3-") == "expected a volume number at the end"
+  expect reading("v.1-3:no.1-6") == `expected a comma or the end at "-6"`
+}
+
+test "other mistakes are refused" {
+  expect reading("") == "expected v. or no. at the end"
+  expect reading("3") == `expected v. or no. at "3"`
+  expect reading("v.3 + index") == `expected a comma or the end at "+ index"`
+  expect reading("v.3:suppl.") == `expected an issue number at "suppl."`
+  expect reading("v.3 (1990") == "expected a closing parenthesis at the end"
+  expect reading("v.5-3") == "v.5 to v.3 runs backwards"
+  expect reading("no.8/7") == "no.8 to no.7 runs backwards"
+  expect reading("no.1/5-3") == "no.5 to no.3 runs backwards"
+  expect reading("v.4294967296") == "4294967296 is too large for a volume number"
+}
+
+table Token | text: Str {
+  volume    | "v."
+  issue     | "no."
+  one       | "1"
+  two       | "2"
+  colon     | ":"
+  dash      | "-"
+  slash     | "/"
+  comma     | ","
+  open      | "("
+  close     | ")"
+  accent    | "é"
+}
+
+test "any statement is read or refused" (tokens: List<Token>, noise: Text) {
+  expect not reading("v.1" + tokens.map(token => token.text).join("")).is_empty()
+  expect not reading("no.1 ({noise})").is_empty()
+}
