@@ -1,0 +1,119 @@
+// A title's numbering says which issues were published, and gives each a position, counting from 0
+// in the order of publication. A position is also the issue's bit in a mask.
+import ./statement { Point, Range, no_volume }
+
+// The issues at positions `start..end`.
+pub data Span { start: Size, end: Size } where start < end
+
+// Consecutive volumes whose issues have the same numbers.
+pub data Pattern { first_volume: Int, last_volume: Int, first_issue: u32, last_issue: u32 }
+  where no_volume <= first_volume <= last_volume <= u32.max_value() and first_issue <= last_issue
+
+// `starts` has the position of each pattern's first issue.
+pub type Numbering { patterns: List<Pattern>, starts: List<Size>, pub readonly issue_count: Size }
+
+pub type NumberingError = listed_twice(Point) | too_many_issues | not_published(Point)
+
+pub fn NumberingError.message(self) -> Text {
+  match self {
+    :listed_twice(point) => "{point.text()} is in two rows"
+    :too_many_issues => "it has more issues than 32 bits can number"
+    :not_published(point) => "{point.text()} isn't among the title's published issues"
+  }
+}
+
+fn Pattern.issues_per_volume(self) -> Int { Int(@last_issue) - @first_issue + 1 }
+
+pub fn Numbering.new(take patterns: List<Pattern>) -> Numbering {
+  patterns.sort_by(pattern => pattern.first_volume)
+
+  var starts = List<Size>(), issue_count: u32 = 0
+  for at, pattern in patterns {
+    if at > 0 and pattern.first_volume <= patterns[at - 1].last_volume {
+      issue = if pattern.first_volume == no_volume { some(pattern.first_issue) } else { none }
+      fail NumberingError.listed_twice(Point { volume: pattern.first_volume, issue })
+    }
+
+    starts.push(issue_count)
+    volumes: i128 = pattern.last_volume - pattern.first_volume + 1
+    issue_count = u32.of(volumes * pattern.issues_per_volume() + issue_count)
+      else fail NumberingError.too_many_issues
+  }
+
+  Numbering { patterns, starts, issue_count }
+}
+
+// Returns the issues in these ranges, as spans that are in order and don't touch.
+pub fn Numbering.expand(self, ranges: [Range]) -> List<Span> {
+  var spans = ranges.map(range => {
+    Span { start: @locate(range.first).start, end: @locate(range.last).end }
+  })
+
+  spans.sort_by(span => span.start)
+  var merged = List<Span>()
+  for span in spans { add_span(edit merged, span) }
+  merged
+}
+
+// Adds a span that starts no earlier than the last one, and joins the two if they touch.
+pub fn add_span(edit spans: List<Span>, span: Span) {
+  if spans.last() is some(last) and span.start <= last.end {
+    spans[spans.size - 1] = Span { start: last.start, end: max(last.end, span.end) }
+  } else {
+    spans.push(span)
+  }
+}
+
+pub fn count_issues(spans: [Span]) -> Int { spans.sum(span => span.end - span.start) }
+
+fn Numbering.locate(self, point: Point) -> Span {
+  at = @patterns.partition_point(pattern => pattern.last_volume < point.volume)
+  pattern = @patterns.get(at) else fail NumberingError.not_published(point)
+  if point.volume < pattern.first_volume { fail NumberingError.not_published(point) }
+
+  start = @starts[at] + (point.volume - pattern.first_volume) * pattern.issues_per_volume()
+  issue = point.issue else return Span { start, end: start + pattern.issues_per_volume() }
+  if not (pattern.first_issue <= issue <= pattern.last_issue) {
+    fail NumberingError.not_published(point)
+  }
+
+  position = start + (issue - pattern.first_issue)
+  Span { start: position, end: position + 1 }
+}
+
+// Writes spans as a holdings statement.
+pub fn Numbering.describe(self, spans: [Span]) -> Text {
+  spans.map(span => @describe_span(span)).join(", ")
+}
+
+fn Numbering.describe_span(self, span: Span) -> Text {
+  first = @issue_at(span.start)
+  last = @issue_at(span.end - 1)
+  if first.volume != no_volume and first.opens_volume and last.closes_volume {
+    if first.volume == last.volume { return "v.{first.volume}" }
+    return "v.{first.volume}-{last.volume}"
+  }
+
+  if first == last { return first.text() }
+  if first.volume == last.volume { return "{first.text()}-{last.number}" }
+  "{first.text()}-{last.text()}"
+}
+
+type Issue { volume: Int, number: u32, opens_volume: Bool, closes_volume: Bool }
+
+fn Issue.text(self) -> Text { Point { volume: @volume, issue: @number }.text() }
+
+fn Numbering.issue_at(self, position: Size) -> Issue {
+  require position < @issue_count
+
+  at = @starts.partition_point(start => start <= position) - 1
+  pattern = @patterns[at]
+  offset = position - @starts[at]
+  number = u32(pattern.first_issue + offset % pattern.issues_per_volume())
+  Issue {
+    volume: pattern.first_volume + offset / pattern.issues_per_volume(),
+    number,
+    opens_volume: number == pattern.first_issue,
+    closes_volume: number == pattern.last_issue,
+  }
+}

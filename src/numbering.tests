@@ -1,0 +1,65 @@
+// It began without volumes, went from 4 issues a year to 2, skipped v.5, and then numbered on.
+const sample_patterns: List<Pattern> = [
+  Pattern { first_volume: 6, last_volume: 6, first_issue: 3, last_issue: 5 },
+  Pattern { first_volume: 1, last_volume: 2, first_issue: 1, last_issue: 4 },
+  Pattern { first_volume: no_volume, last_volume: no_volume, first_issue: 1, last_issue: 3 },
+  Pattern { first_volume: 3, last_volume: 4, first_issue: 1, last_issue: 2 },
+]
+
+const sample_issues: List<Text> = [
+  "no.1", "no.2", "no.3", "v.1:no.1", "v.1:no.2", "v.1:no.3", "v.1:no.4", "v.2:no.1", "v.2:no.2",
+  "v.2:no.3", "v.2:no.4", "v.3:no.1", "v.3:no.2", "v.4:no.1", "v.4:no.2", "v.6:no.3", "v.6:no.4",
+  "v.6:no.5",
+]
+
+type Position = Int where 0 <= it < 18
+
+fn expanded(text: Str) -> List<Span> { Numbering(sample_patterns).expand(statement.parse(text)) }
+
+fn restated(text: Str) -> Text { Numbering(sample_patterns).describe(expanded(text)) }
+
+test "statements are put in order and merged" {
+  expect restated("v.2:no.1-4") == "v.2"
+  expect restated("v.4, v.3, v.6") == "v.3-6"
+  expect restated("v.1:no.3-4,1, v.2:no.1") == "v.1:no.1, v.1:no.3-v.2:no.1"
+  expect restated("v.1:no.1-3,2") == "v.1:no.1-3"
+  expect restated("no.1-3") == "no.1-3"
+  expect expanded("v.2-3") == [Span { start: 7, end: 13 }]
+}
+
+test "an issue that was never published is refused" {
+  text = each("v.0", "v.5", "v.7", "v.3:no.3", "v.6:no.2", "no.4", "v.1-v.4:no.3")
+  expect expanded(text) fails NumberingError.not_published(_)
+}
+
+test "a volume can't have two patterns" {
+  again = Pattern { first_volume: each(2, 4, 6), last_volume: 9, first_issue: 1, last_issue: 9 }
+  expect Numbering(sample_patterns + [again]) fails :listed_twice(_)
+}
+
+test "positions fit in 32 bits" {
+  most = u32.max_value()
+  widest = Pattern { first_volume: 0, last_volume: 0, first_issue: 1, last_issue: most }
+  expect Numbering([widest]).issue_count == most
+  expect Numbering([Pattern { ..widest, last_volume: most }]) fails :too_many_issues
+}
+
+test "ranges expand to the issues between their ends, and are written back" (
+  ends: List<(Position, Position)>,
+) {
+  if ends.is_empty() { return }
+
+  ranges = ends.map(((a, b)) => (min(a, b), max(a, b)))
+  text = ranges.map(((low, high)) => "{sample_issues[low]}-{sample_issues[high]}")
+  var spans = List<Span>()
+  for span in text.flat_map(range => expanded(range)).sorted_by(span => span.start) {
+    add_span(edit spans, span)
+  }
+
+  for position in 0..sample_issues.size {
+    expect spans.count(span => span.start <= position < span.end)
+      == Int(ranges.any(((low, high)) => low <= position <= high))
+  }
+
+  expect expanded(Numbering(sample_patterns).describe(spans)) == spans
+}
