@@ -1,0 +1,109 @@
+import ./numbering { Span }
+
+const titles_file = """
+  title,volumes,issues
+  Acta,v.1-2,no.1-4
+  Leaflets,,no.1-50
+  acta,v.3,no.1-2
+  """
+
+const header = "barcode,title,holdings,condition,width_mm,keep\n"
+
+fn listed(bad: BadRecords) -> List<Text> {
+  bad.problems.map(problem => "{problem.line}: {problem.message}")
+}
+
+fn title_problems(rows: Str) -> List<Text> {
+  _ = read_titles("title,volumes,issues\n{rows}") catch e { return listed(e) }
+  []
+}
+
+fn volume_problems(text: Str) -> List<Text> {
+  _ = read_volumes(text, read_titles(titles_file)) catch e { return listed(e) }
+  []
+}
+
+test "rows of one title make up its numbering" {
+  expect read_titles(titles_file).map(title => "{title.name} {title.numbering.issue_count}")
+    == ["Acta 10", "Leaflets 50"]
+}
+
+test "volumes are read as a spreadsheet saves them, and sorted" {
+  text = "\u{feff}Title;Barcode;Branch;Shelf;Holdings;Condition;Width_mm;Keep\r\n"
+    + "ACTA ;b2;East;7;v.2-3;Poor;42.5;Yes\r\n;;;;;;;\r\nActa; b1;;;v.1:no.1,3;good;8;\r\n"
+  expect read_volumes(text, read_titles(titles_file))[0].volumes == [
+    Volume {
+      barcode: "b1",
+      issues: [Span { start: 0, end: 1 }, Span { start: 2, end: 3 }],
+      grade: :good,
+      width: 8.0,
+    },
+    Volume {
+      barcode: "b2",
+      branch: "East",
+      issues: [Span { start: 4, end: 10 }],
+      grade: :poor,
+      width: 42.5,
+      must_stay: true,
+    },
+  ]
+}
+
+test "a copy that's listed twice isn't counted twice" {
+  expect volume_problems(header + "b1,Acta,v.1,good,9,\n B1,Leaflets,no.1,good,9,\n")
+    == ["3: barcode: B1 is already on line 2"]
+}
+
+test "every bad volume is reported" {
+  rows = """
+    ,Acta,v.1,good,9,
+    b,Annals,v.1,good,9,
+    c,Acta,v.4,good,9,
+    d,Acta,,good,9,
+    e,Acta,v.1,ok,9,
+    f,Acta,v.1,good,9,perhaps
+    """
+  expect volume_problems(header + rows) == [
+    "2: barcode: it's blank",
+    "3: title: Annals isn't in the titles file",
+    "4: holdings: v.4 isn't among the title's published issues",
+    "5: holdings: expected v. or no. at the end",
+    "6: condition: expected excellent, good, fair or poor",
+    "7: keep: expected yes, no or nothing",
+  ]
+}
+
+test "a width has to be above 0, in tenths" {
+  width = each("", "0", "-3", "4.25", "4cm", "429496729.6", "99999999999999999999")
+  expect volume_problems(header + "a,Acta,v.1,good,{width},")
+    == ["2: width_mm: expected a width above 0, such as 42 or 42.5"]
+}
+
+test "a file that isn't the table that's expected is refused" {
+  expect volume_problems("barcode,title,condition\n") == ["1: the header lacks holdings, width_mm"]
+  expect volume_problems("")
+    == ["1: the header lacks barcode, title, holdings, condition, width_mm"]
+  expect volume_problems(header + "a,Acta,v.1:no.1,3,good,9,\n")
+    == ["2: a row has a different number of cells than the header"]
+}
+
+test "every bad title is reported" {
+  expect title_problems(
+    "A,v.1:no.2,no.1\nB,v.1,v.1\nC,v.1,no.1-v.2:no.3\nD,v.1,\"no.1,3\"\n,v.1,no.1"
+  )
+    == [
+      "2: volumes: expected one range, such as v.1-20",
+      "3: issues: expected one range, such as no.1-12",
+      "4: issues: expected one range, such as no.1-12",
+      "5: issues: expected one range, such as no.1-12",
+      "6: title: it's blank",
+    ]
+  expect title_problems("A,v.1-5,no.1-4\nA,v.5-9,no.1-6") == ["2: A: v.5 is in two rows"]
+}
+
+test "a damaged file is read or refused" (position: u8, new_byte: u8?) {
+  var bytes = copy "{header}a,Acta,\"v.1:no.1/2,4-v.3 (1990)\",good,9.5,yes\n".bytes
+  at = Int(position) % bytes.size
+  if new_byte is some(byte) { bytes[at] = byte } else { bytes.truncate(at) }
+  expect volume_problems(bytes.utf8_lossy()).size <= 2
+}
