@@ -1,0 +1,55 @@
+import ./samples { bound, plain_issues, random_volumes }
+
+type VolumeCount = Int where 0 <= it <= 40  // This is enough for three groups of lanes.
+
+fn plain_relation(own: Set<Int>, other: Set<Int>) -> Relation {
+  if own == other { return :same }
+  if own.has_all(other) { :contains } else if other.has_all(own) { :within } else { :overlaps }
+}
+
+fn expect_plain_answers(volumes: [Volume]) {
+  built = IssueMasks(volumes)
+  plain = volumes.map(volume => Set.of(plain_issues(volume)))
+  var comparer = built.comparer(), found = List<Overlap>()
+  for at, own in plain {
+    var issues = List<Int>()
+    for word in built.mask(at) { word.each_issue(issue => issues.push(issue)) }
+    expect issues == own.keys()
+    expect built.issue_count(at) == own.size
+
+    var expected = List<Overlap>()
+    for other, theirs in plain {
+      shared = own.count(issue => theirs.has(issue))
+      if other != at and shared > 0 { expected.push(Overlap { other, shared: u32(shared) }) }
+    }
+
+    comparer.find_overlaps(at, edit found)
+    expect found == expected
+    for overlap in found {
+      expect built.relation(at, overlap) == plain_relation(own, plain[overlap.other])
+    }
+  }
+}
+
+test "masks, overlaps and containment match a plain expansion" (seed: u64, count: VolumeCount) {
+  longest = [2, 12, 40][Int(seed % 3)]
+  volumes = random_volumes(seed, count, 100, longest)
+  expect_plain_answers(if seed % 2 == 0 { volumes } else { volumes.reversed() })
+}
+
+test "runs that start and end at the edges of words" {
+  edges = [0, 1, 31, 32, 33, 63, 64, 65, 128]
+  var volumes: List<Volume> = [bound([(0, 1), (31, 32), (4095, 4097)])]
+  for at, start in edges {
+    for end in edges[at + 1..] { volumes.push(bound([(start, end)])) }
+  }
+
+  expect_plain_answers(volumes)
+}
+
+test "a count can pass 16 bits" {
+  built = IssueMasks([bound([(0, 70_000)]), bound([(5, 80_000)])])
+  var comparer = built.comparer(), found = List<Overlap>()
+  comparer.find_overlaps(1, edit found)
+  expect found == [Overlap { other: 0, shared: 69_995 }]
+}
