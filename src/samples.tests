@@ -1,7 +1,8 @@
 // Volumes for tests, and the plain expansion that the masks are compared with.
 import random
-import ./numbering { Span }
-import ./volume { Grade, Volume }
+import ./numbering { Numbering, Pattern, Span }
+import ./statement { no_volume }
+import ./volume { Grade, Title, Volume }
 
 pub fn plain_issues(volume: Volume) -> List<Int> {
   var issues = List<Int>()
@@ -40,4 +41,10 @@ pub fn random_volumes(seed: u64, count: Int, starts: Int, longest: Int) -> List<
   }
 
   volumes.sorted_by(each => each.start())
+}
+
+// A title with issues no.1 to no.1000.
+pub fn title_of(volumes: [Volume]) -> Title {
+  pattern = Pattern { first_volume: no_volume, last_volume: no_volume, first_issue: 1, last_issue: 1000 }
+  Title { name: "Acta", numbering: Numbering([pattern]), volumes }
 }

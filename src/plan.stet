@@ -1,0 +1,176 @@
+// A plan for one title. The only way to make one is through a check that reads the volumes' issues
+// directly, so a slip in the masks or the search can't put an unsafe withdrawal in a report.
+import ./volume { Policy, Title, Volume }
+
+// A decision is about a whole volume. `covers` has positions in the title's volumes, in order.
+pub type Decision = keep | withdraw(covers: List<Size>)
+
+pub type Plan {
+  pub readonly title: read Title,
+  pub readonly policy: Policy,
+  pub readonly decisions: List<Decision>,
+}
+  claim is_safe(@title.volumes, @policy, @decisions)
+
+// Returns none unless there's a decision for each volume, and each withdrawal is covered.
+pub fn Plan.checked(title: Title, policy: Policy, take decisions: List<Decision>) -> Plan? {
+  claim (result is not none) == is_safe(title.volumes, policy, old decisions)
+
+  volumes = title.volumes[..]
+  if decisions.size != volumes.size { return none }
+  for at, decision in decisions {
+    :withdraw(covers) = decision else continue
+    if volumes[at].must_stay { return none }
+    if not check_covers(volumes, policy, decisions, covers) { return none }
+    if not check_issues(volumes, policy, volumes[at], covers) { return none }
+  }
+
+  Plan { title, policy, decisions }
+}
+
+fn check_covers(volumes: [Volume], policy: Policy, decisions: [Decision], covers: [Size]) -> Bool {
+  require decisions.size == volumes.size
+  claim result == are_retained_and_sound(volumes, policy, decisions, covers)
+
+  for at, cover in covers {
+    if cover >= volumes.size or (at > 0 and covers[at - 1] >= cover) { return false }
+    if decisions[cover] is not :keep or not policy.is_sound(volumes[cover]) { return false }
+  }
+
+  true
+}
+
+fn check_issues(volumes: [Volume], policy: Policy, withdrawn: Volume, covers: [Size]) -> Bool {
+  proved require every cover in covers { cover < volumes.size }
+  claim result == has_enough_copies(volumes, policy, withdrawn, covers)
+
+  for span in withdrawn.issues {
+    for issue in span.start..span.end {
+      if covers.count(cover => has_issue(volumes[cover], issue)) < policy.copies { return false }
+    }
+  }
+
+  true
+}
+
+fn has_issue(volume: Volume, issue: Int) -> Bool {
+  claim result == holds(volume, issue)
+
+  volume.issues.any(span => span.start <= issue < span.end)
+}
+
+spec fn holds(volume: Volume, issue: Int) -> Bool {
+  any span in volume.issues { span.start <= issue < span.end }
+}
+
+spec fn is_sound(volume: Volume, policy: Policy) -> Bool {
+  match policy.worst_sound_grade {
+    :excellent => volume.grade is :excellent
+    :good => volume.grade is :excellent | :good
+    :fair => volume.grade is not :poor
+    :poor => true
+  }
+}
+
+// Being in order, the covers are different volumes.
+spec fn are_retained_and_sound(
+  volumes: [Volume],
+  policy: Policy,
+  decisions: [Decision],
+  covers: [Size],
+) -> Bool {
+  decisions.size == volumes.size
+    and every at in 1..covers.size { covers[at - 1] < covers[at] }
+    and every cover in covers {
+      cover < volumes.size and decisions[cover] is :keep and is_sound(volumes[cover], policy)
+    }
+}
+
+spec fn copies_among(volumes: [Volume], covers: [Size], issue: Int) -> Int {
+  covers.count(cover => cover < volumes.size and holds(volumes[cover], issue))
+}
+
+spec fn has_enough_copies(
+  volumes: [Volume],
+  policy: Policy,
+  withdrawn: Volume,
+  covers: [Size],
+) -> Bool {
+  every span in withdrawn.issues {
+    every issue in span.start..span.end { copies_among(volumes, covers, issue) >= policy.copies }
+  }
+}
+
+spec fn is_safe(volumes: [Volume], policy: Policy, decisions: [Decision]) -> Bool {
+  decisions.size == volumes.size and every at, decision in decisions {
+    if decision is :withdraw(covers) {
+      not volumes[at].must_stay
+        and are_retained_and_sound(volumes, policy, decisions, covers)
+        and has_enough_copies(volumes, policy, volumes[at], covers)
+    }
+  }
+}
+
+// The number of sound copies of an issue in the first `count` volumes, before any withdrawals.
+spec fn sound_copies_before(plan: Plan, issue: Int, count: Int) -> Int {
+  if count <= 0 or count > plan.title.volumes.size { return 0 }
+  volume = plan.title.volumes[count - 1]
+  sound_copies_before(plan, issue, count - 1)
+    + Int(holds(volume, issue) and is_sound(volume, plan.policy))
+}
+
+// The same, once the plan has been carried out.
+spec fn sound_copies_after(plan: Plan, issue: Int, count: Int) -> Int {
+  claim result >= 0
+
+  if count <= 0 or count > plan.title.volumes.size { return 0 }
+  volume = plan.title.volumes[count - 1]
+  stays = plan.decisions[count - 1] is :keep
+  sound_copies_after(plan, issue, count - 1)
+    + Int(stays and holds(volume, issue) and is_sound(volume, plan.policy))
+}
+
+// An issue ends with the required number of sound copies, or else with all that it had.
+pub proof fn no_issue_is_left_short(plan: Plan, issue: Int) {
+  claim sound_copies_after(plan, issue, plan.title.volumes.size)
+    >= min(plan.policy.copies, sound_copies_before(plan, issue, plan.title.volumes.size))
+
+  is_untouched_or_covered(plan, issue, plan.title.volumes.size)
+}
+
+// An issue that the depot held, in any condition, is still held afterward.
+pub proof fn no_issue_is_lost(plan: Plan, holder: Size, issue: Int) {
+  require holder < plan.title.volumes.size, holds(plan.title.volumes[holder], issue)
+  claim any at, volume in plan.title.volumes {
+    plan.decisions[at] is :keep and holds(volume, issue)
+  }
+
+  if plan.decisions[holder] is :withdraw(covers) {
+    prove copies_among(plan.title.volumes, covers, issue) >= 1
+  }
+}
+
+proof fn is_untouched_or_covered(plan: Plan, issue: Int, count: Int) {
+  require 0 <= count <= plan.title.volumes.size
+  claim sound_copies_after(plan, issue, count) == sound_copies_before(plan, issue, count)
+    or sound_copies_after(plan, issue, plan.title.volumes.size) >= plan.policy.copies
+
+  if count == 0 { return }
+  is_untouched_or_covered(plan, issue, count - 1)
+  if plan.decisions[count - 1] is :withdraw(covers)
+      and holds(plan.title.volumes[count - 1], issue) {
+    covers_are_copies(plan, covers, issue, plan.title.volumes.size)
+  }
+}
+
+// Each cover that holds the issue is one of the sound copies that are left.
+proof fn covers_are_copies(plan: Plan, covers: [Size], issue: Int, count: Int) {
+  require 0 <= count <= plan.title.volumes.size,
+    covers.is_empty() or covers[covers.size - 1] < count
+  require are_retained_and_sound(plan.title.volumes, plan.policy, plan.decisions, covers)
+  claim copies_among(plan.title.volumes, covers, issue) <= sound_copies_after(plan, issue, count)
+
+  if covers.is_empty() { return }
+  rest = if covers[covers.size - 1] == count - 1 { covers[..covers.size - 1] } else { covers }
+  covers_are_copies(plan, rest, issue, count - 1)
+}

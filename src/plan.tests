@@ -1,0 +1,40 @@
+import ./samples { bound, title_of }
+
+// Whether the first volume may go, with these covers, if the rest stay.
+fn allows(volumes: [Volume], covers: [Size], copies: Int = 1) -> Bool {
+  var decisions = List.filled(volumes.size, Decision.keep)
+  decisions[0] = :withdraw(covers)
+  title = title_of(volumes)
+  Plan.checked(title, Policy { copies }, decisions) is not none
+}
+
+test "differently bound volumes can cover one together" {
+  volumes = [bound([(2, 6)]), bound([(0, 4)]), bound([(4, 8)])]
+  expect allows(volumes, [1, 2])
+  expect not allows(volumes, [1])
+    and not allows(volumes, [])
+    and not allows(volumes, [1, 2], copies: 2)
+}
+
+test "a cover with a gap doesn't stand in for the missing issue" {
+  expect not allows([bound([(0, 4)]), bound([(0, 2), (3, 4)])], [1])
+  expect allows([bound([(0, 2), (3, 4)]), bound([(0, 4)])], [1])
+}
+
+test "a cover has to be another volume that exists, is sound and is named once" {
+  twin = bound([(0, 4)])
+  expect not allows([twin, twin], [0]) and not allows([twin, twin], [2])
+  expect not allows([twin, twin], [1, 1], copies: 2)
+  expect not allows([twin, bound([(0, 4)], grade: :fair)], [1])
+}
+
+test "a volume that's marked to keep can't go" {
+  twin = bound([(0, 4)])
+  expect not allows([Volume { ..twin, must_stay: true }, twin], [1])
+}
+
+test "two copies can't each go on the strength of the other, and neither is left undecided" {
+  title = title_of([bound([(0, 4)]), bound([(0, 4)])])
+  expect Plan.checked(title, Policy { copies: 1 }, [:withdraw([1]), :withdraw([0])]) is none
+  expect Plan.checked(title, Policy { copies: 1 }, [:keep]) is none
+}
