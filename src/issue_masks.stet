@@ -78,6 +78,13 @@ pub fn IssueMasks.mask(self, volume: Size) -> [Word] {
 
 pub fn IssueMasks.issue_count(self, volume: Size) -> Size { @sizes[volume] }
 
+pub fn IssueMasks.holds(self, volume: Size, issue: Size) -> Bool {
+  words = @mask(volume)
+  column = issue / word_bits
+  word = words.get(words.partition_point(each => each.column < column)) else return false
+  word.column == column and ((word.bits >> (issue % word_bits)) & 1) == 1
+}
+
 // Calls `visit` with the position of each issue in the word.
 pub inline fn Word.each_issue(self, visit: fn(Size)) {
   var left = @bits

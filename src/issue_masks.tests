@@ -16,6 +16,9 @@ fn expect_plain_answers(volumes: [Volume]) {
     for word in built.mask(at) { word.each_issue(issue => issues.push(issue)) }
     expect issues == own.keys()
     expect built.issue_count(at) == own.size
+    for issue in own {
+      expect built.holds(at, issue) and built.holds(at, issue + 1) == own.has(issue + 1)
+    }
 
     var expected = List<Overlap>()
     for other, theirs in plain {

@@ -45,6 +45,12 @@ pub fn random_volumes(seed: u64, count: Int, starts: Int, longest: Int) -> List<
 
 // A title with issues no.1 to no.1000.
 pub fn title_of(volumes: [Volume]) -> Title {
-  pattern = Pattern { first_volume: no_volume, last_volume: no_volume, first_issue: 1, last_issue: 1000 }
+  pattern = Pattern {
+    first_volume: no_volume,
+    last_volume: no_volume,
+    first_issue: 1,
+    last_issue: 1000,
+  }
+
   Title { name: "Acta", numbering: Numbering([pattern]), volumes }
 }

@@ -1,0 +1,76 @@
+import ./samples { bound, plain_issues, random_volumes, title_of }
+import ./volume { Grade }
+
+type FewCopies = Int where 1 <= it <= 3
+
+fn decisions_for(volumes: [Volume], copies: Int = 1, sound: Grade = :good) -> List<Decision> {
+  title = title_of(volumes)
+  plan_title(title, Policy { copies, worst_sound_grade: sound }).decisions
+}
+
+// A plain model of the rules: whether it's allowed to keep just these volumes.
+fn is_allowed(volumes: [Volume], issues: [List<Int>], copies: Int, is_kept: [Bool]) -> Bool {
+  var sound_copies = Map<Int, Int>()
+  for at, volume in volumes {
+    if is_kept[at] and volume.grade is :excellent | :good {
+      for issue in issues[at] { sound_copies.increment(issue) }
+    }
+  }
+
+  for at, volume in volumes {
+    if is_kept[at] { continue }
+    if volume.must_stay or issues[at].any(issue => (sound_copies.get(issue) else 0) < copies) {
+      return false
+    }
+  }
+
+  true
+}
+
+test "a volume goes when two that were bound differently cover it" {
+  expect decisions_for([bound([(0, 4)]), bound([(2, 6)]), bound([(4, 8)])])
+    == [:keep, :withdraw([0, 2]), :keep]
+}
+
+test "one unique issue keeps a whole volume, even a poor one" {
+  expect decisions_for([bound([(0, 4)]), bound([(0, 5)], grade: :poor)]) == [:keep, :keep]
+}
+
+test "unsound copies stay while their issue is short" {
+  volumes = [bound([(0, 4)]), bound([(0, 4)], grade: :fair), bound([(0, 4)], grade: :poor)]
+  expect decisions_for(volumes) == [:keep, :withdraw([0]), :withdraw([0])]
+  expect decisions_for(volumes, copies: each(2, Int.max_value())) == [:keep, :keep, :keep]
+  expect decisions_for(volumes, copies: 2, sound: :fair) == [:keep, :keep, :withdraw([0, 1])]
+}
+
+test "the thinner copy stays, and then the one in better condition" {
+  expect decisions_for([bound([(0, 4)], 11, :excellent), bound([(0, 4)], 10)])
+    == [:withdraw([1]), :keep]
+  expect decisions_for([bound([(0, 4)]), bound([(0, 4)], grade: :excellent)])
+    == [:withdraw([1]), :keep]
+}
+
+test "a volume that's marked to keep counts as a copy" {
+  expect decisions_for([bound([(0, 4)]), Volume { ..bound([(0, 4)], 50), must_stay: true }])
+    == [:withdraw([1]), :keep]
+}
+
+test "only the covers that are needed are named" {
+  expect decisions_for([bound([(0, 3)]), bound([(2, 4)]), bound([(1, 9)])])[1] == :withdraw([2])
+}
+
+test "a title with no volumes has nothing to decide" { expect decisions_for([]).is_empty() }
+
+test "a plan is allowed, and no other volume could go" (seed: u64, copies: FewCopies) {
+  volumes = random_volumes(seed, 30, 50, 8)
+  issues = volumes.map(volume => plain_issues(volume))
+  var is_kept = decisions_for(volumes, copies).map(decision => decision is :keep)
+  expect is_allowed(volumes, issues, copies, is_kept)
+
+  for at in 0..volumes.size {
+    if not is_kept[at] { continue }
+    is_kept[at] = false
+    expect not is_allowed(volumes, issues, copies, is_kept)
+    is_kept[at] = true
+  }
+}
