@@ -1,18 +1,27 @@
 // The command line, the input files and the exit codes.
 import cli
 import io
+import parallel
 import system
 import ./catalog { BadRecords }
+import ./planner
 import ./report
-import ./volume { Title }
+import ./volume { Copies, Grade, Policy, Title }
 
 // Finds the bound journal volumes that a depot can withdraw.
 data Options { command: Command }
 
 type Command =
+  | plan(titles: cli.File, volumes: cli.File, PlanOptions)  // choose the volumes to withdraw
   | compare(titles: cli.File, volumes: cli.File)  // list the volumes that share issues, as CSV
 
+data PlanOptions {
+  copies: Copies,        // keep N sound copies of each issue
+  sound: Grade = :good,  // the worst condition that counts as sound
+}
+
 Options is cli.Cli { command as "COMMAND" }
+PlanOptions is cli.Cli { copies as "-c --copies N", sound as "--sound" }
 
 type Failure =
   | bad_records(file: Text, problems: List<catalog.Problem>)
@@ -31,12 +40,18 @@ fn load(titles_file: cli.File, volumes_file: cli.File) -> List<Title> {
 
 fn run(command: Command) {
   match command {
+    :plan(titles_file, volumes_file, options) => {
+      titles = load(titles_file, volumes_file)
+      policy = Policy { copies: options.copies, worst_sound_grade: options.sound }
+      plans = parallel.map(titles, title => planner.plan_title(title, policy))
+      io.with_stdout(write => report.write_plans(plans, policy, write))
+    }
     :compare(titles_file, volumes_file) => {
       titles = load(titles_file, volumes_file)
-      io.with_stdout(write => report.write_comparison(titles, write)) catch e {
-        fail Failure.write_failed(e)
-      }
+      io.with_stdout(write => report.write_comparison(titles, write))
     }
+  } catch io.Error(e) {
+    fail Failure.write_failed(e)
   }
 }
 

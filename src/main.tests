@@ -14,6 +14,60 @@ fn with_volumes(rows: Str, scene: fn()) {
   )
 }
 
+const three_bindings = """
+  a,Acta,v.1,good,40
+  b,Acta,v.1:no.3-v.2:no.2,excellent,1000.5
+  c,Acta,"v.2:no.1-2,4",good,30
+  d,Acta,v.3:no.1,fair,5
+  e,Acta,v.1:no.1,poor,9
+  """
+
+test "plan prints the withdrawals, the space freed and the issues that nobody holds"
+    with scenarios {
+  expected = """
+    Keeping 1 sound copy of each issue. Sound means good or better.
+
+    Acta
+      Withdraw e [v.1:no.1] poor, 9 mm
+        covered by a [v.1] good
+      Withdraw b [v.1:no.3-v.2:no.2] excellent, 1,000.5 mm
+        covered by a [v.1] good
+        covered by c [v.2:no.1-2, v.2:no.4] good
+      Withdrawn: 2 of 5 volumes
+      Shelf space freed: 1,009.5 mm of 1,084.5 mm
+      Held by nobody: v.2:no.3, v.3:no.2-4 (4 issues)
+      Short of sound copies: v.3:no.1 (1 issue)
+
+    All titles
+      Withdrawn: 2 of 5 volumes
+      Shelf space freed: 1,009.5 mm of 1,084.5 mm
+      Held by nobody: 4 issues
+      Short of sound copies: 1 issue
+
+    """
+  rows = each(three_bindings, three_bindings.lines().reversed().join("\n"))
+  with_volumes(rows, () => {
+    expect run_command("plan titles volumes --copies 1") == CommandResult { stdout: expected }
+  })
+}
+
+test "the options set the policy" with scenarios {
+  with_volumes(three_bindings, () => {
+    expect run_command("plan titles volumes -c 2").stdout.contains("Withdrawn: 0 of 5")
+    expect run_command("plan titles volumes -c 1 --sound excellent").stdout
+      .contains("Withdrawn: 0 of 5")
+    expect run_command("plan titles volumes -c 1 --sound fair").stdout.contains("copies: none")
+    expect run_command("plan titles volumes {each("", "-c 0", "-c 1 --sound ok")}").exit_code == 2
+  })
+}
+
+test "a barcode can't forge a line of the plan" with scenarios {
+  with_volumes("a,Acta,v.1,good,9\n\"b\n  Withdraw a\",Acta,v.1,poor,9\n", () => {
+    lines = run_command("plan titles volumes -c 1").stdout.lines().map(line => "{line}")
+    expect lines.count(line => line.starts_with("  Withdraw ")) == 1
+  })
+}
+
 test "compare lists each pair that shares an issue, once" with scenarios {
   rows = """
     a,Acta,v.1,good,9
@@ -45,7 +99,9 @@ test "bad records are all reported, and nothing is printed" with scenarios {
 
     """
   with_volumes("a,Acta,v.9,good,9\nb,Acta,v.1,good,9\nb,Acta,v.1,good,9\n", () => {
-    expect run_command("compare titles volumes") == CommandResult { exit_code: 1, stderr: expected }
+    command = each("compare", "plan -c 1")
+    expect run_command("{command} titles volumes")
+      == CommandResult { exit_code: 1, stderr: expected }
   })
 }
 
