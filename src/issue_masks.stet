@@ -78,11 +78,14 @@ pub fn IssueMasks.mask(self, volume: Size) -> [Word] {
 
 pub fn IssueMasks.issue_count(self, volume: Size) -> Size { @sizes[volume] }
 
-pub fn IssueMasks.holds(self, volume: Size, issue: Size) -> Bool {
+pub fn IssueMasks.bits(self, volume: Size, column: Size) -> u32 {
   words = @mask(volume)
-  column = issue / word_bits
-  word = words.get(words.partition_point(each => each.column < column)) else return false
-  word.column == column and ((word.bits >> (issue % word_bits)) & 1) == 1
+  at = words.partition_point(word => word.column < column)
+  if words.get(at) is some(word) and word.column == column { word.bits } else { 0 }
+}
+
+pub fn IssueMasks.holds(self, volume: Size, issue: Size) -> Bool {
+  ((@bits(volume, issue / word_bits) >> (issue % word_bits)) & 1) == 1
 }
 
 // Calls `visit` with the position of each issue in the word.

@@ -1,6 +1,7 @@
 // Chooses the volumes of a title to keep, and the covers to name for the rest.
 import ./issue_masks { IssueMasks, Overlap }
 import ./plan { Decision, Plan }
+import ./search { Candidate, cheapest_cover }
 import ./stock { count_copies }
 import ./volume { Policy, Title, Volume }
 
@@ -10,7 +11,13 @@ pub fn plan_title(title: Title, policy: Policy) -> Plan {
   volumes = title.volumes[..]
   masks = IssueMasks(volumes)
   is_pinned = find_pinned(volumes, policy)
-  var is_kept = List.filled_by(volumes.size, at => is_pinned[at] or policy.is_sound(volumes[at]))
+  candidates = find_candidates(volumes, policy, is_pinned)
+
+  var is_kept = copy is_pinned
+  for at in cheapest_cover(masks, candidates, find_needs(volumes, policy, is_pinned)) {
+    is_kept[at] = true
+  }
+
   drop_spares(volumes, policy, is_pinned, edit is_kept)
 
   Plan.checked(title, policy, decide(volumes, policy, masks, is_kept))
@@ -32,7 +39,32 @@ fn fewest_copies(volume: Volume, copies: [u32]) -> u32 {
   fewest
 }
 
-// Gives up each kept volume that the others can do without, starting with the widest.
+// Returns the number of sound copies that each issue needs beyond those that are pinned.
+fn find_needs(volumes: [Volume], policy: Policy, is_pinned: [Bool]) -> List<u32> {
+  pinned = count_copies(volumes, at => policy.is_sound(volumes[at]) and is_pinned[at])
+  var needs = count_copies(volumes, at => policy.is_sound(volumes[at]))
+  for issue, edit need in needs {
+    need = u32(max(min(Int(need), policy.copies) - pinned[issue], 0))
+  }
+
+  needs
+}
+
+fn find_candidates(volumes: [Volume], policy: Policy, is_pinned: [Bool]) -> List<Candidate> {
+  var candidates = List<Candidate>()
+  for at, each in volumes {
+    if is_pinned[at] or not policy.is_sound(each) { continue }
+    candidates.push(Candidate { volume: at, cost: cost_of(each) })
+  }
+
+  candidates
+}
+
+// Wear only settles ties: it takes 1,024 grades to outweigh a tenth of a millimeter.
+fn cost_of(volume: Volume) -> F64 { F64(volume.width.units) + F64(volume.grade.wear) / 1024.0 }
+
+// Gives up each kept volume that the others can do without, starting with the widest. The search
+// only leaves any if it had too many choices to follow.
 fn drop_spares(volumes: [Volume], policy: Policy, is_pinned: [Bool], edit is_kept: [Bool]) {
   var copies = count_copies(volumes, at => is_kept[at] and policy.is_sound(volumes[at]))
   var order = List.filled_by(volumes.size, at => at).filter(at => is_kept[at] and not is_pinned[at])

@@ -1,3 +1,4 @@
+import ./numbering { Span }
 import ./samples { bound, plain_issues, random_volumes, title_of }
 import ./volume { Grade }
 
@@ -72,5 +73,44 @@ test "a plan is allowed, and no other volume could go" (seed: u64, copies: FewCo
     is_kept[at] = false
     expect not is_allowed(volumes, issues, copies, is_kept)
     is_kept[at] = true
+  }
+}
+
+test "one thick volume stays if the thin ones that would replace it take more shelf" {
+  expect decisions_for([bound([(0, 4)], 11), bound([(0, 8)], 20), bound([(4, 8)], 11)])
+    == [:withdraw([1]), :keep, :withdraw([1])]
+}
+
+// The total width of the kept volumes, and then their total wear.
+fn shelf_and_wear(volumes: [Volume], is_kept: [Bool]) -> (Int, Int) {
+  var width = 0, wear = 0
+  for at, volume in volumes {
+    if is_kept[at] {
+      width += volume.width.units
+      wear += volume.grade.wear
+    }
+  }
+
+  (width, wear)
+}
+
+test "a small title gets the best of all possible plans" (seed: u64, copies: FewCopies) {
+  // The issues lie on both sides of the edge between two words.
+  volumes = random_volumes(seed, 8, 4, 3).map(volume => {
+    Volume {
+      ..volume,
+      issues: volume.issues.map(span => Span { start: span.start + 27, end: span.end + 27 }),
+    }
+  })
+
+  issues = volumes.map(volume => plain_issues(volume))
+  planned =
+    shelf_and_wear(volumes, decisions_for(volumes, copies).map(decision => decision is :keep))
+
+  for subset in 0..1 << volumes.size {
+    is_kept = List.filled_by(volumes.size, at => ((subset >> at) & 1) == 1)
+    if shelf_and_wear(volumes, is_kept) < planned {
+      expect not is_allowed(volumes, issues, copies, is_kept)
+    }
   }
 }
