@@ -20,3 +20,23 @@
 5. The space freed is the width of the withdrawn volumes, and the issues reported as held by nobody
    are exactly the published ones that no volume has.
 6. No plan is printed from records that weren't fully understood, and no copy is counted twice.
+
+## Other rules
+- Titles and barcodes are compared without regard to case or to spaces at either end. A barcode may
+  appear only once, even under different titles.
+- A volume that has an issue which the titles file doesn't list is a bad record.
+- Supplements, indexes and parts of issues can't be stated. A new series that starts its numbering
+  again has to be a title of its own.
+- `v.3, no.4` is refused, since it could mean one issue or a whole volume and more. So is a whole
+  volume whose date names months.
+- Captions may be `v`, `vol`, `no` or `nr`, in any case, with or without a period. A semicolon in a
+  statement does the same as a comma.
+- Cells may be separated by commas, semicolons, tabs or bars. Blank rows are skipped.
+- Titles are reported in the order of the titles file, and volumes in the order of their issues. The
+  order of the rows in the volumes file makes no difference.
+- A withdrawal names the retained volumes that share the most with it, until it's covered, and not
+  every one that overlaps it.
+- Volume and issue numbers, a title's count of issues and a width in tenths of a millimeter each have
+  to fit in 32 bits.
+- Control characters in names are printed as U+FFFD, and a CSV cell that a spreadsheet would run as
+  a formula gets a leading apostrophe.

@@ -18,6 +18,7 @@ type Command =
 data PlanOptions {
   copies: Copies,        // keep N sound copies of each issue
   sound: Grade = :good,  // the worst condition that counts as sound
+  csv: Bool,             // print just the withdrawal list, as CSV
 }
 
 Options is cli.Cli { command as "COMMAND" }
@@ -44,7 +45,13 @@ fn run(command: Command) {
       titles = load(titles_file, volumes_file)
       policy = Policy { copies: options.copies, worst_sound_grade: options.sound }
       plans = parallel.map(titles, title => planner.plan_title(title, policy))
-      io.with_stdout(write => report.write_plans(plans, policy, write))
+      io.with_stdout(write => {
+        if options.csv {
+          report.write_withdrawals(plans, write)
+        } else {
+          report.write_plans(plans, policy, write)
+        }
+      })
     }
     :compare(titles_file, volumes_file) => {
       titles = load(titles_file, volumes_file)

@@ -1,4 +1,5 @@
 // These tests run the real main on a simulated machine.
+import csv
 import server/scenarios { CommandResult, run_command, start_command }
 
 const acta = "title,volumes,issues\nActa,v.1-3,no.1-4\n"
@@ -48,6 +49,22 @@ test "plan prints the withdrawals, the space freed and the issues that nobody ho
   rows = each(three_bindings, three_bindings.lines().reversed().join("\n"))
   with_volumes(rows, () => {
     expect run_command("plan titles volumes --copies 1") == CommandResult { stdout: expected }
+  })
+}
+
+test "--csv prints the withdrawal list" with scenarios {
+  expected = """
+    title,barcode,branch,holdings,condition,width_mm,covered_by
+    Acta,e,,v.1:no.1,poor,9.0,a
+    Acta,b,,v.1:no.3-v.2:no.2,excellent,1000.5,a + c
+
+    """
+  with_volumes(three_bindings, () => {
+    ran = run_command("plan titles volumes -c 1 --csv")
+    expect ran.exit_code == 0 and ran.stderr == ""
+
+    // The writer is free to add quotes, so this compares the cells.
+    expect csv.rows(ran.stdout, ',') == csv.rows(expected, ',')
   })
 }
 

@@ -62,8 +62,7 @@ test "only the covers that are needed are named" {
 
 test "a title with no volumes has nothing to decide" { expect decisions_for([]).is_empty() }
 
-test "a plan is allowed, and no other volume could go" (seed: u64, copies: FewCopies) {
-  volumes = random_volumes(seed, 30, 50, 8)
+fn expect_allowed_with_no_spare(volumes: [Volume], copies: Int) {
   issues = volumes.map(volume => plain_issues(volume))
   var is_kept = decisions_for(volumes, copies).map(decision => decision is :keep)
   expect is_allowed(volumes, issues, copies, is_kept)
@@ -74,6 +73,21 @@ test "a plan is allowed, and no other volume could go" (seed: u64, copies: FewCo
     expect not is_allowed(volumes, issues, copies, is_kept)
     is_kept[at] = true
   }
+}
+
+test "a plan is allowed, and no other volume could go" (seed: u64, copies: FewCopies) {
+  expect_allowed_with_no_spare(random_volumes(seed, 30, 50, 8), copies)
+}
+
+test "the same holds when there are more choices than the search can follow" {
+  expect_allowed_with_no_spare(random_volumes(u64(each(0..8)), 200, 90, 12), each(2, 4))
+}
+
+test "the widest spare is given up first" {
+  volumes = [bound([(0, 4)], 10), bound([(0, 4)], 30), bound([(0, 4)], 20)]
+  var is_kept = [true, true, true]
+  drop_spares(volumes, Policy { copies: 2 }, [false, false, false], edit is_kept)
+  expect is_kept == [true, false, true]
 }
 
 test "one thick volume stays if the thin ones that would replace it take more shelf" {

@@ -93,6 +93,31 @@ fn millimeters(width: Millimeters) -> Text {
   "{width.text().without_trailing_zeros().with_commas()} mm"
 }
 
+// Writes a CSV row for each withdrawal, for a spreadsheet or a catalog.
+pub fn write_withdrawals(plans: [Plan], write: fn([u8]) fails io.Error) {
+  var out = csv.Writer.for_people(',', line_ending: :lf)
+  out.write_row(["title", "barcode", "branch", "holdings", "condition", "width_mm", "covered_by"])
+  write(out.take_text())
+
+  for planned in plans {
+    title = planned.title
+    for at, each in title.volumes {
+      :withdraw(covers) = planned.decisions[at] else continue
+      out.write_row([
+        printable(title.name),
+        printable(each.barcode),
+        printable(each.branch),
+        title.numbering.describe(each.issues),
+        "{each.grade}",
+        each.width.text(),
+        covers.map(cover => printable(title.volumes[cover].barcode)).join(" + "),
+      ])
+    }
+
+    write(out.take_text())
+  }
+}
+
 // Writes a CSV row for each pair of volumes that share an issue. There can be far more pairs than
 // volumes, so the rows are written as they're found.
 pub fn write_comparison(titles: [Title], write: fn([u8]) fails io.Error) {

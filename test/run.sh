@@ -20,6 +20,11 @@ expect_text() {
 
 demo=$(dirname "$0")/../demo
 
+expect_exit 0 "$PROGRAM" plan "$demo/titles.csv" "$demo/volumes.csv" --copies 1
+expect_text out 'Withdraw E202 (East) [v.1:no.7-v.2:no.6] good, 52 mm'
+expect_text out 'Shelf space freed: 245.5 mm of 420.5 mm'
+expect_text out 'Held by nobody: v.3:no.7-8, v.5 (6 issues)'
+
 expect_exit 0 "$PROGRAM" compare "$demo/titles.csv" "$demo/volumes.csv"
 expect_text out 'Coastal Botany,C101,overlaps,E202,6,12,12'
 
