@@ -2,9 +2,10 @@
 // a plan that's made from part of the records can't be trusted.
 import csv
 import unicode
+import ./depot { Depot, Packer, Piece }
 import ./numbering { Numbering, Pattern }
 import ./statement { Range, no_volume }
-import ./volume { Grade, Title, Volume, Width }
+import ./volume { Grade, Journal, Volume, Width }
 
 pub data Problem { line: Int, message: Text }
 pub data BadRecords { problems: List<Problem> }
@@ -14,8 +15,7 @@ type BadRow { message: Text }
 // The rows of the titles file that name one title.
 type Listing { name: Text, first_line: Int, patterns: List<Pattern> = [] }
 
-// Returns the titles, with no volumes yet.
-pub fn read_titles(text: Str) -> List<Title> {
+pub fn read_titles(text: Str) -> List<Journal> {
   var listings = Map<Text, Listing>()
   each_row(text, ["title", "volumes", "issues"], row => {
     name = filled_cell(row, "title")
@@ -25,14 +25,14 @@ pub fn read_titles(text: Str) -> List<Title> {
     listing.patterns.push(pattern)
   })
 
-  var titles = List<Title>(), problems = List<Problem>()
+  var titles = List<Journal>(), problems = List<Problem>()
   for _, listing in listings {
     numbered = Numbering(listing.patterns) catch e {
       problems.push(Problem { line: listing.first_line, message: "{listing.name}: {e.message()}" })
       continue
     }
 
-    titles.push(Title { name: listing.name, numbering: numbered, volumes: [] })
+    titles.push(Journal { name: listing.name, numbering: numbered })
   }
 
   if not problems.is_empty() { fail BadRecords { problems } }
@@ -66,11 +66,13 @@ fn read_volume_range(row: csv.Reader) -> (Int, Int) {
   fail BadRow { message: "volumes: expected one range, such as v.1-20" }
 }
 
-// Returns the titles with their volumes. The order of the rows makes no difference to the result.
-pub fn read_volumes(text: Str, take titles: List<Title>) -> List<Title> {
+const rows_per_piece = 16_384
+
+pub fn read_volumes(text: Str, take titles: List<Journal>) -> Depot {
   var title_at = Map<Text, Size>(), barcode_lines = Map<Text, Size>()
   for at, title in titles { title_at[unicode.name_key(title.name)] = at }
 
+  var pieces = List<Piece>(), packer = Packer(titles.size)
   each_row(text, ["barcode", "title", "holdings", "condition", "width_mm"], row => {
     barcode = filled_cell(row, "barcode")
     first_line = barcode_lines.get_or_insert(unicode.name_key(barcode), row.line)
@@ -81,18 +83,23 @@ pub fn read_volumes(text: Str, take titles: List<Title>) -> List<Title> {
     name = filled_cell(row, "title")
     at = title_at.get(unicode.name_key(name))
       else fail BadRow { message: "title: {name} isn't in the titles file" }
-    edit title = titles[at]
-    title.volumes.push(read_volume(row, barcode, title.numbering))
+    add_volume(edit packer, row, barcode, at, titles[at].numbering)
+    if packer.count() == rows_per_piece {
+      pieces.push(replace(edit packer, Packer(titles.size)).finish())
+    }
   })
 
-  titles.parallel_each((_, edit title) => {
-    title.volumes.sort_by(each => (each.start(), each.end(), each.barcode[..]))
-  })
-
-  titles
+  pieces.push(packer.finish())
+  Depot(titles, pieces)
 }
 
-fn read_volume(row: csv.Reader, barcode: Str, published: Numbering) -> Volume {
+fn add_volume(
+  edit packer: Packer,
+  row: csv.Reader,
+  barcode: Str,
+  title: Size,
+  published: Numbering,
+) {
   issues = published.expand(read_ranges(row, "holdings")) catch numbering.NumberingError(e) {
     fail BadRow { message: "holdings: {e.message()}" }
   }
@@ -107,7 +114,8 @@ fn read_volume(row: csv.Reader, barcode: Str, published: Numbering) -> Volume {
     else => fail BadRow { message: "keep: expected yes, no or nothing" }
   }
 
-  Volume { barcode, branch: cell(row, "branch"), issues, grade, width, must_stay }
+  branch = packer.branch_number(cell(row, "branch"))
+  packer.add(title, Volume { barcode: barcode.bytes, branch, issues, grade, width, must_stay })
 }
 
 fn read_width(text: Str) -> Width? { Width.of(try volume.Millimeters.read(text)) }

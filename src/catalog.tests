@@ -1,4 +1,4 @@
-import ./numbering { Span }
+import ./samples { contents }
 
 const titles_file = """
   title,volumes,issues
@@ -31,22 +31,8 @@ test "rows of one title make up its numbering" {
 test "volumes are read as a spreadsheet saves them, and sorted" {
   text = "\u{feff}Title;Barcode;Branch;Shelf;Holdings;Condition;Width_mm;Keep\r\n"
     + "ACTA ;b2;East;7;v.2-3;Poor;42.5;Yes\r\n;;;;;;;\r\nActa; b1;;;v.1:no.1,3;good;8;\r\n"
-  expect read_volumes(text, read_titles(titles_file))[0].volumes == [
-    Volume {
-      barcode: "b1",
-      issues: [Span { start: 0, end: 1 }, Span { start: 2, end: 3 }],
-      grade: :good,
-      width: 8.0,
-    },
-    Volume {
-      barcode: "b2",
-      branch: "East",
-      issues: [Span { start: 4, end: 10 }],
-      grade: :poor,
-      width: 42.5,
-      must_stay: true,
-    },
-  ]
+  expect contents(read_volumes(text, read_titles(titles_file)))
+    == ["Acta|b1||0..1 2..3|good|8.0|false", "Acta|b2|East|4..10|poor|42.5|true"]
 }
 
 test "a copy that's listed twice isn't counted twice" {

@@ -1,4 +1,4 @@
-import ./samples { bound, plain_issues, random_volumes }
+import ./samples { Sample, bound, plain_issues, random_volumes, volumes_of }
 
 type VolumeCount = Int where 0 <= it <= 40  // This is enough for three groups of lanes.
 
@@ -7,8 +7,8 @@ fn plain_relation(own: Set<Int>, other: Set<Int>) -> Relation {
   if own.has_all(other) { :contains } else if other.has_all(own) { :within } else { :overlaps }
 }
 
-fn expect_plain_answers(volumes: [Volume]) {
-  built = IssueMasks(volumes)
+fn expect_plain_answers(volumes: [Sample]) {
+  built = IssueMasks(volumes_of(volumes))
   plain = volumes.map(volume => Set.of(plain_issues(volume)))
   var comparer = built.comparer(), found = List<Overlap>()
   for at, own in plain {
@@ -42,7 +42,7 @@ test "masks, overlaps and containment match a plain expansion" (seed: u64, count
 
 test "runs that start and end at the edges of words" {
   edges = [0, 1, 31, 32, 33, 63, 64, 65, 128]
-  var volumes: List<Volume> = [bound([(0, 1), (31, 32), (4095, 4097)])]
+  var volumes: List<Sample> = [bound([(0, 1), (31, 32), (4095, 4097)])]
   for at, start in edges {
     for end in edges[at + 1..] { volumes.push(bound([(start, end)])) }
   }
@@ -51,7 +51,7 @@ test "runs that start and end at the edges of words" {
 }
 
 test "a count can pass 16 bits" {
-  built = IssueMasks([bound([(0, 70_000)]), bound([(5, 80_000)])])
+  built = IssueMasks(volumes_of([bound([(0, 70_000)]), bound([(5, 80_000)])]))
   var comparer = built.comparer(), found = List<Overlap>()
   comparer.find_overlaps(1, edit found)
   expect found == [Overlap { other: 0, shared: 69_995 }]

@@ -1,12 +1,11 @@
 // The command line, the input files and the exit codes.
 import cli
 import io
-import parallel
 import system
 import ./catalog { BadRecords }
-import ./planner
+import ./depot { Depot }
 import ./report
-import ./volume { Copies, Grade, Policy, Title }
+import ./volume { Copies, Grade, Policy }
 
 // Finds the bound journal volumes that a depot can withdraw.
 data Options { command: Command }
@@ -34,7 +33,7 @@ fn read_file<T: Owned>(file: cli.File, parse: fn(Str) -> T fails BadRecords) -> 
   parse(text) catch e { fail Failure.bad_records("{file}", e.problems) }
 }
 
-fn load(titles_file: cli.File, volumes_file: cli.File) -> List<Title> {
+fn load(titles_file: cli.File, volumes_file: cli.File) -> Depot {
   titles = read_file(titles_file, text => catalog.read_titles(text))
   read_file(volumes_file, text => catalog.read_volumes(text, titles))
 }
@@ -42,21 +41,15 @@ fn load(titles_file: cli.File, volumes_file: cli.File) -> List<Title> {
 fn run(command: Command) {
   match command {
     :plan(titles_file, volumes_file, options) => {
-      titles = load(titles_file, volumes_file)
       policy = Policy { copies: options.copies, worst_sound_grade: options.sound }
-      plans = parallel.map(titles, title => planner.plan_title(title, policy))
-      io.with_stdout(write => {
-        if options.csv {
-          report.write_withdrawals(plans, write)
-        } else {
-          report.write_plans(plans, policy, write)
-        }
-      })
+      loaded = load(titles_file, volumes_file)
+      if options.csv {
+        report.print_withdrawals(loaded, policy)
+      } else {
+        report.print_plans(loaded, policy)
+      }
     }
-    :compare(titles_file, volumes_file) => {
-      titles = load(titles_file, volumes_file)
-      io.with_stdout(write => report.write_comparison(titles, write))
-    }
+    :compare(titles_file, volumes_file) => report.print_comparison(load(titles_file, volumes_file))
   } catch io.Error(e) {
     fail Failure.write_failed(e)
   }
@@ -73,6 +66,8 @@ fn main() -> u8 {
         return 1
       }
       :read_failed(e) => return io.report(2, "runplan: {e}")
+      // A reader such as `head` has all that it wants, so this ends quietly, as a C program would.
+      :write_failed(e) if e.reason is :closed => return 141
       :write_failed(e) => return io.report(3, "runplan: the output is incomplete: {e}")
     }
   }

@@ -1,7 +1,8 @@
-import ./samples { bound, title_of }
+import ./samples { Sample, bound, title_of, volumes_of }
 
 // Whether the first volume may go, with these covers, if the rest stay.
-fn allows(volumes: [Volume], covers: [Size], copies: Int = 1) -> Bool {
+fn allows(samples: [Sample], covers: [Size], copies: Int = 1) -> Bool {
+  volumes = volumes_of(samples)
   var decisions = List.filled(volumes.size, Decision.keep)
   decisions[0] = :withdraw(covers)
   title = title_of(volumes)
@@ -30,11 +31,13 @@ test "a cover has to be another volume that exists, is sound and is named once" 
 
 test "a volume that's marked to keep can't go" {
   twin = bound([(0, 4)])
-  expect not allows([Volume { ..twin, must_stay: true }, twin], [1])
+  expect not allows([Sample { ..twin, must_stay: true }, twin], [1])
 }
 
 test "two copies can't each go on the strength of the other, and neither is left undecided" {
-  title = title_of([bound([(0, 4)]), bound([(0, 4)])])
+  twins = [bound([(0, 4)]), bound([(0, 4)])]
+  volumes = volumes_of(twins)
+  title = title_of(volumes)
   expect Plan.checked(title, Policy { copies: 1 }, [:withdraw([1]), :withdraw([0])]) is none
   expect Plan.checked(title, Policy { copies: 1 }, [:keep]) is none
 }

@@ -1,16 +1,17 @@
 import ./numbering { Span }
-import ./samples { bound, plain_issues, random_volumes, title_of }
+import ./samples { Sample, bound, plain_issues, random_volumes, title_of, volumes_of }
 import ./volume { Grade }
 
 type FewCopies = Int where 1 <= it <= 3
 
-fn decisions_for(volumes: [Volume], copies: Int = 1, sound: Grade = :good) -> List<Decision> {
+fn decisions_for(samples: [Sample], copies: Int = 1, sound: Grade = :good) -> List<Decision> {
+  volumes = volumes_of(samples)
   title = title_of(volumes)
   plan_title(title, Policy { copies, worst_sound_grade: sound }).decisions
 }
 
 // A plain model of the rules: whether it's allowed to keep just these volumes.
-fn is_allowed(volumes: [Volume], issues: [List<Int>], copies: Int, is_kept: [Bool]) -> Bool {
+fn is_allowed(volumes: [Sample], issues: [List<Int>], copies: Int, is_kept: [Bool]) -> Bool {
   var sound_copies = Map<Int, Int>()
   for at, volume in volumes {
     if is_kept[at] and volume.grade is :excellent | :good {
@@ -52,7 +53,7 @@ test "the thinner copy stays, and then the one in better condition" {
 }
 
 test "a volume that's marked to keep counts as a copy" {
-  expect decisions_for([bound([(0, 4)]), Volume { ..bound([(0, 4)], 50), must_stay: true }])
+  expect decisions_for([bound([(0, 4)]), Sample { ..bound([(0, 4)], 50), must_stay: true }])
     == [:withdraw([1]), :keep]
 }
 
@@ -62,7 +63,7 @@ test "only the covers that are needed are named" {
 
 test "a title with no volumes has nothing to decide" { expect decisions_for([]).is_empty() }
 
-fn expect_allowed_with_no_spare(volumes: [Volume], copies: Int) {
+fn expect_allowed_with_no_spare(volumes: [Sample], copies: Int) {
   issues = volumes.map(volume => plain_issues(volume))
   var is_kept = decisions_for(volumes, copies).map(decision => decision is :keep)
   expect is_allowed(volumes, issues, copies, is_kept)
@@ -86,7 +87,7 @@ test "the same holds when there are more choices than the search can follow" {
 test "the widest spare is given up first" {
   volumes = [bound([(0, 4)], 10), bound([(0, 4)], 30), bound([(0, 4)], 20)]
   var is_kept = [true, true, true]
-  drop_spares(volumes, Policy { copies: 2 }, [false, false, false], edit is_kept)
+  drop_spares(volumes_of(volumes), Policy { copies: 2 }, [false, false, false], edit is_kept)
   expect is_kept == [true, false, true]
 }
 
@@ -96,7 +97,7 @@ test "one thick volume stays if the thin ones that would replace it take more sh
 }
 
 // The total width of the kept volumes, and then their total wear.
-fn shelf_and_wear(volumes: [Volume], is_kept: [Bool]) -> (Int, Int) {
+fn shelf_and_wear(volumes: [Sample], is_kept: [Bool]) -> (Int, Int) {
   var width = 0, wear = 0
   for at, volume in volumes {
     if is_kept[at] {
@@ -111,7 +112,7 @@ fn shelf_and_wear(volumes: [Volume], is_kept: [Bool]) -> (Int, Int) {
 test "a small title gets the best of all possible plans" (seed: u64, copies: FewCopies) {
   // The issues lie on both sides of the edge between two words.
   volumes = random_volumes(seed, 8, 4, 3).map(volume => {
-    Volume {
+    Sample {
       ..volume,
       issues: volume.issues.map(span => Span { start: span.start + 27, end: span.end + 27 }),
     }

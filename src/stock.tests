@@ -1,6 +1,7 @@
-import ./samples { bound, plain_issues, random_volumes, title_of }
+import ./samples { Sample, bound, plain_issues, random_volumes, title_of, volumes_of }
 
-fn stated(volumes: [Volume], copies: Int) -> (Text, Text) {
+fn stated(samples: [Sample], copies: Int) -> (Text, Text) {
+  volumes = volumes_of(samples)
   title = title_of(volumes)
   found = find_shortfall(title, Policy { copies })
   (title.numbering.describe(found.unheld), title.numbering.describe(found.short))
@@ -16,7 +17,7 @@ test "issues are missing before, between and after the holdings" {
 
 test "unheld and short issues match a plain expansion" (seed: u64) {
   volumes = random_volumes(seed, 10, 40, 6)
-  found = find_shortfall(title_of(volumes), Policy { copies: 2 })
+  found = find_shortfall(title_of(volumes_of(volumes)), Policy { copies: 2 })
   plain = volumes.map(volume => (plain_issues(volume), volume.grade))
   for issue in 0..80 {
     grades =

@@ -14,20 +14,23 @@ pub type Millimeters = Decimal(1)
 pub type Width = Millimeters where 0 < it <= 429_496_729.5
 
 pub data Volume {
-  barcode: Text,
-  branch: Text = "",
-  issues: List<Span> where it.size > 0,  // These are in order and don't touch.
+  barcode: [u8],    // This is UTF-8.
+  branch: u32 = 0,  // This is a position in the depot's list of branches.
+  issues: [Span],   // These are in order and don't touch.
   grade: Grade,
   width: Width,
   must_stay: Bool = false,
-}
+} where issues.size > 0
 
 pub fn Volume.start(self) -> Size { @issues[0].start }
 
 pub fn Volume.end(self) -> Size { @issues[@issues.size - 1].end }
 
-// Its volumes are in order of their first issues.
-pub data Title { name: Text, numbering: Numbering, volumes: List<Volume> }
+// What the titles file says about a title.
+pub data Journal { name: Text, numbering: Numbering }
+
+// A journal and its volumes, which are in order of their first issues.
+pub data Title { name: Str, numbering: read Numbering, volumes: [Volume] }
 
 pub type Copies = Int where it >= 1
 
