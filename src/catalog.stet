@@ -2,7 +2,7 @@
 // a plan that's made from part of the records can't be trusted.
 import csv
 import unicode
-import ./depot { Depot, Packer, Piece }
+import ./depot { Packer, Piece }
 import ./numbering { Numbering, Pattern }
 import ./statement { Range, no_volume }
 import ./volume { Grade, Journal, Volume, Width }
@@ -10,29 +10,33 @@ import ./volume { Grade, Journal, Volume, Width }
 pub data Problem { line: Int, message: Text }
 pub data BadRecords { problems: List<Problem> }
 
-type BadRow { message: Text }
+pub type BadRow { message: Text }
 
 // The rows of the titles file that name one title.
 type Listing { name: Text, first_line: Int, patterns: List<Pattern> = [] }
 
-pub fn read_titles(text: Str) -> List<Journal> {
+// `positions` has each journal's position, by the key of its name.
+pub type Titles { pub journals: List<Journal>, positions: Map<Text, Size> }
+
+pub fn read_titles(text: Str) -> Titles {
   var listings = Map<Text, Listing>()
   each_row(text, ["title", "volumes", "issues"], row => {
-    name = filled_cell(row, "title")
+    name = filled(cell(row, "title"), "title")
     pattern = read_pattern(row)
     edit listing =
       listings.get_or_insert(unicode.name_key(name), Listing { name, first_line: row.line })
     listing.patterns.push(pattern)
   })
 
-  var titles = List<Journal>(), problems = List<Problem>()
-  for _, listing in listings {
+  var titles = Titles { journals: [], positions: Map() }, problems = List<Problem>()
+  for key, listing in listings {
     numbered = Numbering(listing.patterns) catch e {
       problems.push(Problem { line: listing.first_line, message: "{listing.name}: {e.message()}" })
       continue
     }
 
-    titles.push(Journal { name: listing.name, numbering: numbered })
+    titles.positions[key] = titles.journals.size
+    titles.journals.push(Journal { name: listing.name, numbering: numbered })
   }
 
   if not problems.is_empty() { fail BadRecords { problems } }
@@ -46,7 +50,7 @@ fn read_pattern(row: csv.Reader) -> Pattern {
     read_volume_range(row)
   }
 
-  if read_ranges(row, "issues") is [range]
+  if read_ranges(cell(row, "issues"), "issues") is [range]
       and range.last.volume == no_volume
       and range.first.issue is some(first_issue)
       and range.last.issue is some(last_issue) {
@@ -57,7 +61,7 @@ fn read_pattern(row: csv.Reader) -> Pattern {
 }
 
 fn read_volume_range(row: csv.Reader) -> (Int, Int) {
-  if read_ranges(row, "volumes") is [range]
+  if read_ranges(cell(row, "volumes"), "volumes") is [range]
       and range.first.issue is none
       and range.last.issue is none {
     return (range.first.volume, range.last.volume)
@@ -66,70 +70,99 @@ fn read_volume_range(row: csv.Reader) -> (Int, Int) {
   fail BadRow { message: "volumes: expected one range, such as v.1-20" }
 }
 
+// Where the volumes file has each of its columns.
+pub data Columns {
+  barcode: Size,
+  title: Size,
+  holdings: Size,
+  condition: Size,
+  width: Size,
+  branch: Size?,
+  keep: Size?,
+}
+
+pub fn Columns.of(names: [Text]) -> Columns? {
+  Columns {
+    barcode: try names.find("barcode"),
+    title: try names.find("title"),
+    holdings: try names.find("holdings"),
+    condition: try names.find("condition"),
+    width: try names.find("width_mm"),
+    branch: names.find("branch"),
+    keep: names.find("keep"),
+  }
+}
+
 const rows_per_piece = 16_384
 
-pub fn read_volumes(text: Str, take titles: List<Journal>) -> Depot {
-  var title_at = Map<Text, Size>(), barcode_lines = Map<Text, Size>()
-  for at, title in titles { title_at[unicode.name_key(title.name)] = at }
-
-  var pieces = List<Piece>(), packer = Packer(titles.size)
+// Reads any volumes file, a row at a time. The module pieces is much faster, but can't say what's
+// wrong with one.
+pub fn read_volumes(text: Str, titles: Titles) -> List<Piece> {
+  var pieces = List<Piece>(), packer = Packer(titles.journals.size)
+  var barcode_lines = Map<Text, Size>(), columns: Columns? = none
   each_row(text, ["barcode", "title", "holdings", "condition", "width_mm"], row => {
-    barcode = filled_cell(row, "barcode")
+    barcode = filled(cell(row, "barcode"), "barcode")
     first_line = barcode_lines.get_or_insert(unicode.name_key(barcode), row.line)
     if first_line != row.line {
       fail BadRow { message: "barcode: {barcode} is already on line {first_line}" }
     }
 
-    name = filled_cell(row, "title")
-    at = title_at.get(unicode.name_key(name))
-      else fail BadRow { message: "title: {name} isn't in the titles file" }
-    add_volume(edit packer, row, barcode, at, titles[at].numbering)
+    if columns is none { columns = Columns.of(row.names) }
+    add_volume(edit packer, row.row, columns else panic("the header was checked"), titles)
     if packer.count() == rows_per_piece {
-      pieces.push(replace(edit packer, Packer(titles.size)).finish())
+      pieces.push(replace(edit packer, Packer(titles.journals.size)).finish())
     }
   })
 
   pieces.push(packer.finish())
-  Depot(titles, pieces)
+  pieces
 }
 
-fn add_volume(
-  edit packer: Packer,
-  row: csv.Reader,
-  barcode: Str,
-  title: Size,
-  published: Numbering,
-) {
-  issues = published.expand(read_ranges(row, "holdings")) catch numbering.NumberingError(e) {
+// Checks all of a row, except that its barcode is new.
+pub fn add_volume(edit packer: Packer, row: [Text], columns: Columns, titles: Titles) {
+  barcode = filled(trimmed(row, columns.barcode), "barcode")
+  name = filled(trimmed(row, columns.title), "title")
+  title = titles.positions.get(unicode.name_key(name))
+    else fail BadRow { message: "title: {name} isn't in the titles file" }
+
+  ranges = read_ranges(trimmed(row, columns.holdings), "holdings")
+  issues = titles.journals[title].numbering.expand(ranges) catch numbering.NumberingError(e) {
     fail BadRow { message: "holdings: {e.message()}" }
   }
 
-  grade = Grade.from_name(cell(row, "condition").lower_ascii())
+  grade = Grade.from_name(trimmed(row, columns.condition).lower_ascii())
     else fail BadRow { message: "condition: expected excellent, good, fair or poor" }
-  width = read_width(cell(row, "width_mm"))
+  width = read_width(trimmed(row, columns.width))
     else fail BadRow { message: "width_mm: expected a width above 0, such as 42 or 42.5" }
-  must_stay = match cell(row, "keep").lower_ascii() {
+  must_stay = match trimmed(row, columns.keep).lower_ascii() {
     "yes" => true
     "no" | "" => false
     else => fail BadRow { message: "keep: expected yes, no or nothing" }
   }
 
-  branch = packer.branch_number(cell(row, "branch"))
+  branch = packer.branch_number(trimmed(row, columns.branch))
   packer.add(title, Volume { barcode: barcode.bytes, branch, issues, grade, width, must_stay })
 }
 
 fn read_width(text: Str) -> Width? { Width.of(try volume.Millimeters.read(text)) }
 
-fn read_ranges(row: csv.Reader, column: Str) -> List<Range> {
-  statement.parse(cell(row, column)) catch e { fail BadRow { message: "{column}: {e.message}" } }
+fn read_ranges(text: Str, column: Str) -> List<Range> {
+  statement.parse(text) catch e { fail BadRow { message: "{column}: {e.message}" } }
 }
+
+pub fn read_header(text: Str, separator: csv.Separator) -> csv.Reader {
+  var reader = csv.named_reader(text, separator)
+  reader.rename_columns(name => name.trim().lower_ascii())
+  reader
+}
+
+pub fn is_blank(row: [Text]) -> Bool { row.all(each => each.is_blank()) }
 
 // Handles each row that isn't blank, and then fails if any was bad.
 fn each_row(text: Str, required_columns: [Str], handle: fn(csv.Reader) fails BadRow) {
   var problems = List<Problem>()
   {
-    var row = csv.named_reader(text, csv.guess_separator(text))
-    row.rename_columns(name => name.trim().lower_ascii())
+    var row = read_header(text, csv.guess_separator(text))
     missing = required_columns.filter(column => not row.names.any(name => name == column))
     if not missing.is_empty() {
       fail BadRecords {
@@ -138,7 +171,7 @@ fn each_row(text: Str, required_columns: [Str], handle: fn(csv.Reader) fails Bad
     }
 
     while row.next() {
-      if row.row.all(each => each.is_blank()) { continue }
+      if is_blank(row.row) { continue }
       handle(row) catch e {
         problems.push(Problem { line: row.line, message: e.message })
       }
@@ -150,17 +183,18 @@ fn each_row(text: Str, required_columns: [Str], handle: fn(csv.Reader) fails Bad
   if not problems.is_empty() { fail BadRecords { problems } }
 }
 
-// An optional column that the file lacks reads as empty.
 fn cell(row: csv.Reader, column: Str) -> Str {
   from row
 
   unicode.trim(row.get(column) else "")
 }
 
-fn filled_cell(row: csv.Reader, column: Str) -> Str {
-  from row
+// An optional column that the file lacks reads as empty.
+fn trimmed(row: [Text], column: Size?) -> Str { unicode.trim(row[column else return ""]) }
 
-  text = cell(row, column)
+fn filled(text: Str, column: Str) -> Str {
+  from text
+
   if text.is_empty() { fail BadRow { message: "{column}: it's blank" } }
   text
 }

@@ -1,3 +1,4 @@
+import ./depot { Depot }
 import ./samples { contents }
 
 const titles_file = """
@@ -24,14 +25,16 @@ fn volume_problems(text: Str) -> List<Text> {
 }
 
 test "rows of one title make up its numbering" {
-  expect read_titles(titles_file).map(title => "{title.name} {title.numbering.issue_count}")
+  expect read_titles(titles_file).journals
+      .map(title => "{title.name} {title.numbering.issue_count}")
     == ["Acta 10", "Leaflets 50"]
 }
 
 test "volumes are read as a spreadsheet saves them, and sorted" {
   text = "\u{feff}Title;Barcode;Branch;Shelf;Holdings;Condition;Width_mm;Keep\r\n"
     + "ACTA ;b2;East;7;v.2-3;Poor;42.5;Yes\r\n;;;;;;;\r\nActa; b1;;;v.1:no.1,3;good;8;\r\n"
-  expect contents(read_volumes(text, read_titles(titles_file)))
+  titles = read_titles(titles_file)
+  expect contents(Depot(titles.journals, read_volumes(text, titles)))
     == ["Acta|b1||0..1 2..3|good|8.0|false", "Acta|b2|East|4..10|poor|42.5|true"]
 }
 

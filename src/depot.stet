@@ -4,6 +4,7 @@
 // arranged by group, which is a few consecutive titles. A group is then unpacked from all the
 // pieces just before it's needed, and is small enough to stay in the cache while it's worked on.
 import ./numbering { Span }
+import ./ordering { order_by_key }
 import ./put
 import ./volume { Grade, Journal, Millimeters, Title, Volume }
 
@@ -113,7 +114,8 @@ inline fn read_in_full(records: [u8], edit at: Size) -> Size {
 
 pub simd fn Packer.finish(self) -> Piece {
   var order = List.filled(@groups.size, 0)
-  group_ends = order_by_key(edit order, @group_count, at => @groups[at])
+  firsts =
+    order_by_key(order.size, @group_count, at => @groups[at], (place, at) => { order[place] = at })
 
   size = @ends[@ends.size - 1]
   var records = List.filled(size + put.padding, u8(0)), at: Size = 0
@@ -123,25 +125,7 @@ pub simd fn Packer.finish(self) -> Piece {
     placed[rank + 1] = at
   }
 
-  starts = List<Size>.filled_by(@group_count + 1, group => {
-    if group == 0 { 0 } else { placed[group_ends[group - 1]] }
-  })
-
-  Piece { records, starts, branches: @branches.keys() }
-}
-
-// Fills `order` with its own indexes, sorted by their keys, and returns where each key's run ends.
-inline fn order_by_key(edit order: [Int], key_count: Size, key: fn(Size) -> Size) -> List<Size> {
-  var next = List<Size>.filled(key_count, 0), total: Size = 0
-  for at in 0..order.size { next[key(at)] += 1 }
-  for edit count in next { (count, total) = (total, total + count) }
-  for at in 0..order.size {
-    edit place = next[key(at)]
-    order[place] = at
-    place += 1
-  }
-
-  next
+  Piece { records, starts: firsts.map(rank => placed[rank]), branches: @branches.keys() }
 }
 
 // `branch_numbers` has, for each piece, the positions of its own branches among the depot's.
@@ -186,12 +170,12 @@ pub fn Depot.each_title<E>(self, group: Size, visit: fn(Title) fails E) {
 
   var spans = List<Span>()
   entries = @unpack(group, edit spans)
-  (order, title_ends) = sort_entries(entries, journals)
+  (order, title_starts) = sort_entries(entries, journals)
 
   var volumes = List<Volume>()
   for at, journal in journals {
     volumes.clear()
-    for index in order[if at == 0 { 0 } else { title_ends[at - 1] }..title_ends[at]] {
+    for index in order[title_starts[at]..title_starts[at + 1]] {
       entry = entries[index]
       volumes.push(Volume {
         barcode: entry.barcode,
@@ -253,8 +237,8 @@ fn Depot.unpack(self, group: Size, edit spans: List<Span>) -> List<Entry> {
   entries
 }
 
-// Returns the entries' positions in order of title, extent and barcode, and where each title ends.
-// They're dealt into buckets by their first issues, which leaves very few to compare.
+// Returns the entries' positions in order of title, extent and barcode, and where each title
+// starts. They're dealt into buckets by their first issues, which leaves very few to compare.
 fn sort_entries(entries: [Entry], journals: [Journal]) -> (List<Int>, List<Size>) {
   issue_count = journals.sum(journal => journal.numbering.issue_count)
   coarseness = (issue_count / (4 * entries.size + 1)).bit_width()
@@ -266,20 +250,25 @@ fn sort_entries(entries: [Entry], journals: [Journal]) -> (List<Int>, List<Size>
   buckets =
     entries.map(entry => first_buckets[entry.title] + (Int(entry.extent >> 32) >> coarseness))
   var order = List.filled(entries.size, 0)
-  ends = order_by_key(edit order, first_buckets[journals.size], at => buckets[at])
+  starts = order_by_key(
+    order.size,
+    first_buckets[journals.size],
+    at => buckets[at],
+    (place, at) => { order[place] = at },
+  )
 
   var at = 1
   while at < order.size {
     bucket = buckets[order[at]]
     if bucket == buckets[order[at - 1]] {
-      sort_bucket(edit order[at - 1..ends[bucket]], entries)
-      at = ends[bucket]
+      sort_bucket(edit order[at - 1..starts[bucket + 1]], entries)
+      at = starts[bucket + 1]
     }
 
     at += 1
   }
 
-  (order, first_buckets[1..].map(bucket => ends[bucket - 1]))
+  (order, first_buckets.map(bucket => starts[bucket]))
 }
 
 inline fn sort_bucket(edit order: [Int], entries: [Entry]) {

@@ -2,8 +2,9 @@
 import cli
 import io
 import system
-import ./catalog { BadRecords }
-import ./depot { Depot }
+import ./catalog { BadRecords, Titles }
+import ./depot { Depot, Piece }
+import ./pieces
 import ./report
 import ./volume { Copies, Grade, Policy }
 
@@ -28,14 +29,34 @@ type Failure =
   | read_failed(io.Error)
   | write_failed(io.Error)
 
-fn read_file<T: Owned>(file: cli.File, parse: fn(Str) -> T fails BadRecords) -> T {
-  text = io.read_text(file.path()) catch e { fail Failure.read_failed(e) }
-  parse(text) catch e { fail Failure.bad_records("{file}", e.problems) }
+fn read_file<T: Owned>(file: cli.File, parse: fn(Str) -> T fails BadRecords | io.Error) -> T {
+  parse(io.read_text(file.path())) catch failure {
+    match failure {
+      io.Error(e) => fail Failure.read_failed(e)
+      BadRecords(e) => fail Failure.bad_records("{file}", e.problems)
+    }
+  }
 }
 
 fn load(titles_file: cli.File, volumes_file: cli.File) -> Depot {
   titles = read_file(titles_file, text => catalog.read_titles(text))
-  read_file(volumes_file, text => catalog.read_volumes(text, titles))
+  volumes = read_in_place(volumes_file.path(), titles) else read_file(volumes_file, text => {
+    pieces.read_all(:memory(text.bytes), text.size, titles) else catalog.read_volumes(text, titles)
+  })
+
+  Depot(take titles.journals, volumes)
+}
+
+// Returns none if anything is wrong, or it's something like a pipe that can only be read once.
+// Reading it whole then finds out which.
+fn read_in_place(path: Path, titles: Titles) -> List<Piece>? {
+  {
+    if io.stat(path)?.kind != :file { return none }
+    file = io.open(path)
+    file.fail_if_changed(() => pieces.read_all(:file(file), file.size(), titles))
+  } catch io.Error(_) {
+    none
+  }
 }
 
 fn run(command: Command) {

@@ -1,0 +1,80 @@
+// Shows that no barcode is used twice, from hashes alone.
+import parallel
+import ./ordering { order_by_key }
+
+const part_count = 256
+
+// Hashes `text[start..end]`, which 16 more bytes must follow. The case of ASCII letters is ignored.
+pub inline fn hash(text: [u8], start: Size, end: Size) -> u64 {
+  var mixed = u64(end - start) *% 0x9e37_79b9_7f4a_7c15, at = start
+  loop {
+    words = text[at..at + 16]
+    low = folded(words.load_le64(0), end - at) ^ 0xa076_1d64_78bd_642f
+    high = folded(words.load_le64(8), end - at - 8) ^ 0xe703_7ed1_a0b4_28db
+    mixed = stir(stir(mixed ^ low) ^ high)
+    at += 16
+    if at >= end { return mixed }
+  }
+}
+
+inline fn stir(bits: u64) -> u64 {
+  (bits *% 0x8ebc_6af0_9c88_c6e3) ^ bits.mul_high(0x8ebc_6af0_9c88_c6e3)
+}
+
+// The first `size` bytes of the word, with capitals made small.
+inline fn folded(word: u64, size: Int) -> u64 {
+  half = size.clamp(0, 8) * 4
+  (word | ((word & 0x4040_4040_4040_4040) >> 1)) & ~((u64.max_value() <<% half) <<% half)
+}
+
+// The hashes of one piece of the file, arranged in parts that can be searched separately.
+pub type Hashes { hashes: List<u64>, starts: List<Size> }
+
+pub fn Hashes.new(hashes: [u64]) -> Hashes {
+  var arranged = List.filled(hashes.size, u64(0))
+  starts = order_by_key(
+    hashes.size,
+    part_count,
+    at => Int(hashes[at] >> 56),
+    (place, at) => { arranged[place] = hashes[at] },
+  )
+
+  Hashes { hashes: arranged, starts }
+}
+
+fn Hashes.part(self, number: Size) -> [u64] { @hashes[@starts[number]..@starts[number + 1]] }
+
+// If this is false, the barcodes themselves have to be compared.
+pub fn are_surely_distinct(pieces: [Hashes]) -> Bool {
+  is_distinct = parallel.filled_by(part_count, number => is_part_distinct(pieces, number))
+  not is_distinct.has(false)
+}
+
+// Only hashes that were made to collide would come near this.
+const longest_search = 200
+
+fn is_part_distinct(pieces: [Hashes], number: Size) -> Bool {
+  var count = 0
+  for piece in pieces {
+    part = piece.part(number)
+    for at in 0..part.size by 8 { part.prefetch(at) }
+    count += part.size
+  }
+
+  last_slot = (1 << (4 * count).bit_width()) - 1
+  var slots = List.filled(last_slot + 1, u64(0))
+  for piece in pieces {
+    for hashed in piece.part(number) {
+      var at = Int(hashed >> 8) & last_slot, steps = 0
+      while slots[at] != 0 {
+        if slots[at] == (hashed | 1) or steps == longest_search { return false }
+        at = (at + 1) & last_slot
+        steps += 1
+      }
+
+      slots[at] = hashed | 1
+    }
+  }
+
+  true
+}

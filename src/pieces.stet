@@ -1,0 +1,195 @@
+// Reads the volumes file in pieces, on all cores, without holding all of it.
+//
+// This only succeeds with a file that has nothing wrong with it. At the first doubt it gives up,
+// and leaves it to catalog's reader to say what's wrong and on which lines.
+import cores
+import csv
+import io
+import unicode
+import ./barcodes { Hashes }
+import ./catalog { Columns, Titles }
+import ./cells { largest_block, padding }
+import ./depot { Packer, Piece }
+
+pub type Source = file(read io.File) | memory([u8])
+
+fn Source.read_at(self, at: Size, edit buffer: [u8]) -> Size {
+  match self {
+    :file(file) => file.read_at(at, edit buffer)
+    :memory(bytes) => {
+      part = bytes[min(at, bytes.size)..].first_items(buffer.size)
+      buffer[..part.size].copy_from(part)
+      part.size
+    }
+  }
+}
+
+// Tests use smaller sizes.
+pub data Sizes { piece: Size = 1 << 20, block: Size = largest_block }
+  where piece > 0 and block <= largest_block
+
+type Layout { separator: u8, columns: Columns, column_count: Size, header_size: Size }
+
+// The rows at `start..end` in the file.
+type Part { start: Size, end: Size, piece: Piece, hashes: Hashes }
+
+pub fn read_all(
+  source: Source,
+  size: Size,
+  titles: Titles,
+  sizes: Sizes = Sizes {},
+) -> List<Piece>? {
+  layout = try read_layout(source)
+  limits = List<Size>.filled_by(size.ceil_div(sizes.piece), at => (at + 1) * sizes.piece)
+
+  // Each piece supposes that its first line break ends a row. If that was inside a quoted cell, the
+  // piece before it ends somewhere else, and it's read again from there.
+  guesses = cores.map(limits, limit => {
+    start = if limit - sizes.piece <= layout.header_size {
+      layout.header_size
+    } else {
+      try next_line(source, limit - sizes.piece)
+    }
+
+    read_part(source, start, limit, layout, titles, sizes.block)
+  })
+
+  var pieces = List<Piece>(), hashes = List<Hashes>(), end = layout.header_size
+  for at, guess in take guesses {
+    part = match take guess {
+      some(guessed) if guessed.start == end => guessed
+      else => try read_part(source, end, limits[at], layout, titles, sizes.block)
+    }
+
+    end = part.end
+    pieces.push(take part.piece)
+    hashes.push(take part.hashes)
+  }
+
+  if barcodes.are_surely_distinct(hashes) { pieces } else { none }
+}
+
+// The separator is guessed from the first 20 rows.
+const rows_to_guess_from = 32
+
+fn read_layout(source: Source) -> Layout? {
+  var buffer = List<u8>()
+  for size in [1 << 14, 1 << 18, 1 << 22] {
+    buffer.grow_to(size, 0)
+    count = source.read_at(0, edit buffer)
+    head = try buffer[..count].trim_partial_char().utf8()
+    separator = csv.guess_separator(head)
+    if count == size and not has_enough_rows(head, separator) { continue }
+
+    (header, some(_)) = head.cut('\n') else return none
+    reader = catalog.read_header(try head.slice(0, header.size + 1), separator) catch _ {
+      return none
+    }
+
+    columns = try Columns.of(reader.names)
+    return Layout {
+      separator,
+      columns,
+      column_count: reader.names.size,
+      header_size: header.size + 1,
+    }
+  }
+
+  none
+}
+
+fn has_enough_rows(head: Str, separator: csv.Separator) -> Bool {
+  var reader = csv.reader(head, separator)
+  for _ in 0..rows_to_guess_from {
+    if not (reader.next() catch _ { false }) { return false }
+  }
+
+  true
+}
+
+// Returns where the first line starts that's at `from` or after it, if that's nearby.
+fn next_line(source: Source, from: Size) -> Size? {
+  var buffer = [u8(0); 4096]
+  count = source.read_at(from - 1, edit buffer)
+  from + try buffer[..count].find('\n')
+}
+
+// Reads the rows from `start` on that begin before `limit`.
+fn read_part(
+  source: Source,
+  start: Size,
+  limit: Size,
+  layout: Layout,
+  titles: Titles,
+  block_size: Size,
+) -> Part? {
+  var reader = PartReader { layout, titles, packer: Packer(titles.journals.size) }
+  var text = List.filled(block_size + padding, u8(0)), at = start
+  var ends = List.filled(block_size + padding, u16(0))
+  while at < limit {
+    var size = source.read_at(at, edit text[..block_size])
+    if size == 0 { break }
+
+    // The file's last row needn't have a line ending.
+    is_last = size < block_size
+    if is_last and text[size - 1] != '\n' {
+      if text[size - 1] == '\r' { return none }
+      text[size] = '\n'
+      size += 1
+    }
+
+    counts = try cells.find_ends(text, size, layout.separator, edit ends)
+    used = try reader.read_rows(text, ends[..counts.cells], counts.lines, limit - at)
+    if used == 0 or text[..used].utf8() is none { return none }
+    at += used
+  }
+
+  Part { start, end: at, piece: reader.packer.finish(), hashes: Hashes(reader.hashes) }
+}
+
+type PartReader { layout: Layout, titles: read Titles, packer: Packer, hashes: List<u64> = [] }
+
+// Reads the whole rows of a block that begin before `limit`, and returns where they end.
+simd fn PartReader.read_rows(
+  edit self,
+  text: [u8],
+  ends: [u16],
+  lines: Size,
+  limit: Size,
+) -> Size? {
+  columns = @layout.column_count
+  var start: Size = 0, cell: Size = 0, lines_read = 0
+  while start < limit and cell < ends.size {
+    is_empty_line = text[start] == '\n' or text[start] == '\r'
+    if is_empty_line {
+      cell += 1
+    } else {
+      if cell + columns > ends.size { break }
+      row = ends[cell..cell + columns]
+      if text[row[columns - 1]] != '\n' or not @read_any_row(text, start, row) { return none }
+      cell += columns
+    }
+
+    start = Int(ends[cell - 1]) + 1
+    lines_read += 1
+  }
+
+  // This shows that none of those rows was really several short ones.
+  if lines_read + ends[cell..].count(end => text[end] == '\n') == lines { start } else { none }
+}
+
+fn PartReader.read_any_row(edit self, text: [u8], start: Size, ends: [u16]) -> Bool {
+  row = List.filled_by(ends.size, column => {
+    written = text[if column == 0 { start } else { Int(ends[column - 1]) + 1 }..ends[column]]
+    cells.unquoted(written.strip_suffix("\r") else written)
+  })
+
+  if catalog.is_blank(row) { return true }
+  catalog.add_volume(edit @packer, row, @layout.columns, @titles) catch _ { return false }
+
+  var key = unicode.name_key(unicode.trim(row[@layout.columns.barcode])).into_bytes()
+  size = key.size
+  key.grow_by(16, 0)
+  @hashes.push(barcodes.hash(key, 0, size))
+  true
+}
