@@ -1,8 +1,24 @@
-// Shows that no barcode is used twice, from hashes alone.
+// Tells simple barcodes from others, and shows from hashes alone that none is used twice.
+import masks
 import parallel
 import ./ordering { order_by_key }
+import ./words { first_bytes }
 
 const part_count = 256
+
+// Whether `text[start..end]` has nothing to trim, unquote, escape or replace, and its key is just
+// its small letters. There must be 32 bytes from `start` on.
+pub inline fn is_simple(text: [u8], start: Size, end: Size) -> Bool {
+  bytes = text[start..start + 32]
+  allowed = masks.bitmask_x32(k => {
+    byte = bytes[k]
+    (((byte | 0x20) -% 'a') < 26) | ((byte -% '-') <= ':' - '-') | (byte == ' ') | (byte == '_')
+  })
+
+  0 < end - start <= (~allowed).trailing_zeros()
+    and (bytes[0].is_digit() | bytes[0].is_letter())
+    and text[end - 1] != ' '
+}
 
 // Hashes `text[start..end]`, which 16 more bytes must follow. The case of ASCII letters is ignored.
 pub inline fn hash(text: [u8], start: Size, end: Size) -> u64 {
@@ -23,8 +39,7 @@ inline fn stir(bits: u64) -> u64 {
 
 // The first `size` bytes of the word, with capitals made small.
 inline fn folded(word: u64, size: Int) -> u64 {
-  half = size.clamp(0, 8) * 4
-  (word | ((word & 0x4040_4040_4040_4040) >> 1)) & ~((u64.max_value() <<% half) <<% half)
+  first_bytes(word | ((word & 0x4040_4040_4040_4040) >> 1), size.clamp(0, 8))
 }
 
 // The hashes of one piece of the file, arranged in parts that can be searched separately.

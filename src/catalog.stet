@@ -18,6 +18,8 @@ type Listing { name: Text, first_line: Int, patterns: List<Pattern> = [] }
 // `positions` has each journal's position, by the key of its name.
 pub type Titles { pub journals: List<Journal>, positions: Map<Text, Size> }
 
+pub fn Titles.find(self, name: Str) -> Size? { @positions.get(unicode.name_key(name)) }
+
 pub fn read_titles(text: Str) -> Titles {
   var listings = Map<Text, Listing>()
   each_row(text, ["title", "volumes", "issues"], row => {
@@ -122,8 +124,7 @@ pub fn read_volumes(text: Str, titles: Titles) -> List<Piece> {
 pub fn add_volume(edit packer: Packer, row: [Text], columns: Columns, titles: Titles) {
   barcode = filled(trimmed(row, columns.barcode), "barcode")
   name = filled(trimmed(row, columns.title), "title")
-  title = titles.positions.get(unicode.name_key(name))
-    else fail BadRow { message: "title: {name} isn't in the titles file" }
+  title = titles.find(name) else fail BadRow { message: "title: {name} isn't in the titles file" }
 
   ranges = read_ranges(trimmed(row, columns.holdings), "holdings")
   issues = titles.journals[title].numbering.expand(ranges) catch numbering.NumberingError(e) {

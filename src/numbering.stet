@@ -56,7 +56,7 @@ pub fn Numbering.expand(self, ranges: [Range]) -> List<Span> {
 }
 
 // Adds a span that starts no earlier than the last one, and joins the two if they touch.
-pub fn add_span(edit spans: List<Span>, span: Span) {
+pub inline fn add_span(edit spans: List<Span>, span: Span) {
   if spans.last() is some(last) and span.start <= last.end {
     spans[spans.size - 1] = Span { start: last.start, end: max(last.end, span.end) }
   } else {
@@ -66,18 +66,36 @@ pub fn add_span(edit spans: List<Span>, span: Span) {
 
 pub fn count_issues(spans: [Span]) -> Int { spans.sum(span => span.end - span.start) }
 
-fn Numbering.locate(self, point: Point) -> Span {
-  at = @patterns.partition_point(pattern => pattern.last_volume < point.volume)
-  pattern = @patterns.get(at) else fail NumberingError.not_published(point)
-  if point.volume < pattern.first_volume { fail NumberingError.not_published(point) }
+// The issues of one volume: the first one's position and number, and how many there are.
+pub data Run { start: Size, first_issue: u32, size: Size }
 
-  start = @starts[at] + (point.volume - pattern.first_volume) * pattern.issues_per_volume()
-  issue = point.issue else return Span { start, end: start + pattern.issues_per_volume() }
-  if not (pattern.first_issue <= issue <= pattern.last_issue) {
+// Returns none if the volume wasn't published.
+pub inline fn Numbering.run_of(self, volume: Int) -> Run? {
+  at = if @patterns.size == 1 {
+    0
+  } else {
+    @patterns.partition_point(each => each.last_volume < volume)
+  }
+
+  pattern = try @patterns.get(at)
+  if not (pattern.first_volume <= volume <= pattern.last_volume) { return none }
+
+  size = pattern.issues_per_volume()
+  Run {
+    start: @starts[at] + (volume - pattern.first_volume) * size,
+    first_issue: pattern.first_issue,
+    size,
+  }
+}
+
+fn Numbering.locate(self, point: Point) -> Span {
+  run = @run_of(point.volume) else fail NumberingError.not_published(point)
+  issue = point.issue else return Span { start: run.start, end: run.start + run.size }
+  if not (run.first_issue <= issue < run.first_issue + run.size) {
     fail NumberingError.not_published(point)
   }
 
-  position = start + (issue - pattern.first_issue)
+  position = run.start + (issue - run.first_issue)
   Span { start: position, end: position + 1 }
 }
 

@@ -5,11 +5,11 @@
 import cores
 import csv
 import io
-import unicode
 import ./barcodes { Hashes }
 import ./catalog { Columns, Titles }
 import ./cells { largest_block, padding }
-import ./depot { Packer, Piece }
+import ./depot { Piece }
+import ./rows { RowReader, TitleIndex }
 
 pub type Source = file(read io.File) | memory([u8])
 
@@ -40,6 +40,7 @@ pub fn read_all(
   sizes: Sizes = Sizes {},
 ) -> List<Piece>? {
   layout = try read_layout(source)
+  index = TitleIndex(titles)
   limits = List<Size>.filled_by(size.ceil_div(sizes.piece), at => (at + 1) * sizes.piece)
 
   // Each piece supposes that its first line break ends a row. If that was inside a quoted cell, the
@@ -51,14 +52,14 @@ pub fn read_all(
       try next_line(source, limit - sizes.piece)
     }
 
-    read_part(source, start, limit, layout, titles, sizes.block)
+    read_part(source, start, limit, layout, index, sizes.block)
   })
 
   var pieces = List<Piece>(), hashes = List<Hashes>(), end = layout.header_size
   for at, guess in take guesses {
     part = match take guess {
       some(guessed) if guessed.start == end => guessed
-      else => try read_part(source, end, limits[at], layout, titles, sizes.block)
+      else => try read_part(source, end, limits[at], layout, index, sizes.block)
     }
 
     end = part.end
@@ -120,10 +121,10 @@ fn read_part(
   start: Size,
   limit: Size,
   layout: Layout,
-  titles: Titles,
+  index: TitleIndex,
   block_size: Size,
 ) -> Part? {
-  var reader = PartReader { layout, titles, packer: Packer(titles.journals.size) }
+  var reader = RowReader(layout.columns, layout.column_count, index)
   var text = List.filled(block_size + padding, u8(0)), at = start
   var ends = List.filled(block_size + padding, u16(0))
   while at < limit {
@@ -145,51 +146,4 @@ fn read_part(
   }
 
   Part { start, end: at, piece: reader.packer.finish(), hashes: Hashes(reader.hashes) }
-}
-
-type PartReader { layout: Layout, titles: read Titles, packer: Packer, hashes: List<u64> = [] }
-
-// Reads the whole rows of a block that begin before `limit`, and returns where they end.
-simd fn PartReader.read_rows(
-  edit self,
-  text: [u8],
-  ends: [u16],
-  lines: Size,
-  limit: Size,
-) -> Size? {
-  columns = @layout.column_count
-  var start: Size = 0, cell: Size = 0, lines_read = 0
-  while start < limit and cell < ends.size {
-    is_empty_line = text[start] == '\n' or text[start] == '\r'
-    if is_empty_line {
-      cell += 1
-    } else {
-      if cell + columns > ends.size { break }
-      row = ends[cell..cell + columns]
-      if text[row[columns - 1]] != '\n' or not @read_any_row(text, start, row) { return none }
-      cell += columns
-    }
-
-    start = Int(ends[cell - 1]) + 1
-    lines_read += 1
-  }
-
-  // This shows that none of those rows was really several short ones.
-  if lines_read + ends[cell..].count(end => text[end] == '\n') == lines { start } else { none }
-}
-
-fn PartReader.read_any_row(edit self, text: [u8], start: Size, ends: [u16]) -> Bool {
-  row = List.filled_by(ends.size, column => {
-    written = text[if column == 0 { start } else { Int(ends[column - 1]) + 1 }..ends[column]]
-    cells.unquoted(written.strip_suffix("\r") else written)
-  })
-
-  if catalog.is_blank(row) { return true }
-  catalog.add_volume(edit @packer, row, @layout.columns, @titles) catch _ { return false }
-
-  var key = unicode.name_key(unicode.trim(row[@layout.columns.barcode])).into_bytes()
-  size = key.size
-  key.grow_by(16, 0)
-  @hashes.push(barcodes.hash(key, 0, size))
-  true
 }

@@ -19,7 +19,7 @@ const digits = ascii_set("0123456789")
 const letters = ascii_set_where(c => c is 'a'..='z')
 const date_punctuation = ascii_set(" -/:.,")
 
-const parts_of_year: List<Text> = [
+pub const parts_of_year: List<Text> = [
   "january", "february", "march", "april", "may", "june", "july", "august", "september", "october",
   "november", "december", "spring", "summer", "autumn", "fall", "winter",
 ]

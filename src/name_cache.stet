@@ -1,0 +1,69 @@
+// Remembers a number for each of some names, to find it again by the name's exact bytes.
+//
+// A name is left out if its few slots are taken, so no choice of names can make a search long.
+import masks
+import ./words { first_bytes }
+
+// Names are compared this many bytes at a time, so that many must follow one that's looked up.
+const padding = 64
+const slots_to_try = 4
+
+// An entry in `entries` is a name's size, its number and its bytes. A slot has an entry's offset,
+// or 0, where there's an entry that's too long to match anything.
+pub type NameCache { slots: List<u32>, entries: List<u8> }
+
+pub fn NameCache.new(expected_names: Size) -> NameCache {
+  NameCache {
+    slots: List.filled(1 << (4 * expected_names + 4).bit_width(), 0),
+    entries: List.filled(8 + padding, 0xff),
+  }
+}
+
+pub fn NameCache.add(edit self, name: [u8], number: u32) {
+  offset = u32.of(@entries.size - padding) else return
+  size = u16.of(name.size) else return
+  text = concat([name, [0; padding]])
+  hashed = hash(text, 0, name.size)
+  for step in 0..slots_to_try {
+    edit slot = @slots[(hashed + step) & (@slots.size - 1)]
+    if slot != 0 { continue }
+
+    slot = offset
+    @entries.truncate(offset)
+    @entries.put_le32(size)
+    @entries.put_le32(number)
+    @entries.extend(text)
+    return
+  }
+}
+
+pub inline fn NameCache.get(self, text: [u8], start: Size, end: Size) -> u32? {
+  size = end - start
+  hashed = hash(text, start, size)
+  for step in 0..slots_to_try {
+    offset = Int(@slots[(hashed + step) & (@slots.size - 1)])
+    entry = @entries[offset..offset + 8 + padding]
+    if entry.load_le32(0) != size { continue }
+
+    sought = text[start..start + padding]
+    same = masks.bitmask_x64(k => entry[8 + k] == sought[k])
+    if (~same).trailing_zeros() >= size
+        or (size > padding and @entries[offset + 8..offset + 8 + size] == text[start..end]) {
+      return entry.load_le32(4)
+    }
+  }
+
+  none
+}
+
+// Mixes the name's first 16 bytes and its last 16.
+inline fn hash(text: [u8], start: Size, size: Size) -> Size {
+  last = max(size - 8, 0)
+  name = text[start..start + last + 8]
+  kept = first_bytes(u64.max_value(), min(size, 8))
+  mixed = ((name.load_le64(0) & kept) *% 0x9e37_79b9_7f4a_7c15)
+    +% ((name.load_le64(min(8, last)) & kept) *% 0xa076_1d64_78bd_642f)
+    +% ((name.load_le64(max(last - 8, 0)) & kept) *% 0xe703_7ed1_a0b4_28db)
+    +% ((name.load_le64(last) & kept) *% 0x8ebc_6af0_9c88_c6e3)
+  Int(((mixed ^ (mixed >> 32)) *% 0x9e37_79b9_7f4a_7c15) >> 32)
+}

@@ -1,0 +1,161 @@
+// Expands the statements that are written in the usual ways, straight from a file's bytes.
+//
+// It gives up on any other, including every one that's wrong. The module statement has the whole
+// grammar, and this must agree with it wherever it doesn't give up.
+import ./numbering { Numbering, Run, Span, add_span }
+import ./statement { no_volume, parts_of_year }
+import ./words { first_bytes, is_digits, read_digits, small_letters, word_of }
+
+// Replaces `spans` with the issues in `text[start..end]`, or returns false. The byte at `end` is a
+// separator, a quote or a line ending, and 32 more bytes must follow it.
+pub inline fn expand(
+  text: [u8],
+  start: Size,
+  end: Size,
+  published: Numbering,
+  edit spans: List<Span>,
+) -> Bool {
+  spans.clear()
+
+  // A number with no caption continues at the level of the unit before it.
+  var at = start, run = Run { start: 0, first_issue: 0, size: 0 }, is_in_issues = false
+  var range_start: Size = 0, previous = 0, is_range_end = false
+  loop {
+    word = text.load_le64(at)
+    letters = word | small_letters
+    is_bare = u8.wrap(word).is_digit()
+    has_volume_caption = u8.wrap(letters) == 'v'
+    if has_volume_caption | is_bare {
+      if is_bare & (at == start) { return false }
+      caption = 1 + 2 * Int(first_bytes(letters, 3) == word_of("vol"))
+      at += past_period(word, caption) * Int(has_volume_caption)
+    } else {
+      if not is_issue_caption(word) { return false }
+      if at == start {
+        run = published.run_of(no_volume) else return false
+        is_in_issues = true
+      }
+
+      if not is_in_issues { return false }
+      at += past_period(word, 2)
+    }
+
+    var number = read_digits(text, edit at) else return false
+    if has_volume_caption | (not is_in_issues) | (is_bare & (text[at] == ':')) {
+      run = published.run_of(number) else return false
+      if not skip_date(text, edit at, end, may_name_months: false) { return false }
+
+      next = text.load_le64(at)
+      has_colon = u8.wrap(next) == ':'
+      gap = Int(has_colon | (u8.wrap(next) == ' '))
+      caption = next >> (8 * gap)
+      has_caption = is_issue_caption(caption)
+      is_in_issues = has_colon | has_caption
+      if is_in_issues {
+        at += gap + past_period(caption, 2) * Int(has_caption)
+        number = read_digits(text, edit at) else return false
+      }
+    }
+
+    // The positions of the unit's first issue and its last.
+    var first = Int(run.start), last = run.start + run.size - 1
+    if is_in_issues {
+      var last_number = number
+      if text[at] == '/' {
+        at += 1
+        last_number = read_digits(text, edit at) else return false
+      }
+
+      if not (run.first_issue <= number <= last_number < run.first_issue + run.size) {
+        return false
+      }
+
+      if not skip_date(text, edit at, end, may_name_months: true) { return false }
+      (first, last) = (first + number - run.first_issue, first + last_number - run.first_issue)
+    }
+
+    // Going backward is wrong in a range, and between ranges it would take a sort.
+    if first < previous { return false }
+    previous = last
+    if not is_range_end { range_start = first }
+
+    if text[at] == '-' and not is_range_end {
+      at += 1
+      is_range_end = true
+      continue
+    }
+
+    add_span(edit spans, Span { start: range_start, end: last + 1 })
+    if at >= end { return at == end }
+    if text[at] is not ',' | ';' { return false }
+    at += 1 + Int(text[at + 1] == ' ')
+    is_range_end = false
+  }
+}
+
+inline fn is_issue_caption(word: u64) -> Bool {
+  letters = first_bytes(word | small_letters, 2)
+  (letters == word_of("no")) | (letters == word_of("nr"))
+}
+
+// The size of a caption that has this many letters, with any period and space after it.
+inline fn past_period(word: u64, letters: Int) -> Int {
+  require 1 <= letters <= 3
+
+  size = letters + Int(u8.wrap(word >> (8 * letters)) == '.')
+  size + Int(u8.wrap(word >> (8 * size)) == ' ')
+}
+
+// Passes over a date, if there's one next. Returns false if it isn't a usual one.
+inline fn skip_date(text: [u8], edit at: Size, end: Size, may_name_months: Bool) -> Bool {
+  open = at + Int(text[at] == ' ')
+  if text[open] != '(' { return true }
+
+  date = text[open..open + 16]
+  if not is_digits(date.load_le32(1)) { return false }
+  close = 5 + 5 * Int((date[5] == '-') & is_digits(date.load_le32(6)))
+  at = open + close
+  if date[close] != ')' {
+    if may_name_months {
+      if not skip_months(text, edit at, end) { return false }
+    } else if date[close] == '/' and date[close + 1].is_digit() and date[close + 2].is_digit() {
+      at += 3
+    }
+
+    if text[at] != ')' { return false }
+  }
+
+  at += 1
+  at <= end
+}
+
+// Passes over numbers, months and seasons, each of which follows some punctuation.
+inline fn skip_months(text: [u8], edit at: Size, end: Size) -> Bool {
+  while at < end and is_date_punctuation(text[at]) {
+    at += 1
+    if is_date_punctuation(text[at]) { at += 1 }
+
+    word = text.load_le64(at)
+    size = (~word & 0x4040_4040_4040_4040).trailing_zeros() / 8
+    if size == 0 {
+      _ = read_digits(text, edit at)
+    } else {
+      letters = first_bytes(word | small_letters, size)
+      if size < 3 or letters != first_bytes(parts_by_slot[slot_of(letters)], size) { return false }
+      at += size
+    }
+  }
+
+  true
+}
+
+inline fn is_date_punctuation(byte: u8) -> Bool {
+  (byte is ','..='/') | (byte == ':') | (byte == ' ')
+}
+
+// No two months or seasons have the same slot, which depends on just their first three letters.
+inline fn slot_of(letters: u64) -> Int { Int((u32.wrap(letters <<% 8) *% 0xb94067) >> 27) }
+
+const parts_by_slot = List.filled_by(32, slot => {
+  parts_of_year.map(name => word_of(name)).first_where(word => slot_of(word) == slot) else 0
+})
