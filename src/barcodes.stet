@@ -4,12 +4,13 @@ import parallel
 import ./ordering { order_by_key }
 import ./words { first_bytes }
 
+pub const longest_simple = 32
 const part_count = 256
 
 // Whether `text[start..end]` has nothing to trim, unquote, escape or replace, and its key is just
 // its small letters. There must be 32 bytes from `start` on.
 pub inline fn is_simple(text: [u8], start: Size, end: Size) -> Bool {
-  bytes = text[start..start + 32]
+  bytes = text[start..start + longest_simple]
   allowed = masks.bitmask_x32(k => {
     byte = bytes[k]
     (((byte | 0x20) -% 'a') < 26) | ((byte -% '-') <= ':' - '-') | (byte == ' ') | (byte == '_')

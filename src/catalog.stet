@@ -2,6 +2,7 @@
 // a plan that's made from part of the records can't be trusted.
 import csv
 import unicode
+import ./barcodes
 import ./depot { Packer, Piece }
 import ./numbering { Numbering, Pattern }
 import ./statement { Range, no_volume }
@@ -142,7 +143,17 @@ pub fn add_volume(edit packer: Packer, row: [Text], columns: Columns, titles: Ti
   }
 
   branch = packer.branch_number(trimmed(row, columns.branch))
-  packer.add(title, Volume { barcode: barcode.bytes, branch, issues, grade, width, must_stay })
+  has_simple_barcode =
+    barcodes.is_simple(concat([barcode, [0; barcodes.longest_simple]]), 0, barcode.size)
+  packer.add(title, Volume {
+    barcode: barcode.bytes,
+    branch,
+    issues,
+    grade,
+    width,
+    must_stay,
+    has_simple_barcode,
+  })
 }
 
 fn read_width(text: Str) -> Width? { Width.of(try volume.Millimeters.read(text)) }

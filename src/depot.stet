@@ -58,7 +58,10 @@ pub inline fn Packer.add(edit self, title: Size, volume: Volume) {
   at = put_small(
     edit out,
     at,
-    volume.issues.size * 8 + Int(volume.must_stay) * 4 + Int(volume.grade),
+    volume.issues.size * 16
+      + Int(volume.has_simple_barcode) * 8
+      + Int(volume.must_stay) * 4
+      + Int(volume.grade),
   )
   for span in volume.issues {
     at = put_large(edit out, at, span.start)
@@ -151,6 +154,11 @@ pub fn Depot.groups(self) -> List<Size> {
   List<Size>.filled_by(@journals.size.ceil_div(1 << group_shift(@journals.size)), group => group)
 }
 
+// The number of bytes that a group's volumes are packed in.
+pub fn Depot.packed_size(self, group: Size) -> Int {
+  @pieces.sum(piece => piece.starts[group + 1] - piece.starts[group])
+}
+
 // A volume as it's unpacked. Its issues are a range of the group's spans.
 type Entry {
   title: Size,
@@ -184,6 +192,7 @@ pub fn Depot.each_title<E>(self, group: Size, visit: fn(Title) fails E) {
         grade: Grade.all[entry.flags & 3],
         width: Millimeters.units(entry.width),
         must_stay: (entry.flags & 4) != 0,
+        has_simple_barcode: (entry.flags & 8) != 0,
       })
     }
 
@@ -216,7 +225,7 @@ fn Depot.unpack(self, group: Size, edit spans: List<Span>) -> List<Entry> {
       flags = read_small(records, edit at)
 
       first_span = spans.size
-      for _ in 0..flags / 8 {
+      for _ in 0..flags / 16 {
         start = read_large(records, edit at)
         spans.push(Span { start, end: start + read_small(records, edit at) })
       }
@@ -226,10 +235,10 @@ fn Depot.unpack(self, group: Size, edit spans: List<Span>) -> List<Entry> {
         extent: (u64(u32(spans[first_span].start)) << 32) | u32(spans[spans.size - 1].end),
         barcode,
         first_span,
-        span_count: u32(flags / 8),
+        span_count: u32(flags / 16),
         width,
         branch,
-        flags: u8(flags & 7),
+        flags: u8(flags & 15),
       })
     }
   }

@@ -117,19 +117,20 @@ fn Numbering.describe_span(self, span: Span) -> Text {
   "{first.text()}-{last.text()}"
 }
 
-type Issue { volume: Int, number: u32, opens_volume: Bool, closes_volume: Bool }
+pub data Issue { volume: Int, number: u32, opens_volume: Bool, closes_volume: Bool }
 
 fn Issue.text(self) -> Text { Point { volume: @volume, issue: @number }.text() }
 
-fn Numbering.issue_at(self, position: Size) -> Issue {
+pub inline fn Numbering.issue_at(self, position: Size) -> Issue {
   require position < @issue_count
 
-  at = @starts.partition_point(start => start <= position) - 1
+  at = if @starts.size == 1 { 0 } else { @starts.partition_point(start => start <= position) - 1 }
   pattern = @patterns[at]
-  offset = position - @starts[at]
-  number = u32(pattern.first_issue + offset % pattern.issues_per_volume())
+  offset = u32(position - @starts[at])
+  size = u32(pattern.issues_per_volume())
+  number = pattern.first_issue + offset % size
   Issue {
-    volume: pattern.first_volume + offset / pattern.issues_per_volume(),
+    volume: pattern.first_volume + offset / size,
     number,
     opens_volume: number == pattern.first_issue,
     closes_volume: number == pattern.last_issue,

@@ -1,4 +1,6 @@
 // Writes to a buffer that's known to have room. Each function returns where its writing ended.
+import hint
+import ./words { word_of }
 
 // Short texts are copied as two words that overlap, which is quicker than a call.
 pub inline fn bytes(edit out: [u8], at: Size, text: [u8]) -> Size {
@@ -15,7 +17,7 @@ pub inline fn bytes(edit out: [u8], at: Size, text: [u8]) -> Size {
 }
 
 // `padded` may read and write this many bytes past the end of what it copies.
-pub const padding = 64
+pub const padding = 96
 
 // Copies `source[start..end]` in whole blocks, so that the usual size takes no branch.
 pub inline fn padded(edit out: [u8], at: Size, source: [u8], start: Size, end: Size) -> Size {
@@ -29,4 +31,61 @@ pub inline fn padded(edit out: [u8], at: Size, source: [u8], start: Size, end: S
 // still in the cache when they're written.
 pub inline fn make_room(edit buffer: List<u8>, size: Size) {
   if buffer.size < size { buffer.grow_to(size + 8192, 0) }
+}
+
+// Writes a text of at most eight bytes, and may write up to eight.
+pub inline fn short(edit out: [u8], at: Size, text: Str) -> Size {
+  require text.size <= 8
+
+  out.store_le64(at, word_of(text))
+  at + text.size
+}
+
+const digits_of: List<u32> = List.filled_by(10_000, value => u32(word_of("{value}")))
+
+// Writes a number in decimal, and may write up to three bytes past it.
+pub inline fn number(edit out: [u8], at: Size, value: Size) -> Size {
+  if value >= digits_of.size { return long_number(edit out, at, value) }
+
+  digits = digits_of[value]
+  out.store_le32(at, digits)
+  at + (digits.bit_width() + 7) / 8
+}
+
+fn long_number(edit out: [u8], at: Size, value: Size) -> Size {
+  hint.no_inline()
+  end = at + u64(value).ilog10() + 1
+  var left = value
+  for place in reverse at..end { (out[place], left) = (u8('0' + left % 10), left / 10) }
+  end
+}
+
+// Keeps what was written at `at..end` only if it's wanted. That's quicker than a branch that the
+// processor can't predict.
+pub inline fn only_if(is_wanted: Bool, at: Size, end: Size) -> Size {
+  at + (end - at) * Int(is_wanted)
+}
+
+// Texts that are made once and written many times. Text k is at `bytes[starts[k]..starts[k + 1]]`.
+pub type Phrases { bytes: List<u8> = [], starts: List<Size> = [0] }
+
+pub fn Phrases.new() -> Phrases { Phrases {} }
+
+// `write(out, at)` writes a text, of at most `longest` bytes, and returns where it ends.
+pub inline fn Phrases.add_with(edit self, longest: Size, write: fn(edit [u8], Size) -> Size) {
+  at = @starts[@starts.size - 1]
+  make_room(edit @bytes, at + longest + padding)
+  @starts.push(write(edit @bytes, at))
+}
+
+pub fn Phrases.add(edit self, text: Str) {
+  @add_with(text.size, (edit out, at) => bytes(edit out, at, text))
+}
+
+pub fn Phrases.clear(edit self) { @starts.truncate(1) }
+
+pub inline fn Phrases.size_of(self, phrase: Size) -> Size { @starts[phrase + 1] - @starts[phrase] }
+
+pub inline fn Phrases.put(self, edit out: [u8], at: Size, phrase: Size) -> Size {
+  padded(edit out, at, @bytes, @starts[phrase], @starts[phrase + 1])
 }

@@ -1,145 +1,68 @@
-// What the commands print.
+// Works on the depot's groups of titles on all cores, and prints the results in order.
 import cores
 import csv
 import io
-import printf
 import ./depot { Depot }
 import ./issue_masks { IssueMasks, Overlap }
-import ./numbering { Span, count_issues }
-import ./plan { Plan }
+import ./plan_report { Totals }
 import ./planner { plan_title }
-import ./stock
-import ./volume { Millimeters, Policy, Title, Volume }
+import ./printing { barcode_text, printable }
+import ./put { Phrases }
+import ./volume { Policy, Title }
+import ./withdrawal_list
 
-type Totals {
-  volumes: Int = 0,
-  withdrawn: Int = 0,
-  width: Millimeters = 0,
-  freed: Millimeters = 0,
-  unheld_issues: Int = 0,
-  short_issues: Int = 0,
-}
-
-fn Totals.add(edit self, more: Totals) {
-  @volumes += more.volumes
-  @withdrawn += more.withdrawn
-  @width += more.width
-  @freed += more.freed
-  @unheld_issues += more.unheld_issues
-  @short_issues += more.short_issues
-}
-
-fn Totals.space_lines(self) -> Text {
-  "  Withdrawn: {@withdrawn.with_commas()} of {counted(@volumes, "volume", "volumes")}\n"
-    + "  Shelf space freed: {millimeters(@freed)} of {millimeters(@width)}\n"
-}
-
-// Plans the groups on all cores, and prints what `add_plan` writes about their titles, in order.
-fn print_each_plan(
-  depot: Depot,
-  policy: Policy,
-  add_plan: pure fn(Plan, edit List<u8>, edit Totals),
-) -> Totals {
-  cores.fold(
-    depot.groups(),
-    :in_order,
-    Totals {},
-    group => {
-      var out = List<u8>(), totals = Totals {}
-      depot.each_title(group, title => add_plan(plan_title(title, policy), edit out, edit totals))
-      (out, totals)
-    },
-    (edit totals, take done) => {
-      io.write_stdout(done.0)
-      totals.add(done.1)
-    },
-  )
+// Has room for about as much as a group prints, so that it's seldom moved as it grows.
+fn new_output(depot: Depot, group: Size) -> List<u8> {
+  var out = List<u8>()
+  out.reserve(min(16 * depot.packed_size(group), 1 << 22))
+  out
 }
 
 // Prints a section for each title, and then the totals.
 pub fn print_plans(depot: Depot, policy: Policy) {
-  io.write_stdout("Keeping {counted(policy.copies, "sound copy", "sound copies")} of each issue. ")
-  io.write_stdout("Sound means {policy.worst_sound_grade} or better.\n")
+  io.write_stdout(plan_report.heading(policy))
+  branches = plan_report.branch_phrases(depot.branches)
+  totals = cores.fold(
+    depot.groups(),
+    :in_order,
+    Totals {},
+    group => {
+      var out = new_output(depot, group), sums = Totals {}, labels = Phrases()
+      depot.each_title(group, title => {
+        sums.add(
+          plan_report.add_section(edit out, plan_title(title, policy), branches, edit labels)
+        )
+      })
 
-  totals = print_each_plan(depot, policy, (planned, edit out, edit sums) => {
-    (text, subtotals) = title_section(planned, depot.branches)
-    out.extend(text)
-    sums.add(subtotals)
-  })
+      (out, sums)
+    },
+    (edit sums, take done) => {
+      io.write_stdout(done.0)
+      sums.add(done.1)
+    },
+  )
 
-  io.write_stdout("\nAll titles\n{totals.space_lines()}")
-  io.write_stdout("  Held by nobody: {counted(totals.unheld_issues, "issue", "issues")}\n")
-  io.write_stdout("  Short of sound copies: {counted(totals.short_issues, "issue", "issues")}\n")
+  io.write_stdout(totals.closing())
 }
 
-fn title_section(planned: Plan, branches: [Text]) -> (Text, Totals) {
-  title = planned.title
-  shortfall = stock.find_shortfall(title, planned.policy)
-  var text = "\n{printable(title.name)}\n"
-  var totals = Totals {
-    volumes: title.volumes.size,
-    unheld_issues: count_issues(shortfall.unheld),
-    short_issues: count_issues(shortfall.short),
-  }
-
-  labels = title.volumes.map(each => label(title, each, branches[each.branch]))
-  for at, each in title.volumes {
-    totals.width += each.width
-    :withdraw(covers) = planned.decisions[at] else continue
-
-    totals.withdrawn += 1
-    totals.freed += each.width
-    text.add("  Withdraw {labels[at]}, {millimeters(each.width)}\n")
-    for cover in covers { text.add("    covered by {labels[cover]}\n") }
-  }
-
-  text.add(totals.space_lines())
-  text.add("  Held by nobody: {issue_list(title, shortfall.unheld)}\n")
-  text.add("  Short of sound copies: {issue_list(title, shortfall.short)}\n")
-  (text, totals)
-}
-
-fn label(title: Title, bound: Volume, branch: Str) -> Text {
-  place = if branch.is_empty() { "" } else { " ({printable(branch)})" }
-  "{barcode_of(bound)}{place} [{title.numbering.describe(bound.issues)}] {bound.grade}"
-}
-
-fn barcode_of(bound: Volume) -> Text { printable(bound.barcode.utf8_lossy()) }
-
-fn issue_list(title: Title, issues: [Span]) -> Text {
-  if issues.is_empty() { return "none" }
-  "{title.numbering.describe(issues)} ({counted(count_issues(issues), "issue", "issues")})"
-}
-
-fn counted(count: Int, one: Str, many: Str) -> Text {
-  "{count.with_commas()} {if count == 1 { one } else { many }}"
-}
-
-fn millimeters(width: Millimeters) -> Text {
-  "{width.text().without_trailing_zeros().with_commas()} mm"
-}
-
-// Prints a CSV row for each withdrawal, for a spreadsheet or a catalog.
+// Prints a CSV row for each withdrawal.
 pub fn print_withdrawals(depot: Depot, policy: Policy) {
-  io.write_stdout("title,barcode,branch,holdings,condition,width_mm,covered_by\n")
-  _ = print_each_plan(depot, policy, (planned, edit text, edit _totals) => {
-    var out = csv.Writer.for_people(',', line_ending: :lf)
-    title = planned.title
-    for at, each in title.volumes {
-      :withdraw(covers) = planned.decisions[at] else continue
-      out.write_row([
-        printable(title.name),
-        barcode_of(each),
-        printable(depot.branches[each.branch]),
-        title.numbering.describe(each.issues),
-        "{each.grade}",
-        each.width.text(),
-        covers.map(cover => barcode_of(title.volumes[cover])).join(" + "),
-      ])
-    }
+  io.write_stdout(withdrawal_list.header)
+  branches = withdrawal_list.Branches(depot.branches)
+  cores.fold(
+    depot.groups(),
+    :in_order,
+    (),
+    group => {
+      var out = new_output(depot, group)
+      depot.each_title(group, title => {
+        withdrawal_list.add_rows(edit out, plan_title(title, policy), branches)
+      })
 
-    text.extend(out.take_text())
-  })
+      out
+    },
+    (edit _, take out) => io.write_stdout(out),
+  )
 }
 
 // Prints a CSV row for each pair of volumes that share an issue. There can be far more pairs than
@@ -154,7 +77,7 @@ pub fn print_comparison(depot: Depot) {
 fn write_pairs(title: Title, write: fn([u8]) fails io.Error) {
   var out = csv.Writer.for_people(',', line_ending: :lf), found = List<Overlap>()
   name = printable(title.name)
-  barcodes = title.volumes.map(each => barcode_of(each))
+  barcodes = title.volumes.map(each => barcode_text(each))
   masks = IssueMasks(title.volumes)
   var comparer = masks.comparer()
   for at, barcode in barcodes {
@@ -176,6 +99,3 @@ fn write_pairs(title: Title, write: fn([u8]) fails io.Error) {
     write(out.take_text())
   }
 }
-
-// Names come from other people's records, and mustn't be able to forge a line or drive a terminal.
-fn printable(text: Str) -> Text { printf.replace_control_chars(text) }

@@ -140,6 +140,7 @@ inline fn RowReader.read_usual_row(edit self, text: [u8], start: Size, ends: [u1
     grade,
     width: Millimeters.units(tenths),
     must_stay,
+    has_simple_barcode: true,
   })
 
   true

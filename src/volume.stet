@@ -20,6 +20,7 @@ pub data Volume {
   grade: Grade,
   width: Width,
   must_stay: Bool = false,
+  has_simple_barcode: Bool = false,  // If so, it can be printed as it is, even in CSV.
 } where issues.size > 0
 
 pub fn Volume.start(self) -> Size { @issues[0].start }

@@ -1,0 +1,157 @@
+// Compares what's printed with what plain code prints, which formats every line afresh and passes
+// every row through the CSV writer.
+import csv
+import printf
+import random
+import server/scenarios { CommandResult, run_command }
+import ./catalog
+import ./numbering { Span, count_issues }
+import ./plan { Plan }
+import ./stock
+import ./volume { Grade, Millimeters, Volume }
+
+fn safe(text: [u8]) -> Text { printf.replace_control_chars(text.utf8_lossy()) }
+
+fn plain_counted(count: Int, one: Str, many: Str) -> Text {
+  "{count.with_commas()} {if count == 1 { one } else { many }}"
+}
+
+fn plain_width(width: Millimeters) -> Text {
+  "{width.text().without_trailing_zeros().with_commas()} mm"
+}
+
+fn plain_label(title: Title, bound: Volume, branches: [Text]) -> Text {
+  name = branches[bound.branch]
+  branch = if name.is_empty() { "" } else { " ({safe(name)})" }
+  "{safe(bound.barcode)}{branch} [{title.numbering.describe(bound.issues)}] {bound.grade}"
+}
+
+fn plain_issue_list(title: Title, issues: [Span]) -> Text {
+  if issues.is_empty() { return "none" }
+  "{title.numbering.describe(issues)} ({plain_counted(count_issues(issues), "issue", "issues")})"
+}
+
+fn plain_section(planned: Plan, branches: [Text]) -> Text {
+  title = planned.title
+  var text = "\n{safe(title.name)}\n", withdrawn = 0, width: Millimeters = 0, freed: Millimeters = 0
+  for at, each in title.volumes {
+    width += each.width
+    :withdraw(covers) = planned.decisions[at] else continue
+
+    withdrawn += 1
+    freed += each.width
+    text.add("  Withdraw {plain_label(title, each, branches)}, {plain_width(each.width)}\n")
+    for cover in covers {
+      text.add("    covered by {plain_label(title, title.volumes[cover], branches)}\n")
+    }
+  }
+
+  shortfall = stock.find_shortfall(title, planned.policy)
+  text.add("  Withdrawn: {withdrawn} of {plain_counted(title.volumes.size, "volume", "volumes")}\n")
+  text.add("  Shelf space freed: {plain_width(freed)} of {plain_width(width)}\n")
+  text.add("  Held by nobody: {plain_issue_list(title, shortfall.unheld)}\n")
+  text + "  Short of sound copies: {plain_issue_list(title, shortfall.short)}\n"
+}
+
+fn add_plain_withdrawals(edit out: csv.Writer, planned: Plan, branches: [Text]) {
+  title = planned.title
+  for at, each in title.volumes {
+    :withdraw(covers) = planned.decisions[at] else continue
+    out.write_row([
+      safe(title.name),
+      safe(each.barcode),
+      safe(branches[each.branch]),
+      title.numbering.describe(each.issues),
+      "{each.grade}",
+      each.width.text(),
+      covers.map(cover => safe(title.volumes[cover].barcode)).join(" + "),
+    ])
+  }
+}
+
+// Half of the names are ordinary, and the rest have what a spreadsheet or a terminal might act on.
+fn made_up_name(edit rng: random.Rng, ending: Int) -> Text {
+  usual = ["ID", "a", "Z", "7", "39015", " ", "-", ".", "/", ":", "_", "x".repeat(30)]
+  odd = [",", ";", "\"", "=", "+", "@", "'", "(", "é", "\n", "\u{1b}", "\u{202e}", "＝", "\u{feff}"]
+  is_odd = rng.below(2) == 0
+  var name = if is_odd { "" } else { "b" }
+  for _ in 0..rng.below(5) {
+    name.add(
+      if is_odd and rng.below(2) == 0 {
+        odd[rng.below(odd.size)]
+      } else {
+        usual[rng.below(usual.size)]
+      }
+    )
+  }
+
+  "{name}n{ending}"
+}
+
+fn made_up_depot(seed: u64) -> Depot {
+  var rng = random.new(seed)
+  var titles = csv.Writer.for_programs(','), volumes = csv.Writer.for_programs(',')
+  titles.write_row(["title", "volumes", "issues"])
+  volumes.write_row(["barcode", "title", "holdings", "condition", "width_mm", "branch"])
+
+  places = (
+    "no.98 no.99 no.100 v.9:no.1 v.9:no.2 v.10:no.1 v.10:no.2 v.10000:no.9999 "
+      + "v.10000:no.10000 v.10001:no.9999 v.10001:no.10000"
+  ).words().map(place => "{place}")
+  branches: List<Text> = ["", "East", made_up_name(edit rng, 0)]
+  for title in 0..2 {
+    name = made_up_name(edit rng, title)
+    titles.write_row([name, "", "no.98-100"])
+    titles.write_row([name, "v.9-10", "no.1-2"])
+    titles.write_row([name, "v.10000-10001", "no.9999-10000"])
+    for number in 0..rng.below(16) {
+      ranges = List.filled_by(1 + rng.below(2), at => {
+        first = 3 * at + rng.below(places.size - 3 * at)  // After a volume, "no.98" would be in it.
+        "{places[first]}-{places[min(first + rng.below(5), places.size - 1)]}"
+      })
+
+      volumes.write_row([
+        if rng.below(4) == 0 {
+          made_up_name(edit rng, 100 * title + number)
+        } else {
+          "c{title}.{number}"
+        },
+        name,
+        ranges.join(", "),
+        Grade.all[rng.below(3)].name,
+        ["7", "0.5", "42.5", "999.9", "1000", "429496729.5"][rng.below(6)],
+        branches[rng.below(3)],
+      ])
+    }
+  }
+
+  known = catalog.read_titles(titles.take_text())
+  Depot(known.journals, catalog.read_volumes(volumes.take_text(), known))
+}
+
+test "the report and the withdrawal list are what plain code prints" (seed: u64) {
+  depot = made_up_depot(seed)
+  policy = Policy { copies: 1 + Int(seed % 2) }
+  var report = List<u8>(), list = copy withdrawal_list.header.bytes, labels = Phrases()
+  var plain_report = "", plain_list = csv.Writer.for_people(',', line_ending: :lf)
+  plain_list.write_row([
+    "title", "barcode", "branch", "holdings", "condition", "width_mm", "covered_by",
+  ])
+  for group in depot.groups() {
+    depot.each_title(group, title => {
+      planned = plan_title(title, policy)
+      _ = plan_report.add_section(
+        edit report,
+        planned,
+        plan_report.branch_phrases(depot.branches),
+        edit labels,
+      )
+      withdrawal_list.add_rows(edit list, planned, withdrawal_list.Branches(depot.branches))
+      plain_report.add(plain_section(planned, depot.branches))
+      add_plain_withdrawals(edit plain_list, planned, depot.branches)
+    })
+  }
+
+  expect report.utf8_lossy() == plain_report
+  expect list.utf8_lossy() == plain_list.take_text()
+}
