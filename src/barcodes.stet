@@ -11,13 +11,15 @@ const part_count = 256
 // its small letters. There must be 32 bytes from `start` on.
 pub inline fn is_simple(text: [u8], start: Size, end: Size) -> Bool {
   bytes = text[start..start + longest_simple]
-  allowed = masks.bitmask_x32(k => {
-    byte = bytes[k]
-    (((byte | 0x20) -% 'a') < 26) | ((byte -% '-') <= ':' - '-') | (byte == ' ') | (byte == '_')
-  })
+  alphanumeric: u64 =
+    masks.bitmask_x32(k => (((bytes[k] | 0x20) -% 'a') < 26) | ((bytes[k] -% '0') < 10))
+  punctuation: u64 =
+    masks.bitmask_x32(k => ('.' <= bytes[k] <= ':') | (bytes[k] == ' ') | (bytes[k] == '_'))
 
-  0 < end - start <= (~allowed).trailing_zeros()
-    and (bytes[0].is_digit() | bytes[0].is_letter())
+  // After anything but a letter or a digit, the CSV writer takes a hyphen for a sign.
+  hyphens = (alphanumeric << 1) & masks.bitmask_x32(k => bytes[k] == '-')
+  0 < end - start <= (~(alphanumeric | punctuation | hyphens)).trailing_zeros()
+    and (alphanumeric & 1) == 1
     and text[end - 1] != ' '
 }
 

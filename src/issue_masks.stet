@@ -100,15 +100,16 @@ pub inline fn Word.each_issue(self, visit: fn(Size)) {
 // How one volume's issues stand to those of another that it overlaps.
 pub type Relation = same | contains | within | overlaps
 
-pub fn IssueMasks.relation(self, volume: Size, overlap: Overlap) -> Relation {
-  relation_of(overlap.shared == @sizes[volume], overlap.shared == @sizes[overlap.other])
-}
-
-table relation_of(shares_all_of_its_own: Bool, shares_all_of_the_other: Bool) -> Relation {
+pub table relation_of(shares_all_of_its_own: Bool, shares_all_of_the_other: Bool) -> Relation {
   true  | true  => :same
   false | true  => :contains
   true  | false => :within
   false | false => :overlaps
+}
+
+// No more volumes than this overlap it.
+pub fn IssueMasks.most_overlaps(self, volume: Size) -> Int {
+  min(lanes * @mask(volume).sum(word => @tiles_by_column[word.column].size), @sizes.size)
 }
 
 // Scratch space for comparing. Between calls, every count is zero and no group is touched.

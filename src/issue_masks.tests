@@ -27,9 +27,10 @@ fn expect_plain_answers(volumes: [Sample]) {
     }
 
     comparer.find_overlaps(at, edit found)
-    expect found == expected
+    expect found == expected and found.size <= built.most_overlaps(at)
     for overlap in found {
-      expect built.relation(at, overlap) == plain_relation(own, plain[overlap.other])
+      is_all = [at, overlap.other].map(volume => overlap.shared == built.issue_count(volume))
+      expect relation_of(is_all[0], is_all[1]) == plain_relation(own, plain[overlap.other])
     }
   }
 }

@@ -1,14 +1,13 @@
 // Works on the depot's groups of titles on all cores, and prints the results in order.
 import cores
-import csv
 import io
+import parallel
+import ./comparison { Comparison, Stretch }
 import ./depot { Depot }
-import ./issue_masks { IssueMasks, Overlap }
 import ./plan_report { Totals }
 import ./planner { plan_title }
-import ./printing { barcode_text, printable }
 import ./put { Phrases }
-import ./volume { Policy, Title }
+import ./volume { Policy }
 import ./withdrawal_list
 
 // Has room for about as much as a group prints, so that it's seldom moved as it grows.
@@ -65,37 +64,56 @@ pub fn print_withdrawals(depot: Depot, policy: Policy) {
   )
 }
 
-// Prints a CSV row for each pair of volumes that share an issue. There can be far more pairs than
-// volumes, so the rows are printed as they're found.
+// There can be far more pairs than volumes. So a batch of groups is made ready to compare, and its
+// rows are then written in jobs of a limited size.
+const batch_size = 1 << 21
+const job_size = 1 << 20
+
+// Prints a CSV row for each pair of volumes that share an issue.
 pub fn print_comparison(depot: Depot) {
-  io.write_stdout("title,volume,relation,other,shared,volume_issues,other_issues\n")
-  io.with_stdout(add => {
-    for group in depot.groups() { depot.each_title(group, title => write_pairs(title, add)) }
-  })
-}
+  io.write_stdout(comparison.header)
+  groups = depot.groups()
+  for batch in batches(groups, batch_size, group => depot.packed_size(group)) {
+    titles = parallel.map(batch, group => {
+      var found = List<Comparison>()
+      depot.each_title(group, title => found.push(Comparison(title, job_size / 2)))
+      found
+    })
 
-fn write_pairs(title: Title, write: fn([u8]) fails io.Error) {
-  var out = csv.Writer.for_people(',', line_ending: :lf), found = List<Overlap>()
-  name = printable(title.name)
-  barcodes = title.volumes.map(each => barcode_text(each))
-  masks = IssueMasks(title.volumes)
-  var comparer = masks.comparer()
-  for at, barcode in barcodes {
-    comparer.find_overlaps(at, edit found)
-    for overlap in found {
-      if overlap.other < at { continue }
-
-      for cell in [name[..], barcode, masks.relation(at, overlap).name, barcodes[overlap.other]] {
-        out.write_cell(cell)
+    var stretches = List<(read Comparison, Stretch)>()
+    for group in titles {
+      for title in group {
+        for stretch in title.stretches { stretches.push((title, stretch)) }
       }
-
-      for count in [Int(overlap.shared), masks.issue_count(at), masks.issue_count(overlap.other)] {
-        out.write_cell("{count}")
-      }
-
-      out.end_row()
     }
 
-    write(out.take_text())
+    cores.fold(
+      batches(stretches, job_size / 2, each => each.1.size),
+      :in_order,
+      (),
+      job => {
+        var out = List<u8>()
+        out.reserve(job_size)
+        for (title, stretch) in job { title.add_rows(edit out, stretch) }
+        out
+      },
+      (edit _, take out) => io.write_stdout(out),
+    )
   }
+}
+
+// Cuts `items` after each one that brings a batch up to `size`.
+fn batches<T: Any>(items: [T], size: Int, size_of: fn(T) -> Int) -> List<[T]> {
+  from items
+
+  var found = List<[T]>(), start: Size = 0, total = 0
+  for at, item in items {
+    total += size_of(item)
+    if total >= size or at == items.size - 1 {
+      found.push(items[start..at + 1])
+      (start, total) = (at + 1, 0)
+    }
+  }
+
+  found
 }

@@ -3,12 +3,13 @@
 import csv
 import printf
 import random
-import server/scenarios { CommandResult, run_command }
 import ./catalog
+import ./issue_masks { IssueMasks, Overlap, relation_of }
 import ./numbering { Span, count_issues }
 import ./plan { Plan }
+import ./samples { random_volumes, title_of, volumes_of }
 import ./stock
-import ./volume { Grade, Millimeters, Volume }
+import ./volume { Grade, Millimeters, Title, Volume }
 
 fn safe(text: [u8]) -> Text { printf.replace_control_chars(text.utf8_lossy()) }
 
@@ -154,4 +155,54 @@ test "the report and the withdrawal list are what plain code prints" (seed: u64)
 
   expect report.utf8_lossy() == plain_report
   expect list.utf8_lossy() == plain_list.take_text()
+}
+
+fn plain_comparison(title: Title) -> Text {
+  var out = csv.Writer.for_people(',', line_ending: :lf), found = List<Overlap>()
+  out.write_row(["title", "volume"])
+  _ = out.take_text()
+
+  masks = IssueMasks(title.volumes)
+  var comparer = masks.comparer()
+  for at, bound in title.volumes {
+    comparer.find_overlaps(at, edit found)
+    for overlap in found {
+      if overlap.other < at { continue }
+      (size, other_size) = (masks.issue_count(at), masks.issue_count(overlap.other))
+      out.write_cell(safe(title.name))
+      out.write_cell(safe(bound.barcode))
+      out.write_cell(relation_of(overlap.shared == size, overlap.shared == other_size).name)
+      out.write_cell(safe(title.volumes[overlap.other].barcode))
+      for count in [Int(overlap.shared), size, other_size] { out.write_cell("{count}") }
+      out.end_row()
+    }
+  }
+
+  out.take_text()
+}
+
+fn expect_plain_comparison(title: Title, stretch_size: Int) {
+  var out = List<u8>()
+  compared = Comparison(title, stretch_size)
+  for stretch in compared.stretches { compared.add_rows(edit out, stretch) }
+  expect out.utf8_lossy() == plain_comparison(title)
+}
+
+test "the comparison is what plain code prints, whatever the names" (seed: u64) {
+  depot = made_up_depot(seed)
+  for group in depot.groups() {
+    depot.each_title(group, title => expect_plain_comparison(title, 3000))
+  }
+}
+
+test "the comparison is what plain code prints, for short volumes and long ones" (seed: u64) {
+  samples = random_volumes(seed, 40, [3, 100][Int(seed % 2)], [2, 6, 40][Int(seed % 3)])
+  names = List.filled_by(samples.size, at => "{at}".pad_start(at % 33, 'b'))
+  var volumes = volumes_of(samples)
+  for at, edit bound in volumes {
+    (bound.barcode, bound.has_simple_barcode) = (names[at].bytes, true)
+  }
+
+  name = "t".repeat([1, 40, 94, 95][Int(seed / 6 % 4)])
+  expect_plain_comparison(Title { ..title_of(volumes), name }, 20_000)
 }
