@@ -1,7 +1,10 @@
 // Chooses the volumes of a title to keep, and the covers to name for the rest.
+import ./histories { cost_scale }
 import ./issue_masks { IssueMasks, Overlap }
 import ./plan { Decision, Plan }
 import ./search { Candidate, cheapest_cover }
+import ./short_masks { ShortMasks, Tally }
+import ./short_search
 import ./stock { count_copies }
 import ./volume { Policy, Title, Volume }
 
@@ -14,14 +17,43 @@ pub fn plan_title(title: Title, policy: Policy) -> Plan {
   candidates = find_candidates(volumes, policy, is_pinned)
 
   var is_kept = copy is_pinned
-  for at in cheapest_cover(masks, candidates, find_needs(volumes, policy, is_pinned)) {
-    is_kept[at] = true
-  }
+  chosen = short_cover(volumes, policy, is_pinned, candidates)
+    else cheapest_cover(masks, candidates, find_needs(volumes, policy, is_pinned))
+  for at in chosen { is_kept[at] = true }
 
   drop_spares(volumes, policy, is_pinned, edit is_kept)
 
   Plan.checked(title, policy, decide(volumes, policy, masks, is_kept))
     else panic("the chosen volumes should cover every withdrawal")
+}
+
+fn short_cover(
+  volumes: [Volume],
+  policy: Policy,
+  is_pinned: [Bool],
+  candidates: [Candidate],
+) -> List<Size>? {
+  short = try ShortMasks.of(volumes)
+  free = short.select(candidates.map(each => u32(each.volume)))
+  costs = candidates.map(
+    each => volumes[each.volume].width.units * cost_scale + volumes[each.volume].grade.wear
+  )
+  pinned = short.select(
+    List
+      .filled_by(volumes.size, at => u32(at))
+      .filter(at => is_pinned[at] and policy.is_sound(volumes[at]))
+  )
+
+  end = volumes.last()?.start() else 0
+  cover = try match policy.copies {
+    1 => short_search.cheapest_cover<1>(free, costs, Tally.of<1>(pinned, end))
+    2 => short_search.cheapest_cover<2>(free, costs, Tally.of<2>(pinned, end))
+    3 => short_search.cheapest_cover<3>(free, costs, Tally.of<3>(pinned, end))
+    4 => short_search.cheapest_cover<4>(free, costs, Tally.of<4>(pinned, end))
+    else => none
+  }
+
+  cover.kept.map(at => candidates[at].volume)
 }
 
 // A pinned volume stays whatever else does, because staff said so or it has an issue that's short.

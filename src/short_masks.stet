@@ -87,3 +87,31 @@ pub inline fn ShortMasks.most_later_overlaps(self, volume: Size) -> Size {
   while volume + count < @count() and @starts[volume + count + 1] < end { count += lanes }
   count
 }
+
+// Counts the copies of each issue, up to n. Level l has the issues with more than l copies.
+pub type Tally<n> { columns: List<[u32; n]> }
+
+// Counts the volumes of `counted`, for the issues before `end`.
+pub inline fn Tally.of<n>(counted: ShortMasks, end: Size) -> Tally<n> {
+  var columns = List.filled(end / reach + 2, [u32(0); n])
+  for at in 0..counted.count() {
+    start = Int(counted.starts[at])
+    wide = u64(counted.bits[at]) << (start % reach)
+    edit pair = columns[start / reach..start / reach + 2]
+    add_copy(edit pair[0], u32.wrap(wide))
+    add_copy(edit pair[1], u32(wide >> reach))
+  }
+
+  Tally { columns }
+}
+
+pub inline fn add_copy<n>(edit levels: [u32; n], issues: u32) {
+  for level in reverse 1..n { levels[level] |= levels[level - 1] & issues }
+  levels[0] |= issues
+}
+
+// Which of the 32 issues from `start` on have more than `level` copies.
+pub inline fn Tally.above(self, level: Size, start: Size) -> u32 {
+  pair = @columns[start / reach..start / reach + 2]
+  u32.wrap(((u64(pair[1][level]) << reach) | pair[0][level]) >> (start % reach))
+}
