@@ -2,30 +2,48 @@
 // directly, so a slip in the masks or the search can't put an unsafe withdrawal in a report.
 import ./volume { Policy, Title, Volume }
 
-// A decision is about a whole volume. `covers` has positions in the title's volumes, in order.
-pub type Decision = keep | withdraw(covers: List<Size>)
+// A decision is about a whole volume. A withdrawal has a range of the list of covers.
+pub type Decision = keep | withdraw(from: Size, to: Size)
+
+// A cover is a position in the title's volumes, and a withdrawal's are in order.
+pub data Decisions { by_volume: List<Decision> = [], covers: List<Size> = [] }
+
+pub fn Decisions.keep(edit self) { @by_volume.push(:keep) }
+
+pub fn Decisions.withdraw(edit self, covers: [Size]) {
+  @by_volume.push(:withdraw(@covers.size, @covers.size + covers.size))
+  @covers.extend(covers)
+}
+
+// Returns none if the volume stays.
+pub inline fn Decisions.covers_of(self, volume: Size) -> [Size]? {
+  :withdraw(from, to) = @by_volume[volume] else return none
+  @covers[from..to]
+}
 
 pub type Plan {
   pub readonly title: read Title,
   pub readonly policy: Policy,
-  pub readonly decisions: List<Decision>,
+  pub readonly decided: Decisions,
 }
-  claim is_safe(@title.volumes, @policy, @decisions)
+  claim is_safe(@title.volumes, @policy, @decided)
 
 // Returns none unless there's a decision for each volume, and each withdrawal is covered.
-pub fn Plan.checked(title: Title, policy: Policy, take decisions: List<Decision>) -> Plan? {
-  claim (result is not none) == is_safe(title.volumes, policy, old decisions)
+pub fn Plan.checked(title: Title, policy: Policy, take decided: Decisions) -> Plan? {
+  claim (result is not none) == is_safe(title.volumes, policy, old decided)
 
-  volumes = title.volumes[..]
-  if decisions.size != volumes.size { return none }
-  for at, decision in decisions {
-    :withdraw(covers) = decision else continue
-    if volumes[at].must_stay { return none }
-    if not check_covers(volumes, policy, decisions, covers) { return none }
+  volumes = title.volumes
+  if decided.by_volume.size != volumes.size { return none }
+  for at, decision in decided.by_volume {
+    :withdraw(from, to) = decision else continue
+    if volumes[at].must_stay or not (from <= to <= decided.covers.size) { return none }
+
+    covers = decided.covers[from..to]
+    if not check_covers(volumes, policy, decided.by_volume, covers) { return none }
     if not check_issues(volumes, policy, volumes[at], covers) { return none }
   }
 
-  Plan { title, policy, decisions }
+  Plan { title, policy, decided }
 }
 
 fn check_covers(volumes: [Volume], policy: Policy, decisions: [Decision], covers: [Size]) -> Bool {
@@ -101,12 +119,13 @@ spec fn has_enough_copies(
   }
 }
 
-spec fn is_safe(volumes: [Volume], policy: Policy, decisions: [Decision]) -> Bool {
-  decisions.size == volumes.size and every at, decision in decisions {
-    if decision is :withdraw(covers) {
+spec fn is_safe(volumes: [Volume], policy: Policy, decided: Decisions) -> Bool {
+  decided.by_volume.size == volumes.size and every at, decision in decided.by_volume {
+    if decision is :withdraw(from, to) {
       not volumes[at].must_stay
-        and are_retained_and_sound(volumes, policy, decisions, covers)
-        and has_enough_copies(volumes, policy, volumes[at], covers)
+        and from <= to <= decided.covers.size
+        and are_retained_and_sound(volumes, policy, decided.by_volume, decided.covers[from..to])
+        and has_enough_copies(volumes, policy, volumes[at], decided.covers[from..to])
     }
   }
 }
@@ -125,7 +144,7 @@ spec fn sound_copies_after(plan: Plan, issue: Int, count: Int) -> Int {
 
   if count <= 0 or count > plan.title.volumes.size { return 0 }
   volume = plan.title.volumes[count - 1]
-  stays = plan.decisions[count - 1] is :keep
+  stays = plan.decided.by_volume[count - 1] is :keep
   sound_copies_after(plan, issue, count - 1)
     + Int(stays and holds(volume, issue) and is_sound(volume, plan.policy))
 }
@@ -142,11 +161,11 @@ pub proof fn no_issue_is_left_short(plan: Plan, issue: Int) {
 pub proof fn no_issue_is_lost(plan: Plan, holder: Size, issue: Int) {
   require holder < plan.title.volumes.size, holds(plan.title.volumes[holder], issue)
   claim any at, volume in plan.title.volumes {
-    plan.decisions[at] is :keep and holds(volume, issue)
+    plan.decided.by_volume[at] is :keep and holds(volume, issue)
   }
 
-  if plan.decisions[holder] is :withdraw(covers) {
-    prove copies_among(plan.title.volumes, covers, issue) >= 1
+  if plan.decided.by_volume[holder] is :withdraw(from, to) {
+    prove copies_among(plan.title.volumes, plan.decided.covers[from..to], issue) >= 1
   }
 }
 
@@ -157,9 +176,9 @@ proof fn is_untouched_or_covered(plan: Plan, issue: Int, count: Int) {
 
   if count == 0 { return }
   is_untouched_or_covered(plan, issue, count - 1)
-  if plan.decisions[count - 1] is :withdraw(covers)
+  if plan.decided.by_volume[count - 1] is :withdraw(from, to)
       and holds(plan.title.volumes[count - 1], issue) {
-    covers_are_copies(plan, covers, issue, plan.title.volumes.size)
+    covers_are_copies(plan, plan.decided.covers[from..to], issue, plan.title.volumes.size)
   }
 }
 
@@ -167,7 +186,7 @@ proof fn is_untouched_or_covered(plan: Plan, issue: Int, count: Int) {
 proof fn covers_are_copies(plan: Plan, covers: [Size], issue: Int, count: Int) {
   require 0 <= count <= plan.title.volumes.size,
     covers.is_empty() or covers[covers.size - 1] < count
-  require are_retained_and_sound(plan.title.volumes, plan.policy, plan.decisions, covers)
+  require are_retained_and_sound(plan.title.volumes, plan.policy, plan.decided.by_volume, covers)
   claim copies_among(plan.title.volumes, covers, issue) <= sound_copies_after(plan, issue, count)
 
   if covers.is_empty() { return }

@@ -3,8 +3,9 @@ import ./samples { Sample, bound, title_of, volumes_of }
 // Whether the first volume may go, with these covers, if the rest stay.
 fn allows(samples: [Sample], covers: [Size], copies: Int = 1) -> Bool {
   volumes = volumes_of(samples)
-  var decisions = List.filled(volumes.size, Decision.keep)
-  decisions[0] = :withdraw(covers)
+  var decisions = Decisions {}
+  decisions.withdraw(covers)
+  for _ in 1..volumes.size { decisions.keep() }
   title = title_of(volumes)
   Plan.checked(title, Policy { copies }, decisions) is not none
 }
@@ -38,6 +39,16 @@ test "two copies can't each go on the strength of the other, and neither is left
   twins = [bound([(0, 4)]), bound([(0, 4)])]
   volumes = volumes_of(twins)
   title = title_of(volumes)
-  expect Plan.checked(title, Policy { copies: 1 }, [:withdraw([1]), :withdraw([0])]) is none
-  expect Plan.checked(title, Policy { copies: 1 }, [:keep]) is none
+  for by_volume in [[Decision.withdraw(0, 1), :withdraw(1, 2)].list(), [Decision.keep].list()] {
+    expect Plan.checked(title, Policy { copies: 1 }, Decisions { by_volume, covers: [1, 0] })
+      is none
+  }
+}
+
+test "a withdrawal's covers have to be in the list" {
+  twins = [bound([(0, 4)]), bound([(0, 4)])]
+  volumes = volumes_of(twins)
+  (from, to) = each((0, 1), (0, 2), (1, 0))
+  decided = Decisions { by_volume: [:withdraw(from, to), :keep], covers: [1] }
+  expect (Plan.checked(title_of(volumes), Policy { copies: 1 }, decided) is not none) == (to == 1)
 }

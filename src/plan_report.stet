@@ -104,7 +104,7 @@ simd fn add_withdrawals(edit out: List<u8>, planned: Plan, labels: Phrases, edit
   var at = out.size
   for number, bound in planned.title.volumes {
     totals.width += bound.width
-    :withdraw(covers) = planned.decisions[number] else continue
+    covers = planned.decided.covers_of(number) else continue
 
     totals.withdrawn += 1
     totals.freed += bound.width

@@ -1,59 +1,54 @@
 // Chooses the volumes of a title to keep, and the covers to name for the rest.
-import ./histories { cost_scale }
+//
+// The steps here work for any title. Most titles have short masks and take those of short_planner.
 import ./issue_masks { IssueMasks, Overlap }
-import ./plan { Decision, Plan }
+import ./plan { Decisions, Plan }
 import ./search { Candidate, cheapest_cover }
-import ./short_masks { ShortMasks, Tally }
-import ./short_search
+import ./short_masks { ShortMasks }
+import ./short_planner
 import ./stock { count_copies }
 import ./volume { Policy, Title, Volume }
 
 pub fn plan_title(title: Title, policy: Policy) -> Plan {
   from title
 
-  volumes = title.volumes[..]
+  decided = plan_if_short(title.volumes, policy) else plan_any(title.volumes, policy)
+  Plan.checked(title, policy, decided)
+    else panic("the chosen volumes should cover every withdrawal")
+}
+
+fn plan_if_short(volumes: [Volume], policy: Policy) -> Decisions? {
+  match policy.copies {
+    1 => plan_short<1>(volumes, policy)
+    2 => plan_short<2>(volumes, policy)
+    3 => plan_short<3>(volumes, policy)
+    4 => plan_short<4>(volumes, policy)
+    else => none
+  }
+}
+
+fn plan_short<n>(volumes: [Volume], policy: Policy) -> Decisions? {
+  masks = try ShortMasks.of(volumes)
+  var selected = try short_planner.select<n>(volumes, policy, masks)
+  if selected.may_have_spares {
+    drop_spares(volumes, policy, selected.is_pinned, edit selected.is_kept)
+  }
+
+  short_planner.decide<n>(volumes, policy, masks, selected.is_kept)
+}
+
+fn plan_any(volumes: [Volume], policy: Policy) -> Decisions {
   masks = IssueMasks(volumes)
   is_pinned = find_pinned(volumes, policy)
   candidates = find_candidates(volumes, policy, is_pinned)
 
   var is_kept = copy is_pinned
-  chosen = short_cover(volumes, policy, is_pinned, candidates)
-    else cheapest_cover(masks, candidates, find_needs(volumes, policy, is_pinned))
-  for at in chosen { is_kept[at] = true }
-
-  drop_spares(volumes, policy, is_pinned, edit is_kept)
-
-  Plan.checked(title, policy, decide(volumes, policy, masks, is_kept))
-    else panic("the chosen volumes should cover every withdrawal")
-}
-
-fn short_cover(
-  volumes: [Volume],
-  policy: Policy,
-  is_pinned: [Bool],
-  candidates: [Candidate],
-) -> List<Size>? {
-  short = try ShortMasks.of(volumes)
-  free = short.select(candidates.map(each => u32(each.volume)))
-  costs = candidates.map(
-    each => volumes[each.volume].width.units * cost_scale + volumes[each.volume].grade.wear
-  )
-  pinned = short.select(
-    List
-      .filled_by(volumes.size, at => u32(at))
-      .filter(at => is_pinned[at] and policy.is_sound(volumes[at]))
-  )
-
-  end = volumes.last()?.start() else 0
-  cover = try match policy.copies {
-    1 => short_search.cheapest_cover<1>(free, costs, Tally.of<1>(pinned, end))
-    2 => short_search.cheapest_cover<2>(free, costs, Tally.of<2>(pinned, end))
-    3 => short_search.cheapest_cover<3>(free, costs, Tally.of<3>(pinned, end))
-    4 => short_search.cheapest_cover<4>(free, costs, Tally.of<4>(pinned, end))
-    else => none
+  for at in cheapest_cover(masks, candidates, find_needs(volumes, policy, is_pinned)) {
+    is_kept[at] = true
   }
 
-  cover.kept.map(at => candidates[at].volume)
+  drop_spares(volumes, policy, is_pinned, edit is_kept)
+  decide(volumes, policy, masks, is_kept)
 }
 
 // A pinned volume stays whatever else does, because staff said so or it has an issue that's short.
@@ -112,21 +107,21 @@ fn drop_spares(volumes: [Volume], policy: Policy, is_pinned: [Bool], edit is_kep
   }
 }
 
-fn decide(volumes: [Volume], policy: Policy, masks: IssueMasks, is_kept: [Bool]) -> List<Decision> {
-  var decisions = List<Decision>(), comparer = masks.comparer(), overlaps = List<Overlap>()
+fn decide(volumes: [Volume], policy: Policy, masks: IssueMasks, is_kept: [Bool]) -> Decisions {
+  var decided = Decisions {}, comparer = masks.comparer(), overlaps = List<Overlap>()
   for at in 0..volumes.size {
     if is_kept[at] {
-      decisions.push(:keep)
+      decided.keep()
       continue
     }
 
     comparer.find_overlaps(at, edit overlaps)
     overlaps.retain(overlap => is_kept[overlap.other] and policy.is_sound(volumes[overlap.other]))
     overlaps.sort_by(overlap => -Int(overlap.shared))
-    decisions.push(:withdraw(choose_covers(masks, at, overlaps, policy.copies)))
+    decided.withdraw(choose_covers(masks, at, overlaps, policy.copies))
   }
 
-  decisions
+  decided
 }
 
 type Wanted { issue: Size, copies: Int }

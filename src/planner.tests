@@ -4,10 +4,19 @@ import ./volume { Grade }
 
 type FewCopies = Int where 1 <= it <= 3
 
-fn decisions_for(samples: [Sample], copies: Int = 1, sound: Grade = :good) -> List<Decision> {
+type Outcome = keep | withdraw(covers: List<Size>)
+
+fn decisions_for(samples: [Sample], copies: Int = 1, sound: Grade = :good) -> List<Outcome> {
   volumes = volumes_of(samples)
   title = title_of(volumes)
-  plan_title(title, Policy { copies, worst_sound_grade: sound }).decisions
+  policy = Policy { copies, worst_sound_grade: sound }
+  decided = plan_title(title, policy).decided
+
+  // A title that has short masks gets the same plan from the general steps.
+  expect decided == plan_any(volumes, policy)
+  List<Outcome>.filled_by(volumes.size, at => {
+    if decided.covers_of(at) is some(covers) { :withdraw(covers) } else { :keep }
+  })
 }
 
 // A plain model of the rules: whether it's allowed to keep just these volumes.
@@ -82,6 +91,26 @@ test "a plan is allowed, and no other volume could go" (seed: u64, copies: FewCo
 
 test "the same holds when there are more choices than the search can follow" {
   expect_allowed_with_no_spare(random_volumes(u64(each(0..8)), 200, 90, 12), each(2, 4))
+}
+
+test "and when the masks are short, with a few copies required or many" {
+  volumes = random_volumes(u64(each(0..6)), 200, 60, 6)
+  expect ShortMasks.of(volumes_of(volumes)) is not none
+  expect_allowed_with_no_spare(volumes, each(1..6))
+}
+
+test "the short steps agree with the general ones" (seed: u64, sound: Grade) {
+  _ = decisions_for(
+    random_volumes(seed, 40, [9, 70, 400][Int(seed % 3)], 6),
+    1 + Int(seed % 4),
+    sound,
+  )
+}
+
+test "a volume may have more covers than there are lanes" {
+  singles = List.filled_by(64, at => bound([(at / 2, at / 2 + 1)], 1))
+  expect decisions_for([bound([(0, 32)], 99)] + singles, 2)[0]
+    == :withdraw(List<Size>.filled_by(64, at => at + 1))
 }
 
 test "the widest spare is given up first" {

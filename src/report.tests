@@ -37,7 +37,7 @@ fn plain_section(planned: Plan, branches: [Text]) -> Text {
   var text = "\n{safe(title.name)}\n", withdrawn = 0, width: Millimeters = 0, freed: Millimeters = 0
   for at, each in title.volumes {
     width += each.width
-    :withdraw(covers) = planned.decisions[at] else continue
+    covers = planned.decided.covers_of(at) else continue
 
     withdrawn += 1
     freed += each.width
@@ -57,7 +57,7 @@ fn plain_section(planned: Plan, branches: [Text]) -> Text {
 fn add_plain_withdrawals(edit out: csv.Writer, planned: Plan, branches: [Text]) {
   title = planned.title
   for at, each in title.volumes {
-    :withdraw(covers) = planned.decisions[at] else continue
+    covers = planned.decided.covers_of(at) else continue
     out.write_row([
       safe(title.name),
       safe(each.barcode),

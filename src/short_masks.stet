@@ -15,6 +15,8 @@ pub type ShortMasks { pub readonly starts: List<u32>, pub readonly bits: List<u3
 
 // Returns none if a volume stretches too far, or they aren't in order of their first issues.
 pub simd fn ShortMasks.of(volumes: [Volume]) -> ShortMasks? {
+  if volumes.size > u32.max_value() { return none }
+
   var starts = List.filled(volumes.size + lanes, u32.max_value())
   var bits = List.filled(volumes.size + lanes, u32(0)), previous: Size = 0
   for at, volume in volumes {
@@ -91,12 +93,12 @@ pub inline fn ShortMasks.most_later_overlaps(self, volume: Size) -> Size {
 // Counts the copies of each issue, up to n. Level l has the issues with more than l copies.
 pub type Tally<n> { columns: List<[u32; n]> }
 
-// Counts the volumes of `counted`, for the issues before `end`.
-pub inline fn Tally.of<n>(counted: ShortMasks, end: Size) -> Tally<n> {
+// Counts these volumes. No volume that's counted or asked about may start after `end`.
+pub inline fn Tally.of<n>(all: ShortMasks, volumes: [u32], end: Size) -> Tally<n> {
   var columns = List.filled(end / reach + 2, [u32(0); n])
-  for at in 0..counted.count() {
-    start = Int(counted.starts[at])
-    wide = u64(counted.bits[at]) << (start % reach)
+  for at in volumes {
+    start = Int(all.starts[at])
+    wide = u64(all.bits[at]) << (start % reach)
     edit pair = columns[start / reach..start / reach + 2]
     add_copy(edit pair[0], u32.wrap(wide))
     add_copy(edit pair[1], u32(wide >> reach))

@@ -26,7 +26,7 @@ fn both_covers<n>(samples: [Sample]) -> (Cover?, List<u32>) {
   )
 
   short = ShortMasks.of(volumes) else panic("these are short")
-  pinned = Tally.of<n>(short.select(all.filter(at => is_pinned[at])), copies.size)
+  pinned = Tally.of<n>(short, all.filter(at => is_pinned[at]), copies.size)
   found = cheapest_cover<n>(short.select(free), costs, pinned)
   (found, plain.map(volume => u32(free.find(u32(volume)) else panic("it's a candidate"))))
 }

@@ -44,7 +44,7 @@ pub simd fn add_rows(edit out: List<u8>, planned: Plan, branches: Branches) {
 
   are_all_simple = title.volumes.all(bound => bound.has_simple_barcode)
   for number, bound in title.volumes {
-    :withdraw(covers) = planned.decisions[number] else continue
+    covers = planned.decided.covers_of(number) else continue
     is_ordinary = forms is not none
       and branches.is_ordinary[bound.branch]
       and (are_all_simple
