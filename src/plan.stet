@@ -1,5 +1,6 @@
 // A plan for one title. The only way to make one is through a check that reads the volumes' issues
 // directly, so a slip in the masks or the search can't put an unsafe withdrawal in a report.
+import masks
 import ./volume { Policy, Title, Volume }
 
 // A decision is about a whole volume. A withdrawal has a range of the list of covers.
@@ -32,18 +33,84 @@ pub type Plan {
 pub fn Plan.checked(title: Title, policy: Policy, take decided: Decisions) -> Plan? {
   claim (result is not none) == is_safe(title.volumes, policy, old decided)
 
-  volumes = title.volumes
-  if decided.by_volume.size != volumes.size { return none }
-  for at, decision in decided.by_volume {
+  if check_all(title.volumes, policy, decided) { Plan { title, policy, decided } } else { none }
+}
+
+simd fn check_all(volumes: [Volume], policy: Policy, decided: Decisions) -> Bool {
+  tested claim result == is_safe(volumes, policy, decided)
+
+  decisions = decided.by_volume[..]
+  if decisions.size != volumes.size { return false }
+
+  windows = List.filled_by(volumes.size, at => {
+    window_of(volumes[at], (decisions[at] is :keep) & policy.is_sound(volumes[at]))
+  })
+
+  for at, decision in decisions {
     :withdraw(from, to) = decision else continue
-    if volumes[at].must_stay or not (from <= to <= decided.covers.size) { return none }
+    if volumes[at].must_stay or not (from <= to <= decided.covers.size) { return false }
 
     covers = decided.covers[from..to]
-    if not check_covers(volumes, policy, decided.by_volume, covers) { return none }
-    if not check_issues(volumes, policy, volumes[at], covers) { return none }
+    if is_covered_in_windows(windows, windows[at], covers, policy.copies) { continue }
+    if not check_covers(volumes, policy, decisions, covers) { return false }
+    if not check_issues(volumes, policy, volumes[at], covers) { return false }
   }
 
-  Plan { title, policy, decided }
+  true
+}
+
+// If bit k is set, the volume holds the issue at `start + k`. If it's whole, it holds no others.
+type Window { start: Size, bits: u32, is_whole: Bool, can_cover: Bool }
+
+inline fn window_of(volume: Volume, can_cover: Bool) -> Window {
+  start = volume.issues[0].start
+  var bits: u32 = 0, is_whole = true
+  for span in volume.issues {
+    if start <= span.start and span.end - start <= 32 {
+      bits |= bits_between(span.start - start, span.end - start)
+    } else {
+      is_whole = false
+    }
+  }
+
+  Window { start, bits, is_whole, can_cover }
+}
+
+inline fn bits_between(low: Int, high: Int) -> u32 {
+  require 0 <= low < high <= 32
+
+  u32((u64(1) << high) - (u64(1) << low))
+}
+
+// The quick way to pass a withdrawal, which counts the copies of all its issues at once. If this is
+// false, it may still be covered.
+inline fn is_covered_in_windows(
+  windows: [Window],
+  own: Window,
+  covers: [Size],
+  copies: Int,
+) -> Bool {
+  if not own.is_whole or not (1 <= copies <= covers.size <= u32.max_value()) { return false }
+
+  var counts = [u32(0); 32], least: Size = 0
+  for cover in covers {
+    if not (least <= cover < windows.size and windows[cover].can_cover) { return false }
+    least = cover + 1
+    counts = with_copy(counts, moved(windows[cover].bits, windows[cover].start - own.start))
+  }
+
+  required = u32(copies)
+  (masks.bitmask_x32(k => counts[k] < required) & own.bits) == 0
+}
+
+inline fn moved(bits: u32, distance: Int) -> u32 {
+  if -32 < distance < 32 { u32.wrap((u64(bits) <<% (distance + 32)) >> 32) } else { 0 }
+}
+
+inline fn with_copy(counts: [u32; 32], bits: u32) -> [u32; 32] {
+  var more = [u32(0); 32]
+  for k in 0..32 { more[k] = counts[k] +% ((bits >> k) & 1) }
+  more
 }
 
 fn check_covers(volumes: [Volume], policy: Policy, decisions: [Decision], covers: [Size]) -> Bool {

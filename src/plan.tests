@@ -1,4 +1,5 @@
-import ./samples { Sample, bound, title_of, volumes_of }
+import random
+import ./samples { Sample, bound, plain_issues, random_volumes, title_of, volumes_of }
 
 // Whether the first volume may go, with these covers, if the rest stay.
 fn allows(samples: [Sample], covers: [Size], copies: Int = 1) -> Bool {
@@ -51,4 +52,28 @@ test "a withdrawal's covers have to be in the list" {
   (from, to) = each((0, 1), (0, 2), (1, 0))
   decided = Decisions { by_volume: [:withdraw(from, to), :keep], covers: [1] }
   expect (Plan.checked(title_of(volumes), Policy { copies: 1 }, decided) is not none) == (to == 1)
+}
+
+test "covers are accepted just when plain counting finds enough copies" (seed: u64) {
+  var rng = random.new(seed)
+  samples = random_volumes(seed, 12, 6, [3, 12, 40][rng.below(3)])
+    .map(each => { Sample { ..each, must_stay: false } })
+
+  for _ in 0..20 {
+    var shuffled = copy samples
+    rng.shuffle(edit shuffled)
+    covers = List<Size>
+      .filled_by(11, at => at + 1)
+      .filter(at => shuffled[at].grade.wear <= 1 and rng.below(4) > 0)
+    held = covers.flat_map(cover => plain_issues(shuffled[cover]))
+    fewest = plain_issues(shuffled[0]).map(issue => held.count(each => each == issue)).min() else 0
+    expect not allows(shuffled, covers, fewest + 1)
+    if fewest > 0 { expect allows(shuffled, covers, fewest) }
+  }
+}
+
+test "a cover that's 32 issues away doesn't count" {
+  far = each(8, 72, 104)
+  expect not allows([bound([(40, 42)]), bound([(far, far + 2)])], [1])
+  expect not allows([bound([(0, 2), (32, 33)]), bound([(0, 32)])], [1])
 }
