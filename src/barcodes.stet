@@ -13,6 +13,8 @@ pub inline fn is_simple(text: [u8], start: Size, end: Size) -> Bool {
   bytes = text[start..start + longest_simple]
   alphanumeric: u64 =
     masks.bitmask_x32(k => (((bytes[k] | 0x20) -% 'a') < 26) | ((bytes[k] -% '0') < 10))
+  if 0 < end - start <= (~alphanumeric).trailing_zeros() { return true }
+
   punctuation: u64 =
     masks.bitmask_x32(k => ('.' <= bytes[k] <= ':') | (bytes[k] == ' ') | (bytes[k] == '_'))
 

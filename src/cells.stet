@@ -2,19 +2,19 @@
 import masks
 
 // Offsets in a block fit in 16 bits.
-pub const largest_block = 0xffc0
+pub const largest_block = 0xff80
 
-// Text is read 64 bytes at a time, so a buffer has this many bytes after a block.
-pub const padding = 128
+// The size of the buffer for a block, in which any 16-bit offset has 128 bytes after it.
+pub const buffer_size = 0x10000 + 128
 
-// How many cells end in a block, and how many of those end a line.
-pub data Counts { cells: Size, lines: Size }
+// How many ends were found, and how many of those are carriage returns and line feeds.
+pub data Counts { ends: Size, line_ends: Size }
 
-// Fills `ends` with the offsets of the separators and line feeds in `text[..size]` that aren't in
-// quotes. The text starts at a row, and may stop anywhere. Returns none if a quote or a carriage
-// return is out of place.
+// Fills `ends` with the offsets of the separators, carriage returns and line feeds in
+// `text[..size]` that aren't in quotes. The text starts outside quotes, and may stop anywhere.
+// Returns none if a quote or a carriage return is out of place.
 pub simd fn find_ends(text: [u8], size: Size, separator: u8, edit ends: [u16]) -> Counts? {
-  require size <= largest_block, size + padding <= text.size, size + padding <= ends.size
+  require size <= largest_block, text.size == buffer_size, ends.size == buffer_size
 
   var count: Size = 0, lines: Size = 0, misplaced: u64 = 0
 
@@ -27,14 +27,14 @@ pub simd fn find_ends(text: [u8], size: Size, separator: u8, edit ends: [u16]) -
     quotes = masks.bitmask_x64(k => bytes[k] == '"')
     inside = running_parity(quotes) ^ (u64(0) -% was_inside)
     feeds = masks.bitmask_x64(k => bytes[k] == '\n') & ~inside & present
-    returns = masks.bitmask_x64(k => bytes[k] == '\r') & ~inside
-    found = (masks.bitmask_x64(k => bytes[k] == separator) & ~inside & present) | feeds
+    returns = masks.bitmask_x64(k => bytes[k] == '\r') & ~inside & present
+    found = (masks.bitmask_x64(k => bytes[k] == separator) & ~inside & present) | feeds | returns
 
     // A quote opens a cell or follows a closing one, as the second of "" does.
     closing = quotes & ~inside
     misplaced |= present
       & ((quotes & inside & ~(((found | closing) <<% 1) | could_open))
-        | (((closing <<% 1) | had_closed) & ~(found | quotes | returns))
+        | (((closing <<% 1) | had_closed) & ~(found | quotes))
         | (((returns <<% 1) | had_return) & ~feeds))
     (was_inside, could_open) = (inside >> 63, (found | closing) >> 63)
     (had_closed, had_return) = (closing >> 63, returns >> 63)
@@ -53,10 +53,10 @@ pub simd fn find_ends(text: [u8], size: Size, separator: u8, edit ends: [u16]) -
     }
 
     count += found.count_ones()
-    lines += feeds.count_ones()
+    lines += (feeds | returns).count_ones()
   }
 
-  if misplaced == 0 { Counts { cells: count, lines } } else { none }
+  if misplaced == 0 { Counts { ends: count, line_ends: lines } } else { none }
 }
 
 // Bit k of the result is set if an odd number of bits 0 to k are.

@@ -42,77 +42,115 @@ pub fn Packer.branch_number(edit self, name: Str) -> u32 {
   @branches.get_or_insert(name, u32(@branches.size))
 }
 
+// A record is a header, the barcode and the spans. This is all of a header.
+type Header {
+  title: Size,
+  branch: u32,
+  tenths: u32,
+  barcode_size: Size,
+  span_count: Size,
+  flags: u8,
+}
+
+// A header takes 6 bytes and a span 3, unless a number is too large for its bits. Then those bytes
+// are zero, as a width or a span's size never is, and all the numbers follow in full.
+const longest_header = 6 + 33
+const longest_span = 3 + 8
+
 pub inline fn Packer.add(edit self, title: Size, volume: Volume) {
-  var at = @ends[@ends.size - 1]
-  put.make_room(
-    edit @records,
-    at + (5 + 2 * volume.issues.size) * longest_number + volume.barcode.size + put.padding,
-  )
+  start = @ends[@ends.size - 1]
+  room = longest_header + volume.barcode.size + longest_span * volume.issues.size
+  put.make_room(edit @records, start + room + put.padding)
 
   edit out = @records[..]
-  at = put_small(edit out, at, title & ((1 << @shift) - 1))
-  at = put_small(edit out, at, volume.branch)
-  at = put_large(edit out, at, volume.width.units)
-  at = put_small(edit out, at, volume.barcode.size)
-  at = put.bytes(edit out, at, volume.barcode)
-  at = put_small(
-    edit out,
-    at,
-    volume.issues.size * 16
-      + Int(volume.has_simple_barcode) * 8
-      + Int(volume.must_stay) * 4
-      + Int(volume.grade),
-  )
-  for span in volume.issues {
-    at = put_large(edit out, at, span.start)
-    at = put_small(edit out, at, span.end - span.start)
-  }
+  var at = put_header(edit out, start, Header {
+    title: title & ((1 << @shift) - 1),
+    branch: volume.branch,
+    tenths: u32(volume.width.units),
+    barcode_size: volume.barcode.size,
+    span_count: volume.issues.size,
+    flags: u8(Int(volume.has_simple_barcode) * 8 + Int(volume.must_stay) * 4 + Int(volume.grade)),
+  })
 
+  at = put.bytes(edit out, at, volume.barcode)
+  for span in volume.issues { at = put_span(edit out, at, span) }
   @ends.push(at)
   @groups.push(u16(title >> @shift))
 }
 
-// A number takes one byte or two, if it's below the largest that they can hold. That one says that
-// it follows in full.
-const longest_number = 10
-
-inline fn put_small(edit out: [u8], at: Size, number: Size) -> Size {
-  if number < 0xff {
-    out[at] = u8(number)
-    return at + 1
+inline fn put_header(edit out: [u8], at: Size, header: Header) -> Size {
+  Header { title, branch, tenths, barcode_size, span_count, flags } = header
+  edit bytes = out[at..at + longest_header]
+  if title < 1 << 8
+      and branch < 1 << 12
+      and tenths < 1 << 14
+      and barcode_size < 1 << 6
+      and span_count < 1 << 4 {
+    low = title + (barcode_size << 8) + (span_count << 14) + (Int(tenths) << 18)
+    bytes.store_le32(0, u32(low))
+    bytes.store_le16(4, u16((Int(branch) << 4) + (flags & 15)))
+    return at + 6
   }
 
-  out[at] = 0xff
-  out.store_le64(at + 1, u64(number))
-  at + 9
+  bytes.store_le64(0, 0)
+  bytes.store_le64(6, u64(title))
+  bytes.store_le32(14, branch)
+  bytes.store_le32(18, tenths)
+  bytes.store_le64(22, u64(barcode_size))
+  bytes.store_le64(30, u64(span_count))
+  bytes[38] = flags
+  at + longest_header
 }
 
-inline fn put_large(edit out: [u8], at: Size, number: Size) -> Size {
-  if number < 0xffff {
-    out.store_le16(at, u16(number))
-    return at + 2
+inline fn read_header(records: [u8], edit at: Size) -> Header {
+  bytes = records[at..at + longest_header]
+  (low, high) = (bytes.load_le32(0), bytes.load_le16(4))
+  if low != 0 {
+    at += 6
+    return Header {
+      title: low & 0xff,
+      branch: high >> 4,
+      tenths: low >> 18,
+      barcode_size: (low >> 8) & 63,
+      span_count: (low >> 14) & 15,
+      flags: u8(high & 15),
+    }
   }
 
-  out.store_le16(at, 0xffff)
-  out.store_le64(at + 2, u64(number))
-  at + 10
+  at += longest_header
+  Header {
+    title: Int(bytes.load_le64(6)),
+    branch: bytes.load_le32(14),
+    tenths: bytes.load_le32(18),
+    barcode_size: Int(bytes.load_le64(22)),
+    span_count: Int(bytes.load_le64(30)),
+    flags: bytes[38],
+  }
 }
 
-inline fn read_small(records: [u8], edit at: Size) -> Size {
-  number = records[at]
-  at += 1
-  if number < 0xff { number } else { read_in_full(records, edit at) }
+inline fn put_span(edit out: [u8], at: Size, span: Span) -> Size {
+  edit bytes = out[at..at + longest_span]
+  if span.start < 1 << 17 and span.end - span.start < 1 << 7 {
+    bytes.store_le32(0, u32((span.start << 7) + (span.end - span.start)))
+    return at + 3
+  }
+
+  bytes.store_le32(0, 0)
+  bytes.store_le32(3, u32(span.start))
+  bytes.store_le32(7, u32(span.end))
+  at + longest_span
 }
 
-inline fn read_large(records: [u8], edit at: Size) -> Size {
-  number = records.load_le16(at)
-  at += 2
-  if number < 0xffff { number } else { read_in_full(records, edit at) }
-}
+inline fn read_span(records: [u8], edit at: Size) -> Span {
+  bytes = records[at..at + longest_span]
+  packed = Int(bytes.load_le32(0) & 0xff_ffff)
+  if (packed & 127) != 0 {
+    at += 3
+    return Span { start: packed >> 7, end: (packed >> 7) + (packed & 127) }
+  }
 
-inline fn read_in_full(records: [u8], edit at: Size) -> Size {
-  at += 8
-  Int(records.load_le64(at - 8))
+  at += longest_span
+  Span { start: bytes.load_le32(3), end: bytes.load_le32(7) }
 }
 
 pub simd fn Packer.finish(self) -> Piece {
@@ -212,33 +250,32 @@ fn Depot.unpack(self, group: Size, edit spans: List<Span>) -> List<Entry> {
   entries.reserve(size / 16)
   spans.reserve(size / 16)
   for number, piece in @pieces {
-    records = piece.records[..piece.starts[group + 1]]
-    branch_numbers = @branch_numbers[number][..]
+    (records, branch_numbers) = (piece.records[..], @branch_numbers[number][..])
     var at = piece.starts[group]
-    while at < records.size {
-      title = read_small(records, edit at)
-      branch = branch_numbers[read_small(records, edit at)]
-      width = u32(read_large(records, edit at))
-      barcode_size = read_small(records, edit at)
-      barcode = records[at..at + barcode_size]
-      at += barcode_size
-      flags = read_small(records, edit at)
+    end = piece.starts[group + 1]
+    while at < end {
+      header = read_header(records, edit at)
+      barcode = records[at..at + header.barcode_size]
+      at += header.barcode_size
 
       first_span = spans.size
-      for _ in 0..flags / 16 {
-        start = read_large(records, edit at)
-        spans.push(Span { start, end: start + read_small(records, edit at) })
+      first = read_span(records, edit at)
+      spans.push(first)
+      var last = first
+      for _ in 1..header.span_count {
+        last = read_span(records, edit at)
+        spans.push(last)
       }
 
       entries.push(Entry {
-        title,
-        extent: (u64(u32(spans[first_span].start)) << 32) | u32(spans[spans.size - 1].end),
+        title: header.title,
+        extent: (u64(u32(first.start)) << 32) | u32(last.end),
         barcode,
         first_span,
-        span_count: u32(flags / 16),
-        width,
-        branch,
-        flags: u8(flags & 15),
+        span_count: u32(header.span_count),
+        width: header.tenths,
+        branch: branch_numbers[header.branch],
+        flags: header.flags,
       })
     }
   }

@@ -2,8 +2,8 @@ import random
 import ./numbering { Numbering, Pattern }
 import ./samples { contents, spelled_out }
 
-// Most of these are at the edge of what one byte or two can hold.
-const edges = [1, 2, 16, 17, 254, 255, 256, 65_534, 65_535, 65_536, 100_000_000]
+// Most of these are at the edge of what some part of a record can hold.
+const edges = [1, 2, 13, 14, 60, 61, 62, 127, 128, 16_383, 16_384, 131_072, 131_073, 100_000_000]
 
 fn journals_of(count: Int, last_issue: u32) -> List<Journal> {
   pattern = Pattern { first_volume: 1, last_volume: 1, first_issue: 1, last_issue }
@@ -21,14 +21,14 @@ test "volumes come back as they were packed, in order of title, issues and barco
     var packer = Packer(journals.size)
     for row in 0..rng.below(30) {
       var issues = List<Span>(), start = edges[rng.below(choices)] - 1
-      for _ in 0..if rng.below(20) == 0 { 33 } else { 1 + rng.below(2) } {
+      for _ in 0..if rng.below(20) == 0 { 15 + rng.below(2) } else { 1 + rng.below(2) } {
         end = start + edges[rng.below(choices)]
         issues.push(Span { start, end })
         start = end + 1
       }
 
       title = journals.size - 1 - rng.below(min(journals.size, 4))
-      barcode = "{rng.below(3)}".repeat(edges[rng.below(7)] - 1) + "{piece}.{row}"
+      barcode = "{rng.below(3)}".repeat(edges[rng.below(8)] - 1) + "{piece}.{row}"
       branch = "branch {rng.below(4)}"
       made = Volume {
         barcode: barcode.bytes,
@@ -49,6 +49,21 @@ test "volumes come back as they were packed, in order of title, issues and barco
   }
 
   expect contents(Depot(journals, pieces)) == expected.sorted().map(row => row.4)
+}
+
+test "a header has room for any number of titles and branches" {
+  header = Header {
+    title: each(255, 256),
+    branch: u32(each(4095, 4096)),
+    tenths: 1,
+    barcode_size: 1,
+    span_count: 1,
+    flags: 15,
+  }
+
+  var bytes = [u8(0xff); 64], at: Size = 0
+  end = put_header(edit bytes, 0, header)
+  expect read_header(bytes, edit at) == header and at == end
 }
 
 test "a depot may have no titles" { expect contents(Depot([], [Packer(0).finish()])).is_empty() }

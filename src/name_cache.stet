@@ -14,7 +14,7 @@ pub type NameCache { slots: List<u32>, entries: List<u8> }
 
 pub fn NameCache.new(expected_names: Size) -> NameCache {
   NameCache {
-    slots: List.filled(1 << (4 * expected_names + 4).bit_width(), 0),
+    slots: List.filled(1 << (6 * expected_names + 4).bit_width(), 0),
     entries: List.filled(8 + padding, 0xff),
   }
 }
@@ -37,11 +37,24 @@ pub fn NameCache.add(edit self, name: [u8], number: u32) {
   }
 }
 
-pub inline fn NameCache.get(self, text: [u8], start: Size, end: Size) -> u32? {
+// A large cache is mostly out of the processor's own. So to look up many names, call this for each,
+// then `prefetch` for each, and then `get`.
+pub inline fn NameCache.first_slot(self, text: [u8], start: Size, end: Size) -> Size {
+  slot = hash(text, start, end - start) & (@slots.size - 1)
+  @slots.prefetch(slot)
+  slot
+}
+
+pub inline fn NameCache.prefetch(self, first_slot: Size) {
+  offset = Int(@slots[first_slot])
+  @entries.prefetch(offset)
+  @entries.prefetch(offset + padding)
+}
+
+pub inline fn NameCache.get(self, first_slot: Size, text: [u8], start: Size, end: Size) -> u32? {
   size = end - start
-  hashed = hash(text, start, size)
   for step in 0..slots_to_try {
-    offset = Int(@slots[(hashed + step) & (@slots.size - 1)])
+    offset = Int(@slots[(first_slot + step) & (@slots.size - 1)])
     entry = @entries[offset..offset + 8 + padding]
     if entry.load_le32(0) != size { continue }
 
@@ -60,10 +73,10 @@ pub inline fn NameCache.get(self, text: [u8], start: Size, end: Size) -> u32? {
 inline fn hash(text: [u8], start: Size, size: Size) -> Size {
   last = max(size - 8, 0)
   name = text[start..start + last + 8]
-  kept = first_bytes(u64.max_value(), min(size, 8))
-  mixed = ((name.load_le64(0) & kept) *% 0x9e37_79b9_7f4a_7c15)
-    +% ((name.load_le64(min(8, last)) & kept) *% 0xa076_1d64_78bd_642f)
-    +% ((name.load_le64(max(last - 8, 0)) & kept) *% 0xe703_7ed1_a0b4_28db)
-    +% ((name.load_le64(last) & kept) *% 0x8ebc_6af0_9c88_c6e3)
+  head = first_bytes(name.load_le64(0), min(size, 8))
+  rest = name.load_le64(min(8, last)).rotate_left(21)
+    +% name.load_le64(max(last - 8, 0)).rotate_left(43)
+    +% name.load_le64(last) *% 0x9e37_79b9_7f4a_7c15
+  mixed = head +% (rest & (u64(0) -% u64(Int(size >= 8))))
   Int(((mixed ^ (mixed >> 32)) *% 0x9e37_79b9_7f4a_7c15) >> 32)
 }

@@ -1,5 +1,6 @@
 fn found_in(cache: NameCache, name: Str) -> u32? {
-  cache.get(concat(["x", name, "y".repeat(padding)]), 1, 1 + name.size)
+  (text, end) = (concat(["x", name, "y".repeat(padding)]), 1 + name.size)
+  cache.get(cache.first_slot(text, 1, end), text, 1, end)
 }
 
 test "a name is found by all of its bytes, and no others" {

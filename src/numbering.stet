@@ -9,8 +9,14 @@ pub data Span { start: Size, end: Size } where start < end
 pub data Pattern { first_volume: Int, last_volume: Int, first_issue: u32, last_issue: u32 }
   where no_volume <= first_volume <= last_volume <= u32.max_value() and first_issue <= last_issue
 
-// `starts` has the position of each pattern's first issue.
-pub type Numbering { patterns: List<Pattern>, starts: List<Size>, pub readonly issue_count: Size }
+// `starts` has the position of each pattern's first issue. Most titles have one pattern, so the
+// first is kept at hand too.
+pub type Numbering {
+  first: Pattern?,
+  patterns: List<Pattern>,
+  starts: List<Size>,
+  pub readonly issue_count: Size,
+}
 
 pub type NumberingError = listed_twice(Point) | too_many_issues | not_published(Point)
 
@@ -40,7 +46,7 @@ pub fn Numbering.new(take patterns: List<Pattern>) -> Numbering {
       else fail NumberingError.too_many_issues
   }
 
-  Numbering { patterns, starts, issue_count }
+  Numbering { first: patterns.first(), patterns, starts, issue_count }
 }
 
 // Returns the issues in these ranges, as spans that are in order and don't touch.
@@ -71,21 +77,17 @@ pub data Run { start: Size, first_issue: u32, size: Size }
 
 // Returns none if the volume wasn't published.
 pub inline fn Numbering.run_of(self, volume: Int) -> Run? {
-  at = if @patterns.size == 1 {
-    0
-  } else {
-    @patterns.partition_point(each => each.last_volume < volume)
-  }
+  if @first is some(first) and volume <= first.last_volume { return first.run_of(volume, 0) }
 
-  pattern = try @patterns.get(at)
-  if not (pattern.first_volume <= volume <= pattern.last_volume) { return none }
+  at = @patterns.partition_point(each => each.last_volume < volume)
+  (try @patterns.get(at)).run_of(volume, @starts[at])
+}
 
-  size = pattern.issues_per_volume()
-  Run {
-    start: @starts[at] + (volume - pattern.first_volume) * size,
-    first_issue: pattern.first_issue,
-    size,
-  }
+inline fn Pattern.run_of(self, volume: Int, start: Size) -> Run? {
+  if volume < @first_volume { return none }
+
+  size = @issues_per_volume()
+  Run { start: start + (volume - @first_volume) * size, first_issue: @first_issue, size }
 }
 
 fn Numbering.locate(self, point: Point) -> Span {

@@ -7,7 +7,7 @@ import csv
 import io
 import ./barcodes { Hashes }
 import ./catalog { Columns, Titles }
-import ./cells { largest_block, padding }
+import ./cells { buffer_size, largest_block }
 import ./depot { Piece }
 import ./rows { RowReader, TitleIndex }
 
@@ -125,11 +125,12 @@ fn read_part(
   block_size: Size,
 ) -> Part? {
   var reader = RowReader(layout.columns, layout.column_count, index)
-  var text = List.filled(block_size + padding, u8(0)), at = start
-  var ends = List.filled(block_size + padding, u16(0))
+  var text = List.filled(buffer_size, u8(0)), at = start
+  var ends = List.filled(buffer_size, u16(0))
   while at < limit {
-    var size = source.read_at(at, edit text[..block_size])
-    if size == 0 { break }
+    // A block starts with the line feed before its first row, so that every cell follows an end.
+    var size = source.read_at(at - 1, edit text[..block_size])
+    if size <= 1 { break }
 
     // The file's last row needn't have a line ending.
     is_last = size < block_size
@@ -140,7 +141,7 @@ fn read_part(
     }
 
     counts = try cells.find_ends(text, size, layout.separator, edit ends)
-    used = try reader.read_rows(text, ends[..counts.cells], counts.lines, limit - at)
+    used = try reader.read_rows(text, ends[..counts.ends], counts.line_ends, limit - at)
     if used == 0 or text[..used].utf8() is none { return none }
     at += used
   }

@@ -6,7 +6,7 @@ import hint
 import unicode
 import ./barcodes
 import ./catalog { Columns, Titles }
-import ./cells
+import ./cells { buffer_size }
 import ./depot { Packer }
 import ./name_cache { NameCache }
 import ./numbering { Span }
@@ -45,43 +45,81 @@ pub fn RowReader.new(columns: Columns, column_count: Size, index: TitleIndex) ->
   RowReader { columns, column_count, index, packer: Packer(index.titles.journals.size) }
 }
 
-// Reads the whole rows of a block that begin before `limit`, and returns where they end.
+// The bytes at `start..end` in a block.
+type Cell { start: Offset, end: Offset }
+type Offset = Int where 0 <= it <= 0x10001
+
+// `before` is where the end before the row is among the block's.
+type Row {
+  before: Size = 0,
+  name: Cell = Cell { start: 0, end: 0 },
+  slot: Size = 0,
+  title: u32? = none,
+}
+
+// This many titles are looked up at a time, so that their waits for memory overlap.
+const batch_size = 32
+
+// Reads a block's whole rows, as long as the line feed before one is before `limit`. Returns the
+// offset of the last one's own line feed.
 pub simd fn RowReader.read_rows(
   edit self,
   text: [u8],
   ends: [u16],
-  lines: Size,
+  line_ends: Size,
   limit: Size,
 ) -> Size? {
-  columns = @column_count
-  var start: Size = 0, cell: Size = 0, lines_read = 0
-  while start < limit and cell < ends.size {
-    is_empty_line = text[start] == '\n' or text[start] == '\r'
-    if is_empty_line {
-      cell += 1
-    } else {
-      if cell + columns > ends.size { break }
-      row = ends[cell..cell + columns]
-      if text[row[columns - 1]] != '\n' { return none }
-      if not (@read_usual_row(text, start, row) or @read_any_row(text, start, row)) { return none }
-      cell += columns
+  require text.size == buffer_size
+
+  if ends.first() != 0 or text[0] != '\n' { return none }
+
+  (columns, titles) = (@column_count, @index.positions)
+  var before: Size = 0, line_ends_read = 1, rows = [Row {}; batch_size]
+  loop {
+    var count = 0
+    while count < batch_size and ends[before] < limit {
+      is_empty_line = is_line_end(text[Int(ends[before]) + 1])
+      last = before + if is_empty_line { 1 } else { columns }
+      if last >= ends.size { break }
+      has_return = Int(text[ends[last]] == '\r')
+      if last + has_return >= ends.size { break }
+      if text[ends[last + has_return]] != '\n' { return none }
+
+      if not is_empty_line {
+        name = inside_cell(text, ends[before..], @columns.title)
+        rows[count] = Row { before, name, slot: titles.first_slot(text, name.start, name.end) }
+        count += 1
+      }
+
+      before = last + has_return
+      line_ends_read += 1 + has_return
     }
 
-    start = Int(ends[cell - 1]) + 1
-    lines_read += 1
+    if count == 0 { break }
+    for row in rows[..count] { titles.prefetch(row.slot) }
+    for edit row in rows[..count] {
+      row.title = titles.get(row.slot, text, row.name.start, row.name.end)
+      @index.titles.journals.prefetch(row.title else 0)
+    }
+
+    for row in rows[..count] {
+      row_ends = ends[row.before..row.before + columns + 1]
+      if not (@read_usual_row(text, row_ends, row.title) or @read_any_row(text, row_ends)) {
+        return none
+      }
+    }
   }
 
   // This shows that none of those rows was really several short ones.
-  if lines_read + ends[cell..].count(end => text[end] == '\n') == lines { start } else { none }
+  unread = ends[before + 1..].count(end => is_line_end(text[end]))
+  if line_ends_read + unread == line_ends { Int(ends[before]) } else { none }
 }
 
-fn RowReader.read_any_row(edit self, text: [u8], start: Size, ends: [u16]) -> Bool {
-  hint.no_inline()
-  row = List.filled_by(ends.size, column => {
-    (from, to) = cell_at(text, start, ends, column)
-    cells.unquoted(text[from..to])
-  })
+inline fn is_line_end(byte: u8) -> Bool { (byte == '\n') | (byte == '\r') }
 
+fn RowReader.read_any_row(edit self, text: [u8], ends: [u16]) -> Bool {
+  hint.no_inline()
+  row = List.filled_by(ends.size - 1, column => cells.unquoted(written_in(text, ends, column)))
   if catalog.is_blank(row) { return true }
   catalog.add_volume(edit @packer, row, @columns, @index.titles) catch _ { return false }
 
@@ -92,49 +130,60 @@ fn RowReader.read_any_row(edit self, text: [u8], start: Size, ends: [u16]) -> Bo
   true
 }
 
-// Where a cell is written, given where its row starts and where the row's cells end.
-inline fn cell_at(text: [u8], start: Size, ends: [u16], column: Size) -> (Size, Size) {
-  from = if column == 0 { start } else { Int(ends[column - 1]) + 1 }
-  to = Int(ends[column])
-  if column == ends.size - 1 { (from, to - Int(text[to - 1] == '\r')) } else { (from, to) }
+// `ends` starts with the end before the row.
+inline fn cell_at(ends: [u16], column: Size) -> Cell {
+  Cell { start: Int(ends[column]) + 1, end: ends[column + 1] }
 }
 
-// The same, without any quotes around it.
-inline fn inside_cell(text: [u8], start: Size, ends: [u16], column: Size) -> (Size, Size) {
-  (from, to) = cell_at(text, start, ends, column)
-  quotes = Int(text[from] == '"')
-  (from + quotes, to - quotes)
+fn written_in(text: [u8], ends: [u16], column: Size) -> [u8] {
+  from text
+
+  cell = cell_at(ends, column)
+  text[cell.start..cell.end]
+}
+
+// The cell without any quotes around it.
+inline fn inside_cell(text: [u8], ends: [u16], column: Size) -> Cell {
+  cell = cell_at(ends, column)
+  quotes = Int(text[cell.start] == '"')
+  Cell { start: cell.start + quotes, end: cell.end - quotes }
 }
 
 // Returns false, with no volume added, unless the row is good and usual.
-inline fn RowReader.read_usual_row(edit self, text: [u8], start: Size, ends: [u16]) -> Bool {
-  name = inside_cell(text, start, ends, @columns.title)
-  title = @index.positions.get(text, name.0, name.1)
-    else @find_title(text, cell_at(text, start, ends, @columns.title))
-    else return false
+inline fn RowReader.read_usual_row(edit self, text: [u8], ends: [u16], known_title: u32?) -> Bool {
+  title = known_title else @find_title(written_in(text, ends, @columns.title)) else return false
+  holdings = inside_cell(text, ends, @columns.holdings)
   published = @index.titles.journals[title].numbering
-
-  barcode = inside_cell(text, start, ends, @columns.barcode)
-  if not barcodes.is_simple(text, barcode.0, barcode.1) { return false }
-  grade = usual_grade(text, inside_cell(text, start, ends, @columns.condition)) else return false
-  tenths = usual_width(text, inside_cell(text, start, ends, @columns.width)) else return false
-
-  var must_stay = false
-  if @columns.keep is some(column) {
-    must_stay = usual_keep(text, inside_cell(text, start, ends, column)) else return false
-  }
-
-  place = if @columns.branch is some(column) { cell_at(text, start, ends, column) } else { (0, 0) }
-  branch = @branches.get(text, place.0, place.1) else @add_branch(text[place.0..place.1])
-
-  holdings = inside_cell(text, start, ends, @columns.holdings)
-  if not usual_statement.expand(text, holdings.0, holdings.1, published, edit @spans) {
+  if not usual_statement.expand(text, holdings.start, holdings.end, published, edit @spans) {
     return false
   }
 
-  @hashes.push(barcodes.hash(text, barcode.0, barcode.1))
+  barcode = inside_cell(text, ends, @columns.barcode)
+  if not barcodes.is_simple(text, barcode.start, barcode.end) { return false }
+  grade = usual_grade(text, inside_cell(text, ends, @columns.condition)) else return false
+  tenths = usual_width(text, inside_cell(text, ends, @columns.width)) else return false
+
+  var must_stay = false
+  if @columns.keep is some(column) {
+    must_stay = usual_keep(text, inside_cell(text, ends, column)) else return false
+  }
+
+  place = if @columns.branch is some(column) {
+    cell_at(ends, column)
+  } else {
+    Cell { start: 0, end: 0 }
+  }
+
+  branch = @branches.get(
+    @branches.first_slot(text, place.start, place.end),
+    text,
+    place.start,
+    place.end,
+  ) else @add_branch(text[place.start..place.end])
+
+  @hashes.push(barcodes.hash(text, barcode.start, barcode.end))
   @packer.add(title, Volume {
-    barcode: text[barcode.0..barcode.1],
+    barcode: text[barcode.start..barcode.end],
     branch,
     issues: @spans,
     grade,
@@ -146,9 +195,9 @@ inline fn RowReader.read_usual_row(edit self, text: [u8], start: Size, ends: [u1
   true
 }
 
-fn RowReader.find_title(self, text: [u8], cell: (Size, Size)) -> u32? {
+fn RowReader.find_title(self, written: [u8]) -> u32? {
   hint.no_inline()
-  u32.of(try @index.titles.find(unicode.trim(cells.unquoted(text[cell.0..cell.1]))))
+  u32.of(try @index.titles.find(unicode.trim(cells.unquoted(written))))
 }
 
 fn RowReader.add_branch(edit self, written: [u8]) -> u32 {
@@ -167,12 +216,12 @@ const spellings = List.filled_by(4, bits => {
   Spelling { grade, size: name.size, first_word: word_of(name), last_letter: name[name.size - 1] }
 })
 
-inline fn usual_grade(text: [u8], cell: (Size, Size)) -> Grade? {
-  word = text.load_le64(cell.0) | small_letters
+inline fn usual_grade(text: [u8], cell: Cell) -> Grade? {
+  word = text.load_le64(cell.start) | small_letters
   spelling = spellings[Int(word & 3)]
-  if cell.1 - cell.0 == spelling.size
+  if cell.end - cell.start == spelling.size
       and first_bytes(word, min(spelling.size, 8)) == spelling.first_word
-      and (text[cell.1 - 1] | 0x20) == spelling.last_letter {
+      and (text[cell.end - 1] | 0x20) == spelling.last_letter {
     return spelling.grade
   }
 
@@ -180,16 +229,17 @@ inline fn usual_grade(text: [u8], cell: (Size, Size)) -> Grade? {
 }
 
 // Reads a width such as 42 or 42.5, in tenths.
-inline fn usual_width(text: [u8], cell: (Size, Size)) -> Int? {
-  var at = cell.0
+inline fn usual_width(text: [u8], cell: Cell) -> Int? {
+  var at: Size = cell.start
   whole = try read_digits(text, edit at)
   has_tenths = Int((text[at] == '.') & text[at + 1].is_digit())
   tenths = whole * 10 + has_tenths * Int(text[at + 1] & 0xf)
-  if at + 2 * has_tenths == cell.1 and tenths > 0 { tenths } else { none }
+  if at + 2 * has_tenths == cell.end and tenths > 0 { tenths } else { none }
 }
 
-inline fn usual_keep(text: [u8], cell: (Size, Size)) -> Bool? {
-  if cell.0 == cell.1 { return false }
-  word = first_bytes(text.load_le64(cell.0) | small_letters, (cell.1 - cell.0).clamp(0, 8))
+inline fn usual_keep(text: [u8], cell: Cell) -> Bool? {
+  if cell.start == cell.end { return false }
+  word =
+    first_bytes(text.load_le64(cell.start) | small_letters, (cell.end - cell.start).clamp(0, 8))
   if (word == word_of("yes")) | (word == word_of("no")) { word == word_of("yes") } else { none }
 }

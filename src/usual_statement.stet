@@ -7,54 +7,67 @@ import ./statement { no_volume, parts_of_year }
 import ./words { first_bytes, is_digits, read_digits, small_letters, word_of }
 
 // Replaces `spans` with the issues in `text[start..end]`, or returns false. The byte at `end` is a
-// separator, a quote or a line ending, and 32 more bytes must follow it.
-pub inline fn expand(
+// separator, a quote or a line ending, and 64 more bytes must follow it.
+pub simd fn expand(
   text: [u8],
   start: Size,
   end: Size,
   published: Numbering,
   edit spans: List<Span>,
 ) -> Bool {
+  require end + 64 <= text.size
+
   spans.clear()
+  if start >= end or text[start].is_digit() { return false }
 
   // A number with no caption continues at the level of the unit before it.
   var at = start, run = Run { start: 0, first_issue: 0, size: 0 }, is_in_issues = false
   var range_start: Size = 0, previous = 0, is_range_end = false
-  loop {
-    word = text.load_le64(at)
-    letters = word | small_letters
-    is_bare = u8.wrap(word).is_digit()
-    has_volume_caption = u8.wrap(letters) == 'v'
-    if has_volume_caption | is_bare {
-      if is_bare & (at == start) { return false }
-      caption = 1 + 2 * Int(first_bytes(letters, 3) == word_of("vol"))
-      at += past_period(word, caption) * Int(has_volume_caption)
-    } else {
-      if not is_issue_caption(word) { return false }
-      if at == start {
+  while at < end {
+    unit_start = at
+    var is_volume = text.load_le16(at) == word_of("v."), is_issue = false
+    at += 2 * Int(is_volume)
+    if not text[at].is_digit() {
+      word = text.load_le64(unit_start)
+      is_issue = is_issue_caption(word)
+      is_volume = u8.wrap(word | small_letters) == 'v'
+      is_vol = first_bytes(word | small_letters, 3) == word_of("vol")
+      if not (is_issue | is_volume) { return false }
+      at = unit_start + past_period(word, 1 + Int(is_issue) + 2 * Int(is_vol))
+
+      if is_issue and unit_start == start {
         run = published.run_of(no_volume) else return false
         is_in_issues = true
       }
 
-      if not is_in_issues { return false }
-      at += past_period(word, 2)
+      if is_issue and not is_in_issues { return false }
     }
 
     var number = read_digits(text, edit at) else return false
-    if has_volume_caption | (not is_in_issues) | (is_bare & (text[at] == ':')) {
+    if is_volume | (not is_in_issues) | (text[at] == ':') {
+      if is_issue { return false }
       run = published.run_of(number) else return false
-      if not skip_date(text, edit at, end, may_name_months: false) { return false }
-
-      next = text.load_le64(at)
-      has_colon = u8.wrap(next) == ':'
-      gap = Int(has_colon | (u8.wrap(next) == ' '))
-      caption = next >> (8 * gap)
-      has_caption = is_issue_caption(caption)
-      is_in_issues = has_colon | has_caption
-      if is_in_issues {
-        at += gap + past_period(caption, 2) * Int(has_caption)
-        number = read_digits(text, edit at) else return false
+      if may_start_date(text[at]) and not skip_date(text, edit at, end, may_name_months: false) {
+        return false
       }
+
+      gap = at
+      is_in_issues = text[at] == ':'
+      at += Int(is_in_issues) + 3 * Int(text.load_le32(at) == word_of(":no."))
+      if (is_in_issues & (not text[at].is_digit())) | (text[gap] == ' ') | (text[gap] >= 'A') {
+        at = gap + Int(text[gap] < 'A')
+        word = text.load_le64(at)
+        is_in_issues = is_issue_caption(word)
+        at = if is_in_issues {
+          at + past_period(word, 2)
+        } else if text[gap] == ':' {
+          return false
+        } else {
+          gap
+        }
+      }
+
+      if is_in_issues { number = read_digits(text, edit at) else return false }
     }
 
     // The positions of the unit's first issue and its last.
@@ -70,7 +83,10 @@ pub inline fn expand(
         return false
       }
 
-      if not skip_date(text, edit at, end, may_name_months: true) { return false }
+      if may_start_date(text[at]) and not skip_date(text, edit at, end, may_name_months: true) {
+        return false
+      }
+
       (first, last) = (first + number - run.first_issue, first + last_number - run.first_issue)
     }
 
@@ -91,6 +107,8 @@ pub inline fn expand(
     at += 1 + Int(text[at + 1] == ' ')
     is_range_end = false
   }
+
+  false
 }
 
 inline fn is_issue_caption(word: u64) -> Bool {
@@ -105,6 +123,8 @@ inline fn past_period(word: u64, letters: Int) -> Int {
   size = letters + Int(u8.wrap(word >> (8 * letters)) == '.')
   size + Int(u8.wrap(word >> (8 * size)) == ' ')
 }
+
+inline fn may_start_date(byte: u8) -> Bool { (byte == ' ') | (byte == '(') }
 
 // Passes over a date, if there's one next. Returns false if it isn't a usual one.
 inline fn skip_date(text: [u8], edit at: Size, end: Size, may_name_months: Bool) -> Bool {

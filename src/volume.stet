@@ -28,7 +28,7 @@ pub fn Volume.start(self) -> Size { @issues[0].start }
 pub fn Volume.end(self) -> Size { @issues[@issues.size - 1].end }
 
 // What the titles file says about a title.
-pub data Journal { name: Text, numbering: Numbering }
+pub data Journal { numbering: Numbering, name: Text }
 
 // A journal and its volumes, which are in order of their first issues.
 pub data Title { name: Str, numbering: read Numbering, volumes: [Volume] }

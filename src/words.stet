@@ -5,30 +5,35 @@ pub const small_letters: u64 = 0x2020_2020_2020_2020
 
 pub inline fn word_of(text: Str) -> u64 { text.bytes.load_le64_padded() }
 
+const byte_masks: List<u64> = List.filled_by(9, count => u64.wrap((i128(1) << (8 * count)) - 1))
+
 pub inline fn first_bytes(word: u64, count: Int) -> u64 {
   require 0 <= count <= 8
 
-  word & ~((u64.max_value() <<% (4 * count)) <<% (4 * count))
+  word & byte_masks[count]
 }
 
-pub inline fn is_digits(four_bytes: u32) -> Bool { first_bytes(non_digits(four_bytes), 4) == 0 }
-
-// The lowest bit that's set is in the first byte that isn't a digit.
-inline fn non_digits(word: u64) -> u64 {
-  values = word ^ 0x3030_3030_3030_3030
-  (values | (values +% 0x7676_7676_7676_7676)) & 0x8080_8080_8080_8080
+pub inline fn is_digits(four_bytes: u32) -> Bool {
+  // A byte only carries into the next if it isn't a digit itself.
+  values = four_bytes ^ 0x3030_3030
+  ((values | (values +% 0x7676_7676)) & 0x8080_8080) == 0
 }
 
-// Reads a number, and moves past it. Returns none unless it has from 1 to 7 digits.
+// Reads up to seven digits, and moves past them. Whether there's one or two takes no branch.
 pub inline fn read_digits(text: [u8], edit at: Size) -> Int? {
-  word = text.load_le64(at)
-  count = non_digits(word).trailing_zeros() / 8
-  if not (1 <= count <= 7) { return none }
-  at += count
+  (first, second) = (text[at] -% '0', text[at + 1] -% '0')
+  if first > 9 { return none }
 
-  // Each step joins neighbors, into numbers of two digits, then four and then eight.
-  digits = (word & 0x0f0f_0f0f_0f0f_0f0f) <<% (64 - 8 * count)
-  pairs = ((digits *% ((10 << 8) + 1)) >> 8) & 0x00ff_00ff_00ff_00ff
-  fours = ((pairs *% ((100 << 16) + 1)) >> 16) & 0x0000_ffff_0000_ffff
-  Int((fours *% ((10_000 << 32) + 1)) >> 32)
+  has_second = Int(second <= 9)
+  var value = Int(first) + has_second * (9 * Int(first) + second)
+  at += 1 + has_second
+  if not text[at].is_digit() { return value }
+
+  for _ in 0..5 {
+    if not text[at].is_digit() { break }
+    value = 10 * value + (text[at] - '0')
+    at += 1
+  }
+
+  value
 }
