@@ -109,6 +109,27 @@ test "compare lists each pair that shares an issue, once" with scenarios {
   })
 }
 
+test "titles are printed in their order, whichever is finished first" with scenarios {
+  var titles = "title,volumes,issues\n", rows = header + "", order = List<Text>()
+  for title in 0..6 {
+    titles.add("T{title},v.1,no.1-4\n")
+    for number in 0..if title == 4 { 9 } else { 2 } {
+      rows.add("b{title}.{number},T{title},v.1,good,9\n")
+    }
+
+    order.push("T{title}")
+  }
+
+  command = each("compare", "plan -c 1 --csv", "plan -c 1")
+  scenarios.run(main, autostart: false, files: [("titles", titles), ("volumes", rows)], () => {
+    printed = run_command("{command} titles volumes").stdout
+    var names =
+      printed.lines().filter(line => line.starts_with("T")).map(line => "{line.first_bytes(2)}")
+    names.dedup()
+    expect names == order
+  })
+}
+
 test "bad records are all reported, and nothing is printed" with scenarios {
   expected = """
     runplan: volumes:2: holdings: v.9 isn't among the title's published issues

@@ -1,7 +1,6 @@
 // Works on the depot's groups of titles on all cores, and prints the results in order.
 import cores
 import io
-import parallel
 import ./comparison { Comparison, Stretch }
 import ./depot { Depot }
 import ./plan_report { Totals }
@@ -10,36 +9,60 @@ import ./put { Phrases }
 import ./volume { Policy }
 import ./withdrawal_list
 
-// Has room for about as much as a group prints, so that it's seldom moved as it grows.
-fn new_output(depot: Depot, group: Size) -> List<u8> {
-  var out = List<u8>()
-  out.reserve(min(16 * depot.packed_size(group), 1 << 22))
-  out
+// Prints numbered pieces of output in order, though they may be finished in any.
+type Printer { next: Size = 0, waiting: Map<Size, List<u8>> = Map() }
+
+fn Printer.add(edit self, number: Size, take bytes: List<u8>) {
+  @waiting[number] = bytes
+  while @waiting.swap_remove(@next) is some(ready) {
+    io.write_stdout(ready)
+    @next += 1
+  }
+}
+
+// Has `add_group` write about each group, prints that, and returns the sum of its totals.
+fn print_groups(depot: Depot, add_group: pure fn(Size, edit List<u8>) -> Totals) -> Totals {
+  // A large group is started early, so that what comes after it doesn't have to be held for long.
+  var schedule = List<(Int, Size, Int)>(), before = 0
+  for group in depot.groups() {
+    size = depot.packed_size(group)
+    schedule.push((before - 4 * size, group, size))
+    before += size
+  }
+
+  schedule.sort()
+  (_, totals) = cores.fold(
+    schedule,
+    :any_order,
+    (Printer {}, Totals {}),
+    ((_, group, size)) => {
+      // This is about as much as a group prints, so it's seldom moved as it grows.
+      var out = List<u8>()
+      out.reserve(min(16 * size, 1 << 24))
+      sums = add_group(group, edit out)
+      (group, out, sums)
+    },
+    (edit state, take done) => {
+      state.1.add(done.2)
+      state.0.add(done.0, take done.1)
+    },
+  )
+
+  totals
 }
 
 // Prints a section for each title, and then the totals.
 pub fn print_plans(depot: Depot, policy: Policy) {
   io.write_stdout(plan_report.heading(policy))
   branches = plan_report.branch_phrases(depot.branches)
-  totals = cores.fold(
-    depot.groups(),
-    :in_order,
-    Totals {},
-    group => {
-      var out = new_output(depot, group), sums = Totals {}, labels = Phrases()
-      depot.each_title(group, title => {
-        sums.add(
-          plan_report.add_section(edit out, plan_title(title, policy), branches, edit labels)
-        )
-      })
+  totals = print_groups(depot, (group, edit out) => {
+    var sums = Totals {}, labels = Phrases()
+    depot.each_title(group, title => {
+      sums.add(plan_report.add_section(edit out, plan_title(title, policy), branches, edit labels))
+    })
 
-      (out, sums)
-    },
-    (edit sums, take done) => {
-      io.write_stdout(done.0)
-      sums.add(done.1)
-    },
-  )
+    sums
+  })
 
   io.write_stdout(totals.closing())
 }
@@ -48,57 +71,86 @@ pub fn print_plans(depot: Depot, policy: Policy) {
 pub fn print_withdrawals(depot: Depot, policy: Policy) {
   io.write_stdout(withdrawal_list.header)
   branches = withdrawal_list.Branches(depot.branches)
-  cores.fold(
-    depot.groups(),
-    :in_order,
-    (),
-    group => {
-      var out = new_output(depot, group)
-      depot.each_title(group, title => {
-        withdrawal_list.add_rows(edit out, plan_title(title, policy), branches)
-      })
+  _ = print_groups(depot, (group, edit out) => {
+    depot.each_title(group, title => {
+      withdrawal_list.add_rows(edit out, plan_title(title, policy), branches)
+    })
 
-      out
-    },
-    (edit _, take out) => io.write_stdout(out),
-  )
+    Totals {}
+  })
 }
 
 // There can be far more pairs than volumes. So a batch of groups is made ready to compare, and its
-// rows are then written in jobs of a limited size.
-const batch_size = 1 << 21
-const job_size = 1 << 20
+// rows are then written in jobs of a limited size, while the next batch is made ready.
+const batch_size = 1 << 20
+const job_size = 1 << 19
+
+type Job = prepare(group: Size) | write(number: Size, stretches: [(read Comparison, Stretch)])
+type Done = prepared(group: Size, titles: List<Comparison>) | written(number: Size, rows: List<u8>)
+type Round { printer: Printer = Printer {}, prepared: List<(Size, List<Comparison>)> = [] }
 
 // Prints a CSV row for each pair of volumes that share an issue.
 pub fn print_comparison(depot: Depot) {
   io.write_stdout(comparison.header)
   groups = depot.groups()
-  for batch in batches(groups, batch_size, group => depot.packed_size(group)) {
-    titles = parallel.map(batch, group => {
-      var found = List<Comparison>()
-      depot.each_title(group, title => found.push(Comparison(title, job_size / 2)))
-      found
-    })
+  var ready = List<(Size, List<Comparison>)>()
+  for batch in batches(groups, batch_size, group => depot.packed_size(group)) + [groups[..0]] {
+    ready = compare_round(depot, ready, batch)
+    ready.sort_by(each => each.0)
+  }
+}
 
-    var stretches = List<(read Comparison, Stretch)>()
-    for group in titles {
-      for title in group {
-        for stretch in title.stretches { stretches.push((title, stretch)) }
-      }
+// Prints the rows of the groups that are ready, and returns the next ones, in any order.
+fn compare_round(
+  depot: Depot,
+  ready: [(Size, List<Comparison>)],
+  next: [Size],
+) -> List<(Size, List<Comparison>)> {
+  var stretches = List<(read Comparison, Stretch)>()
+  for (_, titles) in ready {
+    for title in titles {
+      for stretch in title.stretches { stretches.push((title, stretch)) }
     }
+  }
 
-    cores.fold(
-      batches(stretches, job_size / 2, each => each.1.size),
-      :in_order,
-      (),
-      job => {
-        var out = List<u8>()
-        out.reserve(job_size)
-        for (title, stretch) in job { title.add_rows(edit out, stretch) }
-        out
-      },
-      (edit _, take out) => io.write_stdout(out),
-    )
+  // The two kinds take turns, so that there's always something to print.
+  parts = batches(stretches, job_size / 2, each => each.1.size)
+  largest_first = next.sorted_by(group => -depot.packed_size(group))
+  var jobs = List<Job>()
+  for at in 0..max(parts.size, next.size) {
+    if at < next.size { jobs.push(:prepare(largest_first[at])) }
+    if at < parts.size { jobs.push(:write(at, parts[at])) }
+  }
+
+  round = cores.fold(
+    jobs,
+    :any_order,
+    Round {},
+    job => run(depot, job),
+    (edit state, take done) => {
+      match take done {
+        :prepared(group, titles) => state.prepared.push((group, titles))
+        :written(number, rows) => state.printer.add(number, rows)
+      }
+    },
+  )
+
+  take round.prepared
+}
+
+fn run(depot: Depot, job: Job) -> Done {
+  match job {
+    :prepare(group) => {
+      var titles = List<Comparison>()
+      depot.each_title(group, title => titles.push(Comparison(title, job_size / 2)))
+      :prepared(group, titles)
+    }
+    :write(number, stretches) => {
+      var rows = List<u8>()
+      rows.reserve(job_size)
+      for (title, stretch) in stretches { title.add_rows(edit rows, stretch) }
+      :written(number, rows)
+    }
   }
 }
 
