@@ -1,7 +1,7 @@
 // The CSV rows for the pairs of a title's volumes that share issues.
-import arrays
 import ./barcodes { longest_simple }
 import ./issue_masks { IssueMasks, Overlap, Relation, relation_of }
+import ./output { Output }
 import ./printing { barcode_text, cell_forms, new_sheet, printable }
 import ./put { Phrases }
 import ./short_masks { ShortMasks, reach }
@@ -18,12 +18,11 @@ pub type Comparison { masks: Masks, cells: Cells, pub readonly stretches: List<S
 
 type Masks = short(ShortMasks) | any_length(IssueMasks)
 
-// Ordinary cells are as the CSV writer writes them, each with its comma. Others go through it.
+// Ordinary cells are as the CSV writer writes them, and the name has its comma. Others go through
+// it.
 type Cells = ordinary(name: Text, barcodes: List<Cell>) | other(name: Text, barcodes: List<Text>)
 
-// A barcode and a comma, and how many bytes those are.
-type Cell { bytes: [u8; cell_room], size: u8 where it <= cell_room }
-const cell_room = longest_simple + 1
+type Cell { bytes: [u8; longest_simple], size: u8 where it <= longest_simple }
 
 // A stretch ends once its rows might take `stretch_size` bytes.
 pub fn Comparison.new(title: Title, stretch_size: Int) -> Comparison {
@@ -55,9 +54,9 @@ fn cells_of(title: Title) -> Cells {
   var sheet = new_sheet()
   if cell_forms(edit sheet, name) is some(forms)
       and title.volumes.all(bound => bound.has_simple_barcode) {
-    var cells = List.filled(title.volumes.size, Cell { bytes: [','; cell_room], size: 0 })
+    var cells = List.filled(title.volumes.size, Cell { bytes: [0; longest_simple], size: 0 })
     for at, edit cell in cells {
-      cell.size = u8(put.bytes(edit cell.bytes, 0, title.volumes[at].barcode) + 1)
+      cell.size = u8(put.bytes(edit cell.bytes, 0, title.volumes[at].barcode))
     }
 
     return :ordinary("{forms.usual},", cells)
@@ -94,26 +93,30 @@ fn Masks.each_pair(self, stretch: Stretch, visit: fn(Pair)) {
   }
 }
 
-pub fn Comparison.add_rows(self, edit out: List<u8>, stretch: Stretch) {
+pub fn Comparison.add_rows(self, edit out: Output, stretch: Stretch) {
   match @cells {
     :ordinary(name, barcodes) => {
-      if @masks is :short(masks) and name.size + cell_room <= opening_room {
+      if @masks is :short(masks) and name.size + longest_simple <= opening_room {
         add_short_rows(edit out, masks, stretch, name, barcodes)
         return
       }
 
+      var row = List<u8>()
       @masks.each_pair(stretch, pair => {
-        out.extend(name)
-        out.extend(barcodes[pair.volume].text())
-        out.extend(pair.relation().name)
-        out.push(',')
-        out.extend(barcodes[pair.other].text())
+        row.clear()
+        row.extend(name)
+        row.extend(barcodes[pair.volume].text())
+        row.push(',')
+        row.extend(pair.relation().name)
+        row.push(',')
+        row.extend(barcodes[pair.other].text())
         for count in [Int(pair.shared), pair.size, pair.other_size] {
-          out.extend_number(count, 10)
-          out.push(',')
+          row.push(',')
+          row.extend_number(count, 10)
         }
 
-        out[out.size - 1] = '\n'
+        row.push('\n')
+        out.add(row)
       })
     }
     :other(name, barcodes) => {
@@ -124,10 +127,8 @@ pub fn Comparison.add_rows(self, edit out: List<u8>, stretch: Stretch) {
         }
 
         for count in [Int(pair.shared), pair.size, pair.other_size] { sheet.write_cell("{count}") }
-        sheet.end_row()
+        out.add(sheet.take_text())
       })
-
-      out.extend(sheet.take_text())
     }
   }
 }
@@ -136,63 +137,71 @@ fn Cell.text(self) -> [u8] { @bytes[..@size] }
 
 const opening_room = 128
 
-// Each relation's name and a comma, by the two facts that `relation_of` is given.
-type RelationCell { bytes: [u8; 16], size: u8 where it <= 16 }
+// Up to 16 bytes of a row.
+type Snippet { bytes: [u8; 16], size: u8 where it <= 16 }
 
-const relation_cells: [RelationCell; 4] = arrays.map([0, 1, 2, 3], facts => {
-  name = relation_of((facts & 1) != 0, (facts & 2) != 0).name
-  var bytes = [u8(','); 16]
-  bytes[..name.size].copy_from(name)
-  RelationCell { bytes, size: u8(name.size + 1) }
+fn snippet(text: Str) -> Snippet {
+  var bytes = [u8(0); 16]
+  bytes[..text.size].copy_from(text)
+  Snippet { bytes, size: u8(text.size) }
+}
+
+inline fn Snippet.put(self, edit row: [u8], at: Size) -> Size {
+  row[at..at + 16].copy_from(@bytes)
+  at + @size
+}
+
+// These are by the two facts that `relation_of` is given.
+const relations: List<Snippet> = List.filled_by(4, facts => {
+  snippet(",{relation_of((facts & 1) != 0, (facts & 2) != 0).name},")
 })
 
-const count_cells: List<u32> = List.filled_by(reach + 1, count => u32(word_of("{count},")))
+// A row ends with how many issues are shared, and then how many each volume has.
+const shared_counts: List<u32> = List.filled_by(reach + 1, count => u32(word_of(",{count}")))
+
+const endings: List<[u64; reach + 1]> = List.filled_by(reach + 1, size => {
+  var row = [u64(0); reach + 1]
+  for other_size, edit ending in row { ending = word_of(",{size},{other_size}\n") }
+  row
+})
+
+const longest_row = opening_room + 16 + longest_simple + 16
 
 // Every part of a row is copied at a fixed size, and what's too much is written over by the next.
 simd fn add_short_rows(
-  edit out: List<u8>,
+  edit out: Output,
   masks: ShortMasks,
   stretch: Stretch,
   name: Str,
   barcodes: [Cell],
 ) {
-  require name.size + cell_room <= opening_room
+  require name.size + longest_simple <= opening_room
 
   var at = out.size, opening = [u8(0); opening_room]
   opening[..name.size].copy_from(name)
   for volume in stretch.start..stretch.end {
-    opening[name.size..name.size + cell_room].copy_from(barcodes[volume].bytes)
+    opening[name.size..name.size + longest_simple].copy_from(barcodes[volume].bytes)
     opening_size = name.size + barcodes[volume].size
     size = masks.bits[volume].count_ones()
-    put.make_room(edit out, at + (masks.most_later_overlaps(volume) + 1) * longest_row)
-    edit rows = out[..]
+    own_endings = endings[size][..]
+    at = out.make_room(at, masks.most_later_overlaps(volume) * longest_row)
+    edit rows = out.block[..]
     masks.each_later_overlap(volume, (other, shared) => {
       edit row = rows[at..at + longest_row]
       row[..64].copy_from(opening[..64])
       if opening_size > 64 { row[64..opening_room].copy_from(opening[64..]) }
 
       other_size = masks.bits[other].count_ones()
-      relation = relation_cells[Int(shared == size) + 2 * Int(shared == other_size)]
-      row[opening_size..opening_size + 16].copy_from(relation.bytes)
-      var end = opening_size + relation.size
-      row[end..end + cell_room].copy_from(barcodes[other].bytes)
+      var end =
+        relations[Int(shared == size) + 2 * Int(shared == other_size)].put(edit row, opening_size)
+      row[end..end + longest_simple].copy_from(barcodes[other].bytes)
       end += barcodes[other].size
-      end = put_count(
-        edit row,
-        put_count(edit row, put_count(edit row, end, shared), size),
-        other_size,
-      )
-      row[end - 1] = '\n'
-      at += end
+      row.store_le32(end, shared_counts[shared])
+      end += 2 + Int(shared >= 10)
+      row.store_le64(end, own_endings[other_size])
+      at += end + (own_endings[other_size].bit_width() + 7) / 8
     })
   }
 
-  out.truncate(at)
-}
-
-const longest_row = opening_room + 16 + cell_room + 12
-
-inline fn put_count(edit row: [u8], at: Size, count: Size) -> Size {
-  row.store_le32(at, count_cells[count])
-  at + 2 + Int(count >= 10)
+  out.size = at
 }

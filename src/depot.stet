@@ -30,9 +30,13 @@ pub type Packer {
   branches: Map<Text, u32> = Map(),
 }
 
-pub fn Packer.new(titles: Size) -> Packer {
+pub fn Packer.new(titles: Size, expected_rows: Size = 0) -> Packer {
   shift = group_shift(titles)
-  Packer { shift, group_count: titles.ceil_div(1 << shift) }
+  var packer = Packer { shift, group_count: titles.ceil_div(1 << shift) }
+  packer.records.reserve(32 * expected_rows)
+  packer.ends.reserve(expected_rows)
+  packer.groups.reserve(expected_rows)
+  packer
 }
 
 pub fn Packer.count(self) -> Size { @groups.size }
@@ -216,26 +220,36 @@ pub fn Depot.each_title<E>(self, group: Size, visit: fn(Title) fails E) {
 
   var spans = List<Span>()
   entries = @unpack(group, edit spans)
-  (order, title_starts) = sort_entries(entries, journals)
-
-  var volumes = List<Volume>()
+  (volumes, title_starts) = sorted_volumes(entries, spans, journals)
   for at, journal in journals {
-    volumes.clear()
-    for index in order[title_starts[at]..title_starts[at + 1]] {
-      entry = entries[index]
-      volumes.push(Volume {
-        barcode: entry.barcode,
-        branch: entry.branch,
-        issues: spans[entry.first_span..entry.first_span + entry.span_count],
-        grade: Grade.all[entry.flags & 3],
-        width: Millimeters.units(entry.width),
-        must_stay: (entry.flags & 4) != 0,
-        has_simple_barcode: (entry.flags & 8) != 0,
-      })
-    }
-
-    visit(Title { name: journal.name, numbering: journal.numbering, volumes })
+    visit(Title {
+      name: journal.name,
+      numbering: journal.numbering,
+      volumes: volumes[title_starts[at]..title_starts[at + 1]],
+    })
   }
+}
+
+fn sorted_volumes(
+  take entries: List<Entry>,
+  spans: [Span],
+  journals: [Journal],
+) -> (List<Volume>, List<Size>) {
+  (order, title_starts) = sort_entries(entries, journals)
+  volumes = order.map(index => {
+    entry = entries[index]
+    Volume {
+      barcode: entry.barcode,
+      branch: entry.branch,
+      issues: spans[entry.first_span..entry.first_span + entry.span_count],
+      grade: Grade.all[entry.flags & 3],
+      width: Millimeters.units(entry.width),
+      must_stay: (entry.flags & 4) != 0,
+      has_simple_barcode: (entry.flags & 8) != 0,
+    }
+  })
+
+  (volumes, title_starts)
 }
 
 fn Depot.unpack(self, group: Size, edit spans: List<Span>) -> List<Entry> {

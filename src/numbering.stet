@@ -9,14 +9,12 @@ pub data Span { start: Size, end: Size } where start < end
 pub data Pattern { first_volume: Int, last_volume: Int, first_issue: u32, last_issue: u32 }
   where no_volume <= first_volume <= last_volume <= u32.max_value() and first_issue <= last_issue
 
-// `starts` has the position of each pattern's first issue. Most titles have one pattern, so the
-// first is kept at hand too.
-pub type Numbering {
-  first: Pattern?,
-  patterns: List<Pattern>,
-  starts: List<Size>,
-  pub readonly issue_count: Size,
-}
+// A pattern whose volumes have `size` issues each, at positions `start..end`.
+type Era { first_volume: Int, last_volume: Int, first_issue: u32, size: u32, start: u32, end: u32 }
+  where no_volume <= first_volume <= last_volume <= u32.max_value() and size > 0
+
+// Most titles have just one era, so the first is also kept at hand.
+pub type Numbering { first: Era, eras: List<Era>, pub readonly issue_count: Size }
 
 pub type NumberingError = listed_twice(Point) | too_many_issues | not_published(Point)
 
@@ -28,25 +26,35 @@ pub fn NumberingError.message(self) -> Text {
   }
 }
 
-fn Pattern.issues_per_volume(self) -> Int { Int(@last_issue) - @first_issue + 1 }
-
 pub fn Numbering.new(take patterns: List<Pattern>) -> Numbering {
+  require not patterns.is_empty()
+
   patterns.sort_by(pattern => pattern.first_volume)
 
-  var starts = List<Size>(), issue_count: u32 = 0
+  var eras = List<Era>(), issue_count: u32 = 0
   for at, pattern in patterns {
     if at > 0 and pattern.first_volume <= patterns[at - 1].last_volume {
       issue = if pattern.first_volume == no_volume { some(pattern.first_issue) } else { none }
       fail NumberingError.listed_twice(Point { volume: pattern.first_volume, issue })
     }
 
-    starts.push(issue_count)
-    volumes: i128 = pattern.last_volume - pattern.first_volume + 1
-    issue_count = u32.of(volumes * pattern.issues_per_volume() + issue_count)
-      else fail NumberingError.too_many_issues
+    Pattern { first_volume, last_volume, first_issue, last_issue } = pattern
+    size = Int(last_issue) - first_issue + 1
+    volumes: i128 = last_volume - first_volume + 1
+    end = u32.of(volumes * size + issue_count) else fail NumberingError.too_many_issues
+    eras.push(Era {
+      first_volume,
+      last_volume,
+      first_issue,
+      size: u32(size),
+      start: issue_count,
+      end,
+    })
+
+    issue_count = end
   }
 
-  Numbering { first: patterns.first(), patterns, starts, issue_count }
+  Numbering { first: eras[0], eras, issue_count }
 }
 
 // Returns the issues in these ranges, as spans that are in order and don't touch.
@@ -73,27 +81,23 @@ pub inline fn add_span(edit spans: List<Span>, span: Span) {
 pub fn count_issues(spans: [Span]) -> Int { spans.sum(span => span.end - span.start) }
 
 // The issues of one volume: the first one's position and number, and how many there are.
-pub data Run { start: Size, first_issue: u32, size: Size }
+pub data Run { start: Size, first_issue: u32, size: u32 }
 
 // Returns none if the volume wasn't published.
 pub inline fn Numbering.run_of(self, volume: Int) -> Run? {
-  if @first is some(first) and volume <= first.last_volume { return first.run_of(volume, 0) }
-
-  at = @patterns.partition_point(each => each.last_volume < volume)
-  (try @patterns.get(at)).run_of(volume, @starts[at])
+  if volume <= @first.last_volume { return @first.run_of(volume) }
+  (try @eras.get(@eras.partition_point(era => era.last_volume < volume))).run_of(volume)
 }
 
-inline fn Pattern.run_of(self, volume: Int, start: Size) -> Run? {
+inline fn Era.run_of(self, volume: Int) -> Run? {
   if volume < @first_volume { return none }
-
-  size = @issues_per_volume()
-  Run { start: start + (volume - @first_volume) * size, first_issue: @first_issue, size }
+  Run { start: @start + (volume - @first_volume) * @size, first_issue: @first_issue, size: @size }
 }
 
 fn Numbering.locate(self, point: Point) -> Span {
   run = @run_of(point.volume) else fail NumberingError.not_published(point)
   issue = point.issue else return Span { start: run.start, end: run.start + run.size }
-  if not (run.first_issue <= issue < run.first_issue + run.size) {
+  if not (run.first_issue <= issue < Int(run.first_issue) + run.size) {
     fail NumberingError.not_published(point)
   }
 
@@ -124,17 +128,17 @@ pub data Issue { volume: Int, number: u32, opens_volume: Bool, closes_volume: Bo
 fn Issue.text(self) -> Text { Point { volume: @volume, issue: @number }.text() }
 
 pub inline fn Numbering.issue_at(self, position: Size) -> Issue {
-  require position < @issue_count
+  if position < @first.end { return @first.issue_at(position) }
+  @eras[@eras.partition_point(era => era.end <= position)].issue_at(position)
+}
 
-  at = if @starts.size == 1 { 0 } else { @starts.partition_point(start => start <= position) - 1 }
-  pattern = @patterns[at]
-  offset = u32(position - @starts[at])
-  size = u32(pattern.issues_per_volume())
-  number = pattern.first_issue + offset % size
+inline fn Era.issue_at(self, position: Size) -> Issue {
+  offset = u32(position - @start)
+  (volumes, issues) = (offset / @size, offset % @size)
   Issue {
-    volume: pattern.first_volume + offset / size,
-    number,
-    opens_volume: number == pattern.first_issue,
-    closes_volume: number == pattern.last_issue,
+    volume: @first_volume + volumes,
+    number: @first_issue + issues,
+    opens_volume: issues == 0,
+    closes_volume: issues == @size - 1,
   }
 }

@@ -124,7 +124,7 @@ fn read_part(
   index: TitleIndex,
   block_size: Size,
 ) -> Part? {
-  var reader = RowReader(layout.columns, layout.column_count, index)
+  var reader = RowReader(layout.columns, layout.column_count, index, max(limit - start, 0) / 64)
   var text = List.filled(buffer_size, u8(0)), at = start
   var ends = List.filled(buffer_size, u16(0))
   while at < limit {

@@ -1,5 +1,6 @@
 // The plan as a report for people.
 import ./numbering { Span, count_issues }
+import ./output { Output }
 import ./plan { Plan }
 import ./printing { barcode_text, longest_span, printable, put_grade, put_issues }
 import ./put { Phrases }
@@ -52,7 +53,7 @@ pub fn branch_phrases(branches: [Text]) -> Phrases {
 
 // Adds a title's section to `out`, and returns its totals. `labels` is scratch space.
 pub fn add_section(
-  edit out: List<u8>,
+  edit out: Output,
   planned: Plan,
   branches: Phrases,
   edit labels: Phrases,
@@ -65,10 +66,10 @@ pub fn add_section(
     short_issues: count_issues(shortfall.short),
   }
 
-  out.extend("\n{printable(title.name)}\n")
+  out.add("\n{printable(title.name)}\n")
   make_labels(edit labels, title, branches)
   add_withdrawals(edit out, planned, labels, edit totals)
-  out.extend(totals.space_lines())
+  out.add(totals.space_lines())
   add_issue_list(edit out, "  Held by nobody: ", title, shortfall.unheld)
   add_issue_list(edit out, "  Short of sound copies: ", title, shortfall.short)
   totals
@@ -77,7 +78,9 @@ pub fn add_section(
 // A label is written once for a withdrawn volume, and many times for one that covers others.
 simd fn make_labels(edit labels: Phrases, title: Title, branches: Phrases) {
   labels.clear()
-  for bound in title.volumes {
+  for number, bound in title.volumes {
+    if title.volumes.get(number + 8) is some(later) { later.barcode.prefetch(0) }
+
     // A byte that can't be printed becomes three.
     longest = 3 * bound.barcode.size
       + branches.size_of(bound.branch)
@@ -100,7 +103,7 @@ simd fn make_labels(edit labels: Phrases, title: Title, branches: Phrases) {
 // This is enough for all of a line but its label.
 const line_room = 64 + put.padding
 
-simd fn add_withdrawals(edit out: List<u8>, planned: Plan, labels: Phrases, edit totals: Totals) {
+simd fn add_withdrawals(edit out: Output, planned: Plan, labels: Phrases, edit totals: Totals) {
   var at = out.size
   for number, bound in planned.title.volumes {
     totals.width += bound.width
@@ -108,41 +111,39 @@ simd fn add_withdrawals(edit out: List<u8>, planned: Plan, labels: Phrases, edit
 
     totals.withdrawn += 1
     totals.freed += bound.width
-    put.make_room(edit out, at + labels.size_of(number) + line_room)
-    at = labels.put(edit out, put.bytes(edit out, at, "  Withdraw "), number)
-    at = put_millimeters(edit out, put.short(edit out, at, ", "), bound.width)
-    at = put.short(edit out, at, "\n")
+    at = out.make_room(at, labels.size_of(number) + line_room)
+    at = labels.put(edit out.block, put.bytes(edit out.block, at, "  Withdraw "), number)
+    at = put_millimeters(edit out.block, put.short(edit out.block, at, ", "), bound.width)
+    at = put.short(edit out.block, at, "\n")
     for cover in covers {
-      put.make_room(edit out, at + labels.size_of(cover) + line_room)
-      at = labels.put(edit out, put.bytes(edit out, at, "    covered by "), cover)
-      at = put.short(edit out, at, "\n")
+      at = out.make_room(at, labels.size_of(cover) + line_room)
+      at = labels.put(edit out.block, put.bytes(edit out.block, at, "    covered by "), cover)
+      at = put.short(edit out.block, at, "\n")
     }
   }
 
-  out.truncate(at)
+  out.size = at
 }
 
 inline fn put_millimeters(edit out: [u8], start: Size, width: Width) -> Size {
   if width >= 1000 { return put.bytes(edit out, start, millimeters(width)) }
 
-  at = put.number(edit out, start, width.units / 10)
+  at = start + put.digits(edit out, start, width.units / 10)
   tenths = width.units % 10
   out.store_le16(at, u16('.' + (('0' + tenths) << 8)))
   put.short(edit out, at + 2 * Int(tenths != 0), " mm")
 }
 
-fn add_issue_list(edit out: List<u8>, caption: Str, title: Title, issues: [Span]) {
-  out.extend(caption)
+fn add_issue_list(edit out: Output, caption: Str, title: Title, issues: [Span]) {
+  out.add(caption)
   if issues.is_empty() {
-    out.extend("none\n")
+    out.add("none\n")
     return
   }
 
-  start = out.size
-  out.grow_by(longest_span * (issues.size + 1), 0)
-  end = put_issues(edit out, start, title.numbering, issues)
-  out.truncate(end)
-  out.extend(" ({counted(count_issues(issues), "issue", "issues")})\n")
+  start = out.make_room(out.size, longest_span * (issues.size + 1))
+  out.size = put_issues(edit out.block, start, title.numbering, issues)
+  out.add(" ({counted(count_issues(issues), "issue", "issues")})\n")
 }
 
 fn counted(count: Int, one: Str, many: Str) -> Text {

@@ -5,6 +5,7 @@ import ./numbering { Numbering, Span }
 import ./put
 import ./statement { no_volume }
 import ./volume { Grade, Volume }
+import ./words { word_of }
 
 // Names come from other people's records, and mustn't be able to forge a line or drive a terminal.
 pub fn printable(text: Str) -> Text { printf.replace_control_chars(text) }
@@ -14,6 +15,33 @@ pub fn barcode_text(bound: Volume) -> Text { printable(bound.barcode.utf8_lossy(
 // A span is at most two volume numbers and two issue numbers, with their captions.
 pub const longest_span = 64
 
+// A span is written as four parts: its first volume and issue, and its last. Each is a caption and
+// a number, and either may be left out, which takes no branch. `digit_mask` is 0 or all ones.
+type Part { caption: u32, caption_size: u8 where it <= 4, digit_mask: u8 where it <= 7 }
+
+fn parts_for(
+  has_volume: Bool,
+  has_issues: Bool,
+  has_two_volumes: Bool,
+  has_two_issues: Bool,
+) -> [Part; 4] {
+  [
+    part(has_volume, "v."),
+    part(has_issues, if has_volume { ":no." } else { "no." }),
+    part(has_two_volumes, if has_issues { "-v." } else { "-" }),
+    part(has_issues and has_two_issues, if has_two_volumes { ":no." } else { "-" }),
+  ]
+}
+
+fn part(is_written: Bool, caption: Str) -> Part {
+  if not is_written { return Part { caption: 0, caption_size: 0, digit_mask: 0 } }
+  Part { caption: u32(word_of(caption)), caption_size: u8(caption.size), digit_mask: 7 }
+}
+
+const parts_by_shape: List<[Part; 4]> = List.filled_by(16, shape => {
+  parts_for((shape & 1) != 0, (shape & 2) != 0, (shape & 4) != 0, (shape & 8) != 0)
+})
+
 // Writes what `Numbering.describe` returns.
 pub inline fn put_issues(
   edit out: [u8],
@@ -22,30 +50,32 @@ pub inline fn put_issues(
   issues: [Span],
 ) -> Size {
   var at = start
-  for span in issues {
-    first = published.issue_at(span.start)
-    last = published.issue_at(span.end - 1)
-    has_volume = first.volume != no_volume
-    has_issues = not (has_volume & first.opens_volume & last.closes_volume)
-    has_two_volumes = first.volume != last.volume
-    has_two_issues = has_issues & (span.end - span.start > 1)
-
-    if has_volume {
-      at = put.number(edit out, put.short(edit out, at, "v."), first.volume)
-      at = put.only_if(has_issues, at, put.short(edit out, at, ":"))
+  for number, span in issues {
+    (first, last) = (published.issue_at(span.start), published.issue_at(span.end - 1))
+    numbers = [max(first.volume, 0), Int(first.number), max(last.volume, 0), Int(last.number)]
+    if not numbers.all(each => each < put.small_numbers) {
+      at = put.bytes(edit out, at, published.describe(issues[number..number + 1]) + ", ")
+      continue
     }
 
-    at = put.only_if(
-      has_issues,
-      at,
-      put.number(edit out, put.short(edit out, at, "no."), first.number),
-    )
-    _ = put.short(edit out, at, "-v.")
-    at += Int(has_two_volumes | has_two_issues) + 2 * Int(has_two_volumes & has_issues)
-    at = put.only_if(has_two_volumes, at, put.number(edit out, at, max(last.volume, 0)))
-    at = put.only_if(has_two_volumes & has_issues, at, put.short(edit out, at, ":no."))
-    at = put.only_if(has_two_issues, at, put.number(edit out, at, last.number))
-    at = put.short(edit out, at, ", ")
+    has_volume = first.volume != no_volume
+    is_whole = has_volume & first.opens_volume & last.closes_volume
+    parts = parts_by_shape[
+      Int(has_volume)
+        + 2 * Int(not is_whole)
+        + 4 * Int(first.volume != last.volume)
+        + 8 * Int(span.end - span.start > 1)
+    ]
+
+    edit room = out[at..at + longest_span]
+    var size: Size = 0
+    for k in 0..4 {
+      room.store_le32(size, parts[k].caption)
+      size += parts[k].caption_size
+      size += put.digits(edit room, size, numbers[k]) & parts[k].digit_mask
+    }
+
+    at += put.short(edit room, size, ", ")
   }
 
   at - 2

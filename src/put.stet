@@ -1,5 +1,4 @@
-// Writes to a buffer that's known to have room. Each function returns where its writing ended.
-import hint
+// Writes to a buffer that's known to have room. Most functions return where their writing ended.
 import ./words { word_of }
 
 // Short texts are copied as two words that overlap, which is quicker than a call.
@@ -41,29 +40,15 @@ pub inline fn short(edit out: [u8], at: Size, text: Str) -> Size {
   at + text.size
 }
 
-const digits_of: List<u32> = List.filled_by(10_000, value => u32(word_of("{value}")))
+pub const small_numbers = 10_000
+const digits_of: List<u32> = List.filled_by(small_numbers, value => u32(word_of("{value}")))
 
-// Writes a number in decimal, and may write up to three bytes past it.
-pub inline fn number(edit out: [u8], at: Size, value: Size) -> Size {
-  if value >= digits_of.size { return long_number(edit out, at, value) }
+// Writes a number in decimal, and may write up to three bytes past it. Returns how many digits.
+pub inline fn digits(edit out: [u8], at: Size, value: Size) -> Size {
+  require value < small_numbers
 
-  digits = digits_of[value]
-  out.store_le32(at, digits)
-  at + (digits.bit_width() + 7) / 8
-}
-
-fn long_number(edit out: [u8], at: Size, value: Size) -> Size {
-  hint.no_inline()
-  end = at + u64(value).ilog10() + 1
-  var left = value
-  for place in reverse at..end { (out[place], left) = (u8('0' + left % 10), left / 10) }
-  end
-}
-
-// Keeps what was written at `at..end` only if it's wanted. That's quicker than a branch that the
-// processor can't predict.
-pub inline fn only_if(is_wanted: Bool, at: Size, end: Size) -> Size {
-  at + (end - at) * Int(is_wanted)
+  out.store_le32(at, digits_of[value])
+  (digits_of[value].bit_width() + 7) / 8
 }
 
 // Texts that are made once and written many times. Text k is at `bytes[starts[k]..starts[k + 1]]`.

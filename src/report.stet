@@ -3,6 +3,7 @@ import cores
 import io
 import ./comparison { Comparison, Stretch }
 import ./depot { Depot }
+import ./output { Output }
 import ./plan_report { Totals }
 import ./planner { plan_title }
 import ./put { Phrases }
@@ -10,23 +11,23 @@ import ./volume { Policy }
 import ./withdrawal_list
 
 // Prints numbered pieces of output in order, though they may be finished in any.
-type Printer { next: Size = 0, waiting: Map<Size, List<u8>> = Map() }
+type Printer { next: Size = 0, waiting: Map<Size, Output> = Map() }
 
-fn Printer.add(edit self, number: Size, take bytes: List<u8>) {
-  @waiting[number] = bytes
+fn Printer.add(edit self, number: Size, take out: Output) {
+  @waiting[number] = out
   while @waiting.swap_remove(@next) is some(ready) {
-    io.write_stdout(ready)
+    for block in ready.into_blocks() { io.write_stdout(block) }
     @next += 1
   }
 }
 
 // Has `add_group` write about each group, prints that, and returns the sum of its totals.
-fn print_groups(depot: Depot, add_group: pure fn(Size, edit List<u8>) -> Totals) -> Totals {
+fn print_groups(depot: Depot, add_group: pure fn(Size, edit Output) -> Totals) -> Totals {
   // A large group is started early, so that what comes after it doesn't have to be held for long.
-  var schedule = List<(Int, Size, Int)>(), before = 0
+  var schedule = List<(Int, Size)>(), before = 0
   for group in depot.groups() {
     size = depot.packed_size(group)
-    schedule.push((before - 4 * size, group, size))
+    schedule.push((before - 4 * size, group))
     before += size
   }
 
@@ -35,10 +36,8 @@ fn print_groups(depot: Depot, add_group: pure fn(Size, edit List<u8>) -> Totals)
     schedule,
     :any_order,
     (Printer {}, Totals {}),
-    ((_, group, size)) => {
-      // This is about as much as a group prints, so it's seldom moved as it grows.
-      var out = List<u8>()
-      out.reserve(min(16 * size, 1 << 24))
+    ((_, group)) => {
+      var out = Output()
       sums = add_group(group, edit out)
       (group, out, sums)
     },
@@ -86,7 +85,7 @@ const batch_size = 1 << 20
 const job_size = 1 << 19
 
 type Job = prepare(group: Size) | write(number: Size, stretches: [(read Comparison, Stretch)])
-type Done = prepared(group: Size, titles: List<Comparison>) | written(number: Size, rows: List<u8>)
+type Done = prepared(group: Size, titles: List<Comparison>) | written(number: Size, rows: Output)
 type Round { printer: Printer = Printer {}, prepared: List<(Size, List<Comparison>)> = [] }
 
 // Prints a CSV row for each pair of volumes that share an issue.
@@ -146,8 +145,7 @@ fn run(depot: Depot, job: Job) -> Done {
       :prepared(group, titles)
     }
     :write(number, stretches) => {
-      var rows = List<u8>()
-      rows.reserve(job_size)
+      var rows = Output()
       for (title, stretch) in stretches { title.add_rows(edit rows, stretch) }
       :written(number, rows)
     }

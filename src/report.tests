@@ -13,6 +13,8 @@ import ./volume { Grade, Millimeters, Title, Volume }
 
 fn safe(text: [u8]) -> Text { printf.replace_control_chars(text.utf8_lossy()) }
 
+fn text_of(take out: Output) -> Text { out.into_blocks().flatten().utf8_lossy() }
+
 fn plain_counted(count: Int, one: Str, many: Str) -> Text {
   "{count.with_commas()} {if count == 1 { one } else { many }}"
 }
@@ -96,7 +98,7 @@ fn made_up_depot(seed: u64) -> Depot {
   volumes.write_row(["barcode", "title", "holdings", "condition", "width_mm", "branch"])
 
   places = (
-    "no.98 no.99 no.100 v.9:no.1 v.9:no.2 v.10:no.1 v.10:no.2 v.10000:no.9999 "
+    "no.98 no.99 no.100 v.9:no.1 v.9:no.2 v.10:no.1 v.10:no.2 v.11:no.9998 v.11:no.9999 v.10000:no.9999 "
       + "v.10000:no.10000 v.10001:no.9999 v.10001:no.10000"
   ).words().map(place => "{place}")
   branches: List<Text> = ["", "East", made_up_name(edit rng, 0)]
@@ -104,6 +106,7 @@ fn made_up_depot(seed: u64) -> Depot {
     name = made_up_name(edit rng, title)
     titles.write_row([name, "", "no.98-100"])
     titles.write_row([name, "v.9-10", "no.1-2"])
+    titles.write_row([name, "v.11", "no.9998-9999"])
     titles.write_row([name, "v.10000-10001", "no.9999-10000"])
     for number in 0..rng.below(16) {
       ranges = List.filled_by(1 + rng.below(2), at => {
@@ -120,7 +123,7 @@ fn made_up_depot(seed: u64) -> Depot {
         name,
         ranges.join(", "),
         Grade.all[rng.below(3)].name,
-        ["7", "0.5", "42.5", "999.9", "1000", "429496729.5"][rng.below(6)],
+        ["7", "0.5", "42.5", "999.9", "1000", "9999.9", "429496729.5"][rng.below(7)],
         branches[rng.below(3)],
       ])
     }
@@ -133,7 +136,8 @@ fn made_up_depot(seed: u64) -> Depot {
 test "the report and the withdrawal list are what plain code prints" (seed: u64) {
   depot = made_up_depot(seed)
   policy = Policy { copies: 1 + Int(seed % 2) }
-  var report = List<u8>(), list = copy withdrawal_list.header.bytes, labels = Phrases()
+  var report = Output(), list = Output(), labels = Phrases()
+  list.add(withdrawal_list.header)
   var plain_report = "", plain_list = csv.Writer.for_people(',', line_ending: :lf)
   plain_list.write_row([
     "title", "barcode", "branch", "holdings", "condition", "width_mm", "covered_by",
@@ -153,8 +157,8 @@ test "the report and the withdrawal list are what plain code prints" (seed: u64)
     })
   }
 
-  expect report.utf8_lossy() == plain_report
-  expect list.utf8_lossy() == plain_list.take_text()
+  expect text_of(report) == plain_report
+  expect text_of(list) == plain_list.take_text()
 }
 
 fn plain_comparison(title: Title) -> Text {
@@ -182,10 +186,10 @@ fn plain_comparison(title: Title) -> Text {
 }
 
 fn expect_plain_comparison(title: Title, stretch_size: Int) {
-  var out = List<u8>()
+  var out = Output()
   compared = Comparison(title, stretch_size)
   for stretch in compared.stretches { compared.add_rows(edit out, stretch) }
-  expect out.utf8_lossy() == plain_comparison(title)
+  expect text_of(out) == plain_comparison(title)
 }
 
 test "the comparison is what plain code prints, whatever the names" (seed: u64) {

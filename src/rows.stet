@@ -39,10 +39,23 @@ pub type RowReader {
   pub readonly hashes: List<u64> = [],
 }
 
-pub fn RowReader.new(columns: Columns, column_count: Size, index: TitleIndex) -> RowReader {
+pub fn RowReader.new(
+  columns: Columns,
+  column_count: Size,
+  index: TitleIndex,
+  expected_rows: Size,
+) -> RowReader {
   from index
 
-  RowReader { columns, column_count, index, packer: Packer(index.titles.journals.size) }
+  var reader = RowReader {
+    columns,
+    column_count,
+    index,
+    packer: Packer(index.titles.journals.size, expected_rows),
+  }
+
+  reader.hashes.reserve(expected_rows)
+  reader
 }
 
 // The bytes at `start..end` in a block.

@@ -79,7 +79,7 @@ pub simd fn expand(
         last_number = read_digits(text, edit at) else return false
       }
 
-      if not (run.first_issue <= number <= last_number < run.first_issue + run.size) {
+      if not (run.first_issue <= number <= last_number < Int(run.first_issue) + run.size) {
         return false
       }
 

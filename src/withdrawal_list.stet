@@ -4,6 +4,7 @@
 // is left to that writer, which keeps a spreadsheet from running a cell as a formula.
 import csv
 import ./barcodes
+import ./output { Output }
 import ./plan { Plan }
 import ./printing {
   barcode_text, cell_forms, longest_span, new_sheet, printable, put_grade, put_issues,
@@ -34,7 +35,7 @@ pub fn Branches.new(names: [Text]) -> Branches {
   branches
 }
 
-pub simd fn add_rows(edit out: List<u8>, planned: Plan, branches: Branches) {
+pub simd fn add_rows(edit out: Output, planned: Plan, branches: Branches) {
   title = planned.title
   name = printable(title.name)
   var sheet = new_sheet(), openings = Phrases(), at = out.size
@@ -44,15 +45,17 @@ pub simd fn add_rows(edit out: List<u8>, planned: Plan, branches: Branches) {
 
   are_all_simple = title.volumes.all(bound => bound.has_simple_barcode)
   for number, bound in title.volumes {
+    if title.volumes.get(number + 16) is some(later) { later.barcode.prefetch(0) }
     covers = planned.decided.covers_of(number) else continue
     is_ordinary = forms is not none
+      and bound.width.units / 10 < put.small_numbers
       and branches.is_ordinary[bound.branch]
       and (are_all_simple
         or (bound.has_simple_barcode
           and covers.all(cover => title.volumes[cover].has_simple_barcode)))
     if not is_ordinary {
-      out.truncate(at)
-      out.extend(any_row(edit sheet, name, title, bound, branches.names[bound.branch], covers))
+      out.size = at
+      out.add(any_row(edit sheet, name, title, bound, branches.names[bound.branch], covers))
       at = out.size
       continue
     }
@@ -60,10 +63,9 @@ pub simd fn add_rows(edit out: List<u8>, planned: Plan, branches: Branches) {
     // The + between covers makes the writer put every cell in quotes.
     is_quoted = covers.size > 1
     branch = 2 * Int(bound.branch) + Int(is_quoted)
-    put.make_room(
-      edit out,
-      at
-        + openings.size_of(1)
+    at = out.make_room(
+      at,
+      openings.size_of(1)
         + branches.cells.size_of(branch)
         + longest_span * bound.issues.size
         + (barcodes.longest_simple + 3) * (covers.size + 1)
@@ -71,13 +73,14 @@ pub simd fn add_rows(edit out: List<u8>, planned: Plan, branches: Branches) {
         + put.padding,
     )
 
-    edit row = out[..]
+    edit row = out.block[..]
     at = put.bytes(edit row, openings.put(edit row, at, Int(is_quoted)), bound.barcode)
     is_holdings_quoted = is_quoted | (bound.issues.size > 1)
     at = branches.cells.put(edit row, at, branch) - Int(not is_holdings_quoted)
     at = put_issues(edit row, at, title.numbering, bound.issues)
     at = put_grade(edit row, put_comma(edit row, at, is_holdings_quoted, is_quoted), bound.grade)
-    at = put.number(edit row, put_comma(edit row, at, is_quoted, is_quoted), bound.width.units / 10)
+    at = put_comma(edit row, at, is_quoted, is_quoted)
+    at += put.digits(edit row, at, bound.width.units / 10)
     row.store_le16(at, u16('.' + (('0' + bound.width.units % 10) << 8)))
     at = put_comma(edit row, at + 2, is_quoted, is_quoted)
     for cover in covers {
@@ -87,7 +90,7 @@ pub simd fn add_rows(edit out: List<u8>, planned: Plan, branches: Branches) {
     at = put.short(edit row, put_quote(edit row, at - 3, is_quoted), "\n")
   }
 
-  out.truncate(at)
+  out.size = at
 }
 
 inline fn put_quote(edit out: [u8], at: Size, is_wanted: Bool) -> Size {
