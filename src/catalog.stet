@@ -22,10 +22,12 @@ pub type Titles { pub journals: List<Journal>, positions: Map<Text, Size> }
 pub fn Titles.find(self, name: Str) -> Size? { @positions.get(unicode.name_key(name)) }
 
 pub fn read_titles(text: Str) -> Titles {
-  var listings = Map<Text, Listing>()
+  // Many titles are numbered alike, so each pair of cells is only read once.
+  var listings = Map<Text, Listing>(), patterns = Map<(Text, Text), Pattern>()
   each_row(text, ["title", "volumes", "issues"], row => {
     name = filled(cell(row, "title"), "title")
-    pattern = read_pattern(row)
+    cells: (Text, Text) = (cell(row, "volumes"), cell(row, "issues"))
+    pattern = patterns.get_or_insert_by(cells, () => read_pattern(row))
     edit listing =
       listings.get_or_insert(unicode.name_key(name), Listing { name, first_line: row.line })
     listing.patterns.push(pattern)

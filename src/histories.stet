@@ -28,7 +28,7 @@ pub const cost_scale = 1024
 
 pub fn Histories.new(candidates: ShortMasks, costs: [Int]) -> Histories {
   var histories = Histories { candidates, costs }
-  histories.links.reserve(4 * costs.size)
+  histories.links.reserve(2 * costs.size)
   histories
 }
 
@@ -53,6 +53,40 @@ pub inline fn Histories.rank(edit self, history: History) -> F64 {
   @links[history].rank
 }
 
+// Does the same as `rank`, given the sum of the prices of the needs that its latest link met.
+pub inline fn Histories.rank_with_gain(edit self, history: History, gain: F64) -> F64 {
+  link = @links[history]
+  rank = rank_after(@rank(link.previous), @costs[link.step - 1], gain)
+  @links[history].rank = rank
+  rank
+}
+
+inline fn rank_after(before: F64, cost: Int, gain: F64) -> F64 {
+  before + F64(cost) / F64(cost_scale) - gain
+}
+
+// Returns those sums for many choices at once, if each keeps this candidate.
+pub inline fn Histories.gains<count>(
+  edit self,
+  candidate: Size,
+  met: [u32; count],
+) -> [F64; count] {
+  if @prices.is_empty() { @prices = find_prices(@candidates, @costs) }
+
+  var gains = [0.0; count], left = @candidates.bits[candidate]
+  while left != 0 {
+    issue = left.trailing_zeros()
+    (bit, price) = (u32(1) << issue, @prices[Int(@candidates.starts[candidate]) + issue])
+    for k in 0..count {
+      gains[k] += if (met[k] & bit) != 0 { price } else { 0.0 }
+    }
+
+    left &= left - 1
+  }
+
+  gains
+}
+
 fn Histories.work_out_rank(edit self, history: History) {
   hint.no_inline()
   if @prices.is_empty() { @prices = find_prices(@candidates, @costs) }
@@ -74,7 +108,7 @@ fn Histories.work_out_rank(edit self, history: History) {
       left &= left - 1
     }
 
-    rank = rank + F64(@costs[link.step - 1]) / F64(cost_scale) - gain
+    rank = rank_after(rank, @costs[link.step - 1], gain)
     link.rank = rank
   }
 }

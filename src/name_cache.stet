@@ -59,7 +59,9 @@ pub inline fn NameCache.get(self, first_slot: Size, text: [u8], start: Size, end
     if entry.load_le32(0) != size { continue }
 
     sought = text[start..start + padding]
-    same = masks.bitmask_x64(k => entry[8 + k] == sought[k])
+    var differences = [u8(0); padding]
+    for k in 0..padding { differences[k] = entry[8 + k] ^ sought[k] }
+    same = masks.bitmask_x64(k => differences[k] == 0)
     if (~same).trailing_zeros() >= size
         or (size > padding and @entries[offset + 8..offset + 8 + size] == text[start..end]) {
       return entry.load_le32(4)

@@ -121,9 +121,11 @@ fn compare_round(
     if at < parts.size { jobs.push(:write(at, parts[at])) }
   }
 
+  // In any order, rows can pile up behind one slow job, which is fine unless there are very many.
+  order: cores.Order = if parts.size <= 200 { :any_order } else { :in_order }
   round = cores.fold(
     jobs,
-    :any_order,
+    order,
     Round {},
     job => run(depot, job),
     (edit state, take done) => {

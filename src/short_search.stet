@@ -79,6 +79,8 @@ pub simd fn cheapest_cover<n>(candidates: ShortMasks, costs: [Int], pinned: Tall
       search.decide<16>(step, edit histories)
     } else if search.choices.live < 1 << 32 {
       search.decide<32>(step, edit histories)
+    } else if search.choices.live < 1 << 48 {
+      search.decide<48>(step, edit histories)
     } else {
       search.decide<64>(step, edit histories)
     }
@@ -219,7 +221,7 @@ inline fn Search.decide<n, width>(edit self, step: Step<n>, edit histories: Hist
     waiting &= keeping & ~bit
   }
 
-  if withdrawing.count_ones() + keeping.count_ones() > lanes {
+  if 2 * width > lanes and withdrawing.count_ones() + keeping.count_ones() > lanes {
     (withdrawing, keeping) = @most_promising(withdrawing, keeping, edit histories)
   }
 
@@ -317,19 +319,22 @@ simd fn Search.most_promising(
 ) -> (u64, u64) {
   hint.no_inline()
   @was_crowded = true
-  var entrants = [empty_history; 2 * lanes]
-  var ranks = [-F64.infinity(); 2 * lanes]
+
+  // The choices are in the first half of these, and the keepers in the second.
+  var entrants = [empty_history; 2 * lanes], ranks = [-F64.infinity(); 2 * lanes]
   var sets = [withdrawing, keeping]
-  each_lane(withdrawing, lane => { entrants[lane] = @choices.histories[lane] })
-  each_lane(keeping, lane => {
-    entrants[lanes + lane] = @history_of_keeper(lane, edit histories)
+  each_lane(withdrawing, lane => {
+    entrants[lane] = @choices.histories[lane]
+    ranks[lane] = histories.rank(entrants[lane])
   })
 
-  for side in 0..2 {
-    each_lane(sets[side], lane => {
-      ranks[side * lanes + lane] = histories.rank(entrants[side * lanes + lane])
-    })
-  }
+  var met = [u32(0); lanes]
+  for k in 0..lanes { met[k] = @met[k] }
+  gains = histories.gains(@candidate, met)
+  each_lane(keeping, lane => {
+    entrants[lanes + lane] = @history_of_keeper(lane, edit histories)
+    ranks[lanes + lane] = histories.rank_with_gain(entrants[lanes + lane], gains[lane])
+  })
 
   var excess = withdrawing.count_ones() + keeping.count_ones() - lanes, last = [u8(0); 2 * lanes]
   while excess > 0 {
@@ -358,16 +363,23 @@ simd fn Search.most_promising(
 }
 
 inline fn highest_of(ranks: [F64; 2 * lanes]) -> F64 {
-  var row = [-F64.infinity(); 8], highest = -F64.infinity()
-  for block in 0..2 * lanes / 8 {
-    for k in 0..8 {
-      row[k] = if ranks[8 * block + k] > row[k] { ranks[8 * block + k] } else { row[k] }
-    }
+  var row = [0.0; 32]
+  for k in 0..32 { row[k] = ranks[k] }
+  for block in 1..4 {
+    for k in 0..32 { row[k] = higher(row[k], ranks[32 * block + k]) }
   }
 
-  for rank in row {
-    highest = if rank > highest { rank } else { highest }
+  var eight = [0.0; 8]
+  for k in 0..8 {
+    eight[k] = higher(higher(row[k], row[k + 8]), higher(row[k + 16], row[k + 24]))
   }
 
-  highest
+  var four = [0.0; 4]
+  for k in 0..4 { four[k] = higher(eight[k], eight[k + 4]) }
+  higher(higher(four[0], four[1]), higher(four[2], four[3]))
+}
+
+// No rank is NaN, and this is quicker than a `max` that allows for one.
+inline fn higher(a: F64, b: F64) -> F64 {
+  if a > b { a } else { b }
 }
