@@ -15,7 +15,8 @@ COMMANDS = [f"plan -c {n}{form}" for form in ("", " --csv") for n in (1, 2, 3)] 
 
 def measure(arguments):
     start = time.perf_counter()
-    _, status, usage = os.wait4(subprocess.Popen(arguments, stdout=subprocess.DEVNULL).pid, 0)
+    program = subprocess.Popen(arguments, stdout=subprocess.DEVNULL)
+    _, status, usage = os.wait4(program.pid, 0)
     assert status == 0, arguments
     seconds = time.perf_counter() - start
     return seconds * 1000, (usage.ru_utime + usage.ru_stime) * 1000, usage.ru_maxrss / 1024

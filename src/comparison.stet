@@ -184,10 +184,9 @@ simd fn add_short_rows(
     opening_size = name.size + barcodes[volume].size
     size = masks.bits[volume].count_ones()
     own_endings = endings[size][..]
-    at = out.make_room(at, masks.most_later_overlaps(volume) * longest_row)
-    edit rows = out.block[..]
     masks.each_later_overlap(volume, (other, shared) => {
-      edit row = rows[at..at + longest_row]
+      at = out.make_room(at, longest_row)
+      edit row = out.block[at..at + longest_row]
       row[..64].copy_from(opening[..64])
       if opening_size > 64 { row[64..opening_room].copy_from(opening[64..]) }
 

@@ -1,5 +1,6 @@
 // The command line, the input files and the exit codes.
 import cli
+import cores
 import io
 import system
 import ./catalog { BadRecords, Titles }
@@ -47,12 +48,16 @@ fn load(titles_file: cli.File, volumes_file: cli.File) -> Depot {
   Depot(take titles.journals, volumes)
 }
 
+// With less than this, starting threads would take longer than the work.
+const small_file = 1 << 13
+
 // Returns none if anything is wrong, or it's something like a pipe that can only be read once.
 // Reading it whole then finds out which.
 fn read_in_place(path: Path, titles: Titles) -> List<Piece>? {
   {
     if io.stat(path)?.kind != :file { return none }
     file = io.open(path)
+    if file.size() < small_file { cores.at_most(1) }
     file.fail_if_changed(() => pieces.read_all(:file(file), file.size(), titles))
   } catch io.Error(_) {
     none

@@ -120,6 +120,7 @@ test "titles are printed in their order, whichever is finished first" with scena
     order.push("T{title}")
   }
 
+  rows.add("\n".repeat(small_file))  // A small file would be left to one core.
   command = each("compare", "plan -c 1 --csv", "plan -c 1")
   scenarios.run(main, autostart: false, files: [("titles", titles), ("volumes", rows)], () => {
     printed = run_command("{command} titles volumes").stdout

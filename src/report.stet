@@ -82,7 +82,7 @@ pub fn print_withdrawals(depot: Depot, policy: Policy) {
 // There can be far more pairs than volumes. So a batch of groups is made ready to compare, and its
 // rows are then written in jobs of a limited size, while the next batch is made ready.
 const batch_size = 1 << 20
-const job_size = 1 << 19
+const job_size = 1 << 20
 
 type Job = prepare(group: Size) | write(number: Size, stretches: [(read Comparison, Stretch)])
 type Done = prepared(group: Size, titles: List<Comparison>) | written(number: Size, rows: Output)
@@ -122,7 +122,7 @@ fn compare_round(
   }
 
   // In any order, rows can pile up behind one slow job, which is fine unless there are very many.
-  order: cores.Order = if parts.size <= 200 { :any_order } else { :in_order }
+  order: cores.Order = if parts.size <= 150 { :any_order } else { :in_order }
   round = cores.fold(
     jobs,
     order,

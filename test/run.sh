@@ -28,6 +28,14 @@ expect_text out 'Held by nobody: v.3:no.7-8, v.5 (6 issues)'
 expect_exit 0 "$PROGRAM" compare "$demo/titles.csv" "$demo/volumes.csv"
 expect_text out 'Coastal Botany,C101,overlaps,E202,6,12,12'
 
+# A pipe can only be read once, whether or not its records are good.
+mv out from_file
+cat "$demo/volumes.csv" | expect_exit 0 "$PROGRAM" compare "$demo/titles.csv" /dev/stdin
+cmp out from_file
+{ cat "$demo/volumes.csv"; tail -n 1 "$demo/volumes.csv"; } |
+  expect_exit 1 "$PROGRAM" compare "$demo/titles.csv" /dev/stdin
+expect_text err ':15: barcode: H310 is already on line 14'
+
 expect_exit 1 "$PROGRAM" compare "$demo/volumes.csv" "$demo/titles.csv"
 expect_text err 'volumes.csv:1: the header lacks volumes, issues'
 
