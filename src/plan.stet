@@ -1,6 +1,7 @@
 // A plan for one title. The only way to make one is through a check that reads the volumes' issues
 // directly, so a slip in the masks or the search can't put an unsafe withdrawal in a report.
 import masks
+import ./numbering { Span }
 import ./volume { Policy, Title, Volume }
 
 // A decision is about a whole volume. A withdrawal has a range of the list of covers.
@@ -37,21 +38,18 @@ pub fn Plan.checked(title: Title, policy: Policy, take decided: Decisions) -> Pl
 }
 
 simd fn check_all(volumes: [Volume], policy: Policy, decided: Decisions) -> Bool {
-  tested claim result == is_safe(volumes, policy, decided)
+  claim result == is_safe(volumes, policy, decided)
 
   decisions = decided.by_volume[..]
   if decisions.size != volumes.size { return false }
 
-  windows = List.filled_by(volumes.size, at => {
-    window_of(volumes[at], (decisions[at] is :keep) & policy.is_sound(volumes[at]))
-  })
-
+  windows = windows_of(volumes, policy, decisions)
   for at, decision in decisions {
     :withdraw(from, to) = decision else continue
     if volumes[at].must_stay or not (from <= to <= decided.covers.size) { return false }
 
     covers = decided.covers[from..to]
-    if is_covered_in_windows(windows, windows[at], covers, policy.copies) { continue }
+    if is_covered_in_windows(volumes, policy, decisions, windows, at, covers) { continue }
     if not check_covers(volumes, policy, decisions, covers) { return false }
     if not check_issues(volumes, policy, volumes[at], covers) { return false }
   }
@@ -62,10 +60,56 @@ simd fn check_all(volumes: [Volume], policy: Policy, decided: Decisions) -> Bool
 // If bit k is set, the volume holds the issue at `start + k`. If it's whole, it holds no others.
 type Window { start: Size, bits: u32, is_whole: Bool, can_cover: Bool }
 
+spec fn is_window_of(window: Window, volume: Volume) -> Bool {
+  every k in 0..32 {
+    if has_bit(window.bits, k) { holds(volume, window.start + k) }
+  }
+    and if window.is_whole {
+      every span in volume.issues { is_within(span, window.start, window.bits) }
+    }
+}
+
+spec fn is_within(span: Span, start: Int, bits: u32) -> Bool {
+  start <= span.start
+    and span.end <= start + 32
+    and every issue in span.start..span.end { has_bit(bits, issue - start) }
+}
+
+spec fn are_windows_of(
+  windows: [Window],
+  volumes: [Volume],
+  policy: Policy,
+  decisions: [Decision],
+) -> Bool {
+  windows.size == volumes.size and decisions.size == volumes.size and every at, window in windows {
+    is_window_of(window, volumes[at])
+      and window.can_cover == (decisions[at] is :keep and is_sound(volumes[at], policy))
+  }
+}
+
+fn windows_of(volumes: [Volume], policy: Policy, decisions: [Decision]) -> List<Window> {
+  require decisions.size == volumes.size
+  claim are_windows_of(result, volumes, policy, decisions)
+
+  List.filled_by(volumes.size, at => {
+    window_of(volumes[at], (decisions[at] is :keep) & policy.is_sound(volumes[at]))
+  })
+}
+
 inline fn window_of(volume: Volume, can_cover: Bool) -> Window {
+  claim is_window_of(result, volume) and result.can_cover == can_cover
+
   start = volume.issues[0].start
   var bits: u32 = 0, is_whole = true
-  for span in volume.issues {
+  for at, span in volume.issues {
+    invariant every k in 0..32 {
+      if has_bit(bits, k) { holds(volume, start + k) }
+    }
+
+    invariant if is_whole {
+      every done in volume.issues[..at] { is_within(done, start, bits) }
+    }
+
     if start <= span.start and span.end - start <= 32 {
       bits |= bits_between(span.start - start, span.end - start)
     } else {
@@ -78,6 +122,7 @@ inline fn window_of(volume: Volume, can_cover: Bool) -> Window {
 
 inline fn bits_between(low: Int, high: Int) -> u32 {
   require 0 <= low < high <= 32
+  claim every k in 0..32 { has_bit(result, k) == (low <= k < high) }
 
   u32((u64(1) << high) - (u64(1) << low))
 }
@@ -85,29 +130,51 @@ inline fn bits_between(low: Int, high: Int) -> u32 {
 // The quick way to pass a withdrawal, which counts the copies of all its issues at once. If this is
 // false, it may still be covered.
 inline fn is_covered_in_windows(
+  volumes: [Volume],
+  policy: Policy,
+  decisions: [Decision],
   windows: [Window],
-  own: Window,
+  withdrawn: Size,
   covers: [Size],
-  copies: Int,
 ) -> Bool {
-  if not own.is_whole or not (1 <= copies <= covers.size <= u32.max_value()) { return false }
+  proved require withdrawn < windows.size, are_windows_of(windows, volumes, policy, decisions)
+  claim if result { are_retained_and_sound(volumes, policy, decisions, covers) }
+  claim if result {
+    has_enough_copies(volumes, policy, volumes[withdrawn], covers)
+  }
+
+  own = windows[withdrawn]
+  if not own.is_whole or not (policy.copies <= covers.size <= u32.max_value()) { return false }
 
   var counts = [u32(0); 32], least: Size = 0
-  for cover in covers {
+  for at, cover in covers {
+    invariant are_retained_and_sound(volumes, policy, decisions, covers[..at])
+    invariant if at > 0 { covers[at - 1] < least }
+    invariant every k in 0..32 {
+      counts[k] <= copies_among(volumes, covers[..at], own.start + k)
+    }
+
     if not (least <= cover < windows.size and windows[cover].can_cover) { return false }
     least = cover + 1
     counts = with_copy(counts, moved(windows[cover].bits, windows[cover].start - own.start))
   }
 
-  required = u32(copies)
+  required = u32(policy.copies)
   (masks.bitmask_x32(k => counts[k] < required) & own.bits) == 0
 }
 
 inline fn moved(bits: u32, distance: Int) -> u32 {
+  claim every k in 0..32 {
+    if has_bit(result, k) { 0 <= k - distance < 32 and has_bit(bits, k - distance) }
+  }
+
   if -32 < distance < 32 { u32.wrap((u64(bits) <<% (distance + 32)) >> 32) } else { 0 }
 }
 
+// No count can wrap, since there are fewer than 2^32 covers.
 inline fn with_copy(counts: [u32; 32], bits: u32) -> [u32; 32] {
+  claim every k in 0..32 { result[k] <= Int(counts[k]) + Int(has_bit(bits, k)) }
+
   var more = [u32(0); 32]
   for k in 0..32 { more[k] = counts[k] +% ((bits >> k) & 1) }
   more
