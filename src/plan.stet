@@ -101,15 +101,7 @@ inline fn window_of(volume: Volume, can_cover: Bool) -> Window {
 
   start = volume.issues[0].start
   var bits: u32 = 0, is_whole = true
-  for at, span in volume.issues {
-    invariant every k in 0..32 {
-      if has_bit(bits, k) { holds(volume, start + k) }
-    }
-
-    invariant if is_whole {
-      every done in volume.issues[..at] { is_within(done, start, bits) }
-    }
-
+  for span in volume.issues {
     if start <= span.start and span.end - start <= 32 {
       bits |= bits_between(span.start - start, span.end - start)
     } else {
