@@ -3,7 +3,6 @@
 // That search sorts its choices by rank at every step. The order only matters between two choices
 // that are otherwise the same, and when there are too many. So ranks are only worked out then,
 // with the same sums in the same order, which round the same way.
-import hint
 import ./short_masks { ShortMasks, reach }
 
 // A history is its latest link. Link 0 is the one that has kept nothing.
@@ -88,7 +87,6 @@ pub inline fn Histories.gains<count>(
 }
 
 fn Histories.work_out_rank(edit self, history: History) {
-  hint.no_inline()
   if @prices.is_empty() { @prices = find_prices(@candidates, @costs) }
 
   var at = history

@@ -2,7 +2,6 @@
 //
 // It's held in blocks of one size, so it's never moved as it grows, and a block that has been
 // printed can be used again while it's still in the cache.
-import hint
 
 const block_size = 1 << 17
 
@@ -20,7 +19,6 @@ pub inline fn Output.make_room(edit self, at: Size, count: Size) -> Size {
 }
 
 fn Output.start_block(edit self, at: Size, count: Size) {
-  hint.no_inline()
   @block.truncate(at)
   if at > 0 { @full.push(@block.take()) }
   @block = List.filled(max(count, block_size), 0)

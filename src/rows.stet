@@ -2,7 +2,6 @@
 //
 // A row that's written in the usual way is read from its bytes, with nothing allocated. Any other
 // goes to the module catalog, which has all the rules.
-import hint
 import unicode
 import ./barcodes
 import ./catalog { Columns, Titles }
@@ -131,7 +130,6 @@ pub simd fn RowReader.read_rows(
 inline fn is_line_end(byte: u8) -> Bool { (byte == '\n') | (byte == '\r') }
 
 fn RowReader.read_any_row(edit self, text: [u8], ends: [u16]) -> Bool {
-  hint.no_inline()
   row = List.filled_by(ends.size - 1, column => cells.unquoted(written_in(text, ends, column)))
   if catalog.is_blank(row) { return true }
   catalog.add_volume(edit @packer, row, @columns, @index.titles) catch _ { return false }
@@ -209,12 +207,10 @@ inline fn RowReader.read_usual_row(edit self, text: [u8], ends: [u16], known_tit
 }
 
 fn RowReader.find_title(self, written: [u8]) -> u32? {
-  hint.no_inline()
   u32.of(try @index.titles.find(unicode.trim(cells.unquoted(written))))
 }
 
 fn RowReader.add_branch(edit self, written: [u8]) -> u32 {
-  hint.no_inline()
   number = @packer.branch_number(unicode.trim(cells.unquoted(written)))
   @branches.add(written, number)
   number

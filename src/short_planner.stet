@@ -1,5 +1,4 @@
 // The steps of the module planner, for a title with short masks. They give the same answers.
-import hint
 import masks
 import ./histories { cost_scale }
 import ./plan { Decisions }
@@ -126,7 +125,6 @@ simd fn choose_among_many<n>(
   positions: [u32],
   edit covers: List<Size>,
 ) {
-  hint.no_inline()
   var found = List<Offer>(), at = first
   found.reserve(2 * lanes)
   while at < offers.count() and offers.starts[at] < Int(start) + bits.bit_width() {

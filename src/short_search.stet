@@ -6,7 +6,6 @@
 //
 // Needs are only held for the 32 issues from the current volume's start. Earlier ones have been
 // met, and later ones are the same for every choice.
-import hint
 import masks
 import ./histories { Histories, History, empty_history }
 import ./short_masks { ShortMasks, Tally, add_copy, reach }
@@ -115,7 +114,6 @@ inline fn find_last_chances<n>(candidates: ShortMasks) -> List<[u32; n]> {
 
 // Takes the least cost off them all, and returns it and the highest that's left.
 fn Choices.count_costs_from_least(edit self) -> (u32, u32) {
-  hint.no_inline()
   var least = u32.max_value(), most: u32 = 0
   each_lane(@live, lane => {
     (least, most) = (min(least, @costs[lane]), max(most, @costs[lane]))
@@ -272,7 +270,6 @@ simd fn Search.loses_tie(
   keeping: u64,
   edit histories: Histories,
 ) -> Bool {
-  hint.no_inline()
   cost = @keepers.costs[lane]
   var loses = false
   each_lane(withdrawing & lanes_where<lanes>(k => @choices.costs[k] == cost), rival => {
@@ -317,7 +314,6 @@ simd fn Search.most_promising(
   keeping: u64,
   edit histories: Histories,
 ) -> (u64, u64) {
-  hint.no_inline()
   @was_crowded = true
 
   // The choices are in the first half of these, and the keepers in the second.
