@@ -34,6 +34,8 @@
 - Cells may be separated by commas, semicolons, tabs or bars. Blank rows are skipped.
 - Titles are reported in the order of the titles file, and volumes in the order of their issues. The
   order of the rows in the volumes file makes no difference.
+- Nothing is printed until every record has been read. After that, titles are printed as their plans
+  pass the check, so output is only complete if the exit code is 0.
 - A withdrawal names the retained volumes that share the most with it, until it's covered, and not
   every one that overlaps it.
 - Volume and issue numbers, a title's count of issues and a width in tenths of a millimeter each have

@@ -70,13 +70,33 @@ follows at most 64 alternatives at once, so a title with many overlapping volume
 that's a little short of the best. On made-up depots of up to 60 branches, what stayed took at most
 0.6% more shelf than the least possible.
 
-Masks are compared 16 volumes at a time with vector instructions, and titles are planned on all
-cores. A depot of 943,000 volumes takes about 3 seconds and 500 MB on four cores. `python3
-test/depot.py 4500` writes that depot's two files in the current folder.
+## Speed
+The volumes file is read in pieces on all cores, and each volume is packed into about 10 bytes and
+its barcode. Titles are then planned or compared on all cores, and printed as they're finished.
+Masks are compared 16 volumes at a time with vector instructions.
+
+On four cores, a depot of 1,277,000 volumes takes about 60 MB, and these times with its output
+thrown away. Saving the 1 GB that `compare` prints for it brings that to half a second.
+
+| Command | Time |
+|-|-|
+| `plan --copies 1`, as the report or CSV | 0.17 s |
+| `plan --copies 2` | 0.19 s |
+| `plan --copies 3` | 0.24 s |
+| `compare` | 0.16 s |
+
+`python3 bench/depot.py` writes that depot's two files in the current folder, and `python3
+bench/time.py tmp/runplan` times a build on them.
+
+Some input takes slower code, which gives the same answers:
+- A title in which a volume stretches over more than 32 issues, and any title if more than 4 copies
+  are required. Those use the general search.
+- A row with spaces around its cells, or with a barcode or a statement in an unusual form.
+- A pipe, which is read whole, and a file with a bad record, which is read again on one core.
 
 ## What's proved, and what isn't
-**Checked on every run,** before anything is printed, by a check that's proved to accept exactly the
-plans that meet these rules (src/plan.stet):
+**Checked on every run,** for each title before any of its plan is printed, by a check that's proved
+to accept exactly the plans that meet these rules (src/plan.stet):
 - Each volume has one decision, so it stays whole or goes whole. One that's marked `keep` stays.
 - Each withdrawal names different volumes that stay and are sound, and that have the required number
   of copies of every issue in it.
@@ -86,7 +106,9 @@ plans that meet these rules (src/plan.stet):
 - An issue that the depot held, in any condition, is still held.
 
 Those are about the volumes as they were read. **Only tested:**
-- Reading the files and expanding the statements.
+- Reading the files, expanding the statements, noticing a repeated barcode, and packing the volumes.
+- That the fast reader, search and printing give what the general or plain code gives.
+  test/full_size.sh also compares the output for the large depot with the untuned program's.
 - That masks, overlap counts and containment match a plain expansion exactly.
 - That the planner always finds a plan that passes the check, that no other volume could go, and
   that a small title gets the best of all possible plans.

@@ -98,7 +98,8 @@ fn made_up_depot(seed: u64) -> Depot {
   volumes.write_row(["barcode", "title", "holdings", "condition", "width_mm", "branch"])
 
   places = (
-    "no.98 no.99 no.100 v.9:no.1 v.9:no.2 v.10:no.1 v.10:no.2 v.11:no.9998 v.11:no.9999 v.10000:no.9999 "
+    "no.98 no.99 no.100 v.9:no.1 v.9:no.2 v.10:no.1 v.10:no.2 v.11:no.9998 "
+      + "v.11:no.9999 v.10000:no.9999 "
       + "v.10000:no.10000 v.10001:no.9999 v.10001:no.10000"
   ).words().map(place => "{place}")
   branches: List<Text> = ["", "East", made_up_name(edit rng, 0)]

@@ -67,7 +67,8 @@ pub fn title_of(volumes: [Volume]) -> Title {
 
 pub fn spelled_out(title: Str, bound: Volume, branch: Str) -> Text {
   issues = bound.issues.map(span => "{span.start}..{span.end}").join(" ")
-  "{title}|{bound.barcode.utf8_lossy()}|{branch}|{issues}|{bound.grade}|{bound.width}|{bound.must_stay}"
+  "{title}|{bound.barcode.utf8_lossy()}|{branch}|{issues}|"
+    + "{bound.grade}|{bound.width}|{bound.must_stay}"
 }
 
 // A line for each volume, with all that's known about it.
