@@ -2,7 +2,7 @@
 import masks
 import parallel
 import ./ordering { order_by_key }
-import ./words { first_bytes }
+import ./words { first_bytes, word_of }
 
 pub const longest_simple = 32
 const part_count = 256
@@ -11,6 +11,10 @@ const part_count = 256
 // its small letters. There must be 32 bytes from `start` on.
 pub inline fn is_simple(text: [u8], start: Size, end: Size) -> Bool {
   bytes = text[start..start + longest_simple]
+
+  // The CSV writer quotes a cell that starts so, since Excel takes such a file for another format.
+  if bytes.load_le16(0) == word_of("ID") { return false }
+
   alphanumeric: u64 =
     masks.bitmask_x32(k => (((bytes[k] | 0x20) -% 'a') < 26) | ((bytes[k] -% '0') < 10))
   if 0 < end - start <= (~alphanumeric).trailing_zeros() { return true }

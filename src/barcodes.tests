@@ -22,6 +22,12 @@ test "a simple barcode is printed as it is, whichever bytes are in it" {
   }
 }
 
+test "and whichever two it starts with" {
+  for first in u8('0')..=u8('z') {
+    for second in u8(' ')..=u8('z') { expect_safe_if_simple("{Char(first)}{Char(second)}7") }
+  }
+}
+
 test "and however they're put together" {
   set_time_limit(120s)
   kinds = "a1 -./:_".chars.map(kind => "{kind}")
@@ -34,7 +40,9 @@ test "and however they're put together" {
 test "the usual barcodes are simple" {
   barcode = each("C101", "39015012345678", "3 9015 01234 5678", "Per-12/a.b_c:d", "x".repeat(32))
   expect is_simple(padded(barcode), 0, barcode.size)
-  for odd in ["x".repeat(33), "b -7", "b--7"] { expect not is_simple(padded(odd), 0, odd.size) }
+  for odd in ["x".repeat(33), "b -7", "b--7", "IDn102"] {
+    expect not is_simple(padded(odd), 0, odd.size)
+  }
 }
 
 test "a hash that's in two pieces is noticed, as are hashes that crowd together" {
