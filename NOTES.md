@@ -24,6 +24,8 @@
 ## Other rules
 - Titles and barcodes are compared without regard to case or to spaces at either end. A barcode may
   appear only once, even under different titles.
+- In barcodes and the names of columns, characters that can't be seen or printed are ignored too, and
+  every kind of space is the same. A barcode that has nothing else is blank.
 - A volume that has an issue which the titles file doesn't list is a bad record.
 - Supplements, indexes and parts of issues can't be stated. A new series that starts its numbering
   again has to be a title of its own.

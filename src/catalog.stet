@@ -5,6 +5,7 @@ import unicode
 import ./barcodes
 import ./depot { Packer, Piece }
 import ./numbering { Numbering, Pattern }
+import ./spelling
 import ./statement { Range, no_volume }
 import ./volume { Grade, Journal, Volume, Width }
 
@@ -107,7 +108,7 @@ pub fn read_volumes(text: Str, titles: Titles) -> List<Piece> {
   var barcode_lines = Map<Text, Size>(), columns: Columns? = none
   each_row(text, ["barcode", "title", "holdings", "condition", "width_mm"], row => {
     barcode = filled(cell(row, "barcode"), "barcode")
-    first_line = barcode_lines.get_or_insert(unicode.name_key(barcode), row.line)
+    first_line = barcode_lines.get_or_insert(spelling.key(barcode), row.line)
     if first_line != row.line {
       fail BadRow { message: "barcode: {barcode} is already on line {first_line}" }
     }
@@ -125,7 +126,8 @@ pub fn read_volumes(text: Str, titles: Titles) -> List<Piece> {
 
 // Checks all of a row, except that its barcode is new.
 pub fn add_volume(edit packer: Packer, row: [Text], columns: Columns, titles: Titles) {
-  barcode = filled(trimmed(row, columns.barcode), "barcode")
+  barcode = trimmed(row, columns.barcode)
+  _ = filled(spelling.key(barcode), "barcode")
   name = filled(trimmed(row, columns.title), "title")
   title = titles.find(name) else fail BadRow { message: "title: {name} isn't in the titles file" }
 
@@ -166,7 +168,7 @@ fn read_ranges(text: Str, column: Str) -> List<Range> {
 
 pub fn read_header(text: Str, separator: csv.Separator) -> csv.Reader {
   var reader = csv.named_reader(text, separator)
-  reader.rename_columns(name => name.trim().lower_ascii())
+  reader.rename_columns(name => spelling.key(name))
   reader
 }
 

@@ -43,6 +43,23 @@ test "a copy that's listed twice isn't counted twice" {
     == ["3: barcode: B1 is already on line 2"]
 }
 
+test "nor is one whose barcode only differs in what can't be seen" {
+  again = each("\u{feff}b 1", "b 1\u{200b}", "b\u{a0}1", "b \u{1}1", "b \u{fffd}1", "\u{200e} b 1")
+  expect volume_problems(header + "b 1,Acta,v.1,good,9,\n{again},Acta,v.1,good,9,\n")
+    == ["3: barcode: {again} is already on line 2"]
+}
+
+test "a barcode that can't be seen at all is blank" {
+  expect volume_problems(header + "\u{200b},Acta,v.1,good,9,\n") == ["2: barcode: it's blank"]
+}
+
+test "a mark to keep isn't lost for something unseen in its column's name" {
+  name = each("keep\u{a0}", "\u{200b}Keep")
+  titles = read_titles(titles_file)
+  found = read_volumes(header.replace("keep", name) + "a,Acta,v.1,good,9,yes", titles)
+  expect contents(Depot(titles.journals, found)) == ["Acta|a||0..4|good|9.0|true"]
+}
+
 test "every bad volume is reported" {
   rows = """
     ,Acta,v.1,good,9,

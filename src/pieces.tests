@@ -121,7 +121,15 @@ test "a fault is noticed wherever it falls among 64 bytes" {
 }
 
 test "a barcode that's used twice is noticed, however it's written" {
-  (first, second) = each(("b1", "B1"), ("b1", "\" b1\""), ("É", "e\u{301}"), ("k", "\u{212a}"))
+  (first, second) = each(
+    ("b1", "B1"),
+    ("b1", "\" b1\""),
+    ("É", "e\u{301}"),
+    ("k", "\u{212a}"),
+    ("b1", "\u{feff}b1"),
+    ("b 1", "b\u{a0}1\u{200b}"),
+  )
+
   expect read_in_pieces("{header}{first},Acta,v.1,good,9\n{second},Acta,v.2,good,9\n") is none
 }
 

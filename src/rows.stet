@@ -9,6 +9,7 @@ import ./cells { buffer_size }
 import ./depot { Packer }
 import ./name_cache { NameCache }
 import ./numbering { Span }
+import ./spelling
 import ./usual_statement
 import ./volume { Grade, Millimeters, Volume }
 import ./words { first_bytes, read_digits, small_letters, word_of }
@@ -134,7 +135,7 @@ fn RowReader.read_any_row(edit self, text: [u8], ends: [u16]) -> Bool {
   if catalog.is_blank(row) { return true }
   catalog.add_volume(edit @packer, row, @columns, @index.titles) catch _ { return false }
 
-  var key = unicode.name_key(unicode.trim(row[@columns.barcode])).into_bytes()
+  var key = spelling.key(row[@columns.barcode]).into_bytes()
   size = key.size
   key.grow_by(16, 0)
   @hashes.push(barcodes.hash(key, 0, size))
@@ -227,11 +228,11 @@ const spellings = List.filled_by(4, bits => {
 
 inline fn usual_grade(text: [u8], cell: Cell) -> Grade? {
   word = text.load_le64(cell.start) | small_letters
-  spelling = spellings[Int(word & 3)]
-  if cell.end - cell.start == spelling.size
-      and first_bytes(word, min(spelling.size, 8)) == spelling.first_word
-      and (text[cell.end - 1] | 0x20) == spelling.last_letter {
-    return spelling.grade
+  known = spellings[Int(word & 3)]
+  if cell.end - cell.start == known.size
+      and first_bytes(word, min(known.size, 8)) == known.first_word
+      and (text[cell.end - 1] | 0x20) == known.last_letter {
+    return known.grade
   }
 
   none
