@@ -1,9 +1,23 @@
 // A title's numbering says which issues were published, and gives each a position, counting from 0
 // in the order of publication. A position is also the issue's bit in a mask.
+part proofs/numbering
+
 import ./statement { Point, Range, no_volume }
 
 // The issues at positions `start..end`.
 pub data Span { start: Size, end: Size } where start < end
+
+// The plain expansion of some spans, which every claim about issues refers to.
+pub spec fn includes(spans: [Span], position: Int) -> Bool {
+  any span in spans { span.start <= position < span.end }
+}
+
+// Whether they're in order and don't touch.
+pub spec fn are_apart(spans: [Span]) -> Bool {
+  every later in 0..spans.size {
+    every earlier in 0..later { spans[earlier].end < spans[later].start }
+  }
+}
 
 // Consecutive volumes whose issues have the same numbers.
 pub data Pattern { first_volume: Int, last_volume: Int, first_issue: u32, last_issue: u32 }
@@ -15,6 +29,65 @@ type Era { first_volume: Int, last_volume: Int, first_issue: u32, size: u32, sta
 
 // Most titles have just one era, so the first is also kept at hand.
 pub type Numbering { first: Era, eras: List<Era>, pub readonly issue_count: Size }
+  claim @eras.size > 0 and @first == @eras[0] and are_consecutive(@eras, @issue_count)
+
+spec fn are_consecutive(eras: [Era], issue_count: Int) -> Bool {
+  issue_count == (if eras.is_empty() { 0 } else { eras[eras.size - 1].end })
+    and every at, era in eras {
+      era.start == (if at == 0 { 0 } else { eras[at - 1].end })
+        and era.end == era.start + (era.last_volume - era.first_volume + 1) * era.size
+        and era.start < era.end <= issue_count
+        and every earlier in 0..at {
+          eras[earlier].last_volume < era.first_volume and eras[earlier].end <= era.start
+        }
+    }
+}
+
+// An issue as it's cited. Its volume is `no_volume` if it has only a number.
+pub data Citation { volume: Int, number: Int }
+
+spec fn Pattern.lists(self, issue: Citation) -> Bool {
+  @first_volume <= issue.volume <= @last_volume and @first_issue <= issue.number <= @last_issue
+}
+
+spec fn Era.lists(self, issue: Citation) -> Bool {
+  @first_volume <= issue.volume <= @last_volume
+    and @first_issue <= issue.number < @first_issue + @size
+}
+
+spec fn Era.position_of(self, issue: Citation) -> Int {
+  @start + (issue.volume - @first_volume) * @size + (issue.number - @first_issue)
+}
+
+pub spec fn Numbering.is_published(self, issue: Citation) -> Bool {
+  any era in @eras { era.lists(issue) }
+}
+
+pub spec fn Numbering.is_at(self, issue: Citation, position: Int) -> Bool {
+  any era in @eras { era.lists(issue) and era.position_of(issue) == position }
+}
+
+spec fn Numbering.has_point(self, point: Point) -> Bool {
+  any era in @eras {
+    era.lists(Citation { volume: point.volume, number: point.issue else era.first_issue })
+  }
+}
+
+spec fn is_before(issue: Citation, point: Point) -> Bool {
+  issue.volume < point.volume
+    or (issue.volume == point.volume and point.issue is some(number) and issue.number < number)
+}
+
+spec fn is_after(issue: Citation, point: Point) -> Bool {
+  issue.volume > point.volume
+    or (issue.volume == point.volume and point.issue is some(number) and issue.number > number)
+}
+
+spec fn is_stated(issue: Citation, ranges: [Range]) -> Bool {
+  any range in ranges {
+    not is_before(issue, range.first) and not is_after(issue, range.last)
+  }
+}
 
 pub type NumberingError = listed_twice(Point) | too_many_issues | not_published(Point)
 
@@ -28,11 +101,19 @@ pub fn NumberingError.message(self) -> Text {
 
 pub fn Numbering.new(take patterns: List<Pattern>) -> Numbering {
   require not patterns.is_empty()
+  claim if succeeds {
+    every issue: Citation {
+      result.is_published(issue) == any pattern in old patterns { pattern.lists(issue) }
+    }
+  }
 
   patterns.sort_by(pattern => pattern.first_volume)
 
   var eras = List<Era>(), issue_count: u32 = 0
   for at, pattern in patterns {
+    invariant eras.size == at and are_consecutive(eras, issue_count)
+    invariant every k, era in eras { is_era_of(era, patterns[k]) }
+
     if at > 0 and pattern.first_volume <= patterns[at - 1].last_volume {
       issue = if pattern.first_volume == no_volume { some(pattern.first_issue) } else { none }
       fail NumberingError.listed_twice(Point { volume: pattern.first_volume, issue })
@@ -57,20 +138,69 @@ pub fn Numbering.new(take patterns: List<Pattern>) -> Numbering {
   Numbering { first: eras[0], eras, issue_count }
 }
 
+spec fn is_era_of(era: Era, pattern: Pattern) -> Bool {
+  era.first_volume == pattern.first_volume
+    and era.last_volume == pattern.last_volume
+    and era.first_issue == pattern.first_issue
+    and era.first_issue + era.size - 1 == pattern.last_issue
+}
+
 // Returns the issues in these ranges, as spans that are in order and don't touch.
 pub fn Numbering.expand(self, ranges: [Range]) -> List<Span> {
-  var spans = ranges.map(range => {
-    Span { start: @locate(range.first).start, end: @locate(range.last).end }
-  })
+  claim succeeds == every range in ranges { @has_point(range.first) and @has_point(range.last) }
+  claim if succeeds {
+    are_apart(result) and every span in result { span.end <= @issue_count }
+  }
+
+  claim if succeeds {
+    every issue: Citation {
+      every position in 0..@issue_count {
+        if @is_at(issue, position) { includes(result, position) == is_stated(issue, ranges) }
+      }
+    }
+  }
+
+  merged(ranges.map(range => @span_of(range)))
+}
+
+fn merged(take spans: List<Span>) -> List<Span> {
+  claim are_apart(result)
+  claim every position: Int { includes(result, position) == includes(old spans, position) }
+  claim every span in result {
+    any given in old spans { span.end == given.end }
+  }
 
   spans.sort_by(span => span.start)
-  var merged = List<Span>()
-  for span in spans { add_span(edit merged, span) }
-  merged
+  var joined = List<Span>()
+  for at, span in spans {
+    invariant are_apart(joined)
+    invariant if joined.last() is some(last) { at > 0 and last.start <= spans[at - 1].start }
+    invariant every position: Int {
+      includes(joined, position) == includes(spans[..at], position)
+    }
+
+    invariant every each in joined {
+      any given in spans { each.end == given.end }
+    }
+
+    add_span(edit joined, span)
+  }
+
+  joined
 }
 
 // Adds a span that starts no earlier than the last one, and joins the two if they touch.
 pub inline fn add_span(edit spans: List<Span>, span: Span) {
+  spec is_in_order = are_apart(old spans)
+    and every earlier in old spans { earlier.start <= span.start }
+  claim if is_in_order { are_apart(spans) }
+  claim if is_in_order {
+    every position: Int {
+      includes(spans, position)
+        == (includes(old spans, position) or span.start <= position < span.end)
+    }
+  }
+
   if spans.last() is some(last) and span.start <= last.end {
     spans[spans.size - 1] = Span { start: last.start, end: max(last.end, span.end) }
   } else {
@@ -85,6 +215,19 @@ pub data Run { start: Size, first_issue: u32, size: u32 }
 
 // Returns none if the volume wasn't published.
 pub inline fn Numbering.run_of(self, volume: Int) -> Run? {
+  claim every era in @eras {
+    if era.first_volume <= volume <= era.last_volume {
+      result is some(run)
+        and run.start == era.start + (volume - era.first_volume) * era.size
+        and run.first_issue == era.first_issue
+        and run.size == era.size
+    }
+  }
+
+  claim if result is not none {
+    any era in @eras { era.first_volume <= volume <= era.last_volume }
+  }
+
   if volume <= @first.last_volume { return @first.run_of(volume) }
   (try @eras.get(@eras.partition_point(era => era.last_volume < volume))).run_of(volume)
 }
@@ -94,7 +237,48 @@ inline fn Era.run_of(self, volume: Int) -> Run? {
   Run { start: @start + (volume - @first_volume) * @size, first_issue: @first_issue, size: @size }
 }
 
+fn Numbering.span_of(self, range: Range) -> Span {
+  claim succeeds == (@has_point(range.first) and @has_point(range.last))
+  claim if succeeds { result.end <= @issue_count }
+  claim if succeeds {
+    every issue: Citation {
+      every position in 0..@issue_count {
+        if @is_at(issue, position) {
+          (result.start <= position < result.end)
+            == (not is_before(issue, range.first) and not is_after(issue, range.last))
+        }
+      }
+    }
+  }
+
+  Span { start: @locate(range.first).start, end: @locate(range.last).end }
+}
+
+spec fn Era.is_span_of(self, point: Point, span: Span) -> Bool {
+  first = Citation { volume: point.volume, number: point.issue else @first_issue }
+  @lists(first)
+    and span.start == @position_of(first)
+    and span.end == span.start + if point.issue is none { @size } else { 1 }
+}
+
 fn Numbering.locate(self, point: Point) -> Span {
+  claim succeeds == @has_point(point)
+  claim if succeeds {
+    any era in @eras { era.is_span_of(point, result) }
+  }
+
+  claim if succeeds { result.end <= @issue_count }
+  claim if succeeds {
+    every issue: Citation {
+      every position in 0..@issue_count {
+        if @is_at(issue, position) {
+          (position < result.start) == is_before(issue, point)
+            and (position >= result.end) == is_after(issue, point)
+        }
+      }
+    }
+  }
+
   run = @run_of(point.volume) else fail NumberingError.not_published(point)
   issue = point.issue else return Span { start: run.start, end: run.start + run.size }
   if not (run.first_issue <= issue < Int(run.first_issue) + run.size) {
@@ -128,6 +312,8 @@ pub data Issue { volume: Int, number: u32, opens_volume: Bool, closes_volume: Bo
 fn Issue.text(self) -> Text { Point { volume: @volume, issue: @number }.text() }
 
 pub inline fn Numbering.issue_at(self, position: Size) -> Issue {
+  claim @is_at(Citation { volume: result.volume, number: result.number }, position)
+
   if position < @first.end { return @first.issue_at(position) }
   @eras[@eras.partition_point(era => era.end <= position)].issue_at(position)
 }
