@@ -19,6 +19,8 @@ pub spec fn are_apart(spans: [Span]) -> Bool {
   }
 }
 
+pub spec fn end_of(spans: [Span]) -> Int { spans.last()?.end else 0 }
+
 // Consecutive volumes whose issues have the same numbers.
 pub data Pattern { first_volume: Int, last_volume: Int, first_issue: u32, last_issue: u32 }
   where no_volume <= first_volume <= last_volume <= u32.max_value() and first_issue <= last_issue

@@ -2,7 +2,7 @@
 import masks
 import ./histories { cost_scale }
 import ./plan { Decisions }
-import ./short_masks { ShortMasks, Tally, add_copy, lanes }
+import ./short_masks { ShortMasks, Tally, add_copy, are_positions, lanes }
 import ./short_search { cheapest_cover }
 import ./volume { Policy, Volume }
 
@@ -11,7 +11,7 @@ pub data Selection { is_pinned: List<Bool>, is_kept: List<Bool>, may_have_spares
 
 // Chooses the volumes to keep, if n copies are required. Returns none if the search gives up.
 pub simd fn select<n>(volumes: [Volume], policy: Policy, all: ShortMasks) -> Selection? {
-  require n < 5
+  require n < 5, all.count() == volumes.size
 
   end = volumes.last()?.start() else 0
   is_sound = volumes.map(each => policy.is_sound(each))
@@ -41,8 +41,12 @@ pub simd fn select<n>(volumes: [Volume], policy: Policy, all: ShortMasks) -> Sel
 // Every position is written, and the unwanted ones are written over, since a branch would often be
 // guessed wrong.
 inline fn positions_where(count: Size, is_wanted: fn(Size) -> Bool) -> List<u32> {
+  claim are_positions(result, count)
+
   var found = List.filled(count, u32(0)), size: Size = 0
   for at in 0..count {
+    invariant size <= at and are_positions(found[..size], at)
+
     found[size] = u32(at)
     size += Int(is_wanted(at))
   }
@@ -58,6 +62,8 @@ pub simd fn decide<n>(
   all: ShortMasks,
   is_kept: [Bool],
 ) -> Decisions {
+  require all.count() == volumes.size
+
   positions = positions_where(volumes.size, at => is_kept[at] & policy.is_sound(volumes[at]))
   offers = all.select(positions)
 

@@ -1,5 +1,5 @@
 // Bound volumes, and the depot's policy on how many sound copies to keep.
-import ./numbering { Numbering, Span }
+import ./numbering { Numbering, Span, are_apart, end_of, includes }
 
 pub table Grade | wear: Int {
   excellent     | 0
@@ -16,16 +16,39 @@ pub type Width = Millimeters where 0 < it <= 429_496_729.5
 pub data Volume {
   barcode: [u8],    // This is UTF-8.
   branch: u32 = 0,  // This is a position in the depot's list of branches.
-  issues: [Span],   // These are in order and don't touch.
+  issues: [Span],
   grade: Grade,
   width: Width,
   must_stay: Bool = false,
   has_simple_barcode: Bool = false,  // If so, it can be printed as it is, even in CSV.
-} where issues.size > 0
+} where are_holdings(issues)
 
-pub fn Volume.start(self) -> Size { @issues[0].start }
+// Whether there are some spans, and they're in order and don't touch.
+inline fn are_holdings(issues: [Span]) -> Bool {
+  claim result == (issues.size > 0 and are_apart(issues) and end_of(issues) <= u32.max_value())
 
-pub fn Volume.end(self) -> Size { @issues[@issues.size - 1].end }
+  if issues.is_empty() { return false }
+  for at in 1..issues.size {
+    invariant are_apart(issues[..at])
+
+    if issues[at].start <= issues[at - 1].end { return false }
+  }
+
+  issues[issues.size - 1].end <= u32.max_value()
+}
+
+pub fn Volume.start(self) -> Size {
+  claim includes(@issues, result) and every span in @issues { result <= span.start }
+
+  @issues[0].start
+}
+
+pub fn Volume.end(self) -> Size {
+  claim result == end_of(@issues) <= u32.max_value()
+  claim includes(@issues, result - 1) and every span in @issues { span.end <= result }
+
+  @issues[@issues.size - 1].end
+}
 
 // What the titles file says about a title.
 pub data Journal { numbering: Numbering, name: Text }

@@ -1,0 +1,80 @@
+// What it means for two volumes to share issues. Both kinds of mask are proved against this.
+import ./numbering { Span, are_apart, end_of, includes }
+
+// Counts the issues that are in both, one position at a time. The spans are in order.
+pub spec fn shared_issues(own: [Span], other: [Span]) -> Int {
+  shared_between(own, other, 0, end_of(own))
+}
+
+pub spec fn issues_in(own: [Span]) -> Int { shared_issues(own, own) }
+
+pub spec fn shared_between(own: [Span], other: [Span], start: Int, end: Int) -> Int {
+  claim 0 <= result <= max(end - start, 0)
+
+  range_list(start, end).count(position => includes(own, position) and includes(other, position))
+}
+
+// Whether `bits` has just the issues that are in both, among the 32 from `start` on.
+pub spec fn has_shared_bits(bits: u32, own: [Span], other: [Span], start: Int) -> Bool {
+  every k in 0..32 {
+    has_bit(bits, k) == (includes(own, start + k) and includes(other, start + k))
+  }
+}
+
+pub proof fn bits_count_shared(bits: u32, own: [Span], other: [Span], start: Int) {
+  require has_shared_bits(bits, own, other, start)
+  claim bits.count_ones() == shared_between(own, other, start, start + 32)
+
+  low_bits_count_shared(bits, own, other, start, 32)
+}
+
+proof fn low_bits_count_shared(bits: u32, own: [Span], other: [Span], start: Int, count: Int) {
+  require has_shared_bits(bits, own, other, start), 0 <= count <= 32
+  claim low_ones(bits, count) == shared_between(own, other, start, start + count)
+
+  if count == 0 { return }
+  low_bits_count_shared(bits, own, other, start, count - 1)
+  one_more_bit(bits, count)
+  shared_adds_up(own, other, start, start + count - 1, start + count)
+}
+
+spec fn low_ones(bits: u32, count: Int) -> Int {
+  require 0 <= count <= 32
+
+  (u64(bits) & ((u64(1) <<% count) -% 1)).count_ones()
+}
+
+proof fn one_more_bit(bits: u32, count: Int) {
+  require 1 <= count <= 32
+  claim low_ones(bits, count) == low_ones(bits, count - 1) + Int(has_bit(bits, count - 1)) by bits
+}
+
+pub proof fn shared_adds_up(own: [Span], other: [Span], start: Int, middle: Int, end: Int) {
+  require start <= middle <= end
+  claim shared_between(own, other, start, end)
+    == shared_between(own, other, start, middle) + shared_between(own, other, middle, end)
+}
+
+pub proof fn none_are_shared(own: [Span], other: [Span], start: Int, end: Int) {
+  claim (shared_between(own, other, start, end) == 0)
+    == every position in start..end { not (includes(own, position) and includes(other, position)) }
+}
+
+// It's enough to count over a stretch that has all of the first volume.
+pub proof fn all_are_between(own: [Span], other: [Span], start: Int, end: Int) {
+  require are_apart(own), 0 <= start <= end
+  require every span in own { start <= span.start and span.end <= end }
+  claim shared_issues(own, other) == shared_between(own, other, start, end)
+
+  none_are_shared(own, other, 0, start)
+  none_are_shared(own, other, end_of(own), end)
+  shared_adds_up(own, other, 0, start, end)
+  shared_adds_up(own, other, 0, end_of(own), end)
+}
+
+pub inline fn bits_between(low: Int, high: Int) -> u32 {
+  require 0 <= low < high <= 32
+  claim every k in 0..32 { has_bit(result, k) == (low <= k < high) }
+
+  u32((u64(1) << high) - (u64(1) << low))
+}
