@@ -8,6 +8,16 @@ pub spec fn shared_issues(own: [Span], other: [Span]) -> Int {
 
 pub spec fn issues_in(own: [Span]) -> Int { shared_issues(own, own) }
 
+// The same, for two of a title's volumes. Lanes past the last volume share nothing.
+pub spec fn shared_by(holdings: [List<Span>], volume: Int, other: Int) -> Int {
+  opaque
+
+  claim result >= 0 and (other < holdings.size or result == 0)
+
+  if not (0 <= volume < holdings.size and 0 <= other < holdings.size) { return 0 }
+  shared_issues(holdings[volume], holdings[other])
+}
+
 pub spec fn shared_between(own: [Span], other: [Span], start: Int, end: Int) -> Int {
   claim 0 <= result <= max(end - start, 0)
 

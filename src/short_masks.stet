@@ -3,9 +3,11 @@
 // A volume's mask is then one word, whose bit k stands for the issue at `start + k`. The masks lie
 // side by side in order of their starts, so a shift, an AND and a bit count compare a volume with
 // 16 of its neighbors at once. The module issue_masks does the same for any title.
+part proofs/short_masks
+
 import masks
 import ./numbering { Span, are_apart, end_of, includes }
-import ./overlap { has_shared_bits, issues_in, shared_issues }
+import ./overlap { issues_in, shared_by }
 import ./volume { Volume }
 
 pub const reach = 32
@@ -143,39 +145,11 @@ pub inline fn ShortMasks.issue_count(self, volume: Size) -> Size {
   @bits[volume].count_ones()
 }
 
-proof fn counts_shared(all: ShortMasks, volume: Int, other: Int, shared: u32) {
-  require 0 <= volume < all.count(), 0 <= other < all.starts.size
-  require is_shared(
-    shared,
-    all.starts[volume],
-    all.bits[volume],
-    all.starts[other],
-    all.bits[other],
-  )
-  claim shared.count_ones() == all.shared(volume, other)
-  claim (shared != 0) == (shared.count_ones() > 0)
-
-  if other >= all.count() { return }
-  (own, theirs, start) = (all.holdings[volume], all.holdings[other], Int(all.starts[volume]))
-  overlap.bits_count_shared(shared, own, theirs, start)
-  overlap.all_are_between(own, theirs, start, start + 32)
-}
-
-// The number of issues that two volumes share. The empty masks share none.
-pub spec fn ShortMasks.shared(self, volume: Int, other: Int) -> Int {
-  opaque
-  if 0 <= volume < @holdings.size and 0 <= other < @holdings.size {
-    shared_issues(@holdings[volume], @holdings[other])
-  } else {
-    0
-  }
-}
-
 // Calls `visit` with each later volume that shares issues with this one, and how many it shares.
 pub inline fn ShortMasks.each_later_overlap(self, volume: Size, visit: fn(Size, u32)) {
   require volume < @count()
   claim before tell(_, other, count) {
-    volume < other < @count() and 0 < count == @shared(volume, other)
+    volume < other < @count() and 0 < count == shared_by(@holdings, volume, other)
   }
 
   claim before tell(_, other, _) {
@@ -183,7 +157,7 @@ pub inline fn ShortMasks.each_later_overlap(self, volume: Size, visit: fn(Size, 
   }
 
   claim every later in volume + 1..@count() {
-    if @shared(volume, later) > 0 {
+    if shared_by(@holdings, volume, later) > 0 {
       any tell(_, other, _) returned _ { other == later }
     }
   }
@@ -194,15 +168,15 @@ pub inline fn ShortMasks.each_later_overlap(self, volume: Size, visit: fn(Size, 
     invariant volume < first
     invariant every tell(_, earlier, _) returned _ { earlier < first }
     invariant every later in volume + 1..first {
-      if @shared(volume, later) > 0 {
+      if shared_by(@holdings, volume, later) > 0 {
         any tell(_, other, _) returned _ { other == later }
       }
     }
 
     shared = @shared_with(first, start, bits)
     prove every k in 0..lanes {
-      shared[k].count_ones() == @shared(volume, first + k)
-        and (shared[k] != 0) == (@shared(volume, first + k) > 0)
+      shared[k].count_ones() == shared_by(@holdings, volume, first + k)
+        and (shared[k] != 0) == (shared_by(@holdings, volume, first + k) > 0)
     } by {
       counts_shared(self, volume, first + k, shared[k])
     }
@@ -217,7 +191,7 @@ pub inline fn ShortMasks.each_later_overlap(self, volume: Size, visit: fn(Size, 
 
       invariant every tell(_, earlier, _) returned _ { earlier < first + from }
       invariant every later in volume + 1..first + from {
-        if @shared(volume, later) > 0 {
+        if shared_by(@holdings, volume, later) > 0 {
           any tell(_, other, _) returned _ { other == later }
         }
       }
@@ -231,26 +205,13 @@ pub inline fn ShortMasks.each_later_overlap(self, volume: Size, visit: fn(Size, 
     first += lanes
   }
 
-  prove every later in first..@count() { @shared(volume, later) == 0 } by {
+  prove every later in first..@count() { shared_by(@holdings, volume, later) == 0 } by {
     shares_nothing(self, volume, later)
   }
 }
 
 // Claims can name this function's calls, but not those of `visit`.
 inline fn tell(visit: fn(Size, u32), other: Size, count: u32) { visit(other, count) }
-
-proof fn shares_nothing(all: ShortMasks, volume: Int, other: Int) {
-  require 0 <= volume < all.count(), 0 <= other < all.count()
-  require every span in all.holdings[volume] { span.end <= all.starts[other] }
-  claim all.shared(volume, other) == 0
-
-  overlap.none_are_shared(
-    all.holdings[volume],
-    all.holdings[other],
-    0,
-    end_of(all.holdings[volume]),
-  )
-}
 
 // No more later volumes than this overlap it.
 pub inline fn ShortMasks.most_later_overlaps(self, volume: Size) -> Size {

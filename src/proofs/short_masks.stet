@@ -1,0 +1,32 @@
+part of short_masks
+
+proof fn counts_shared(all: ShortMasks, volume: Int, other: Int, shared: u32) {
+  require 0 <= volume < all.count(), 0 <= other < all.starts.size
+  require is_shared(
+    shared,
+    all.starts[volume],
+    all.bits[volume],
+    all.starts[other],
+    all.bits[other],
+  )
+  claim shared.count_ones() == shared_by(all.holdings, volume, other)
+  claim (shared != 0) == (shared.count_ones() > 0)
+
+  if other >= all.count() { return }
+  (own, theirs, start) = (all.holdings[volume], all.holdings[other], Int(all.starts[volume]))
+  overlap.bits_count_shared(shared, own, theirs, start)
+  overlap.all_are_between(own, theirs, start, start + 32)
+}
+
+proof fn shares_nothing(all: ShortMasks, volume: Int, other: Int) {
+  require 0 <= volume < all.count(), 0 <= other < all.count()
+  require every span in all.holdings[volume] { span.end <= all.starts[other] }
+  claim shared_by(all.holdings, volume, other) == 0
+
+  overlap.none_are_shared(
+    all.holdings[volume],
+    all.holdings[other],
+    0,
+    end_of(all.holdings[volume]),
+  )
+}
