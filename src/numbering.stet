@@ -291,12 +291,78 @@ fn Numbering.locate(self, point: Point) -> Span {
   Span { start: position, end: position + 1 }
 }
 
+// The holdings statement for some spans.
+pub spec fn Numbering.statement_of(self, spans: [Span]) -> [u8] {
+  last = spans.last() else return []
+  @listed(spans[..spans.size - 1]) + @text_of(last)
+}
+
+pub spec fn Numbering.listed(self, spans: [Span]) -> [u8] {
+  spans.flat_map(span => @text_of(span) + ", ")
+}
+
+pub spec fn Numbering.text_of(self, span: Span) -> [u8] {
+  opaque
+  text_between(@place_of(span.start), @place_of(span.end - 1))
+}
+
+pub spec fn text_between(first: Place, last: Place) -> [u8] {
+  if first.volume != no_volume and first.opens_volume and last.closes_volume {
+    ending = if first.volume == last.volume { "" } else { "-" + signed_decimal(last.volume) }
+    return "v." + signed_decimal(first.volume) + ending
+  }
+
+  if first.volume != last.volume { return cited(first) + "-" + cited(last) }
+  cited(first) + if first.number == last.number { "" } else { "-" + signed_decimal(last.number) }
+}
+
+spec fn cited(place: Place) -> [u8] {
+  volume = if place.volume == no_volume { "" } else { "v." + signed_decimal(place.volume) + ":" }
+  volume + "no." + signed_decimal(place.number)
+}
+
+// An Issue, for proofs.
+pub spec data Place { volume: Int, number: Int, opens_volume: Bool, closes_volume: Bool }
+
+pub spec fn Numbering.place_of(self, position: Int) -> Place {
+  opaque
+  era = @eras.first_where(each => position < each.end) else @first
+  (volumes, issues) = ((position - era.start) / era.size, (position - era.start) % era.size)
+  Place {
+    volume: era.first_volume + volumes,
+    number: era.first_issue + issues,
+    opens_volume: issues == 0,
+    closes_volume: issues == era.size - 1,
+  }
+}
+
+pub spec fn Issue.place(self) -> Place {
+  Place {
+    volume: @volume,
+    number: @number,
+    opens_volume: @opens_volume,
+    closes_volume: @closes_volume,
+  }
+}
+
 // Writes spans as a holdings statement.
 pub fn Numbering.describe(self, spans: [Span]) -> Text {
-  spans.map(span => @describe_span(span)).join(", ")
+  claim result == @statement_of(spans)
+
+  var text = ""
+  for at, span in spans {
+    invariant text == @statement_of(spans[..at])
+
+    if at > 0 { text.add(", ") }
+    text.add(@describe_span(span))
+  }
+
+  text
 }
 
 fn Numbering.describe_span(self, span: Span) -> Text {
+  claim result == @text_of(span)
+
   first = @issue_at(span.start)
   last = @issue_at(span.end - 1)
   if first.volume != no_volume and first.opens_volume and last.closes_volume {
@@ -315,6 +381,7 @@ fn Issue.text(self) -> Text { Point { volume: @volume, issue: @number }.text() }
 
 pub inline fn Numbering.issue_at(self, position: Size) -> Issue {
   claim @is_at(Citation { volume: result.volume, number: result.number }, position)
+  claim result.place() == @place_of(position)
 
   if position < @first.end { return @first.issue_at(position) }
   @eras[@eras.partition_point(era => era.end <= position)].issue_at(position)

@@ -1,8 +1,10 @@
 // Writes the parts of a volume that the reports have in common.
+part proofs/printing
+
 import csv
 import printf
-import ./numbering { Numbering, Span }
-import ./put
+import ./numbering { Numbering, Place, Span }
+import ./put { wrote }
 import ./statement { no_volume }
 import ./volume { Grade, Volume }
 import ./words { word_of }
@@ -17,7 +19,7 @@ pub const longest_span = 64
 
 // A span is written as four parts: its first volume and issue, and its last. Each is a caption and
 // a number, and either may be left out, which takes no branch. `digit_mask` is 0 or all ones.
-type Part { caption: u32, caption_size: u8 where it <= 4, digit_mask: u8 where it <= 7 }
+type Part { caption: u32, caption_size: u8 where it <= 4, digit_mask: u8 where it is 0 | 7 }
 
 fn parts_for(
   has_volume: Bool,
@@ -25,6 +27,8 @@ fn parts_for(
   has_two_volumes: Bool,
   has_two_issues: Bool,
 ) -> [Part; 4] {
+  claim are_parts_for(result, has_volume, has_issues, has_two_volumes, has_two_issues)
+
   [
     part(has_volume, "v."),
     part(has_issues, if has_volume { ":no." } else { "no." }),
@@ -38,9 +42,16 @@ fn part(is_written: Bool, caption: Str) -> Part {
   Part { caption: u32(word_of(caption)), caption_size: u8(caption.size), digit_mask: 7 }
 }
 
-const parts_by_shape: List<[Part; 4]> = List.filled_by(16, shape => {
-  parts_for((shape & 1) != 0, (shape & 2) != 0, (shape & 4) != 0, (shape & 8) != 0)
-})
+type Shapes { parts: List<[Part; 4]> }
+  claim every shape, each in @parts {
+    are_parts_for(each, (shape & 1) != 0, (shape & 2) != 0, (shape & 4) != 0, (shape & 8) != 0)
+  }
+
+const shapes = Shapes {
+  parts: List.filled_by(16, shape => {
+    parts_for((shape & 1) != 0, (shape & 2) != 0, (shape & 4) != 0, (shape & 8) != 0)
+  }),
+}
 
 // Writes what `Numbering.describe` returns.
 pub inline fn put_issues(
@@ -49,36 +60,74 @@ pub inline fn put_issues(
   published: Numbering,
   issues: [Span],
 ) -> Size {
+  require not issues.is_empty()
+  claim wrote(old out, out, start, result, published.statement_of(issues))
+
   var at = start
   for number, span in issues {
-    (first, last) = (published.issue_at(span.start), published.issue_at(span.end - 1))
-    numbers = [max(first.volume, 0), Int(first.number), max(last.volume, 0), Int(last.number)]
-    if not numbers.all(each => each < put.small_numbers) {
-      at = put.bytes(edit out, at, published.describe(issues[number..number + 1]) + ", ")
-      continue
+    invariant if number > 0 {
+      wrote(old out, out, start, at, published.listed(issues[..number]))
+    } else {
+      out == old out and at == start
     }
 
-    has_volume = first.volume != no_volume
-    is_whole = has_volume & first.opens_volume & last.closes_volume
-    parts = parts_by_shape[
-      Int(has_volume)
-        + 2 * Int(not is_whole)
-        + 4 * Int(first.volume != last.volume)
-        + 8 * Int(span.end - span.start > 1)
-    ]
-
-    edit room = out[at..at + longest_span]
-    var size: Size = 0
-    for k in 0..4 {
-      room.store_le32(size, parts[k].caption)
-      size += parts[k].caption_size
-      size += put.digits(edit room, size, numbers[k]) & parts[k].digit_mask
-    }
-
-    at += put.short(edit room, size, ", ")
+    at = put_span(edit out, at, published, span)
   }
 
   at - 2
+}
+
+// Writes a span and a comma.
+inline fn put_span(edit out: [u8], at: Size, published: Numbering, span: Span) -> Size {
+  claim wrote(old out, out, at, result, published.text_of(span) + ", ")
+
+  (first, last) = (published.issue_at(span.start), published.issue_at(span.end - 1))
+  numbers = [max(first.volume, 0), Int(first.number), max(last.volume, 0), Int(last.number)]
+  if not numbers.all(each => each < put.small_numbers) {
+    return put.bytes(edit out, at, published.describe([span]) + ", ")
+  }
+
+  has_volume = first.volume != no_volume
+  is_whole = has_volume & first.opens_volume & last.closes_volume
+  parts = shapes.parts[
+    Int(has_volume)
+      + 2 * Int(not is_whole)
+      + 4 * Int(first.volume != last.volume)
+      + 8 * Int(span.end - span.start > 1)
+  ]
+
+  proof numbering.places_are_in_order(published, first, span.start, last, span.end - 1)
+  proof parts_spell_span(parts, first.place(), last.place())
+  edit room = out[at..at + longest_span]
+  at + put_parts(edit room, parts, numbers)
+}
+
+inline fn put_parts(edit room: [u8], parts: [Part; 4], numbers: [Int; 4]) -> Size {
+  claim wrote(
+    old room,
+    room,
+    0,
+    result,
+    parts[0].text(numbers[0])
+      + parts[1].text(numbers[1])
+      + parts[2].text(numbers[2])
+      + parts[3].text(numbers[3])
+      + ", ",
+  )
+
+  var size = parts[0].put(edit room, 0, numbers[0])
+  size = parts[1].put(edit room, size, numbers[1])
+  size = parts[2].put(edit room, size, numbers[2])
+  size = parts[3].put(edit room, size, numbers[3])
+  put.short(edit room, size, ", ")
+}
+
+inline fn Part.put(self, edit room: [u8], start: Size, number: Size) -> Size {
+  claim wrote(old room, room, start, result, @text(number))
+
+  room.store_le32(start, @caption)
+  at = start + @caption_size
+  at + (put.digits(edit room, at, number) & @digit_mask)
 }
 
 const grade_names: List<[u8; 16]> = Grade.all.map(grade => {
@@ -89,6 +138,8 @@ const grade_names: List<[u8; 16]> = Grade.all.map(grade => {
 })
 
 pub inline fn put_grade(edit out: [u8], at: Size, grade: Grade) -> Size {
+  claim wrote(old out, out, at, result, grade.name)
+
   name = grade_names[Int(grade)]
   out[at..at + 16].copy_from(name)
   at + name[15]

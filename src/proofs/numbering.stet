@@ -13,3 +13,16 @@ pub proof fn positions_follow_publication(
   claim (a_position < b_position)
     == (a.volume < b.volume or (a.volume == b.volume and a.number < b.number))
 }
+
+pub proof fn places_are_in_order(
+  published: Numbering,
+  first: Issue,
+  start: Int,
+  last: Issue,
+  end: Int,
+) {
+  require published.is_at(Citation { volume: first.volume, number: first.number }, start)
+  require published.is_at(Citation { volume: last.volume, number: last.number }, end), start <= end
+  claim no_volume <= first.volume <= last.volume
+  claim (start == end) == (first.volume == last.volume and first.number == last.number)
+}
