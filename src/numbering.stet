@@ -210,7 +210,16 @@ pub inline fn add_span(edit spans: List<Span>, span: Span) {
   }
 }
 
-pub fn count_issues(spans: [Span]) -> Int { spans.sum(span => span.end - span.start) }
+pub fn count_issues(spans: [Span]) -> Int {
+  claim if are_apart(spans) { result == issues_below(spans, end_of(spans)) }
+
+  proof if are_apart(spans) { sizes_add_up(spans) }
+  spans.sum(span => span.end - span.start)
+}
+
+pub spec fn issues_below(spans: [Span], end: Int) -> Int {
+  range_list(0, end).count(position => includes(spans, position))
+}
 
 // The issues of one volume: the first one's position and number, and how many there are.
 pub data Run { start: Size, first_issue: u32, size: u32 }

@@ -2,7 +2,7 @@
 // directly, so a slip in the masks or the search can't put an unsafe withdrawal in a report.
 import masks
 import ./numbering { Span }
-import ./volume { Policy, Title, Volume }
+import ./volume { Policy, Title, Volume, is_sound }
 
 // A decision is about a whole volume. A withdrawal has a range of the list of covers.
 pub type Decision = keep | withdraw(from: Size, to: Size)
@@ -205,15 +205,6 @@ fn has_issue(volume: Volume, issue: Int) -> Bool {
 
 spec fn holds(volume: Volume, issue: Int) -> Bool {
   any span in volume.issues { span.start <= issue < span.end }
-}
-
-spec fn is_sound(volume: Volume, policy: Policy) -> Bool {
-  match policy.worst_sound_grade {
-    :excellent => volume.grade is :excellent
-    :good => volume.grade is :excellent | :good
-    :fair => volume.grade is not :poor
-    :poor => true
-  }
 }
 
 // Being in order, the covers are different volumes.

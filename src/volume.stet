@@ -61,5 +61,16 @@ pub type Copies = Int where it >= 1
 pub data Policy { copies: Copies, worst_sound_grade: Grade = :good }
 
 pub fn Policy.is_sound(self, volume: Volume) -> Bool {
+  claim result == is_sound(volume, self)
+
   volume.grade.wear <= @worst_sound_grade.wear
+}
+
+pub spec fn is_sound(volume: Volume, policy: Policy) -> Bool {
+  match policy.worst_sound_grade {
+    :excellent => volume.grade is :excellent
+    :good => volume.grade is :excellent | :good
+    :fair => volume.grade is not :poor
+    :poor => true
+  }
 }

@@ -26,3 +26,17 @@ pub proof fn places_are_in_order(
   claim no_volume <= first.volume <= last.volume
   claim (start == end) == (first.volume == last.volume and first.number == last.number)
 }
+
+proof fn sizes_add_up(spans: [Span]) {
+  require are_apart(spans)
+  claim spans.sum(span => span.end - span.start) == issues_below(spans, end_of(spans))
+
+  last = spans.last() else return
+  rest = spans[..spans.size - 1]
+  sizes_add_up(rest)
+  prove issues_below(spans, end_of(rest)) == issues_below(rest, end_of(rest))
+  prove range_list(end_of(rest), last.start).count(position => includes(spans, position)) == 0
+  prove range_list(last.start, last.end).count(position => includes(spans, position))
+    == last.end - last.start
+  prove issues_below(spans, last.start) == issues_below(spans, end_of(rest))
+}
