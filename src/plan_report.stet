@@ -1,11 +1,11 @@
 // The plan as a report for people.
-import ./numbering { Span, count_issues }
+import ./numbering { Numbering, Span, count_issues }
 import ./output { Output }
-import ./plan { Plan }
+import ./plan { Decisions, Plan }
 import ./printing { barcode_text, longest_span, printable, put_grade, put_issues }
-import ./put { Phrases }
+import ./put { Phrases, wrote }
 import ./stock
-import ./volume { Millimeters, Policy, Title, Width }
+import ./volume { Millimeters, Policy, Title, Volume, Width }
 
 pub data Totals {
   volumes: Int = 0,
@@ -58,6 +58,22 @@ pub fn add_section(
   branches: Phrases,
   edit labels: Phrases,
 ) -> Totals {
+  spec volumes = planned.title.volumes
+  spec lacking = stock.find_shortfall(planned.title, planned.policy)
+  claim result.volumes == volumes.size and result.is_sum_of(volumes, planned.decided, volumes.size)
+  claim result.unheld_issues == count_issues(lacking.unheld)
+  claim result.short_issues == count_issues(lacking.short)
+  claim are_labels_of(labels.texts(), planned.title, branches, volumes.size)
+  claim out.text()
+    == old out.text()
+      + "\n{printable(planned.title.name)}\n"
+      + withdrawal_lines(planned, labels.texts(), volumes.size)
+      + result.space_lines()
+      + "  Held by nobody: "
+      + issue_list(planned.title.numbering, lacking.unheld)
+      + "  Short of sound copies: "
+      + issue_list(planned.title.numbering, lacking.short)
+
   title = planned.title
   shortfall = stock.find_shortfall(title, planned.policy)
   var totals = Totals {
@@ -70,15 +86,76 @@ pub fn add_section(
   make_labels(edit labels, title, branches)
   add_withdrawals(edit out, planned, labels, edit totals)
   out.add(totals.space_lines())
-  add_issue_list(edit out, "  Held by nobody: ", title, shortfall.unheld)
-  add_issue_list(edit out, "  Short of sound copies: ", title, shortfall.short)
+  out.add("  Held by nobody: ")
+  add_issue_list(edit out, title.numbering, shortfall.unheld)
+  out.add("  Short of sound copies: ")
+  add_issue_list(edit out, title.numbering, shortfall.short)
   totals
+}
+
+// Whether these are the sums for the first `count` volumes.
+spec fn Totals.is_sum_of(self, volumes: [Volume], decided: Decisions, count: Int) -> Bool {
+  0 <= count <= min(volumes.size, decided.by_volume.size)
+    and @withdrawn == decided.by_volume[..count].count(decision => decision is not :keep)
+    and @width.units == volumes[..count].sum(bound => bound.width.units)
+    and @freed.units == freed_by(volumes, decided, count)
+}
+
+spec fn freed_by(volumes: [Volume], decided: Decisions, count: Int) -> Int {
+  if not (0 < count <= min(volumes.size, decided.by_volume.size)) { return 0 }
+  stays = decided.by_volume[count - 1] is :keep
+  freed_by(volumes, decided, count - 1) + if stays { 0 } else { volumes[count - 1].width.units }
+}
+
+spec fn are_labels_of(labels: [List<u8>], title: Title, branches: Phrases, count: Int) -> Bool {
+  labels.size == count <= title.volumes.size and every at, label in labels {
+    is_label_of(label, title.volumes[at], title.numbering, branches)
+  }
+}
+
+spec fn is_label_of(label: [u8], bound: Volume, published: Numbering, branches: Phrases) -> Bool {
+  opaque
+  bound.branch < branches.texts().size
+    and label
+      == printing.shown_barcode(bound)
+        + branches.texts()[bound.branch]
+        + published.statement_of(bound.issues)
+        + "] "
+        + bound.grade.name
+}
+
+// The lines for the withdrawals among the first `count` volumes.
+spec fn withdrawal_lines(planned: Plan, labels: [List<u8>], count: Int) -> [u8] {
+  if not (0 < count <= min(planned.title.volumes.size, labels.size)) { return [] }
+  earlier = withdrawal_lines(planned, labels, count - 1)
+  :withdraw(from, to) = planned.decided.by_volume[count - 1] else return earlier
+  earlier
+    + withdraw_line(labels[count - 1], planned.title.volumes[count - 1].width)
+    + cover_lines(labels, planned.decided.covers[from..to])
+}
+
+spec fn withdraw_line(label: [u8], width: Width) -> [u8] {
+  opaque
+  "  Withdraw " + label + ", " + width_text(width.units) + "\n"
+}
+
+spec fn cover_lines(labels: [List<u8>], covers: [Size]) -> [u8] {
+  covers.flat_map(cover => "    covered by " + (labels.get(cover) else []) + "\n")
+}
+
+spec fn width_text(tenths: Int) -> [u8] {
+  fraction = if tenths % 10 == 0 { "" } else { "." + signed_decimal(tenths % 10) }
+  decimal_with_commas(tenths / 10) + fraction + " mm"
 }
 
 // A label is written once for a withdrawn volume, and many times for one that covers others.
 simd fn make_labels(edit labels: Phrases, title: Title, branches: Phrases) {
+  claim are_labels_of(labels.texts(), title, branches, title.volumes.size)
+
   labels.clear()
   for number, bound in title.volumes {
+    invariant are_labels_of(labels.texts(), title, branches, number)
+
     if title.volumes.get(number + 8) is some(later) { later.barcode.prefetch(0) }
 
     // A byte that can't be printed becomes three.
@@ -86,46 +163,103 @@ simd fn make_labels(edit labels: Phrases, title: Title, branches: Phrases) {
       + branches.size_of(bound.branch)
       + longest_span * bound.issues.size
       + 32
-    labels.add_with(longest, (edit out, start) => {
-      var at = if bound.has_simple_barcode {
-        put.bytes(edit out, start, bound.barcode)
-      } else {
-        put.bytes(edit out, start, barcode_text(bound))
-      }
-
-      at = branches.put(edit out, at, bound.branch)
-      at = put_issues(edit out, at, title.numbering, bound.issues)
-      put_grade(edit out, put.short(edit out, at, "] "), bound.grade)
-    })
+    labels.add_with(
+      longest,
+      (edit out, start) => put_label(edit out, start, bound, title.numbering, branches),
+    )
   }
+}
+
+inline fn put_label(
+  edit out: [u8],
+  start: Size,
+  bound: Volume,
+  published: Numbering,
+  branches: Phrases,
+) -> Size {
+  claim start <= result <= out.size and wrote(old out, out, start, result, out[start..result])
+  claim is_label_of(out[start..result], bound, published, branches)
+
+  var at = if bound.has_simple_barcode {
+    put.bytes(edit out, start, bound.barcode)
+  } else {
+    put.bytes(edit out, start, barcode_text(bound))
+  }
+
+  at = branches.put(edit out, at, bound.branch)
+  at = put_issues(edit out, at, published, bound.issues)
+  put_grade(edit out, put.short(edit out, at, "] "), bound.grade)
 }
 
 // This is enough for all of a line but its label.
 const line_room = 64 + put.padding
 
 simd fn add_withdrawals(edit out: Output, planned: Plan, labels: Phrases, edit totals: Totals) {
+  spec volumes = planned.title.volumes
+  proved require totals.is_sum_of(volumes, planned.decided, 0), labels.texts().size == volumes.size
+  claim totals.is_sum_of(volumes, planned.decided, volumes.size)
+  claim totals == Totals {
+    ..old totals,
+    withdrawn: totals.withdrawn,
+    width: totals.width,
+    freed: totals.freed,
+  }
+
+  claim out.text() == old out.text() + withdrawal_lines(planned, labels.texts(), volumes.size)
+
   var at = out.size
   for number, bound in planned.title.volumes {
+    invariant totals.is_sum_of(volumes, planned.decided, number)
+    invariant out.text_to(at) == old out.text() + withdrawal_lines(planned, labels.texts(), number)
+
     totals.width += bound.width
     covers = planned.decided.covers_of(number) else continue
 
     totals.withdrawn += 1
     totals.freed += bound.width
-    at = out.make_room(at, labels.size_of(number) + line_room)
-    at = labels.put(edit out.block, put.bytes(edit out.block, at, "  Withdraw "), number)
-    at = put_millimeters(edit out.block, put.short(edit out.block, at, ", "), bound.width)
-    at = put.short(edit out.block, at, "\n")
-    for cover in covers {
-      at = out.make_room(at, labels.size_of(cover) + line_room)
-      at = labels.put(edit out.block, put.bytes(edit out.block, at, "    covered by "), cover)
-      at = put.short(edit out.block, at, "\n")
-    }
+    at = add_withdraw_line(edit out, at, labels, number, bound.width)
+    at = add_cover_lines(edit out, at, labels, covers)
   }
 
   out.size = at
 }
 
+inline fn add_withdraw_line(
+  edit out: Output,
+  start: Size,
+  labels: Phrases,
+  number: Size,
+  width: Width,
+) -> Size {
+  claim number < labels.texts().size
+  claim out.text_to(result)
+    == (old out).text_to(start) + withdraw_line(labels.texts()[number], width)
+
+  var at = out.make_room(start, labels.size_of(number) + line_room)
+  at = labels.put(edit out.block, put.bytes(edit out.block, at, "  Withdraw "), number)
+  at = put_millimeters(edit out.block, put.short(edit out.block, at, ", "), width)
+  put.short(edit out.block, at, "\n")
+}
+
+inline fn add_cover_lines(edit out: Output, start: Size, labels: Phrases, covers: [Size]) -> Size {
+  claim out.text_to(result) == (old out).text_to(start) + cover_lines(labels.texts(), covers)
+
+  var at = start
+  for number, cover in covers {
+    invariant out.text_to(at)
+      == (old out).text_to(start) + cover_lines(labels.texts(), covers[..number])
+
+    at = out.make_room(at, labels.size_of(cover) + line_room)
+    at = labels.put(edit out.block, put.bytes(edit out.block, at, "    covered by "), cover)
+    at = put.short(edit out.block, at, "\n")
+  }
+
+  at
+}
+
 inline fn put_millimeters(edit out: [u8], start: Size, width: Width) -> Size {
+  claim wrote(old out, out, start, result, width_text(width.units))
+
   if width >= 1000 { return put.bytes(edit out, start, millimeters(width)) }
 
   at = start + put.digits(edit out, start, width.units / 10)
@@ -134,15 +268,26 @@ inline fn put_millimeters(edit out: [u8], start: Size, width: Width) -> Size {
   put.short(edit out, at + 2 * Int(tenths != 0), " mm")
 }
 
-fn add_issue_list(edit out: Output, caption: Str, title: Title, issues: [Span]) {
-  out.add(caption)
+spec fn issue_list(published: Numbering, issues: [Span]) -> [u8] {
+  opaque
+  if issues.is_empty() { return "none\n" }
+  count = issues.sum(span => span.end - span.start)
+  published.statement_of(issues)
+    + " ("
+    + decimal_with_commas(count)
+    + if count == 1 { " issue)\n" } else { " issues)\n" }
+}
+
+fn add_issue_list(edit out: Output, published: Numbering, issues: [Span]) {
+  claim out.text() == old out.text() + issue_list(published, issues)
+
   if issues.is_empty() {
     out.add("none\n")
     return
   }
 
   start = out.make_room(out.size, longest_span * (issues.size + 1))
-  out.size = put_issues(edit out.block, start, title.numbering, issues)
+  out.size = put_issues(edit out.block, start, published, issues)
   out.add(" ({counted(count_issues(issues), "issue", "issues")})\n")
 }
 
@@ -151,5 +296,8 @@ fn counted(count: Int, one: Str, many: Str) -> Text {
 }
 
 fn millimeters(width: Millimeters) -> Text {
-  "{width.text().without_trailing_zeros().with_commas()} mm"
+  claim if width >= 0 { result == width_text(width.units) }
+
+  (whole, tenths) = (width.units / 10, width.units % 10)
+  if tenths == 0 { "{whole.with_commas()} mm" } else { "{whole.with_commas()}.{tenths} mm" }
 }

@@ -14,6 +14,12 @@ pub fn printable(text: Str) -> Text { printf.replace_control_chars(text) }
 
 pub fn barcode_text(bound: Volume) -> Text { printable(bound.barcode.utf8_lossy()) }
 
+// A simple barcode is printed as it is, and any other with its control characters replaced.
+pub spec fn shown_barcode(bound: Volume) -> [u8] {
+  opaque
+  if bound.has_simple_barcode { bound.barcode } else { barcode_text(bound).bytes }
+}
+
 // A span is at most two volume numbers and two issue numbers, with their captions.
 pub const longest_span = 64
 
