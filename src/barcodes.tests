@@ -7,7 +7,7 @@ fn expect_safe_if_simple(barcode: Str) {
   if not is_simple(padded(barcode), 0, barcode.size) { return }
 
   var sheet = new_sheet()
-  expect cell_forms(edit sheet, barcode) == CellForms { usual: barcode, quoted: "\"{barcode}\"" }
+  expect cell_forms(barcode) == CellForms { usual: barcode, quoted: "\"{barcode}\"" }
   sheet.write_row(["a", barcode, "{barcode} + {barcode}"])
   expect sheet.take_text() == "\"a\",\"{barcode}\",\"{barcode} + {barcode}\"\n"
   expect printable(barcode) == barcode and spelling.key(barcode) == barcode.lower_ascii()

@@ -51,9 +51,7 @@ pub fn Comparison.new(title: Title, stretch_size: Int) -> Comparison {
 
 fn cells_of(title: Title) -> Cells {
   name = printable(title.name)
-  var sheet = new_sheet()
-  if cell_forms(edit sheet, name) is some(forms)
-      and title.volumes.all(bound => bound.has_simple_barcode) {
+  if cell_forms(name) is some(forms) and title.volumes.all(bound => bound.has_simple_barcode) {
     var cells = List.filled(title.volumes.size, Cell { bytes: [0; longest_simple], size: 0 })
     for at, edit cell in cells {
       cell.size = u8(put.bytes(edit cell.bytes, 0, title.volumes[at].barcode))

@@ -153,17 +153,24 @@ pub inline fn put_grade(edit out: [u8], at: Size, grade: Grade) -> Size {
 
 // Returns a writer for the rows after a header.
 pub fn new_sheet() -> csv.Writer {
+  claim is_blank_sheet(result)
+
   var sheet = csv.Writer.for_people(',', line_ending: :lf)
   sheet.write_row(["title", "volume"])
   _ = sheet.take_text()
   sheet
 }
 
+pub spec fn is_blank_sheet(sheet: csv.Writer) -> Bool {
+  sheet.pending_text() == "" and sheet.separator_byte() == ',' and sheet.row_ending() is :lf
+}
+
 // How the CSV writer writes a cell among ordinary ones, and in a row that's all in quotes.
 pub data CellForms { usual: Text, quoted: Text }
 
 // Returns none if the cell changes how the rest of its row is written, as a formula does.
-pub fn cell_forms(edit sheet: csv.Writer, cell: Str) -> CellForms? {
+pub fn cell_forms(cell: Str) -> CellForms? {
+  var sheet = new_sheet()
   sheet.write_row([cell, "a"])
   usual = sheet.take_text()
   sheet.write_row([cell, "a + b"])
