@@ -8,7 +8,7 @@ part proofs/issue_masks
 
 import masks
 import ./numbering { Span, are_apart, end_of, includes }
-import ./overlap { bits_between, issues_in, shared_between, shared_issues }
+import ./overlap { Overlap, bits_between, issues_in, shared_between, shared_issues }
 import ./volume { Volume }
 
 pub const word_bits = 32
@@ -64,9 +64,6 @@ spec fn are_masks_of(words: [Word], first_words: [Size], holdings: [List<Span>])
         and is_mask_of(words[first_words[at]..first_words[at + 1]], issues)
     }
 }
-
-// Another volume, and the number of issues that it shares with the one being compared.
-pub data Overlap { other: Size, shared: u32 }
 
 // Any order of volumes gives the right answers, but the tiles are fullest if they're sorted.
 pub fn IssueMasks.new(volumes: [Volume]) -> IssueMasks {
@@ -227,16 +224,6 @@ pub inline fn Word.each_issue(self, visit: fn(Size)) {
     visit(Int(@column) * word_bits + left.trailing_zeros())
     left &= left - 1
   }
-}
-
-// How one volume's issues stand to those of another that it overlaps.
-pub type Relation = same | contains | within | overlaps
-
-pub table relation_of(shares_all_of_its_own: Bool, shares_all_of_the_other: Bool) -> Relation {
-  true  | true  => :same
-  false | true  => :contains
-  true  | false => :within
-  false | false => :overlaps
 }
 
 // No more volumes than this overlap it.

@@ -1,3 +1,4 @@
+import ./overlap { Relation, relation_of }
 import ./samples { Sample, bound, plain_issues, random_volumes, volumes_of }
 
 type VolumeCount = Int where 0 <= it <= 40  // This is enough for three groups of lanes.

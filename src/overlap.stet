@@ -1,6 +1,9 @@
 // What it means for two volumes to share issues. Both kinds of mask are proved against this.
 import ./numbering { Span, are_apart, end_of, includes }
 
+// Another volume, and the number of issues that it shares with the one being compared.
+pub data Overlap { other: Size, shared: u32 }
+
 // Counts the issues that are in both, one position at a time. The spans are in order.
 pub spec fn shared_issues(own: [Span], other: [Span]) -> Int {
   shared_between(own, other, 0, end_of(own))
@@ -87,4 +90,57 @@ pub inline fn bits_between(low: Int, high: Int) -> u32 {
   claim every k in 0..32 { has_bit(result, k) == (low <= k < high) }
 
   u32((u64(1) << high) - (u64(1) << low))
+}
+
+// How one volume's issues stand to those of another that it overlaps.
+pub type Relation = same | contains | within | overlaps
+
+pub table relation_of(shares_all_of_its_own: Bool, shares_all_of_the_other: Bool) -> Relation {
+  true  | true  => :same
+  false | true  => :contains
+  true  | false => :within
+  false | false => :overlaps
+}
+
+spec fn is_within(own: [Span], other: [Span]) -> Bool {
+  every position in 0..end_of(own) {
+    if includes(own, position) { includes(other, position) }
+  }
+}
+
+pub spec fn relation_between(own: [Span], other: [Span]) -> Relation {
+  opaque
+  if is_within(own, other) {
+    if is_within(other, own) { :same } else { :within }
+  } else if is_within(other, own) {
+    :contains
+  } else {
+    :overlaps
+  }
+}
+
+// The counts are enough to tell whether one volume contains the other.
+pub proof fn counts_give_relation(own: [Span], other: [Span]) {
+  require are_apart(own), are_apart(other)
+  claim relation_between(own, other) == relation_of(
+    shared_issues(own, other) == issues_in(own),
+    shared_issues(own, other) == issues_in(other),
+  )
+
+  end = max(end_of(own), end_of(other))
+  all_are_between(own, other, 0, end)
+  all_are_between(other, own, 0, end)
+  prove shared_between(own, other, 0, end) == shared_between(other, own, 0, end)
+  all_are_shared(own, other, end_of(own))
+  all_are_shared(other, own, end_of(other))
+}
+
+proof fn all_are_shared(own: [Span], other: [Span], end: Int) {
+  claim shared_between(own, other, 0, end) <= shared_between(own, own, 0, end)
+  claim (shared_between(own, other, 0, end) == shared_between(own, own, 0, end))
+    == every position in 0..end {
+      if includes(own, position) { includes(other, position) }
+    }
+
+  if end > 0 { all_are_shared(own, other, end - 1) }
 }

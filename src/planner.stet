@@ -1,7 +1,8 @@
 // Chooses the volumes of a title to keep, and the covers to name for the rest.
 //
 // The steps here work for any title. Most titles have short masks and take those of short_planner.
-import ./issue_masks { IssueMasks, Overlap }
+import ./issue_masks { IssueMasks }
+import ./overlap { Overlap }
 import ./plan { Decisions, Plan }
 import ./search { Candidate, cheapest_cover }
 import ./short_masks { ShortMasks }

@@ -71,6 +71,15 @@ pub fn word_for(text: Str) -> u64 {
   word_of(text)
 }
 
+// Writes the text that a word spells, and may write up to eight bytes.
+pub inline fn word(edit out: [u8], at: Size, packed: u64, text: ProofOnly<List<u8>>) -> Size {
+  proved require spells(packed, text)
+  claim wrote(old out, out, at, result, text)
+
+  out.store_le64(at, packed)
+  at + (packed.bit_width() + 7) / 8
+}
+
 type Numerals { words: List<u32> }
   claim every value, word in @words { spells(word, signed_decimal(value)) }
 

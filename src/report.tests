@@ -4,8 +4,9 @@ import csv
 import printf
 import random
 import ./catalog
-import ./issue_masks { IssueMasks, Overlap, relation_of }
+import ./issue_masks { IssueMasks }
 import ./numbering { Span, count_issues }
+import ./overlap { Overlap, relation_of }
 import ./plan { Plan }
 import ./samples { random_volumes, title_of, volumes_of }
 import ./stock

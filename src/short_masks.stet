@@ -7,7 +7,7 @@ part proofs/short_masks
 
 import masks
 import ./numbering { Span, are_apart, end_of, includes }
-import ./overlap { issues_in, shared_by }
+import ./overlap { Overlap, issues_in, shared_by }
 import ./volume { Volume }
 
 pub const reach = 32
@@ -145,73 +145,80 @@ pub inline fn ShortMasks.issue_count(self, volume: Size) -> Size {
   @bits[volume].count_ones()
 }
 
-// Calls `visit` with each later volume that shares issues with this one, and how many it shares.
-pub inline fn ShortMasks.each_later_overlap(self, volume: Size, visit: fn(Size, u32)) {
+// Finds each later volume that shares issues with one, a block of lanes at a time. The lanes in
+// `waiting` are still to come from the block before `next_block`.
+pub type LaterOverlaps {
+  pub readonly masks: read ShortMasks,
+  pub readonly volume: Size,
+  pub readonly from: ProofOnly<Size>,  // Those before this have been returned.
+  end: Int,
+  next_block: Size,
+  shared: [u32; lanes] = [0; lanes],
+  waiting: u64 = 0,
+}
+  claim @volume < @masks.count() and @volume < @from <= @next_block
+  claim @end <= u32.max_value() and every span in @masks.holdings[@volume] { span.end <= @end }
+  claim are_waiting(@masks, @volume, @from, @next_block, @shared, @waiting)
+
+pub inline fn ShortMasks.later_overlaps(self, volume: Size) -> LaterOverlaps {
   require volume < @count()
-  claim before tell(_, other, count) {
-    volume < other < @count() and 0 < count == shared_by(@holdings, volume, other)
-  }
+  claim result.masks.holdings == @holdings and result.volume == volume and result.from == volume + 1
 
-  claim before tell(_, other, _) {
-    every tell(_, earlier, _) returned _ { earlier < other }
-  }
-
-  claim every later in volume + 1..@count() {
-    if shared_by(@holdings, volume, later) > 0 {
-      any tell(_, other, _) returned _ { other == later }
-    }
-  }
-
-  (start, bits, end) = (@starts[volume], @bits[volume], @end(volume))
-  var first = volume + 1
-  while @starts[first] < end {
-    invariant volume < first
-    invariant every tell(_, earlier, _) returned _ { earlier < first }
-    invariant every later in volume + 1..first {
-      if shared_by(@holdings, volume, later) > 0 {
-        any tell(_, other, _) returned _ { other == later }
-      }
-    }
-
-    shared = @shared_with(first, start, bits)
-    prove every k in 0..lanes {
-      shared[k].count_ones() == shared_by(@holdings, volume, first + k)
-        and (shared[k] != 0) == (shared_by(@holdings, volume, first + k) > 0)
-    } by {
-      counts_shared(self, volume, first + k, shared[k])
-    }
-
-    var sharing: u64 = masks.bitmask_x16(k => shared[k] != 0)
-    spec var from = 0
-    while sharing != 0 {
-      invariant 0 <= from <= lanes
-      invariant every k in 0..64 {
-        has_bit(sharing, k) == (from <= k < lanes and shared[k] != 0)
-      }
-
-      invariant every tell(_, earlier, _) returned _ { earlier < first + from }
-      invariant every later in volume + 1..first + from {
-        if shared_by(@holdings, volume, later) > 0 {
-          any tell(_, other, _) returned _ { other == later }
-        }
-      }
-
-      lane = masks.first_set_bit(sharing)
-      tell(visit, first + lane, u32(shared[lane].count_ones()))
-      sharing = masks.clear_first_set_bit(sharing)
-      spec from = lane + 1
-    }
-
-    first += lanes
-  }
-
-  prove every later in first..@count() { shared_by(@holdings, volume, later) == 0 } by {
-    shares_nothing(self, volume, later)
+  LaterOverlaps {
+    masks: self,
+    volume,
+    from: proof_only(volume + 1),
+    end: @end(volume),
+    next_block: volume + 1,
   }
 }
 
-// Claims can name this function's calls, but not those of `visit`.
-inline fn tell(visit: fn(Size, u32), other: Size, count: u32) { visit(other, count) }
+pub inline fn LaterOverlaps.next(edit self) -> Overlap? {
+  spec holdings = (old @masks).holdings
+  claim @masks.holdings == holdings and @volume == old @volume
+  claim if result is some(found) {
+    old @from <= found.other < holdings.size
+      and 0 < found.shared == shared_by(holdings, @volume, found.other)
+      and @from == found.other + 1
+  }
+
+  claim every other in old @from..(result?.other else holdings.size) {
+    shared_by(holdings, @volume, other) == 0
+  }
+
+  while @waiting == 0 {
+    invariant @from <= @next_block
+      and are_waiting(@masks, @volume, @from, @next_block, @shared, @waiting)
+
+    if @masks.starts[@next_block] >= @end {
+      prove every other in @next_block..holdings.size {
+        shared_by(holdings, @volume, other) == 0
+      } by {
+        shares_nothing(@masks, @volume, other)
+      }
+
+      return none
+    }
+
+    shared = @masks.shared_with(@next_block, @masks.starts[@volume], @masks.bits[@volume])
+    prove every k in 0..lanes {
+      shared[k].count_ones() == shared_by(holdings, @volume, @next_block + k)
+        and (shared[k] != 0) == (shared[k].count_ones() > 0)
+    } by {
+      counts_shared(@masks, @volume, @next_block + k, shared[k])
+    }
+
+    @shared = shared
+    @waiting = masks.bitmask_x16(k => shared[k] != 0)
+    @next_block += lanes
+  }
+
+  lane = masks.first_set_bit(@waiting)
+  other = @next_block - lanes + lane
+  @waiting = masks.clear_first_set_bit(@waiting)
+  @from = proof_only(other + 1)
+  Overlap { other, shared: u32(@shared[lane].count_ones()) }
+}
 
 // No more later volumes than this overlap it.
 pub inline fn ShortMasks.most_later_overlaps(self, volume: Size) -> Size {

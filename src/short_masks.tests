@@ -16,7 +16,8 @@ fn expect_plain_answers(samples: [Sample]) {
       if other > at and shared > 0 { expected.push((other, shared)) }
     }
 
-    built.each_later_overlap(at, (other, shared) => found.push((other, Int(shared))))
+    var later = built.later_overlaps(at)
+    while later.next() is some(each) { found.push((each.other, Int(each.shared))) }
     expect found == expected and found.size <= built.most_later_overlaps(at)
   }
 }

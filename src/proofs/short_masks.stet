@@ -30,3 +30,24 @@ proof fn shares_nothing(all: ShortMasks, volume: Int, other: Int) {
     end_of(all.holdings[volume]),
   )
 }
+
+spec fn are_waiting(
+  all: ShortMasks,
+  volume: Int,
+  from: Int,
+  next_block: Int,
+  shared: [u32; lanes],
+  waiting: u64,
+) -> Bool {
+  first = next_block - lanes
+  every k in 0..64 {
+    if has_bit(waiting, k) {
+      k < lanes
+        and first + k >= from
+        and 0 < shared[k].count_ones() == shared_by(all.holdings, volume, first + k)
+    }
+  }
+    and every other in from..next_block {
+      if shared_by(all.holdings, volume, other) > 0 { has_bit(waiting, other - first) }
+    }
+}
