@@ -55,15 +55,8 @@ inline fn folded(word: u64, size: Int) -> u64 {
 pub type Hashes { hashes: List<u64>, starts: List<Size> }
 
 pub fn Hashes.new(hashes: [u64]) -> Hashes {
-  var arranged = List.filled(hashes.size, u64(0))
-  starts = order_by_key(
-    hashes.size,
-    part_count,
-    at => Int(hashes[at] >> 56),
-    (place, at) => { arranged[place] = hashes[at] },
-  )
-
-  Hashes { hashes: arranged, starts }
+  order = order_by_key(hashes.map(each => Size(each >> 56)), part_count)
+  Hashes { hashes: order.positions.map(at => hashes[at]), starts: take order.starts }
 }
 
 fn Hashes.part(self, number: Size) -> [u64] { @hashes[@starts[number]..@starts[number + 1]] }

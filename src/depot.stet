@@ -4,12 +4,11 @@
 // arranged by group, which is a few consecutive titles. A group is then unpacked from all the
 // pieces just before it's needed, and is small enough to stay in the cache while it's worked on.
 import ./numbering { Span }
-import ./ordering { order_by_key }
+import ./ordering { Order, order_by_key }
 import ./put
 import ./volume { Grade, Journal, Millimeters, Title, Volume }
 
 const most_groups = 1024
-type Group = u16 where it < most_groups
 
 // A group has `1 << group_shift` titles.
 type Shift = Int where 0 <= it < 56
@@ -26,7 +25,7 @@ pub type Packer {
   group_count: Size,
   records: List<u8> = [],
   ends: List<Size> = [0],  // Record k is at `records[ends[k]..ends[k + 1]]`.
-  groups: List<Group> = [],
+  groups: List<Size> = [],
   branches: Map<Text, u32> = Map(),
 }
 
@@ -79,7 +78,7 @@ pub inline fn Packer.add(edit self, title: Size, volume: Volume) {
   at = put.bytes(edit out, at, volume.barcode)
   for span in volume.issues { at = put_span(edit out, at, span) }
   @ends.push(at)
-  @groups.push(u16(title >> @shift))
+  @groups.push(title >> @shift)
 }
 
 inline fn put_header(edit out: [u8], at: Size, header: Header) -> Size {
@@ -158,10 +157,7 @@ inline fn read_span(records: [u8], edit at: Size) -> Span {
 }
 
 pub simd fn Packer.finish(self) -> Piece {
-  var order = List.filled(@groups.size, 0)
-  firsts =
-    order_by_key(order.size, @group_count, at => @groups[at], (place, at) => { order[place] = at })
-
+  Order { positions: order, starts: firsts } = order_by_key(@groups, @group_count)
   size = @ends[@ends.size - 1]
   var records = List.filled(size + put.padding, u8(0)), at: Size = 0
   var placed = List<Size>.filled(order.size + 1, 0)
@@ -308,16 +304,10 @@ fn sort_entries(entries: [Entry], journals: [Journal]) -> (List<Int>, List<Size>
   }
 
   buckets =
-    entries.map(entry => first_buckets[entry.title] + (Int(entry.extent >> 32) >> coarseness))
-  var order = List.filled(entries.size, 0)
-  starts = order_by_key(
-    order.size,
-    first_buckets[journals.size],
-    at => buckets[at],
-    (place, at) => { order[place] = at },
-  )
-
-  var at = 1
+    entries.map(entry => Size(first_buckets[entry.title] + (Int(entry.extent >> 32) >> coarseness)))
+  dealt = order_by_key(buckets, first_buckets[journals.size])
+  starts = dealt.starts[..]
+  var order = take dealt.positions, at = 1
   while at < order.size {
     bucket = buckets[order[at]]
     if bucket == buckets[order[at - 1]] {
