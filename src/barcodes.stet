@@ -1,22 +1,47 @@
 // Tells simple barcodes from others, and shows from hashes alone that none is used twice.
+part proofs/barcodes
+
 import masks
 import parallel
-import ./ordering { order_by_key }
+import ./ordering { order_by_key, positions_of }
 import ./words { first_bytes, word_of }
 
 pub const longest_simple = 32
 const part_count = 256
 
+// It starts with a letter or a digit, so it's no formula, and has nothing that could end a cell or
+// a line.
+pub spec fn is_simple_text(barcode: [u8]) -> Bool {
+  barcode.size > 0
+    and is_alphanumeric(barcode[0])
+    and barcode[barcode.size - 1] != ' '
+    and not (barcode.size > 1 and barcode[0] == 'I' and barcode[1] == 'D')
+    and every at, byte in barcode {
+      is_alphanumeric(byte)
+        or (byte is '.' | '/' | ':' | '_' | ' ')
+        or (byte == '-' and at > 0 and is_alphanumeric(barcode[at - 1]))
+    }
+}
+
+spec fn is_alphanumeric(byte: u8) -> Bool { byte is 'a'..='z' | 'A'..='Z' | '0'..='9' }
+
 // Whether `text[start..end]` has nothing to trim, unquote, escape or replace, and its key is just
 // its small letters. There must be 32 bytes from `start` on.
 pub inline fn is_simple(text: [u8], start: Size, end: Size) -> Bool {
+  claim result == (start <= end <= start + longest_simple and is_simple_text(text[start..end]))
+
   bytes = text[start..start + longest_simple]
 
   // The CSV writer quotes a cell that starts so, since Excel takes such a file for another format.
-  if bytes.load_le16(0) == word_of("ID") { return false }
+  if bytes.load_le16(0) == word_of("ID") and end - start > 1 { return false }
 
   alphanumeric: u64 =
     masks.bitmask_x32(k => (((bytes[k] | 0x20) -% 'a') < 26) | ((bytes[k] -% '0') < 10))
+  prove every k in 0..64 {
+    has_bit(alphanumeric, k) == (k < 32 and is_alphanumeric(bytes[k]))
+  }
+
+  proof ones_reach(alphanumeric, end - start)
   if 0 < end - start <= (~alphanumeric).trailing_zeros() { return true }
 
   punctuation: u64 =
@@ -24,22 +49,53 @@ pub inline fn is_simple(text: [u8], start: Size, end: Size) -> Bool {
 
   // After anything but a letter or a digit, the CSV writer takes a hyphen for a sign.
   hyphens = (alphanumeric << 1) & masks.bitmask_x32(k => bytes[k] == '-')
-  0 < end - start <= (~(alphanumeric | punctuation | hyphens)).trailing_zeros()
+  allowed = alphanumeric | punctuation | hyphens
+  prove every k in 0..64 {
+    has_bit(allowed, k)
+      == (k < 32
+        and (is_alphanumeric(bytes[k])
+          or (bytes[k] is '.' | '/' | ':' | '_' | ' ')
+          or (bytes[k] == '-' and k > 0 and is_alphanumeric(bytes[k - 1]))))
+  }
+
+  proof ones_reach(allowed, end - start)
+  prove ((alphanumeric & 1) == 1) == has_bit(alphanumeric, 0)
+  0 < end - start <= (~allowed).trailing_zeros()
     and (alphanumeric & 1) == 1
     and text[end - 1] != ' '
 }
 
 // Hashes `text[start..end]`, which 16 more bytes must follow. The case of ASCII letters is ignored.
 pub inline fn hash(text: [u8], start: Size, end: Size) -> u64 {
+  require start <= end <= text.size
+  claim result == hash_of(text[start..end])
+
   var mixed = u64(end - start) *% 0x9e37_79b9_7f4a_7c15, at = start
+  spec barcode = text[start..end]
   loop {
+    invariant start <= at <= end
+    invariant hash_from(mixed, barcode, at - start) == hash_of(barcode)
+
     words = text[at..at + 16]
-    low = folded(words.load_le64(0), end - at) ^ 0xa076_1d64_78bd_642f
-    high = folded(words.load_le64(8), end - at - 8) ^ 0xe703_7ed1_a0b4_28db
-    mixed = stir(stir(mixed ^ low) ^ high)
+    (low, high) = (folded(words.load_le64(0), end - at), folded(words.load_le64(8), end - at - 8))
+    proof {
+      is_folded_word(text, start, end, at)
+      is_folded_word(text, start, end, at + 8)
+    }
+
+    mixed = mix(mixed, low, high)
     at += 16
     if at >= end { return mixed }
   }
+}
+
+inline fn mix(mixed: u64, low: u64, high: u64) -> u64 {
+  stir(stir(mixed ^ low ^ 0xa076_1d64_78bd_642f) ^ high ^ 0xe703_7ed1_a0b4_28db)
+}
+
+// It's worked out from the barcode alone, whatever is around it.
+pub spec fn hash_of(barcode: [u8]) -> u64 {
+  hash_from(u64(min(barcode.size, 1 << 56)) *% 0x9e37_79b9_7f4a_7c15, barcode, 0)
 }
 
 inline fn stir(bits: u64) -> u64 {
@@ -48,22 +104,56 @@ inline fn stir(bits: u64) -> u64 {
 
 // The first `size` bytes of the word, with capitals made small.
 inline fn folded(word: u64, size: Int) -> u64 {
+  claim every k in 0..8 {
+    byte_of(result, k) == if k < size { folded_byte(byte_of(word, k)) } else { 0 }
+  }
+
   first_bytes(word | ((word & 0x4040_4040_4040_4040) >> 1), size.clamp(0, 8))
 }
 
 // The hashes of one piece of the file, arranged in parts that can be searched separately.
-pub type Hashes { hashes: List<u64>, starts: List<Size> }
+pub type Hashes { hashes: List<u64>, starts: List<Size>, pub readonly given: ProofOnly<List<u64>> }
+  claim every hashed: u64 {
+    part_of(@hashes, @starts, Int(hashed >> 56)).count_of(hashed) == @given.count_of(hashed)
+  }
 
 pub fn Hashes.new(hashes: [u64]) -> Hashes {
-  order = order_by_key(hashes.map(each => Size(each >> 56)), part_count)
-  Hashes { hashes: order.positions.map(at => hashes[at]), starts: take order.starts }
+  claim result.given == hashes
+
+  parts = hashes.map(each => Size(each >> 56))
+  order = order_by_key(parts, part_count)
+  arranged = order.positions.map(at => hashes[at])
+  prove every hashed: u64 {
+    part_of(arranged, order.starts, Int(hashed >> 56)).count_of(hashed) == hashes.count_of(hashed)
+  } by {
+    prove part_of(arranged, order.starts, Int(hashed >> 56))
+      == positions_of(parts, Int(hashed >> 56), parts.size).map(at => hashes.get(at) else 0)
+    all_are_in_part(hashes, parts, hashed, hashes.size)
+  }
+
+  Hashes { hashes: arranged, starts: take order.starts, given: proof_only(hashes) }
 }
 
-fn Hashes.part(self, number: Size) -> [u64] { @hashes[@starts[number]..@starts[number + 1]] }
+fn Hashes.part(self, number: Size) -> [u64] {
+  claim result == part_of(@hashes, @starts, number)
+
+  @hashes[@starts[number]..@starts[number + 1]]
+}
 
 // If this is false, the barcodes themselves have to be compared.
 pub fn are_surely_distinct(pieces: [Hashes]) -> Bool {
+  claim if result {
+    every hashed: u64 { pieces.sum(piece => piece.given.count_of(hashed)) <= 1 }
+  }
+
   is_distinct = parallel.filled_by(part_count, number => is_part_distinct(pieces, number))
+  prove every hashed: u64 {
+    if is_distinct[Int(hashed >> 56)] { pieces.sum(piece => piece.given.count_of(hashed)) <= 1 }
+  } by {
+    prove times_in(pieces, Int(hashed >> 56), hashed)
+      == pieces.sum(piece => piece.given.count_of(hashed))
+  }
+
   not is_distinct.has(false)
 }
 
@@ -71,6 +161,10 @@ pub fn are_surely_distinct(pieces: [Hashes]) -> Bool {
 const longest_search = 200
 
 fn is_part_distinct(pieces: [Hashes], number: Size) -> Bool {
+  claim if result {
+    every hashed: u64 { times_in(pieces, number, hashed) <= 1 }
+  }
+
   var count = 0
   for piece in pieces {
     part = piece.part(number)
@@ -80,18 +174,52 @@ fn is_part_distinct(pieces: [Hashes], number: Size) -> Bool {
 
   last_slot = (1 << (4 * count).bit_width()) - 1
   var slots = List.filled(last_slot + 1, u64(0))
-  for piece in pieces {
-    for hashed in piece.part(number) {
-      var at = Int(hashed >> 8) & last_slot, steps = 0
-      while slots[at] != 0 {
-        if slots[at] == (hashed | 1) or steps == longest_search { return false }
-        at = (at + 1) & last_slot
-        steps += 1
+  for at, piece in pieces {
+    invariant every each: u64 {
+      is_recorded(slots, last_slot, each, times_in(pieces[..at], number, each))
+    }
+
+    part = piece.part(number)
+    for done, hashed in part {
+      invariant every each: u64 {
+        is_recorded(
+          slots,
+          last_slot,
+          each,
+          times_in(pieces[..at], number, each) + part[..done].count_of(each),
+        )
       }
 
-      slots[at] = hashed | 1
+      if not add_if_new(edit slots, last_slot, hashed) { return false }
     }
   }
 
+  true
+}
+
+inline fn add_if_new(edit slots: [u64], last_slot: Size, hashed: u64) -> Bool {
+  claim if result {
+    is_in(slots, last_slot, hashed) and not is_in(old slots, last_slot, hashed)
+  }
+
+  claim every other: u64 {
+    if is_in(old slots, last_slot, other) { is_in(slots, last_slot, other) }
+  }
+
+  var at = Int(hashed >> 8) & last_slot, steps = 0
+  while slots[at] != 0 {
+    invariant 0 <= steps <= longest_search and at == slot_at(last_slot, hashed, steps)
+    invariant every earlier in 0..steps {
+      slots.get(slot_at(last_slot, hashed, earlier)) is some(found)
+        and found != 0
+        and found != (hashed | 1)
+    }
+
+    if slots[at] == (hashed | 1) or steps == longest_search { return false }
+    at = (at + 1) & last_slot
+    steps += 1
+  }
+
+  slots[at] = hashed | 1
   true
 }

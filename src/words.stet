@@ -9,6 +9,9 @@ const byte_masks: List<u64> = List.filled_by(9, count => u64.wrap((i128(1) << (8
 
 pub inline fn first_bytes(word: u64, count: Int) -> u64 {
   require 0 <= count <= 8
+  claim every k in 0..8 {
+    byte_of(result, k) == if k < count { byte_of(word, k) } else { 0 }
+  }
 
   word & byte_masks[count]
 }

@@ -1,0 +1,120 @@
+part of barcodes
+
+proof fn ones_reach(bits: u64, count: Int) {
+  claim (count <= (~bits).trailing_zeros()) == every k in 0..count { has_bit(bits, k) }
+
+  first = (~bits).trailing_zeros()
+  prove not has_bit(bits, first)
+  prove every k in 0..first { has_bit(bits, k) }
+}
+
+spec fn hash_from(mixed: u64, barcode: [u8], at: Int) -> u64 {
+  decreases barcode.size - at
+
+  next = mix(mixed, word_at(barcode, at), word_at(barcode, at + 8))
+  if at + 16 >= barcode.size { next } else { hash_from(next, barcode, at + 16) }
+}
+
+spec fn word_at(barcode: [u8], at: Int) -> u64 {
+  opaque
+  u64(byte_at(barcode, at))
+    | (u64(byte_at(barcode, at + 1)) << 8)
+    | (u64(byte_at(barcode, at + 2)) << 16)
+    | (u64(byte_at(barcode, at + 3)) << 24)
+    | (u64(byte_at(barcode, at + 4)) << 32)
+    | (u64(byte_at(barcode, at + 5)) << 40)
+    | (u64(byte_at(barcode, at + 6)) << 48)
+    | (u64(byte_at(barcode, at + 7)) << 56)
+}
+
+spec fn byte_at(barcode: [u8], at: Int) -> u8 {
+  if 0 <= at < barcode.size { folded_byte(barcode[at]) } else { 0 }
+}
+
+spec fn folded_byte(byte: u8) -> u8 { byte | ((byte & 0x40) >> 1) }
+
+proof fn is_folded_word(text: [u8], start: Size, end: Size, at: Size) {
+  require start <= at, start <= end <= text.size, at + 8 <= text.size
+  claim folded(text.load_le64(at), end - at) == word_at(text[start..end], at - start)
+
+  loaded_word_has_bytes(text, at)
+  word = folded(text.load_le64(at), end - at)
+  prove every k in 0..8 {
+    byte_of(word, k) == byte_at(text[start..end], at - start + k)
+  }
+
+  prove word
+    == u64(byte_of(word, 0))
+      | (u64(byte_of(word, 1)) << 8)
+      | (u64(byte_of(word, 2)) << 16)
+      | (u64(byte_of(word, 3)) << 24)
+      | (u64(byte_of(word, 4)) << 32)
+      | (u64(byte_of(word, 5)) << 40)
+      | (u64(byte_of(word, 6)) << 48)
+      | (u64(byte_of(word, 7)) << 56) by bits
+}
+
+// Barcodes that differ only in the case of ASCII letters have the same hash.
+pub proof fn case_is_ignored(a: [u8], b: [u8]) {
+  require a.size == b.size, every at, byte in a { byte.lower_ascii() == b[at].lower_ascii() }
+  claim hash_of(a) == hash_of(b)
+
+  prove every at, byte in a { folded_byte(byte) == folded_byte(b[at]) }
+
+  same_from(u64(min(a.size, 1 << 56)) *% 0x9e37_79b9_7f4a_7c15, a, b, 0)
+}
+
+proof fn same_from(mixed: u64, a: [u8], b: [u8], at: Int) {
+  require a.size == b.size, every k, byte in a { folded_byte(byte) == folded_byte(b[k]) }
+  decreases a.size - at
+  claim hash_from(mixed, a, at) == hash_from(mixed, b, at)
+
+  prove every k in at..at + 16 { byte_at(a, k) == byte_at(b, k) }
+  prove word_at(a, at) == word_at(b, at) and word_at(a, at + 8) == word_at(b, at + 8)
+
+  if at + 16 < a.size {
+    same_from(mix(mixed, word_at(a, at), word_at(a, at + 8)), a, b, at + 16)
+  }
+}
+
+spec fn part_of(hashes: [u64], starts: [Size], number: Int) -> [u64] {
+  is_there = 0 <= number < starts.size - 1 and starts[number] <= starts[number + 1] <= hashes.size
+  if is_there { hashes[starts[number]..starts[number + 1]] } else { [] }
+}
+
+proof fn all_are_in_part(hashes: [u64], parts: [Size], hashed: u64, count: Int) {
+  require 0 <= count <= hashes.size == parts.size,
+    every at, part in parts { part == hashes[at] >> 56 }
+  claim positions_of(parts, Int(hashed >> 56), count)
+      .map(at => hashes.get(at) else 0)
+      .count_of(hashed)
+    == hashes[..count].count_of(hashed)
+
+  if count > 0 { all_are_in_part(hashes, parts, hashed, count - 1) }
+}
+
+spec fn times_in(pieces: [Hashes], number: Int, hashed: u64) -> Int {
+  claim result >= 0
+
+  pieces.sum(piece => part_of(piece.hashes, piece.starts, number).count_of(hashed))
+}
+
+spec fn is_recorded(slots: [u64], last_slot: Size, hashed: u64, times: Int) -> Bool {
+  times == 0 or (times == 1 and is_in(slots, last_slot, hashed))
+}
+
+// A search for it reaches it before any empty slot.
+spec fn is_in(slots: [u64], last_slot: Size, hashed: u64) -> Bool {
+  any steps in 0..longest_search + 1 {
+    slots.get(slot_at(last_slot, hashed, steps)) == (hashed | 1)
+      and every earlier in 0..steps { slots.get(slot_at(last_slot, hashed, earlier)) != 0 }
+  }
+}
+
+spec fn slot_at(last_slot: Size, hashed: u64, steps: Int) -> Size {
+  if steps <= 0 {
+    Int(hashed >> 8) & last_slot
+  } else {
+    (slot_at(last_slot, hashed, steps - 1) + 1) & last_slot
+  }
+}
