@@ -4,8 +4,8 @@
 // arranged by group, which is a few consecutive titles. A group is then unpacked from all the
 // pieces just before it's needed, and is small enough to stay in the cache while it's worked on.
 import ./numbering { Span }
-import ./ordering { Order, order_by_key }
-import ./put
+import ./ordering { order_by_key, positions_of }
+import ./put { wrote }
 import ./volume { Grade, Journal, Millimeters, Title, Volume }
 
 const most_groups = 1024
@@ -15,9 +15,121 @@ type Shift = Int where 0 <= it < 56
 
 fn group_shift(titles: Size) -> Shift { (max(titles - 1, 0) / most_groups).bit_width() }
 
+// All that a plan depends on in one row of the volumes file. `title` is a position among the
+// journals.
+pub spec data Facts {
+  title: Int,
+  barcode: List<u8>,
+  issues: List<Span>,
+  grade: Grade,
+  tenths: Int,
+  must_stay: Bool,
+  has_simple_barcode: Bool,
+}
+
+pub spec fn facts_of(title: Int, volume: Volume) -> Facts {
+  Facts {
+    title,
+    barcode: volume.barcode,
+    issues: volume.issues,
+    grade: volume.grade,
+    tenths: volume.width.units,
+    must_stay: volume.must_stay,
+    has_simple_barcode: volume.has_simple_barcode,
+  }
+}
+
+spec data Row { facts: Facts, header: Header }
+
+spec fn Row.is_valid(self, shift: Shift) -> Bool {
+  @facts.title >= 0
+    and @header.title == @facts.title % (1 << shift)
+    and 0 < @header.tenths == @facts.tenths
+    and @header.barcode_size == @facts.barcode.size
+    and 0 < @header.span_count == @facts.issues.size
+    and are_flags_of(@header.flags, @facts)
+    and every span in @facts.issues { span.end <= u32.max_value() }
+}
+
+spec fn are_flags_of(flags: u8, facts: Facts) -> Bool {
+  flags == Int(facts.has_simple_barcode) * 8 + Int(facts.must_stay) * 4 + Int(facts.grade)
+}
+
+spec fn Row.bytes(self) -> [u8] {
+  opaque
+
+  claim result.size > 0
+
+  @header.bytes() + @facts.barcode + spans_bytes(@facts.issues)
+}
+
+spec fn Header.is_short(self) -> Bool {
+  @title < 1 << 8
+    and @branch < 1 << 12
+    and @tenths < 1 << 14
+    and @barcode_size < 1 << 6
+    and @span_count < 1 << 4
+}
+
+spec fn Header.bytes(self) -> [u8] {
+  opaque
+
+  claim result.size == if @is_short() { 6 } else { longest_header }
+
+  if @is_short() {
+    low = @title + (@barcode_size << 8) + (@span_count << 14) + (Int(@tenths) << 18)
+    return u32(low).le_bytes() + u16((Int(@branch) << 4) + (@flags & 15)).le_bytes()
+  }
+
+  [u8(0); 6]
+    + u64(@title).le_bytes()
+    + @branch.le_bytes()
+    + @tenths.le_bytes()
+    + u64(@barcode_size).le_bytes()
+    + u64(@span_count).le_bytes()
+    + [@flags]
+}
+
+spec fn span_bytes(span: Span) -> [u8] {
+  opaque
+  if span.start < 1 << 17 and span.end - span.start < 1 << 7 {
+    return u32((span.start << 7) + (span.end - span.start)).le_bytes()[..3]
+  }
+
+  [u8(0); 3] + u32.wrap(span.start).le_bytes() + u32.wrap(span.end).le_bytes()
+}
+
+spec fn spans_bytes(spans: [Span]) -> [u8] { spans.flat_map(span => span_bytes(span)) }
+
+spec fn packed(rows: [Row]) -> [u8] { rows.flat_map(row => row.bytes()) }
+
+spec fn rows_in(rows: [Row], shift: Shift, group: Int) -> [Row] {
+  rows.filter(row => row.facts.title / (1 << shift) == group)
+}
+
+// Whether part k of `records`, for each k, has the bytes of row k.
+spec fn are_laid_out(records: [u8], ends: [Size], rows: [Row]) -> Bool {
+  ends.size == rows.size + 1 and ends[rows.size] <= records.size and every at, row in rows {
+    ends[at] <= ends[at + 1] <= ends[rows.size] and records[ends[at]..ends[at + 1]] == row.bytes()
+  }
+}
+
 // The records of group g are at `records[starts[g]..starts[g + 1]]`. They number their branches by
 // the piece's own list.
-pub type Piece { records: List<u8>, starts: List<Size>, branches: List<Text> }
+pub type Piece {
+  shift: Shift,
+  records: List<u8>,
+  starts: List<Size>,
+  branches: List<Text>,
+  rows: ProofOnly<List<Row>>,
+}
+  claim every row in @rows { row.is_valid(@shift) }
+  claim every group in 0..@starts.size - 1 {
+    @starts[group] <= @starts[group + 1] <= @records.size
+      and @records[@starts[group]..@starts[group + 1]] == packed(rows_in(@rows, @shift, group))
+  }
+
+pub spec fn Piece.listed(self) -> [Facts] { @rows.map(row => row.facts) }
 
 // Collects the volumes of one piece.
 pub type Packer {
@@ -27,9 +139,19 @@ pub type Packer {
   ends: List<Size> = [0],  // Record k is at `records[ends[k]..ends[k + 1]]`.
   groups: List<Size> = [],
   branches: Map<Text, u32> = Map(),
+  rows: ProofOnly<List<Row>> = proof_only([]),
 }
+  claim are_laid_out(@records, @ends, @rows) and @groups.size == @rows.size
+  claim every at, row in @rows {
+    row.is_valid(@shift) and @groups[at] == row.facts.title / (1 << @shift)
+  }
+
+// The volumes that have been added.
+pub spec fn Packer.listed(self) -> [Facts] { @rows.map(row => row.facts) }
 
 pub fn Packer.new(titles: Size, expected_rows: Size = 0) -> Packer {
+  claim result.listed().is_empty()
+
   shift = group_shift(titles)
   var packer = Packer { shift, group_count: titles.ceil_div(1 << shift) }
   packer.records.reserve(32 * expected_rows)
@@ -42,6 +164,8 @@ pub fn Packer.count(self) -> Size { @groups.size }
 
 // Returns the number that stands for this branch in a volume that's passed to `add`.
 pub fn Packer.branch_number(edit self, name: Str) -> u32 {
+  claim @listed() == old @listed()
+
   @branches.get_or_insert(name, u32(@branches.size))
 }
 
@@ -61,27 +185,59 @@ const longest_header = 6 + 33
 const longest_span = 3 + 8
 
 pub inline fn Packer.add(edit self, title: Size, volume: Volume) {
+  claim @listed() == old @listed() + [facts_of(title, volume)]
+
   start = @ends[@ends.size - 1]
   room = longest_header + volume.barcode.size + longest_span * volume.issues.size
   put.make_room(edit @records, start + room + put.padding)
 
-  edit out = @records[..]
-  var at = put_header(edit out, start, Header {
+  header = Header {
     title: title & ((1 << @shift) - 1),
     branch: volume.branch,
     tenths: u32(volume.width.units),
     barcode_size: volume.barcode.size,
     span_count: volume.issues.size,
     flags: u8(Int(volume.has_simple_barcode) * 8 + Int(volume.must_stay) * 4 + Int(volume.grade)),
-  })
+  }
 
-  at = put.bytes(edit out, at, volume.barcode)
-  for span in volume.issues { at = put_span(edit out, at, span) }
-  @ends.push(at)
+  spec row = Row { facts: facts_of(title, volume), header }
+  prove row.is_valid(@shift) and title >> @shift == title / (1 << @shift)
+  @ends.push(put_record(edit @records, start, header, volume, proof_only(row)))
   @groups.push(title >> @shift)
+  @rows = proof_only(@rows + [row])
+}
+
+inline fn put_record(
+  edit out: [u8],
+  start: Size,
+  header: Header,
+  volume: Volume,
+  row: ProofOnly<Row>,
+) -> Size {
+  proved require row.header == header,
+    row.facts.barcode == volume.barcode,
+    row.facts.issues == volume.issues
+  claim wrote(old out, out, start, result, row.bytes())
+
+  var at = put.bytes(edit out, put_header(edit out, start, header), volume.barcode)
+  for done, span in volume.issues {
+    invariant wrote(
+      old out,
+      out,
+      start,
+      at,
+      header.bytes() + volume.barcode + spans_bytes(volume.issues[..done]),
+    )
+
+    at = put_span(edit out, at, span)
+  }
+
+  at
 }
 
 inline fn put_header(edit out: [u8], at: Size, header: Header) -> Size {
+  claim wrote(old out, out, at, result, header.bytes())
+
   Header { title, branch, tenths, barcode_size, span_count, flags } = header
   edit bytes = out[at..at + longest_header]
   if title < 1 << 8
@@ -106,6 +262,12 @@ inline fn put_header(edit out: [u8], at: Size, header: Header) -> Size {
 }
 
 inline fn read_header(records: [u8], edit at: Size) -> Header {
+  claim every header: Header {
+    if header.tenths > 0 and header.flags < 16 and appears_at(records, header.bytes(), old at) {
+      result == header and at == old at + header.bytes().size
+    }
+  }
+
   bytes = records[at..at + longest_header]
   (low, high) = (bytes.load_le32(0), bytes.load_le16(4))
   if low != 0 {
@@ -132,6 +294,8 @@ inline fn read_header(records: [u8], edit at: Size) -> Header {
 }
 
 inline fn put_span(edit out: [u8], at: Size, span: Span) -> Size {
+  claim wrote(old out, out, at, result, span_bytes(span))
+
   edit bytes = out[at..at + longest_span]
   if span.start < 1 << 17 and span.end - span.start < 1 << 7 {
     bytes.store_le32(0, u32((span.start << 7) + (span.end - span.start)))
@@ -145,11 +309,17 @@ inline fn put_span(edit out: [u8], at: Size, span: Span) -> Size {
 }
 
 inline fn read_span(records: [u8], edit at: Size) -> Span {
+  claim every span: Span {
+    if span.end <= u32.max_value() and appears_at(records, span_bytes(span), old at) {
+      result == span and at == old at + span_bytes(span).size
+    }
+  }
+
   bytes = records[at..at + longest_span]
-  packed = Int(bytes.load_le32(0) & 0xff_ffff)
-  if (packed & 127) != 0 {
+  short = Int(bytes.load_le32(0) & 0xff_ffff)
+  if (short & 127) != 0 {
     at += 3
-    return Span { start: packed >> 7, end: (packed >> 7) + (packed & 127) }
+    return Span { start: short >> 7, end: (short >> 7) + (short & 127) }
   }
 
   at += longest_span
@@ -157,16 +327,62 @@ inline fn read_span(records: [u8], edit at: Size) -> Span {
 }
 
 pub simd fn Packer.finish(self) -> Piece {
-  Order { positions: order, starts: firsts } = order_by_key(@groups, @group_count)
+  claim result.listed() == @listed()
+
+  order = order_by_key(@groups, @group_count)
+  prove every at in 0..@rows.size { 0 <= order.positions[at] < @rows.size } by {
+    ordering.each_has_a_place(order, @groups, @group_count, at)
+  }
+
+  spec sorted = rows_at(@rows, order.positions)
   size = @ends[@ends.size - 1]
   var records = List.filled(size + put.padding, u8(0)), at: Size = 0
-  var placed = List<Size>.filled(order.size + 1, 0)
-  for rank, row in order {
+  var placed = List<Size>.filled(@groups.size + 1, 0)
+  for rank, row in order.positions {
+    invariant placed.size == @rows.size + 1 and placed[rank] == at
+    invariant are_laid_out(records, placed[..rank + 1], sorted[..rank])
+
     at = put.padded(edit records, at, @records, @ends[row], @ends[row + 1])
     placed[rank + 1] = at
   }
 
-  Piece { records, starts: firsts.map(rank => placed[rank]), branches: @branches.keys() }
+  starts = order.starts.map(rank => placed[rank])
+  prove every group in 0..@group_count {
+    starts[group] <= starts[group + 1] <= records.size
+      and records[starts[group]..starts[group + 1]] == packed(rows_in(@rows, @shift, group))
+  } by {
+    stretch_is_packed(records, placed, sorted, order.starts[group], order.starts[group + 1])
+    prove sorted[order.starts[group]..order.starts[group + 1]]
+      == rows_at(@rows, positions_of(@groups, group, @rows.size))
+    positions_give_group(@rows, @groups, @shift, group, @rows.size)
+  }
+
+  Piece { shift: @shift, records, starts, branches: @branches.keys(), rows: @rows }
+}
+
+spec fn rows_at(rows: [Row], positions: [Int]) -> [Row] {
+  require every at in positions { 0 <= at < rows.size }
+  claim result.size == positions.size and every k, at in positions { result[k] == rows[at] }
+
+  last = positions.last() else return []
+  rows_at(rows, positions[..positions.size - 1]) + [rows[last]]
+}
+
+proof fn stretch_is_packed(records: [u8], ends: [Size], rows: [Row], low: Int, high: Int) {
+  require are_laid_out(records, ends, rows), 0 <= low <= high <= rows.size
+  decreases high
+  claim ends[low] <= ends[high] <= records.size
+    and records[ends[low]..ends[high]] == packed(rows[low..high])
+
+  if low < high { stretch_is_packed(records, ends, rows, low, high - 1) }
+}
+
+proof fn positions_give_group(rows: [Row], groups: [Size], shift: Shift, group: Int, count: Int) {
+  require 0 <= count <= rows.size == groups.size
+  require every at, row in rows { groups[at] == row.facts.title / (1 << shift) }
+  claim rows_at(rows, positions_of(groups, group, count)) == rows_in(rows[..count], shift, group)
+
+  if count > 0 { positions_give_group(rows, groups, shift, group, count - 1) }
 }
 
 // `branch_numbers` has, for each piece, the positions of its own branches among the depot's.
