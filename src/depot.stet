@@ -3,6 +3,8 @@
 // Rows come in any order, and are packed a piece of the file at a time. Within a piece, they're
 // arranged by group, which is a few consecutive titles. A group is then unpacked from all the
 // pieces just before it's needed, and is small enough to stay in the cache while it's worked on.
+part proofs/depot
+
 import ./numbering { Span }
 import ./ordering { order_by_key, positions_of }
 import ./put { wrote }
@@ -36,81 +38,6 @@ pub spec fn facts_of(title: Int, volume: Volume) -> Facts {
     tenths: volume.width.units,
     must_stay: volume.must_stay,
     has_simple_barcode: volume.has_simple_barcode,
-  }
-}
-
-spec data Row { facts: Facts, header: Header }
-
-spec fn Row.is_valid(self, shift: Shift) -> Bool {
-  @facts.title >= 0
-    and @header.title == @facts.title % (1 << shift)
-    and 0 < @header.tenths == @facts.tenths
-    and @header.barcode_size == @facts.barcode.size
-    and 0 < @header.span_count == @facts.issues.size
-    and are_flags_of(@header.flags, @facts)
-    and every span in @facts.issues { span.end <= u32.max_value() }
-}
-
-spec fn are_flags_of(flags: u8, facts: Facts) -> Bool {
-  flags == Int(facts.has_simple_barcode) * 8 + Int(facts.must_stay) * 4 + Int(facts.grade)
-}
-
-spec fn Row.bytes(self) -> [u8] {
-  opaque
-
-  claim result.size > 0
-
-  @header.bytes() + @facts.barcode + spans_bytes(@facts.issues)
-}
-
-spec fn Header.is_short(self) -> Bool {
-  @title < 1 << 8
-    and @branch < 1 << 12
-    and @tenths < 1 << 14
-    and @barcode_size < 1 << 6
-    and @span_count < 1 << 4
-}
-
-spec fn Header.bytes(self) -> [u8] {
-  opaque
-
-  claim result.size == if @is_short() { 6 } else { longest_header }
-
-  if @is_short() {
-    low = @title + (@barcode_size << 8) + (@span_count << 14) + (Int(@tenths) << 18)
-    return u32(low).le_bytes() + u16((Int(@branch) << 4) + (@flags & 15)).le_bytes()
-  }
-
-  [u8(0); 6]
-    + u64(@title).le_bytes()
-    + @branch.le_bytes()
-    + @tenths.le_bytes()
-    + u64(@barcode_size).le_bytes()
-    + u64(@span_count).le_bytes()
-    + [@flags]
-}
-
-spec fn span_bytes(span: Span) -> [u8] {
-  opaque
-  if span.start < 1 << 17 and span.end - span.start < 1 << 7 {
-    return u32((span.start << 7) + (span.end - span.start)).le_bytes()[..3]
-  }
-
-  [u8(0); 3] + u32.wrap(span.start).le_bytes() + u32.wrap(span.end).le_bytes()
-}
-
-spec fn spans_bytes(spans: [Span]) -> [u8] { spans.flat_map(span => span_bytes(span)) }
-
-spec fn packed(rows: [Row]) -> [u8] { rows.flat_map(row => row.bytes()) }
-
-spec fn rows_in(rows: [Row], shift: Shift, group: Int) -> [Row] {
-  rows.filter(row => row.facts.title / (1 << shift) == group)
-}
-
-// Whether part k of `records`, for each k, has the bytes of row k.
-spec fn are_laid_out(records: [u8], ends: [Size], rows: [Row]) -> Bool {
-  ends.size == rows.size + 1 and ends[rows.size] <= records.size and every at, row in rows {
-    ends[at] <= ends[at + 1] <= ends[rows.size] and records[ends[at]..ends[at + 1]] == row.bytes()
   }
 }
 
@@ -360,44 +287,25 @@ pub simd fn Packer.finish(self) -> Piece {
   Piece { shift: @shift, records, starts, branches: @branches.keys(), rows: @rows }
 }
 
-spec fn rows_at(rows: [Row], positions: [Int]) -> [Row] {
-  require every at in positions { 0 <= at < rows.size }
-  claim result.size == positions.size and every k, at in positions { result[k] == rows[at] }
-
-  last = positions.last() else return []
-  rows_at(rows, positions[..positions.size - 1]) + [rows[last]]
-}
-
-proof fn stretch_is_packed(records: [u8], ends: [Size], rows: [Row], low: Int, high: Int) {
-  require are_laid_out(records, ends, rows), 0 <= low <= high <= rows.size
-  decreases high
-  claim ends[low] <= ends[high] <= records.size
-    and records[ends[low]..ends[high]] == packed(rows[low..high])
-
-  if low < high { stretch_is_packed(records, ends, rows, low, high - 1) }
-}
-
-proof fn positions_give_group(rows: [Row], groups: [Size], shift: Shift, group: Int, count: Int) {
-  require 0 <= count <= rows.size == groups.size
-  require every at, row in rows { groups[at] == row.facts.title / (1 << shift) }
-  claim rows_at(rows, positions_of(groups, group, count)) == rows_in(rows[..count], shift, group)
-
-  if count > 0 { positions_give_group(rows, groups, shift, group, count - 1) }
-}
-
 // `branch_numbers` has, for each piece, the positions of its own branches among the depot's.
 pub type Depot {
   pub readonly journals: List<Journal>,
   pub readonly branches: List<Text>,
   pieces: List<Piece>,
   branch_numbers: List<List<u32>>,
-}
+} where pieces.all(piece => piece.shift == group_shift(journals.size))
+
+pub spec fn listed_in(pieces: [Piece]) -> [Facts] { pieces.flat_map(piece => piece.listed()) }
+
+pub spec fn Depot.listed(self) -> [Facts] { listed_in(@pieces) }
 
 pub fn Depot.new(take journals: List<Journal>, take pieces: List<Piece>) -> Depot {
+  claim result.journals == old journals and result.listed() == listed_in(old pieces)
+
   var branches = Map<Text, u32>(), branch_numbers = List<List<u32>>()
-  for edit piece in pieces {
+  for piece in pieces {
     branch_numbers.push(
-      piece.branches.take().map(name => branches.get_or_insert(name, u32(branches.size)))
+      piece.branches.map(name => branches.get_or_insert(name, u32(branches.size)))
     )
   }
 
@@ -425,16 +333,42 @@ type Entry {
   flags: u8,
 }
 
+// Whether these are just the volumes that were listed under this title, each once.
+pub spec fn are_volumes_of(volumes: [Volume], title: Int, listed: [Facts]) -> Bool {
+  is_permutation(
+    volumes.map(volume => facts_of(title, volume)),
+    listed.filter(facts => facts.title == title),
+  )
+}
+
 // Calls `visit` with each title of the group, in order. The order of the rows makes no difference.
 pub fn Depot.each_title<E>(self, group: Size, visit: fn(Title) fails E) {
+  claim before show(_, number, title) {
+    number < @journals.size
+      and title.name == @journals[number].name
+      and title.numbering == @journals[number].numbering
+      and are_volumes_of(title.volumes, number, @listed())
+  }
+
   shift = group_shift(@journals.size)
-  journals = @journals[group << shift..min((group + 1) << shift, @journals.size)]
+  first = group << shift
+  journals = @journals[first..min((group + 1) << shift, @journals.size)]
 
   var spans = List<Span>()
   entries = @unpack(group, edit spans)
-  (volumes, title_starts) = sorted_volumes(entries, spans, journals)
+  spec listed = in_group(@listed(), shift, group)
+  prove first == group * (1 << shift) and journals.size <= 1 << shift
+  (volumes, title_starts) = sorted_volumes(
+    entries,
+    spans,
+    journals,
+    proof_only(listed),
+    proof_only(shift),
+    proof_only(group),
+  )
   for at, journal in journals {
-    visit(Title {
+    proof title_is_in_group(@listed(), shift, group, at)
+    show(visit, first + at, Title {
       name: journal.name,
       numbering: journal.numbering,
       volumes: volumes[title_starts[at]..title_starts[at + 1]],
@@ -442,30 +376,81 @@ pub fn Depot.each_title<E>(self, group: Size, visit: fn(Title) fails E) {
   }
 }
 
+// Claims can name this function's calls, but not those of `visit`.
+inline fn show<E>(visit: fn(Title) fails E, _number: Size, title: Title) { visit(title) }
+
 fn sorted_volumes(
   take entries: List<Entry>,
   spans: [Span],
   journals: [Journal],
+  listed: ProofOnly<List<Facts>>,
+  shift: ProofOnly<Shift>,
+  group: ProofOnly<Size>,
 ) -> (List<Volume>, List<Size>) {
+  proved require are_entries_for(entries, listed, spans, shift)
+  proved require every facts in listed { facts.title >= 0 and facts.title / (1 << shift) == group }
+  claim result.1.size == journals.size + 1
+  claim every at in 0..journals.size {
+    result.1[at] <= result.1[at + 1] <= result.0.size
+      and are_volumes_of(
+        result.0[result.1[at]..result.1[at + 1]],
+        group * (1 << shift) + at,
+        listed,
+      )
+  }
+
   (order, title_starts) = sort_entries(entries, journals)
-  volumes = order.map(index => {
-    entry = entries[index]
-    Volume {
-      barcode: entry.barcode,
-      branch: entry.branch,
-      issues: spans[entry.first_span..entry.first_span + entry.span_count],
-      grade: Grade.all[entry.flags & 3],
-      width: Millimeters.units(entry.width),
-      must_stay: (entry.flags & 4) != 0,
-      has_simple_barcode: (entry.flags & 8) != 0,
-    }
-  })
+  var volumes = List<Volume>()
+  volumes.reserve(order.size)
+  for at, index in order {
+    invariant volumes.size == at
+      and every k, each in volumes { is_listed_at(each, listed, order[k]) }
+
+    volumes.push(entries[index].volume(spans, proof_only(listed[index]), shift))
+  }
+
+  spec titles = entries.map(entry => entry.title)
+  prove every k, facts in listed { facts.title == group * (1 << shift) + titles[k] }
+  prove every at in 0..journals.size {
+    are_volumes_of(
+      volumes[title_starts[at]..title_starts[at + 1]],
+      group * (1 << shift) + at,
+      listed,
+    )
+  } by {
+    (low, high) = (title_starts[at], title_starts[at + 1])
+    title_is_whole(volumes[low..high], order[low..high], listed, titles, group * (1 << shift), at)
+  }
 
   (volumes, title_starts)
 }
 
+inline fn Entry.volume(
+  self,
+  spans: [Span],
+  facts: ProofOnly<Facts>,
+  shift: ProofOnly<Shift>,
+) -> Volume {
+  proved require @is_for(facts, spans, shift)
+  claim facts_of(facts.title, result) == facts
+
+  Volume {
+    barcode: @barcode,
+    branch: @branch,
+    issues: spans[@first_span..@first_span + @span_count],
+    grade: Grade.all[@flags & 3],
+    width: Millimeters.units(@width),
+    must_stay: (@flags & 4) != 0,
+    has_simple_barcode: (@flags & 8) != 0,
+  }
+}
+
 fn Depot.unpack(self, group: Size, edit spans: List<Span>) -> List<Entry> {
   from self
+
+  spec shift = group_shift(@journals.size)
+  claim are_entries_for(result, in_group(@listed(), shift, group), spans, shift)
+  claim every facts in @listed() { facts.title >= 0 }
 
   var entries = List<Entry>(), size = 0
   for piece in @pieces {
@@ -476,77 +461,210 @@ fn Depot.unpack(self, group: Size, edit spans: List<Span>) -> List<Entry> {
   entries.reserve(size / 16)
   spans.reserve(size / 16)
   for number, piece in @pieces {
+    invariant are_entries_for(
+      entries,
+      in_group(listed_in(@pieces[..number]), shift, group),
+      spans,
+      shift,
+    )
+
+    spec before = in_group(listed_in(@pieces[..number]), shift, group)
+    spec rows = rows_in(piece.rows, shift, group)
+    spec var done = 0
     (records, branch_numbers) = (piece.records[..], @branch_numbers[number][..])
     var at = piece.starts[group]
     end = piece.starts[group + 1]
     while at < end {
-      header = read_header(records, edit at)
-      barcode = records[at..at + header.barcode_size]
-      at += header.barcode_size
+      invariant 0 <= done <= rows.size and at <= end and records[at..end] == packed(rows[done..])
+      invariant are_entries_for(entries, before + rows[..done].map(row => row.facts), spans, shift)
 
-      first_span = spans.size
-      first = read_span(records, edit at)
-      spans.push(first)
-      var last = first
-      for _ in 1..header.span_count {
-        last = read_span(records, edit at)
-        spans.push(last)
-      }
-
-      entries.push(Entry {
-        title: header.title,
-        extent: (u64(u32(first.start)) << 32) | u32(last.end),
-        barcode,
-        first_span,
-        span_count: u32(header.span_count),
-        width: header.tenths,
-        branch: branch_numbers[header.branch],
-        flags: header.flags,
-      })
+      proof first_is_next(records, at, end, rows[done..])
+      entries.push(
+        read_entry(
+          records,
+          edit at,
+          edit spans,
+          branch_numbers,
+          proof_only(rows[done]),
+          proof_only(shift),
+        )
+      )
+      spec done += 1
     }
+
+    prove done == rows.size by {
+      if done < rows.size { first_is_next(records, at, end, rows[done..]) }
+    }
+
+    proof rows_give_group(piece.rows, shift, group)
+    prove in_group(listed_in(@pieces[..number + 1]), shift, group)
+      == before + in_group(piece.listed(), shift, group)
   }
 
   entries
 }
 
+inline fn read_entry(
+  records: [u8],
+  edit at: Size,
+  edit spans: List<Span>,
+  branch_numbers: [u32],
+  row: ProofOnly<Row>,
+  shift: ProofOnly<Shift>,
+) -> Entry {
+  from records
+
+  proved require row.is_valid(shift), appears_at(records, row.bytes(), at)
+  claim at == old at + row.bytes().size and spans == old spans + row.facts.issues
+  claim result.is_for(row.facts, spans, shift)
+
+  spec issues = row.facts.issues
+  prove row.bytes() == row.header.bytes() + row.facts.barcode + spans_bytes(issues)
+  prove appears_at(records, row.header.bytes(), at)
+  header = read_header(records, edit at)
+  prove header == row.header
+  barcode = records[at..at + header.barcode_size]
+  at += header.barcode_size
+
+  first_span = spans.size
+  read_spans(records, edit at, header.span_count, edit spans, proof_only(issues))
+  Entry {
+    title: header.title,
+    extent: (u64(u32(spans[first_span].start)) << 32) | u32(spans[spans.size - 1].end),
+    barcode,
+    first_span,
+    span_count: u32(header.span_count),
+    width: header.tenths,
+    branch: branch_numbers[header.branch],
+    flags: header.flags,
+  }
+}
+
+inline fn read_spans(
+  records: [u8],
+  edit at: Size,
+  count: Size,
+  edit spans: List<Span>,
+  issues: ProofOnly<List<Span>>,
+) {
+  proved require count == issues.size, appears_at(records, spans_bytes(issues), at)
+  proved require every span in issues { span.end <= u32.max_value() }
+  claim at == old at + spans_bytes(issues).size and spans == old spans + issues
+
+  for done in 0..count {
+    invariant spans == old spans + issues[..done]
+      and at == old at + spans_bytes(issues[..done]).size
+
+    prove spans_bytes(issues)
+      == spans_bytes(issues[..done]) + span_bytes(issues[done]) + spans_bytes(issues[done + 1..])
+    prove appears_at(records, span_bytes(issues[done]), at)
+    spans.push(read_span(records, edit at))
+  }
+}
+
 // Returns the entries' positions in order of title, extent and barcode, and where each title
 // starts. They're dealt into buckets by their first issues, which leaves very few to compare.
 fn sort_entries(entries: [Entry], journals: [Journal]) -> (List<Int>, List<Size>) {
+  spec titles = entries.map(entry => entry.title)
+  claim result.1.size == journals.size + 1 and result.0.size == entries.size
+  claim every title in 0..journals.size { has_title(result.0, result.1, titles, title) }
+
+  (buckets, first_buckets) = find_buckets(entries, journals)
+  dealt = order_by_key(buckets, first_buckets[journals.size])
+  title_starts = first_buckets.map(bucket => dealt.starts[bucket])
+  prove every title in 0..journals.size {
+    has_title(dealt.positions, title_starts, titles, title)
+  } by {
+    buckets_hold_title(dealt, buckets, first_buckets, titles, title)
+  }
+
+  prove every later, start in title_starts {
+    every earlier in 0..later { title_starts[earlier] <= start }
+  }
+
+  starts = dealt.starts[..]
+  var order = take dealt.positions
+  for title in 0..journals.size {
+    invariant order.size == entries.size
+    invariant every each in 0..journals.size { has_title(order, title_starts, titles, each) }
+
+    (low, high) = (title_starts[title], title_starts[title + 1])
+    spec before = order
+    sort_buckets(edit order[low..high], entries, buckets, starts, low)
+    prove every each in 0..journals.size {
+      each == title
+        or order[title_starts[each]..title_starts[each + 1]]
+          == before[title_starts[each]..title_starts[each + 1]]
+    }
+  }
+
+  (order, title_starts)
+}
+
+// Returns each entry's bucket, and where each title's buckets start.
+inline fn find_buckets(entries: [Entry], journals: [Journal]) -> (List<Size>, List<Size>) {
+  claim result.1.size == journals.size + 1
+  claim are_buckets_of(result.0, result.1, entries.map(entry => entry.title))
+
   issue_count = journals.sum(journal => journal.numbering.issue_count)
   coarseness = (issue_count / (4 * entries.size + 1)).bit_width()
   var first_buckets: List<Size> = [0]
   for at, journal in journals {
+    invariant first_buckets.size == at + 1 and are_buckets_of([], first_buckets, [])
+
     first_buckets.push(first_buckets[at] + (journal.numbering.issue_count >> coarseness) + 1)
   }
 
-  buckets =
-    entries.map(entry => Size(first_buckets[entry.title] + (Int(entry.extent >> 32) >> coarseness)))
-  dealt = order_by_key(buckets, first_buckets[journals.size])
-  starts = dealt.starts[..]
-  var order = take dealt.positions, at = 1
+  buckets = entries.map(entry => {
+    bucket = Size(first_buckets[entry.title] + (Int(entry.extent >> 32) >> coarseness))
+    if bucket >= first_buckets[entry.title + 1] { panic("a volume only has published issues") }
+    bucket
+  })
+
+  (buckets, first_buckets)
+}
+
+// `order` is whole buckets, from the place `low` on.
+inline fn sort_buckets(
+  edit order: [Int],
+  entries: [Entry],
+  buckets: [Size],
+  starts: [Size],
+  low: Size,
+) {
+  claim is_permutation(order, old order)
+
+  var at = 1
   while at < order.size {
+    invariant is_permutation(order, old order)
+
     bucket = buckets[order[at]]
     if bucket == buckets[order[at - 1]] {
-      sort_bucket(edit order[at - 1..starts[bucket + 1]], entries)
-      at = starts[bucket + 1]
+      end = starts[bucket + 1] - low
+      sort_bucket(edit order[at - 1..end], entries)
+      at = end
     }
 
     at += 1
   }
-
-  (order, first_buckets.map(bucket => starts[bucket]))
 }
 
 inline fn sort_bucket(edit order: [Int], entries: [Entry]) {
+  claim is_permutation(order, old order)
+
   if order.size > 16 {
     order.sort_with((a, b) => entries[a].is_before(entries[b]))
     return
   }
 
   for next in 1..order.size {
+    invariant is_permutation(order, old order)
+
     moving = order[next]
     var at = next
     while at > 0 and entries[moving].is_before(entries[order[at - 1]]) {
+      invariant 0 <= at <= next and is_permutation(order.with_item_at(at, moving), old order)
+
       order[at] = order[at - 1]
       at -= 1
     }
