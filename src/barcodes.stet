@@ -4,6 +4,7 @@ part proofs/barcodes
 import masks
 import parallel
 import ./ordering { order_by_key, positions_of }
+import ./spelling
 import ./words { first_bytes, word_of }
 
 pub const longest_simple = 32
@@ -41,7 +42,7 @@ pub inline fn is_simple(text: [u8], start: Size, end: Size) -> Bool {
     has_bit(alphanumeric, k) == (k < 32 and is_alphanumeric(bytes[k]))
   }
 
-  proof ones_reach(alphanumeric, end - start)
+  proof words.ones_reach(alphanumeric, end - start)
   if 0 < end - start <= (~alphanumeric).trailing_zeros() { return true }
 
   punctuation: u64 =
@@ -58,7 +59,7 @@ pub inline fn is_simple(text: [u8], start: Size, end: Size) -> Bool {
           or (bytes[k] == '-' and k > 0 and is_alphanumeric(bytes[k - 1]))))
   }
 
-  proof ones_reach(allowed, end - start)
+  proof words.ones_reach(allowed, end - start)
   prove ((alphanumeric & 1) == 1) == has_bit(alphanumeric, 0)
   0 < end - start <= (~allowed).trailing_zeros()
     and (alphanumeric & 1) == 1
@@ -88,6 +89,25 @@ pub inline fn hash(text: [u8], start: Size, end: Size) -> u64 {
     if at >= end { return mixed }
   }
 }
+
+// The hash of a barcode's key. A simple one is its own key, but for its case.
+pub spec fn fingerprint_of(barcode: [u8], is_simple_one: Bool) -> u64 {
+  opaque
+  hash_of(
+    if is_simple_one or barcode.size > Size.max_items() { barcode } else { key_of(barcode).bytes }
+  )
+}
+
+pub fn fingerprint(barcode: [u8], is_simple_one: Bool) -> u64 {
+  claim result == fingerprint_of(barcode, is_simple_one)
+
+  var key = if is_simple_one { copy barcode } else { key_of(barcode).into_bytes() }
+  size = key.size
+  key.grow_by(16, 0)
+  hash(key, 0, size)
+}
+
+fn key_of(barcode: [u8]) -> Text { spelling.key(barcode.utf8_lossy()) }
 
 inline fn mix(mixed: u64, low: u64, high: u64) -> u64 {
   stir(stir(mixed ^ low ^ 0xa076_1d64_78bd_642f) ^ high ^ 0xe703_7ed1_a0b4_28db)

@@ -114,7 +114,7 @@ pub fn read_volumes(text: Str, titles: Titles) -> List<Piece> {
     }
 
     if columns is none { columns = Columns.of(row.names) }
-    add_volume(edit packer, row.row, columns else panic("the header was checked"), titles)
+    _ = add_volume(edit packer, row.row, columns else panic("the header was checked"), titles)
     if packer.count() == rows_per_piece {
       pieces.push(replace(edit packer, Packer(titles.journals.size)).finish())
     }
@@ -124,8 +124,15 @@ pub fn read_volumes(text: Str, titles: Titles) -> List<Piece> {
   pieces
 }
 
-// Checks all of a row, except that its barcode is new.
-pub fn add_volume(edit packer: Packer, row: [Text], columns: Columns, titles: Titles) {
+// Checks all of a row, except that its barcode is new, and returns the barcode's fingerprint.
+pub fn add_volume(edit packer: Packer, row: [Text], columns: Columns, titles: Titles) -> u64 {
+  claim if fails { packer.listed() == old packer.listed() }
+  claim if succeeds {
+    packer.listed().last() is some(added)
+      and packer.listed() == old packer.listed() + [added]
+      and result == barcodes.fingerprint_of(added.barcode, added.has_simple_barcode)
+  }
+
   barcode = trimmed(row, columns.barcode)
   _ = filled(spelling.key(barcode), "barcode")
   name = filled(trimmed(row, columns.title), "title")
@@ -149,6 +156,8 @@ pub fn add_volume(edit packer: Packer, row: [Text], columns: Columns, titles: Ti
   branch = packer.branch_number(trimmed(row, columns.branch))
   has_simple_barcode =
     barcodes.is_simple(concat([barcode, [0; barcodes.longest_simple]]), 0, barcode.size)
+
+  // allow(slow-guard): a volume has few spans.
   packer.add(title, Volume {
     barcode: barcode.bytes,
     branch,
@@ -158,6 +167,8 @@ pub fn add_volume(edit packer: Packer, row: [Text], columns: Columns, titles: Ti
     must_stay,
     has_simple_barcode,
   })
+
+  barcodes.fingerprint(barcode.bytes, has_simple_barcode)
 }
 
 fn read_width(text: Str) -> Width? { Width.of(try volume.Millimeters.read(text)) }

@@ -10,9 +10,27 @@ const slots_to_try = 4
 
 // An entry in `entries` is a name's size, its number and its bytes. A slot has an entry's offset,
 // or 0, where there's an entry that's too long to match anything.
-pub type NameCache { slots: List<u32>, entries: List<u8> }
+pub type NameCache {
+  slots: List<u32>,
+  entries: List<u8>,
+  pub readonly added: ProofOnly<List<(List<u8>, u32)>> = proof_only([]),
+}
+  claim @entries.size >= 8 + padding and @entries.load_le32(0) == u32.max_value()
+  claim every offset in @slots {
+    offset == 0 or any (name, number) in @added { is_entry(@entries, offset, name, number) }
+  }
+
+spec fn is_entry(entries: [u8], offset: Int, name: [u8], number: u32) -> Bool {
+  0 <= offset
+    and offset + 8 + name.size + padding <= entries.size
+    and entries.load_le32(offset) == name.size
+    and entries.load_le32(offset + 4) == number
+    and entries[offset + 8..offset + 8 + name.size] == name
+}
 
 pub fn NameCache.new(expected_names: Size) -> NameCache {
+  claim result.added.is_empty()
+
   NameCache {
     slots: List.filled(1 << (6 * expected_names + 4).bit_width(), 0),
     entries: List.filled(8 + padding, 0xff),
@@ -20,6 +38,8 @@ pub fn NameCache.new(expected_names: Size) -> NameCache {
 }
 
 pub fn NameCache.add(edit self, name: [u8], number: u32) {
+  claim @added == old @added or @added == old @added + [(name, number)]
+
   offset = u32.of(@entries.size - padding) else return
   size = u16.of(name.size) else return
   text = concat([name, [0; padding]])
@@ -33,6 +53,16 @@ pub fn NameCache.add(edit self, name: [u8], number: u32) {
     @entries.put_le32(size)
     @entries.put_le32(number)
     @entries.extend(text)
+    @added = proof_only(@added + [(name, number)])
+    prove is_entry(@entries, offset, name, number)
+    prove every known in old @slots {
+      every (each, its_number) in old @added {
+        if is_entry(old @entries, known, each, its_number) {
+          is_entry(@entries, known, each, its_number)
+        }
+      }
+    }
+
     return
   }
 }
@@ -52,6 +82,9 @@ pub inline fn NameCache.prefetch(self, first_slot: Size) {
 }
 
 pub inline fn NameCache.get(self, first_slot: Size, text: [u8], start: Size, end: Size) -> u32? {
+  require start <= end < u32.max_value()
+  claim if result is some(number) { end <= text.size and @added.has((text[start..end], number)) }
+
   size = end - start
   for step in 0..slots_to_try {
     offset = Int(@slots[(first_slot + step) & (@slots.size - 1)])
@@ -62,8 +95,14 @@ pub inline fn NameCache.get(self, first_slot: Size, text: [u8], start: Size, end
     var differences = [u8(0); padding]
     for k in 0..padding { differences[k] = entry[8 + k] ^ sought[k] }
     same = masks.bitmask_x64(k => differences[k] == 0)
+    proof words.ones_reach(same, size)
     if (~same).trailing_zeros() >= size
         or (size > padding and @entries[offset + 8..offset + 8 + size] == text[start..end]) {
+      prove every k in 0..min(size, padding) { entry[8 + k] == sought[k] } by {
+        if size <= padding { prove has_bit(same, k) }
+      }
+
+      prove @entries[offset + 8..offset + 8 + size] == text[start..end]
       return entry.load_le32(4)
     }
   }

@@ -8,8 +8,8 @@ import io
 import ./barcodes { Hashes }
 import ./catalog { Columns, Titles }
 import ./cells { buffer_size, largest_block }
-import ./depot { Piece }
-import ./rows { RowReader, TitleIndex }
+import ./depot { Piece, listed_in }
+import ./rows { RowReader, TitleIndex, fingerprints }
 
 pub type Source = file(read io.File) | memory([u8])
 
@@ -32,6 +32,7 @@ type Layout { separator: u8, columns: Columns, column_count: Size, header_size: 
 
 // The rows at `start..end` in the file.
 type Part { start: Size, end: Size, piece: Piece, hashes: Hashes }
+  claim @hashes.given == fingerprints(@piece.listed())
 
 pub fn read_all(
   source: Source,
@@ -39,6 +40,11 @@ pub fn read_all(
   titles: Titles,
   sizes: Sizes = Sizes {},
 ) -> List<Piece>? {
+  // No copy is counted twice.
+  claim if succeeds and result is some(found) {
+    every hashed: u64 { fingerprints(listed_in(found)).count_of(hashed) <= 1 }
+  }
+
   layout = try read_layout(source)
   index = TitleIndex(titles)
   limits = List<Size>.filled_by(size.ceil_div(sizes.piece), at => (at + 1) * sizes.piece)
@@ -57,6 +63,11 @@ pub fn read_all(
 
   var pieces = List<Piece>(), hashes = List<Hashes>(), end = layout.header_size
   for at, guess in take guesses {
+    invariant every hashed: u64 {
+      hashes.sum(each => each.given.count_of(hashed))
+        == fingerprints(listed_in(pieces)).count_of(hashed)
+    }
+
     part = match take guess {
       some(guessed) if guessed.start == end => guessed
       else => try read_part(source, end, limits[at], layout, index, sizes.block)

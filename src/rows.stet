@@ -2,24 +2,28 @@
 //
 // A row that's written in the usual way is read from its bytes, with nothing allocated. Any other
 // goes to the module catalog, which has all the rules.
+part proofs/rows
+
 import unicode
 import ./barcodes
 import ./catalog { Columns, Titles }
 import ./cells { buffer_size }
-import ./depot { Packer }
+import ./depot { Facts, Packer }
 import ./name_cache { NameCache }
 import ./numbering { Span }
-import ./spelling
 import ./usual_statement
 import ./volume { Grade, Millimeters, Volume }
-import ./words { first_bytes, read_digits, small_letters, word_of }
+import ./words { first_bytes, is_numeral, read_digits, small_letters, word_of }
 
 // Finds a title that's spelled just as it is in the titles file.
 pub type TitleIndex { titles: read Titles, positions: NameCache }
+  claim every (name, number) in @positions.added { is_name_of(name, number, @titles) }
 
 pub fn TitleIndex.new(titles: Titles) -> TitleIndex {
   var positions = NameCache(titles.journals.size)
   for at, journal in titles.journals {
+    invariant every (name, number) in positions.added { is_name_of(name, number, titles) }
+
     // In a cell a quote is doubled, so such a name would match the wrong bytes.
     if not journal.name.has('"') and u32.of(at) is some(number) {
       positions.add(journal.name, number)
@@ -37,6 +41,11 @@ pub type RowReader {
   spans: List<Span> = [],
   pub readonly packer: Packer,
   pub readonly hashes: List<u64> = [],
+}
+  claim @hashes == fingerprints(@packer.listed())
+
+pub spec fn fingerprints(listed: [Facts]) -> [u64] {
+  listed.map(facts => barcodes.fingerprint_of(facts.barcode, facts.has_simple_barcode))
 }
 
 pub fn RowReader.new(
@@ -82,7 +91,7 @@ pub simd fn RowReader.read_rows(
   line_ends: Size,
   limit: Size,
 ) -> Size? {
-  require text.size == buffer_size
+  require text.size == buffer_size, @columns.title < @column_count
 
   if ends.first() != 0 or text[0] != '\n' { return none }
 
@@ -91,6 +100,8 @@ pub simd fn RowReader.read_rows(
   loop {
     var count = 0
     while count < batch_size and ends[before] < limit {
+      invariant every row in rows[..count] { row.is_named(text, ends, @columns.title) }
+
       is_empty_line = is_line_end(text[Int(ends[before]) + 1])
       last = before + if is_empty_line { 1 } else { columns }
       if last >= ends.size { break }
@@ -110,7 +121,10 @@ pub simd fn RowReader.read_rows(
 
     if count == 0 { break }
     for row in rows[..count] { titles.prefetch(row.slot) }
-    for edit row in rows[..count] {
+    for at, edit row in rows[..count] {
+      invariant every each in rows[..count] { each.is_named(text, ends, @columns.title) }
+      invariant every each in rows[..at] { is_title_of(each.title, text, each.name, @index.titles) }
+
       row.title = titles.get(row.slot, text, row.name.start, row.name.end)
       @index.titles.journals.prefetch(row.title else 0)
     }
@@ -133,12 +147,10 @@ inline fn is_line_end(byte: u8) -> Bool { (byte == '\n') | (byte == '\r') }
 fn RowReader.read_any_row(edit self, text: [u8], ends: [u16]) -> Bool {
   row = List.filled_by(ends.size - 1, column => cells.unquoted(written_in(text, ends, column)))
   if catalog.is_blank(row) { return true }
-  catalog.add_volume(edit @packer, row, @columns, @index.titles) catch _ { return false }
+  @hashes.push(catalog.add_volume(edit @packer, row, @columns, @index.titles) catch _ {
+    return false
+  })
 
-  var key = spelling.key(row[@columns.barcode]).into_bytes()
-  size = key.size
-  key.grow_by(16, 0)
-  @hashes.push(barcodes.hash(key, 0, size))
   true
 }
 
@@ -156,6 +168,8 @@ fn written_in(text: [u8], ends: [u16], column: Size) -> [u8] {
 
 // The cell without any quotes around it.
 inline fn inside_cell(text: [u8], ends: [u16], column: Size) -> Cell {
+  claim result == inside_of(text, ends, column)
+
   cell = cell_at(ends, column)
   quotes = Int(text[cell.start] == '"')
   Cell { start: cell.start + quotes, end: cell.end - quotes }
@@ -163,6 +177,22 @@ inline fn inside_cell(text: [u8], ends: [u16], column: Size) -> Cell {
 
 // Returns false, with no volume added, unless the row is good and usual.
 inline fn RowReader.read_usual_row(edit self, text: [u8], ends: [u16], known_title: u32?) -> Bool {
+  proved require is_title_of(
+    known_title,
+    text,
+    inside_of(text, ends, @columns.title),
+    @index.titles,
+  )
+  claim @columns == old @columns and identical(@index, old @index)
+  claim if result {
+    @packer.listed().last() is some(added)
+      and @packer.listed() == old @packer.listed() + [added]
+      and is_read_from(added, text, ends, @columns)
+      and (known_title is none or added.title == Int(known_title else 0))
+  } else {
+    @packer.listed() == old @packer.listed()
+  }
+
   title = known_title else @find_title(written_in(text, ends, @columns.title)) else return false
   holdings = inside_cell(text, ends, @columns.holdings)
   published = @index.titles.journals[title].numbering
@@ -194,6 +224,8 @@ inline fn RowReader.read_usual_row(edit self, text: [u8], ends: [u16], known_tit
   ) else @add_branch(text[place.start..place.end])
 
   @hashes.push(barcodes.hash(text, barcode.start, barcode.end))
+
+  // allow(slow-guard): a volume has few spans, and this checks what the fast reader made of them.
   @packer.add(title, Volume {
     barcode: text[barcode.start..barcode.end],
     branch,
@@ -227,7 +259,10 @@ const spellings = List.filled_by(4, bits => {
 })
 
 inline fn usual_grade(text: [u8], cell: Cell) -> Grade? {
+  claim if result is some(grade) { says(text, cell, grade.name) }
+
   word = text.load_le64(cell.start) | small_letters
+  proof loaded_word_has_bytes(text, cell.start)
   known = spellings[Int(word & 3)]
   if cell.end - cell.start == known.size
       and first_bytes(word, min(known.size, 8)) == known.first_word
@@ -240,6 +275,10 @@ inline fn usual_grade(text: [u8], cell: Cell) -> Grade? {
 
 // Reads a width such as 42 or 42.5, in tenths.
 inline fn usual_width(text: [u8], cell: Cell) -> Int? {
+  claim if result is some(tenths) {
+    cell.start < cell.end <= text.size and is_width(text[cell.start..cell.end], tenths)
+  }
+
   var at: Size = cell.start
   whole = try read_digits(text, edit at)
   has_tenths = Int((text[at] == '.') & text[at + 1].is_digit())
@@ -248,7 +287,11 @@ inline fn usual_width(text: [u8], cell: Cell) -> Int? {
 }
 
 inline fn usual_keep(text: [u8], cell: Cell) -> Bool? {
+  claim if result == true { says(text, cell, "yes") }
+  claim if result == false { cell.start == cell.end or says(text, cell, "no") }
+
   if cell.start == cell.end { return false }
+  proof if cell.start + 8 <= text.size { loaded_word_has_bytes(text, cell.start) }
   word =
     first_bytes(text.load_le64(cell.start) | small_letters, (cell.end - cell.start).clamp(0, 8))
   if (word == word_of("yes")) | (word == word_of("no")) { word == word_of("yes") } else { none }

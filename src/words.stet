@@ -22,21 +22,43 @@ pub inline fn is_digits(four_bytes: u32) -> Bool {
   ((values | (values +% 0x7676_7676)) & 0x8080_8080) == 0
 }
 
+// Whether these bytes are all digits, and write this number.
+pub spec fn is_numeral(digits: [u8], number: Int) -> Bool {
+  last = digits.last() else return number == 0
+  number >= 0 and last == '0' + number % 10 and is_numeral(digits[..digits.size - 1], number / 10)
+}
+
 // Reads up to seven digits, and moves past them. Whether there's one or two takes no branch.
 pub inline fn read_digits(text: [u8], edit at: Size) -> Int? {
+  claim if result is some(number) {
+    old at < at <= text.size and is_numeral(text[old at..at], number)
+  }
+
   (first, second) = (text[at] -% '0', text[at + 1] -% '0')
   if first > 9 { return none }
 
   has_second = Int(second <= 9)
   var value = Int(first) + has_second * (9 * Int(first) + second)
   at += 1 + has_second
+  prove is_numeral(text[old at..old at + 1], first)
+  prove is_numeral(text[old at..at], value)
   if not text[at].is_digit() { return value }
 
   for _ in 0..5 {
+    invariant old at < at <= text.size and is_numeral(text[old at..at], value)
+
     if not text[at].is_digit() { break }
     value = 10 * value + (text[at] - '0')
     at += 1
   }
 
   value
+}
+
+pub proof fn ones_reach(bits: u64, count: Int) {
+  claim (count <= (~bits).trailing_zeros()) == every k in 0..count { has_bit(bits, k) }
+
+  first = (~bits).trailing_zeros()
+  prove not has_bit(bits, first)
+  prove every k in 0..first { has_bit(bits, k) }
 }

@@ -1,13 +1,5 @@
 part of barcodes
 
-proof fn ones_reach(bits: u64, count: Int) {
-  claim (count <= (~bits).trailing_zeros()) == every k in 0..count { has_bit(bits, k) }
-
-  first = (~bits).trailing_zeros()
-  prove not has_bit(bits, first)
-  prove every k in 0..first { has_bit(bits, k) }
-}
-
 spec fn hash_from(mixed: u64, barcode: [u8], at: Int) -> u64 {
   decreases barcode.size - at
 
