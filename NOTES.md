@@ -37,7 +37,9 @@
 - Titles are reported in the order of the titles file, and volumes in the order of their issues. The
   order of the rows in the volumes file makes no difference.
 - Nothing is printed until every record has been read. After that, titles are printed as their plans
-  pass the check, so output is only complete if the exit code is 0.
+  pass the check, so output is only complete if the exit code is 0 or 4.
+- If a withdrawal that the planner chose fails the check, that volume stays and the rest of the plan
+  stands. The title is named on standard error once everything has been printed.
 - A withdrawal names the retained volumes that share the most with it, until it's covered, and not
   every one that overlaps it.
 - Volume and issue numbers, a title's count of issues and a width in tenths of a millimeter each have

@@ -27,7 +27,8 @@ lists each pair of volumes that share issues, how many they share, and whether o
 
 The exit code is 1 for bad records, 2 for a wrong command line or a file that can't be read, and 3
 if the output couldn't be written. Bad rows are listed by line, and no plan is printed until they're
-mended.
+mended. The exit code 4 means that the check below caught a bug in the planner. The list is then whole
+and safe, but may keep more volumes than it has to.
 
 ## The two files
 Both are CSV in UTF-8, with a header row. Other columns are ignored.

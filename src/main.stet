@@ -6,8 +6,10 @@ import system
 import ./catalog { BadRecords, Titles }
 import ./depot { Depot, Piece }
 import ./pieces
+import ./plan { Decisions }
+import ./planner
 import ./report
-import ./volume { Copies, Grade, Policy }
+import ./volume { Copies, Grade, Policy, Volume }
 
 // Finds the bound journal volumes that a depot can withdraw.
 data Options { command: Command }
@@ -29,6 +31,7 @@ type Failure =
   | bad_records(file: Text, problems: List<catalog.Problem>)
   | read_failed(io.Error)
   | write_failed(io.Error)
+  | mended(titles: List<Text>)
 
 fn read_file<T: Owned>(file: cli.File, parse: fn(Str) -> T fails BadRecords | io.Error) -> T {
   parse(io.read_text(file.path())) catch failure {
@@ -64,16 +67,18 @@ fn read_in_place(path: Path, titles: Titles) -> List<Piece>? {
   }
 }
 
-fn run(command: Command) {
+fn run(command: Command, propose: pure fn([Volume], Policy) -> Decisions) {
   match command {
     :plan(titles_file, volumes_file, options) => {
       policy = Policy { copies: options.copies, worst_sound_grade: options.sound }
       loaded = load(titles_file, volumes_file)
-      if options.csv {
-        report.print_withdrawals(loaded, policy)
+      mended = if options.csv {
+        report.print_withdrawals(loaded, policy, propose)
       } else {
-        report.print_plans(loaded, policy)
+        report.print_plans(loaded, policy, propose)
       }
+
+      if not mended.is_empty() { fail Failure.mended(mended.sorted()) }
     }
     :compare(titles_file, volumes_file) => report.print_comparison(load(titles_file, volumes_file))
   } catch io.Error(e) {
@@ -83,13 +88,23 @@ fn run(command: Command) {
 
 fn complain(message: Str) { Log.line("runplan: {system.unquoted_line(message)}") }
 
-fn main() -> u8 {
+fn main() -> u8 { run_with(planner.propose) }
+
+// Tests pass a planner that makes mistakes.
+fn run_with(propose: pure fn([Volume], Policy) -> Decisions) -> u8 {
   options = cli.read<Options>("runplan") catch e { return cli.report(e) }
-  run(options.command) catch failure {
+  run(options.command, propose) catch failure {
     match failure {
       :bad_records(file, problems) => {
         for problem in problems { complain("{file}:{problem.line}: {problem.message}") }
         return 1
+      }
+      :mended(titles) => {
+        for name in titles {
+          complain("{name}: a bug in the planner kept volumes that might have gone")
+        }
+
+        return 4
       }
       :read_failed(e) => return io.report(2, "runplan: {e}")
       // A reader such as `head` has all that it wants, so this ends quietly, as a C program would.

@@ -1,6 +1,7 @@
 // These tests run the real main on a simulated machine.
 import csv
 import server/scenarios { CommandResult, run_command, start_command }
+import ./withdrawal_list
 
 const acta = "title,volumes,issues\nActa,v.1-3,no.1-4\n"
 const header = "barcode,title,holdings,condition,width_mm\n"
@@ -159,4 +160,37 @@ test "a reader that goes away ends the tool with 141" with scenarios {
     process.close_output()
     expect process.wait_for_exit(1m) == 141
   })
+}
+
+// It withdraws every volume but the last, and names that as the cover.
+fn careless_plan(volumes: [Volume], _policy: Policy) -> Decisions {
+  var decided = Decisions {}
+  for _ in 1..volumes.size { decided.withdraw([volumes.size - 1]) }
+  decided.keep()
+  decided
+}
+
+fn careless_main() -> u8 { run_with(careless_plan) }
+
+test "a planner's mistake is left out and reported, and every title is still printed"
+    with scenarios {
+  titles = acta + "Annals,v.1,no.1-4\n"
+  rows = header
+    + "a,Acta,v.1,good,9\nb,Acta,v.2,good,9\nc,Acta,v.2,good,9\n"
+    + "d,Annals,v.1,good,9\ne,Annals,v.1,good,9\n"
+  scenarios.run(
+    careless_main,
+    autostart: false,
+    files: [("titles", titles), ("volumes", rows)],
+    () => {
+      stderr = "runplan: Acta: a bug in the planner kept volumes that might have gone\n"
+      stdout = withdrawal_list.header + "Acta,b,,v.2,good,9.0,c\nAnnals,d,,v.1,good,9.0,e\n"
+      expect run_command("plan titles volumes -c 1 --csv")
+        == CommandResult { exit_code: 4, stdout, stderr }
+
+      ran = run_command("plan titles volumes -c 1")
+      expect ran.exit_code == 4 and ran.stderr == stderr
+      expect ran.stdout.contains("All titles\n  Withdrawn: 2 of 5 volumes\n")
+    },
+  )
 }

@@ -27,14 +27,46 @@ pub type Plan {
   pub readonly title: read Title,
   pub readonly policy: Policy,
   pub readonly decided: Decisions,
+  pub readonly was_mended: Bool = false,  // If so, the planner has a bug.
 }
   claim is_safe(@title.volumes, @policy, @decided)
 
-// Returns none unless there's a decision for each volume, and each withdrawal is covered.
-pub fn Plan.checked(title: Title, policy: Policy, take decided: Decisions) -> Plan? {
-  claim (result is not none) == is_safe(title.volumes, policy, old decided)
+// Makes a plan of any decisions at all, by keeping each volume whose withdrawal fails the check. So
+// a slip in the planner costs some shelf, and doesn't stop a list that's half printed.
+pub fn Plan.mended(title: Title, policy: Policy, take decided: Decisions) -> Plan {
+  from title
 
-  if check_all(title.volumes, policy, decided) { Plan { title, policy, decided } } else { none }
+  claim never panics
+  claim identical(result.title, title) and result.policy == policy
+  claim result.was_mended == not is_safe(title.volumes, policy, old decided)
+  claim result.decided.covers == old decided.covers
+  claim every at, decision in result.decided.by_volume {
+    decision
+      == if may_go(title.volumes, policy, old decided, at) {
+        (old decided).by_volume[at]
+      } else {
+        :keep
+      }
+  }
+
+  if check_all(title.volumes, policy, decided) { return Plan { title, policy, decided } }
+
+  by_volume = List<Decision>.filled_by(title.volumes.size, at => {
+    if check_one(title.volumes, policy, decided, at) { decided.by_volume[at] } else { :keep }
+  })
+
+  Plan { title, policy, decided: Decisions { by_volume, covers: decided.covers }, was_mended: true }
+}
+
+fn check_one(volumes: [Volume], policy: Policy, decided: Decisions, at: Size) -> Bool {
+  require at < volumes.size
+  claim result == may_go(volumes, policy, decided, at)
+
+  if decided.by_volume.size != volumes.size or volumes[at].must_stay { return false }
+  :withdraw(from, to) = decided.by_volume[at] else return false
+  from <= to <= decided.covers.size
+    and check_covers(volumes, policy, decided.by_volume, decided.covers[from..to])
+    and check_issues(volumes, policy, volumes[at], decided.covers[from..to])
 }
 
 simd fn check_all(volumes: [Volume], policy: Policy, decided: Decisions) -> Bool {
@@ -245,6 +277,16 @@ spec fn is_safe(volumes: [Volume], policy: Policy, decided: Decisions) -> Bool {
         and has_enough_copies(volumes, policy, volumes[at], decided.covers[from..to])
     }
   }
+}
+
+// Whether the volume is withdrawn, and that meets the rules.
+spec fn may_go(volumes: [Volume], policy: Policy, decided: Decisions, at: Int) -> Bool {
+  0 <= at < volumes.size == decided.by_volume.size
+    and decided.by_volume[at] is :withdraw(from, to)
+    and not volumes[at].must_stay
+    and from <= to <= decided.covers.size
+    and are_retained_and_sound(volumes, policy, decided.by_volume, decided.covers[from..to])
+    and has_enough_copies(volumes, policy, volumes[at], decided.covers[from..to])
 }
 
 // The number of sound copies of an issue in the first `count` volumes, before any withdrawals.

@@ -8,7 +8,7 @@ fn allows(samples: [Sample], covers: [Size], copies: Int = 1) -> Bool {
   decisions.withdraw(covers)
   for _ in 1..volumes.size { decisions.keep() }
   title = title_of(volumes)
-  Plan.checked(title, Policy { copies }, decisions) is not none
+  not Plan.mended(title, Policy { copies }, decisions).was_mended
 }
 
 test "differently bound volumes can cover one together" {
@@ -41,8 +41,8 @@ test "two copies can't each go on the strength of the other, and neither is left
   volumes = volumes_of(twins)
   title = title_of(volumes)
   for by_volume in [[Decision.withdraw(0, 1), :withdraw(1, 2)].list(), [Decision.keep].list()] {
-    expect Plan.checked(title, Policy { copies: 1 }, Decisions { by_volume, covers: [1, 0] })
-      is none
+    planned = Plan.mended(title, Policy { copies: 1 }, Decisions { by_volume, covers: [1, 0] })
+    expect planned.was_mended and planned.decided.by_volume == [:keep, :keep]
   }
 }
 
@@ -51,7 +51,8 @@ test "a withdrawal's covers have to be in the list" {
   volumes = volumes_of(twins)
   (from, to) = each((0, 1), (0, 2), (1, 0))
   decided = Decisions { by_volume: [:withdraw(from, to), :keep], covers: [1] }
-  expect (Plan.checked(title_of(volumes), Policy { copies: 1 }, decided) is not none) == (to == 1)
+  title = title_of(volumes)
+  expect Plan.mended(title, Policy { copies: 1 }, decided).was_mended == (to != 1)
 }
 
 test "covers are accepted just when plain counting finds enough copies" (seed: u64) {
@@ -76,4 +77,13 @@ test "a cover that's 32 issues away doesn't count" {
   far = each(8, 72, 104)
   expect not allows([bound([(40, 42)]), bound([(far, far + 2)])], [1])
   expect not allows([bound([(0, 2), (32, 33)]), bound([(0, 32)])], [1])
+}
+
+test "mending keeps just the volumes whose withdrawals fail" {
+  samples = [bound([(0, 4)]), bound([(0, 4)]), bound([(0, 5)])]
+  volumes = volumes_of(samples)
+  title = title_of(volumes)
+  decided = Decisions { by_volume: [:withdraw(0, 1), :keep, :withdraw(0, 1)], covers: [1] }
+  expect Plan.mended(title, Policy { copies: 1 }, decided).decided.by_volume
+    == [:withdraw(0, 1), :keep, :keep]
 }

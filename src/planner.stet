@@ -3,19 +3,16 @@
 // The steps here work for any title. Most titles have short masks and take those of short_planner.
 import ./issue_masks { IssueMasks }
 import ./overlap { Overlap }
-import ./plan { Decisions, Plan }
+import ./plan { Decisions }
 import ./search { Candidate, cheapest_cover }
 import ./short_masks { ShortMasks }
 import ./short_planner
 import ./stock { count_copies }
-import ./volume { Policy, Title, Volume }
+import ./volume { Policy, Volume }
 
-pub fn plan_title(title: Title, policy: Policy) -> Plan {
-  from title
-
-  decided = plan_if_short(title.volumes, policy) else plan_any(title.volumes, policy)
-  Plan.checked(title, policy, decided)
-    else panic("the chosen volumes should cover every withdrawal")
+// Nothing here is proved, so the result has to go through `Plan.mended`.
+pub fn propose(volumes: [Volume], policy: Policy) -> Decisions {
+  plan_if_short(volumes, policy) else plan_any(volumes, policy)
 }
 
 fn plan_if_short(volumes: [Volume], policy: Policy) -> Decisions? {

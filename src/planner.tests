@@ -1,4 +1,5 @@
 import ./numbering { Span }
+import ./plan { Plan }
 import ./samples { Sample, bound, plain_issues, random_volumes, title_of, volumes_of }
 import ./volume { Grade }
 
@@ -10,7 +11,8 @@ fn decisions_for(samples: [Sample], copies: Int = 1, sound: Grade = :good) -> Li
   volumes = volumes_of(samples)
   title = title_of(volumes)
   policy = Policy { copies, worst_sound_grade: sound }
-  decided = plan_title(title, policy).decided
+  decided = propose(volumes, policy)
+  expect not Plan.mended(title, policy, decided).was_mended
 
   // A title that has short masks gets the same plan from the general steps.
   expect decided == plan_any(volumes, policy)

@@ -4,10 +4,10 @@ import io
 import ./comparison { Comparison, Stretch }
 import ./depot { Depot }
 import ./output { Output }
+import ./plan { Decisions, Plan }
 import ./plan_report { Totals }
-import ./planner { plan_title }
 import ./put { Phrases }
-import ./volume { Policy }
+import ./volume { Policy, Volume }
 import ./withdrawal_list
 
 // Prints numbered pieces of output in order, though they may be finished in any.
@@ -50,33 +50,49 @@ fn print_groups(depot: Depot, add_group: pure fn(Size, edit Output) -> Totals) -
   totals
 }
 
-// Prints a section for each title, and then the totals.
-pub fn print_plans(depot: Depot, policy: Policy) {
+// Prints a section for each title, and then the totals. Returns the titles whose plans were mended.
+pub fn print_plans(
+  depot: Depot,
+  policy: Policy,
+  propose: pure fn([Volume], Policy) -> Decisions,
+) -> List<Text> {
   io.write_stdout(plan_report.heading(policy))
   branches = plan_report.branch_phrases(depot.branches)
   totals = print_groups(depot, (group, edit out) => {
     var sums = Totals {}, labels = Phrases()
     depot.each_title(group, title => {
-      sums.add(plan_report.add_section(edit out, plan_title(title, policy), branches, edit labels))
+      planned = Plan.mended(title, policy, propose(title.volumes, policy))
+      if planned.was_mended { sums.mended.push(title.name) }
+      sums.add(plan_report.add_section(edit out, planned, branches, edit labels))
     })
 
     sums
   })
 
   io.write_stdout(totals.closing())
+  totals.mended
 }
 
-// Prints a CSV row for each withdrawal.
-pub fn print_withdrawals(depot: Depot, policy: Policy) {
+// Prints a CSV row for each withdrawal. Returns the titles whose plans were mended.
+pub fn print_withdrawals(
+  depot: Depot,
+  policy: Policy,
+  propose: pure fn([Volume], Policy) -> Decisions,
+) -> List<Text> {
   io.write_stdout(withdrawal_list.header)
   branches = withdrawal_list.Branches(depot.branches)
-  _ = print_groups(depot, (group, edit out) => {
+  totals = print_groups(depot, (group, edit out) => {
+    var sums = Totals {}
     depot.each_title(group, title => {
-      withdrawal_list.add_rows(edit out, plan_title(title, policy), branches)
+      planned = Plan.mended(title, policy, propose(title.volumes, policy))
+      if planned.was_mended { sums.mended.push(title.name) }
+      withdrawal_list.add_rows(edit out, planned, branches)
     })
 
-    Totals {}
+    sums
   })
+
+  totals.mended
 }
 
 // There can be far more pairs than volumes. So a batch of groups is made ready to compare, and its

@@ -7,10 +7,10 @@ import ./catalog
 import ./issue_masks { IssueMasks }
 import ./numbering { Span, count_issues }
 import ./overlap { Overlap, relation_of }
-import ./plan { Plan }
+import ./planner
 import ./samples { random_volumes, title_of, volumes_of }
 import ./stock
-import ./volume { Grade, Millimeters, Title, Volume }
+import ./volume { Grade, Millimeters, Title }
 
 fn safe(text: [u8]) -> Text { printf.replace_control_chars(text.utf8_lossy()) }
 
@@ -146,7 +146,8 @@ test "the report and the withdrawal list are what plain code prints" (seed: u64)
   ])
   for group in depot.groups() {
     depot.each_title(group, title => {
-      planned = plan_title(title, policy)
+      planned = Plan.mended(title, policy, planner.propose(title.volumes, policy))
+      expect not planned.was_mended
       _ = plan_report.add_section(
         edit report,
         planned,
