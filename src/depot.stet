@@ -313,6 +313,9 @@ pub fn Depot.new(take journals: List<Journal>, take pieces: List<Piece>) -> Depo
 }
 
 pub fn Depot.groups(self) -> List<Size> {
+  claim every at, group in result { group == at }
+  claim result.size << group_shift(@journals.size) >= @journals.size
+
   List<Size>.filled_by(@journals.size.ceil_div(1 << group_shift(@journals.size)), group => group)
 }
 
@@ -343,6 +346,13 @@ pub spec fn are_volumes_of(volumes: [Volume], title: Int, listed: [Facts]) -> Bo
 
 // Calls `visit` with each title of the group, in order. The order of the rows makes no difference.
 pub fn Depot.each_title<E>(self, group: Size, visit: fn(Title) fails E) {
+  spec first_title = group << group_shift(@journals.size)
+  spec next_group = (group + 1) << group_shift(@journals.size)
+  claim before show(_, number, _) { number == first_title + show.calls.size }
+  claim if succeeds {
+    first_title + show.calls.size == min(next_group, @journals.size)
+  }
+
   claim before show(_, number, title) {
     number < @journals.size
       and title.name == @journals[number].name

@@ -21,6 +21,13 @@ fn Printer.add(edit self, number: Size, take out: Output) {
   }
 }
 
+// Output that's still waiting at the end would be lost without a sign.
+fn Printer.finish(self, count: Size) {
+  if @next != count or not @waiting.is_empty() {
+    panic("every piece of output should be printed once")
+  }
+}
+
 // Has `add_group` write about each group, prints that, and returns the sum of its totals.
 fn print_groups(depot: Depot, add_group: pure fn(Size, edit Output) -> Totals) -> Totals {
   // A large group is started early, so that what comes after it doesn't have to be held for long.
@@ -32,7 +39,7 @@ fn print_groups(depot: Depot, add_group: pure fn(Size, edit Output) -> Totals) -
   }
 
   schedule.sort()
-  (_, totals) = cores.fold(
+  (printer, totals) = cores.fold(
     schedule,
     :any_order,
     (Printer {}, Totals {}),
@@ -47,6 +54,7 @@ fn print_groups(depot: Depot, add_group: pure fn(Size, edit Output) -> Totals) -
     },
   )
 
+  printer.finish(schedule.size)
   totals
 }
 
@@ -152,6 +160,7 @@ fn compare_round(
     },
   )
 
+  round.printer.finish(parts.size)
   take round.prepared
 }
 
@@ -174,8 +183,13 @@ fn run(depot: Depot, job: Job) -> Done {
 fn batches<T: Any>(items: [T], size: Int, size_of: fn(T) -> Int) -> List<[T]> {
   from items
 
+  claim result.flat_map(batch => batch) == items
+
   var found = List<[T]>(), start: Size = 0, total = 0
   for at, item in items {
+    invariant start <= at and found.flat_map(batch => batch) == items[..start]
+    invariant at < items.size or start == at
+
     total += size_of(item)
     if total >= size or at == items.size - 1 {
       found.push(items[start..at + 1])

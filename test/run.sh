@@ -42,5 +42,11 @@ expect_text err 'volumes.csv:1: the header lacks volumes, issues'
 expect_exit 2 "$PROGRAM" compare missing missing
 expect_text err 'no such file or folder'
 
+# A list that couldn't be saved whole doesn't pass for a finished one.
+if [ -w /dev/full ]; then
+  expect_exit 3 sh -c '"$0" plan -c 1 --csv "$1/titles.csv" "$1/volumes.csv" > /dev/full' "$PROGRAM" "$demo"
+  expect_text err 'the output is incomplete'
+fi
+
 expect_exit 0 "$PROGRAM" --help
 expect_text out usage
