@@ -75,3 +75,93 @@ test "a statement is given up on, or expands as the whole grammar says" (seed: u
     expect found is none or found == expanded_plainly(written)
   }
 }
+
+// The issues of a title that changed its numbering twice, listed by hand.
+const listed_issues: List<(Int, Int)> = [
+  (1, 1),
+  (1, 2),
+  (1, 3),
+  (1, 4),
+  (2, 1),
+  (2, 2),
+  (2, 3),
+  (2, 4),
+  (4, 9),
+  (4, 10),
+  (4, 11),
+  (10, 1),
+  (11, 1),
+  (12, 1),
+]
+
+const listed_numbering = Numbering([
+  Pattern { first_volume: 1, last_volume: 2, first_issue: 1, last_issue: 4 },
+  Pattern { first_volume: 4, last_volume: 4, first_issue: 9, last_issue: 11 },
+  Pattern { first_volume: 10, last_volume: 12, first_issue: 1, last_issue: 1 },
+])
+
+// Writes a statement from what it should mean, in any of the ways that README.md allows.
+// `open_volume` is the one that a bare number would be an issue of.
+type Cataloger { rng: random.Rng, text: Text = "", open_volume: Int? = none }
+
+fn Cataloger.add_one_of(edit self, choices: [Text]) { @text.add(choices[@rng.below(choices.size)]) }
+
+// Cites the issue at `position`, or its whole volume if the one at `beyond` isn't in that.
+fn Cataloger.cite(edit self, position: Int, beyond: Int) {
+  (volume, number) = listed_issues[position]
+  is_whole = listed_issues.get(beyond)?.0 != volume and @rng.below(2) == 0
+  if is_whole or @open_volume != volume or @rng.below(3) == 0 {
+    may_be_bare = not @text.is_empty() and (@open_volume is none or not is_whole)
+    is_bare = may_be_bare and @rng.below(3) == 0
+    if not is_bare { @add_one_of(["v.", "v.", "Vol. ", "V"]) }
+    @text.add("{volume}")
+    @add_one_of(["", "", "", " (1990)", "(1990/91)"])
+    @open_volume = none
+    if is_whole { return }
+
+    if is_bare { @add_one_of([":", ":no."]) } else { @add_one_of([":", ":no.", " No. ", "nr"]) }
+    @open_volume = volume
+  } else {
+    @add_one_of(["", "", "no."])
+  }
+
+  @text.add("{number}")
+  @add_one_of(["", "", "", " (1990)", " (1990:Jan.-June)"])
+}
+
+test "both readers find just the issues that a statement was written from" (seed: u64) {
+  var rng = random.new(seed), read_quickly = 0
+  for _ in 0..60 {
+    var writer = Cataloger { rng: random.new(u64(rng.below(1 << 30))) }
+    var is_held = List.filled(listed_issues.size, false), from = 0
+    for range in 0..=rng.below(3) {
+      first = from + rng.below(listed_issues.size - from)
+      last = first + 1 + rng.below(5)
+      if range > 0 { writer.add_one_of([",", ", ", "; "]) }
+      if last < listed_issues.size {
+        writer.cite(first, beyond: first - 1)
+        writer.add_one_of(["-", "-", "-", " – "])
+        writer.cite(last, beyond: last + 1)
+        for position in first..=last { is_held[position] = true }
+      } else {
+        writer.cite(first, beyond: first)
+        is_held[first] = true
+      }
+
+      from = if rng.below(5) == 0 { 0 } else { min(last, listed_issues.size - 1) }
+    }
+
+    spans = listed_numbering.expand(statement.parse(writer.text))
+    found = List.filled_by(is_held.size, at => spans.any(span => span.start <= at < span.end))
+    expect (writer.text, found) == (writer.text, is_held)
+
+    var quick = List<Span>()
+    text = concat([writer.text, ",", " ".repeat(64)])
+    if expand(text, 0, writer.text.size, listed_numbering, edit quick) {
+      expect (writer.text, quick) == (writer.text, spans)
+      read_quickly += 1
+    }
+  }
+
+  expect read_quickly > 0
+}
