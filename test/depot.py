@@ -18,12 +18,12 @@ patterns = {}  # Each title's number of years, and its number of issues in a yea
 volumes = {}
 
 
-def add_title(title, years, per_year, branches):
+def add_title(title, years, per_year, branches, sizes=(4, 6, 6, 8, 12, 12, 18, 24)):
     """Each branch binds a stretch of the run in its own way, and loses the odd issue."""
     patterns[title] = (years, per_year)
     total = years * per_year
     for _ in range(branches):
-        size = rng.choice([4, 6, 6, 8, 12, 12, 18, 24])
+        size = rng.choice(sizes)
         start, stop = rng.randrange(total // 3 + 1), total - rng.randrange(total // 3 + 1)
         for first in range(start, stop, size):
             issues = [i for i in range(first, min(first + size, stop)) if rng.random() > 0.03]
@@ -59,6 +59,7 @@ def write_depot(journals):
     for number in range(journals):
         add_title(f"Journal {number}", rng.randint(5, 60), rng.choice([4, 6, 12]), rng.randint(1, 20))
     add_title("Daily", 100, 312, 6)
+    add_title("Weekly", 12, 52, 12, sizes=[13, 26, 52, 104])  # These are too long for short masks.
 
     with open("titles.csv", "w", newline="") as file:
         out = csv.writer(file)
@@ -90,7 +91,7 @@ def audit_plan(holders, copies):
     _, *sections, totals = run("plan", "--copies", str(copies)).split("\n\n")
     assert [section.split("\n")[0] for section in sections] == list(patterns)
 
-    freed = 0
+    freed, withdrawals = 0, []
     for title, section in zip(patterns, sections):
         covers = {}
         for verb, barcode, text in re.findall(r"(Withdraw|covered by) (\w+) \[(.*)\]", section):
@@ -106,6 +107,7 @@ def audit_plan(holders, copies):
             for issue in volumes[barcode].issues:
                 assert len(named.intersection(holders[title][issue])) >= copies, barcode
 
+        withdrawals += covers.items()
         width = sum(volumes[barcode].width for barcode in covers)
         assert f"Shelf space freed: {width:,} mm of" in section
         freed += width
@@ -117,6 +119,26 @@ def audit_plan(holders, copies):
 
     total = sum(volume.width for volume in volumes.values())
     assert f"Shelf space freed: {freed:,} mm of {total:,} mm" in totals
+    assert f"Withdrawn: {len(withdrawals):,} of {len(volumes):,} volumes" in totals
+
+    held = [by for title in holders.values() for by in title if by]
+    unheld = sum(map(len, holders.values())) - len(held)
+    assert f"Held by nobody: {unheld:,} issues" in totals
+    short = sum(sum(map(is_sound, by)) < copies for by in held)
+    assert f"Short of sound copies: {short:,} issues" in totals
+    return withdrawals
+
+
+def audit_withdrawal_list(withdrawals, copies):
+    rows = list(csv.DictReader(run("plan", "--copies", str(copies), "--csv").splitlines()))
+    assert [(row["barcode"], set(row["covered_by"].split(" + "))) for row in rows] == withdrawals
+    for row in rows:
+        found = (row["title"], expand(row["title"], row["holdings"]), row["condition"], float(row["width_mm"]))
+        assert found == volumes[row["barcode"]][:4], row
+
+
+def relation(own, other):
+    return "same" if own == other else "contains" if own > other else "within" if own < other else "overlaps"
 
 
 def audit_comparison(holders):
@@ -124,6 +146,9 @@ def audit_comparison(holders):
         (a, b) for title in holders.values() for by in title for a in by for b in by if a < b)
     for row in csv.DictReader(run("compare").splitlines()):
         assert shared.pop(tuple(sorted([row["volume"], row["other"]]))) == int(row["shared"]), row
+        own, other = (set(volumes[row[column]].issues) for column in ("volume", "other"))
+        assert row["title"] == volumes[row["volume"]].title and row["relation"] == relation(own, other), row
+        assert (int(row["volume_issues"]), int(row["other_issues"])) == (len(own), len(other)), row
     assert not shared
 
 
@@ -137,5 +162,5 @@ else:
             holders[volume.title][issue].append(barcode)
 
     audit_comparison(holders)
-    for copies in (1, 2, 3):
-        audit_plan(holders, copies)
+    for copies in (1, 2, 3, 4, 5):
+        audit_withdrawal_list(audit_plan(holders, copies), copies)
