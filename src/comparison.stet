@@ -61,6 +61,11 @@ pub fn Comparison.new(title: Title, stretch_size: Int) -> Comparison {
 
 fn cells_of(title: Title) -> Cells {
   claim result.are_for(title)
+  claim match result {
+    :ordinary(opening, _) =>
+      cell_forms(printable(title.name)) is some(forms) and opening == forms.usual + ","
+    :other(name, _) => name == printable(title.name)
+  }
 
   name = printable(title.name)
   if cell_forms(name) is some(forms) and title.volumes.all(bound => bound.has_simple_barcode) {
