@@ -38,6 +38,18 @@ test "volumes are read as a spreadsheet saves them, and sorted" {
     == ["Acta|b1||0..1 2..3|good|8.0|false", "Acta|b2|East|4..10|poor|42.5|true"]
 }
 
+test "each row is read once, when there are more than one piece holds" {
+  set_time_limit(120s)
+  var text = header + ""
+  for number in 0..=rows_per_piece { text.add("{number.zero_pad(5)},Acta,v.1,good,9,\n") }
+
+  titles = read_titles(titles_file)
+  expect contents(Depot(titles.journals, read_volumes(text, titles))) == List.filled_by(
+    rows_per_piece + 1,
+    number => "Acta|{number.zero_pad(5)}||0..4|good|9.0|false",
+  )
+}
+
 test "a copy that's listed twice isn't counted twice" {
   expect volume_problems(header + "b1,Acta,v.1,good,9,\n B1,Leaflets,no.1,good,9,\n")
     == ["3: barcode: B1 is already on line 2"]

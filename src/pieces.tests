@@ -136,3 +136,15 @@ test "a barcode that's used twice is noticed, however it's written" {
 test "a row that's longer than a block is left to the other reader" {
   expect read_in_pieces("{header}{"x".repeat(500)},Acta,v.1,good,9\n") is none
 }
+
+test "the separator is guessed from as many rows as the other reader sees, however long they are" {
+  var text = "barcode;title;holdings;condition;width_mm;note\n"
+  for number in 0..40 { text.add("b{number};Acta;v.1;good;9;{"a,".repeat(400)}\n") }
+  found = read_in_pieces(text, 10_000, 4000)
+  expect found?.size == 40 and found == read_plainly(text)
+}
+
+test "an issue with no volume is refused in a title that has volumes" {
+  text = "{header}a,Acta,no.1,good,9\n"
+  expect read_in_pieces(text) is none and read_plainly(text) is none
+}
