@@ -74,7 +74,6 @@ pub inline fn hash(text: [u8], start: Size, end: Size) -> u64 {
   var mixed = u64(end - start) *% 0x9e37_79b9_7f4a_7c15, at = start
   spec barcode = text[start..end]
   loop {
-    invariant start <= at <= end
     invariant hash_from(mixed, barcode, at - start) == hash_of(barcode)
 
     words = text[at..at + 16]
@@ -169,9 +168,6 @@ pub fn are_surely_distinct(pieces: [Hashes]) -> Bool {
   is_distinct = parallel.filled_by(part_count, number => is_part_distinct(pieces, number))
   prove every hashed: u64 {
     if is_distinct[Int(hashed >> 56)] { pieces.sum(piece => piece.given.count_of(hashed)) <= 1 }
-  } by {
-    prove times_in(pieces, Int(hashed >> 56), hashed)
-      == pieces.sum(piece => piece.given.count_of(hashed))
   }
 
   not is_distinct.has(false)
@@ -195,10 +191,6 @@ fn is_part_distinct(pieces: [Hashes], number: Size) -> Bool {
   last_slot = (1 << (4 * count).bit_width()) - 1
   var slots = List.filled(last_slot + 1, u64(0))
   for at, piece in pieces {
-    invariant every each: u64 {
-      is_recorded(slots, last_slot, each, times_in(pieces[..at], number, each))
-    }
-
     part = piece.part(number)
     for done, hashed in part {
       invariant every each: u64 {

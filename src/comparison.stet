@@ -91,8 +91,6 @@ fn short_pairs(masks: ShortMasks, stretch: Stretch, subject: ProofOnly<Subject>)
 
   var pairs = List<Pair>()
   for volume in stretch.start..stretch.end {
-    invariant text_of(pairs, subject) == subject.rows(stretch.start, volume)
-
     size = masks.issue_count(volume)
     var later = masks.later_overlaps(volume)
     spec var from = volume + 1
@@ -200,7 +198,6 @@ fn add_ordinary_rows(
     add_count(edit row, pair.size)
     add_count(edit row, pair.other_size)
     row.push('\n')
-    prove row == pair.text(subject)
     out.add(row)
   }
 }
@@ -254,11 +251,7 @@ fn endings_for(size: Size) -> [u64; reach + 1] {
   claim are_endings(result, size)
 
   var words = [u64(0); reach + 1]
-  for other_size in 0..reach + 1 {
-    invariant are_endings(words[..other_size], size)
-
-    words[other_size] = word_for(",{size},{other_size}\n")
-  }
+  for other_size in 0..reach + 1 { words[other_size] = word_for(",{size},{other_size}\n") }
 
   words
 }
@@ -296,7 +289,6 @@ simd fn add_short_rows(
 
     opening[name.size..name.size + longest_simple].copy_from(barcodes[volume].bytes)
     opening_size = name.size + barcodes[volume].size
-    prove opening[..opening_size] == name + subject.barcodes[volume]
     size = masks.issue_count(volume)
     var later = masks.later_overlaps(volume)
     spec var from = volume + 1
@@ -364,14 +356,11 @@ inline fn put_names(
 
   row[..64].copy_from(opening[..64])
   if opening_size > 64 { row[64..opening_room].copy_from(opening[64..]) }
-  prove row[..opening_size] == opening[..opening_size]
 
   relation =
     parts.relations[Int(pair.shared == pair.size) + 2 * Int(pair.shared == pair.other_size)]
-  prove relation.bytes[..relation.size] == "," + pair.relation().name + ","
   row[opening_size..opening_size + 16].copy_from(relation.bytes)
   at = opening_size + relation.size
-  prove row[..at] == opening[..opening_size] + relation.bytes[..relation.size]
   row[at..at + longest_simple].copy_from(other.bytes)
   at + other.size
 }

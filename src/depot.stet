@@ -377,7 +377,6 @@ pub fn Depot.each_title<E>(self, group: Size, visit: fn(Title) fails E) {
     proof_only(group),
   )
   for at, journal in journals {
-    proof title_is_in_group(@listed(), shift, group, at)
     show(visit, first + at, Title {
       name: journal.name,
       numbering: journal.numbering,
@@ -420,7 +419,6 @@ fn sorted_volumes(
   }
 
   spec titles = entries.map(entry => entry.title)
-  prove every k, facts in listed { facts.title == group * (1 << shift) + titles[k] }
   prove every at in 0..journals.size {
     are_volumes_of(
       volumes[title_starts[at]..title_starts[at + 1]],
@@ -485,6 +483,7 @@ fn Depot.unpack(self, group: Size, edit spans: List<Span>) -> List<Entry> {
     var at = piece.starts[group]
     end = piece.starts[group + 1]
     while at < end {
+      // What's left to read is just the rows that are still to come.
       invariant 0 <= done <= rows.size and at <= end and records[at..end] == packed(rows[done..])
       invariant are_entries_for(entries, before + rows[..done].map(row => row.facts), spans, shift)
 
@@ -502,13 +501,9 @@ fn Depot.unpack(self, group: Size, edit spans: List<Span>) -> List<Entry> {
       spec done += 1
     }
 
-    prove done == rows.size by {
-      if done < rows.size { first_is_next(records, at, end, rows[done..]) }
-    }
+    prove done == rows.size
 
     proof rows_give_group(piece.rows, shift, group)
-    prove in_group(listed_in(@pieces[..number + 1]), shift, group)
-      == before + in_group(piece.listed(), shift, group)
   }
 
   entries
@@ -529,10 +524,7 @@ inline fn read_entry(
   claim result.is_for(row.facts, spans, shift)
 
   spec issues = row.facts.issues
-  prove row.bytes() == row.header.bytes() + row.facts.barcode + spans_bytes(issues)
-  prove appears_at(records, row.header.bytes(), at)
   header = read_header(records, edit at)
-  prove header == row.header
   barcode = records[at..at + header.barcode_size]
   at += header.barcode_size
 
@@ -567,7 +559,6 @@ inline fn read_spans(
 
     prove spans_bytes(issues)
       == spans_bytes(issues[..done]) + span_bytes(issues[done]) + spans_bytes(issues[done + 1..])
-    prove appears_at(records, span_bytes(issues[done]), at)
     spans.push(read_span(records, edit at))
   }
 }
@@ -646,8 +637,6 @@ inline fn sort_buckets(
 
   var at = 1
   while at < order.size {
-    invariant is_permutation(order, old order)
-
     bucket = buckets[order[at]]
     if bucket == buckets[order[at - 1]] {
       end = starts[bucket + 1] - low
@@ -668,8 +657,6 @@ inline fn sort_bucket(edit order: [Int], entries: [Entry]) {
   }
 
   for next in 1..order.size {
-    invariant is_permutation(order, old order)
-
     moving = order[next]
     var at = next
     while at > 0 and entries[moving].is_before(entries[order[at - 1]]) {

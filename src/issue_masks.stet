@@ -70,11 +70,7 @@ pub fn IssueMasks.new(volumes: [Volume]) -> IssueMasks {
   claim result.holdings == volumes.map(volume => volume.issues)
 
   var built = IssueMasks {}
-  for at, volume in volumes {
-    invariant built.holdings == volumes[..at].map(each => each.issues)
-
-    built.add(volume)
-  }
+  for volume in volumes { built.add(volume) }
 
   built
 }
@@ -102,11 +98,7 @@ inline fn add_words(edit words: List<Word>, issues: [Span]) {
 
   first_word = words.size
   for at, span in issues {
-    invariant (old words).is_prefix_of(words) and is_mask_of(words[first_word..], issues[..at])
-    invariant every word in words[first_word..] { word.column * word_bits <= span_end(issues, at) }
-
     for column in span.start / word_bits..span.end.ceil_div(word_bits) {
-      invariant (old words).is_prefix_of(words)
       invariant is_mask_below(words[first_word..], issues[..at], span, column)
 
       base = column * word_bits
@@ -141,12 +133,6 @@ inline fn add_tiles(
 
     columns.grow_to(word.column + 1, [])
     add_lane(edit columns[word.column], volume, word, before, issues)
-  }
-
-  prove every column: u32 {
-    is_column_of(column_at(columns, column), column, before + [issues])
-  } by {
-    unused_lane_is_empty(column_at(old columns, column), column, before, issues)
   }
 }
 
@@ -202,8 +188,6 @@ pub fn IssueMasks.bits(self, volume: Size, column: Size) -> u32 {
   at = words.partition_point(word => word.column < column)
   if words.get(at) is some(word) and word.column == column { return word.bits }
 
-  prove every word in words { word.column != column }
-  prove are_apart(@holdings[volume]) and end_of(@holdings[volume]) <= u32.max_value()
   prove every k in 0..32 { not includes(@holdings[volume], column * word_bits + k) } by {
     if column < 1 << 32 { is_in_mask(words, @holdings[volume], column * word_bits + k) }
   }
@@ -294,7 +278,7 @@ inline fn Scratch.count_shared(edit self, all: IssueMasks, volume: Size) {
   mask = all.mask(volume)
   prove every other: Int { shared_below(all.holdings, volume, other, 0) == 0 }
   for at in 0..mask.size {
-    invariant is_tracked(self, all.holdings.size)
+    // Each count is right for the issues up to the end of the words so far.
     invariant every group, counts in @counts {
       are_counts_below(counts, group, all.holdings, volume, reach_of(mask, at))
     }
@@ -394,7 +378,6 @@ inline fn Scratch.collect(
   spec var next = 0
   for at, group in @touched {
     invariant next == if at == 0 { 0 } else { @touched[at - 1] + 1 }
-    invariant @counts.size == (old @counts).size and @is_touched.size == @counts.size
     invariant every each, counts in @counts {
       if each < next {
         not @is_touched[each] and every k in 0..lanes { counts[k] == 0 }
@@ -403,9 +386,6 @@ inline fn Scratch.collect(
       }
     }
 
-    invariant are_overlaps(found, volume, holdings, next * lanes)
-
-    prove every each in next..group { not (old @is_touched)[each] }
     proof skips_groups(found, volume, holdings, old @counts, next, group)
     counts = replace(edit @counts[group], [0; lanes])
     @is_touched[group] = false
@@ -413,7 +393,6 @@ inline fn Scratch.collect(
     spec next = group + 1
   }
 
-  prove every each in next..@counts.size { not (old @is_touched)[each] }
   proof skips_groups(found, volume, holdings, old @counts, next, @counts.size)
   @touched.clear()
 }

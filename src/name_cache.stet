@@ -95,14 +95,10 @@ pub inline fn NameCache.get(self, first_slot: Size, text: [u8], start: Size, end
     var differences = [u8(0); padding]
     for k in 0..padding { differences[k] = entry[8 + k] ^ sought[k] }
     same = masks.bitmask_x64(k => differences[k] == 0)
-    proof words.ones_reach(same, size)
     if (~same).trailing_zeros() >= size
         or (size > padding and @entries[offset + 8..offset + 8 + size] == text[start..end]) {
-      prove every k in 0..min(size, padding) { entry[8 + k] == sought[k] } by {
-        if size <= padding { prove has_bit(same, k) }
-      }
+      prove every k in 0..min(size, padding) { entry[8 + k] == sought[k] }
 
-      prove @entries[offset + 8..offset + 8 + size] == text[start..end]
       return entry.load_le32(4)
     }
   }

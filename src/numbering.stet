@@ -175,14 +175,9 @@ fn merged(take spans: List<Span>) -> List<Span> {
   spans.sort_by(span => span.start)
   var joined = List<Span>()
   for at, span in spans {
-    invariant are_apart(joined)
     invariant if joined.last() is some(last) { at > 0 and last.start <= spans[at - 1].start }
     invariant every position: Int {
       includes(joined, position) == includes(spans[..at], position)
-    }
-
-    invariant every each in joined {
-      any given in spans { each.end == given.end }
     }
 
     add_span(edit joined, span)
@@ -360,8 +355,6 @@ pub fn Numbering.describe(self, spans: [Span]) -> Text {
 
   var text = ""
   for at, span in spans {
-    invariant text == @statement_of(spans[..at])
-
     if at > 0 { text.add(", ") }
     text.add(@describe_span(span))
   }

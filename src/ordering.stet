@@ -51,7 +51,7 @@ pub inline fn order_by_key(keys: [Size], key_count: Size) -> Order {
     starts[key + 1] += 1
   }
 
-  prove every k in 0..key_count + 1 { starts[k] == below(keys, k) } by { one_more_key(keys, k - 1) }
+  prove every k in 0..key_count + 1 { starts[k] == below(keys, k) }
   Order { positions, starts }
 }
 
@@ -72,11 +72,7 @@ inline fn first_places(keys: [Size], key_count: Size) -> List<Size> {
 
   for key in 0..key_count {
     invariant starts.size == key_count + 1 and starts[0] == 0 and total == below(keys, key)
-    invariant every k in 0..key_count {
-      starts[k + 1] == if k < key { below(keys, k) } else { keys.count(each => each == k) }
-    }
 
-    proof one_more_key(keys, key)
     (starts[key + 1], total) = (total, total + starts[key + 1])
   }
 

@@ -48,7 +48,6 @@ proof fn low_bits_count_shared(bits: u32, own: [Span], other: [Span], start: Int
   if count == 0 { return }
   low_bits_count_shared(bits, own, other, start, count - 1)
   one_more_bit(bits, count)
-  shared_adds_up(own, other, start, start + count - 1, start + count)
 }
 
 spec fn low_ones(bits: u32, count: Int) -> Int {
@@ -81,8 +80,6 @@ pub proof fn all_are_between(own: [Span], other: [Span], start: Int, end: Int) {
 
   none_are_shared(own, other, 0, start)
   none_are_shared(own, other, end_of(own), end)
-  shared_adds_up(own, other, 0, start, end)
-  shared_adds_up(own, other, 0, end_of(own), end)
 }
 
 pub inline fn bits_between(low: Int, high: Int) -> u32 {
@@ -130,7 +127,6 @@ pub proof fn counts_give_relation(own: [Span], other: [Span]) {
   end = max(end_of(own), end_of(other))
   all_are_between(own, other, 0, end)
   all_are_between(other, own, 0, end)
-  prove shared_between(own, other, 0, end) == shared_between(other, own, 0, end)
   all_are_shared(own, other, end_of(own))
   all_are_shared(other, own, end_of(other))
 }

@@ -331,11 +331,6 @@ pub proof fn no_issue_is_lost(plan: Plan, holder: Size, issue: Int) {
 pub proof fn withdrawal_names_a_cover(plan: Plan, volume: Size) {
   require volume < plan.title.volumes.size
   claim if plan.decided.by_volume[volume] is :withdraw(from, to) { from < to }
-
-  if plan.decided.by_volume[volume] is :withdraw(from, to) {
-    issue = plan.title.volumes[volume].issues[0].start
-    prove copies_among(plan.title.volumes, plan.decided.covers[from..to], issue) >= 1
-  }
 }
 
 proof fn is_untouched_or_covered(plan: Plan, issue: Int, count: Int) {

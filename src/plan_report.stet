@@ -172,7 +172,6 @@ simd fn add_withdrawals(edit out: Output, planned: Plan, labels: Phrases, edit t
 
   var at = out.size
   for number, bound in planned.title.volumes {
-    invariant totals.is_sum_of(volumes, planned.decided, number)
     invariant out.text_to(at) == old out.text() + withdrawal_lines(planned, labels.texts(), number)
 
     totals.width += bound.width

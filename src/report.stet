@@ -188,7 +188,6 @@ fn batches<T: Any>(items: [T], size: Int, size_of: fn(T) -> Int) -> List<[T]> {
   var found = List<[T]>(), start: Size = 0, total = 0
   for at, item in items {
     invariant start <= at and found.flat_map(batch => batch) == items[..start]
-    invariant at < items.size or start == at
 
     total += size_of(item)
     if total >= size or at == items.size - 1 {

@@ -22,8 +22,6 @@ pub type TitleIndex { titles: read Titles, positions: NameCache }
 pub fn TitleIndex.new(titles: Titles) -> TitleIndex {
   var positions = NameCache(titles.journals.size)
   for at, journal in titles.journals {
-    invariant every (name, number) in positions.added { is_name_of(name, number, titles) }
-
     // In a cell a quote is doubled, so such a name would match the wrong bytes.
     if not journal.name.has('"') and u32.of(at) is some(number) {
       positions.add(journal.name, number)
@@ -121,10 +119,7 @@ pub simd fn RowReader.read_rows(
 
     if count == 0 { break }
     for row in rows[..count] { titles.prefetch(row.slot) }
-    for at, edit row in rows[..count] {
-      invariant every each in rows[..count] { each.is_named(text, ends, @columns.title) }
-      invariant every each in rows[..at] { is_title_of(each.title, text, each.name, @index.titles) }
-
+    for edit row in rows[..count] {
       row.title = titles.get(row.slot, text, row.name.start, row.name.end)
       @index.titles.journals.prefetch(row.title else 0)
     }

@@ -48,14 +48,8 @@ pub simd fn ShortMasks.of(volumes: [Volume]) -> ShortMasks? {
   var starts = List.filled(volumes.size + lanes, u32.max_value())
   var bits = List.filled(volumes.size + lanes, u32(0)), previous: Size = 0
   for at, volume in volumes {
-    invariant starts.size == volumes.size + lanes and bits.size == starts.size
     invariant every k in 0..at {
       is_mask_of(starts[k], bits[k], volumes[k].issues) and starts[k] <= previous
-    }
-
-    invariant every k in at..starts.size { starts[k] == u32.max_value() and bits[k] == 0 }
-    invariant every later in 0..at {
-      every earlier in 0..later { starts[earlier] <= starts[later] }
     }
 
     start = volume.start()
@@ -72,9 +66,7 @@ inline fn mask_of(issues: [Span], start: Size) -> u32 {
   claim every k in 0..32 { has_bit(result, k) == includes(issues, start + k) }
 
   var mask: u32 = 0
-  for at, span in issues {
-    invariant every k in 0..32 { has_bit(mask, k) == includes(issues[..at], start + k) }
-
+  for span in issues {
     mask |= overlap.bits_between(span.start - start, span.end - start)
   }
 
@@ -190,15 +182,7 @@ pub inline fn LaterOverlaps.next(edit self) -> Overlap? {
     invariant @from <= @next_block
       and are_waiting(@masks, @volume, @from, @next_block, @shared, @waiting)
 
-    if @masks.starts[@next_block] >= @end {
-      prove every other in @next_block..holdings.size {
-        shared_by(holdings, @volume, other) == 0
-      } by {
-        shares_nothing(@masks, @volume, other)
-      }
-
-      return none
-    }
+    if @masks.starts[@next_block] >= @end { return none }
 
     shared = @masks.shared_with(@next_block, @masks.starts[@volume], @masks.bits[@volume])
     prove every k in 0..lanes {

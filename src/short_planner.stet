@@ -45,8 +45,6 @@ inline fn positions_where(count: Size, is_wanted: fn(Size) -> Bool) -> List<u32>
 
   var found = List.filled(count, u32(0)), size: Size = 0
   for at in 0..count {
-    invariant size <= at and are_positions(found[..size], at)
-
     found[size] = u32(at)
     size += Int(is_wanted(at))
   }

@@ -77,7 +77,6 @@ pub fn find_shortfall(title: Title, policy: Policy) -> Shortfall {
 
   var found = Shortfall { unheld: [], short: [] }, held = 0, sound = 0
   var standing = Standing.enough, start: Size = 0
-  prove copies_of(title.volumes, -1) == 0 and sound_copies_of(title.volumes, policy, -1) == 0
   for issue, change in changes {
     invariant held == copies_of(title.volumes, issue - 1)
     invariant sound == sound_copies_of(title.volumes, policy, issue - 1)
@@ -133,9 +132,7 @@ inline fn add_changes(edit changes: [Change], issues: [Span], is_sound_copy: Boo
   claim has_added(old changes, changes, issues, is_sound_copy)
 
   sound = i32(Int(is_sound_copy))
-  for at, span in issues {
-    invariant has_added(old changes, changes, issues[..at], is_sound_copy)
-
+  for span in issues {
     changes[span.start].held += 1
     changes[span.start].sound += sound
     changes[span.end].held -= 1

@@ -29,8 +29,6 @@ inline fn are_holdings(issues: [Span]) -> Bool {
 
   if issues.is_empty() { return false }
   for at in 1..issues.size {
-    invariant are_apart(issues[..at])
-
     if issues[at].start <= issues[at - 1].end { return false }
   }
 

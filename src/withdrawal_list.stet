@@ -85,7 +85,6 @@ simd fn add_named_rows(edit out: Output, planned: Plan, name: Name, branches: Br
   var sheet = new_sheet(), at = out.size
   are_all_simple = title.volumes.all(bound => bound.has_simple_barcode)
   for number, bound in title.volumes {
-    invariant is_blank_sheet(sheet)
     invariant are_rows_of(out.text_to(at), old out.text(), planned, name, branches, number)
 
     if title.volumes.get(number + 16) is some(later) { later.barcode.prefetch(0) }
@@ -107,7 +106,6 @@ simd fn add_named_rows(edit out: Output, planned: Plan, name: Name, branches: Br
       at = out.size
     }
 
-    prove out.text_to(at)[..before.size] == before
     prove is_row_of(out.text_to(at)[before.size..], title, name, branches, bound, covers)
   }
 
@@ -263,7 +261,6 @@ fn any_row(
     named.join(" + "),
   ]
 
-  prove are_cells_of(cells, title, name, branch, bound, covers)
   sheet.write_row(cells)
   sheet.take_text()
 }

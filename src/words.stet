@@ -40,13 +40,9 @@ pub inline fn read_digits(text: [u8], edit at: Size) -> Int? {
   has_second = Int(second <= 9)
   var value = Int(first) + has_second * (9 * Int(first) + second)
   at += 1 + has_second
-  prove is_numeral(text[old at..old at + 1], first)
-  prove is_numeral(text[old at..at], value)
   if not text[at].is_digit() { return value }
 
   for _ in 0..5 {
-    invariant old at < at <= text.size and is_numeral(text[old at..at], value)
-
     if not text[at].is_digit() { break }
     value = 10 * value + (text[at] - '0')
     at += 1
@@ -57,8 +53,4 @@ pub inline fn read_digits(text: [u8], edit at: Size) -> Int? {
 
 pub proof fn ones_reach(bits: u64, count: Int) {
   claim (count <= (~bits).trailing_zeros()) == every k in 0..count { has_bit(bits, k) }
-
-  first = (~bits).trailing_zeros()
-  prove not has_bit(bits, first)
-  prove every k in 0..first { has_bit(bits, k) }
 }

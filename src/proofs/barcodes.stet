@@ -29,7 +29,6 @@ proof fn is_folded_word(text: [u8], start: Size, end: Size, at: Size) {
   require start <= at, start <= end <= text.size, at + 8 <= text.size
   claim folded(text.load_le64(at), end - at) == word_at(text[start..end], at - start)
 
-  loaded_word_has_bytes(text, at)
   word = folded(text.load_le64(at), end - at)
   prove every k in 0..8 {
     byte_of(word, k) == byte_at(text[start..end], at - start + k)
@@ -51,8 +50,6 @@ pub proof fn case_is_ignored(a: [u8], b: [u8]) {
   require a.size == b.size, every at, byte in a { byte.lower_ascii() == b[at].lower_ascii() }
   claim hash_of(a) == hash_of(b)
 
-  prove every at, byte in a { folded_byte(byte) == folded_byte(b[at]) }
-
   same_from(u64(min(a.size, 1 << 56)) *% 0x9e37_79b9_7f4a_7c15, a, b, 0)
 }
 
@@ -61,7 +58,6 @@ proof fn same_from(mixed: u64, a: [u8], b: [u8], at: Int) {
   decreases a.size - at
   claim hash_from(mixed, a, at) == hash_from(mixed, b, at)
 
-  prove every k in at..at + 16 { byte_at(a, k) == byte_at(b, k) }
   prove word_at(a, at) == word_at(b, at) and word_at(a, at + 8) == word_at(b, at + 8)
 
   if at + 16 < a.size {

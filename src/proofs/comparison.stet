@@ -144,7 +144,6 @@ proof fn is_next_row(subject: Subject, pair: Pair, from: Int) {
 
   skips_unshared(subject, pair.volume, from, pair.other)
   overlap.counts_give_relation(subject.holdings[pair.volume], subject.holdings[pair.other])
-  prove pair.text(subject) == subject.row(pair.volume, pair.other)
 }
 
 spec fn are_endings(words: [u64], size: Int) -> Bool {

@@ -119,20 +119,6 @@ spec fn in_group(listed: [Facts], shift: Shift, group: Int) -> [Facts] {
   listed.filter(facts => facts.title / (1 << shift) == group)
 }
 
-proof fn title_is_in_group(listed: [Facts], shift: Shift, group: Size, at: Int) {
-  spec title = group * (1 << shift) + at
-
-  require 0 <= at < 1 << shift
-
-  claim in_group(listed, shift, group).filter(facts => facts.title == title)
-    == listed.filter(facts => facts.title == title)
-
-  prove title / (1 << shift) == group
-  if listed.size > 0 {
-    title_is_in_group(listed[..listed.size - 1], shift, group, at)
-  }
-}
-
 spec fn is_listed_at(volume: Volume, listed: [Facts], index: Int) -> Bool {
   0 <= index < listed.size and facts_of(listed[index].title, volume) == listed[index]
 }
@@ -152,7 +138,6 @@ proof fn title_is_whole(
   claim are_volumes_of(volumes, first + title, listed)
 
   positions = positions_of(titles, title, titles.size)
-  prove every index in order { positions.has(index) }
   prove volumes.map(volume => facts_of(first + title, volume))
     == order.map(index => facts_at(listed, index))
   permutation_map(order, positions, index => facts_at(listed, index))

@@ -28,10 +28,6 @@ spec fn are_tiles_of(columns: [List<Tile>], holdings: [List<Span>]) -> Bool {
   every column: u32 { is_column_of(column_at(columns, column), column, holdings) }
 }
 
-spec fn span_end(issues: [Span], count: Int) -> Int {
-  if 0 < count <= issues.size { issues[count - 1].end } else { 0 }
-}
-
 // Whether these are the words of `done`, and of the part of `span` that's before the column `next`.
 spec fn is_mask_below(words: [Word], done: [Span], span: Span, next: Int) -> Bool {
   every at, word in words {
@@ -48,11 +44,6 @@ spec fn is_mask_below(words: [Word], done: [Span], span: Span, next: Int) -> Boo
         any word in words { word.column == column }
       }
     }
-}
-
-proof fn unused_lane_is_empty(tiles: [Tile], column: u32, before: [List<Span>], issues: [Span]) {
-  require is_column_of(tiles, column, before)
-  claim if not has_column(issues, column) { is_column_of(tiles, column, before + [issues]) }
 }
 
 // Where the first `count` words end.
@@ -73,8 +64,6 @@ proof fn next_word_adds(mask: [Word], at: Int, own: [Span], other: [Span], share
 
   overlap.none_are_shared(own, other, done, start)
   overlap.bits_count_shared(shared, own, other, start)
-  overlap.shared_adds_up(own, other, 0, done, start)
-  overlap.shared_adds_up(own, other, 0, start, start + word_bits)
 }
 
 proof fn is_in_mask(mask: [Word], issues: [Span], position: Int) {
@@ -93,8 +82,6 @@ proof fn all_words_suffice(mask: [Word], own: [Span], other: [Span]) {
   prove every span in own { span.end <= reach_of(mask, mask.size) } by {
     is_in_mask(mask, own, span.end - 1)
   }
-
-  overlap.all_are_between(own, other, 0, reach_of(mask, mask.size))
 }
 
 spec fn is_tracked(scratch: Scratch, volumes: Int) -> Bool {

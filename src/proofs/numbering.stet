@@ -38,5 +38,4 @@ proof fn sizes_add_up(spans: [Span]) {
   prove range_list(end_of(rest), last.start).count(position => includes(spans, position)) == 0
   prove range_list(last.start, last.end).count(position => includes(spans, position))
     == last.end - last.start
-  prove issues_below(spans, last.start) == issues_below(spans, end_of(rest))
 }

@@ -12,10 +12,6 @@ spec fn below(keys: [Size], key: Int) -> Int {
   keys.count(each => each < key)
 }
 
-proof fn one_more_key(keys: [Size], key: Int) {
-  claim below(keys, key + 1) == below(keys, key) + keys.count(each => each == key)
-}
-
 proof fn below_grows(keys: [Size]) {
   claim every high: Size {
     every low in 0..high { below(keys, low) <= below(keys, high) }
@@ -25,8 +21,6 @@ proof fn below_grows(keys: [Size]) {
 proof fn has_room(keys: [Size], at: Int) {
   require 0 <= at < keys.size
   claim below(keys, keys[at]) + positions_of(keys, keys[at], at).size < below(keys, keys[at] + 1)
-
-  one_more_key(keys, keys[at])
 }
 
 // Each position has a place among those of its key.
@@ -65,9 +59,6 @@ pub proof fn each_is_placed_once(
   if low == high { return }
   each_is_placed_once(order, keys, key_count, low, high - 1, position)
   is_listed_once(keys, high - 1, keys.size, position)
-  prove order.positions[order.starts[low]..order.starts[high]]
-    == order.positions[order.starts[low]..order.starts[high - 1]]
-      + positions_of(keys, high - 1, keys.size)
 }
 
 pub proof fn is_listed_once(keys: [Size], key: Int, count: Int, position: Int) {

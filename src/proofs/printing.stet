@@ -41,6 +41,4 @@ proof fn parts_spell_span(parts: [Part; 4], first: Place, last: Place) {
       + parts[2].text(max(last.volume, 0))
       + parts[3].text(last.number)
     == numbering.text_between(first, last)
-
-  cases has_volume, has_issues, has_two_volumes
 }

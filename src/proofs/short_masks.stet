@@ -18,19 +18,6 @@ proof fn counts_shared(all: ShortMasks, volume: Int, other: Int, shared: u32) {
   overlap.all_are_between(own, theirs, start, start + 32)
 }
 
-proof fn shares_nothing(all: ShortMasks, volume: Int, other: Int) {
-  require 0 <= volume < all.count(), 0 <= other < all.count()
-  require every span in all.holdings[volume] { span.end <= all.starts[other] }
-  claim shared_by(all.holdings, volume, other) == 0
-
-  overlap.none_are_shared(
-    all.holdings[volume],
-    all.holdings[other],
-    0,
-    end_of(all.holdings[volume]),
-  )
-}
-
 spec fn are_waiting(
   all: ShortMasks,
   volume: Int,
