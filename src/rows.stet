@@ -41,6 +41,9 @@ pub type RowReader {
   pub readonly hashes: List<u64> = [],
 }
   claim @hashes == fingerprints(@packer.listed())
+  claim every facts in @packer.listed() {
+    if facts.has_simple_barcode { barcodes.is_simple_text(facts.barcode) }
+  }
 
 pub spec fn fingerprints(listed: [Facts]) -> [u64] {
   listed.map(facts => barcodes.fingerprint_of(facts.barcode, facts.has_simple_barcode))
