@@ -8,6 +8,8 @@
   withdrawal can't be undone, so every volume that holds such an issue stays.
 - **How many copies are required, and which grades are sound?** The spec gives neither. The number
   has no default and has to be given. Good and excellent are sound, unless staff say otherwise.
+- **Is `3 9015 012` the same barcode as `39015012`?** The spec doesn't say how barcodes are written.
+  They're taken as two copies, so a copy that's listed in both forms would be counted twice.
 - **Which copies should stay?** The ones that take the least shelf, and then those in better
   condition. So a thin good copy stays in place of a thick excellent one.
 

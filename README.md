@@ -96,22 +96,78 @@ Some input takes slower code, which gives the same answers:
 - A pipe, which is read whole, and a file with a bad record, which is read again on one core.
 
 ## What's proved, and what isn't
-**Checked on every run,** for each title before any of its plan is printed, by a check that's proved
-to accept exactly the plans that meet these rules (src/plan.stet):
+A proof covers every input on which the code returns. Only the check of a plan is also proved never
+to panic. A panic elsewhere, or running out of memory, ends the program with a nonzero exit code and
+may leave part of a list. Memory grows with the issues that come before a title's last volume, so
+one that's 120 million issues into its run takes 1.5 GB.
+
+### The plan
+**Checked on every run,** for each title before any of its plan is printed. The check is proved to
+let a withdrawal stand just when it meets these rules, and to keep the volume otherwise
+(src/plan.stet):
 - Each volume has one decision, so it stays whole or goes whole. One that's marked `keep` stays.
 - Each withdrawal names different volumes that stay and are sound, and that have the required number
   of copies of every issue in it.
 
-**Proved** of every plan that passes that check:
+**Proved** of every plan that's printed, whatever the planner chose:
 - Each issue is left with the required number of sound copies, or else with all that it had.
 - An issue that the depot held, in any condition, is still held.
 
-Those are about the volumes as they were read. **Only tested:**
-- Reading the files, expanding the statements, noticing a repeated barcode, and packing the volumes.
-- That the fast reader, search and printing give what the general or plain code gives.
-  test/full_size.sh also compares the output for the large depot with the untuned program's.
-- That masks, overlap counts and containment match a plain expansion exactly.
-- That the planner always finds a plan that passes the check, that no other volume could go, and
-  that a small title gets the best of all possible plans.
-- The printed report, with its space freed and its unheld and short issues. test/depot.py audits the
-  built program's output against plain sets.
+**Only tested:** that the planner's own choices always pass the check, that no other volume could go,
+that a small title gets the best of all possible plans, and that the fast search chooses what the
+general one does.
+
+### Reading
+**Proved:**
+- A title's published issues are just those in the ranges that its rows were parsed into, and they're
+  numbered in order. A statement's ranges expand to just the published issues between their ends, and
+  a range is refused just when an end wasn't published (src/numbering.stet).
+- When the fast reader takes a usual row, the volume has the barcode, grade, width and mark to keep
+  that its cells give. A title that's found by its exact spelling is the right one (src/rows.stet).
+- The fast reader never lists two volumes whose barcodes have the same hash. So it can't miss a
+  barcode that's repeated, in any case if it's a simple one such as `C101` (src/pieces.stet).
+- Each title is handed just the volumes that were packed for it, each once, with the same barcode,
+  issues, grade, width and mark to keep (src/depot.stet).
+
+**Checked on every run:** a volume's spans of issues are in order and don't overlap.
+
+**Only tested:**
+- Parsing a statement. Both readers are tried on statements that were written from known issues, and
+  test/statements.stet compares them on 160 million short ones. The fast one expands as it parses, so
+  the proof about ranges doesn't cover it.
+- Finding a file's rows and cells, all that the general reader makes of them, and how it notices a
+  repeated barcode. It reads the titles file and any unusual row.
+- That a barcode is noticed when it's repeated in another form, such as with unseen characters.
+- That a volume keeps its branch, and that a title's volumes are in order.
+
+### Comparing
+**Proved:**
+- Both kinds of mask, and their overlap counts, match a plain expansion exactly (src/short_masks.stet
+  and src/issue_masks.stet).
+- `compare` finds each pair of a title's volumes that share an issue, once, with the right counts and
+  the right relation. If the title's name and barcodes are ordinary, its rows are just that text
+  (src/comparison.stet).
+
+**Only tested:** writing the rows of any other title, which the CSV writer does.
+
+### Printing
+**Proved,** of the text that's made for each title:
+- The report has a line for each withdrawal in the checked plan and for each of its covers, with that
+  volume's barcode, holdings and grade, and no other such line (src/plan_report.stet).
+- The space freed is the width of the withdrawn volumes. The issues held by nobody are just the
+  published ones that no volume has, and the short ones just those that are held in too few sound
+  copies (src/stock.stet).
+- The CSV has a row for each of the same withdrawals, with its barcode and those of its covers. A row
+  that goes through the CSV writer may gain quotes and apostrophes (src/withdrawal_list.stet).
+- A barcode that the readers mark to be written as it is starts with a letter or a digit, and has only
+  those, spaces and `- . / : _`. So it can't be a formula, or end a cell or a line.
+
+**Checked on every run:** each piece of output is printed, once.
+
+**Only tested:**
+- That a printed statement reads back as the same issues, and the printed names of branches.
+- That direct CSV has the quotes that the CSV writer would give it. test/quoting.py compares the two on
+  300,000 barcodes, which include all the simple ones of up to three characters.
+- Passing titles between these steps on all cores, and adding up the totals for all titles.
+  test/depot.py audits all three outputs of the built program against plain sets, and
+  test/full_size.sh compares those for the large depot with the untuned program's.
