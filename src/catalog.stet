@@ -135,7 +135,10 @@ pub fn add_volume(edit packer: Packer, row: [Text], columns: Columns, titles: Ti
   }
 
   barcode = trimmed(row, columns.barcode)
-  _ = filled(spelling.key(barcode), "barcode")
+  if not barcode.bytes.any(byte => byte.is_digit() or byte.is_letter()) {
+    _ = filled(spelling.key(barcode), "barcode")
+  }
+
   name = filled(trimmed(row, columns.title), "title")
   title = titles.find(name) else fail BadRow { message: "title: {name} isn't in the titles file" }
 
