@@ -99,7 +99,7 @@ Some input takes slower code, which gives the same answers:
 A proof covers every input on which the code returns. Only the check of a plan is also proved never
 to panic. A panic elsewhere, or running out of memory, ends the program with a nonzero exit code and
 may leave part of a list. Memory grows with the issues that come before a title's last volume, so
-one that's 120 million issues into its run takes 1.5 GB.
+one that's 120 million issues into its run can take 1 GB or more.
 
 ### The plan
 **Checked on every run,** for each title before any of its plan is printed. The check is proved to
@@ -167,7 +167,7 @@ general one does.
 **Only tested:**
 - That a printed statement reads back as the same issues, and the printed names of branches.
 - That direct CSV has the quotes that the CSV writer would give it. test/quoting.py compares the two on
-  300,000 barcodes, which include all the simple ones of up to three characters.
+  340,000 barcodes, which include all the simple ones of up to three characters.
 - Passing titles between these steps on all cores, and adding up the totals for all titles.
   test/depot.py audits all three outputs of the built program against plain sets, and
   test/full_size.sh compares those for the large depot with the untuned program's.
