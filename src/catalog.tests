@@ -91,6 +91,23 @@ test "every bad volume is reported" {
   ]
 }
 
+test "an issue that's cited after its volume isn't taken for the whole volume" {
+  titles = read_titles("""
+    title,volumes,issues
+    Lancet,v.381,no.9860-9885
+    Scientist,v.147,no.1985-1997
+    Monthly,v.1-9,no.1-12
+    """)
+  cells = each(
+    "Lancet,v.381(9860)",
+    "Scientist,v.147(1990)",
+    "Monthly,v.5(9860)",
+    "Monthly,v.5 (1990/06)",
+    "Monthly,v.3/7",
+  )
+  expect read_volumes("{header}a,{cells},good,4,\n", titles) fails BadRecords { .. }
+}
+
 test "a width has to be above 0, in tenths" {
   width = each("", "0", "-3", "4.25", "4cm", "429496729.6", "99999999999999999999")
   expect volume_problems(header + "a,Acta,v.1,good,{width},")
