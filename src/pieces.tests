@@ -65,14 +65,19 @@ fn made_up_cell(edit rng: random.Rng, column: Str, number: Int, is_leaflet: Bool
   pick(edit rng, if rng.below(12) == 0 { usual_and_odd.1 } else { usual_and_odd.0 })
 }
 
-fn read_plainly(text: [u8]) -> List<Text>? {
-  titles = catalog.read_titles(titles_file)
+fn read_plainly(text: [u8], published: Str = titles_file) -> List<Text>? {
+  titles = catalog.read_titles(published)
   found = catalog.read_volumes(try text.utf8(), titles) catch _ { return none }
   contents(Depot(titles.journals, found))
 }
 
-fn read_in_pieces(text: [u8], piece: Size = 64, block: Size = 400) -> List<Text>? {
-  titles = catalog.read_titles(titles_file)
+fn read_in_pieces(
+  text: [u8],
+  piece: Size = 64,
+  block: Size = 400,
+  published: Str = titles_file,
+) -> List<Text>? {
+  titles = catalog.read_titles(published)
   found = try read_all(:memory(text), text.size, titles, Sizes { piece, block })
   contents(Depot(titles.journals, found))
 }
@@ -147,4 +152,63 @@ test "the separator is guessed from as many rows as the other reader sees, howev
 test "an issue with no volume is refused in a title that has volumes" {
   text = "{header}a,Acta,no.1,good,9\n"
   expect read_in_pieces(text) is none and read_plainly(text) is none
+}
+
+// Both readers have to make the same of a volume of Acta with these holdings.
+fn read_holdings(holdings: Str, published: Str) -> List<Text>? {
+  text = "{header}a,Acta,\"{holdings}\",good,9\n"
+  found = read_plainly(text, published)
+  expect (holdings, read_in_pieces(text, published: published)) == (holdings, found)
+  found
+}
+
+// The ways that people cite one issue, whether or not README.md allows them.
+fn citations(volume: Int, number: Int, year: Int) -> List<Text> {
+  [
+    "v.{volume}:no.{number} ({year})",
+    "v.{volume}({year}):{number}",
+    "v.{volume}({number})",
+    "Vol. {volume} ({number})",
+    "v.{volume}({number}) ({year})",
+    "v.{volume} ({year}) ({number})",
+    "v.{volume} ({year}:{number})",
+    "v.{volume} ({year}-{number})",
+    "v.{volume} ({year}, {number})",
+    "v.{volume} ({year}/{number.zero_pad(2)})",
+    "v.{volume} ({number}/{year})",
+    "v.{volume}/{number}",
+    "v.{volume}/{number} ({year})",
+    "v.{volume}.{number}",
+    "v.{volume} {number}",
+    "v.{volume}, no.{number}",
+  ]
+}
+
+test "however one issue is cited, it's refused or read as just that issue" (seed: u64) {
+  var rng = random.new(seed)
+
+  // A weekly that numbers its issues straight through passes the numbers that look like years.
+  first = [1, 1, 80, 990, 1590, 1900 + rng.below(200), 9860][rng.below(7)]
+  published = "title,volumes,issues\nActa,v.1-120,no.{first}-{first + 25}\n"
+  (volume, number, year) = (1 + rng.below(20), first + rng.below(26), 1665 + rng.below(400))
+  just_that = read_holdings("v.{volume}:no.{number}", published)
+  expect just_that is not none
+
+  // In 2005/06, the standard way to write two years, nothing could show that no.6 was meant.
+  if number == (year + 1) % 100 { return }
+  for cited in citations(volume, number, year) {
+    expect (cited, read_holdings(cited, published) else just_that) == (cited, just_that)
+  }
+}
+
+test "a whole volume may have any year that isn't one of its issues" (seed: u64) {
+  var rng = random.new(seed)
+  (year, first) = (1665 + rng.below(400), [1, 1600, 9860][rng.below(3)])
+  published = "title,volumes,issues\nActa,v.1-9,no.{first}-{first + 25}\n"
+  whole = read_holdings("v.3", published)
+  expect whole is not none
+  next = year + 1
+  for date in ["{year}", "{year}-{next}", "{year}/{next}", "{year}/{(next % 100).zero_pad(2)}"] {
+    expect (date, read_holdings("v.3 ({date})", published)) == (date, whole)
+  }
 }
