@@ -33,6 +33,10 @@
   again has to be a title of its own.
 - `v.3, no.4` is refused, since it could mean one issue or a whole volume and more. So is a whole
   volume whose date names months.
+- A volume's date has only years from 1600 to 2099, and two digits after a slash have to be the next
+  year. So `v.381(9860)` and `v.5 (1990/06)`, which cite one issue, are refused.
+- `v.30/31` is a combined volume. But that form, or a whole volume with a date, is refused if the
+  second number or a year is also one of that volume's issues, as in `v.3/7` or `v.147(1990)`.
 - Captions may be `v`, `vol`, `no` or `nr`, in any case, with or without a period. A semicolon in a
   statement does the same as a comma.
 - Cells may be separated by commas, semicolons, tabs or bars. Blank rows are skipped.

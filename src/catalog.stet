@@ -142,8 +142,9 @@ pub fn add_volume(edit packer: Packer, row: [Text], columns: Columns, titles: Ti
   name = filled(trimmed(row, columns.title), "title")
   title = titles.find(name) else fail BadRow { message: "title: {name} isn't in the titles file" }
 
-  ranges = read_ranges(trimmed(row, columns.holdings), "holdings")
-  issues = titles.journals[title].numbering.expand(ranges) catch numbering.NumberingError(e) {
+  published = titles.journals[title].numbering
+  ranges = read_ranges(trimmed(row, columns.holdings), "holdings", published)
+  issues = published.expand(ranges) catch numbering.NumberingError(e) {
     fail BadRow { message: "holdings: {e.message()}" }
   }
 
@@ -177,8 +178,8 @@ pub fn add_volume(edit packer: Packer, row: [Text], columns: Columns, titles: Ti
 
 fn read_width(text: Str) -> Width? { Width.of(try volume.Millimeters.read(text)) }
 
-fn read_ranges(text: Str, column: Str) -> List<Range> {
-  statement.parse(text) catch e { fail BadRow { message: "{column}: {e.message}" } }
+fn read_ranges(text: Str, column: Str, published: read Numbering? = none) -> List<Range> {
+  statement.parse(text, published) catch e { fail BadRow { message: "{column}: {e.message}" } }
 }
 
 pub fn read_header(text: Str, separator: csv.Separator) -> csv.Reader {

@@ -108,6 +108,13 @@ test "an issue that's cited after its volume isn't taken for the whole volume" {
   expect read_volumes("{header}a,{cells},good,4,\n", titles) fails BadRecords { .. }
 }
 
+test "staff are told how to mend a statement that could mean two things" {
+  expect volume_problems(header + "a,Acta,v.1/2,good,9,\n") == [
+    "2: holdings: 2 could be an issue of v.1, so write v.1:no.2 if it is, "
+      + "or else the volumes alone, as in v.3 or v.3-4",
+  ]
+}
+
 test "a width has to be above 0, in tenths" {
   width = each("", "0", "-3", "4.25", "4cm", "429496729.6", "99999999999999999999")
   expect volume_problems(header + "a,Acta,v.1,good,{width},")

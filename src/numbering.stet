@@ -219,6 +219,10 @@ pub spec fn issues_below(spans: [Span], end: Int) -> Int {
 // The issues of one volume: the first one's position and number, and how many there are.
 pub data Run { start: Size, first_issue: u32, size: u32 }
 
+pub inline fn Run.has(self, number: Int) -> Bool {
+  @first_issue <= number < Int(@first_issue) + @size
+}
+
 // Returns none if the volume wasn't published.
 pub inline fn Numbering.run_of(self, volume: Int) -> Run? {
   claim every era in @eras {
@@ -236,6 +240,12 @@ pub inline fn Numbering.run_of(self, volume: Int) -> Run? {
 
   if volume <= @first.last_volume { return @first.run_of(volume) }
   (try @eras.get(@eras.partition_point(era => era.last_volume < volume))).run_of(volume)
+}
+
+pub inline fn Numbering.has_issue(self, volume: Int, number: Int) -> Bool {
+  claim result == @is_published(Citation { volume, number })
+
+  @run_of(volume) is some(run) and run.has(number)
 }
 
 inline fn Era.run_of(self, volume: Int) -> Run? {
@@ -287,9 +297,7 @@ fn Numbering.locate(self, point: Point) -> Span {
 
   run = @run_of(point.volume) else fail NumberingError.not_published(point)
   issue = point.issue else return Span { start: run.start, end: run.start + run.size }
-  if not (run.first_issue <= issue < Int(run.first_issue) + run.size) {
-    fail NumberingError.not_published(point)
-  }
+  if not run.has(issue) { fail NumberingError.not_published(point) }
 
   position = run.start + (issue - run.first_issue)
   Span { start: position, end: position + 1 }

@@ -3,6 +3,7 @@
 // Anything that isn't understood is refused. Skipping a note such as "(lacks no.3)" would count a
 // copy that isn't on the shelf.
 import scan
+import ./numbering { Numbering }
 
 // The volume of an issue that has only a number. It sorts before every numbered volume.
 pub const no_volume = -1
@@ -33,12 +34,13 @@ fn is_in_order(first: Point, last: Point) -> Bool {
   (Int(first.volume), first.issue else 0) <= (Int(last.volume), last.issue else u32.max_value())
 }
 
-pub fn parse(statement: Str) -> List<Range> {
+// Given what was `published`, it also refuses a whole volume that could be a citation of one issue.
+pub fn parse(statement: Str, published: read Numbering? = none) -> List<Range> {
   text = statement.lower_ascii().replace("–", "-")
   var scanner = scan.new(text), ranges = List<Range>()
   loop {
-    from = read_unit(edit scanner, ranges.last()?.last)
-    to = if scanner.eat_token("-") { read_unit(edit scanner, from.last) } else { from }
+    from = read_unit(edit scanner, ranges.last()?.last, published)
+    to = if scanner.eat_token("-") { read_unit(edit scanner, from.last, published) } else { from }
     if to != from { _ = range_of(from.last, to.first) }
     ranges.push(range_of(from.first, to.last))
 
@@ -59,8 +61,8 @@ fn range_of(first: Point, last: Point) -> Range {
 
 // Reads one volume or issue, which is a range because it may be a combined one, such as "no.7/8".
 // A number with no caption continues at the level of `previous`.
-fn read_unit(edit scanner: scan.Scanner, previous: Point?) -> Range {
-  if eat_caption(edit scanner, ["vol", "v"]) { return read_volume(edit scanner) }
+fn read_unit(edit scanner: scan.Scanner, previous: Point?, published: read Numbering?) -> Range {
+  if eat_caption(edit scanner, ["vol", "v"]) { return read_volume(edit scanner, published) }
 
   before = previous else {
     if not eat_issue_caption(edit scanner) { fail expected(scanner, "v. or no.") }
@@ -68,7 +70,9 @@ fn read_unit(edit scanner: scan.Scanner, previous: Point?) -> Range {
   }
 
   // "v.3, no.4" is refused here, since catalogers use it to mean one issue and not all of v.3.
-  if before.issue is none or is_at_volume_and_issue(scanner) { return read_volume(edit scanner) }
+  if before.issue is none or is_at_volume_and_issue(scanner) {
+    return read_volume(edit scanner, published)
+  }
 
   _ = eat_issue_caption(edit scanner)
   read_issue(edit scanner, before.volume)
@@ -86,27 +90,44 @@ fn is_at_volume_and_issue(scanner: scan.Scanner) -> Bool {
   ahead.eat_token(":")
 }
 
-fn read_volume(edit scanner: scan.Scanner) -> Range {
-  (first, last) = read_combined(edit scanner, "a volume number")
-  skip_date(edit scanner, may_name_months: false)
+fn read_volume(edit scanner: scan.Scanner, published: read Numbering?) -> Range {
+  (first, second) = read_combined(edit scanner, "a volume number")
+  var later_numbers = read_volume_date(edit scanner)
 
+  last = second else first
   if first == last {
     has_colon = scanner.eat_token(":")
     if eat_issue_caption(edit scanner) or has_colon { return read_issue(edit scanner, first) }
+  }
+
+  // "v.3/7" and "v.147(1990)" are also ways to cite one issue.
+  if second is not none { later_numbers.push(last) }
+  for number in later_numbers {
+    for volume in [first, last] {
+      if published?.has_issue(volume, number) == true {
+        fail Unreadable {
+          message: "{number} could be an issue of v.{volume}, so write v.{volume}:no.{number} "
+            + "if it is, or else the volumes alone, as in v.3 or v.3-4",
+        }
+      }
+    }
   }
 
   range_of(Point { volume: first, issue: none }, Point { volume: last, issue: none })
 }
 
 fn read_issue(edit scanner: scan.Scanner, volume: Int) -> Range {
-  (first, last) = read_combined(edit scanner, "an issue number")
-  skip_date(edit scanner, may_name_months: true)
-  range_of(Point { volume, issue: first }, Point { volume, issue: last })
+  (first, second) = read_combined(edit scanner, "an issue number")
+  if read_date(edit scanner) is some(date) and not is_issue_date(date) {
+    fail Unreadable { message: "({date}) isn't a date" }
+  }
+
+  range_of(Point { volume, issue: first }, Point { volume, issue: second else first })
 }
 
-fn read_combined(edit scanner: scan.Scanner, what: Str) -> (u32, u32) {
+fn read_combined(edit scanner: scan.Scanner, what: Str) -> (u32, u32?) {
   first = read_number(edit scanner, what)
-  (first, if scanner.eat_token("/") { read_number(edit scanner, what) } else { first })
+  (first, if scanner.eat_token("/") { some(read_number(edit scanner, what)) } else { none })
 }
 
 fn read_number(edit scanner: scan.Scanner, what: Str) -> u32 {
@@ -129,31 +150,51 @@ fn eat_caption(edit scanner: scan.Scanner, spellings: [Str]) -> Bool {
   false
 }
 
-// Passes over a date in parentheses, which has to have a year, so that "v.5(3)" isn't taken for all
-// of v.5. For the same reason, only an issue's date may name months: "v.5 (1990:Jan.-June)" is half
-// a volume.
-fn skip_date(edit scanner: scan.Scanner, may_name_months: Bool) {
-  if not scanner.eat_token("(") { return }
+// Returns what's in the parentheses, if they come next.
+fn read_date(edit scanner: scan.Scanner) -> Text? {
+  if not scanner.eat_token("(") { return none }
 
-  date = scanner.eat_until(')')
+  date: Text = scanner.eat_until(')')
   if not scanner.eat(")") { fail expected(scanner, "a closing parenthesis") }
-  if is_years(date) or (may_name_months and is_issue_date(date)) { return }
-
-  wanted = if may_name_months { "a date" } else { "a year or a range of years" }
-  fail Unreadable { message: "({date}) isn't {wanted}" }
+  date
 }
 
-// Accepts "1990", "1990-1992" and "1990/91".
-fn is_years(date: Str) -> Bool {
-  var scanner = scan.new(date)
+// Returns the years in a volume's date, if it has one. It may have nothing else, since "v.5(3)" is
+// one issue and "v.5 (1990:Jan.-June)" is half a volume.
+fn read_volume_date(edit scanner: scan.Scanner) -> List<u32> {
+  date = read_date(edit scanner) else return []
+  years_in(date) else fail Unreadable {
+    message: "({date}) isn't a year or a range of years, such as 1990, 1990/91 or 1990-1992",
+  }
+}
+
+// Two digits can only stand for the next year, since "1990/06" is a month or an issue.
+fn years_in(date: Str) -> List<u32>? {
+  var scanner = scan.new(date), years = List<u32>()
   loop {
-    if scanner.eat_word(digits).size != 4 { return false }
-    if scanner.eat_token("/") and scanner.eat_word(digits).size is not 2 | 4 { return false }
+    year = try year_of(scanner.eat_word(digits))
+    years.push(year)
+    if scanner.eat_token("/") {
+      second = scanner.eat_word(digits)
+      if second != ((year + 1) % 100).zero_pad(2) { years.push(try year_of(second)) }
+    }
+
     if not (scanner.eat_token("-") or scanner.eat_token(",")) {
-      return scanner.skip_to_token() is none
+      return if scanner.skip_to_token() is none { years } else { none }
     }
   }
 }
+
+fn year_of(written: Str) -> u32? {
+  if written.size == 4 and written.to_int() is some(number) and is_year(number) {
+    return u32(number)
+  }
+
+  none
+}
+
+// The first periodicals came out in the 1600s. Other numbers are issues, as in "v.381(9860)".
+pub inline fn is_year(number: Int) -> Bool { 1600 <= number < 2100 }
 
 // Accepts numbers, months and seasons, if there's a year among them.
 fn is_issue_date(date: Str) -> Bool {

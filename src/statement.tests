@@ -37,10 +37,13 @@ test "spelling, spaces and dates don't matter" {
 }
 
 test "what could be read as more than is held is refused" {
-  expect reading("v.3 (lacks no.2)") == "(lacks no.2) isn't a year or a range of years"
+  not_years = "isn't a year or a range of years, such as 1990, 1990/91 or 1990-1992"
+  expect reading("v.3 (lacks no.2)") == "(lacks no.2) {not_years}"
   expect reading("v.3:no.1-6 (1990 lacks 2)") == "(1990 lacks 2) isn't a date"
-  expect reading("v.5(3)") == "(3) isn't a year or a range of years"
-  expect reading("v.5 (1990:Jan.-June)") == "(1990:jan.-june) isn't a year or a range of years"
+  expect reading("v.5(3)") == "(3) {not_years}"
+  expect reading("v.381(9860)") == "(9860) {not_years}"
+  expect reading("v.5 (1990/06)") == "(1990/06) {not_years}"
+  expect reading("v.5 (1990:Jan.-June)") == "(1990:jan.-june) {not_years}"
   expect reading("v.3, no.4") == `expected a volume number at "no.4"`
   expect reading("v.3-") == "expected a volume number at the end"
   expect reading("v.1-3:no.1-6") == `expected a comma or the end at "-6"`

@@ -3,7 +3,7 @@
 // It gives up on any other, including every one that's wrong. The module statement has the whole
 // grammar, and this must agree with it wherever it doesn't give up.
 import ./numbering { Numbering, Run, Span, add_span }
-import ./statement { no_volume, parts_of_year }
+import ./statement { is_year, no_volume, parts_of_year }
 import ./words { first_bytes, is_digits, read_digits, small_letters, word_of }
 
 // Replaces `spans` with the issues in `text[start..end]`, or returns false. The byte at `end` is a
@@ -47,9 +47,7 @@ pub simd fn expand(
     if is_volume | (not is_in_issues) | (text[at] == ':') {
       if is_issue { return false }
       run = published.run_of(number) else return false
-      if may_start_date(text[at]) and not skip_date(text, edit at, end, may_name_months: false) {
-        return false
-      }
+      if may_start_date(text[at]) and not skip_years(text, edit at, end, run) { return false }
 
       gap = at
       is_in_issues = text[at] == ':'
@@ -83,9 +81,7 @@ pub simd fn expand(
         return false
       }
 
-      if may_start_date(text[at]) and not skip_date(text, edit at, end, may_name_months: true) {
-        return false
-      }
+      if may_start_date(text[at]) and not skip_date(text, edit at, end) { return false }
 
       (first, last) = (first + number - run.first_issue, first + last_number - run.first_issue)
     }
@@ -126,8 +122,38 @@ inline fn past_period(word: u64, letters: Int) -> Int {
 
 inline fn may_start_date(byte: u8) -> Bool { (byte == ' ') | (byte == '(') }
 
-// Passes over a date, if there's one next. Returns false if it isn't a usual one.
-inline fn skip_date(text: [u8], edit at: Size, end: Size, may_name_months: Bool) -> Bool {
+// Passes over a volume's date, if there's one next. Returns false if it isn't a usual one.
+inline fn skip_years(text: [u8], edit at: Size, end: Size, volume: Run) -> Bool {
+  open = at + Int(text[at] == ' ')
+  if text[open] != '(' { return true }
+
+  at = open + 1
+  var year = read_year(text, edit at, volume) else return false
+  if text[at] == '-' {
+    at += 1
+    year = read_year(text, edit at, volume) else return false
+  }
+
+  if text[at] == '/' {
+    at += 1
+    start = at
+    if read_digits(text, edit at) != (year + 1) % 100 or at != start + 2 { return false }
+  }
+
+  if text[at] != ')' { return false }
+  at += 1
+  at <= end
+}
+
+// Returns none unless it's a year that can't be one of the volume's issues.
+inline fn read_year(text: [u8], edit at: Size, volume: Run) -> Int? {
+  start = at
+  year = try read_digits(text, edit at)
+  if at == start + 4 and is_year(year) and not volume.has(year) { year } else { none }
+}
+
+// The same as `skip_years`, for an issue's date.
+inline fn skip_date(text: [u8], edit at: Size, end: Size) -> Bool {
   open = at + Int(text[at] == ' ')
   if text[open] != '(' { return true }
 
@@ -135,14 +161,8 @@ inline fn skip_date(text: [u8], edit at: Size, end: Size, may_name_months: Bool)
   if not is_digits(date.load_le32(1)) { return false }
   close = 5 + 5 * Int((date[5] == '-') & is_digits(date.load_le32(6)))
   at = open + close
-  if date[close] != ')' {
-    if may_name_months {
-      if not skip_months(text, edit at, end) { return false }
-    } else if date[close] == '/' and date[close + 1].is_digit() and date[close + 2].is_digit() {
-      at += 3
-    }
-
-    if text[at] != ')' { return false }
+  if date[close] != ')' and not (skip_months(text, edit at, end) and text[at] == ')') {
+    return false
   }
 
   at += 1

@@ -5,6 +5,7 @@ const sample_numbering = Numbering([
   Pattern { first_volume: no_volume, last_volume: no_volume, first_issue: 1, last_issue: 20 },
   Pattern { first_volume: 1, last_volume: 3, first_issue: 1, last_issue: 12 },
   Pattern { first_volume: 5, last_volume: 1990, first_issue: 2, last_issue: 4 },
+  Pattern { first_volume: 1991, last_volume: 1991, first_issue: 1985, last_issue: 1997 },
 ])
 
 fn expanded_quickly(written: Str, after: Str = ",") -> List<Span>? {
@@ -14,7 +15,7 @@ fn expanded_quickly(written: Str, after: Str = ",") -> List<Span>? {
 }
 
 fn expanded_plainly(written: Str) -> List<Span>? {
-  sample_numbering.expand(statement.parse(written)) catch _ { none }
+  sample_numbering.expand(statement.parse(written, sample_numbering)) catch _ { none }
 }
 
 const usual_statements: List<Text> = [
@@ -37,6 +38,7 @@ const usual_statements: List<Text> = [
   "v.2:3 (1990:Sept. 3, 1990),5-3:1 (1990-1991)",
   "v.1990:no.2 (2001:Winter)",
   "v.1:no.1-4,4-5",
+  "v.1991 (1983-1984/85)",
 ]
 
 test "the usual statements aren't given up on" {
@@ -151,7 +153,7 @@ test "both readers find just the issues that a statement was written from" (seed
       from = if rng.below(5) == 0 { 0 } else { min(last, listed_issues.size - 1) }
     }
 
-    spans = listed_numbering.expand(statement.parse(writer.text))
+    spans = listed_numbering.expand(statement.parse(writer.text, listed_numbering))
     found = List.filled_by(is_held.size, at => spans.any(span => span.start <= at < span.end))
     expect (writer.text, found) == (writer.text, is_held)
 

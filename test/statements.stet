@@ -9,6 +9,7 @@ const published = Numbering([
   Pattern { first_volume: no_volume, last_volume: no_volume, first_issue: 1, last_issue: 20 },
   Pattern { first_volume: 1, last_volume: 3, first_issue: 1, last_issue: 12 },
   Pattern { first_volume: 11, last_volume: 1990, first_issue: 2, last_issue: 3 },
+  Pattern { first_volume: 11990, last_volume: 11990, first_issue: 1985, last_issue: 1997 },
 ])
 
 // These leave the fast reader in each of its states.
@@ -40,7 +41,7 @@ fn Trial.go_on(edit self, start: Size, token: Str, tokens_left: Int) {
 }
 
 fn expanded_plainly(written: Str) -> List<Span>? {
-  published.expand(statement.parse(written)) catch _ { none }
+  published.expand(statement.parse(written, published)) catch _ { none }
 }
 
 fn main() {
