@@ -61,6 +61,12 @@ test "nor is one whose barcode only differs in what can't be seen" {
     == ["3: barcode: {again} is already on line 2"]
 }
 
+test "nor is one that was both typed from its label and scanned" {
+  again = each("39015012", "3  9015 012", "3\t9015\t012")
+  expect volume_problems(header + "3 9015 012,Acta,v.1,good,9,\n{again},Acta,v.1,good,9,\n")
+    == ["3: barcode: {again} is already on line 2"]
+}
+
 test "a barcode that can't be seen at all is blank" {
   expect volume_problems(header + "\u{200b},Acta,v.1,good,9,\n") == ["2: barcode: it's blank"]
 }
