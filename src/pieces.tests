@@ -138,6 +138,36 @@ test "a barcode that's used twice is noticed, however it's written" {
   expect read_in_pieces("{header}{first},Acta,v.1,good,9\n{second},Acta,v.2,good,9\n") is none
 }
 
+// Writes a barcode's characters in either case, with anything between them that leaves no ink.
+fn respelled(edit rng: random.Rng, barcode: Str) -> Text {
+  gaps: List<Text> = if rng.below(2) == 0 {
+    [" ", "  "]
+  } else {
+    ["\t", "\n", "\u{a0}", "\u{2009}", "\u{3000}", "\u{200b}", "\u{ad}", "\u{feff}"]
+  }
+
+  var written = ""
+  for char in barcode.chars {
+    if rng.below(6) == 0 { written.add(pick(edit rng, gaps)) }
+    written.add(pick(edit rng, ["{char}", "{char}".upper_ascii()]))
+  }
+
+  written
+}
+
+test "two rows are one copy just when their barcodes have the same characters" (seed: u64) {
+  var rng = random.new(seed)
+  characters: List<Text> = ["0", "1", "9", "a", "i", "d", "k", "-", ".", "_"]
+  barcode = List.filled_by(1 + rng.below(36), _ => pick(edit rng, characters)).join("")
+  for other in [barcode, barcode + pick(edit rng, characters)] {
+    text = header
+      + "\"{respelled(edit rng, barcode)}\",Acta,v.1,good,9\n"
+      + "\"{respelled(edit rng, other)}\",Acta,v.1,good,9\n"
+    expect (text, read_plainly(text) is none) == (text, other == barcode)
+    expect (text, read_in_pieces(text) is none) == (text, other == barcode)
+  }
+}
+
 test "a row that's longer than a block is left to the other reader" {
   expect read_in_pieces("{header}{"x".repeat(500)},Acta,v.1,good,9\n") is none
 }
