@@ -8,8 +8,9 @@
   withdrawal can't be undone, so every volume that holds such an issue stays.
 - **How many copies are required, and which grades are sound?** The spec gives neither. The number
   has no default and has to be given. Good and excellent are sound, unless staff say otherwise.
-- **Is `3 9015 012` the same barcode as `39015012`?** The spec doesn't say how barcodes are written.
-  They're taken as two copies, so a copy that's listed in both forms would be counted twice.
+- **Are `0012345` and `12345` the same barcode, or `A-12` and `A12`?** The spec doesn't say how
+  barcodes are written. Spaces are ignored, but zeros and punctuation count, since they may tell two
+  branches' copies apart. So a copy that's listed in both of those forms would be counted twice.
 - **Which copies should stay?** The ones that take the least shelf, and then those in better
   condition. So a thin good copy stays in place of a thick excellent one.
 
@@ -25,7 +26,7 @@
 
 ## Other rules
 - Titles and barcodes are compared without regard to case or to spaces at either end. A barcode may
-  appear only once, even under different titles.
+  appear only once, even under different titles, and spaces inside it make no difference either.
 - In barcodes and the names of columns, characters that can't be seen or printed are ignored too, and
   every kind of space is the same. A barcode that has nothing else is blank.
 - A volume that has an issue which the titles file doesn't list is a bad record.

@@ -27,7 +27,7 @@ pub spec fn is_simple_text(barcode: [u8]) -> Bool {
 spec fn is_alphanumeric(byte: u8) -> Bool { byte is 'a'..='z' | 'A'..='Z' | '0'..='9' }
 
 // Whether `text[start..end]` has nothing to trim, unquote, escape or replace, and its key is just
-// its small letters. There must be 32 bytes from `start` on.
+// its small letters without any spaces. There must be 32 bytes from `start` on.
 pub inline fn is_simple(text: [u8], start: Size, end: Size) -> Bool {
   claim result == (start <= end <= start + longest_simple and is_simple_text(text[start..end]))
 
@@ -67,7 +67,7 @@ pub inline fn is_simple(text: [u8], start: Size, end: Size) -> Bool {
 }
 
 // Hashes `text[start..end]`, which 16 more bytes must follow. The case of ASCII letters is ignored.
-pub inline fn hash(text: [u8], start: Size, end: Size) -> u64 {
+inline fn hash(text: [u8], start: Size, end: Size) -> u64 {
   require start <= end <= text.size
   claim result == hash_of(text[start..end])
 
@@ -89,24 +89,46 @@ pub inline fn hash(text: [u8], start: Size, end: Size) -> u64 {
   }
 }
 
-// The hash of a barcode's key. A simple one is its own key, but for its case.
+// The hash of a barcode's key. A simple one is its own key, but for its case and its spaces.
 pub spec fn fingerprint_of(barcode: [u8], is_simple_one: Bool) -> u64 {
   opaque
   hash_of(
-    if is_simple_one or barcode.size > Size.max_items() { barcode } else { key_of(barcode).bytes }
+    if is_simple_one or barcode.size > Size.max_items() {
+      barcode.filter(byte => byte != ' ')
+    } else {
+      key_of(barcode).bytes
+    }
   )
 }
 
 pub fn fingerprint(barcode: [u8], is_simple_one: Bool) -> u64 {
   claim result == fingerprint_of(barcode, is_simple_one)
 
-  var key = if is_simple_one { copy barcode } else { key_of(barcode).into_bytes() }
-  size = key.size
-  key.grow_by(16, 0)
-  hash(key, 0, size)
+  var bytes = if is_simple_one {
+    barcode.filter(byte => byte != ' ')
+  } else {
+    key_of(barcode).into_bytes()
+  }
+
+  size = bytes.size
+  bytes.grow_by(16, 0)
+  hash(bytes, 0, size)
 }
 
-fn key_of(barcode: [u8]) -> Text { spelling.key(barcode.utf8_lossy()) }
+// The same for a simple barcode at `text[start..end]`. 16 more bytes must follow it.
+pub inline fn simple_fingerprint(text: [u8], start: Size, end: Size) -> u64 {
+  require start <= end <= text.size
+  claim result == fingerprint_of(text[start..end], true)
+
+  barcode = text[start..end]
+  if barcode.has(' ') { fingerprint(barcode, true) } else { hash(text, start, end) }
+}
+
+// Two barcodes name the same copy if they have the same key. A label has spaces that a scanner
+// leaves out.
+pub fn key(barcode: Str) -> Text { spelling.key(barcode).replace(" ", "") }
+
+fn key_of(barcode: [u8]) -> Text { key(barcode.utf8_lossy()) }
 
 inline fn mix(mixed: u64, low: u64, high: u64) -> u64 {
   stir(stir(mixed ^ low ^ 0xa076_1d64_78bd_642f) ^ high ^ 0xe703_7ed1_a0b4_28db)

@@ -1,5 +1,4 @@
 import ./printing { CellForms, cell_forms, new_sheet, printable }
-import ./spelling
 
 fn padded(barcode: Str) -> List<u8> { concat([barcode, "a".repeat(longest_simple)]) }
 
@@ -10,7 +9,7 @@ fn expect_safe_if_simple(barcode: Str) {
   expect cell_forms(barcode) == CellForms { usual: barcode, quoted: "\"{barcode}\"" }
   sheet.write_row(["a", barcode, "{barcode} + {barcode}"])
   expect sheet.take_text() == "\"a\",\"{barcode}\",\"{barcode} + {barcode}\"\n"
-  expect printable(barcode) == barcode and spelling.key(barcode) == barcode.lower_ascii()
+  expect printable(barcode) == barcode and key(barcode) == barcode.lower_ascii().replace(" ", "")
 }
 
 test "a simple barcode is printed as it is, whichever bytes are in it" {

@@ -108,7 +108,7 @@ pub fn read_volumes(text: Str, titles: Titles) -> List<Piece> {
   var barcode_lines = Map<Text, Size>(), columns: Columns? = none
   each_row(text, ["barcode", "title", "holdings", "condition", "width_mm"], row => {
     barcode = filled(cell(row, "barcode"), "barcode")
-    first_line = barcode_lines.get_or_insert(spelling.key(barcode), row.line)
+    first_line = barcode_lines.get_or_insert(barcodes.key(barcode), row.line)
     if first_line != row.line {
       fail BadRow { message: "barcode: {barcode} is already on line {first_line}" }
     }
@@ -136,7 +136,7 @@ pub fn add_volume(edit packer: Packer, row: [Text], columns: Columns, titles: Ti
 
   barcode = trimmed(row, columns.barcode)
   if not barcode.bytes.any(byte => byte.is_digit() or byte.is_letter()) {
-    _ = filled(spelling.key(barcode), "barcode")
+    _ = filled(barcodes.key(barcode), "barcode")
   }
 
   name = filled(trimmed(row, columns.title), "title")

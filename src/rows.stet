@@ -221,7 +221,7 @@ inline fn RowReader.read_usual_row(edit self, text: [u8], ends: [u16], known_tit
     place.end,
   ) else @add_branch(text[place.start..place.end])
 
-  @hashes.push(barcodes.hash(text, barcode.start, barcode.end))
+  @hashes.push(barcodes.simple_fingerprint(text, barcode.start, barcode.end))
 
   // allow(slow-guard): a volume has few spans, and this checks what the fast reader made of them.
   @packer.add(title, Volume {

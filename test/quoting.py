@@ -21,15 +21,18 @@ def spellings(alphabet, sizes):
 
 
 def barcode_lists():
-    """A depot can't have two barcodes that differ only in case, so those go in different lists."""
+    """A depot can't have two barcodes that differ only in case or spaces, so those go in different lists."""
     barcodes = spellings(ALL, [1, 2]) + spellings(NEARLY_SIMPLE, [3]) + spellings("aE1 -./:", [4, 5])
     barcodes += WORDS + ["7" * size + end for size in range(6, 34) for end in ["", "-1", " -1"]]
     lists, seen = collections.defaultdict(list), collections.Counter()
     for barcode in dict.fromkeys(barcodes):
         if barcode == barcode.strip():
-            lists[seen[barcode.lower()]].append(barcode)
-            seen[barcode.lower()] += 1
-    return lists.values()
+            key = barcode.lower().replace(" ", "")
+            lists[seen[key]].append(barcode)
+            seen[key] += 1
+
+    # A depot has whole titles of two or three volumes, and would leave out any that were left over.
+    return [each + [f"filler{at}" for at in range(-len(each) % 6)] for each in lists.values()]
 
 
 def run(volumes, *command):
