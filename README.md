@@ -125,7 +125,8 @@ general one does.
 - When the fast reader takes a usual row, the volume has the barcode, grade, width and mark to keep
   that its cells give. A title that's found by its exact spelling is the right one (src/rows.stet).
 - The fast reader never lists two volumes whose barcodes have the same hash. So it can't miss a
-  barcode that's repeated, in any case if it's a simple one such as `C101` (src/pieces.stet).
+  barcode that's repeated exactly, or with other capitals or spaces if both forms are simple, as
+  `C101` and `c 101` are (src/pieces.stet).
 - Each title is handed just the volumes that were packed for it, each once, with the same barcode,
   issues, grade, width and mark to keep (src/depot.stet).
 

@@ -24,6 +24,10 @@ pub spec fn is_simple_text(barcode: [u8]) -> Bool {
     }
 }
 
+pub spec fn is_simple_barcode(barcode: [u8]) -> Bool {
+  barcode.size <= longest_simple and is_simple_text(barcode)
+}
+
 spec fn is_alphanumeric(byte: u8) -> Bool { byte is 'a'..='z' | 'A'..='Z' | '0'..='9' }
 
 // Whether `text[start..end]` has nothing to trim, unquote, escape or replace, and its key is just
@@ -90,10 +94,10 @@ inline fn hash(text: [u8], start: Size, end: Size) -> u64 {
 }
 
 // The hash of a barcode's key. A simple one is its own key, but for its case and its spaces.
-pub spec fn fingerprint_of(barcode: [u8], is_simple_one: Bool) -> u64 {
+pub spec fn fingerprint_of(barcode: [u8]) -> u64 {
   opaque
   hash_of(
-    if is_simple_one or barcode.size > Size.max_items() {
+    if is_simple_barcode(barcode) or barcode.size > Size.max_items() {
       barcode.filter(byte => byte != ' ')
     } else {
       key_of(barcode).bytes
@@ -102,7 +106,8 @@ pub spec fn fingerprint_of(barcode: [u8], is_simple_one: Bool) -> u64 {
 }
 
 pub fn fingerprint(barcode: [u8], is_simple_one: Bool) -> u64 {
-  claim result == fingerprint_of(barcode, is_simple_one)
+  proved require is_simple_one == is_simple_barcode(barcode)
+  claim result == fingerprint_of(barcode)
 
   var bytes = if is_simple_one {
     barcode.filter(byte => byte != ' ')
@@ -118,7 +123,8 @@ pub fn fingerprint(barcode: [u8], is_simple_one: Bool) -> u64 {
 // The same for a simple barcode at `text[start..end]`. 16 more bytes must follow it.
 pub inline fn simple_fingerprint(text: [u8], start: Size, end: Size) -> u64 {
   require start <= end <= text.size
-  claim result == fingerprint_of(text[start..end], true)
+  proved require is_simple_barcode(text[start..end])
+  claim result == fingerprint_of(text[start..end])
 
   barcode = text[start..end]
   if barcode.has(' ') { fingerprint(barcode, true) } else { hash(text, start, end) }

@@ -131,7 +131,7 @@ pub fn add_volume(edit packer: Packer, row: [Text], columns: Columns, titles: Ti
     packer.listed().last() is some(added)
       and packer.listed() == old packer.listed() + [added]
       and (not added.has_simple_barcode or barcodes.is_simple_text(added.barcode))
-      and result == barcodes.fingerprint_of(added.barcode, added.has_simple_barcode)
+      and result == barcodes.fingerprint_of(added.barcode)
   }
 
   barcode = trimmed(row, columns.barcode)

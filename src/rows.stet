@@ -46,7 +46,7 @@ pub type RowReader {
   }
 
 pub spec fn fingerprints(listed: [Facts]) -> [u64] {
-  listed.map(facts => barcodes.fingerprint_of(facts.barcode, facts.has_simple_barcode))
+  listed.map(facts => barcodes.fingerprint_of(facts.barcode))
 }
 
 pub fn RowReader.new(

@@ -45,8 +45,18 @@ proof fn is_folded_word(text: [u8], start: Size, end: Size, at: Size) {
       | (u64(byte_of(word, 7)) << 56) by bits
 }
 
+// Simple barcodes that differ only in case and in their spaces have the same fingerprint.
+pub proof fn case_and_spaces_are_ignored(a: [u8], b: [u8]) {
+  require is_simple_barcode(a), is_simple_barcode(b)
+  require a.filter(byte => byte != ' ').map(byte => byte.lower_ascii())
+    == b.filter(byte => byte != ' ').map(byte => byte.lower_ascii())
+  claim fingerprint_of(a) == fingerprint_of(b)
+
+  case_is_ignored(a.filter(byte => byte != ' '), b.filter(byte => byte != ' '))
+}
+
 // Barcodes that differ only in the case of ASCII letters have the same hash.
-pub proof fn case_is_ignored(a: [u8], b: [u8]) {
+proof fn case_is_ignored(a: [u8], b: [u8]) {
   require a.size == b.size, every at, byte in a { byte.lower_ascii() == b[at].lower_ascii() }
   claim hash_of(a) == hash_of(b)
 
