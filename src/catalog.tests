@@ -135,6 +135,24 @@ test "a file that isn't the table that's expected is refused" {
     == ["2: a row has a different number of cells than the header"]
 }
 
+test "blank rows and other columns are ignored, whatever they look like" {
+  row = "a,Acta,v.1,good,9,"
+  text = each(
+    "{header}  \n{row}\n",
+    "{header},,\n{row}\n",
+    ",,,,,\n{header}{row}\n",
+    "note,Note,{header},,{row}\n",
+  )
+  expect volume_problems(text).is_empty()
+}
+
+test "a comma without quotes doesn't hide the bad rows after it" {
+  expect volume_problems(header + "a,Acta,v.1:no.1,3,good,9,\nb,Acta,v.2:no.1,3,good,9,\n") == [
+    "2: a row has a different number of cells than the header",
+    "3: a row has a different number of cells than the header",
+  ]
+}
+
 test "every bad title is reported" {
   expect title_problems(
     "A,v.1:no.2,no.1\nB,v.1,v.1\nC,v.1,no.1-v.2:no.3\nD,v.1,\"no.1,3\"\n,v.1,no.1"
