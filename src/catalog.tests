@@ -1,3 +1,4 @@
+import random
 import ./depot { Depot }
 import ./samples { contents }
 
@@ -151,6 +152,30 @@ test "a comma without quotes doesn't hide the bad rows after it" {
     "2: a row has a different number of cells than the header",
     "3: a row has a different number of cells than the header",
   ]
+}
+
+test "just the bad rows are reported, each on its line, whatever is around them" (seed: u64) {
+  var rng = random.new(seed), lines = List<Text>(), bad_lines = List<Int>()
+  others = List.filled_by(rng.below(4), _ => ["note,", "Note,", "shelf,", ","][rng.below(4)])
+  padding = ",".repeat(others.size)
+  for number in 0..=rng.below(8) {
+    for _ in 0..rng.below(3) {
+      lines.push(["", " "][rng.below(2)] + ",".repeat(rng.below(9)))
+    }
+
+    if number == 0 {
+      lines.push(others.join("") + header.trim())
+      continue
+    }
+
+    rest = ["v.1,good,9,", "v.9,good,9,", "v.1,good,9", "v.1:no.1,3,good,9,"][rng.below(4)]
+    lines.push("{padding}b{number},Acta,{rest}")
+    if rest != "v.1,good,9," { bad_lines.push(lines.size) }
+  }
+
+  text = lines.join("\n")
+  reported = volume_problems(text).map(problem => problem.cut(':').0.to_int() else panic("a line"))
+  expect (text, reported) == (text, bad_lines)
 }
 
 test "every bad title is reported" {
