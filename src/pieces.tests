@@ -8,6 +8,7 @@ const titles_file = """
   "Leaflets, New Series",,no.1-500
   "The ""Öl"" Times",v.1-9,no.1-12
   Acta,v.11-20,no.1-4
+  "The ""Öl"" Times",v.11-20,no.1-4
   """
 
 fn pick(edit rng: random.Rng, choices: [Text]) -> Text { choices[rng.below(choices.size)] }
