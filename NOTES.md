@@ -40,7 +40,9 @@
   second number or a year is also one of that volume's issues, as in `v.3/7` or `v.147(1990)`.
 - Captions may be `v`, `vol`, `no` or `nr`, in any case, with or without a period. A semicolon in a
   statement does the same as a comma.
-- Cells may be separated by commas, semicolons, tabs or bars. Blank rows are skipped.
+- Cells may be separated by commas, semicolons, tabs or bars. Blank rows are skipped, even above the
+  header. Two columns can only have the same name if they're ignored.
+- All of a file's bad rows are listed at once, up to a bad header or the first misplaced quote.
 - Titles are reported in the order of the titles file, and volumes in the order of their issues. The
   order of the rows in the volumes file makes no difference.
 - Nothing is printed until every record has been read. After that, titles are printed as their plans

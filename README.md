@@ -93,7 +93,9 @@ Some input takes slower code, which gives the same answers:
 - A title in which a volume stretches over more than 32 issues, and any title if more than 4 copies
   are required. Those use the general search.
 - A row with spaces around its cells, or with a barcode or a statement in an unusual form.
-- A pipe, which is read whole, and a file with a bad record, which is read again on one core.
+- A pipe, which is read whole.
+- A file with a bad record, a blank row above its header, or a blank row that has the wrong number of
+  cells. It's read again on one core.
 
 ## What's proved, and what isn't
 A proof covers every input on which the code returns. Only the check of a plan is also proved never

@@ -14,6 +14,16 @@ pub data BadRecords { problems: List<Problem> }
 
 pub type BadRow { message: Text }
 
+// The columns that a file must have, and those that it may. Any others are ignored.
+pub data Headings { required: List<Text>, optional: List<Text> = [] }
+
+const title_headings = Headings { required: ["title", "volumes", "issues"] }
+
+pub const volume_headings = Headings {
+  required: ["barcode", "title", "holdings", "condition", "width_mm"],
+  optional: ["branch", "keep"],
+}
+
 // The rows of the titles file that name one title.
 type Listing { name: Text, first_line: Int, patterns: List<Pattern> = [] }
 
@@ -25,7 +35,7 @@ pub fn Titles.find(self, name: Str) -> Size? { @positions.get(unicode.name_key(n
 pub fn read_titles(text: Str) -> Titles {
   // Many titles are numbered alike, so each pair of cells is only read once.
   var listings = Map<Text, Listing>(), patterns = Map<(Text, Text), Pattern>()
-  each_row(text, ["title", "volumes", "issues"], row => {
+  each_row(text, title_headings, row => {
     name = filled(cell(row, "title"), "title")
     cells: (Text, Text) = (cell(row, "volumes"), cell(row, "issues"))
     pattern = patterns.get_or_insert_by(cells, () => read_pattern(row))
@@ -49,7 +59,7 @@ pub fn read_titles(text: Str) -> Titles {
   titles
 }
 
-fn read_pattern(row: csv.Reader) -> Pattern {
+fn read_pattern(row: Row) -> Pattern {
   (first_volume, last_volume) = if cell(row, "volumes").is_empty() {
     (no_volume, no_volume)
   } else {
@@ -66,7 +76,7 @@ fn read_pattern(row: csv.Reader) -> Pattern {
   fail BadRow { message: "issues: expected one range, such as no.1-12" }
 }
 
-fn read_volume_range(row: csv.Reader) -> (Int, Int) {
+fn read_volume_range(row: Row) -> (Int, Int) {
   if read_ranges(cell(row, "volumes"), "volumes") is [range]
       and range.first.issue is none
       and range.last.issue is none {
@@ -106,7 +116,7 @@ const rows_per_piece = 16_384
 pub fn read_volumes(text: Str, titles: Titles) -> List<Piece> {
   var pieces = List<Piece>(), packer = Packer(titles.journals.size)
   var barcode_lines = Map<Text, Size>(), columns: Columns? = none
-  each_row(text, ["barcode", "title", "holdings", "condition", "width_mm"], row => {
+  each_row(text, volume_headings, row => {
     barcode = filled(cell(row, "barcode"), "barcode")
     first_line = barcode_lines.get_or_insert(barcodes.key(barcode), row.line)
     if first_line != row.line {
@@ -114,7 +124,7 @@ pub fn read_volumes(text: Str, titles: Titles) -> List<Piece> {
     }
 
     if columns is none { columns = Columns.of(row.names) }
-    _ = add_volume(edit packer, row.row, columns else panic("the header was checked"), titles)
+    _ = add_volume(edit packer, row.cells, columns else panic("the header was checked"), titles)
     if packer.count() == rows_per_piece {
       pieces.push(replace(edit packer, Packer(titles.journals.size)).finish())
     }
@@ -182,43 +192,80 @@ fn read_ranges(text: Str, column: Str, published: read Numbering? = none) -> Lis
   statement.parse(text, published) catch e { fail BadRow { message: "{column}: {e.message}" } }
 }
 
-pub fn read_header(text: Str, separator: csv.Separator) -> csv.Reader {
-  var reader = csv.named_reader(text, separator)
-  reader.rename_columns(name => spelling.key(name))
-  reader
+// Reads the first row that isn't blank, and returns the keys of its names.
+pub fn read_header(edit reader: csv.Reader, headings: Headings) -> List<Text> {
+  var names = List<Text>()
+  while names.is_empty() and reader.next() {
+    if not is_blank(reader.row) { names = reader.row.map(name => spelling.key(name)) }
+  }
+
+  missing = headings.required.filter(heading => not names.has(heading))
+  if not missing.is_empty() {
+    fail BadRow { message: "the header lacks {missing.join(", ")}" }
+  }
+
+  for heading in headings.required + headings.optional {
+    if names.count(name => name == heading) > 1 {
+      fail BadRow { message: "two columns are named {heading}" }
+    }
+  }
+
+  names
+}
+
+const separators: List<csv.Separator> = [',', ';', '\t', '|']
+
+// The one that gives a good header. If none does, a guess makes for the best message.
+pub fn separator_of(text: Str, headings: Headings) -> csv.Separator {
+  for separator in separators {
+    var reader = csv.reader(text, separator)
+    _ = read_header(edit reader, headings) catch _ { continue }
+    return separator
+  }
+
+  csv.guess_separator(text)
 }
 
 pub fn is_blank(row: [Text]) -> Bool { row.all(each => each.is_blank()) }
 
-// Handles each row that isn't blank, and then fails if any was bad.
-fn each_row(text: Str, required_columns: [Str], handle: fn(csv.Reader) fails BadRow) {
-  var problems = List<Problem>()
+// Handles each row that isn't blank, and then fails if any was bad. After a bad header or a
+// misplaced quote there's no telling the cells apart, so it stops there.
+fn each_row(text: Str, headings: Headings, handle: fn(Row) fails BadRow) {
+  var reader = csv.reader(text, separator_of(text, headings)), problems = List<Problem>()
   {
-    var row = read_header(text, csv.guess_separator(text))
-    missing = required_columns.filter(column => not row.names.any(name => name == column))
-    if not missing.is_empty() {
-      fail BadRecords {
-        problems: [Problem { line: 1, message: "the header lacks {missing.join(", ")}" }],
+    names = read_header(edit reader, headings)
+    while reader.next() {
+      if is_blank(reader.row) { continue }
+      handle(Row.of(reader, names)) catch e {
+        problems.push(Problem { line: reader.line, message: e.message })
       }
     }
-
-    while row.next() {
-      if is_blank(row.row) { continue }
-      handle(row) catch e {
-        problems.push(Problem { line: row.line, message: e.message })
-      }
-    }
-  } catch csv.ParseError(e) {
-    problems.push(Problem { line: e.line, message: "{e.kind.message()}" })
+  } catch failure {
+    problems.push(match failure {
+      BadRow(e) => Problem { line: reader.line, message: e.message }
+      csv.ParseError(e) => Problem { line: e.line, message: "{e.kind.message()}" }
+    })
   }
 
   if not problems.is_empty() { fail BadRecords { problems } }
 }
 
-fn cell(row: csv.Reader, column: Str) -> Str {
+type Row { line: Size, names: [Text], cells: [Text] } where cells.size == names.size
+
+fn Row.of(reader: csv.Reader, names: [Text]) -> Row {
+  from reader, names
+
+  if reader.row.size != names.size {
+    fail BadRow { message: "a row has a different number of cells than the header" }
+  }
+
+  Row { line: reader.line, names, cells: reader.row }
+}
+
+fn cell(row: Row, column: Str) -> Str {
   from row
 
-  unicode.trim(row.get(column) else "")
+  trimmed(row.cells, row.names.find(column) else panic("the header was checked"))
 }
 
 // An optional column that the file lacks reads as empty.

@@ -173,7 +173,7 @@ test "just the bad rows are reported, each on its line, whatever is around them"
     if rest != "v.1,good,9," { bad_lines.push(lines.size) }
   }
 
-  text = lines.join("\n")
+  text = lines.join("\n").replace(",", [",", ";", "\t", "|"][rng.below(4)])
   reported = volume_problems(text).map(problem => problem.cut(':').0.to_int() else panic("a line"))
   expect (text, reported) == (text, bad_lines)
 }

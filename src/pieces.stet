@@ -6,7 +6,7 @@ import cores
 import csv
 import io
 import ./barcodes { Hashes }
-import ./catalog { Columns, Titles }
+import ./catalog { Columns, Titles, volume_headings }
 import ./cells { buffer_size, largest_block }
 import ./depot { Piece, listed_in }
 import ./rows { RowReader, TitleIndex, fingerprints }
@@ -81,42 +81,17 @@ pub fn read_all(
   if barcodes.are_surely_distinct(hashes) { pieces } else { none }
 }
 
-// The separator is guessed from the first 20 rows.
-const rows_to_guess_from = 32
-
+// Returns none unless the first line is a good header.
 fn read_layout(source: Source) -> Layout? {
-  var buffer = List<u8>()
-  for size in [1 << 14, 1 << 18, 1 << 22] {
-    buffer.grow_to(size, 0)
-    count = source.read_at(0, edit buffer)
-    head = try buffer[..count].trim_partial_char().utf8()
-    separator = csv.guess_separator(head)
-    if count == size and not has_enough_rows(head, separator) { continue }
+  var buffer = List.filled(largest_block, u8(0))
+  count = source.read_at(0, edit buffer)
+  header_size = 1 + try buffer[..count].find('\n')
+  header = try buffer[..header_size].utf8()
 
-    (header, some(_)) = head.cut('\n') else return none
-    reader = catalog.read_header(try head.slice(0, header.size + 1), separator) catch _ {
-      return none
-    }
-
-    columns = try Columns.of(reader.names)
-    return Layout {
-      separator,
-      columns,
-      column_count: reader.names.size,
-      header_size: header.size + 1,
-    }
-  }
-
-  none
-}
-
-fn has_enough_rows(head: Str, separator: csv.Separator) -> Bool {
-  var reader = csv.reader(head, separator)
-  for _ in 0..rows_to_guess_from {
-    if not (reader.next() catch _ { false }) { return false }
-  }
-
-  true
+  separator = catalog.separator_of(header, volume_headings)
+  var reader = csv.reader(header, separator)
+  names = catalog.read_header(edit reader, volume_headings) catch _ { return none }
+  Layout { separator, columns: try Columns.of(names), column_count: names.size, header_size }
 }
 
 // Returns where the first line starts that's at `from` or after it, if that's nearby.

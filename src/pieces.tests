@@ -169,11 +169,18 @@ test "two rows are one copy just when their barcodes have the same characters" (
   }
 }
 
+test "two columns can only have the same name if they're ignored" {
+  name = each("note", "barcode", "title", "holdings", "condition", "width_mm", "branch", "keep")
+  text = "{name},{name.upper_ascii()},{header},,a,Acta,v.1,good,9\n"
+  expect (read_plainly(text) is not none) == (name == "note")
+  expect read_in_pieces(text) == read_plainly(text)
+}
+
 test "a row that's longer than a block is left to the other reader" {
   expect read_in_pieces("{header}{"x".repeat(500)},Acta,v.1,good,9\n") is none
 }
 
-test "the separator is guessed from as many rows as the other reader sees, however long they are" {
+test "the separator is the header's, whatever the rows are full of" {
   var text = "barcode;title;holdings;condition;width_mm;note\n"
   for number in 0..40 { text.add("b{number};Acta;v.1;good;9;{"a,".repeat(400)}\n") }
   found = read_in_pieces(text, 10_000, 4000)
