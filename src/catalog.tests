@@ -195,6 +195,11 @@ test "every bad title is reported" {
     == ["2: A: it has more issues than 32 bits can number"]
 }
 
+test "a gap in a title's numbers isn't reported as an issue that's listed twice" {
+  expect title_problems("A,,no.1-50\nA,,no.52-99")
+    == ["2: A: its issues that have no volume have to be in one row"]
+}
+
 test "a damaged file is read or refused" (position: u8, new_byte: u8?) {
   var bytes = copy "{header}a,Acta,\"v.1:no.1/2,4-v.3 (1990)\",good,9.5,yes\n".bytes
   at = Int(position) % bytes.size
