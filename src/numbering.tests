@@ -37,6 +37,26 @@ test "a volume can't have two patterns" {
   expect Numbering(sample_patterns + [again]) fails :listed_twice(_)
 }
 
+type Few = Int where 0 <= it <= 5
+
+test "what's said to be in two rows is in two rows" (first: (Few, Few), more: List<(Few, Few)>) {
+  patterns = ([first] + more.first_items(3)).map(((volume, issue)) => Pattern {
+    first_volume: volume - 1,
+    last_volume: volume - 1,
+    first_issue: u32(issue),
+    last_issue: u32(issue + 1),
+  })
+
+  _ = Numbering(patterns) catch :listed_twice(point) {
+    rows = patterns.count(
+      each => each.first_volume == point.volume
+        and each.first_issue <= (point.issue else each.first_issue) <= each.last_issue
+    )
+    expect rows >= 2
+    return
+  }
+}
+
 test "positions fit in 32 bits" {
   most = u32.max_value()
   widest = Pattern { first_volume: 0, last_volume: 0, first_issue: 1, last_issue: most }
