@@ -30,6 +30,8 @@
 - In barcodes and the names of columns, characters that can't be seen or printed are ignored too, and
   every kind of space is the same. A barcode that has nothing else is blank.
 - A volume that has an issue which the titles file doesn't list is a bad record.
+- Each volume of a title has one row in the titles file, and so do all its issues that have no
+  volume. So a number that was skipped among those is reported as held by nobody.
 - Supplements, indexes and parts of issues can't be stated. A new series that starts its numbering
   again has to be a title of its own.
 - `v.3, no.4` is refused, since it could mean one issue or a whole volume and more. So is a whole

@@ -190,7 +190,8 @@ test "every bad title is reported" {
       "6: title: it's blank",
     ]
   expect title_problems("A,v.1-5,no.1-4\nA,v.5-9,no.1-6") == ["2: A: v.5 is in two rows"]
-  expect title_problems("A,,no.1-4\nA,,no.3-6") == ["2: A: no.3 is in two rows"]
+  expect title_problems("A,,no.1-4\nA,,no.3-6")
+    == ["2: A: its issues that have no volume have to be in one row"]
   expect title_problems("A,v.1-65536,no.1-65536")
     == ["2: A: it has more issues than 32 bits can number"]
 }

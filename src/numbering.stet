@@ -91,11 +91,16 @@ spec fn is_stated(issue: Citation, ranges: [Range]) -> Bool {
   }
 }
 
-pub type NumberingError = listed_twice(Point) | too_many_issues | not_published(Point)
+pub type NumberingError =
+  | listed_twice(Point)
+  | numbers_in_two_rows
+  | too_many_issues
+  | not_published(Point)
 
 pub fn NumberingError.message(self) -> Text {
   match self {
     :listed_twice(point) => "{point.text()} is in two rows"
+    :numbers_in_two_rows => "its issues that have no volume have to be in one row"
     :too_many_issues => "it has more issues than 32 bits can number"
     :not_published(point) => "{point.text()} isn't among the title's published issues"
   }
@@ -117,8 +122,8 @@ pub fn Numbering.new(take patterns: List<Pattern>) -> Numbering {
     invariant every k, era in eras { is_era_of(era, patterns[k]) }
 
     if at > 0 and pattern.first_volume <= patterns[at - 1].last_volume {
-      issue = if pattern.first_volume == no_volume { some(pattern.first_issue) } else { none }
-      fail NumberingError.listed_twice(Point { volume: pattern.first_volume, issue })
+      if pattern.first_volume == no_volume { fail NumberingError.numbers_in_two_rows }
+      fail NumberingError.listed_twice(Point { volume: pattern.first_volume, issue: none })
     }
 
     Pattern { first_volume, last_volume, first_issue, last_issue } = pattern

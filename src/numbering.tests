@@ -47,11 +47,16 @@ test "what's said to be in two rows is in two rows" (first: (Few, Few), more: Li
     last_issue: u32(issue + 1),
   })
 
-  _ = Numbering(patterns) catch :listed_twice(point) {
-    rows = patterns.count(
-      each => each.first_volume == point.volume
-        and each.first_issue <= (point.issue else each.first_issue) <= each.last_issue
-    )
+  _ = Numbering(patterns) catch e {
+    rows = match e {
+      :listed_twice(point) => patterns.count(each => {
+        each.first_volume == point.volume
+          and each.first_issue <= (point.issue else each.first_issue) <= each.last_issue
+      })
+      :numbers_in_two_rows => patterns.count(each => each.first_volume == no_volume)
+      else => 0
+    }
+
     expect rows >= 2
     return
   }
