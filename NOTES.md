@@ -11,6 +11,17 @@
 - **Are `0012345` and `12345` the same barcode, or `A-12` and `A12`?** The spec doesn't say how
   barcodes are written. Spaces are ignored, but zeros and punctuation count, since they may tell two
   branches' copies apart. So a copy that's listed in both of those forms would be counted twice.
+- **May a range cross a volume that the titles file leaves out?** Without a row for v.6, `v.5-7` is
+  read as v.5 and v.7, since journals do skip volumes. If the row was only forgotten, the only v.6
+  could be withdrawn. Refusing such a range would catch that, but staff would have to write `v.5, v.7`.
+- **Does any branch write `no.3/90` for issue 3 of 1990?** It's read as one combined issue, no.3 to
+  no.90, if all of those were published. Allowing only neighbors, as in `no.7/8`, would catch that,
+  but would refuse a real `no.1/4`.
+- **Is the CSV for a spreadsheet or for a catalog?** Barcodes are written as they are, which suits a
+  catalog. But unless their columns are imported as text, Excel drops leading zeros and shortens long
+  numbers. An apostrophe before each would stop that, but a catalog would take it for part of the code.
+- **Should a column that isn't known be refused?** It's ignored, since exports have many. So the marks
+  under a heading such as `keep?` or `retain` have no effect, and nothing says so.
 - **Which copies should stay?** The ones that take the least shelf, and then those in better
   condition. So a thin good copy stays in place of a thick excellent one.
 
@@ -27,9 +38,10 @@
 ## Other rules
 - Titles and barcodes are compared without regard to case or to spaces at either end. A barcode may
   appear only once, even under different titles, and spaces inside it make no difference either.
-- In barcodes and the names of columns, characters that can't be seen or printed are ignored too, and
-  every kind of space is the same. A barcode that has nothing else is blank.
-- A volume that has an issue which the titles file doesn't list is a bad record.
+- In barcodes and the names of columns, characters that can't be seen or printed are ignored too,
+  including tabs, and every other kind of space is the same. A barcode that has nothing else is blank.
+- A volume is a bad record if a range in its statement starts or ends at something that the titles
+  file doesn't list.
 - Each volume of a title has one row in the titles file, and so do all its issues that have no
   volume. So a number that was skipped among those is reported as held by nobody.
 - Supplements, indexes and parts of issues can't be stated. A new series that starts its numbering
@@ -38,8 +50,8 @@
   volume whose date names months.
 - A volume's date has only years from 1600 to 2099, and two digits after a slash have to be the next
   year. So `v.381(9860)` and `v.5 (1990/06)`, which cite one issue, are refused.
-- `v.30/31` is a combined volume. But that form, or a whole volume with a date, is refused if the
-  second number or a year is also one of that volume's issues, as in `v.3/7` or `v.147(1990)`.
+- A whole volume is refused if a year in its date is also one of its issue numbers, as it may be in
+  `v.147(1990)`.
 - Captions may be `v`, `vol`, `no` or `nr`, in any case, with or without a period. A semicolon in a
   statement does the same as a comma.
 - Cells may be separated by commas, semicolons, tabs or bars. Blank rows are skipped, even above the

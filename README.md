@@ -56,13 +56,14 @@ Both are CSV in UTF-8, with a header row. Other columns are ignored.
 | Statement | Means |
 |-|-|
 | `v.3`, `v.3-5` | Whole volumes |
+| `v.30/31` | A combined volume, unless v.30 has a no.31 |
 | `v.3:no.1-4,6` | Some issues of one volume. Put quotes around a cell that has a comma |
 | `v.3:no.7-v.4:no.6`, `v.3:7-4:6` | A run that crosses volumes |
-| `v.3:no.7/8` | A combined issue, which counts as both |
+| `v.3:no.7/8` | A combined issue, which counts as both, and as any between them |
 | `no.101-124` | Issues that have no volume |
 | `v.3 (1990)`, `v.3:no.1-6 (1990:Jan.-June)` | The date is ignored |
 
-Anything else, such as `v.3 (lacks no.2)`, is refused and never guessed at.
+Anything else, such as `v.3 (lacks no.2)` or `v.381(9860)`, is refused and never guessed at.
 
 ## How it chooses
 A volume stays if it's marked `keep`, or has an issue that's short of sound copies. Among the rest,
@@ -136,8 +137,8 @@ general one does.
 
 **Only tested:**
 - Parsing a statement. Both readers are tried on statements that were written from known issues, and
-  test/statements.stet compares them on 160 million short ones. The fast one expands as it parses, so
-  the proof about ranges doesn't cover it.
+  on other ways to cite one issue, and test/statements.stet compares them on 160 million short ones.
+  The fast one expands as it parses, so the proof about ranges doesn't cover it.
 - Finding a file's rows and cells, all that the general reader makes of them, and how it notices a
   repeated barcode. It reads the titles file and any unusual row.
 - That a barcode is noticed when it's repeated in another form, such as with unseen characters.
