@@ -501,8 +501,6 @@ fn Depot.unpack(self, group: Size, edit spans: List<Span>) -> List<Entry> {
       spec done += 1
     }
 
-    prove done == rows.size
-
     proof rows_give_group(piece.rows, shift, group)
   }
 

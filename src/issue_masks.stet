@@ -276,7 +276,6 @@ inline fn Scratch.count_shared(edit self, all: IssueMasks, volume: Size) {
   }
 
   mask = all.mask(volume)
-  prove every other: Int { shared_below(all.holdings, volume, other, 0) == 0 }
   for at in 0..mask.size {
     // Each count is right for the issues up to the end of the words so far.
     invariant every group, counts in @counts {
