@@ -16,7 +16,8 @@
   could be withdrawn. Refusing such a range would catch that, but staff would have to write `v.5, v.7`.
 - **Does any branch write `no.3/90` for issue 3 of 1990?** It's read as one combined issue, no.3 to
   no.90, if all of those were published. Allowing only neighbors, as in `no.7/8`, would catch that,
-  but would refuse a real `no.1/4`.
+  but would refuse a real `no.1/4`. Likewise `v.5 (2005/06)` is read as a whole volume, not as June's
+  issue.
 - **Is the CSV for a spreadsheet or for a catalog?** Barcodes are written as they are, which suits a
   catalog. But unless their columns are imported as text, Excel drops leading zeros and shortens long
   numbers. An apostrophe before each would stop that, but a catalog would take it for part of the code.

@@ -56,7 +56,7 @@ Both are CSV in UTF-8, with a header row. Other columns are ignored.
 | Statement | Means |
 |-|-|
 | `v.3`, `v.3-5` | Whole volumes |
-| `v.30/31` | A combined volume, unless v.30 has a no.31 |
+| `v.30/31` | A combined volume, unless 31 is also one of its issue numbers |
 | `v.3:no.1-4,6` | Some issues of one volume. Put quotes around a cell that has a comma |
 | `v.3:no.7-v.4:no.6`, `v.3:7-4:6` | A run that crosses volumes |
 | `v.3:no.7/8` | A combined issue, which counts as both, and as any between them |
