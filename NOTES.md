@@ -1,30 +1,7 @@
 # Notes
 
 ## Open questions
-- **How does the command know what was published?** The spec lists only holdings, grades and
-  widths, but "v.5" can't be expanded, nor a missing last issue noticed, without the journal's
-  numbering. A guess could withdraw an only copy, so staff supply a second file that gives it.
-- **May a damaged copy go while its issue is short of sound copies?** The spec doesn't say. A
-  withdrawal can't be undone, so every volume that holds such an issue stays.
-- **How many copies are required, and which grades are sound?** The spec gives neither. The number
-  has no default and has to be given. Good and excellent are sound, unless staff say otherwise.
-- **Are `0012345` and `12345` the same barcode, or `A-12` and `A12`?** The spec doesn't say how
-  barcodes are written. Spaces are ignored, but zeros and punctuation count, since they may tell two
-  branches' copies apart. So a copy that's listed in both of those forms would be counted twice.
-- **May a range cross a volume that the titles file leaves out?** Without a row for v.6, `v.5-7` is
-  read as v.5 and v.7, since journals do skip volumes. If the row was only forgotten, the only v.6
-  could be withdrawn. Refusing such a range would catch that, but staff would have to write `v.5, v.7`.
-- **Does any branch write `no.3/90` for issue 3 of 1990?** It's read as one combined issue, no.3 to
-  no.90, if all of those were published. Allowing only neighbors, as in `no.7/8`, would catch that,
-  but would refuse a real `no.1/4`. Likewise `v.5 (2005/06)` is read as a whole volume, not as June's
-  issue.
-- **Is the CSV for a spreadsheet or for a catalog?** Barcodes are written as they are, which suits a
-  catalog. But unless their columns are imported as text, Excel drops leading zeros and shortens long
-  numbers. An apostrophe before each would stop that, but a catalog would take it for part of the code.
-- **Should a column that isn't known be refused?** It's ignored, since exports have many. So the marks
-  under a heading such as `keep?` or `retain` have no effect, and nothing says so.
-- **Which copies should stay?** The ones that take the least shelf, and then those in better
-  condition. So a thin good copy stays in place of a thick excellent one.
+None.
 
 ## Rules that must always hold
 1. Withdrawals never take an issue below the required number of sound copies, and we never lose the
@@ -35,14 +12,21 @@
 5. The space freed is the width of the withdrawn volumes, and the issues reported as held by nobody
    are exactly the published ones that no volume has.
 6. No plan is printed from records that weren't fully understood, and no copy is counted twice.
+7. Every printed statement is accepted as holdings, and reads back as the same issues.
 
 ## Other rules
 - Titles and barcodes are compared without regard to case or to spaces at either end. A barcode may
   appear only once, even under different titles, and spaces inside it make no difference either.
 - In barcodes and the names of columns, characters that can't be seen or printed are ignored too,
   including tabs, and every other kind of space is the same. A barcode that has nothing else is blank.
+- Once those and its spaces are left out, zeros at the start of a barcode are ignored. `0` and `000`
+  are the same barcode, and neither is blank. Barcodes are printed and ordered as they're written.
 - A volume is a bad record if a range in its statement starts or ends at something that the titles
   file doesn't list.
+- So is one whose range, or whose slash, passes over a volume that the titles file skips between two
+  listed ones. The message names the first such volume, and printed statements break there. Nothing
+  is skipped between a title's issues that have no volume and its first volume.
+- In either file, a slash joins a run of at most four issues or four volumes, except in a date.
 - Each volume of a title has one row in the titles file, and so do all its issues that have no
   volume. So a number that was skipped among those is reported as held by nobody.
 - Supplements, indexes and parts of issues can't be stated. A new series that starts its numbering
@@ -57,6 +41,8 @@
   statement does the same as a comma.
 - Cells may be separated by commas, semicolons, tabs or bars. Blank rows are skipped, even above the
   header. Two columns can only have the same name if they're ignored.
+- A volumes file that has no `keep` column is refused if a heading contains `keep` or `retain`, in any
+  case. Beside a `keep` column, such a heading is ignored.
 - All of a file's bad rows are listed at once, up to a bad header or the first misplaced quote.
 - Titles are reported in the order of the titles file, and volumes in the order of their issues. The
   order of the rows in the volumes file makes no difference.
