@@ -145,6 +145,32 @@ test "bad records are all reported, and nothing is printed" with scenarios {
   })
 }
 
+// Both commands have to refuse these files, with just this message.
+fn expect_refused(titles: Str, volumes: Str, message: Str) {
+  scenarios.run(main, autostart: false, files: [("t.csv", titles), ("v.csv", volumes)], () => {
+    for command in ["plan --copies 1", "compare"] {
+      expect run_command("{command} t.csv v.csv")
+        == CommandResult { exit_code: 1, stderr: "runplan: {message}\n" }
+    }
+  })
+}
+
+const botany = "title,volumes,issues\nBotany,v.1-9,no.1-12\n"
+
+test "ditto marks don't give one volume the holdings of the next" with scenarios {
+  volumes = """
+    barcode,title,branch,holdings,condition,width_mm
+    B1,Botany,East,v.1,good,40
+    B2,Botany,",v.2,good,40
+    B3,Botany,",v.3,good,40
+    B4,Botany,West,v.3,good,35
+
+    """
+  message = "v.csv:3: this quote looks like a ditto mark, so write out what each such mark stands "
+    + "for, or else don't begin a cell of several lines with a separator or a line break"
+  expect_refused(botany, volumes, message)
+}
+
 test "a missing file or a wrong command line exits with 2" with scenarios {
   with_volumes("", () => {
     expect run_command("compare titles x")
