@@ -126,6 +126,76 @@ test "a fault is noticed wherever it falls among 64 bytes" {
   expect read_in_pieces("{header}{"x".repeat(each(25..48))},Acta,v.1,good,9\n{rows}", 1000) is none
 }
 
+// Types a table by hand, with a ditto mark in one column of the rows that `is_marked` picks. It
+// has a column of notes too. Returns the text, and the line of its first mark.
+fn typed(edit rng: random.Rng, rows: [List<Text>], is_marked: [Bool]) -> (Text, Int?) {
+  separator = pick(edit rng, [",", ";", "\t", "|"])
+  ending = pick(edit rng, ["\n", "\r\n"])
+  notes: List<Text> = [
+    "",
+    "",
+    "a",
+    "see{ending}also",
+    " é{separator}{ending}",
+    "{separator}b",
+    "\"\n",
+  ]
+  (note_column, marked_column) = (rng.below(rows[0].size + 1), rng.below(rows[0].size + 1))
+  var text = pick(edit rng, ["", "\u{feff}"]), first_mark: Int? = none
+  for at, row in rows {
+    var cells = copy row
+    cells.insert(note_column, if at == 0 { "note" } else { pick(edit rng, notes) })
+    for column, cell in cells {
+      if column > 0 { text.add(separator) }
+      if is_marked[at] and column == marked_column {
+        if first_mark is none { first_mark = 1 + text.count("\n") }
+        text.add(pick(edit rng, ["\"", "\"", "\"", "\"  ", "\"\u{a0}"]))
+      } else if cell.contains(separator) or cell.has('\n') {
+        text.add("\"{cell.replace("\"", "\"\"")}\"")
+      } else {
+        text.add(cell)
+      }
+    }
+
+    text.add(ending)
+  }
+
+  (text, first_mark)
+}
+
+test "a typed file has a volume for each row, or is refused at its first ditto mark" (seed: u64) {
+  var rng = random.new(seed)
+  titles = catalog.read_titles(titles_file)
+  for _ in 0..10 {
+    var rows: List<List<Text>> = [["barcode", "title", "holdings", "condition", "width_mm"]]
+    for number in 0..=rng.below(6) { rows.push(["b{number}", "Acta", "v.1", "good", "9"]) }
+    (text, first_mark) = typed(edit rng, rows, rows.map(_ => rng.below(4) == 0))
+
+    count = if first_mark is none { some(rows.size - 1) } else { none }
+    expect (text, read_plainly(text)?.size) == (text, count)
+    expect (text, read_in_pieces(text, 20 + rng.below(200))?.size) == (text, count)
+    _ = catalog.read_volumes(text, titles) catch e {
+      expect (text, some(e.problems[0].line)) == (text, first_mark)
+    }
+  }
+}
+
+test "and a typed titles file has a title for each row, or is refused there" (seed: u64) {
+  var rng = random.new(seed)
+  for _ in 0..10 {
+    var rows: List<List<Text>> = [["title", "volumes", "issues"]]
+    for number in 0..=rng.below(6) { rows.push(["T{number}", "v.1", "no.1-4"]) }
+    (text, first_mark) = typed(edit rng, rows, rows.map(_ => rng.below(4) == 0))
+
+    titles = catalog.read_titles(text) catch e {
+      expect (text, some(e.problems[0].line)) == (text, first_mark)
+      continue
+    }
+
+    expect (text, first_mark, titles.journals.size) == (text, none, rows.size - 1)
+  }
+}
+
 test "a barcode that's used twice is noticed, however it's written" {
   (first, second) = each(
     ("b1", "B1"),
