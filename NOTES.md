@@ -43,7 +43,11 @@ None.
   header. Two columns can only have the same name if they're ignored.
 - A volumes file that has no `keep` column is refused if a heading contains `keep` or `retain`, in any
   case. Beside a `keep` column, such a heading is ignored.
-- All of a file's bad rows are listed at once, up to a bad header or the first misplaced quote.
+- In either file, a quoted cell of several lines is taken for a ditto mark and refused if its text
+  begins with the separator or a line break. Any kind of space before that is passed over, and a
+  carriage return alone is a line break too.
+- All of a file's bad rows are listed at once, up to a bad header or the first misplaced quote. A
+  ditto mark is such a quote.
 - Titles are reported in the order of the titles file, and volumes in the order of their issues. The
   order of the rows in the volumes file makes no difference.
 - Nothing is printed until every record has been read. After that, titles are printed as their plans

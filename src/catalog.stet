@@ -4,6 +4,7 @@ import csv
 import unicode
 import ./barcodes
 import ./depot { Packer, Piece }
+import ./ditto
 import ./numbering { Numbering, Pattern }
 import ./spelling
 import ./statement { Range, no_volume }
@@ -223,15 +224,26 @@ pub fn separator_of(text: Str, headings: Headings) -> csv.Separator {
     return separator
   }
 
-  csv.guess_separator(text)
+  // A ditto mark in the header would hide it from the library's guess.
+  first_line = text.first_bytes(text.find_or_end('\n') + 1)
+  separators.first_where(each => ditto.first_mark(first_line, each) is not none)
+    else csv.guess_separator(text)
 }
 
 pub fn is_blank(row: [Text]) -> Bool { row.all(each => each.is_blank()) }
 
+const ditto_message = "this quote looks like a ditto mark, so write out what each such mark stands "
+  + "for, or else don't begin a cell of several lines with a separator or a line break"
+
 // Handles each row that isn't blank, and then fails if any was bad. After a bad header or a
 // misplaced quote there's no telling the cells apart, so it stops there.
 fn each_row(text: Str, headings: Headings, handle: fn(Row) fails BadRow) {
-  var reader = csv.reader(text, separator_of(text, headings)), problems = List<Problem>()
+  separator = separator_of(text, headings)
+
+  // The text is cut after a ditto mark, so that the reader finds it unclosed and gives its line.
+  mark = ditto.first_mark(text, separator)
+  readable = if mark is some(at) { text[..at + 1] } else { text }
+  var reader = csv.reader(readable, separator), problems = List<Problem>()
   {
     names = read_header(edit reader, headings)
     while reader.next() {
@@ -243,6 +255,10 @@ fn each_row(text: Str, headings: Headings, handle: fn(Row) fails BadRow) {
   } catch failure {
     problems.push(match failure {
       BadRow(e) => Problem { line: reader.line, message: e.message }
+      csv.ParseError(e) if e.kind is :unclosed_quote and mark is not none => Problem {
+        line: e.line,
+        message: ditto_message,
+      }
       csv.ParseError(e) => Problem { line: e.line, message: "{e.kind.message()}" }
     })
   }

@@ -8,7 +8,8 @@ pub const largest_block = 0xff80
 pub const buffer_size = 0x10000 + 128
 
 // How many ends were found, and how many of those are carriage returns and line feeds.
-pub data Counts { ends: Size, line_ends: Size }
+// `has_quoted_break` is true if there's one of those two in quotes.
+pub data Counts { ends: Size, line_ends: Size, has_quoted_break: Bool }
 
 // Fills `ends` with the offsets of the separators, carriage returns and line feeds in
 // `text[..size]` that aren't in quotes. The text starts outside quotes, and may stop anywhere.
@@ -16,7 +17,7 @@ pub data Counts { ends: Size, line_ends: Size }
 pub simd fn find_ends(text: [u8], size: Size, separator: u8, edit ends: [u16]) -> Counts? {
   require size <= largest_block, text.size == buffer_size, ends.size == buffer_size
 
-  var count: Size = 0, lines: Size = 0, misplaced: u64 = 0
+  var count: Size = 0, lines: Size = 0, misplaced: u64 = 0, quoted_breaks: u64 = 0
 
   // These say what the last byte before the 64 was, in their lowest bits.
   var was_inside: u64 = 0, could_open: u64 = 1, had_closed: u64 = 0, had_return: u64 = 0
@@ -26,8 +27,10 @@ pub simd fn find_ends(text: [u8], size: Size, separator: u8, edit ends: [u16]) -
     present = u64.max_value() >> max(at + 64 - size, 0)
     quotes = masks.bitmask_x64(k => bytes[k] == '"')
     inside = running_parity(quotes) ^ (u64(0) -% was_inside)
-    feeds = masks.bitmask_x64(k => bytes[k] == '\n') & ~inside & present
-    returns = masks.bitmask_x64(k => bytes[k] == '\r') & ~inside & present
+    all_feeds = masks.bitmask_x64(k => bytes[k] == '\n') & present
+    all_returns = masks.bitmask_x64(k => bytes[k] == '\r') & present
+    (feeds, returns) = (all_feeds & ~inside, all_returns & ~inside)
+    quoted_breaks |= (all_feeds | all_returns) & inside
     found = (masks.bitmask_x64(k => bytes[k] == separator) & ~inside & present) | feeds | returns
 
     // A quote opens a cell or follows a closing one, as the second of "" does.
@@ -56,7 +59,8 @@ pub simd fn find_ends(text: [u8], size: Size, separator: u8, edit ends: [u16]) -
     lines += (feeds | returns).count_ones()
   }
 
-  if misplaced == 0 { Counts { ends: count, line_ends: lines } } else { none }
+  if misplaced != 0 { return none }
+  Counts { ends: count, line_ends: lines, has_quoted_break: quoted_breaks != 0 }
 }
 
 // Bit k of the result is set if an odd number of bits 0 to k are.

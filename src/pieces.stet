@@ -9,6 +9,7 @@ import ./barcodes { Hashes }
 import ./catalog { Columns, Titles, volume_headings }
 import ./cells { buffer_size, largest_block }
 import ./depot { Piece, listed_in }
+import ./ditto
 import ./rows { RowReader, TitleIndex, fingerprints }
 
 pub type Source = file(read io.File) | memory([u8])
@@ -89,6 +90,8 @@ fn read_layout(source: Source) -> Layout? {
   header = try buffer[..header_size].utf8()
 
   separator = catalog.separator_of(header, volume_headings)
+  if ditto.first_mark(header, separator) is not none { return none }
+
   var reader = csv.reader(header, separator)
   names = catalog.read_header(edit reader, volume_headings) catch _ { return none }
   Layout { separator, columns: try Columns.of(names), column_count: names.size, header_size }
@@ -128,7 +131,12 @@ fn read_part(
 
     counts = try cells.find_ends(text, size, layout.separator, edit ends)
     used = try reader.read_rows(text, ends[..counts.ends], counts.line_ends, limit - at)
-    if used == 0 or text[..used].utf8() is none { return none }
+    if used == 0 { return none }
+    rows_text = try text[..used].utf8()
+    if counts.has_quoted_break and ditto.first_mark(rows_text, layout.separator) is not none {
+      return none
+    }
+
     at += used
   }
 

@@ -60,7 +60,7 @@ fn made_up_cell(edit rng: random.Rng, column: Str, number: Int, is_leaflet: Bool
     "branch" =>
       (["", "East", "Malmö Public Library"], [" East", "\"E\", ;", "x".repeat(70), "a\r\nb"])
     "keep" => (["", "", "yes", "No"], [" YES", " "])
-    else => (["", "see\nalso", "a,b;c"], ["\"\n\"", "\n\n"])
+    else => (["", "see\nalso", "a,b;c"], ["\"\n\"", "a\n\n"])
   }
 
   pick(edit rng, if rng.below(12) == 0 { usual_and_odd.1 } else { usual_and_odd.0 })
@@ -196,6 +196,15 @@ test "and a typed titles file has a title for each row, or is refused there" (se
   }
 }
 
+test "rows that end in a carriage return alone don't hide a ditto mark" {
+  text = each(
+    "\",{header.trim()}\r\",{header},a,Acta,v.1,good,9\n",
+    "note,{header}\",a,Acta,v.1,good,9\r\",b,Acta,v.2,good,9\n",
+  )
+
+  expect read_in_pieces(text) is none and read_plainly(text) is none
+}
+
 test "a barcode that's used twice is noticed, however it's written" {
   (first, second) = each(
     ("b1", "B1"),
@@ -223,7 +232,7 @@ fn respelled(edit rng: random.Rng, barcode: Str) -> Text {
     written.add(pick(edit rng, ["{char}", "{char}".upper_ascii()]))
   }
 
-  written
+  written.trim_prefix("\n")  // That would be taken for a ditto mark.
 }
 
 test "two rows are one copy just when their barcodes have the same characters" (seed: u64) {

@@ -89,12 +89,14 @@ fn made_up_name(edit rng: random.Rng, ending: Int) -> Text {
     )
   }
 
-  "{name}n{ending}"
+  "{name.trim_start()}n{ending}"
 }
 
 fn made_up_depot(seed: u64) -> Depot {
   var rng = random.new(seed)
-  var titles = csv.Writer.for_programs(','), volumes = csv.Writer.for_programs(',')
+
+  // No name has a bar or begins with a line break, so none is taken for a ditto mark.
+  var titles = csv.Writer.for_programs('|'), volumes = csv.Writer.for_programs('|')
   titles.write_row(["title", "volumes", "issues"])
   volumes.write_row(["barcode", "title", "holdings", "condition", "width_mm", "branch"])
 
