@@ -171,6 +171,61 @@ test "ditto marks don't give one volume the holdings of the next" with scenarios
   expect_refused(botany, volumes, message)
 }
 
+test "printed statements break at a volume that the titles file skips" with scenarios {
+  titles = """
+    title,volumes,issues
+    Botany,v.1-5,no.1-12
+    Botany,v.7-9,no.1-12
+    Zoology,v.1-2,no.1-4
+    Zoology,v.4-5,no.1-4
+    Zoology,v.8,no.1-4
+    """
+  rows = """
+    B1,Botany,"v.5, v.7",good,120
+    B2,Botany,v.5,good,40
+    B3,Botany,v.7,good,40
+    B4,Botany,"v.5:no.7-12, v.7:no.1-2",good,30
+    Z1,Zoology,v.5,poor,20
+    Z2,Zoology,v.8:no.1-3,fair,15
+    """
+  expected = """
+    Keeping 1 sound copy of each issue. Sound means good or better.
+
+    Botany
+      Withdraw B1 [v.5, v.7] good, 120 mm
+        covered by B2 [v.5] good
+        covered by B3 [v.7] good
+      Withdraw B4 [v.5:no.7-12, v.7:no.1-2] good, 30 mm
+        covered by B2 [v.5] good
+        covered by B3 [v.7] good
+      Withdrawn: 2 of 4 volumes
+      Shelf space freed: 150 mm of 230 mm
+      Held by nobody: v.1-4, v.8-9 (72 issues)
+      Short of sound copies: none
+
+    Zoology
+      Withdrawn: 0 of 2 volumes
+      Shelf space freed: 0 mm of 35 mm
+      Held by nobody: v.1-2, v.4, v.8:no.4 (13 issues)
+      Short of sound copies: v.5, v.8:no.1-3 (7 issues)
+
+    All titles
+      Withdrawn: 2 of 6 volumes
+      Shelf space freed: 150 mm of 265 mm
+      Held by nobody: 85 issues
+      Short of sound copies: 7 issues
+
+    """
+  scenarios.run(
+    main,
+    autostart: false,
+    files: [("t.csv", titles), ("v.csv", header + rows)],
+    () => {
+      expect run_command("plan t.csv v.csv --copies 1") == CommandResult { stdout: expected }
+    },
+  )
+}
+
 test "a missing file or a wrong command line exits with 2" with scenarios {
   with_volumes("", () => {
     expect run_command("compare titles x")

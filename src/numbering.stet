@@ -308,6 +308,57 @@ fn Numbering.locate(self, point: Point) -> Span {
   Span { start: position, end: position + 1 }
 }
 
+// Whether the titles file skips a volume just before the issue at `position`.
+pub spec fn Numbering.is_break(self, position: Int) -> Bool {
+  any at in 1..@eras.size {
+    @eras[at].start == position
+      and no_volume < @eras[at - 1].last_volume < @eras[at].first_volume - 1
+  }
+}
+
+// Where the first range of a span's statement ends.
+pub spec fn Numbering.end_of_range(self, start: Int, end: Int) -> Int {
+  range_list(start + 1, end).first_where(position => @is_break(position)) else end
+}
+
+// Returns the position of the span's first issue that comes after a skipped volume.
+pub inline fn Numbering.first_break(self, span: Span) -> Size? {
+  claim (result else span.end) == @end_of_range(span.start, span.end)
+  claim if result is some(position) { span.start < position < span.end }
+
+  if span.end <= @first.end { return none }
+  for at in @eras.partition_point(era => era.start <= span.start)..@eras.size {
+    if @eras[at].start >= span.end { break }
+    if @eras[at].follows_skip(@eras[at - 1]) { return Size(@eras[at].start) }
+  }
+
+  none
+}
+
+// Issues that have no volume aren't one, so nothing is skipped after them.
+inline fn Era.follows_skip(self, earlier: Era) -> Bool {
+  earlier.last_volume != no_volume and earlier.last_volume + 1 < @first_volume
+}
+
+// How many ranges the statement for some spans has.
+pub inline fn Numbering.count_ranges(self, spans: [Span]) -> Size {
+  claim result >= spans.size
+  claim (result == spans.size)
+    == every span in spans { @end_of_range(span.start, span.end) == span.end }
+
+  var count = spans.size
+  if @eras.size == 1 { return count }
+  for span in spans {
+    var rest = span
+    while @first_break(rest) is some(position) {
+      rest = Span { start: position, end: span.end }
+      count += 1
+    }
+  }
+
+  count
+}
+
 // The holdings statement for some spans.
 pub spec fn Numbering.statement_of(self, spans: [Span]) -> [u8] {
   last = spans.last() else return []
@@ -320,7 +371,12 @@ pub spec fn Numbering.listed(self, spans: [Span]) -> [u8] {
 
 pub spec fn Numbering.text_of(self, span: Span) -> [u8] {
   opaque
-  text_between(@place_of(span.start), @place_of(span.end - 1))
+
+  decreases span.end - span.start
+
+  end = @end_of_range(span.start, span.end)
+  range = text_between(@place_of(span.start), @place_of(end - 1))
+  if end == span.end { range } else { range + ", " + @text_of(Span { start: end, end: span.end }) }
 }
 
 pub spec fn text_between(first: Place, last: Place) -> [u8] {
@@ -377,6 +433,20 @@ pub fn Numbering.describe(self, spans: [Span]) -> Text {
 
 fn Numbering.describe_span(self, span: Span) -> Text {
   claim result == @text_of(span)
+
+  var text = "", rest = span
+  while @first_break(rest) is some(position) {
+    invariant text.bytes + @text_of(rest) == @text_of(span)
+
+    text.add(@describe_range(Span { start: rest.start, end: position }) + ", ")
+    rest = Span { start: position, end: rest.end }
+  }
+
+  text + @describe_range(rest)
+}
+
+fn Numbering.describe_range(self, span: Span) -> Text {
+  claim result == text_between(@place_of(span.start), @place_of(span.end - 1))
 
   first = @issue_at(span.start)
   last = @issue_at(span.end - 1)

@@ -20,11 +20,17 @@ fn restated(text: Str) -> Text { Numbering(sample_patterns).describe(expanded(te
 
 test "statements are put in order and merged" {
   expect restated("v.2:no.1-4") == "v.2"
-  expect restated("v.4, v.3, v.6") == "v.3-6"
+  expect restated("v.4, v.2, v.3") == "v.2-4"
   expect restated("v.1:no.3-4,1, v.2:no.1") == "v.1:no.1, v.1:no.3-v.2:no.1"
   expect restated("v.1:no.1-3,2") == "v.1:no.1-3"
   expect restated("no.1-3") == "no.1-3"
   expect expanded("v.2-3") == [Span { start: 7, end: 13 }]
+}
+
+test "a statement breaks where a volume was skipped, and nowhere else" {
+  expect restated("v.4, v.3, v.6") == "v.3-4, v.6"
+  expect restated("v.4:no.2, v.6:no.3-4") == "v.4:no.2, v.6:no.3-4"
+  expect restated("no.2-v.4, v.6") == "no.2-v.4:no.2, v.6"
 }
 
 test "an issue that was never published is refused" {

@@ -4,7 +4,7 @@ part proofs/plan_report
 import ./numbering { Numbering, Span, count_issues }
 import ./output { Output }
 import ./plan { Decisions, Plan }
-import ./printing { barcode_text, longest_span, printable, put_grade, put_issues }
+import ./printing { barcode_text, longest_range, printable, put_grade, put_issues }
 import ./put { Phrases, wrote }
 import ./stock
 import ./volume { Millimeters, Policy, Title, Volume, Width }
@@ -124,7 +124,7 @@ simd fn make_labels(edit labels: Phrases, title: Title, branches: Phrases) {
     // A byte that can't be printed becomes three.
     longest = 3 * bound.barcode.size
       + branches.size_of(bound.branch)
-      + longest_span * bound.issues.size
+      + longest_range * title.numbering.count_ranges(bound.issues)
       + 32
     labels.add_with(
       longest,
@@ -238,7 +238,7 @@ fn add_issue_list(edit out: Output, published: Numbering, issues: [Span]) {
     return
   }
 
-  start = out.make_room(out.size, longest_span * (issues.size + 1))
+  start = out.make_room(out.size, longest_range * (published.count_ranges(issues) + 1))
   out.size = put_issues(edit out.block, start, published, issues)
   out.add(" ({counted(count_issues(issues), "issue", "issues")})\n")
 }

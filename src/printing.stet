@@ -20,8 +20,8 @@ pub spec fn shown_barcode(bound: Volume) -> [u8] {
   if bound.has_simple_barcode { bound.barcode } else { barcode_text(bound).bytes }
 }
 
-// A span is at most two volume numbers and two issue numbers, with their captions.
-pub const longest_span = 64
+// A range is at most two volume numbers and two issue numbers, with their captions.
+pub const longest_range = 64
 
 // A span is written as four parts: its first volume and issue, and its last. Each is a caption and
 // a number, and either may be left out, which takes no branch. `digit_mask` is 0 or all ones.
@@ -89,7 +89,7 @@ inline fn put_span(edit out: [u8], at: Size, published: Numbering, span: Span) -
 
   (first, last) = (published.issue_at(span.start), published.issue_at(span.end - 1))
   numbers = [max(first.volume, 0), Int(first.number), max(last.volume, 0), Int(last.number)]
-  if not numbers.all(each => each < put.small_numbers) {
+  if not numbers.all(each => each < put.small_numbers) or published.first_break(span) is not none {
     return put.bytes(edit out, at, published.describe([span]) + ", ")
   }
 
@@ -104,7 +104,7 @@ inline fn put_span(edit out: [u8], at: Size, published: Numbering, span: Span) -
 
   proof numbering.places_are_in_order(published, first, span.start, last, span.end - 1)
   proof parts_spell_span(parts, first.place(), last.place())
-  edit room = out[at..at + longest_span]
+  edit room = out[at..at + longest_range]
   at + put_parts(edit room, parts, numbers)
 }
 

@@ -166,6 +166,30 @@ test "the report and the withdrawal list are what plain code prints" (seed: u64)
   expect text_of(list) == plain_list.take_text()
 }
 
+test "there's room for a statement that breaks many times, and it's one cell of the CSV" {
+  numbers = List.filled_by(2500, at => 1_000_000_000 + 2 * at)
+  rows = numbers.map(number => "Acta,v.{number},no.1\nAnnals,v.{number},no.1\n").join("")
+  known = catalog.read_titles("title,volumes,issues\n{rows}")
+  all = numbers.map(number => "v.{number}").join(", ")
+  volumes = "barcode,title,holdings,condition,width_mm\n"
+    + "a,Acta,\"{all}\",good,9\nb,Acta,\"{all}\",poor,9\n"
+  depot = Depot(known.journals, catalog.read_volumes(volumes, known))
+
+  var report = Output(), list = Output(), labels = Phrases()
+  policy = Policy { copies: 1 }
+  for group in depot.groups() {
+    depot.each_title(group, title => {
+      planned = Plan.mended(title, policy, planner.propose(title.volumes, policy))
+      branches = plan_report.branch_phrases(depot.branches)
+      _ = plan_report.add_section(edit report, planned, branches, edit labels)
+      withdrawal_list.add_rows(edit list, planned, withdrawal_list.Branches(depot.branches))
+    })
+  }
+
+  expect text_of(report).count(all) == 3
+  expect text_of(list) == "Acta,b,,\"{all}\",poor,9.0,a\n"
+}
+
 fn plain_comparison(title: Title) -> Text {
   var out = csv.Writer.for_people(',', line_ending: :lf), found = List<Overlap>()
   out.write_row(["title", "volume"])
