@@ -66,6 +66,10 @@ quoted cell may run over several lines, unless it begins with the separator or a
 
 Anything else, such as `v.3 (lacks no.2)` or `v.381(9860)`, is refused and never guessed at.
 
+So is a range that passes over a volume which the titles file skips, in case its row was only
+forgotten. If a journal really had no v.6, write `v.5, v.7` and not `v.5-7`. Printed statements break
+there too.
+
 ## How it chooses
 A volume stays if it's marked `keep`, or has an issue that's short of sound copies. Among the rest,
 a search looks for the set that takes the least shelf, and prefers better condition in a tie. It

@@ -171,6 +171,15 @@ test "ditto marks don't give one volume the holdings of the next" with scenarios
   expect_refused(botany, volumes, message)
 }
 
+test "a range can't pass over a volume that the titles file skips" with scenarios {
+  titles = "title,volumes,issues\nBotany,v.1-5,no.1-12\nBotany,v.7-9,no.1-12\n"
+  holdings = each("v.5-7", "v.5:no.7-v.7:no.2", "v.5/7")
+  rows = "B1,Botany,{holdings},good,120\nB2,Botany,v.5,good,40\nB3,Botany,v.7,good,40\n"
+  message = "v.csv:2: holdings: it passes over v.6, which the titles file skips, so list v.6 there "
+    + "if it was published, or else break the statement there with a comma"
+  expect_refused(titles, header + rows, message)
+}
+
 test "printed statements break at a volume that the titles file skips" with scenarios {
   titles = """
     title,volumes,issues

@@ -75,6 +75,23 @@ spec fn Numbering.has_point(self, point: Point) -> Bool {
   }
 }
 
+// Whether the titles file lists a volume before it and one after it, but not this one.
+spec fn Numbering.is_skipped(self, volume: Int) -> Bool {
+  any era in @eras { no_volume < era.last_volume < volume }
+    and any era in @eras { volume < era.first_volume }
+    and not any era in @eras { era.first_volume <= volume <= era.last_volume }
+}
+
+spec fn Numbering.skips_none(self, first: Int, last: Int) -> Bool {
+  every volume in first + 1..last { not @is_skipped(volume) }
+}
+
+spec fn Numbering.allows(self, range: Range) -> Bool {
+  @has_point(range.first)
+    and @has_point(range.last)
+    and @skips_none(range.first.volume, range.last.volume)
+}
+
 spec fn is_before(issue: Citation, point: Point) -> Bool {
   issue.volume < point.volume
     or (issue.volume == point.volume and point.issue is some(number) and issue.number < number)
@@ -96,6 +113,7 @@ pub type NumberingError =
   | numbers_in_two_rows
   | too_many_issues
   | not_published(Point)
+  | skipped(volume: Int)
 
 pub fn NumberingError.message(self) -> Text {
   match self {
@@ -103,6 +121,9 @@ pub fn NumberingError.message(self) -> Text {
     :numbers_in_two_rows => "its issues that have no volume have to be in one row"
     :too_many_issues => "it has more issues than 32 bits can number"
     :not_published(point) => "{point.text()} isn't among the title's published issues"
+    :skipped(volume) =>
+      "it passes over v.{volume}, which the titles file skips, so list v.{volume} "
+        + "there if it was published, or else break the statement there with a comma"
   }
 }
 
@@ -154,7 +175,7 @@ spec fn is_era_of(era: Era, pattern: Pattern) -> Bool {
 
 // Returns the issues in these ranges, as spans that are in order and don't touch.
 pub fn Numbering.expand(self, ranges: [Range]) -> List<Span> {
-  claim succeeds == every range in ranges { @has_point(range.first) and @has_point(range.last) }
+  claim succeeds == every range in ranges { @allows(range) }
   claim if succeeds {
     are_apart(result) and every span in result { span.end <= @issue_count }
   }
@@ -259,7 +280,7 @@ inline fn Era.run_of(self, volume: Int) -> Run? {
 }
 
 fn Numbering.span_of(self, range: Range) -> Span {
-  claim succeeds == (@has_point(range.first) and @has_point(range.last))
+  claim succeeds == @allows(range)
   claim if succeeds { result.end <= @issue_count }
   claim if succeeds {
     every issue: Citation {
@@ -272,7 +293,27 @@ fn Numbering.span_of(self, range: Range) -> Span {
     }
   }
 
-  Span { start: @locate(range.first).start, end: @locate(range.last).end }
+  span = Span { start: @locate(range.first).start, end: @locate(range.last).end }
+  if @first_skipped(range.first.volume, range.last.volume) is some(volume) {
+    fail NumberingError.skipped(volume)
+  }
+
+  span
+}
+
+// Returns the first volume between these two that the titles file skips.
+pub fn Numbering.first_skipped(self, first: Int, last: Int) -> Int? {
+  spec is_listed = any era in @eras { era.first_volume <= first <= era.last_volume }
+  claim if result is some(volume) { first < volume < last and @is_skipped(volume) }
+  claim if is_listed { @skips_none(first, result else last) }
+
+  for at in @eras.partition_point(era => era.last_volume < first) + 1..@eras.size {
+    volume = @eras[at - 1].last_volume + 1
+    if volume >= last { break }
+    if @eras[at].follows_skip(@eras[at - 1]) { return volume }
+  }
+
+  none
 }
 
 spec fn Era.is_span_of(self, point: Point, span: Span) -> Bool {

@@ -12,6 +12,8 @@ const sample_issues: List<Text> = [
   "v.6:no.5",
 ]
 
+const first_of_v6 = 15
+
 type Position = Int where 0 <= it < 18
 
 fn expanded(text: Str) -> List<Span> { Numbering(sample_patterns).expand(statement.parse(text)) }
@@ -36,6 +38,11 @@ test "a statement breaks where a volume was skipped, and nowhere else" {
 test "an issue that was never published is refused" {
   text = each("v.0", "v.5", "v.7", "v.3:no.3", "v.6:no.2", "no.4", "v.1-v.4:no.3")
   expect expanded(text) fails NumberingError.not_published(_)
+}
+
+test "so is a range that passes over a skipped volume" {
+  text = each("v.4-6", "v.4/6", "no.3-v.6:no.3", "v.1, v.4:no.2-v.6", "v.3/4-6")
+  expect expanded(text) fails NumberingError.skipped(5)
 }
 
 test "a volume can't have two patterns" {
@@ -81,7 +88,11 @@ test "ranges expand to the issues between their ends, and are written back" (
   if ends.is_empty() { return }
 
   ranges = ends.map(((a, b)) => (min(a, b), max(a, b)))
-  text = ranges.map(((low, high)) => "{sample_issues[low]}-{sample_issues[high]}")
+  text = ranges.map(((low, high)) => {
+    joint = if low < first_of_v6 <= high { "-v.4:no.2, v.6:no.3-" } else { "-" }
+    "{sample_issues[low]}{joint}{sample_issues[high]}"
+  })
+
   var spans = List<Span>()
   for span in text.flat_map(range => expanded(range)).sorted_by(span => span.start) {
     add_span(edit spans, span)

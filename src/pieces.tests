@@ -1,6 +1,9 @@
 import random
 import ./depot { Depot }
+import ./numbering { Span, add_span }
+import ./printing
 import ./samples { contents }
+import ./statement { Point, no_volume }
 
 const titles_file = """
   title,volumes,issues
@@ -277,6 +280,71 @@ fn read_holdings(holdings: Str, published: Str) -> List<Text>? {
   found = read_plainly(text, published)
   expect (holdings, read_in_pieces(text, published: published)) == (holdings, found)
   found
+}
+
+// A title that has some of v.0 to v.11, and may have issues with no volume. Returns its titles
+// file, and each issue's volume and citation.
+fn made_up_title(edit rng: random.Rng) -> (Text, List<(Int, Text)>) {
+  var rows = List<Text>(), issues = List<(Int, Text)>(), first = no_volume + rng.below(3)
+  while first < 12 {
+    last = if first == no_volume { first } else { min(first + rng.below(3), 11) }
+    count = 1 + rng.below(3)
+    rows.push("Acta,{if first == no_volume { "" } else { "v.{first}-{last}" }},no.1-{count}\n")
+    for volume in first..=last {
+      for number in 1..=count {
+        issues.push((volume, Point { volume, issue: u32(number) }.text()))
+      }
+    }
+
+    first = last + [1, 1, 2, 3][rng.below(4)]
+  }
+
+  rng.shuffle(edit rows)
+  ("title,volumes,issues\n{rows.join("")}", issues)
+}
+
+test "a range is refused just when it could hold a volume that was forgotten" (seed: u64) {
+  var rng = random.new(seed)
+  (published, issues) = made_up_title(edit rng)
+  listed = issues.map(issue => issue.0).filter(volume => volume != no_volume)
+  for _ in 0..5 {
+    first = rng.below(issues.size)
+    last = min(first + rng.below(9), issues.size - 1)
+    holdings = "{issues[first].1}-{issues[last].1}"
+    var forgotten: Int? = none
+    for volume in reverse max(issues[first].0, listed[0])..issues[last].0 {
+      if not listed.has(volume) { forgotten = volume }
+    }
+
+    found = read_holdings(holdings, published)
+    if forgotten is some(volume) {
+      text = "{header}a,Acta,{holdings},good,9\n"
+      expect found is none
+      _ = catalog.read_volumes(text, catalog.read_titles(published)) catch e {
+        expect e.problems[0].message.contains("passes over v.{volume},")
+      }
+    } else {
+      expect found == some(["Acta|a||{first}..{last + 1}|good|9.0|false"])
+    }
+  }
+}
+
+test "any printed statement is accepted, and reads back as the same issues" (seed: u64) {
+  var rng = random.new(seed), spans = List<Span>()
+  (published, issues) = made_up_title(edit rng)
+  for at in 0..issues.size {
+    if at == 0 or rng.below(5) > 0 { add_span(edit spans, Span { start: at, end: at + 1 }) }
+  }
+
+  titles = catalog.read_titles(published)
+  known = titles.journals[0].numbering
+  var out = List.filled(printing.longest_range * (known.count_ranges(spans) + 1), u8(0))
+  end = printing.put_issues(edit out, 0, known, spans)
+  printed = out[..end].utf8_lossy()
+  expect printed == known.describe(spans) and printed.count(",") + 1 == known.count_ranges(spans)
+
+  expected = spans.map(span => "{span.start}..{span.end}").join(" ")
+  expect read_holdings(printed, published) == some(["Acta|a||{expected}|good|9.0|false"])
 }
 
 // The ways that people cite one issue, whether or not README.md allows them.

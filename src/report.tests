@@ -115,7 +115,11 @@ fn made_up_depot(seed: u64) -> Depot {
     for number in 0..rng.below(16) {
       ranges = List.filled_by(1 + rng.below(2), at => {
         first = 3 * at + rng.below(places.size - 3 * at)  // After a volume, "no.98" would be in it.
-        "{places[first]}-{places[min(first + rng.below(5), places.size - 1)]}"
+        last = min(first + rng.below(5), places.size - 1)
+
+        // v.12 is skipped.
+        joint = if first <= 8 < last { "-{places[8]}, {places[9]}-" } else { "-" }
+        "{places[first]}{joint}{places[last]}"
       })
 
       volumes.write_row([

@@ -3,7 +3,7 @@
 // Anything that isn't understood is refused. Skipping a note such as "(lacks no.3)" would count a
 // copy that isn't on the shelf.
 import scan
-import ./numbering { Numbering }
+import ./numbering { Numbering, NumberingError }
 
 // The volume of an issue that has only a number. It sorts before every numbered volume.
 pub const no_volume = -1
@@ -34,7 +34,8 @@ fn is_in_order(first: Point, last: Point) -> Bool {
   (Int(first.volume), first.issue else 0) <= (Int(last.volume), last.issue else u32.max_value())
 }
 
-// Given what was `published`, it also refuses a whole volume that could be a citation of one issue.
+// Given what was `published`, it also refuses a whole volume that could be a citation of one issue,
+// and a slash that passes over a skipped volume.
 pub fn parse(statement: Str, published: read Numbering? = none) -> List<Range> {
   text = statement.lower_ascii().replace("–", "-")
   var scanner = scan.new(text), ranges = List<Range>()
@@ -98,6 +99,11 @@ fn read_volume(edit scanner: scan.Scanner, published: read Numbering?) -> Range 
   if first == last {
     has_colon = scanner.eat_token(":")
     if eat_issue_caption(edit scanner) or has_colon { return read_issue(edit scanner, first) }
+  }
+
+  // This comes first, since the advice below would lead to a range that's refused too.
+  if published?.first_skipped(first, last) is some(volume) {
+    fail Unreadable { message: NumberingError.skipped(volume).message() }
   }
 
   // "v.3/7" and "v.147(1990)" are also ways to cite one issue.

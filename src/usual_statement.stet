@@ -97,7 +97,9 @@ pub simd fn expand(
       continue
     }
 
-    add_span(edit spans, Span { start: range_start, end: last + 1 })
+    span = Span { start: range_start, end: last + 1 }
+    if published.first_break(span) is not none { return false }
+    add_span(edit spans, span)
     if at >= end { return at == end }
     if text[at] is not ',' | ';' { return false }
     at += 1 + Int(text[at + 1] == ' ')

@@ -31,7 +31,7 @@ const usual_statements: List<Text> = [
   "v.3 (1990)",
   "v.3:no.1-6 (1990:Jan.-June)",
   "Vol. 2 No. 11-Vol. 3 Nr. 2",
-  "v.1(1990/91)-v.5 (1992-1993)",
+  "v.1(1990/91)-v.3 (1992-1993)",
   "v.1:no.1/2-11/12, v.2, 3",
   "v.1(1990):7-v.2(1991):6",
   "v.1-3:no.6",
@@ -78,7 +78,8 @@ test "a statement is given up on, or expands as the whole grammar says" (seed: u
   }
 }
 
-// The issues of a title that changed its numbering twice, listed by hand.
+// The issues of a title that changed its numbering three times and skipped volumes twice, listed by
+// hand.
 const listed_issues: List<(Int, Int)> = [
   (1, 1),
   (1, 2),
@@ -94,12 +95,15 @@ const listed_issues: List<(Int, Int)> = [
   (10, 1),
   (11, 1),
   (12, 1),
+  (13, 5),
+  (13, 6),
 ]
 
 const listed_numbering = Numbering([
   Pattern { first_volume: 1, last_volume: 2, first_issue: 1, last_issue: 4 },
   Pattern { first_volume: 4, last_volume: 4, first_issue: 9, last_issue: 11 },
   Pattern { first_volume: 10, last_volume: 12, first_issue: 1, last_issue: 1 },
+  Pattern { first_volume: 13, last_volume: 13, first_issue: 5, last_issue: 6 },
 ])
 
 // Writes a statement from what it should mean, in any of the ways that README.md allows.
@@ -133,9 +137,9 @@ fn Cataloger.cite(edit self, position: Int, beyond: Int) {
 
 test "both readers find just the issues that a statement was written from" (seed: u64) {
   var rng = random.new(seed), read_quickly = 0
-  for _ in 0..60 {
+  for _ in 0..120 {
     var writer = Cataloger { rng: random.new(u64(rng.below(1 << 30))) }
-    var is_held = List.filled(listed_issues.size, false), from = 0
+    var is_held = List.filled(listed_issues.size, false), from = 0, passes_over = false
     for range in 0..=rng.below(3) {
       first = from + rng.below(listed_issues.size - from)
       last = first + 1 + rng.below(5)
@@ -145,6 +149,9 @@ test "both readers find just the issues that a statement was written from" (seed
         writer.add_one_of(["-", "-", "-", " – "])
         writer.cite(last, beyond: last + 1)
         for position in first..=last { is_held[position] = true }
+        for position in first..last {
+          if listed_issues[position + 1].0 > listed_issues[position].0 + 1 { passes_over = true }
+        }
       } else {
         writer.cite(first, beyond: first)
         is_held[first] = true
@@ -153,13 +160,21 @@ test "both readers find just the issues that a statement was written from" (seed
       from = if rng.below(5) == 0 { 0 } else { min(last, listed_issues.size - 1) }
     }
 
-    spans = listed_numbering.expand(statement.parse(writer.text, listed_numbering))
+    var quick = List<Span>()
+    text = concat([writer.text, ",", " ".repeat(64)])
+    is_read_quickly = expand(text, 0, writer.text.size, listed_numbering, edit quick)
+    ranges = statement.parse(writer.text, listed_numbering)
+    if passes_over {
+      expect listed_numbering.expand(ranges) fails :skipped(_)
+      expect (writer.text, is_read_quickly) == (writer.text, false)
+      continue
+    }
+
+    spans = listed_numbering.expand(ranges)
     found = List.filled_by(is_held.size, at => spans.any(span => span.start <= at < span.end))
     expect (writer.text, found) == (writer.text, is_held)
 
-    var quick = List<Span>()
-    text = concat([writer.text, ",", " ".repeat(64)])
-    if expand(text, 0, writer.text.size, listed_numbering, edit quick) {
+    if is_read_quickly {
       expect (writer.text, quick) == (writer.text, spans)
       read_quickly += 1
     }
