@@ -70,6 +70,9 @@ So is a range that passes over a volume which the titles file skips, in case its
 forgotten. If a journal really had no v.6, write `v.5, v.7` and not `v.5-7`. Printed statements break
 there too.
 
+In either file, a slash joins at most four issues or volumes, so `no.1/4` is read and `no.3/90` is
+refused. Use a hyphen for a longer run.
+
 ## How it chooses
 A volume stays if it's marked `keep`, or has an issue that's short of sound copies. Among the rest,
 a search looks for the set that takes the least shelf, and prefers better condition in a tie. It

@@ -180,6 +180,33 @@ test "a range can't pass over a volume that the titles file skips" with scenario
   expect_refused(titles, header + rows, message)
 }
 
+test "a slash can't join more than four issues or volumes, in either file" with scenarios {
+  leaflets = "title,volumes,issues\nLeaflets,,no.1-120\n"
+  (titles, rows, place, first, last) = each(
+    (
+      leaflets,
+      "B1,Leaflets,no.3/90,good,5\nB2,Leaflets,no.1-24,good,40\n",
+      "v.csv:2: holdings",
+      3,
+      90,
+    ),
+    (
+      botany,
+      "B1,Botany,v.3:no.1/4,good,15\nB2,Botany,v.3:no.1/5,good,20\n",
+      "v.csv:3: holdings",
+      1,
+      5,
+    ),
+    (botany, "B1,Botany,v.3/90,good,15\n", "v.csv:2: holdings", 3, 90),
+    (botany.replace("v.1-9", "v.1/9"), "", "t.csv:2: volumes", 1, 9),
+    (botany.replace("no.1-12", "no.1/12"), "", "t.csv:2: issues", 1, 12),
+  )
+
+  message = "{place}: {first}/{last} joins more than 4 issues or volumes, so use a hyphen if the "
+    + "whole run is meant, as in {first}-{last}"
+  expect_refused(titles, header + rows, message)
+}
+
 test "printed statements break at a volume that the titles file skips" with scenarios {
   titles = """
     title,volumes,issues

@@ -347,6 +347,12 @@ test "any printed statement is accepted, and reads back as the same issues" (see
   expect read_holdings(printed, published) == some(["Acta|a||{expected}|good|9.0|false"])
 }
 
+test "an issue with its year isn't taken for a long run of issues" {
+  (form, last) = (each("no.3/#", "v.1:no.3/#", "v.1:1,3/#", "no.1-3/#"), each(3..=9))
+  published = "title,volumes,issues\nActa,,no.1-120\nActa,v.1,no.1-120\n"
+  expect (read_holdings(form.replace("#", "{last}"), published) is none) == (last > 6)
+}
+
 // The ways that people cite one issue, whether or not README.md allows them.
 fn citations(volume: Int, number: Int, year: Int) -> List<Text> {
   [

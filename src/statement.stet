@@ -16,6 +16,9 @@ pub data Range { first: Point, last: Point } where is_in_order(first, last)
 
 pub data Unreadable { message: Text }
 
+// The most issues or volumes that a slash may join. "no.3/90" is more likely issue 3 of 1990.
+pub const longest_combined = 4
+
 const digits = ascii_set("0123456789")
 const letters = ascii_set_where(c => c is 'a'..='z')
 const date_punctuation = ascii_set(" -/:.,")
@@ -133,7 +136,17 @@ fn read_issue(edit scanner: scan.Scanner, volume: Int) -> Range {
 
 fn read_combined(edit scanner: scan.Scanner, what: Str) -> (u32, u32?) {
   first = read_number(edit scanner, what)
-  (first, if scanner.eat_token("/") { some(read_number(edit scanner, what)) } else { none })
+  if not scanner.eat_token("/") { return (first, none) }
+
+  last = read_number(edit scanner, what)
+  if Int(last) - first >= longest_combined {
+    fail Unreadable {
+      message: "{first}/{last} joins more than {longest_combined} issues or volumes, so use a "
+        + "hyphen if the whole run is meant, as in {first}-{last}",
+    }
+  }
+
+  (first, last)
 }
 
 fn read_number(edit scanner: scan.Scanner, what: Str) -> u32 {

@@ -29,6 +29,19 @@ test "a combined number stands for all of its parts" {
   expect reading("v.3/4") == "v.3..v.4"
 }
 
+test "a slash joins at most four issues or volumes, wherever it is" {
+  form = each("no.#", "v.2:no.#", "v.#", "no.1-#", "v.1-#", "no.#-99", "v.2:1,#", "v.1, # (1990)")
+  last = each(3, 4, 6, 7, 90, 1990, 4294967295)
+  said = reading(form.replace("#", "3/{last}"))
+  expect (said.contains(".."), said.contains("use a hyphen")) == (last <= 6, last > 6)
+}
+
+test "a slash in a date joins nothing" {
+  expect reading("v.5 (2005/06)") == "v.5..v.5"
+  expect reading("v.5 (1990/1999)") == "v.5..v.5"
+  expect reading("no.3 (1/12/1990)") == "no.3..no.3"
+}
+
 test "spelling, spaces and dates don't matter" {
   expect reading(" Vol. 3 Nr. 1 – 6 ") == "v.3:no.1..v.3:no.6"
   expect reading("v3no1") == "v.3:no.1..v.3:no.1"
@@ -57,7 +70,7 @@ test "other mistakes are refused" {
   expect reading("v.3 (1990") == "expected a closing parenthesis at the end"
   expect reading("v.5-3") == "v.5 to v.3 runs backwards"
   expect reading("no.8/7") == "no.8 to no.7 runs backwards"
-  expect reading("no.1/5-3") == "no.5 to no.3 runs backwards"
+  expect reading("no.1/4-3") == "no.4 to no.3 runs backwards"
   expect reading("v.4294967296") == "4294967296 is too large for a volume number"
 }
 

@@ -3,7 +3,7 @@
 // It gives up on any other, including every one that's wrong. The module statement has the whole
 // grammar, and this must agree with it wherever it doesn't give up.
 import ./numbering { Numbering, Run, Span, add_span }
-import ./statement { is_year, no_volume, parts_of_year }
+import ./statement { is_year, longest_combined, no_volume, parts_of_year }
 import ./words { first_bytes, is_digits, read_digits, small_letters, word_of }
 
 // Replaces `spans` with the issues in `text[start..end]`, or returns false. The byte at `end` is a
@@ -75,6 +75,7 @@ pub simd fn expand(
       if text[at] == '/' {
         at += 1
         last_number = read_digits(text, edit at) else return false
+        if last_number - number >= longest_combined { return false }
       }
 
       if not (run.first_issue <= number <= last_number < Int(run.first_issue) + run.size) {
