@@ -54,6 +54,9 @@ quoted cell may run over several lines, unless it begins with the separator or a
 | `branch` (optional) | Where it came from |
 | `keep` (optional) | `yes` if it must stay, as when it has a supplement or an index of its own |
 
+Without a `keep` column, a heading that contains `keep` or `retain` is refused, so that its marks
+aren't lost.
+
 | Statement | Means |
 |-|-|
 | `v.3`, `v.3-5` | Whole volumes |

@@ -195,6 +195,27 @@ fn read_ranges(text: Str, column: Str, published: read Numbering? = none) -> Lis
 
 // Reads the first row that isn't blank, and returns the keys of its names.
 pub fn read_header(edit reader: csv.Reader, headings: Headings) -> List<Text> {
+  names = read_names(edit reader, headings)
+  if headings.optional.has("keep") and not names.has("keep") {
+    similar = reader.row.filter(name => looks_like_keep(name)).map(name => unicode.trim(name))
+    if not similar.is_empty() {
+      fail BadRow {
+        message: "marks under {similar.join(" or ")} would be ignored, so name that column keep, "
+          + "or add a keep column if it means something else",
+      }
+    }
+  }
+
+  names
+}
+
+fn looks_like_keep(heading: Str) -> Bool {
+  key = spelling.key(heading)
+  key.contains("keep") or key.contains("retain")
+}
+
+// The part of `read_header` that a wrong separator would fail.
+fn read_names(edit reader: csv.Reader, headings: Headings) -> List<Text> {
   var names = List<Text>()
   while names.is_empty() and reader.next() {
     if not is_blank(reader.row) { names = reader.row.map(name => spelling.key(name)) }
@@ -220,7 +241,7 @@ const separators: List<csv.Separator> = [',', ';', '\t', '|']
 pub fn separator_of(text: Str, headings: Headings) -> csv.Separator {
   for separator in separators {
     var reader = csv.reader(text, separator)
-    _ = read_header(edit reader, headings) catch _ { continue }
+    _ = read_names(edit reader, headings) catch _ { continue }
     return separator
   }
 

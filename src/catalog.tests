@@ -79,6 +79,19 @@ test "a mark to keep isn't lost for something unseen in its column's name" {
   expect contents(Depot(titles.journals, found)) == ["Acta|a||0..4|good|9.0|true"]
 }
 
+test "a heading like keep is named on the header's line, whatever the rows are full of" {
+  var text = "\n;;\nbarcode;title;holdings;condition;width_mm; To Retain ;KEEP?\n"
+  for number in 0..40 { text.add("b{number};Acta;v.1;good;9;;{"a,".repeat(400)}\n") }
+  expect volume_problems(text) == [
+    "3: marks under To Retain or KEEP? would be ignored, so name that column keep, "
+      + "or add a keep column if it means something else",
+  ]
+}
+
+test "the titles file may have any heading" {
+  expect read_titles("title,volumes,issues,Keep?\nActa,v.1,no.1,yes\n").journals.size == 1
+}
+
 test "every bad volume is reported" {
   rows = """
     ,Acta,v.1,good,9,

@@ -207,6 +207,17 @@ test "a slash can't join more than four issues or volumes, in either file" with 
   expect_refused(titles, header + rows, message)
 }
 
+test "a mark to keep under another heading isn't ignored" with scenarios {
+  volumes = """
+    barcode,title,holdings,condition,width_mm,Keep?
+    B1,Botany,v.1,good,40,
+    B2,Botany,v.1,good,45,yes
+    """
+  message = "v.csv:1: marks under Keep? would be ignored, so name that column keep, or add a keep "
+    + "column if it means something else"
+  expect_refused(botany, volumes, message)
+}
+
 test "printed statements break at a volume that the titles file skips" with scenarios {
   titles = """
     title,volumes,issues

@@ -258,6 +258,20 @@ test "two columns can only have the same name if they're ignored" {
   expect read_in_pieces(text) == read_plainly(text)
 }
 
+test "a heading like keep is refused just when there's no keep column" {
+  name = each("Keep?", "must_KEEP", "Housekeeping", "retain", "Retained by", "ke\u{200b}ep it")
+  expect read_plainly("{name},{header}yes,a,Acta,v.1,good,9\n") is none
+  expect read_in_pieces("{name},{header}yes,a,Acta,v.1,good,9\n") is none
+
+  for text in [
+    "{name},Keep,{header}yes,,a,Acta,v.1,good,9\n",
+    "kept,{header}yes,a,Acta,v.1,good,9\n",
+  ] {
+    expect read_plainly(text) == some(["Acta|a||0..12|good|9.0|false"])
+    expect read_in_pieces(text) == read_plainly(text)
+  }
+}
+
 test "a row that's longer than a block is left to the other reader" {
   expect read_in_pieces("{header}{"x".repeat(500)},Acta,v.1,good,9\n") is none
 }
