@@ -57,6 +57,10 @@ quoted cell may run over several lines, unless it begins with the separator or a
 Without a `keep` column, a heading that contains `keep` or `retain` is refused, so that its marks
 aren't lost.
 
+A barcode may be listed only once, whatever its case, its spaces or the zeros at its start, so
+`0012345` and `12345` are one copy. In a spreadsheet, import barcodes as text, both in this file and
+in the CSV that's printed. Otherwise it may drop their zeros and shorten the long ones.
+
 | Statement | Means |
 |-|-|
 | `v.3`, `v.3-5` | Whole volumes |

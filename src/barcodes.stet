@@ -31,7 +31,7 @@ pub spec fn is_simple_barcode(barcode: [u8]) -> Bool {
 spec fn is_alphanumeric(byte: u8) -> Bool { byte is 'a'..='z' | 'A'..='Z' | '0'..='9' }
 
 // Whether `text[start..end]` has nothing to trim, unquote, escape or replace, and its key is just
-// its small letters without any spaces. There must be 32 bytes from `start` on.
+// its small letters without any spaces or leading zeros. There must be 32 bytes from `start` on.
 pub inline fn is_simple(text: [u8], start: Size, end: Size) -> Bool {
   claim result == (start <= end <= start + longest_simple and is_simple_text(text[start..end]))
 
@@ -93,12 +93,13 @@ inline fn hash(text: [u8], start: Size, end: Size) -> u64 {
   }
 }
 
-// The hash of a barcode's key. A simple one is its own key, but for its case and its spaces.
+// The hash of a barcode's key. A simple one is its own key, but for its case, its spaces and its
+// leading zeros.
 pub spec fn fingerprint_of(barcode: [u8]) -> u64 {
   opaque
   hash_of(
     if is_simple_barcode(barcode) or barcode.size > Size.max_items() {
-      barcode.filter(byte => byte != ' ')
+      without_leading_zeros(barcode.filter(byte => byte != ' '))
     } else {
       key_of(barcode).bytes
     }
@@ -117,7 +118,7 @@ pub fn fingerprint(barcode: [u8], is_simple_one: Bool) -> u64 {
 
   size = bytes.size
   bytes.grow_by(16, 0)
-  hash(bytes, 0, size)
+  hash(bytes, if is_simple_one { past_zeros(bytes, 0, size) } else { 0 }, size)
 }
 
 // The same for a simple barcode at `text[start..end]`. 16 more bytes must follow it.
@@ -127,12 +128,32 @@ pub inline fn simple_fingerprint(text: [u8], start: Size, end: Size) -> u64 {
   claim result == fingerprint_of(text[start..end])
 
   barcode = text[start..end]
-  if barcode.has(' ') { fingerprint(barcode, true) } else { hash(text, start, end) }
+  if barcode.has(' ') { return fingerprint(barcode, true) }
+  hash(text, past_zeros(text, start, end), end)
 }
 
 // Two barcodes name the same copy if they have the same key. A label has spaces that a scanner
-// leaves out.
-pub fn key(barcode: Str) -> Text { spelling.key(barcode).replace(" ", "") }
+// leaves out, and a spreadsheet drops the zeros at the start.
+pub fn key(barcode: Str) -> Text {
+  seen = spelling.key(barcode).replace(" ", "")
+  seen[past_zeros(seen, 0, seen.size)..]
+}
+
+// Passes over the leading zeros of `text[start..end]`. If it's all zeros, one is left, so that it
+// isn't blank.
+inline fn past_zeros(text: [u8], start: Size, end: Size) -> Size {
+  require start <= end <= text.size
+  claim start <= result <= end and text[result..end] == without_leading_zeros(text[start..end])
+
+  var at = start
+  while at + 1 < end and text[at] == '0' {
+    invariant without_leading_zeros(text[at..end]) == without_leading_zeros(text[start..end])
+
+    at += 1
+  }
+
+  at
+}
 
 fn key_of(barcode: [u8]) -> Text { key(barcode.utf8_lossy()) }
 

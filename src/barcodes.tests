@@ -9,7 +9,11 @@ fn expect_safe_if_simple(barcode: Str) {
   expect cell_forms(barcode) == CellForms { usual: barcode, quoted: "\"{barcode}\"" }
   sheet.write_row(["a", barcode, "{barcode} + {barcode}"])
   expect sheet.take_text() == "\"a\",\"{barcode}\",\"{barcode} + {barcode}\"\n"
-  expect printable(barcode) == barcode and key(barcode) == barcode.lower_ascii().replace(" ", "")
+  expect printable(barcode) == barcode
+
+  var plain = barcode.lower_ascii().replace(" ", "")
+  while plain != "0" and plain.starts_with("0") { plain = plain.trim_prefix("0") }
+  expect key(barcode) == plain
 }
 
 test "a simple barcode is printed as it is, whichever bytes are in it" {

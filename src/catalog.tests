@@ -72,6 +72,11 @@ test "a barcode that can't be seen at all is blank" {
   expect volume_problems(header + "\u{200b},Acta,v.1,good,9,\n") == ["2: barcode: it's blank"]
 }
 
+test "a barcode of zeros isn't blank, nor the same as one that is" {
+  expect volume_problems(header + "\u{200b},Acta,v.1,good,9,\n000,Acta,v.1,good,9,\n")
+    == ["2: barcode: it's blank"]
+}
+
 test "a mark to keep isn't lost for something unseen in its column's name" {
   name = each("keep\u{a0}", "\u{200b}Keep")
   titles = read_titles(titles_file)

@@ -218,6 +218,34 @@ test "a mark to keep under another heading isn't ignored" with scenarios {
   expect_refused(botany, volumes, message)
 }
 
+test "a barcode that has lost its zeros isn't another copy" with scenarios {
+  rows = "0012345,Botany,v.1,good,40\n12345,Botany,v.1,good,40\n"
+  expect_refused(botany, header + rows, "v.csv:3: barcode: 12345 is already on line 2")
+}
+
+test "records that only resemble the refused ones are read" with scenarios {
+  volumes = """
+    barcode,title,holdings,condition,width_mm,keep,keep_reason
+    A012,Botany,v.1,good,40,yes,"index bound in,
+    and signed"
+    A12,Botany,v.1:no.1/4,good,15,,
+    A-12,Botany,v.5 (2005/06),good,45,,
+    000,Botany,v.5,good,40,,
+    0070,Botany,v.5:no.9/10,good,8,,
+    007,Botany,v.6,good,40,,
+    """
+  expected = """
+    title,barcode,branch,holdings,condition,width_mm,covered_by
+    Botany,A12,,v.1:no.1-4,good,15.0,A012
+    Botany,A-12,,v.5,good,45.0,000
+    Botany,0070,,v.5:no.9-10,good,8.0,000
+
+    """
+  scenarios.run(main, autostart: false, files: [("t.csv", botany), ("v.csv", volumes)], () => {
+    expect run_command("plan t.csv v.csv --copies 1 --csv") == CommandResult { stdout: expected }
+  })
+}
+
 test "printed statements break at a volume that the titles file skips" with scenarios {
   titles = """
     title,volumes,issues

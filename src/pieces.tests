@@ -216,12 +216,18 @@ test "a barcode that's used twice is noticed, however it's written" {
     ("k", "\u{212a}"),
     ("b1", "\u{feff}b1"),
     ("b 1", "b\u{a0}1\u{200b}"),
+    ("0012345", "12345"),
+    ("0", "000"),
+    ("0 0 a", "\u{200b}0\u{a0}A"),
+    ("0-1", "-1"),
+    ("0".repeat(40) + "7", "7"),
   )
 
   expect read_in_pieces("{header}{first},Acta,v.1,good,9\n{second},Acta,v.2,good,9\n") is none
 }
 
-// Writes a barcode's characters in either case, with anything between them that leaves no ink.
+// Writes a barcode's characters in either case, with anything between them that leaves no ink, and
+// perhaps with more zeros in front.
 fn respelled(edit rng: random.Rng, barcode: Str) -> Text {
   gaps: List<Text> = if rng.below(2) == 0 {
     [" ", "  "]
@@ -230,7 +236,7 @@ fn respelled(edit rng: random.Rng, barcode: Str) -> Text {
   }
 
   var written = ""
-  for char in barcode.chars {
+  for char in ("0".repeat([0, 0, 1, 4][rng.below(4)]) + barcode).chars {
     if rng.below(6) == 0 { written.add(pick(edit rng, gaps)) }
     written.add(pick(edit rng, ["{char}", "{char}".upper_ascii()]))
   }
@@ -242,13 +248,25 @@ test "two rows are one copy just when their barcodes have the same characters" (
   var rng = random.new(seed)
   characters: List<Text> = ["0", "1", "9", "a", "i", "d", "k", "-", ".", "_"]
   barcode = List.filled_by(1 + rng.below(36), _ => pick(edit rng, characters)).join("")
-  for other in [barcode, barcode + pick(edit rng, characters)] {
+  are_zeros = barcode.bytes.all(byte => byte == '0')
+  for added in ["", pick(edit rng, characters)] {
+    other = barcode + added
+    is_same = added == "" or (are_zeros and added == "0")
     text = header
       + "\"{respelled(edit rng, barcode)}\",Acta,v.1,good,9\n"
       + "\"{respelled(edit rng, other)}\",Acta,v.1,good,9\n"
-    expect (text, read_plainly(text) is none) == (text, other == barcode)
-    expect (text, read_in_pieces(text) is none) == (text, other == barcode)
+    expect (text, read_plainly(text) is none) == (text, is_same)
+    expect (text, read_in_pieces(text) is none) == (text, is_same)
   }
+}
+
+test "other zeros and all punctuation tell copies apart, which stay in the order of their text" {
+  codes: List<Text> = [
+    "0.12", "000", "0070", "012", "07", "1.2", "102", "120", "A-12", "A012", "A12",
+  ]
+  text = header + codes.reversed().map(code => "{code},Acta,v.1,good,9\n").join("")
+  expect read_plainly(text) == codes.map(code => "Acta|{code}||0..12|good|9.0|false")
+  expect read_in_pieces(text) == read_plainly(text)
 }
 
 test "two columns can only have the same name if they're ignored" {

@@ -21,13 +21,14 @@ def spellings(alphabet, sizes):
 
 
 def barcode_lists():
-    """A depot can't have two barcodes that differ only in case or spaces, so those go in different lists."""
+    """A depot can't have two barcodes that differ only in case, spaces or leading zeros, so those go in
+    different lists."""
     barcodes = spellings(ALL, [1, 2]) + spellings(NEARLY_SIMPLE, [3]) + spellings("aE1 -./:", [4, 5])
     barcodes += WORDS + ["7" * size + end for size in range(6, 34) for end in ["", "-1", " -1"]]
     lists, seen = collections.defaultdict(list), collections.Counter()
     for barcode in dict.fromkeys(barcodes):
         if barcode == barcode.strip():
-            key = barcode.lower().replace(" ", "")
+            key = barcode.lower().replace(" ", "").lstrip("0")
             lists[seen[key]].append(barcode)
             seen[key] += 1
 

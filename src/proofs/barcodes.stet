@@ -45,14 +45,34 @@ proof fn is_folded_word(text: [u8], start: Size, end: Size, at: Size) {
       | (u64(byte_of(word, 7)) << 56) by bits
 }
 
-// Simple barcodes that differ only in case and in their spaces have the same fingerprint.
-pub proof fn case_and_spaces_are_ignored(a: [u8], b: [u8]) {
-  require is_simple_barcode(a), is_simple_barcode(b)
+spec fn without_leading_zeros(barcode: [u8]) -> [u8] {
+  if barcode.size > 1 and barcode[0] == '0' { without_leading_zeros(barcode[1..]) } else { barcode }
+}
+
+// Simple barcodes have the same fingerprint if they differ only in case, in their spaces, and in
+// that one has some more zeros at its start.
+pub proof fn case_spaces_and_zeros_are_ignored(a: [u8], b: [u8], zeros: [u8]) {
+  require is_simple_barcode(a), is_simple_barcode(b), every byte in zeros { byte == '0' }
   require a.filter(byte => byte != ' ').map(byte => byte.lower_ascii())
-    == b.filter(byte => byte != ' ').map(byte => byte.lower_ascii())
+    == zeros + b.filter(byte => byte != ' ').map(byte => byte.lower_ascii())
   claim fingerprint_of(a) == fingerprint_of(b)
 
-  case_is_ignored(a.filter(byte => byte != ' '), b.filter(byte => byte != ' '))
+  zeros_are_ignored(a.filter(byte => byte != ' '), b.filter(byte => byte != ' '), zeros.size)
+}
+
+proof fn zeros_are_ignored(a: [u8], b: [u8], extra: Int) {
+  require b.size > 0, extra >= 0, a.size == extra + b.size, every at in 0..extra { a[at] == '0' }
+  require every at, byte in b { byte.lower_ascii() == a[extra + at].lower_ascii() }
+  decreases a.size
+  claim hash_of(without_leading_zeros(a)) == hash_of(without_leading_zeros(b))
+
+  if extra > 0 {
+    zeros_are_ignored(a[1..], b, extra - 1)
+  } else if b.size > 1 and b[0] == '0' {
+    zeros_are_ignored(a[1..], b[1..], 0)
+  } else {
+    case_is_ignored(a, b)
+  }
 }
 
 // Barcodes that differ only in the case of ASCII letters have the same hash.
