@@ -8,10 +8,17 @@ pub fn first_mark(text: Str, separator: u8) -> Size? {
   var at: Size = 0
   loop {
     open = at + try text.bytes[at..].find('"')
-    close = closing_quote(text, open)
-    if follows_mark(text[open + 1..close], separator) { return open }
-    at = min(close + 1, text.size)
+    if is_mark(text, open, separator) { return open }
+    at = min(closing_quote(text, open) + 1, text.size)
   }
+}
+
+// Whether the cell at `start` is quoted, runs over several lines, and begins as the rest of a row
+// would.
+pub inline fn is_mark(text: Str, start: Size, separator: u8) -> Bool {
+  text.get(start) == '"'
+    and begins_as_rest_of_row(text[start + 1..], separator)
+    and text.bytes[start..closing_quote(text, start)].any(byte => byte is '\n' | '\r')
 }
 
 // A cell that's never closed runs to the end of the text.
@@ -24,11 +31,9 @@ fn closing_quote(text: [u8], open: Size) -> Size {
   }
 }
 
-// Whether a quoted cell runs over several lines, and begins as the rest of a row would.
-fn follows_mark(cell: Str, separator: u8) -> Bool {
-  for char in cell.chars {
-    if char is '\n' | '\r' { return true }
-    if char == Char(separator) { return cell.has('\n') or cell.has('\r') }
+inline fn begins_as_rest_of_row(text: Str, separator: u8) -> Bool {
+  for char in text.chars {
+    if char == Char(separator) or char is '\n' | '\r' { return true }
     if not char.is_space() { return false }
   }
 

@@ -133,7 +133,10 @@ fn read_part(
     used = try reader.read_rows(text, ends[..counts.ends], counts.line_ends, limit - at)
     if used == 0 { return none }
     rows_text = try text[..used].utf8()
-    if counts.has_quoted_break and ditto.first_mark(rows_text, layout.separator) is not none {
+    if counts.has_quoted_break
+        and ends[..counts.ends].any(
+          end => ditto.is_mark(rows_text, Int(end) + 1, layout.separator)
+        ) {
       return none
     }
 
