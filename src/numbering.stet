@@ -359,7 +359,15 @@ pub spec fn Numbering.is_break(self, position: Int) -> Bool {
 
 // Where the first range of a span's statement ends.
 pub spec fn Numbering.end_of_range(self, start: Int, end: Int) -> Int {
-  range_list(start + 1, end).first_where(position => @is_break(position)) else end
+  decreases end - start
+  claim if start < end {
+    start < result <= end and (result == end or @is_break(result))
+  }
+
+  claim every position in start + 1..result { not @is_break(position) }
+
+  if start + 1 >= end { return end }
+  if @is_break(start + 1) { start + 1 } else { @end_of_range(start + 1, end) }
 }
 
 // Returns the position of the span's first issue that comes after a skipped volume.
@@ -369,10 +377,20 @@ pub inline fn Numbering.first_break(self, span: Span) -> Size? {
 
   if span.end <= @first.end { return none }
   for at in @eras.partition_point(era => era.start <= span.start)..@eras.size {
+    invariant every earlier in 1..at {
+      @eras[earlier].start <= span.start or not @eras[earlier].follows_skip(@eras[earlier - 1])
+    }
+
     if @eras[at].start >= span.end { break }
-    if @eras[at].follows_skip(@eras[at - 1]) { return Size(@eras[at].start) }
+    if @eras[at].follows_skip(@eras[at - 1]) {
+      position = Size(@eras[at].start)
+      prove span.start < position and @is_break(position)
+      prove every earlier in span.start + 1..position { not @is_break(earlier) }
+      return position
+    }
   }
 
+  prove every position in span.start + 1..span.end { not @is_break(position) }
   none
 }
 
