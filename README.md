@@ -80,6 +80,12 @@ there too.
 In either file, a slash joins at most four issues or volumes, so `no.1/4` is read and `no.3/90` is
 refused. Use a hyphen for a longer run.
 
+Some mistakes still can't be noticed:
+- `no.9/10` is always two issues, even if it was meant as issue 9 of 2010. Likewise `v.5 (2005/06)`
+  is always a whole volume.
+- Punctuation tells barcodes apart, so a copy that's listed as both `A-12` and `A12` counts as two.
+- Other unknown headings are ignored, so a mark under one such as `hold` keeps nothing.
+
 ## How it chooses
 A volume stays if it's marked `keep`, or has an issue that's short of sound copies. Among the rest,
 a search looks for the set that takes the least shelf, and prefers better condition in a tie. It
@@ -109,6 +115,7 @@ Some input takes slower code, which gives the same answers:
 - A title in which a volume stretches over more than 32 issues, and any title if more than 4 copies
   are required. Those use the general search.
 - A row with spaces around its cells, or with a barcode or a statement in an unusual form.
+- A printed statement that has to break at a skipped volume.
 - A pipe, which is read whole.
 - A file with a bad record, a blank row above its header, or a blank row that has the wrong number of
   cells. It's read again on one core.
@@ -139,12 +146,13 @@ general one does.
 **Proved:**
 - A title's published issues are just those in the ranges that its rows were parsed into, and they're
   numbered in order. A statement's ranges expand to just the published issues between their ends, and
-  a range is refused just when an end wasn't published (src/numbering.stet).
+  a range is refused just when an end wasn't published or it passes over a skipped volume
+  (src/numbering.stet).
 - When the fast reader takes a usual row, the volume has the barcode, grade, width and mark to keep
   that its cells give. A title that's found by its exact spelling is the right one (src/rows.stet).
 - The fast reader never lists two volumes whose barcodes have the same hash. So it can't miss a
-  barcode that's repeated exactly, or with other capitals or spaces if both forms are simple, as
-  `C101` and `c 101` are (src/pieces.stet).
+  barcode that's repeated exactly, or with other capitals, spaces or leading zeros if both forms are
+  simple, as `C101` and `0c 101` are (src/pieces.stet).
 - Each title is handed just the volumes that were packed for it, each once, with the same barcode,
   issues, grade, width and mark to keep (src/depot.stet).
 
@@ -153,7 +161,9 @@ general one does.
 **Only tested:**
 - Parsing a statement. Both readers are tried on statements that were written from known issues, and
   on other ways to cite one issue, and test/statements.stet compares them on 160 million short ones.
-  The fast one expands as it parses, so the proof about ranges doesn't cover it.
+  The fast one expands as it parses, so the proof about ranges doesn't cover it. The limit on a slash
+  is part of parsing.
+- Refusing ditto marks, and headings like `keep`.
 - Finding a file's rows and cells, all that the general reader makes of them, and how it notices a
   repeated barcode. It reads the titles file and any unusual row.
 - That a barcode is noticed when it's repeated in another form, such as with unseen characters.
@@ -178,6 +188,8 @@ general one does.
   copies (src/stock.stet).
 - The CSV has a row for each of the same withdrawals, with its barcode and those of its covers. A row
   that goes through the CSV writer may gain quotes and apostrophes (src/withdrawal_list.stet).
+- A run of issues is printed as several ranges just where one range would pass over a skipped volume
+  (src/numbering.stet).
 - A barcode that the readers mark to be written as it is starts with a letter or a digit, and has only
   those, spaces and `- . / : _`. So it can't be a formula, or end a cell or a line.
 
