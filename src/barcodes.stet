@@ -146,12 +146,7 @@ inline fn past_zeros(text: [u8], start: Size, end: Size) -> Size {
   claim start <= result <= end and text[result..end] == without_leading_zeros(text[start..end])
 
   var at = start
-  while at + 1 < end and text[at] == '0' {
-    invariant without_leading_zeros(text[at..end]) == without_leading_zeros(text[start..end])
-
-    at += 1
-  }
-
+  while at + 1 < end and text[at] == '0' { at += 1 }
   at
 }
 

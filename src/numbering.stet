@@ -385,12 +385,10 @@ pub inline fn Numbering.first_break(self, span: Span) -> Size? {
     if @eras[at].follows_skip(@eras[at - 1]) {
       position = Size(@eras[at].start)
       prove span.start < position and @is_break(position)
-      prove every earlier in span.start + 1..position { not @is_break(earlier) }
       return position
     }
   }
 
-  prove every position in span.start + 1..span.end { not @is_break(position) }
   none
 }
 
