@@ -13,6 +13,9 @@ None.
    are exactly the published ones that no volume has.
 6. No plan is printed from records that weren't fully understood, and no copy is counted twice.
 7. Every printed statement is accepted as holdings, and reads back as the same issues.
+8. An extra, which is a supplement or an index, counts as one issue. It's covered only by copies of
+   that same extra, and never covers an ordinary issue.
+9. A book never counts as a copy of an issue that it lacks.
 
 ## Other rules
 - Titles and barcodes are compared without regard to case or to spaces at either end. A barcode may
@@ -27,14 +30,27 @@ None.
   listed ones. The message names the first such volume, and printed statements break there. Nothing
   is skipped between a title's issues that have no volume and its first volume.
 - In either file, a slash joins a run of at most four issues or four volumes, except in a date.
-- Each volume of a title has one row in the titles file, and so do all its issues that have no
-  volume. So a number that was skipped among those is reported as held by nobody.
-- Supplements, indexes and parts of issues can't be stated. A new series that starts its numbering
-  again has to be a title of its own.
+- Each volume of a title has one row of ordinary issues in the titles file, and so do all its issues
+  that have no volume. So a number that was skipped among those is reported as held by nobody.
+- A bad row of extras is reported on its own line. Of two that list the same index, or supplements
+  to the same volume, the later one is bad.
+- Parts of issues can't be stated. A new series that starts its numbering again has to be a title of
+  its own.
+- `v.3 suppl.` is that volume's only supplement, whatever its number.
+- Several extras may be added to one volume, as in `v.3 + suppl.1 & index`. They follow any
+  `(lacks ...)`. A combined volume, such as `v.3/4`, is several volumes.
+- An extra's volume needs its `v.` or a colon, and so does whatever follows an extra. So
+  `v.1-5, 6-10 index`, `v.3:suppl.1,2` and `v.3:suppl.1, no.4` are refused.
+- An extra's date is read like an issue's, so it may name months.
+- `(lacks ...)` may name whole volumes. It can't begin with a bare number, since `(lacks 2)` could be
+  a count. A range has at most one, at its end. Issues that have no volume count as a volume here, so
+  `no.98-v.1 (lacks no.99)` is refused.
 - `v.3, no.4` is refused, since it could mean one issue or a whole volume and more. So is a whole
   volume whose date names months.
 - A volume's date has only years from 1600 to 2099, and two digits after a slash have to be the next
   year. So `v.381(9860)` and `v.5 (1990/06)`, which cite one issue, are refused.
+- The two-digit year that may end the date of several whole volumes follows a hyphen. It's the first
+  such year from the one before it on, so `1998-02` ends in 2002.
 - A whole volume is refused if a year in its date is also one of its issue numbers, as it may be in
   `v.147(1990)`.
 - Captions may be `v`, `vol`, `no` or `nr`, in any case, with or without a period. A semicolon in a
@@ -50,13 +66,15 @@ None.
   ditto mark is such a quote.
 - Titles are reported in the order of the titles file, and volumes in the order of their issues. The
   order of the rows in the volumes file makes no difference.
+- An extra comes after the issues of its last volume: supplements first, by number, and then indexes,
+  by first volume. A printed statement has its ordinary issues first, and then its extras in order.
 - Nothing is printed until every record has been read. After that, titles are printed as their plans
   pass the check, so output is only complete if the exit code is 0 or 4.
 - If a withdrawal that the planner chose fails the check, that volume stays and the rest of the plan
   stands. The title is named on standard error once everything has been printed.
 - A withdrawal names the retained volumes that share the most with it, until it's covered, and not
   every one that overlaps it.
-- Volume and issue numbers, a title's count of issues and a width in tenths of a millimeter each have
-  to fit in 32 bits.
+- Volume and issue numbers, a title's count of issues with its extras, and a width in tenths of a
+  millimeter each have to fit in 32 bits.
 - Control characters in names are printed as U+FFFD, and a CSV cell that a spreadsheet would run as
   a formula gets a leading apostrophe.
