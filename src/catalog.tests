@@ -120,12 +120,14 @@ test "an issue that's cited after its volume isn't taken for the whole volume" {
   titles = read_titles("""
     title,volumes,issues
     Lancet,v.381,no.9860-9885
+    Scientist,v.146,no.1972-1984
     Scientist,v.147,no.1985-1997
     Monthly,v.1-9,no.1-12
     """)
   cells = each(
     "Lancet,v.381(9860)",
     "Scientist,v.147(1990)",
+    "Scientist,v.146-147 (1984-85)",
     "Monthly,v.5(9860)",
     "Monthly,v.5 (1990/06)",
     "Monthly,v.3/7",

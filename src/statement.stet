@@ -43,16 +43,21 @@ pub fn parse(statement: Str, published: read Numbering? = none) -> List<Range> {
   text = statement.lower_ascii().replace("–", "-")
   var scanner = scan.new(text), ranges = List<Range>()
   loop {
-    from = read_unit(edit scanner, ranges.last()?.last, published)
-    to = if scanner.eat_token("-") { read_unit(edit scanner, from.last, published) } else { from }
-    if to != from { _ = range_of(from.last, to.first) }
-    ranges.push(range_of(from.first, to.last))
-
+    ranges.push(read_range(edit scanner, ranges.last()?.last, published))
     if scanner.skip_to_token() is none { return ranges }
     if not (scanner.eat_token(",") or scanner.eat_token(";")) {
       fail expected(scanner, "a comma or the end")
     }
   }
+}
+
+fn read_range(edit scanner: scan.Scanner, previous: Point?, published: read Numbering?) -> Range {
+  from = read_unit(edit scanner, previous, published)
+  if not scanner.eat_token("-") { return from }
+
+  to = read_unit(edit scanner, from.last, published, range_start: from.first)
+  if to != from { _ = range_of(from.last, to.first) }
+  range_of(from.first, to.last)
 }
 
 fn range_of(first: Point, last: Point) -> Range {
@@ -65,8 +70,15 @@ fn range_of(first: Point, last: Point) -> Range {
 
 // Reads one volume or issue, which is a range because it may be a combined one, such as "no.7/8".
 // A number with no caption continues at the level of `previous`.
-fn read_unit(edit scanner: scan.Scanner, previous: Point?, published: read Numbering?) -> Range {
-  if eat_caption(edit scanner, ["vol", "v"]) { return read_volume(edit scanner, published) }
+fn read_unit(
+  edit scanner: scan.Scanner,
+  previous: Point?,
+  published: read Numbering?,
+  range_start: Point? = none,
+) -> Range {
+  if eat_caption(edit scanner, ["vol", "v"]) {
+    return read_volume(edit scanner, published, range_start)
+  }
 
   before = previous else {
     if not eat_issue_caption(edit scanner) { fail expected(scanner, "v. or no.") }
@@ -75,7 +87,7 @@ fn read_unit(edit scanner: scan.Scanner, previous: Point?, published: read Numbe
 
   // "v.3, no.4" is refused here, since catalogers use it to mean one issue and not all of v.3.
   if before.issue is none or is_at_volume_and_issue(scanner) {
-    return read_volume(edit scanner, published)
+    return read_volume(edit scanner, published, range_start)
   }
 
   _ = eat_issue_caption(edit scanner)
@@ -94,15 +106,20 @@ fn is_at_volume_and_issue(scanner: scan.Scanner) -> Bool {
   ahead.eat_token(":")
 }
 
-fn read_volume(edit scanner: scan.Scanner, published: read Numbering?) -> Range {
+fn read_volume(
+  edit scanner: scan.Scanner,
+  published: read Numbering?,
+  range_start: Point?,
+) -> Range {
   (first, second) = read_combined(edit scanner, "a volume number")
-  var later_numbers = read_volume_date(edit scanner)
-
   last = second else first
-  if first == last {
-    has_colon = scanner.eat_token(":")
-    if eat_issue_caption(edit scanner) or has_colon { return read_issue(edit scanner, first) }
-  }
+  date = read_date(edit scanner)
+  has_issue = first == last and eat_before_issue(edit scanner)
+
+  ends_several =
+    first < last or (range_start is some(start) and start.issue is none and start.volume < first)
+  var later_numbers = volume_years(date, may_end_short: ends_several and not has_issue)
+  if has_issue { return read_issue(edit scanner, first) }
 
   // This comes first, since the advice below would lead to a range that's refused too.
   if published?.first_skipped(first, last) is some(volume) {
@@ -123,6 +140,12 @@ fn read_volume(edit scanner: scan.Scanner, published: read Numbering?) -> Range 
   }
 
   range_of(Point { volume: first, issue: none }, Point { volume: last, issue: none })
+}
+
+// Eats a colon, a caption or both.
+fn eat_before_issue(edit scanner: scan.Scanner) -> Bool {
+  has_colon = scanner.eat_token(":")
+  eat_issue_caption(edit scanner) or has_colon
 }
 
 fn read_issue(edit scanner: scan.Scanner, volume: Int) -> Range {
@@ -180,11 +203,13 @@ fn read_date(edit scanner: scan.Scanner) -> Text? {
 
 // Returns the years in a volume's date, if it has one. It may have nothing else, since "v.5(3)" is
 // one issue and "v.5 (1990:Jan.-June)" is half a volume.
-fn read_volume_date(edit scanner: scan.Scanner) -> List<u32> {
-  date = read_date(edit scanner) else return []
-  years_in(date) else fail Unreadable {
-    message: "({date}) isn't a year or a range of years, such as 1990, 1990/91 or 1990-1992",
-  }
+fn volume_years(written: Text?, may_end_short: Bool) -> List<u32> {
+  date = written else return []
+  years_in(date)
+    else (if may_end_short { years_with_short_end(date) } else { none })
+    else fail Unreadable {
+      message: "({date}) isn't a year or a range of years, such as 1990, 1990/91 or 1990-1992",
+    }
 }
 
 // Two digits can only stand for the next year, since "1990/06" is a month or an issue.
@@ -202,6 +227,18 @@ fn years_in(date: Str) -> List<u32>? {
       return if scanner.skip_to_token() is none { years } else { none }
     }
   }
+}
+
+// Reads a date such as "1990-92". After one volume, that could be a year and an issue.
+fn years_with_short_end(date: Str) -> List<u32>? {
+  (before, after) = date.cut_last('-')
+  written = (try after).trim()
+  if written.size != 2 { return none }
+
+  years = try years_in(before)
+  previous = Int(try years.last())
+  year = previous + (Int(try written.parse_digits(10)) - previous).floor_mod(100)
+  if is_year(year) { years + [u32(year)] } else { none }
 }
 
 fn year_of(written: Str) -> u32? {

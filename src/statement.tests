@@ -49,6 +49,31 @@ test "spelling, spaces and dates don't matter" {
   expect reading("v.3:no.1-9 (1990:Jan.-Sept.)") == "v.3:no.1..v.3:no.9"
 }
 
+test "the date of several whole volumes may end in a two-digit year" {
+  date = each("1990-92", "1998-02", "1990 – 90", "1990/91-92", "2010-12")
+  expect reading("{each("v.3-5", "v.3-v.5", "v.3/5", "v.3 (1990)-5")} ({date})") == "v.3..v.5"
+}
+
+test "no other volume's date may, and it has no other short year" {
+  statement = each(
+    "v.3 (1990-92)",
+    "v.3-3 (1990-92)",
+    "v.3, 5 (1990-92)",
+    "v.3 (1990-92)-5",
+    "v.3:no.2-v.5 (1990-92)",
+    "no.9-v.5 (1990-92)",
+    "v.3-5 (1990-92):no.2",
+    "v.3-5 (90-92)",
+    "v.3-5 (1990-2)",
+    "v.3-5 (1990-992)",
+    "v.3-5 (1990-91-92)",
+    "v.3-5 (1990/92)",
+    "v.3-5 (2005-03)",
+    "v.3-5 (1990-+2)",
+  )
+  expect reading(statement).contains("isn't a year or a range of years")
+}
+
 test "what could be read as more than is held is refused" {
   not_years = "isn't a year or a range of years, such as 1990, 1990/91 or 1990-1992"
   expect reading("v.3 (lacks no.2)") == "(lacks no.2) {not_years}"
