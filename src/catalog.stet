@@ -7,7 +7,7 @@ import ./depot { Packer, Piece }
 import ./ditto
 import ./numbering { Numbering, Pattern }
 import ./spelling
-import ./statement { Range, no_volume }
+import ./statement { Part, Range, no_volume }
 import ./volume { Grade, Journal, Volume, Width }
 
 pub data Problem { line: Int, message: Text }
@@ -67,7 +67,7 @@ fn read_pattern(row: Row) -> Pattern {
     read_volume_range(row)
   }
 
-  if read_ranges(cell(row, "issues"), "issues") is [range]
+  if only_range(row, "issues") is some(range)
       and range.last.volume == no_volume
       and range.first.issue is some(first_issue)
       and range.last.issue is some(last_issue) {
@@ -78,13 +78,22 @@ fn read_pattern(row: Row) -> Pattern {
 }
 
 fn read_volume_range(row: Row) -> (Int, Int) {
-  if read_ranges(cell(row, "volumes"), "volumes") is [range]
+  if only_range(row, "volumes") is some(range)
       and range.first.issue is none
       and range.last.issue is none {
     return (range.first.volume, range.last.volume)
   }
 
   fail BadRow { message: "volumes: expected one range, such as v.1-20" }
+}
+
+// Returns none if the cell has anything besides one range.
+fn only_range(row: Row, column: Str) -> Range? {
+  if read_statement(cell(row, column), column) is [part] and part.lacks.is_empty() {
+    part.range
+  } else {
+    none
+  }
 }
 
 // Where the volumes file has each of its columns.
@@ -154,8 +163,8 @@ pub fn add_volume(edit packer: Packer, row: [Text], columns: Columns, titles: Ti
   title = titles.find(name) else fail BadRow { message: "title: {name} isn't in the titles file" }
 
   published = titles.journals[title].numbering
-  ranges = read_ranges(trimmed(row, columns.holdings), "holdings", published)
-  issues = published.expand(ranges) catch numbering.NumberingError(e) {
+  parts = read_statement(trimmed(row, columns.holdings), "holdings", published)
+  issues = published.expand(parts) catch numbering.NumberingError(e) {
     fail BadRow { message: "holdings: {e.message()}" }
   }
 
@@ -189,7 +198,7 @@ pub fn add_volume(edit packer: Packer, row: [Text], columns: Columns, titles: Ti
 
 fn read_width(text: Str) -> Width? { Width.of(try volume.Millimeters.read(text)) }
 
-fn read_ranges(text: Str, column: Str, published: read Numbering? = none) -> List<Range> {
+fn read_statement(text: Str, column: Str, published: read Numbering? = none) -> List<Part> {
   statement.parse(text, published) catch e { fail BadRow { message: "{column}: {e.message}" } }
 }
 

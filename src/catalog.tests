@@ -216,6 +216,13 @@ test "every bad title is reported" {
     == ["2: A: it has more issues than 32 bits can number"]
 }
 
+test "the titles file can't say that something is lacking" {
+  expect title_problems("A,v.1-5 (lacks v.3),no.1-4\nB,v.1,no.1-4 (lacks no.2)") == [
+    "2: volumes: expected one range, such as v.1-20",
+    "3: issues: expected one range, such as no.1-12",
+  ]
+}
+
 test "a gap in a title's numbers isn't reported as an issue that's listed twice" {
   expect title_problems("A,,no.1-50\nA,,no.52-99")
     == ["2: A: its issues that have no volume have to be in one row"]

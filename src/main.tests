@@ -301,6 +301,21 @@ test "printed statements break at a volume that the titles file skips" with scen
   )
 }
 
+test "a book doesn't cover an issue that it lacks" with scenarios {
+  rows = "a,Acta,v.1 (lacks no.2),good,9\nb,Acta,v.1:no.2-3,poor,9\nc,Acta,v.1:no.3,poor,9\n"
+  with_volumes(rows, () => {
+    expect run_command("plan titles volumes -c 1 --csv")
+      == CommandResult { stdout: withdrawal_list.header + "Acta,c,,v.1:no.3,poor,9.0,a\n" }
+  })
+}
+
+test "a range of several volumes has to say which one lacks an issue" with scenarios {
+  rows = "B1,Botany,v.3-4 (lacks v.4:no.2),good,70\nB2,Botany,v.3-4 (lacks no.2),good,70\n"
+  message = "v.csv:3: holdings: say which volume lacks it, as in v.3-5 (lacks v.4:no.2), or else "
+    + "break the range with a comma"
+  expect_refused(botany, header + rows, message)
+}
+
 test "a missing file or a wrong command line exits with 2" with scenarios {
   with_volumes("", () => {
     expect run_command("compare titles x")

@@ -2,7 +2,7 @@
 // in the order of publication. A position is also the issue's bit in a mask.
 part proofs/numbering
 
-import ./statement { Point, Range, no_volume }
+import ./statement { Part, Point, Range, no_volume }
 
 // The issues at positions `start..end`.
 pub data Span { start: Size, end: Size } where start < end
@@ -114,6 +114,9 @@ pub type NumberingError =
   | too_many_issues
   | not_published(Point)
   | skipped(volume: Int)
+  | lacks_outside(Point)
+  | lacks_everything
+  | lacked_and_held(Point)
 
 pub fn NumberingError.message(self) -> Text {
   match self {
@@ -124,6 +127,10 @@ pub fn NumberingError.message(self) -> Text {
     :skipped(volume) =>
       "it passes over v.{volume}, which the titles file skips, so list v.{volume} "
         + "there if it was published, or else break the statement there with a comma"
+    :lacks_outside(point) =>
+      "it lacks {point.text()}, which isn't in the volume or range just before that note"
+    :lacks_everything => "it lacks the whole of a volume or range, so leave that out"
+    :lacked_and_held(point) => "it both lacks and includes {point.text()}, so say just one"
   }
 }
 
@@ -173,8 +180,54 @@ spec fn is_era_of(era: Era, pattern: Pattern) -> Bool {
     and era.first_issue + era.size - 1 == pattern.last_issue
 }
 
-// Returns the issues in these ranges, as spans that are in order and don't touch.
-pub fn Numbering.expand(self, ranges: [Range]) -> List<Span> {
+// Returns the issues that these parts hold, as spans that are in order and don't touch.
+pub fn Numbering.expand(self, parts: [Part]) -> List<Span> {
+  var held = List<Span>(), lacked = List<Span>()
+  for part in parts {
+    whole = @span_of(part.range)
+    if part.lacks.is_empty() {
+      held.push(whole)
+    } else {
+      gaps = @spans_of(part.lacks)
+      held.extend(@without(whole, gaps))
+      lacked.extend(gaps)
+    }
+  }
+
+  spans = merged(held)
+  for gap in lacked {
+    if first_shared(spans, gap) is some(position) {
+      fail NumberingError.lacked_and_held(@point_at(position))
+    }
+  }
+
+  spans
+}
+
+// Returns what's left of a range. The gaps are in order and don't touch.
+fn Numbering.without(self, whole: Span, gaps: [Span]) -> List<Span> {
+  var left = List<Span>(), start = whole.start
+  for gap in gaps {
+    if gap.start < whole.start { fail NumberingError.lacks_outside(@point_at(gap.start)) }
+    if gap.end > whole.end { fail NumberingError.lacks_outside(@point_at(gap.end - 1)) }
+    if start < gap.start { left.push(Span { start, end: gap.start }) }
+    start = gap.end
+  }
+
+  if start < whole.end { left.push(Span { start, end: whole.end }) }
+  if left.is_empty() { fail NumberingError.lacks_everything }
+  left
+}
+
+// Returns the first position that's both in `span` and in `spans`, which are in order.
+fn first_shared(spans: [Span], span: Span) -> Size? {
+  next = try spans.get(spans.partition_point(each => each.end <= span.start))
+  if next.start < span.end { max(next.start, span.start) } else { none }
+}
+
+fn Numbering.point_at(self, position: Size) -> Point { @issue_at(position).point() }
+
+fn Numbering.spans_of(self, ranges: [Range]) -> List<Span> {
   claim succeeds == every range in ranges { @allows(range) }
   claim if succeeds {
     are_apart(result) and every span in result { span.end <= @issue_count }
@@ -519,7 +572,9 @@ fn Numbering.describe_range(self, span: Span) -> Text {
 
 pub data Issue { volume: Int, number: u32, opens_volume: Bool, closes_volume: Bool }
 
-fn Issue.text(self) -> Text { Point { volume: @volume, issue: @number }.text() }
+fn Issue.point(self) -> Point { Point { volume: @volume, issue: @number } }
+
+fn Issue.text(self) -> Text { @point().text() }
 
 pub inline fn Numbering.issue_at(self, position: Size) -> Issue {
   claim @is_at(Citation { volume: result.volume, number: result.number }, position)

@@ -45,6 +45,39 @@ test "so is a range that passes over a skipped volume" {
   expect expanded(text) fails NumberingError.skipped(5)
 }
 
+test "what a range lacks is taken out of it" {
+  expect restated("v.1 (lacks no.2)") == "v.1:no.1, v.1:no.3-4"
+  expect restated("v.1 (lacks no.4,1,1-2)") == "v.1:no.3"
+  expect restated("v.1-4 (lacks v.2, v.4:no.2), v.6") == "v.1, v.3:no.1-v.4:no.1, v.6"
+  expect restated("no.1-3 (lacks no.1)") == "no.2-3"
+  expect restated("v.1 (lacks no.4), v.1:no.3-4 (lacks no.4)") == "v.1:no.1-3"
+}
+
+fn refusal(text: Str) -> Text {
+  _ = Numbering(sample_patterns).expand(statement.parse(text)) catch NumberingError(e) {
+    return e.message()
+  }
+
+  ""
+}
+
+test "a range can only lack some of its own issues, and none that's included elsewhere" {
+  outside = "it lacks v.2:no.1, which isn't in the volume or range just before that note"
+  expect refusal(each("v.1 (lacks v.2:no.1)", "v.2:no.1-2,4 (lacks no.1)", "v.2:2-4 (lacks v.2)"))
+    == outside
+  expect refusal(each("v.1 (lacks v.1)", "v.2, v.3 (lacks no.2,1)"))
+    == "it lacks the whole of a volume or range, so leave that out"
+  expect refusal(
+    each(
+      "v.1 (lacks no.2), v.1:no.2",
+      "v.1-2, v.1 (lacks no.2)",
+      "v.1 (lacks no.2), v.1 (lacks no.3)",
+    )
+  ) == "it both lacks and includes v.1:no.2, so say just one"
+  expect expanded("v.1 (lacks no.5)") fails NumberingError.not_published(_)
+  expect expanded("v.4-6 (lacks v.5)") fails NumberingError.skipped(5)
+}
+
 test "a volume can't have two patterns" {
   again = Pattern { first_volume: each(2, 4, 6), last_volume: 9, first_issue: 1, last_issue: 9 }
   expect Numbering(sample_patterns + [again]) fails :listed_twice(_)

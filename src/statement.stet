@@ -1,7 +1,7 @@
 // Reads holdings statements, such as "v.3:no.1-4,6 (1990), v.4-5".
 //
-// Anything that isn't understood is refused. Skipping a note such as "(lacks no.3)" would count a
-// copy that isn't on the shelf.
+// Anything that isn't understood is refused. Skipping a note such as "(no.3 is lost)" would count
+// a copy that isn't on the shelf.
 import scan
 import ./numbering { Numbering, NumberingError }
 
@@ -14,6 +14,9 @@ pub data Point { volume: Int where no_volume <= it <= u32.max_value(), issue: u3
 // Every issue from `first` to `last`, both included.
 pub data Range { first: Point, last: Point } where is_in_order(first, last)
 
+// A range, less the issues that it's said to lack.
+pub data Part { range: Range, lacks: List<Range> = [] }
+
 pub data Unreadable { message: Text }
 
 // The most issues or volumes that a slash may join. "no.3/90" is more likely issue 3 of 1990.
@@ -22,6 +25,9 @@ pub const longest_combined = 4
 const digits = ascii_set("0123456789")
 const letters = ascii_set_where(c => c is 'a'..='z')
 const date_punctuation = ascii_set(" -/:.,")
+
+const volume_captions: List<Text> = ["vol", "v"]
+const issue_captions: List<Text> = ["no", "nr"]
 
 pub const parts_of_year: List<Text> = [
   "january", "february", "march", "april", "may", "june", "july", "august", "september", "october",
@@ -39,16 +45,55 @@ fn is_in_order(first: Point, last: Point) -> Bool {
 
 // Given what was `published`, it also refuses a whole volume that could be a citation of one issue,
 // and a slash that passes over a skipped volume.
-pub fn parse(statement: Str, published: read Numbering? = none) -> List<Range> {
+pub fn parse(statement: Str, published: read Numbering? = none) -> List<Part> {
   text = statement.lower_ascii().replace("–", "-")
-  var scanner = scan.new(text), ranges = List<Range>()
+  var scanner = scan.new(text), parts = List<Part>()
   loop {
-    ranges.push(read_range(edit scanner, ranges.last()?.last, published))
-    if scanner.skip_to_token() is none { return ranges }
-    if not (scanner.eat_token(",") or scanner.eat_token(";")) {
-      fail expected(scanner, "a comma or the end")
-    }
+    range = read_range(edit scanner, parts.last()?.range.last, published)
+    parts.push(Part { range, lacks: read_lacks(edit scanner, range, published) })
+
+    if scanner.skip_to_token() is none { return parts }
+    if not eat_comma(edit scanner) { fail expected(scanner, "a comma or the end") }
   }
+}
+
+fn eat_comma(edit scanner: scan.Scanner) -> Bool {
+  scanner.eat_token(",") or scanner.eat_token(";")
+}
+
+// Reads a note such as "(lacks no.2,7-8)", if one follows the range.
+fn read_lacks(edit scanner: scan.Scanner, range: Range, published: read Numbering?) -> List<Range> {
+  if not is_at_lacks(scanner) { return [] }
+  _ = eat_lacks(edit scanner)
+
+  if not is_at_volume(scanner) {
+    if range.first.volume != range.last.volume {
+      fail Unreadable {
+        message: "say which volume lacks it, as in v.3-5 (lacks v.4:no.2), or else break the range with a comma",
+      }
+    }
+
+    // "(lacks 2)" could be a count.
+    if not is_at(scanner, issue_captions) { fail expected(scanner, "v. or no.") }
+  }
+
+  var lacks = List<Range>()
+  loop {
+    previous = lacks.last()?.last else Point { volume: range.first.volume, issue: 0 }
+    lacks.push(read_range(edit scanner, previous, published))
+
+    if scanner.eat_token(")") { return lacks }
+    if not eat_comma(edit scanner) { fail expected(scanner, "a comma or a closing parenthesis") }
+  }
+}
+
+fn eat_lacks(edit scanner: scan.Scanner) -> Bool {
+  scanner.eat_token("(") and scanner.eat_keyword("lacks", letters)
+}
+
+fn is_at_lacks(scanner: scan.Scanner) -> Bool {
+  var ahead = copy scanner
+  eat_lacks(edit ahead)
 }
 
 fn read_range(edit scanner: scan.Scanner, previous: Point?, published: read Numbering?) -> Range {
@@ -76,7 +121,7 @@ fn read_unit(
   published: read Numbering?,
   range_start: Point? = none,
 ) -> Range {
-  if eat_caption(edit scanner, ["vol", "v"]) {
+  if eat_caption(edit scanner, volume_captions) {
     return read_volume(edit scanner, published, range_start)
   }
 
@@ -92,6 +137,11 @@ fn read_unit(
 
   _ = eat_issue_caption(edit scanner)
   read_issue(edit scanner, before.volume)
+}
+
+// Whether a volume comes next, and is marked as one.
+fn is_at_volume(scanner: scan.Scanner) -> Bool {
+  is_at(scanner, volume_captions) or is_at_volume_and_issue(scanner)
 }
 
 // Whether something like "4:6" or "4(1991):6" comes next.
@@ -179,9 +229,16 @@ fn read_number(edit scanner: scan.Scanner, what: Str) -> u32 {
   fail Unreadable { message: "{written} is too large for {what}" }
 }
 
-fn eat_issue_caption(edit scanner: scan.Scanner) -> Bool { eat_caption(edit scanner, ["no", "nr"]) }
+fn eat_issue_caption(edit scanner: scan.Scanner) -> Bool {
+  eat_caption(edit scanner, issue_captions)
+}
 
-fn eat_caption(edit scanner: scan.Scanner, spellings: [Str]) -> Bool {
+fn is_at(scanner: scan.Scanner, captions: [Text]) -> Bool {
+  var ahead = copy scanner
+  eat_caption(edit ahead, captions)
+}
+
+fn eat_caption(edit scanner: scan.Scanner, spellings: [Text]) -> Bool {
   for spelling in spellings {
     if scanner.eat_keyword(spelling, letters) {
       _ = scanner.eat(".")
@@ -192,9 +249,9 @@ fn eat_caption(edit scanner: scan.Scanner, spellings: [Str]) -> Bool {
   false
 }
 
-// Returns what's in the parentheses, if they come next.
+// Returns what's in the parentheses, if they come next and aren't a note of what's lacking.
 fn read_date(edit scanner: scan.Scanner) -> Text? {
-  if not scanner.eat_token("(") { return none }
+  if is_at_lacks(scanner) or not scanner.eat_token("(") { return none }
 
   date: Text = scanner.eat_until(')')
   if not scanner.eat(")") { fail expected(scanner, "a closing parenthesis") }

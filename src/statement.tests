@@ -1,8 +1,12 @@
 // Writes out both ends of each range, or else the reason for refusing the statement.
 fn reading(statement: Str) -> Text {
-  ranges = parse(statement) catch e { return e.message }
-  ranges.map(range => "{range.first.text()}..{range.last.text()}").join(" ")
+  parts = parse(statement) catch e { return e.message }
+  parts
+    .map(part => ([part.range] + part.lacks).map(range => ends_of(range)).join(" less "))
+    .join(" ")
 }
+
+fn ends_of(range: Range) -> Text { "{range.first.text()}..{range.last.text()}" }
 
 test "volumes, issues and ranges" {
   expect reading("v.3") == "v.3..v.3"
@@ -74,9 +78,36 @@ test "no other volume's date may, and it has no other short year" {
   expect reading(statement).contains("isn't a year or a range of years")
 }
 
+test "a note says what the range just before it lacks" {
+  expect reading("v.3 (1990) (lacks no.2,7-8)")
+    == "v.3..v.3 less v.3:no.2..v.3:no.2 less v.3:no.7..v.3:no.8"
+  expect reading("v.3-5 (lacks {each("v.4:no.2", "4:2")})") == "v.3..v.5 less v.4:no.2..v.4:no.2"
+  expect reading("v.3-5 (1990-92) (Lacks v.4)") == "v.3..v.5 less v.4..v.4"
+  expect reading("no.1-24(LACKS no.7 (1990:July))") == "no.1..no.24 less no.7..no.7"
+  expect reading("v.1, v.3:1-6 (lacks no.2), 9")
+    == "v.1..v.1 v.3:no.1..v.3:no.6 less v.3:no.2..v.3:no.2 v.3:no.9..v.3:no.9"
+}
+
+test "the note has to name volumes if the range has several" {
+  range = each("v.3-4", "v.3/4", "v.3:no.7-v.4:no.1", "no.1-v.1")
+  expect reading("{range} (lacks no.2)").starts_with("say which volume lacks it")
+}
+
+test "a note that's unclear or out of place is refused" {
+  expect reading("v.3 (lacks 2)") == `expected v. or no. at "2)"`
+  expect reading("v.3 (lacks)") == `expected v. or no. at ")"`
+  expect reading("v.3-5 (lacks v.4, no.2)") == `expected a volume number at "no.2)"`
+  expect reading("v.3 (lacks no.2") == "expected a comma or a closing parenthesis at the end"
+  expect reading("v.3 (lacks no.2 & 7)") == `expected a comma or a closing parenthesis at "& 7)"`
+
+  rest = each("(1990)", "-5", ":no.1", "(lacks no.3)")
+  expect reading("v.3 (lacks no.2){rest}") == "expected a comma or the end at \"{rest}\""
+}
+
 test "what could be read as more than is held is refused" {
   not_years = "isn't a year or a range of years, such as 1990, 1990/91 or 1990-1992"
-  expect reading("v.3 (lacks no.2)") == "(lacks no.2) {not_years}"
+  expect reading("v.3 (wants no.2)") == "(wants no.2) {not_years}"
+  expect reading("v.3 (1990, lacks no.2)") == "(1990, lacks no.2) {not_years}"
   expect reading("v.3:no.1-6 (1990 lacks 2)") == "(1990 lacks 2) isn't a date"
   expect reading("v.5(3)") == "(3) {not_years}"
   expect reading("v.381(9860)") == "(9860) {not_years}"
@@ -110,6 +141,7 @@ table Token | text: Str {
   comma     | ","
   open      | "("
   close     | ")"
+  lacks     | "(lacks "
   accent    | "é"
 }
 

@@ -57,7 +57,7 @@ test "every month and season is known, by three letters or more" {
 
 const tokens = (
   "v|V.|vol|no|Nr.|o|l|1|2|3|4|05|13|1990|12345678|:|:|-|-|/|,|;|.| | |(|)| (1990)|"
-    + "jan|MAY|e|é|\t|@|\u{e}"
+    + "jan|MAY| (lacks no.2)|e|é|\t|@|\u{e}"
 ).split('|').map(token => "{token}")
 
 test "a statement is given up on, or expands as the whole grammar says" (seed: u64) {
