@@ -244,7 +244,7 @@ fn Numbering.spans_of(self, ranges: [Range]) -> List<Span> {
   merged(ranges.map(range => @span_of(range)))
 }
 
-fn merged(take spans: List<Span>) -> List<Span> {
+pub fn merged(take spans: List<Span>) -> List<Span> {
   claim are_apart(result)
   claim every position: Int { includes(result, position) == includes(old spans, position) }
   claim every span in result {

@@ -17,6 +17,17 @@ pub data Range { first: Point, last: Point } where is_in_order(first, last)
 // A range, less the issues that it's said to lack.
 pub data Part { range: Range, lacks: List<Range> = [] }
 
+pub type Kind = supplement | index
+
+// One index, or all the supplements to a volume.
+pub data Series { kind: Kind, first_volume: u32, last_volume: u32 }
+  where first_volume <= last_volume
+
+pub data Numbers { first: u32, last: u32 } where first <= last
+
+// An index, or some supplements. With no numbers, it's the only one in its series.
+pub data Extra { series: Series, numbers: Numbers? }
+
 pub data Unreadable { message: Text }
 
 // The most issues or volumes that a slash may join. "no.3/90" is more likely issue 3 of 1990.
@@ -37,6 +48,22 @@ pub const parts_of_year: List<Text> = [
 pub fn Point.text(self) -> Text {
   issue = @issue else return "v.{@volume}"
   if @volume == no_volume { "no.{issue}" } else { "v.{@volume}:no.{issue}" }
+}
+
+pub fn Series.text(self) -> Text {
+  ending = if @first_volume == @last_volume { "" } else { "-{@last_volume}" }
+  "v.{@first_volume}{ending}{if @kind is :index { " index" } else { ":suppl." }}"
+}
+
+pub fn Numbers.count(self) -> Size { Int(@last) - @first + 1 }
+
+pub fn Extra.text(self) -> Text {
+  if @series.kind is :supplement and @numbers is some(numbers) {
+    ending = if numbers.first == numbers.last { "" } else { "-{numbers.last}" }
+    return "{@series.text()}{numbers.first}{ending}"
+  }
+
+  @series.text()
 }
 
 fn is_in_order(first: Point, last: Point) -> Bool {
