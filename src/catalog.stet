@@ -5,9 +5,10 @@ import unicode
 import ./barcodes
 import ./depot { Packer, Piece }
 import ./ditto
+import ./full_numbering { Builder, ExtraError, FullNumbering }
 import ./numbering { Numbering, Pattern }
 import ./spelling
-import ./statement { Part, Range, no_volume }
+import ./statement { Extra, Part, Range, Series, no_volume }
 import ./volume { Grade, Journal, Volume, Width }
 
 pub data Problem { line: Int, message: Text }
@@ -25,8 +26,16 @@ pub const volume_headings = Headings {
   optional: ["branch", "keep"],
 }
 
-// The rows of the titles file that name one title.
-type Listing { name: Text, first_line: Int, patterns: List<Pattern> = [] }
+// What one row of the titles file says was published.
+type Published = issues(Pattern) | extras(Extra)
+
+// The rows of the titles file that name one title. Each row of extras has its line.
+type Listing {
+  name: Text,
+  first_line: Int,
+  patterns: List<Pattern> = [],
+  extras: List<(Int, Extra)> = [],
+}
 
 // `positions` has each journal's position, by the key of its name.
 pub type Titles { pub journals: List<Journal>, positions: Map<Text, Size> }
@@ -35,43 +44,87 @@ pub fn Titles.find(self, name: Str) -> Size? { @positions.get(unicode.name_key(n
 
 pub fn read_titles(text: Str) -> Titles {
   // Many titles are numbered alike, so each pair of cells is only read once.
-  var listings = Map<Text, Listing>(), patterns = Map<(Text, Text), Pattern>()
+  var listings = Map<Text, Listing>(), known = Map<(Text, Text), Published>()
   each_row(text, title_headings, row => {
     name = filled(cell(row, "title"), "title")
     cells: (Text, Text) = (cell(row, "volumes"), cell(row, "issues"))
-    pattern = patterns.get_or_insert_by(cells, () => read_pattern(row))
+    published = known.get_or_insert_by(cells, () => read_published(row))
     edit listing =
       listings.get_or_insert(unicode.name_key(name), Listing { name, first_line: row.line })
-    listing.patterns.push(pattern)
+    match published {
+      :issues(pattern) => listing.patterns.push(pattern)
+      :extras(extra) => listing.extras.push((row.line, extra))
+    }
   })
 
   var titles = Titles { journals: [], positions: Map() }, problems = List<Problem>()
   for key, listing in listings {
-    numbered = Numbering(listing.patterns) catch e {
-      problems.push(Problem { line: listing.first_line, message: "{listing.name}: {e.message()}" })
-      continue
-    }
-
+    numbered = listing.number(edit problems) else continue
     titles.positions[key] = titles.journals.size
     titles.journals.push(Journal { name: listing.name, numbering: numbered })
   }
 
-  if not problems.is_empty() { fail BadRecords { problems } }
+  if not problems.is_empty() {
+    fail BadRecords { problems: problems.sorted_by(problem => problem.line) }
+  }
+
   titles
 }
 
-fn read_pattern(row: Row) -> Pattern {
+// Adds what's wrong with the title's rows to `problems`. Returns none if its issues can't be
+// numbered.
+fn Listing.number(self, edit problems: List<Problem>) -> FullNumbering? {
+  if @patterns.is_empty() {
+    for (line, extra) in @extras {
+      problems.push(@problem(line, ExtraError.no_issues(extra.series.first_volume).message()))
+    }
+
+    return none
+  }
+
+  var builder = Builder(Numbering(@patterns)) catch e {
+    problems.push(@problem(@first_line, e.message()))
+    return none
+  }
+
+  for (line, extra) in @extras {
+    builder.add(extra) catch e { problems.push(@problem(line, e.message())) }
+  }
+
+  builder.finish()
+}
+
+fn Listing.problem(self, line: Int, message: Str) -> Problem {
+  Problem { line, message: "{@name}: {message}" }
+}
+
+fn read_published(row: Row) -> Published {
   (first_volume, last_volume) = if cell(row, "volumes").is_empty() {
     (no_volume, no_volume)
   } else {
     read_volume_range(row)
   }
 
+  extra = statement.parse_extra(cell(row, "issues")) catch e {
+    fail BadRow { message: "issues: {e.message}" }
+  }
+
+  if extra is some((kind, numbers)) {
+    if first_volume == no_volume {
+      fail BadRow {
+        message: "volumes: a supplement or an index needs its volumes, such as v.3 or v.1-10",
+      }
+    }
+
+    series = Series { kind, first_volume: u32(first_volume), last_volume: u32(last_volume) }
+    return :extras(Extra { series, numbers })
+  }
+
   if only_range(row, "issues") is some(range)
       and range.last.volume == no_volume
       and range.first.issue is some(first_issue)
       and range.last.issue is some(last_issue) {
-    return Pattern { first_volume, last_volume, first_issue, last_issue }
+    return :issues(Pattern { first_volume, last_volume, first_issue, last_issue })
   }
 
   fail BadRow { message: "issues: expected one range, such as no.1-12" }
@@ -163,9 +216,14 @@ pub fn add_volume(edit packer: Packer, row: [Text], columns: Columns, titles: Ti
   title = titles.find(name) else fail BadRow { message: "title: {name} isn't in the titles file" }
 
   published = titles.journals[title].numbering
-  parts = read_statement(trimmed(row, columns.holdings), "holdings", published)
-  issues = published.expand(parts) catch numbering.NumberingError(e) {
-    fail BadRow { message: "holdings: {e.message()}" }
+  parts = read_statement(trimmed(row, columns.holdings), "holdings", published.ordinary)
+  issues = published.expand(parts, []) catch failure {
+    message = match failure {
+      numbering.NumberingError(e) => e.message()
+      ExtraError(e) => e.message()
+    }
+
+    fail BadRow { message: "holdings: {message}" }
   }
 
   grade = Grade.from_name(trimmed(row, columns.condition).lower_ascii())

@@ -223,6 +223,44 @@ test "the titles file can't say that something is lacking" {
   ]
 }
 
+test "rows of extras may come anywhere, and each extra counts as an issue" {
+  rows =
+    "A,v.1-5,Index\nA,v.1-2,SUPPL 1-3\nA,v.5,suppl.\nA,v.1-2,no.1-4\nA,v.5,no.1\nA,v.5,index (1999)"
+  expect read_titles("title,volumes,issues\n{rows}").journals[0].numbering.issue_count == 18
+}
+
+test "a row of extras that can't be read is refused" {
+  rows = "A,v.1,no.1\nA,,suppl.1\nA,,index\nA,v.1,index 2\nA,v.1,suppl.1;3\nA,v.1,suppl.3-1\nA,v.1,suppl.1-"
+  expect title_problems(rows) == [
+    "3: volumes: a supplement or an index needs its volumes, such as v.3 or v.1-10",
+    "4: volumes: a supplement or an index needs its volumes, such as v.3 or v.1-10",
+    `5: issues: expected the end at "2"`,
+    `6: issues: expected the end at ";3"`,
+    "7: issues: 3 to 1 runs backwards",
+    "8: issues: expected a supplement's number at the end",
+  ]
+}
+
+test "each row of extras that doesn't fit the others is reported on its own line" {
+  rows = """
+    A,v.1-3,suppl.1
+    B,v.1,index
+    A,v.1-6,no.1-4
+    A,v.3-4,suppl.2
+    A,v.1-6,index
+    A,v.1-7,index
+    A,v.1-6,index
+    A,v.5-4000000000,suppl.
+    """
+  expect title_problems(rows) == [
+    "3: B: v.1 has an extra but no ordinary issues, so give it a row of those",
+    "5: A: v.3 has two rows of supplements, so list them in one",
+    "7: A: v.7 has an extra but no ordinary issues, so give it a row of those",
+    "8: A: v.1-6 index is in two rows, so remove one",
+    "9: A: v.4000000000 has an extra but no ordinary issues, so give it a row of those",
+  ]
+}
+
 test "a gap in a title's numbers isn't reported as an issue that's listed twice" {
   expect title_problems("A,,no.1-50\nA,,no.52-99")
     == ["2: A: its issues that have no volume have to be in one row"]

@@ -200,3 +200,21 @@ pub fn FullNumbering.describe(self, spans: [Span]) -> Text {
 
   text
 }
+
+pub spec fn FullNumbering.statement_of(self, spans: [Span]) -> [u8] {
+  opaque
+  if @has_extras() { @describe(spans).bytes } else { @ordinary.statement_of(spans) }
+}
+
+pub spec fn FullNumbering.has_comma(self, spans: [Span]) -> Bool {
+  if @has_extras() { return @count_parts(spans) > 1 }
+  spans.size > 1 or any span in spans { @ordinary.end_of_range(span.start, span.end) < span.end }
+}
+
+// How many parts the statement for some spans has, between its commas.
+pub inline fn FullNumbering.count_parts(self, spans: [Span]) -> Size {
+  if not @has_extras() { return @ordinary.count_ranges(spans) }
+
+  contents = @contents_of(spans)
+  @ordinary.count_ranges(contents.ordinals) + contents.extras.size
+}

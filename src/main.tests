@@ -316,6 +316,59 @@ test "a range of several volumes has to say which one lacks an issue" with scena
   expect_refused(botany, header + rows, message)
 }
 
+test "a supplement needs a volume that has ordinary issues" with scenarios {
+  titles = "title,volumes,issues\nBotany,v.1-5,no.1-4\nBotany,v.3,suppl.1\nBotany,v.5-6,suppl.1\n"
+  message = "t.csv:4: Botany: v.6 has an extra but no ordinary issues, so give it a row of those"
+  expect_refused(titles, header + "B1,Botany,v.1,good,40\n", message)
+}
+
+const botany_with_extras = """
+  title,volumes,issues
+  Botany,v.1-5,no.1-4
+  Botany,v.3-4,suppl.1-2
+  Botany,v.5,suppl.
+  Botany,v.1-5,index
+  Botany,v.3,index
+  """
+
+fn expect_printed(command: Str, titles: Str, rows: Str, stdout: Str) {
+  scenarios.run(
+    main,
+    autostart: false,
+    files: [("t.csv", titles), ("v.csv", header + rows)],
+    () => {
+      expect run_command("{command} t.csv v.csv") == CommandResult { stdout }
+    },
+  )
+}
+
+test "extras that no book names are held by nobody" with scenarios {
+  expected = """
+    Keeping 1 sound copy of each issue. Sound means good or better.
+
+    Botany
+      Withdraw B2 [v.3-4] poor, 40 mm
+        covered by B1 [v.2-5] good
+      Withdrawn: 1 of 2 volumes
+      Shelf space freed: 40 mm of 120 mm
+      Held by nobody: v.1, v.3:suppl.1-2, v.3 index, v.4:suppl.1-2, v.5:suppl.1, v.1-5 index (11 issues)
+      Short of sound copies: none
+
+    All titles
+      Withdrawn: 1 of 2 volumes
+      Shelf space freed: 40 mm of 120 mm
+      Held by nobody: 11 issues
+      Short of sound copies: 0 issues
+
+    """
+  expect_printed(
+    "plan -c 1",
+    botany_with_extras,
+    "B1,Botany,v.2-5,good,80\nB2,Botany,v.3-4,poor,40\n",
+    expected,
+  )
+}
+
 test "a missing file or a wrong command line exits with 2" with scenarios {
   with_volumes("", () => {
     expect run_command("compare titles x")

@@ -370,10 +370,10 @@ test "any printed statement is accepted, and reads back as the same issues" (see
 
   titles = catalog.read_titles(published)
   known = titles.journals[0].numbering
-  var out = List.filled(printing.longest_range * (known.count_ranges(spans) + 1), u8(0))
+  var out = List.filled(printing.longest_range * (known.count_parts(spans) + 1), u8(0))
   end = printing.put_issues(edit out, 0, known, spans)
   printed = out[..end].utf8_lossy()
-  expect printed == known.describe(spans) and printed.count(",") + 1 == known.count_ranges(spans)
+  expect printed == known.describe(spans) and printed.count(",") + 1 == known.count_parts(spans)
 
   expected = spans.map(span => "{span.start}..{span.end}").join(" ")
   expect read_holdings(printed, published) == some(["Acta|a||{expected}|good|9.0|false"])

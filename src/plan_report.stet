@@ -1,7 +1,8 @@
 // The plan as a report for people.
 part proofs/plan_report
 
-import ./numbering { Numbering, Span, count_issues }
+import ./full_numbering { FullNumbering }
+import ./numbering { Span, count_issues }
 import ./output { Output }
 import ./plan { Decisions, Plan }
 import ./printing { barcode_text, longest_range, printable, put_grade, put_issues }
@@ -124,7 +125,7 @@ simd fn make_labels(edit labels: Phrases, title: Title, branches: Phrases) {
     // A byte that can't be printed becomes three.
     longest = 3 * bound.barcode.size
       + branches.size_of(bound.branch)
-      + longest_range * title.numbering.count_ranges(bound.issues)
+      + longest_range * title.numbering.count_parts(bound.issues)
       + 32
     labels.add_with(
       longest,
@@ -137,7 +138,7 @@ inline fn put_label(
   edit out: [u8],
   start: Size,
   bound: Volume,
-  published: Numbering,
+  published: FullNumbering,
   branches: Phrases,
 ) -> Size {
   claim start <= result <= out.size and wrote(old out, out, start, result, out[start..result])
@@ -230,7 +231,7 @@ inline fn put_millimeters(edit out: [u8], start: Size, width: Width) -> Size {
   put.short(edit out, at + 2 * Int(tenths != 0), " mm")
 }
 
-fn add_issue_list(edit out: Output, published: Numbering, issues: [Span]) {
+fn add_issue_list(edit out: Output, published: FullNumbering, issues: [Span]) {
   claim out.text() == old out.text() + issue_list(published, issues)
 
   if issues.is_empty() {
@@ -238,7 +239,7 @@ fn add_issue_list(edit out: Output, published: Numbering, issues: [Span]) {
     return
   }
 
-  start = out.make_room(out.size, longest_range * (published.count_ranges(issues) + 1))
+  start = out.make_room(out.size, longest_range * (published.count_parts(issues) + 1))
   out.size = put_issues(edit out.block, start, published, issues)
   out.add(" ({counted(count_issues(issues), "issue", "issues")})\n")
 }

@@ -3,6 +3,7 @@ part proofs/printing
 
 import csv
 import printf
+import ./full_numbering { FullNumbering }
 import ./numbering { Numbering, Place, Span }
 import ./put { wrote }
 import ./statement { no_volume }
@@ -20,7 +21,7 @@ pub spec fn shown_barcode(bound: Volume) -> [u8] {
   if bound.has_simple_barcode { bound.barcode } else { barcode_text(bound).bytes }
 }
 
-// A range is at most two volume numbers and two issue numbers, with their captions.
+// A part of a statement is at most two volume numbers and two issue numbers, with their captions.
 pub const longest_range = 64
 
 // A span is written as four parts: its first volume and issue, and its last. Each is a caption and
@@ -59,8 +60,24 @@ const shapes = Shapes {
   }),
 }
 
-// Writes what `Numbering.describe` returns.
+// Writes what `FullNumbering.describe` returns.
 pub inline fn put_issues(
+  edit out: [u8],
+  start: Size,
+  published: FullNumbering,
+  issues: [Span],
+) -> Size {
+  require not issues.is_empty()
+  claim wrote(old out, out, start, result, published.statement_of(issues))
+
+  if published.has_extras() {
+    return put.bytes(edit out, start, published.describe(issues))
+  }
+
+  put_ordinary_issues(edit out, start, published.ordinary, issues)
+}
+
+inline fn put_ordinary_issues(
   edit out: [u8],
   start: Size,
   published: Numbering,

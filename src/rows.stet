@@ -194,9 +194,17 @@ inline fn RowReader.read_usual_row(edit self, text: [u8], ends: [u16], known_tit
   title = known_title else @find_title(written_in(text, ends, @columns.title)) else return false
   holdings = inside_cell(text, ends, @columns.holdings)
   published = @index.titles.journals[title].numbering
-  if not usual_statement.expand(text, holdings.start, holdings.end, published, edit @spans) {
+  if not usual_statement.expand(
+    text,
+    holdings.start,
+    holdings.end,
+    published.ordinary,
+    edit @spans,
+  ) {
     return false
   }
+
+  if published.has_extras() { @spans = published.positions_of(@spans) }
 
   barcode = inside_cell(text, ends, @columns.barcode)
   if not barcodes.is_simple(text, barcode.start, barcode.end) { return false }

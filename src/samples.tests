@@ -1,6 +1,7 @@
 // Volumes for tests, and the plain expansion that the masks are compared with.
 import random
 import ./depot { Depot }
+import ./full_numbering { Builder }
 import ./numbering { Numbering, Pattern, Span }
 import ./statement { no_volume }
 import ./volume { Grade, Title, Volume, Width }
@@ -56,9 +57,9 @@ pub fn random_volumes(seed: u64, count: Int, starts: Int, longest: Int) -> List<
   volumes.sorted_by(each => each.issues[0].start)
 }
 
-const thousand_issues = Numbering([
+const thousand_issues = Builder(Numbering([
   Pattern { first_volume: no_volume, last_volume: no_volume, first_issue: 1, last_issue: 1000 },
-])
+])).finish()
 
 // A title with issues no.1 to no.1000.
 pub fn title_of(volumes: [Volume]) -> Title {

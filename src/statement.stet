@@ -39,6 +39,7 @@ const date_punctuation = ascii_set(" -/:.,")
 
 const volume_captions: List<Text> = ["vol", "v"]
 const issue_captions: List<Text> = ["no", "nr"]
+const extra_captions: List<Text> = ["suppl", "index"]
 
 pub const parts_of_year: List<Text> = [
   "january", "february", "march", "april", "may", "june", "july", "august", "september", "october",
@@ -73,7 +74,7 @@ fn is_in_order(first: Point, last: Point) -> Bool {
 // Given what was `published`, it also refuses a whole volume that could be a citation of one issue,
 // and a slash that passes over a skipped volume.
 pub fn parse(statement: Str, published: read Numbering? = none) -> List<Part> {
-  text = statement.lower_ascii().replace("–", "-")
+  text = normalized(statement)
   var scanner = scan.new(text), parts = List<Part>()
   loop {
     range = read_range(edit scanner, parts.last()?.range.last, published)
@@ -82,6 +83,63 @@ pub fn parse(statement: Str, published: read Numbering? = none) -> List<Part> {
     if scanner.skip_to_token() is none { return parts }
     if not eat_comma(edit scanner) { fail expected(scanner, "a comma or the end") }
   }
+}
+
+// Reads a cell of the titles file, such as "suppl.1-2" or "index". Returns none if it isn't an
+// extra.
+pub fn parse_extra(cell: Str) -> (Kind, Numbers?)? {
+  text = normalized(cell)
+  var scanner = scan.new(text)
+  if not is_at(scanner, extra_captions) { return none }
+
+  found = read_extra(edit scanner)
+  if scanner.skip_to_token() is not none { fail expected(scanner, "the end") }
+  found
+}
+
+fn normalized(text: Str) -> Text { text.lower_ascii().replace("–", "-") }
+
+// Reads an extra from its caption on, with any date.
+fn read_extra(edit scanner: scan.Scanner) -> (Kind, Numbers?) {
+  kind: Kind = if eat_caption(edit scanner, ["index"]) {
+    :index
+  } else if eat_caption(edit scanner, ["suppl"]) {
+    :supplement
+  } else {
+    fail expected(scanner, "suppl. or index")
+  }
+
+  if kind is :supplement and scanner.skip_to_token() is some(next) and next.is_digit() {
+    return (kind, read_numbers(edit scanner, ["suppl"], "a supplement's number"))
+  }
+
+  skip_issue_date(edit scanner)
+  (kind, none)
+}
+
+// Reads a number or a range of them, with any dates. The range's end may repeat the caption.
+fn read_numbers(edit scanner: scan.Scanner, captions: [Text], what: Str) -> Numbers {
+  from = read_dated(edit scanner, what)
+  if not scanner.eat_token("-") { return from }
+
+  _ = eat_caption(edit scanner, captions)
+  to = read_dated(edit scanner, what)
+  _ = numbers_of(from.last, to.first)
+  numbers_of(from.first, to.last)
+}
+
+fn read_dated(edit scanner: scan.Scanner, what: Str) -> Numbers {
+  (first, second) = read_combined(edit scanner, what)
+  skip_issue_date(edit scanner)
+  numbers_of(first, second else first)
+}
+
+fn numbers_of(first: u32, last: u32) -> Numbers {
+  if first > last {
+    fail Unreadable { message: "{first} to {last} runs backwards" }
+  }
+
+  Numbers { first, last }
 }
 
 fn eat_comma(edit scanner: scan.Scanner) -> Bool {
@@ -227,11 +285,14 @@ fn eat_before_issue(edit scanner: scan.Scanner) -> Bool {
 
 fn read_issue(edit scanner: scan.Scanner, volume: Int) -> Range {
   (first, second) = read_combined(edit scanner, "an issue number")
+  skip_issue_date(edit scanner)
+  range_of(Point { volume, issue: first }, Point { volume, issue: second else first })
+}
+
+fn skip_issue_date(edit scanner: scan.Scanner) {
   if read_date(edit scanner) is some(date) and not is_issue_date(date) {
     fail Unreadable { message: "({date}) isn't a date" }
   }
-
-  range_of(Point { volume, issue: first }, Point { volume, issue: second else first })
 }
 
 fn read_combined(edit scanner: scan.Scanner, what: Str) -> (u32, u32?) {

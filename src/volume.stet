@@ -1,5 +1,6 @@
 // Bound volumes, and the depot's policy on how many sound copies to keep.
-import ./numbering { Numbering, Span, are_apart, end_of, includes }
+import ./full_numbering { FullNumbering }
+import ./numbering { Span, are_apart, end_of, includes }
 
 pub table Grade | wear: Int {
   excellent     | 0
@@ -49,10 +50,10 @@ pub fn Volume.end(self) -> Size {
 }
 
 // What the titles file says about a title.
-pub data Journal { numbering: Numbering, name: Text }
+pub data Journal { numbering: FullNumbering, name: Text }
 
 // A journal and its volumes, which are in order of their first issues.
-pub data Title { name: Str, numbering: read Numbering, volumes: [Volume] }
+pub data Title { name: Str, numbering: read FullNumbering, volumes: [Volume] }
 
 pub type Copies = Int where it >= 1
 

@@ -136,7 +136,7 @@ inline fn add_ordinary_row(
     start,
     name.openings.size_of(1)
       + branches.cells.size_of(2 * Int(bound.branch) + Int(is_quoted))
-      + longest_range * title.numbering.count_ranges(bound.issues)
+      + longest_range * title.numbering.count_parts(bound.issues)
       + (barcodes.longest_simple + 3) * (covers.size + 1)
       + 64
       + put.padding,
@@ -168,7 +168,7 @@ inline fn put_first_cells(
   }
 
   var at = put.bytes(edit row, name.openings.put(edit row, start, Int(is_quoted)), bound.barcode)
-  is_holdings_quoted = is_quoted | (title.numbering.count_ranges(bound.issues) > 1)
+  is_holdings_quoted = is_quoted | (title.numbering.count_parts(bound.issues) > 1)
   at = branches.cells.put(edit row, at, 2 * Int(bound.branch) + Int(is_quoted))
     - Int(not is_holdings_quoted)
   at = put_issues(edit row, at, title.numbering, bound.issues)

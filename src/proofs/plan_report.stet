@@ -21,7 +21,12 @@ spec fn are_labels_of(labels: [List<u8>], title: Title, branches: Phrases, count
   }
 }
 
-spec fn is_label_of(label: [u8], bound: Volume, published: Numbering, branches: Phrases) -> Bool {
+spec fn is_label_of(
+  label: [u8],
+  bound: Volume,
+  published: FullNumbering,
+  branches: Phrases,
+) -> Bool {
   opaque
   bound.branch < branches.texts().size
     and label
@@ -56,7 +61,7 @@ spec fn width_text(tenths: Int) -> [u8] {
   decimal_with_commas(tenths / 10) + fraction + " mm"
 }
 
-spec fn issue_list(published: Numbering, issues: [Span]) -> [u8] {
+spec fn issue_list(published: FullNumbering, issues: [Span]) -> [u8] {
   opaque
   if issues.is_empty() { return "none\n" }
   count = issues.sum(span => span.end - span.start)

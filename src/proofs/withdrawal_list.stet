@@ -64,14 +64,11 @@ spec fn first_cells(
     + ","
     + (if is_quoted { branch.quoted } else { branch.usual })
     + ","
-    + cell(title.numbering.statement_of(bound.issues), is_quoted or has_comma(title, bound))
+    + cell(
+      title.numbering.statement_of(bound.issues),
+      is_quoted or title.numbering.has_comma(bound.issues),
+    )
     + ","
-}
-
-spec fn has_comma(title: Title, bound: Volume) -> Bool {
-  bound.issues.size > 1 or any span in bound.issues {
-    title.numbering.end_of_range(span.start, span.end) < span.end
-  }
 }
 
 spec fn last_cells(bound: Volume, volumes: [Volume], covers: [Size]) -> [u8] {
