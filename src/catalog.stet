@@ -8,7 +8,7 @@ import ./ditto
 import ./full_numbering { Builder, ExtraError, FullNumbering }
 import ./numbering { Numbering, Pattern }
 import ./spelling
-import ./statement { Extra, Part, Range, Series, no_volume }
+import ./statement { Extra, Range, Series, Statement, no_volume }
 import ./volume { Grade, Journal, Volume, Width }
 
 pub data Problem { line: Int, message: Text }
@@ -142,7 +142,8 @@ fn read_volume_range(row: Row) -> (Int, Int) {
 
 // Returns none if the cell has anything besides one range.
 fn only_range(row: Row, column: Str) -> Range? {
-  if read_statement(cell(row, column), column) is [part] and part.lacks.is_empty() {
+  stated = read_statement(cell(row, column), column)
+  if stated.parts is [part] and part.lacks.is_empty() and stated.extras.is_empty() {
     part.range
   } else {
     none
@@ -216,8 +217,8 @@ pub fn add_volume(edit packer: Packer, row: [Text], columns: Columns, titles: Ti
   title = titles.find(name) else fail BadRow { message: "title: {name} isn't in the titles file" }
 
   published = titles.journals[title].numbering
-  parts = read_statement(trimmed(row, columns.holdings), "holdings", published.ordinary)
-  issues = published.expand(parts, []) catch failure {
+  stated = read_statement(trimmed(row, columns.holdings), "holdings", published.ordinary)
+  issues = published.expand(stated) catch failure {
     message = match failure {
       numbering.NumberingError(e) => e.message()
       ExtraError(e) => e.message()
@@ -256,7 +257,7 @@ pub fn add_volume(edit packer: Packer, row: [Text], columns: Columns, titles: Ti
 
 fn read_width(text: Str) -> Width? { Width.of(try volume.Millimeters.read(text)) }
 
-fn read_statement(text: Str, column: Str, published: read Numbering? = none) -> List<Part> {
+fn read_statement(text: Str, column: Str, published: read Numbering? = none) -> Statement {
   statement.parse(text, published) catch e { fail BadRow { message: "{column}: {e.message}" } }
 }
 

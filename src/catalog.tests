@@ -216,7 +216,9 @@ test "every bad title is reported" {
     == ["2: A: it has more issues than 32 bits can number"]
 }
 
-test "the titles file can't say that something is lacking" {
+test "the titles file can't say that something is lacking or bound in" {
+  expect title_problems("A,{each("v.1 + index", "v.1 index")},no.1")
+    == ["2: volumes: expected one range, such as v.1-20"]
   expect title_problems("A,v.1-5 (lacks v.3),no.1-4\nB,v.1,no.1-4 (lacks no.2)") == [
     "2: volumes: expected one range, such as v.1-20",
     "3: issues: expected one range, such as no.1-12",

@@ -7,7 +7,7 @@
 // Ranges pass over extras, so they're read and printed by the numbering of the ordinary issues
 // alone. A position in that one is called an ordinal here.
 import ./numbering { Numbering, NumberingError, Span, add_span, merged }
-import ./statement { Extra, Numbers, Part, Series }
+import ./statement { Extra, Numbers, Series, Statement }
 
 // A series is at positions `start..end`, and follows `issues_before` ordinary issues.
 type Slot { series: Series, first_number: u32, issues_before: Size, start: Size, end: Size }
@@ -112,11 +112,11 @@ inline fn extras_in(slots: [Slot], count: Size) -> Int {
 }
 
 // Returns the positions of all that a statement holds, as spans that are in order and don't touch.
-pub fn FullNumbering.expand(self, parts: [Part], extras: [Extra]) -> List<Span> {
-  ordinals = @ordinary.expand(parts)
-  if extras.is_empty() and not @has_extras() { return ordinals }
+pub fn FullNumbering.expand(self, stated: Statement) -> List<Span> {
+  ordinals = @ordinary.expand(stated.parts)
+  if stated.extras.is_empty() and not @has_extras() { return ordinals }
 
-  merged(@positions_of(ordinals) + extras.map(extra => @locate(extra)))
+  merged(@positions_of(ordinals) + stated.extras.map(extra => @locate(extra)))
 }
 
 // Returns the positions of these ordinary issues, which leave out any extras among them.

@@ -63,27 +63,30 @@ test "a statement has its ordinary issues first, and then each run of extras" {
       + "v.1-5 index, v.6:suppl.1"
 }
 
+fn held_by(text: Str) -> List<Text> { names_in(sample, sample.expand(statement.parse(text))) }
+
 test "a whole volume or a range never includes an extra" {
-  expect names_in(sample, sample.expand(statement.parse("v.2-3, v.5-6"), []))
-    == ["v.2:no.1", "v.2:no.2", "v.3:no.1", "v.3:no.2", "v.5", "v.6"]
+  expect held_by("v.2-3, v.5-6") == ["v.2:no.1", "v.2:no.2", "v.3:no.1", "v.3:no.2", "v.5", "v.6"]
 }
 
 test "an extra is found by its name, or refused" {
-  found = sample.expand(
-    [],
-    [unnumbered(:supplement, 6, 6), supplements(3, 3, 3, 4), unnumbered(:index, 1, 3)],
-  )
-  expect names_in(sample, found) == ["v.3:suppl.3", "v.3:suppl.4", "v.1-3 index", "v.6:suppl.1"]
+  expect held_by("v.6 suppl., v.3:suppl.3-4, v.1-3 index")
+    == ["v.3:suppl.3", "v.3:suppl.4", "v.1-3 index", "v.6:suppl.1"]
 
-  expect sample.expand([], [unnumbered(:supplement, 3, 3)]) fails ExtraError.several_supplements(3)
-  unlisted = each(
-    supplements(3, 3, 1, 2),
-    supplements(3, 3, 4, 5),
-    unnumbered(:supplement, 1, 1),
-    unnumbered(:index, 2, 3),
-    unnumbered(:index, 6, 6),
-  )
-  expect sample.expand([], [unlisted]) fails ExtraError.not_published(_)
+  expect held_by("v.3 suppl.") fails ExtraError.several_supplements(3)
+  unlisted = each("v.3:suppl.1-2", "v.3:suppl.4-5", "v.1 suppl.", "v.2-3 index", "v.6 index")
+  expect held_by(unlisted) fails ExtraError.not_published(_)
+}
+
+test "a volume's only supplement needn't be its first" {
+  published = numbered([supplements(1, 1, 2, 2)])
+  expect published.describe(published.expand(statement.parse("v.1 suppl."))) == "v.1:suppl.2"
+}
+
+test "an index may pass over a skipped volume" {
+  text = each("v.1-5 index", "index v.1-5", "v.3/5 index")
+  published = numbered([unnumbered(:index, 1, 5), unnumbered(:index, 3, 5)])
+  expect numbering.count_issues(published.expand(statement.parse(text, ordinary))) == 1
 }
 
 test "extras need ordinary issues, and are listed once" {

@@ -369,6 +369,118 @@ test "extras that no book names are held by nobody" with scenarios {
   )
 }
 
+test "a book with the only copy of a supplement stays, and covers other copies of its issues"
+    with scenarios {
+  rows = """
+    B1,Botany,v.3 (1990) + suppl.1,good,50
+    B2,Botany,v.3,excellent,40
+    B3,Botany,v.3 suppl.1,poor,8
+    B4,Botany,index v.1-5,good,20
+    B5,Botany,v.3 index,fair,5
+    B6,Botany,v.5 suppl.,good,6
+    """
+  expected = """
+    Keeping 1 sound copy of each issue. Sound means good or better.
+
+    Botany
+      Withdraw B2 [v.3] excellent, 40 mm
+        covered by B1 [v.3, v.3:suppl.1] good
+      Withdraw B3 [v.3:suppl.1] poor, 8 mm
+        covered by B1 [v.3, v.3:suppl.1] good
+      Withdrawn: 2 of 6 volumes
+      Shelf space freed: 48 mm of 129 mm
+      Held by nobody: v.1-2, v.4-5, v.3:suppl.2, v.4:suppl.1-2 (19 issues)
+      Short of sound copies: v.3 index (1 issue)
+
+    All titles
+      Withdrawn: 2 of 6 volumes
+      Shelf space freed: 48 mm of 129 mm
+      Held by nobody: 19 issues
+      Short of sound copies: 1 issue
+
+    """
+  expect_printed("plan --copies 1", botany_with_extras, rows, expected)
+}
+
+test "books that lack issues cover and are covered by just what they have" with scenarios {
+  rows = """
+    L1,Botany,v.1 (1988) (lacks no.2),good,30
+    L2,Botany,v.1:no.2,good,5
+    L3,Botany,v.1,good,45
+    L4,Botany,v.2-4 (1989-91) (lacks v.3:no.2-3),good,100
+    L5,Botany,v.2-4 (1989-91),good,120
+    L6,Botany,v.3:suppl.1-2,good,9
+    """
+  expected = """
+    title,barcode,branch,holdings,condition,width_mm,covered_by
+    "Botany","L3","","v.1","good","45.0","L1 + L2"
+    Botany,L4,,"v.2:no.1-v.3:no.1, v.3:no.4-v.4:no.4",good,100.0,L5
+
+    """
+  expect_printed("plan --copies 1 --csv", botany_with_extras, rows, expected)
+}
+
+test "compare counts each extra as one issue" with scenarios {
+  rows = """
+    C1,Botany,v.3,good,40
+    C2,Botany,v.3 & index,good,44
+    C3,Botany,v.3 index,good,5
+    C4,Botany,v.1-5 index,good,20
+    C5,Botany,v.3:suppl.1-2,good,9
+    C6,Botany,"v.3:suppl.2, v.4:suppl.1-2",good,12
+    """
+  expected = """
+    title,volume,relation,other,shared,volume_issues,other_issues
+    Botany,C1,within,C2,4,4,5
+    Botany,C2,contains,C3,1,5,1
+    Botany,C5,overlaps,C6,1,2,3
+
+    """
+  expect_printed("compare", botany_with_extras, rows, expected)
+}
+
+test "an extra is kept in as many copies as any issue" with scenarios {
+  titles = """
+    title,volumes,issues
+    Zoology,v.1-5,index
+    Zoology,v.4,suppl.1-3
+    Zoology,v.1-2,no.1-4
+    Zoology,v.4-5,no.1-4
+    """
+  rows = """
+    Z1,Zoology,v.1-5 index,good,10
+    Z2,Zoology,Index v.1-5,good,11
+    Z3,Zoology,V.1-5 INDEX (1999),good,12
+    Z4,Zoology,v.4 + suppl.1-2,good,50
+    Z5,Zoology,"v.4:suppl.1-2, v.4",good,51
+    Z6,Zoology,"v.4:suppl.2, v.4:no.1-2, v.4 Suppl 1",fair,20
+    Z7,Zoology,v.4:suppl.2-3,good,9
+    Z8,Zoology,v.4:suppl.3,poor,3
+    """
+  expected = """
+    title,barcode,branch,holdings,condition,width_mm,covered_by
+    "Zoology","Z6","","v.4:no.1-2, v.4:suppl.1-2","fair","20.0","Z4 + Z5"
+    "Zoology","Z3","","v.1-5 index","good","12.0","Z1 + Z2"
+
+    """
+  expect_printed("plan --copies 2 --csv", titles, rows, expected)
+}
+
+test "an extra has to be one that the titles file lists" with scenarios {
+  (rows, message) = each(
+    (
+      "B1,Botany,v.5 suppl.,good,6\nB2,Botany,v.3 suppl.,good,6\n",
+      "v.3 has several supplements, so say which, as in v.3:suppl.1",
+    ),
+    (
+      "B1,Botany,v.1-5 index,good,20\nB2,Botany,v.1-4 index,good,18\n",
+      "v.1-4 index isn't in the titles file, so list it there if it was published",
+    ),
+  )
+
+  expect_refused(botany_with_extras, header + rows, "v.csv:3: holdings: {message}")
+}
+
 test "a missing file or a wrong command line exits with 2" with scenarios {
   with_volumes("", () => {
     expect run_command("compare titles x")

@@ -16,7 +16,9 @@ const first_of_v6 = 15
 
 type Position = Int where 0 <= it < 18
 
-fn expanded(text: Str) -> List<Span> { Numbering(sample_patterns).expand(statement.parse(text)) }
+fn expanded(text: Str) -> List<Span> {
+  Numbering(sample_patterns).expand(statement.parse(text).parts)
+}
 
 fn restated(text: Str) -> Text { Numbering(sample_patterns).describe(expanded(text)) }
 
@@ -54,7 +56,7 @@ test "what a range lacks is taken out of it" {
 }
 
 fn refusal(text: Str) -> Text {
-  _ = Numbering(sample_patterns).expand(statement.parse(text)) catch NumberingError(e) {
+  _ = Numbering(sample_patterns).expand(statement.parse(text).parts) catch NumberingError(e) {
     return e.message()
   }
 

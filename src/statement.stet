@@ -1,4 +1,4 @@
-// Reads holdings statements, such as "v.3:no.1-4,6 (1990), v.4-5".
+// Reads holdings statements, such as "v.3:no.1-4,6 (1990), v.4-5, v.5:suppl.1".
 //
 // Anything that isn't understood is refused. Skipping a note such as "(no.3 is lost)" would count
 // a copy that isn't on the shelf.
@@ -27,6 +27,8 @@ pub data Numbers { first: u32, last: u32 } where first <= last
 
 // An index, or some supplements. With no numbers, it's the only one in its series.
 pub data Extra { series: Series, numbers: Numbers? }
+
+pub data Statement { parts: List<Part> = [], extras: List<Extra> = [] }
 
 pub data Unreadable { message: Text }
 
@@ -73,15 +75,99 @@ fn is_in_order(first: Point, last: Point) -> Bool {
 
 // Given what was `published`, it also refuses a whole volume that could be a citation of one issue,
 // and a slash that passes over a skipped volume.
-pub fn parse(statement: Str, published: read Numbering? = none) -> List<Part> {
+pub fn parse(statement: Str, published: read Numbering? = none) -> Statement {
   text = normalized(statement)
-  var scanner = scan.new(text), parts = List<Part>()
+  var scanner = scan.new(text), found = Statement {}, previous: Point? = none
   loop {
-    range = read_range(edit scanner, parts.last()?.range.last, published)
-    parts.push(Part { range, lacks: read_lacks(edit scanner, range, published) })
+    extras_before = found.extras.size
+    previous = found.read_item(edit scanner, previous, published)
 
-    if scanner.skip_to_token() is none { return parts }
+    if scanner.skip_to_token() is none { return found }
     if not eat_comma(edit scanner) { fail expected(scanner, "a comma or the end") }
+
+    // In "v.3:suppl.1,2", the 2 could be a supplement, an issue or a volume.
+    if found.extras.size > extras_before
+        and not (is_at_volume(scanner) or is_at(scanner, extra_captions)) {
+      fail expected(scanner, "v. after a supplement or an index,")
+    }
+  }
+}
+
+// Reads up to the next comma, and returns the point that a bare number would go on from.
+fn Statement.read_item(
+  edit self,
+  edit scanner: scan.Scanner,
+  previous: Point?,
+  published: read Numbering?,
+) -> Point? {
+  if is_at(scanner, extra_captions) {
+    if not (eat_caption(edit scanner, ["index"]) and eat_caption(edit scanner, volume_captions)) {
+      fail Unreadable { message: no_volume_message }
+    }
+
+    volumes = read_numbers(edit scanner, volume_captions, "a volume number")
+    series = Series { kind: :index, first_volume: volumes.first, last_volume: volumes.last }
+    @extras.push(Extra { series, numbers: none })
+    return Point { volume: volumes.last, issue: none }
+  }
+
+  is_marked = is_at_volume(scanner)
+  range = read_range(edit scanner, previous, published)
+  if is_at_extra(scanner) {
+    _ = scanner.eat_token(":")
+    extra = read_extra_of(edit scanner, range)
+
+    // "v.1-5, 6-10 index" is more likely two indexes than five volumes and an index.
+    if not is_marked { fail Unreadable { message: no_volume_message } }
+    @extras.push(extra)
+    return range.last
+  }
+
+  @parts.push(Part { range, lacks: read_lacks(edit scanner, range, published) })
+  while scanner.eat_token("+") or scanner.eat_token("&") {
+    if range.first != range.last or range.first.issue is not none {
+      fail Unreadable {
+        message: "+ and & only add an extra to one whole volume, so name the extra's volume after a comma, as in v.3-4, v.4:suppl.1",
+      }
+    }
+
+    @extras.push(read_extra_of(edit scanner, range))
+  }
+
+  range.last
+}
+
+const no_volume_message = "say which volume the extra belongs to, as in v.3:suppl.1 or v.1-10 index, or v.3 + suppl.1 if the volume is there too"
+
+// Whether an extra comes next, with or without a colon.
+fn is_at_extra(scanner: scan.Scanner) -> Bool {
+  var ahead = copy scanner
+  _ = ahead.eat_token(":")
+  is_at(ahead, extra_captions)
+}
+
+// Reads an extra that belongs to the volumes just before it.
+fn read_extra_of(edit scanner: scan.Scanner, volumes: Range) -> Extra {
+  (kind, numbers) = read_extra(edit scanner)
+  if volumes.first.issue is not none or volumes.last.issue is not none {
+    fail Unreadable {
+      message: "an extra belongs to whole volumes, so name it after a comma, as in v.3:no.1-2, v.3:suppl.1",
+    }
+  }
+
+  if kind is :supplement and volumes.first != volumes.last {
+    fail Unreadable {
+      message: "a supplement belongs to one volume, so name each, as in v.3:suppl.1, v.4:suppl.1",
+    }
+  }
+
+  Extra {
+    series: Series {
+      kind,
+      first_volume: u32(volumes.first.volume),
+      last_volume: u32(volumes.last.volume),
+    },
+    numbers,
   }
 }
 
@@ -249,15 +335,17 @@ fn read_volume(
   (first, second) = read_combined(edit scanner, "a volume number")
   last = second else first
   date = read_date(edit scanner)
-  has_issue = first == last and eat_before_issue(edit scanner)
+  has_extra = is_at_extra(scanner)
+  has_issue = first == last and not has_extra and eat_before_issue(edit scanner)
 
   ends_several =
     first < last or (range_start is some(start) and start.issue is none and start.volume < first)
   var later_numbers = volume_years(date, may_end_short: ends_several and not has_issue)
   if has_issue { return read_issue(edit scanner, first) }
 
-  // This comes first, since the advice below would lead to a range that's refused too.
-  if published?.first_skipped(first, last) is some(volume) {
+  // This comes first, since the advice below would lead to a range that's refused too. An index
+  // may pass over a skipped volume.
+  if not has_extra and published?.first_skipped(first, last) is some(volume) {
     fail Unreadable { message: NumberingError.skipped(volume).message() }
   }
 

@@ -1,9 +1,9 @@
 // Writes out both ends of each range, or else the reason for refusing the statement.
 fn reading(statement: Str) -> Text {
-  parts = parse(statement) catch e { return e.message }
-  parts
-    .map(part => ([part.range] + part.lacks).map(range => ends_of(range)).join(" less "))
-    .join(" ")
+  found = parse(statement) catch e { return e.message }
+  parts =
+    found.parts.map(part => ([part.range] + part.lacks).map(range => ends_of(range)).join(" less "))
+  (parts + found.extras.map(extra => "[{extra.text()}]")).join(" ")
 }
 
 fn ends_of(range: Range) -> Text { "{range.first.text()}..{range.last.text()}" }
@@ -104,6 +104,64 @@ test "a note that's unclear or out of place is refused" {
   expect reading("v.3 (lacks no.2){rest}") == "expected a comma or the end at \"{rest}\""
 }
 
+test "an extra that names its volumes is just that extra" {
+  expect reading(each("v.3:suppl.1", "v.3 suppl.1", "V.3 SUPPL 1 (1990:May)", "v.3(1990):suppl.1"))
+    == "[v.3:suppl.1]"
+  expect reading(each("v.3:suppl.1-2", "v.3 suppl.1/2", "v.3:suppl.1 (1990)-suppl.2 (1991)"))
+    == "[v.3:suppl.1-2]"
+  expect reading(each("v.3 suppl.", "v.3 suppl (1990)")) == "[v.3:suppl.]"
+  expect reading(
+    each(
+      "v.1-10 index",
+      "Index v.1-10",
+      "index v.1-v.10 (1990-99)",
+      "v.1-10 (1990-99) INDEX (2000)",
+    )
+  ) == "[v.1-10 index]"
+  expect reading("v.3-4, v.4:suppl.1, index v.3, v.5:no.1, 6:suppl.2")
+    == "v.3..v.4 v.5:no.1..v.5:no.1 [v.4:suppl.1] [v.3 index] [v.6:suppl.2]"
+}
+
+test "+ or & adds an extra to one whole volume" {
+  expect reading("v.3 + suppl.1-2") == "v.3..v.3 [v.3:suppl.1-2]"
+  expect reading("v.3 (1990) & index") == "v.3..v.3 [v.3 index]"
+  expect reading("v.1, v.3 (lacks no.2)+suppl&index (1991), v.4")
+    == "v.1..v.1 v.3..v.3 less v.3:no.2..v.3:no.2 v.4..v.4 [v.3:suppl.] [v.3 index]"
+}
+
+test "an extra that could mean several things is refused" {
+  (statement, advice) = each(
+    ("v.3, suppl.1", "say which volume"),
+    ("v.1-10, index", "say which volume"),
+    ("suppl. v.3", "say which volume"),
+    ("v.1-5, 6-10 index", "say which volume"),
+    ("v.3-4 + index", "+ and & only"),
+    ("v.3/4 & index", "+ and & only"),
+    ("v.3:no.1-4 + suppl.1", "+ and & only"),
+    ("no.3 + suppl.1", "+ and & only"),
+    ("v.3-4 suppl.", "a supplement belongs to one volume"),
+    ("v.3-v.4:suppl.1", "a supplement belongs to one volume"),
+    ("v.3:no.2 suppl.", "an extra belongs to whole volumes"),
+    ("no.1-24 index", "an extra belongs to whole volumes"),
+    ("v.3:no.2-v.4 index", "an extra belongs to whole volumes"),
+    ("v.3:suppl.1,2", "expected v. after"),
+    ("v.3:suppl.1, no.4", "expected v. after"),
+    ("v.3 + suppl.1, 2", "expected v. after"),
+    ("index v.1,2", "expected v. after"),
+    ("v.3 + v.1-5 index", "expected suppl. or index"),
+    ("v.3 + index v.1-5", "expected a comma"),
+    ("v.3 suppl.1 + index", "expected a comma"),
+    ("v.3:suppl.1-v.4", "expected a supplement's number"),
+    ("v.3 suppl. (2)", "(2) isn't a date"),
+    ("v.3 (lacks suppl.1)", "expected v. or no."),
+    ("v.3 (lacks v.3 index)", "expected a comma or a closing"),
+    ("v.3 + suppl.1 (lacks no.2)", "expected a comma"),
+    ("v.3 (lacks no.2) suppl.1", "expected a comma"),
+  )
+
+  expect reading(statement).first_bytes(advice.size) == advice
+}
+
 test "what could be read as more than is held is refused" {
   not_years = "isn't a year or a range of years, such as 1990, 1990/91 or 1990-1992"
   expect reading("v.3 (wants no.2)") == "(wants no.2) {not_years}"
@@ -121,8 +179,8 @@ test "what could be read as more than is held is refused" {
 test "other mistakes are refused" {
   expect reading("") == "expected v. or no. at the end"
   expect reading("3") == `expected v. or no. at "3"`
-  expect reading("v.3 + index") == `expected a comma or the end at "+ index"`
-  expect reading("v.3:suppl.") == `expected an issue number at "suppl."`
+  expect reading("v.3 + maps") == `expected suppl. or index at "maps"`
+  expect reading("v.3:pt.1") == `expected an issue number at "pt.1"`
   expect reading("v.3 (1990") == "expected a closing parenthesis at the end"
   expect reading("v.5-3") == "v.5 to v.3 runs backwards"
   expect reading("no.8/7") == "no.8 to no.7 runs backwards"
@@ -142,6 +200,9 @@ table Token | text: Str {
   open      | "("
   close     | ")"
   lacks     | "(lacks "
+  suppl     | "suppl."
+  index     | " index "
+  plus      | "+"
   accent    | "é"
 }
 

@@ -15,7 +15,9 @@ fn expanded_quickly(written: Str, after: Str = ",") -> List<Span>? {
 }
 
 fn expanded_plainly(written: Str) -> List<Span>? {
-  sample_numbering.expand(statement.parse(written, sample_numbering)) catch _ { none }
+  stated = statement.parse(written, sample_numbering) catch _ { return none }
+  if not stated.extras.is_empty() { return none }
+  sample_numbering.expand(stated.parts) catch _ { none }
 }
 
 const usual_statements: List<Text> = [
@@ -57,7 +59,7 @@ test "every month and season is known, by three letters or more" {
 
 const tokens = (
   "v|V.|vol|no|Nr.|o|l|1|2|3|4|05|13|1990|12345678|:|:|-|-|/|,|;|.| | |(|)| (1990)|"
-    + "jan|MAY| (lacks no.2)|e|é|\t|@|\u{e}"
+    + "jan|MAY| (lacks no.2)| suppl.|index| + |e|é|\t|@|\u{e}"
 ).split('|').map(token => "{token}")
 
 test "a statement is given up on, or expands as the whole grammar says" (seed: u64) {
@@ -163,14 +165,14 @@ test "both readers find just the issues that a statement was written from" (seed
     var quick = List<Span>()
     text = concat([writer.text, ",", " ".repeat(64)])
     is_read_quickly = expand(text, 0, writer.text.size, listed_numbering, edit quick)
-    ranges = statement.parse(writer.text, listed_numbering)
+    parts = statement.parse(writer.text, listed_numbering).parts
     if passes_over {
-      expect listed_numbering.expand(ranges) fails :skipped(_)
+      expect listed_numbering.expand(parts) fails :skipped(_)
       expect (writer.text, is_read_quickly) == (writer.text, false)
       continue
     }
 
-    spans = listed_numbering.expand(ranges)
+    spans = listed_numbering.expand(parts)
     found = List.filled_by(is_held.size, at => spans.any(span => span.start <= at < span.end))
     expect (writer.text, found) == (writer.text, is_held)
 

@@ -41,7 +41,7 @@ fn Trial.go_on(edit self, start: Size, token: Str, tokens_left: Int) {
 }
 
 fn expanded_plainly(written: Str) -> List<Span>? {
-  published.expand(statement.parse(written, published)) catch _ { none }
+  published.expand(statement.parse(written, published).parts) catch _ { none }
 }
 
 fn main() {
