@@ -112,7 +112,7 @@ inline fn extras_in(slots: [Slot], count: Size) -> Int {
 }
 
 // Returns the positions of all that a statement holds, as spans that are in order and don't touch.
-pub fn FullNumbering.expand(self, stated: Statement) -> List<Span> {
+pub inline fn FullNumbering.expand(self, stated: Statement) -> List<Span> {
   ordinals = @ordinary.expand(stated.parts)
   if stated.extras.is_empty() and not @has_extras() { return ordinals }
 

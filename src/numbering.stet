@@ -183,6 +183,7 @@ spec fn is_era_of(era: Era, pattern: Pattern) -> Bool {
 // Returns the issues that these parts hold, as spans that are in order and don't touch.
 pub fn Numbering.expand(self, parts: [Part]) -> List<Span> {
   var held = List<Span>(), lacked = List<Span>()
+  held.reserve(parts.size)
   for part in parts {
     whole = @span_of(part.range)
     if part.lacks.is_empty() {

@@ -94,7 +94,7 @@ pub fn parse(statement: Str, published: read Numbering? = none) -> Statement {
 }
 
 // Reads up to the next comma, and returns the point that a bare number would go on from.
-fn Statement.read_item(
+inline fn Statement.read_item(
   edit self,
   edit scanner: scan.Scanner,
   previous: Point?,
@@ -111,14 +111,14 @@ fn Statement.read_item(
     return Point { volume: volumes.last, issue: none }
   }
 
-  is_marked = is_at_volume(scanner)
+  start = copy scanner
   range = read_range(edit scanner, previous, published)
   if is_at_extra(scanner) {
     _ = scanner.eat_token(":")
     extra = read_extra_of(edit scanner, range)
 
     // "v.1-5, 6-10 index" is more likely two indexes than five volumes and an index.
-    if not is_marked { fail Unreadable { message: no_volume_message } }
+    if not is_at_volume(start) { fail Unreadable { message: no_volume_message } }
     @extras.push(extra)
     return range.last
   }
@@ -127,7 +127,8 @@ fn Statement.read_item(
   while scanner.eat_token("+") or scanner.eat_token("&") {
     if range.first != range.last or range.first.issue is not none {
       fail Unreadable {
-        message: "+ and & only add an extra to one whole volume, so name the extra's volume after a comma, as in v.3-4, v.4:suppl.1",
+        message: "+ and & only add an extra to one whole volume, so name the extra's volume after "
+          + "a comma, as in v.3-4, v.4:suppl.1",
       }
     }
 
@@ -137,10 +138,11 @@ fn Statement.read_item(
   range.last
 }
 
-const no_volume_message = "say which volume the extra belongs to, as in v.3:suppl.1 or v.1-10 index, or v.3 + suppl.1 if the volume is there too"
+const no_volume_message = "say which volume the extra belongs to, as in v.3:suppl.1 or "
+  + "v.1-10 index, or v.3 + suppl.1 if the volume is there too"
 
 // Whether an extra comes next, with or without a colon.
-fn is_at_extra(scanner: scan.Scanner) -> Bool {
+inline fn is_at_extra(scanner: scan.Scanner) -> Bool {
   var ahead = copy scanner
   _ = ahead.eat_token(":")
   is_at(ahead, extra_captions)
@@ -151,7 +153,8 @@ fn read_extra_of(edit scanner: scan.Scanner, volumes: Range) -> Extra {
   (kind, numbers) = read_extra(edit scanner)
   if volumes.first.issue is not none or volumes.last.issue is not none {
     fail Unreadable {
-      message: "an extra belongs to whole volumes, so name it after a comma, as in v.3:no.1-2, v.3:suppl.1",
+      message: "an extra belongs to whole volumes, so name it after a comma, as in "
+        + "v.3:no.1-2, v.3:suppl.1",
     }
   }
 
@@ -228,19 +231,24 @@ fn numbers_of(first: u32, last: u32) -> Numbers {
   Numbers { first, last }
 }
 
-fn eat_comma(edit scanner: scan.Scanner) -> Bool {
+inline fn eat_comma(edit scanner: scan.Scanner) -> Bool {
   scanner.eat_token(",") or scanner.eat_token(";")
 }
 
 // Reads a note such as "(lacks no.2,7-8)", if one follows the range.
-fn read_lacks(edit scanner: scan.Scanner, range: Range, published: read Numbering?) -> List<Range> {
+inline fn read_lacks(
+  edit scanner: scan.Scanner,
+  range: Range,
+  published: read Numbering?,
+) -> List<Range> {
   if not is_at_lacks(scanner) { return [] }
   _ = eat_lacks(edit scanner)
 
   if not is_at_volume(scanner) {
     if range.first.volume != range.last.volume {
       fail Unreadable {
-        message: "say which volume lacks it, as in v.3-5 (lacks v.4:no.2), or else break the range with a comma",
+        message: "say which volume lacks it, as in v.3-5 (lacks v.4:no.2), or else break the "
+          + "range with a comma",
       }
     }
 
@@ -258,11 +266,11 @@ fn read_lacks(edit scanner: scan.Scanner, range: Range, published: read Numberin
   }
 }
 
-fn eat_lacks(edit scanner: scan.Scanner) -> Bool {
+inline fn eat_lacks(edit scanner: scan.Scanner) -> Bool {
   scanner.eat_token("(") and scanner.eat_keyword("lacks", letters)
 }
 
-fn is_at_lacks(scanner: scan.Scanner) -> Bool {
+inline fn is_at_lacks(scanner: scan.Scanner) -> Bool {
   var ahead = copy scanner
   eat_lacks(edit ahead)
 }
@@ -276,7 +284,7 @@ fn read_range(edit scanner: scan.Scanner, previous: Point?, published: read Numb
   range_of(from.first, to.last)
 }
 
-fn range_of(first: Point, last: Point) -> Range {
+inline fn range_of(first: Point, last: Point) -> Range {
   if not is_in_order(first, last) {
     fail Unreadable { message: "{first.text()} to {last.text()} runs backwards" }
   }
@@ -366,7 +374,7 @@ fn read_volume(
 }
 
 // Eats a colon, a caption or both.
-fn eat_before_issue(edit scanner: scan.Scanner) -> Bool {
+inline fn eat_before_issue(edit scanner: scan.Scanner) -> Bool {
   has_colon = scanner.eat_token(":")
   eat_issue_caption(edit scanner) or has_colon
 }
@@ -377,7 +385,7 @@ fn read_issue(edit scanner: scan.Scanner, volume: Int) -> Range {
   range_of(Point { volume, issue: first }, Point { volume, issue: second else first })
 }
 
-fn skip_issue_date(edit scanner: scan.Scanner) {
+inline fn skip_issue_date(edit scanner: scan.Scanner) {
   if read_date(edit scanner) is some(date) and not is_issue_date(date) {
     fail Unreadable { message: "({date}) isn't a date" }
   }
@@ -409,14 +417,15 @@ fn eat_issue_caption(edit scanner: scan.Scanner) -> Bool {
   eat_caption(edit scanner, issue_captions)
 }
 
-fn is_at(scanner: scan.Scanner, captions: [Text]) -> Bool {
+inline fn is_at(scanner: scan.Scanner, captions: [Text]) -> Bool {
   var ahead = copy scanner
   eat_caption(edit ahead, captions)
 }
 
-fn eat_caption(edit scanner: scan.Scanner, spellings: [Text]) -> Bool {
+inline fn eat_caption(edit scanner: scan.Scanner, spellings: [Text]) -> Bool {
+  next = scanner.skip_to_token()
   for spelling in spellings {
-    if scanner.eat_keyword(spelling, letters) {
+    if next == spelling[0] and scanner.eat_keyword(spelling, letters) {
       _ = scanner.eat(".")
       return true
     }
@@ -426,7 +435,7 @@ fn eat_caption(edit scanner: scan.Scanner, spellings: [Text]) -> Bool {
 }
 
 // Returns what's in the parentheses, if they come next and aren't a note of what's lacking.
-fn read_date(edit scanner: scan.Scanner) -> Text? {
+inline fn read_date(edit scanner: scan.Scanner) -> Text? {
   if is_at_lacks(scanner) or not scanner.eat_token("(") { return none }
 
   date: Text = scanner.eat_until(')')
@@ -436,7 +445,7 @@ fn read_date(edit scanner: scan.Scanner) -> Text? {
 
 // Returns the years in a volume's date, if it has one. It may have nothing else, since "v.5(3)" is
 // one issue and "v.5 (1990:Jan.-June)" is half a volume.
-fn volume_years(written: Text?, may_end_short: Bool) -> List<u32> {
+inline fn volume_years(written: Text?, may_end_short: Bool) -> List<u32> {
   date = written else return []
   years_in(date)
     else (if may_end_short { years_with_short_end(date) } else { none })
