@@ -1,5 +1,6 @@
 // These tests run the real main on a simulated machine.
 import csv
+import random
 import server/scenarios { CommandResult, run_command, start_command }
 import ./withdrawal_list
 
@@ -464,6 +465,52 @@ test "an extra is kept in as many copies as any issue" with scenarios {
 
     """
   expect_printed("plan --copies 2 --csv", titles, rows, expected)
+}
+
+// A long run, as each of 12 branches bound it. Every fifth issue has the name `fifth`.
+fn long_run(fifth: Str) -> Text {
+  var rng = random.new(1), rows = ""
+  for branch in 0..12 {
+    size = [5, 5, 10, 15][rng.below(4)]
+    for first in 0..300 by size {
+      var names = List<Text>()
+      for issue in first..first + size {
+        if issue > first and rng.below(12) == 0 { continue }
+        names.push("v.{issue / 5 + 1}:{if issue % 5 == 4 { fifth } else { "no.{issue % 5 + 1}" }}")
+      }
+
+      width = 5 + 3 * names.size + rng.below(5)
+      rows.add("{branch}.{first},Acta,\"{names.join(", ")}\",good,{width}\n")
+    }
+  }
+
+  rows
+}
+
+test "a long run with supplements bound in gets the plan that it would if they were issues"
+    with scenarios {
+  set_time_limit(120s)
+  texts: List<(Text, Text)> = [
+    ("t1", "title,volumes,issues\nActa,v.1-60,no.1-5\n"),
+    ("v1", header + long_run("no.5")),
+    ("t2", "title,volumes,issues\nActa,v.1-60,no.1-4\nActa,v.1-60,suppl.\n"),
+    ("v2", header + long_run("suppl.1")),
+  ]
+
+  copies = each(1, 2)
+  scenarios.run(
+    main,
+    autostart: false,
+    files: texts.map(each => (each.0[..], each.1.bytes)),
+    () => {
+      lists = ["t1 v1", "t2 v2"].map(names => {
+        csv.rows(run_command("plan {names} -c {copies} --csv").stdout, ',')
+          .map(row => "{row[1]}: {row[6]}")
+      })
+
+      expect lists[0].size > 100 and lists[0] == lists[1]
+    },
+  )
 }
 
 test "an extra has to be one that the titles file lists" with scenarios {

@@ -379,6 +379,118 @@ test "any printed statement is accepted, and reads back as the same issues" (see
   expect read_holdings(printed, published) == some(["Acta|a||{expected}|good|9.0|false"])
 }
 
+// An ordinary issue has its position among those.
+type Item = issue(position: Int) | supplement(volume: Int, number: Int) | index(name: Text)
+
+// Gives a made-up title extras. Returns their rows, and all that was published, in order.
+fn made_up_extras(edit rng: random.Rng, issues: [(Int, Text)]) -> (Text, List<Item>) {
+  var rows = List<Text>(), items = List<Item>(), volumes = List<Int>()
+  for position, (volume, _) in issues {
+    items.push(:issue(position))
+    if volume == no_volume or issues.get(position + 1)?.0 == volume { continue }
+
+    volumes.push(volume)
+    (first, count) = (1 + rng.below(2), rng.below(4))
+    if count > 0 {
+      rows.push("Acta,v.{volume},suppl.{first}-{first + count - 1}\n")
+    }
+
+    for number in first..first + count { items.push(:supplement(volume, number)) }
+    for from in volumes {
+      if rng.below(5) > 0 { continue }
+      name: Text = if from == volume { "v.{volume}" } else { "v.{from}-{volume}" }
+      rows.push("Acta,{name},index\n")
+      items.push(:index(name))
+    }
+  }
+
+  rng.shuffle(edit rows)
+  (rows.join(""), items)
+}
+
+fn plain_statement(ordinary: numbering.Numbering, held: [Item]) -> Text {
+  var issues = List<Span>(), extras = List<Text>()
+  for item in held {
+    match item {
+      :issue(start) => add_span(edit issues, Span { start, end: start + 1 })
+      :index(name) => extras.push("{name} index")
+      :supplement(volume, number) => {
+        if held.has(:supplement(volume, number - 1)) { continue }
+        var last = number
+        while held.has(:supplement(volume, last + 1)) { last += 1 }
+        extras.push("v.{volume}:suppl.{number}{if last > number { "-{last}" } else { "" }}")
+      }
+    }
+  }
+
+  ([ordinary.describe(issues)] + extras).filter(part => not part.is_empty()).join(", ")
+}
+
+test "so is one with extras, which come last and in order" (seed: u64) {
+  var rng = random.new(seed)
+  (ordinary_rows, issues) = made_up_title(edit rng)
+  (extra_rows, items) = made_up_extras(edit rng, issues)
+  published = ordinary_rows + extra_rows
+  titles = catalog.read_titles(published)
+  known = titles.journals[0].numbering
+  expect known.issue_count == items.size
+
+  // With no extras, the fast reader takes the statement.
+  for (issue_odds, extra_odds) in [(4, 0), (0, 3), (4, 3), (1, 1)] {
+    var spans = List<Span>(), held = List<Item>()
+    for at, item in items {
+      if rng.below(5) >= if item is :issue(_) { issue_odds } else { extra_odds } { continue }
+      add_span(edit spans, Span { start: at, end: at + 1 })
+      held.push(item)
+    }
+
+    if held.is_empty() { continue }
+    var out = List.filled(printing.longest_range * (known.count_parts(spans) + 1), u8(0))
+    end = printing.put_issues(edit out, 0, known, spans)
+    printed = out[..end].utf8_lossy()
+    expect printed == plain_statement(known.ordinary, held)
+    expect printed.count(",") + 1 == known.count_parts(spans)
+
+    expected = spans.map(span => "{span.start}..{span.end}").join(" ")
+    expect read_holdings(printed, published) == some(["Acta|a||{expected}|good|9.0|false"])
+  }
+}
+
+test "a book has just what its ranges leave, or else it's refused" (seed: u64) {
+  var rng = random.new(seed)
+  published = "title,volumes,issues\nActa,v.1-3,no.1-4\nActa,v.1-3,suppl.1\n"
+  names = List.filled_by(12, at => "v.{at / 4 + 1}:no.{at % 4 + 1}")
+  for _ in 0..20 {
+    var parts = List<Text>(), held = Set<Int>(), lacked = Set<Int>(), is_bad = false
+    for _ in 0..=rng.below(3) {
+      first = rng.below(12)
+      last = min(first + rng.below(7), 11)
+      var notes = List<Text>(), gaps = Set<Int>()
+      for _ in 0..rng.below(3) {
+        from = (first - 1 + rng.below(last - first + 3)).clamp(0, 11)
+        to = min(from + rng.below(2), 11)
+        notes.push("{names[from]}-{names[to]}")
+        for issue in from..=to { gaps.add(issue) }
+      }
+
+      left = List.filled_by(last - first + 1, at => first + at).filter(issue => not gaps.has(issue))
+      is_bad = is_bad or left.is_empty() or gaps.any(issue => not (first <= issue <= last))
+      held.extend(left)
+      lacked.add_all(gaps)
+      note = if notes.is_empty() { "" } else { " (lacks {notes.join(", ")})" }
+      parts.push("{names[first]}-{names[last]}{note}")
+    }
+
+    expected = if is_bad or held.has_any(lacked) {
+      none
+    } else {
+      read_holdings(held.map(issue => names[issue]).join(", "), published)
+    }
+
+    expect (parts, read_holdings(parts.join(", "), published)) == (parts, expected)
+  }
+}
+
 test "an issue with its year isn't taken for a long run of issues" {
   (form, last) = (each("no.3/#", "v.1:no.3/#", "v.1:1,3/#", "no.1-3/#"), each(3..=9))
   published = "title,volumes,issues\nActa,,no.1-120\nActa,v.1,no.1-120\n"

@@ -112,6 +112,12 @@ fn made_up_depot(seed: u64) -> Depot {
     titles.write_row([name, "v.9-10", "no.1-2"])
     titles.write_row([name, "v.11", "no.9998-9999"])
     titles.write_row([name, "v.10000-10001", "no.9999-10000"])
+    has_extras = rng.below(3) == 0
+    if has_extras {
+      titles.write_row([name, "v.9-10", "suppl.1-2"])
+      titles.write_row([name, "v.9-10000", "index"])
+    }
+
     for number in 0..rng.below(16) {
       ranges = List.filled_by(1 + rng.below(2), at => {
         first = 3 * at + rng.below(places.size - 3 * at)  // After a volume, "no.98" would be in it.
@@ -122,6 +128,8 @@ fn made_up_depot(seed: u64) -> Depot {
         "{places[first]}{joint}{places[last]}"
       })
 
+      extra: Text = ["v.9:suppl.1", "v.10:suppl.1-2", "v.9-10000 index"][rng.below(3)]
+      choices = [ranges, ranges + [extra], [extra]]
       volumes.write_row([
         if rng.below(4) == 0 {
           made_up_name(edit rng, 100 * title + number)
@@ -129,7 +137,7 @@ fn made_up_depot(seed: u64) -> Depot {
           "c{title}.{number}"
         },
         name,
-        ranges.join(", "),
+        choices[if has_extras { rng.below(3) } else { 0 }].join(", "),
         Grade.all[rng.below(3)].name,
         ["7", "0.5", "42.5", "999.9", "1000", "9999.9", "429496729.5"][rng.below(7)],
         branches[rng.below(3)],

@@ -15,7 +15,11 @@ Volume = collections.namedtuple("Volume", "title issues grade width keep")
 GRADES = ["excellent"] * 4 + ["good"] * 11 + ["fair"] * 3 + ["poor"] * 2
 rng = random.Random(1)
 patterns = {}  # Each title's number of years, and its number of issues in a year.
+extras = collections.defaultdict(list)  # Each title's, in order. They're numbered after its issues.
 volumes = {}
+
+# An index has the number 0, and a supplement the first volume 0. So these sort in order.
+Extra = collections.namedtuple("Extra", "volume first_volume number")
 
 
 def add_title(title, years, per_year, branches, sizes=(4, 6, 6, 8, 12, 12, 18, 24)):
@@ -33,19 +37,74 @@ def add_title(title, years, per_year, branches, sizes=(4, 6, 6, 8, 12, 12, 18, 2
                 volumes[f"B{len(volumes)}"] = volume
 
 
+def total_issues(title):
+    years, per_year = patterns[title]
+    return years * per_year
+
+
+def add_extras(title):
+    """Most are bound in the books that end their volumes, and some on their own or in any book."""
+    years, per_year = patterns[title]
+    listed = [Extra(v, 0, n + 1) for v in range(1, years + 1) for n in range(rng.choice([0, 1, 1, 3]))]
+    listed += {Extra(v, rng.randint(1, v), 0) for v in rng.choices(range(1, years + 1), k=years // 2)}
+    extras[title] = sorted(listed)
+    books = [volume for volume in volumes.values() if volume.title == title]
+    for number, extra in enumerate(extras[title], total_issues(title)):
+        for book in books:
+            if rng.random() < (0.7 if extra.volume * per_year - 1 in book.issues else 0.0005):
+                book.issues.append(number)
+        for _ in range(rng.choice([0, 0, 1, 2])):
+            volumes[f"B{len(volumes)}"] = Volume(title, [number], rng.choice(GRADES), rng.randint(3, 9), False)
+
+
+def index_volumes(extra):
+    return f"v.{extra.first_volume}" + f"-{extra.volume}" * (extra.first_volume < extra.volume)
+
+
 def statement(volume):
-    per_year = patterns[volume.title][1]
-    firsts = [i for i in volume.issues if i - 1 not in volume.issues]
-    lasts = [i for i in volume.issues if i + 1 not in volume.issues]
+    """In a title with extras, it may say what's lacking, and add extras to a whole volume."""
+    per_year, total = patterns[volume.title][1], total_issues(volume.title)
+    issues = [i for i in volume.issues if i < total]
+    firsts = [i for i in issues if i - 1 not in issues]
+    lasts = [i for i in issues if i + 1 not in issues]
     name = lambda issue: f"v.{issue // per_year + 1}:no.{issue % per_year + 1}"
-    return ", ".join(f"{name(first)}-{name(last)}" for first, last in zip(firsts, lasts))
+    parts, whole = [f"{name(first)}-{name(last)}" for first, last in zip(firsts, lasts)], None
+    if extras[volume.title] and issues and rng.random() < 0.5:
+        first, last = issues[0] // per_year + 1, issues[-1] // per_year + 1
+        lacking = [i for i in range((first - 1) * per_year, last * per_year) if i not in issues]
+        if first == last:
+            parts, whole, lacks = [f"v.{first} (1990)"], first, "no." + ",".join(str(i % per_year + 1) for i in lacking)
+        else:
+            parts, lacks = [f"v.{first}-{last} (1990-92)"], ", ".join(map(name, lacking))
+        parts[0] += f" (lacks {lacks})" * bool(lacking)
+
+    for extra in (extras[volume.title][i - total] for i in volume.issues if i >= total):
+        if extra.volume == whole and extra.first_volume in (0, whole):
+            parts[0] += rng.choice([" + ", " & "]) + (f"suppl.{extra.number}" if extra.number else "index")
+        elif extra.number:
+            parts.append(f"v.{extra.volume}{rng.choice([':suppl.', ' Suppl '])}{extra.number}")
+        else:
+            parts.append(rng.choice(["{} index", "Index {} (1999)"]).format(index_volumes(extra)))
+    rng.shuffle(parts)
+    return ", ".join(parts)
+
+
+def place(title, issue):
+    """What books are listed by."""
+    total, per_year = total_issues(title), patterns[title][1]
+    return (issue // per_year + 1, -1, issue) if issue < total else extras[title][issue - total]
 
 
 def expand(title, text):
     """Expands a statement in the form that the program prints."""
     per_year, issues = patterns[title][1], []
+    number_of = lambda *extra: total_issues(title) + extras[title].index(tuple(map(int, extra)))
     for part in text.split(", "):
-        if whole := re.fullmatch(r"v\.(\d+)(?:-(\d+))?", part):
+        if found := re.fullmatch(r"v\.(\d+):suppl\.(\d+)(?:-(\d+))?", part):
+            issues += range(number_of(found[1], 0, found[2]), number_of(found[1], 0, found[3] or found[2]) + 1)
+        elif found := re.fullmatch(r"v\.(\d+)(?:-(\d+))? index", part):
+            issues.append(number_of(found[2] or found[1], found[1], 0))
+        elif whole := re.fullmatch(r"v\.(\d+)(?:-(\d+))?", part):
             issues += range((int(whole[1]) - 1) * per_year, int(whole[2] or whole[1]) * per_year)
         else:
             year, first, last_year, last = re.fullmatch(
@@ -60,12 +119,19 @@ def write_depot(journals):
         add_title(f"Journal {number}", rng.randint(5, 60), rng.choice([4, 6, 12]), rng.randint(1, 20))
     add_title("Daily", 100, 312, 6)
     add_title("Weekly", 12, 52, 12, sizes=[13, 26, 52, 104])  # These are too long for short masks.
+    for number in range(journals // 5):
+        add_title(f"Annals {number}", rng.randint(5, 60), rng.choice([4, 6, 12]), rng.randint(1, 20))
+        add_extras(f"Annals {number}")
 
     with open("titles.csv", "w", newline="") as file:
         out = csv.writer(file)
         out.writerow(["title", "volumes", "issues"])
         for title, (years, per_year) in patterns.items():
             out.writerow([title, f"v.1-{years}", f"no.1-{per_year}"])
+            supplements = {extra.volume: extra.number for extra in extras[title] if extra.number}
+            rows = [[title, f"v.{volume}", f"suppl.1-{count}"] for volume, count in supplements.items()]
+            rows += [[title, index_volumes(extra), "index"] for extra in extras[title] if not extra.number]
+            out.writerows(rng.sample(rows, len(rows)))
     with open("volumes.csv", "w", newline="") as file:
         out = csv.writer(file)
         out.writerow(["barcode", "title", "holdings", "condition", "width_mm", "keep"])
@@ -106,6 +172,9 @@ def audit_plan(holders, copies):
             assert all(is_sound(cover) and cover not in covers for cover in named), barcode
             for issue in volumes[barcode].issues:
                 assert len(named.intersection(holders[title][issue])) >= copies, barcode
+
+        places = [[place(title, issue) for issue in volumes[barcode].issues] for barcode in covers]
+        assert places == sorted(places, key=lambda each: (min(each), max(each))), title
 
         withdrawals += covers.items()
         width = sum(volumes[barcode].width for barcode in covers)
@@ -156,7 +225,7 @@ if len(sys.argv) > 1:
     write_depot(int(sys.argv[1]))
 else:
     write_depot(100)
-    holders = {title: [[] for _ in range(y * n)] for title, (y, n) in patterns.items()}
+    holders = {title: [[] for _ in range(total_issues(title) + len(extras[title]))] for title in patterns}
     for barcode, volume in volumes.items():
         for issue in volume.issues:
             holders[volume.title][issue].append(barcode)
