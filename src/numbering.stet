@@ -102,10 +102,22 @@ spec fn is_after(issue: Citation, point: Point) -> Bool {
     or (issue.volume == point.volume and point.issue is some(number) and issue.number > number)
 }
 
+spec fn is_within(issue: Citation, range: Range) -> Bool {
+  not is_before(issue, range.first) and not is_after(issue, range.last)
+}
+
 spec fn is_stated(issue: Citation, ranges: [Range]) -> Bool {
-  any range in ranges {
-    not is_before(issue, range.first) and not is_after(issue, range.last)
+  any range in ranges { is_within(issue, range) }
+}
+
+pub spec fn is_held(issue: Citation, parts: [Part]) -> Bool {
+  any part in parts {
+    is_within(issue, part.range) and not is_stated(issue, part.lacks)
   }
+}
+
+pub spec fn is_lacked(issue: Citation, parts: [Part]) -> Bool {
+  any part in parts { is_stated(issue, part.lacks) }
 }
 
 pub type NumberingError =
@@ -182,9 +194,47 @@ spec fn is_era_of(era: Era, pattern: Pattern) -> Bool {
 
 // Returns the issues that these parts hold, as spans that are in order and don't touch.
 pub fn Numbering.expand(self, parts: [Part]) -> List<Span> {
+  spec are_allowed = every part in parts {
+    @allows(part.range) and every range in part.lacks { @allows(range) }
+  }
+
+  claim if succeeds { are_allowed }
+  claim if are_allowed and every part in parts { part.lacks.is_empty() } { succeeds }
+  claim if succeeds {
+    are_apart(result) and every span in result { span.end <= @issue_count }
+  }
+
+  claim if succeeds {
+    every issue: Citation {
+      every position in 0..@issue_count {
+        if @is_at(issue, position) { includes(result, position) == is_held(issue, parts) }
+      }
+    }
+  }
+
+  // A book never counts as a copy of an issue that it lacks, whatever else its statement says.
+  claim if succeeds {
+    every issue: Citation {
+      every position in 0..@issue_count {
+        if @is_at(issue, position) and is_lacked(issue, parts) { not includes(result, position) }
+      }
+    }
+  }
+
   var held = List<Span>(), lacked = List<Span>()
   held.reserve(parts.size)
-  for part in parts {
+  for at, part in parts {
+    invariant every span in held { span.end <= @issue_count }
+    invariant if every each in parts[..at] { each.lacks.is_empty() } { lacked.is_empty() }
+    invariant every issue: Citation {
+      every position in 0..@issue_count {
+        if @is_at(issue, position) {
+          includes(held, position) == is_held(issue, parts[..at])
+            and includes(lacked, position) == is_lacked(issue, parts[..at])
+        }
+      }
+    }
+
     whole = @span_of(part.range)
     if part.lacks.is_empty() {
       held.push(whole)
@@ -207,8 +257,27 @@ pub fn Numbering.expand(self, parts: [Part]) -> List<Span> {
 
 // Returns what's left of a range. The gaps are in order and don't touch.
 fn Numbering.without(self, whole: Span, gaps: [Span]) -> List<Span> {
+  proved require are_apart(gaps)
+  claim if succeeds {
+    every span in result { span.end <= whole.end }
+  }
+
+  claim if succeeds {
+    every position: Int {
+      includes(result, position)
+        == (whole.start <= position < whole.end and not includes(gaps, position))
+    }
+  }
+
   var left = List<Span>(), start = whole.start
-  for gap in gaps {
+  for at, gap in gaps {
+    invariant start == (if at == 0 { whole.start } else { gaps[at - 1].end })
+      and whole.start <= start <= whole.end
+    invariant every position: Int {
+      includes(left, position)
+        == (whole.start <= position < start and not includes(gaps[..at], position))
+    }
+
     if gap.start < whole.start { fail NumberingError.lacks_outside(@point_at(gap.start)) }
     if gap.end > whole.end { fail NumberingError.lacks_outside(@point_at(gap.end - 1)) }
     if start < gap.start { left.push(Span { start, end: gap.start }) }
@@ -222,6 +291,15 @@ fn Numbering.without(self, whole: Span, gaps: [Span]) -> List<Span> {
 
 // Returns the first position that's both in `span` and in `spans`, which are in order.
 fn first_shared(spans: [Span], span: Span) -> Size? {
+  proved require are_apart(spans)
+  claim if result is some(position) {
+    span.start <= position < span.end and includes(spans, position)
+  }
+
+  claim if result is none {
+    every position in span.start..span.end { not includes(spans, position) }
+  }
+
   next = try spans.get(spans.partition_point(each => each.end <= span.start))
   if next.start < span.end { max(next.start, span.start) } else { none }
 }
