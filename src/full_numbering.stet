@@ -6,7 +6,12 @@
 //
 // Ranges pass over extras, so they're read and printed by the numbering of the ordinary issues
 // alone. A position in that one is called an ordinal here.
-import ./numbering { Numbering, NumberingError, Span, add_span, merged }
+part proofs/full_numbering
+
+import ./numbering {
+  Citation, Numbering, NumberingError, Span, add_span, are_apart, includes, is_held, is_lacked,
+  merged,
+}
 import ./statement { Extra, Numbers, Series, Statement }
 
 // A series is at positions `start..end`, and follows `issues_before` ordinary issues.
@@ -18,6 +23,8 @@ pub type FullNumbering {
   slots: List<Slot>,
   pub readonly issue_count: Size,
 }
+  claim are_in_place(@slots, @ordinary)
+    and @issue_count == @ordinary.issue_count + shift(@slots, @slots.size)
 
 pub inline fn FullNumbering.has_extras(self) -> Bool { not @slots.is_empty() }
 
@@ -84,10 +91,37 @@ fn Builder.list(edit self, series: Series, numbers: Numbers) {
 }
 
 pub fn Builder.finish(take self) -> FullNumbering {
+  claim result.ordinary == old @ordinary and result.slots.size == (old @listed).size
+  claim every slot in result.slots {
+    (old @listed).get(slot.series) is some(numbers) and slot.has_numbers(numbers)
+  }
+
   var slots = List<Slot>()
-  for entry in @listed.entry_list().sorted_by(entry => order_of(entry.key)) {
+  entries = @listed.entry_list().sorted_by(entry => order_of(entry.key))
+  prove every later, entry in entries {
+    every earlier in 0..later { entries[earlier].key != entry.key }
+  }
+
+  prove every later, entry in entries {
+    every earlier in 0..later { comes_before(entries[earlier].key, entry.key) }
+  }
+
+  for at, entry in entries {
+    invariant slots.size == at and are_in_place(slots, @ordinary)
+    invariant every k, slot in slots {
+      slot.series == entries[k].key and slot.has_numbers(entries[k].value)
+    }
+
     run = @ordinary.run_of(entry.key.last_volume) else panic("its row was checked")
     issues_before = run.start + run.size
+    prove @ordinary.ends_volume(entry.key.last_volume, issues_before)
+    prove every slot in slots { slot.issues_before <= issues_before } by {
+      numbering.volumes_end_in_order(
+        @ordinary, slot.series.last_volume, slot.issues_before, entry.key.last_volume,
+        issues_before,
+      )
+    }
+
     start = issues_before + extras_in(slots, slots.size)
     slots.push(Slot {
       series: entry.key,
@@ -113,6 +147,21 @@ inline fn extras_in(slots: [Slot], count: Size) -> Int {
 
 // Returns the positions of all that a statement holds, as spans that are in order and don't touch.
 pub inline fn FullNumbering.expand(self, stated: Statement) -> List<Span> {
+  claim if succeeds {
+    are_apart(result) and has_just(@slots, result, stated.extras)
+  }
+
+  claim if succeeds {
+    every issue: Citation {
+      every position: Int {
+        if @is_issue_at(issue, position) {
+          includes(result, position) == is_held(issue, stated.parts)
+            and not (includes(result, position) and is_lacked(issue, stated.parts))
+        }
+      }
+    }
+  }
+
   ordinals = @ordinary.expand(stated.parts)
   if stated.extras.is_empty() and not @has_extras() { return ordinals }
 
@@ -121,23 +170,72 @@ pub inline fn FullNumbering.expand(self, stated: Statement) -> List<Span> {
 
 // Returns the positions of these ordinary issues, which leave out any extras among them.
 pub fn FullNumbering.positions_of(self, ordinals: [Span]) -> List<Span> {
-  var positions = List<Span>()
-  for span in ordinals {
-    var at = @slots.partition_point(slot => slot.issues_before <= span.start)
-    var start = span.start + extras_in(@slots, at)
-    while at < @slots.size and @slots[at].issues_before < span.end {
-      if start < @slots[at].start { positions.push(Span { start, end: @slots[at].start }) }
-      start = @slots[at].end
-      at += 1
-    }
+  claim has_issues(@slots, result, ordinals) and has_just(@slots, result, [])
 
-    positions.push(Span { start, end: span.end + extras_in(@slots, at) })
+  var positions = List<Span>()
+  for done, span in ordinals {
+    invariant has_issues(@slots, positions, ordinals[..done]) and has_just(@slots, positions, [])
+
+    @add_positions(edit positions, span)
   }
 
   positions
 }
 
+fn FullNumbering.add_positions(self, edit positions: List<Span>, span: Span) {
+  claim every count in 0..@slots.size + 1 {
+    every position: Int {
+      if is_between(@slots, count, position) {
+        includes(positions, position)
+          == (includes(old positions, position)
+            or span.start <= position - shift(@slots, count) < span.end)
+      }
+    }
+  }
+
+  claim every slot in @slots {
+    every position in slot.start..slot.end {
+      includes(positions, position) == includes(old positions, position)
+    }
+  }
+
+  var at = @slots.partition_point(slot => slot.issues_before <= span.start)
+  var start = span.start + extras_in(@slots, at)
+  spec first = start
+  while at < @slots.size and @slots[at].issues_before < span.end {
+    invariant at <= @slots.size
+      and first <= start
+      and span.start <= start - shift(@slots, at) < span.end
+    invariant (at == 0 or @slots[at - 1].end <= start)
+      and (at == @slots.size or start <= @slots[at].start)
+    invariant every position: Int {
+      includes(positions, position)
+        == (includes(old positions, position)
+          or (first <= position < start
+            and every slot in @slots { not (slot.start <= position < slot.end) }))
+    }
+
+    if start < @slots[at].start { positions.push(Span { start, end: @slots[at].start }) }
+    start = @slots[at].end
+    at += 1
+  }
+
+  positions.push(Span { start, end: span.end + extras_in(@slots, at) })
+}
+
 fn FullNumbering.locate(self, extra: Extra) -> Span {
+  claim if succeeds {
+    any slot in @slots { slot.start <= result.start and result.end <= slot.end }
+  }
+
+  claim if succeeds {
+    every slot in @slots {
+      every position in slot.start..slot.end {
+        (result.start <= position < result.end) == slot.is_named(position, extra)
+      }
+    }
+  }
+
   at = @slots.partition_point(slot => order_of(slot.series) < order_of(extra.series))
   if at == @slots.size or @slots[at].series != extra.series { fail ExtraError.not_published(extra) }
 
@@ -161,10 +259,26 @@ fn FullNumbering.locate(self, extra: Extra) -> Span {
 type Contents { ordinals: List<Span> = [], extras: List<Extra> = [] }
 
 fn FullNumbering.contents_of(self, spans: [Span]) -> Contents {
+  claim if are_apart(spans) {
+    are_apart(result.ordinals)
+      and has_issues(@slots, spans, result.ordinals)
+      and has_just(@slots, spans, result.extras)
+  }
+
   var found = Contents {}
-  for span in spans {
+  for done, span in spans {
+    invariant if are_apart(spans) {
+      found.are_below(@slots, spans, if done == 0 { 0 } else { spans[done - 1].end })
+    }
+
     var at = @slots.partition_point(slot => slot.end <= span.start), start = span.start
     while start < span.end {
+      invariant span.start <= start <= span.end
+        and at <= @slots.size
+        and (start == span.end or at == 0 or @slots[at - 1].end <= start)
+      invariant start == span.end or at == @slots.size or start < @slots[at].end
+      invariant if are_apart(spans) { found.are_below(@slots, spans, start) }
+
       var end = span.end
       if at < @slots.size and @slots[at].start <= start {
         end = min(end, @slots[at].end)
@@ -173,6 +287,18 @@ fn FullNumbering.contents_of(self, spans: [Span]) -> Contents {
       } else {
         if at < @slots.size { end = min(end, @slots[at].start) }
         before = extras_in(@slots, at)
+        prove is_between(@slots, at, start)
+        prove if are_apart(spans) {
+          every earlier in found.ordinals { earlier.start <= start - before }
+        } by {
+          prove every earlier in found.ordinals { includes(found.ordinals, earlier.start) }
+          prove every ordinal: Int {
+            if ordinal >= start - before { not includes(found.ordinals, ordinal) }
+          } by {
+            has_a_position(self, ordinal, @slots.size)
+          }
+        }
+
         add_span(edit found.ordinals, Span { start: start - before, end: end - before })
       }
 
@@ -191,9 +317,15 @@ fn Slot.extra_at(self, span: Span) -> Extra {
 
 // Writes spans as a holdings statement, with the ordinary issues first.
 pub fn FullNumbering.describe(self, spans: [Span]) -> Text {
+  claim result == @statement_of(spans)
+
+  if not @has_extras() { return @ordinary.describe(spans) }
+
   contents = @contents_of(spans)
   var text = @ordinary.describe(contents.ordinals)
-  for extra in contents.extras {
+  for at, extra in contents.extras {
+    invariant text == with_extras(@ordinary.statement_of(contents.ordinals), contents.extras[..at])
+
     if not text.is_empty() { text.add(", ") }
     text.add(extra.text())
   }
@@ -201,18 +333,10 @@ pub fn FullNumbering.describe(self, spans: [Span]) -> Text {
   text
 }
 
-pub spec fn FullNumbering.statement_of(self, spans: [Span]) -> [u8] {
-  opaque
-  if @has_extras() { @describe(spans).bytes } else { @ordinary.statement_of(spans) }
-}
-
-pub spec fn FullNumbering.has_comma(self, spans: [Span]) -> Bool {
-  if @has_extras() { return @count_parts(spans) > 1 }
-  spans.size > 1 or any span in spans { @ordinary.end_of_range(span.start, span.end) < span.end }
-}
-
 // How many parts the statement for some spans has, between its commas.
 pub inline fn FullNumbering.count_parts(self, spans: [Span]) -> Size {
+  claim (result > 1) == @has_comma(spans)
+
   if not @has_extras() { return @ordinary.count_ranges(spans) }
 
   contents = @contents_of(spans)

@@ -69,6 +69,14 @@ pub spec fn Numbering.is_at(self, issue: Citation, position: Int) -> Bool {
   any era in @eras { era.lists(issue) and era.position_of(issue) == position }
 }
 
+// Whether this many issues were published up to the end of this volume.
+pub spec fn Numbering.ends_volume(self, volume: Int, count: Int) -> Bool {
+  any era in @eras {
+    era.first_volume <= volume <= era.last_volume
+      and count == era.start + (volume - era.first_volume + 1) * era.size
+  }
+}
+
 spec fn Numbering.has_point(self, point: Point) -> Bool {
   any era in @eras {
     era.lists(Citation { volume: point.volume, number: point.issue else era.first_issue })

@@ -14,6 +14,11 @@ pub proof fn positions_follow_publication(
     == (a.volume < b.volume or (a.volume == b.volume and a.number < b.number))
 }
 
+pub proof fn volumes_end_in_order(published: Numbering, a: Int, a_end: Int, b: Int, b_end: Int) {
+  require published.ends_volume(a, a_end), published.ends_volume(b, b_end), a <= b
+  claim a_end <= b_end
+}
+
 pub proof fn places_are_in_order(
   published: Numbering,
   first: Issue,
