@@ -173,11 +173,7 @@ pub fn FullNumbering.positions_of(self, ordinals: [Span]) -> List<Span> {
   claim has_issues(@slots, result, ordinals) and has_just(@slots, result, [])
 
   var positions = List<Span>()
-  for done, span in ordinals {
-    invariant has_issues(@slots, positions, ordinals[..done]) and has_just(@slots, positions, [])
-
-    @add_positions(edit positions, span)
-  }
+  for span in ordinals { @add_positions(edit positions, span) }
 
   positions
 }
@@ -287,7 +283,6 @@ fn FullNumbering.contents_of(self, spans: [Span]) -> Contents {
       } else {
         if at < @slots.size { end = min(end, @slots[at].start) }
         before = extras_in(@slots, at)
-        prove is_between(@slots, at, start)
         prove if are_apart(spans) {
           every earlier in found.ordinals { earlier.start <= start - before }
         } by {

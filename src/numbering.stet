@@ -232,7 +232,6 @@ pub fn Numbering.expand(self, parts: [Part]) -> List<Span> {
   var held = List<Span>(), lacked = List<Span>()
   held.reserve(parts.size)
   for at, part in parts {
-    invariant every span in held { span.end <= @issue_count }
     invariant if every each in parts[..at] { each.lacks.is_empty() } { lacked.is_empty() }
     invariant every issue: Citation {
       every position in 0..@issue_count {

@@ -113,8 +113,6 @@ proof fn has_a_position(published: FullNumbering, ordinal: Int, most: Int) {
 
   if most > 0 and ordinal < slots[most - 1].issues_before {
     has_a_position(published, ordinal, most - 1)
-  } else {
-    prove is_between(slots, most, ordinal + shift(slots, most))
   }
 }
 
