@@ -232,7 +232,9 @@ fn check_issues(volumes: [Volume], policy: Policy, withdrawn: Volume, covers: [S
 fn has_issue(volume: Volume, issue: Int) -> Bool {
   claim result == holds(volume, issue)
 
-  volume.issues.any(span => span.start <= issue < span.end)
+  // A range of whole volumes has a span for each one that has an extra, so there may be many.
+  at = volume.issues.partition_point(span => span.end <= issue)
+  at < volume.issues.size and volume.issues[at].start <= issue
 }
 
 spec fn holds(volume: Volume, issue: Int) -> Bool {

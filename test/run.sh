@@ -42,6 +42,12 @@ expect_text err 'volumes.csv:1: the header lacks volumes, issues'
 expect_exit 2 "$PROGRAM" compare missing missing
 expect_text err 'no such file or folder'
 
+# One range can pass over a great many supplements.
+printf 'title,volumes,issues\nA,v.1-500000,no.1-4\nA,v.1-500000,suppl.\n' > titles
+printf 'barcode,title,holdings,condition,width_mm\na,A,v.1-500000,good,9\nb,A,v.1-500000,poor,9\n' > volumes
+expect_exit 0 timeout 60 "$PROGRAM" plan -c 1 --csv titles volumes
+expect_text out 'A,b,,v.1-500000,poor,9.0,a'
+
 # A list that couldn't be saved whole doesn't pass for a finished one.
 if [ -w /dev/full ]; then
   expect_exit 3 sh -c '"$0" plan -c 1 --csv "$1/titles.csv" "$1/volumes.csv" > /dev/full' "$PROGRAM" "$demo"
