@@ -40,7 +40,17 @@ quoted cell may run over several lines, unless it begins with the separator or a
 |-|-|
 | `title` | The journal's name |
 | `volumes` | A range such as `v.1-20`, or nothing if its issues have only numbers |
-| `issues` | The issues in each of those volumes, such as `no.1-12` |
+| `issues` | The issues in each of those volumes, such as `no.1-12`, or an extra |
+
+An *extra* is a supplement or an index. Extras have rows of their own, in any order.
+
+| Row | Means |
+|-|-|
+| `Botany,v.3-5,suppl.1-2` | Each of those volumes has two supplements. `suppl.` alone is `suppl.1` |
+| `Botany,v.1-10,index` | One index to all ten volumes. `Botany,v.3,index` is another |
+
+A volume may have one row of supplements, and needs a row of ordinary issues too. So do the first and
+last volumes of an index, which may be listed only once.
 
 **Volumes** has a row for each bound volume.
 
@@ -52,7 +62,7 @@ quoted cell may run over several lines, unless it begins with the separator or a
 | `condition` | `excellent`, `good`, `fair` or `poor` |
 | `width_mm` | Its shelf width, such as `42` or `42.5` |
 | `branch` (optional) | Where it came from |
-| `keep` (optional) | `yes` if it must stay, as when it has a supplement or an index of its own |
+| `keep` (optional) | `yes` if it must stay, as when it's signed or annotated |
 
 Without a `keep` column, a heading that contains `keep` or `retain` is refused, so that its marks
 aren't lost.
@@ -70,23 +80,45 @@ in the CSV that's printed. Otherwise it may drop their zeros and shorten the lon
 | `v.3:no.7/8` | A combined issue, which counts as both, and as any between them |
 | `no.101-124` | Issues that have no volume |
 | `v.3 (1990)`, `v.3:no.1-6 (1990:Jan.-June)` | The date is ignored |
+| `v.3-5 (1990-92)` | After several whole volumes, it may end in a two-digit year |
+| `v.3:suppl.1`, `v.3 suppl.1`, `v.3:suppl.1-2` | Just those supplements |
+| `v.3 suppl.` | That volume's supplement, if it has exactly one |
+| `v.1-10 index`, `index v.1-10` | Just that index |
+| `v.3 + suppl.1-2`, `v.3 (1990) & index` | One whole volume, with an extra of its own |
+| `v.3-4, v.4:suppl.1` | Anything else with an extra, which names its volume after a comma |
+| `v.3 (1990) (lacks no.2,7-8)`, `no.1-24 (lacks no.7)` | A volume or a range, less some ordinary issues |
+| `v.3-5 (lacks v.4:no.2)` | The same for several volumes, where the note has to say which |
 
-Anything else, such as `v.3 (lacks no.2)` or `v.381(9860)`, is refused and never guessed at.
+The words may be in any case, `suppl` needs no period, and a date may follow an extra. A whole volume
+or a range never includes an extra.
+
+Anything else, such as `v.381(9860)`, is refused and never guessed at. That includes:
+- `v.3, suppl.1`, `v.3-4 + index` and `v.3-4 suppl.`, which could mean several things.
+- An extra that the titles file doesn't list.
+- A `(lacks ...)` that names anything outside the range just before it, leaves nothing of that range,
+  or names an issue that the statement includes elsewhere.
 
 So is a range that passes over a volume which the titles file skips, in case its row was only
 forgotten. If a journal really had no v.6, write `v.5, v.7` and not `v.5-7`. Printed statements break
-there too.
+there too. An index's name may pass over a skipped volume.
 
 In either file, a slash joins at most four issues or volumes, so `no.1/4` is read and `no.3/90` is
 refused. Use a hyphen for a longer run.
 
 Some mistakes still can't be noticed:
+- An extra that's bound in but not recorded can't be protected. A book marked `v.3` may be withdrawn
+  even if it has the only copy of a supplement.
 - `no.9/10` is always two issues, even if it was meant as issue 9 of 2010. Likewise `v.5 (2005/06)`
   is always a whole volume.
 - Punctuation tells barcodes apart, so a copy that's listed as both `A-12` and `A12` counts as two.
 - Other unknown headings are ignored, so a mark under one such as `hold` keeps nothing.
 
 ## How it chooses
+Each extra counts as one issue, in plans, totals and `compare`. So a book with the only copy of a
+supplement stays, and an index to v.1-10 doesn't stand in for one to v.1-5. An extra comes after the
+issues of its last volume, and books are listed in that order. A printed statement has its ordinary
+issues first, as in `v.3-4, v.3:suppl.1-2, v.3 index, v.4:suppl.1, v.1-5 index`, and never says `lacks`.
+
 A volume stays if it's marked `keep`, or has an issue that's short of sound copies. Among the rest,
 a search looks for the set that takes the least shelf, and prefers better condition in a tie. It
 follows at most 64 alternatives at once, so a title with many overlapping volumes may get a plan
@@ -115,7 +147,9 @@ Some input takes slower code, which gives the same answers:
 - A title in which a volume stretches over more than 32 issues, and any title if more than 4 copies
   are required. Those use the general search.
 - A row with spaces around its cells, or with a barcode or a statement in an unusual form.
-- A printed statement that has to break at a skipped volume.
+- A row that names an extra or says what it lacks.
+- A printed statement that has to break at a skipped volume, or whose title has extras. With
+  supplements in two thirds of its books, that depot takes about five times as long.
 - A pipe, which is read whole.
 - A file with a bad record, a blank row above its header, or a blank row that has the wrong number of
   cells. It's read again on one core.
@@ -124,7 +158,8 @@ Some input takes slower code, which gives the same answers:
 A proof covers every input on which the code returns. Only the check of a plan is also proved never
 to panic. A panic elsewhere, or running out of memory, ends the program with a nonzero exit code and
 may leave part of a list. Memory grows with the issues that come before a title's last volume, so
-one that's 120 million issues into its run can take 1 GB or more.
+one that's 120 million issues into its run can take 1 GB or more. Each volume that has
+supplements takes about 100 bytes too, whether or not anyone holds it.
 
 ### The plan
 **Checked on every run,** for each title before any of its plan is printed. The check is proved to
@@ -138,16 +173,21 @@ let a withdrawal stand just when it meets these rules, and to keep the volume ot
 - Each issue is left with the required number of sound copies, or else with all that it had.
 - An issue that the depot held, in any condition, is still held.
 
+Here and below, an issue may be an extra, unless it's called ordinary.
+
 **Only tested:** that the planner's own choices always pass the check, that no other volume could go,
-that a small title gets the best of all possible plans, and that the fast search chooses what the
-general one does.
+that a small title gets the best of all possible plans, that the fast search chooses what the
+general one does, and that supplements which are bound in get the plan that ordinary issues would.
 
 ### Reading
 **Proved:**
-- A title's published issues are just those in the ranges that its rows were parsed into, and they're
-  numbered in order. A statement's ranges expand to just the published issues between their ends, and
-  a range is refused just when an end wasn't published or it passes over a skipped volume
-  (src/numbering.stet).
+- A title's ordinary issues are just those in the ranges that its rows were parsed into, and they're
+  numbered in order. A statement's ranges expand to just the ordinary issues between their ends, and
+  never to one that it was parsed as lacking. A range that lacks nothing is refused just when an end
+  wasn't published or it passes over a skipped volume (src/numbering.stet).
+- A parsed statement holds just the extras that it names. Each extra is numbered in order, after its
+  last volume, and shares its number with nothing else. So it's covered only by copies of itself, and
+  covers no ordinary issue (src/full_numbering.stet).
 - When the fast reader takes a usual row, the volume has the barcode, grade, width and mark to keep
   that its cells give. A title that's found by its exact spelling is the right one (src/rows.stet).
 - The fast reader never lists two volumes whose barcodes have the same hash. So it can't miss a
@@ -163,6 +203,7 @@ general one does.
   on other ways to cite one issue, and test/statements.stet compares them on 160 million short ones.
   The fast one expands as it parses, so the proof about ranges doesn't cover it. The limit on a slash
   is part of parsing.
+- Which extras the rows of the titles file list, and when an extra or a `(lacks ...)` is refused.
 - Refusing ditto marks, and headings like `keep`.
 - Finding a file's rows and cells, all that the general reader makes of them, and how it notices a
   repeated barcode. It reads the titles file and any unusual row.
@@ -188,15 +229,17 @@ general one does.
   copies (src/stock.stet).
 - The CSV has a row for each of the same withdrawals, with its barcode and those of its covers. A row
   that goes through the CSV writer may gain quotes and apostrophes (src/withdrawal_list.stet).
-- A run of issues is printed as several ranges just where one range would pass over a skipped volume
-  (src/numbering.stet).
+- A run of ordinary issues is printed as several ranges just where one range would pass over a skipped
+  volume (src/numbering.stet). The extras that follow are just those that the statement is for
+  (src/full_numbering.stet).
 - A barcode that the readers mark to be written as it is starts with a letter or a digit, and has only
   those, spaces and `- . / : _`. So it can't be a formula, or end a cell or a line.
 
 **Checked on every run:** each piece of output is printed, once.
 
 **Only tested:**
-- That a printed statement reads back as the same issues, and the printed names of branches.
+- That a printed statement reads back as the same issues, the order and the runs of its extras, and
+  the printed names of branches.
 - That direct CSV has the quotes that the CSV writer would give it. test/quoting.py compares the two on
   340,000 barcodes, which include all the simple ones of up to three characters.
 - Passing titles between these steps on all cores, and adding up the totals for all titles.
