@@ -310,7 +310,7 @@ test "an issue with no volume is refused in a title that has volumes" {
 fn read_holdings(holdings: Str, published: Str) -> List<Text>? {
   text = "{header}a,Acta,\"{holdings}\",good,9\n"
   found = read_plainly(text, published)
-  expect (holdings, read_in_pieces(text, published: published)) == (holdings, found)
+  expect (holdings, read_in_pieces(text, block: 4000, published: published)) == (holdings, found)
   found
 }
 
