@@ -1,11 +1,15 @@
 # Notes
 
 ## Open questions
-None.
+- **May a title leave our shelves when partners keep `--copies` or more of it?** Counting their copies
+  alone would withdraw all of ours, with no cover to name, which rules 1 and 3 forbid. So such a title
+  gets the withdrawals and covers of `--copies 1`: one sound copy of each issue stays, or every copy if
+  none is sound. Its quota is met, so none of its issues is reported as short. Letting more go is the
+  owner's decision.
 
 ## Rules that must always hold
-1. Withdrawals never take an issue below the required number of sound copies, and we never lose the
-   last copy of an issue, whatever its condition.
+1. Withdrawals never take an issue below `--copies`, counting our sound copies and the partners'
+   together. We never lose our last copy of an issue, whatever its condition.
 2. A bound volume is never split: it stays whole or goes whole.
 3. Every withdrawal names retained volumes that cover all of its issues.
 4. Issue masks and overlap counts match a plain expansion exactly.
@@ -16,6 +20,7 @@ None.
 8. An extra, which is a supplement or an index, counts as one issue. It's covered only by copies of
    that same extra, and never covers an ordinary issue.
 9. A book never counts as a copy of an issue that it lacks.
+10. One title's partner copies never change the plan for another title.
 
 ## Other rules
 - Titles and barcodes are compared without regard to case or to spaces at either end. A barcode may
@@ -34,6 +39,8 @@ None.
   that have no volume. So a number that was skipped among those is reported as held by nobody.
 - A bad row of extras is reported on its own line. Of two that list the same index, or supplements
   to the same volume, the later one is bad.
+- A `partner_copies` cell may have spaces around it and zeros at its start, but no sign or point. A
+  title's first row is the first in the file, even if it's a row of extras.
 - Parts of issues can't be stated. A new series that starts its numbering again has to be a title of
   its own.
 - `v.3 suppl.` is that volume's only supplement, whatever its number.
