@@ -9,7 +9,7 @@ import ./full_numbering { Builder, ExtraError, FullNumbering }
 import ./numbering { Numbering, Pattern }
 import ./spelling
 import ./statement { Extra, Range, Series, Statement, no_volume }
-import ./volume { Grade, Journal, Volume, Width }
+import ./volume { Grade, Journal, PartnerCopies, Volume, Width }
 
 pub data Problem { line: Int, message: Text }
 pub data BadRecords { problems: List<Problem> }
@@ -19,7 +19,10 @@ pub type BadRow { message: Text }
 // The columns that a file must have, and those that it may. Any others are ignored.
 pub data Headings { required: List<Text>, optional: List<Text> = [] }
 
-const title_headings = Headings { required: ["title", "volumes", "issues"] }
+const title_headings = Headings {
+  required: ["title", "volumes", "issues"],
+  optional: ["partner_copies"],
+}
 
 pub const volume_headings = Headings {
   required: ["barcode", "title", "holdings", "condition", "width_mm"],
@@ -29,10 +32,13 @@ pub const volume_headings = Headings {
 // What one row of the titles file says was published.
 type Published = issues(Pattern) | extras(Extra)
 
-// The rows of the titles file that name one title. Each row of extras has its line.
+// The rows of the titles file that name one title. Each row of extras has its line, and so does
+// each that differs from the first in its partner copies.
 type Listing {
   name: Text,
   first_line: Int,
+  partner_copies: PartnerCopies,
+  differing: List<(Int, PartnerCopies)> = [],
   patterns: List<Pattern> = [],
   extras: List<(Int, Extra)> = [],
 }
@@ -49,8 +55,21 @@ pub fn read_titles(text: Str) -> Titles {
     name = filled(cell(row, "title"), "title")
     cells: (Text, Text) = (cell(row, "volumes"), cell(row, "issues"))
     published = known.get_or_insert_by(cells, () => read_published(row))
-    edit listing =
-      listings.get_or_insert(unicode.name_key(name), Listing { name, first_line: row.line })
+    partner_copies = read_partner_copies(trimmed(row.cells, row.names.find("partner_copies")))
+      else fail BadRow {
+        message: "partner_copies: expected a whole number from 0 to 99, or nothing",
+      }
+
+    edit listing = listings.get_or_insert(unicode.name_key(name), Listing {
+      name,
+      first_line: row.line,
+      partner_copies,
+    })
+
+    if partner_copies != listing.partner_copies {
+      listing.differing.push((row.line, partner_copies))
+    }
+
     match published {
       :issues(pattern) => listing.patterns.push(pattern)
       :extras(extra) => listing.extras.push((row.line, extra))
@@ -59,9 +78,14 @@ pub fn read_titles(text: Str) -> Titles {
 
   var titles = Titles { journals: [], positions: Map() }, problems = List<Problem>()
   for key, listing in listings {
+    problems.extend(listing.partner_problems())
     numbered = listing.number(edit problems) else continue
     titles.positions[key] = titles.journals.size
-    titles.journals.push(Journal { name: listing.name, numbering: numbered })
+    titles.journals.push(Journal {
+      name: listing.name,
+      numbering: numbered,
+      partner_copies: listing.partner_copies,
+    })
   }
 
   if not problems.is_empty() {
@@ -94,8 +118,21 @@ fn Listing.number(self, edit problems: List<Problem>) -> FullNumbering? {
   builder.finish()
 }
 
+fn Listing.partner_problems(self) -> List<Problem> {
+  @differing.map(((line, copies)) => {
+    message = "partner_copies is {copies} here but {@partner_copies} on line {@first_line}, "
+      + "so give all of its rows the same number"
+    @problem(line, message)
+  })
+}
+
 fn Listing.problem(self, line: Int, message: Str) -> Problem {
   Problem { line, message: "{@name}: {message}" }
+}
+
+fn read_partner_copies(text: Str) -> PartnerCopies? {
+  if text.is_empty() { return 0 }
+  PartnerCopies.of(try text.parse_digits(10))
 }
 
 fn read_published(row: Row) -> Published {

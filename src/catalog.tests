@@ -268,6 +268,73 @@ test "a gap in a title's numbers isn't reported as an issue that's listed twice"
     == ["2: A: its issues that have no volume have to be in one row"]
 }
 
+const partners_header = "title,volumes,issues,partner_copies\n"
+
+fn partner_copies_in(text: Str) -> List<Int> {
+  read_titles(text).journals.map(journal => Int(journal.partner_copies))
+}
+
+fn partner_problems(rows: Str) -> List<Text> {
+  _ = read_titles(partners_header + rows) catch e { return listed(e) }
+  []
+}
+
+test "titles that are numbered alike each have their own partner copies" {
+  copies = each(0..100)
+  expect partner_copies_in("{partners_header}A,v.1,no.1,{copies}\nB,v.1,no.1,\nC,v.1,no.1,3")
+    == [copies, 0, 3]
+  expect partner_copies_in(titles_file) == [0, 0]
+}
+
+test "partner copies are compared as numbers, and a blank is 0" {
+  rows = "A,v.1,no.1,7\nA,v.2,no.1, 007 \nB,v.1,no.1,\nB,v.2,no.1,0\nB,v.1,index, "
+  expect partner_copies_in(partners_header + rows) == [7, 0]
+}
+
+test "the heading of partner copies is matched like the others" {
+  heading = each("Partner_Copies", " PARTNER_COPIES\u{a0}", "\u{200b}partner_copies")
+  expect partner_copies_in("{heading};title;volumes;issues\n2;A;v.1;no.1") == [2]
+  expect read_titles("{heading},{partners_header}") fails BadRecords {
+    problems: [Problem { line: 1, message: "two columns are named partner_copies" }],
+  }
+}
+
+test "partner copies have to be digits, from 0 to 99" {
+  copies =
+    each("yes", "100", "-1", "-0", "+1", "1.0", "1e1", "1_0", "1 0", "0x1", "２", "9".repeat(30))
+  expect partner_problems("A,v.1,no.1,{copies}")
+    == ["2: partner_copies: expected a whole number from 0 to 99, or nothing"]
+}
+
+test "each row is refused whose partner copies differ from those of its title's first row" {
+  rows = """
+    A,v.1,index,1
+    B,v.1,no.1,2
+    a,v.1,no.1,2
+    A,v.2,no.1,2
+    A,v.3,no.1,1
+    B,v.1,suppl.,
+    """
+  advice = "so give all of its rows the same number"
+  expect partner_problems(rows) == [
+    "4: A: partner_copies is 2 here but 1 on line 2, {advice}",
+    "5: A: partner_copies is 2 here but 1 on line 2, {advice}",
+    "7: B: partner_copies is 0 here but 2 on line 3, {advice}",
+  ]
+}
+
+test "a title's other faults don't hide a row whose partner copies differ" {
+  expect partner_problems("A,v.1,no.1,\nA,v.1,no.1,1") == [
+    "2: A: v.1 is in two rows",
+    "3: A: partner_copies is 1 here but 0 on line 2, so give all of its rows the same number",
+  ]
+}
+
+test "no row is taken for its title's first because that one can't be read" {
+  expect partner_problems("A,v.1,no.1,one\nA,v.2,no.1,2\nA,v.3,no.1,1")
+    == ["2: partner_copies: expected a whole number from 0 to 99, or nothing"]
+}
+
 test "a damaged file is read or refused" (position: u8, new_byte: u8?) {
   var bytes = copy "{header}a,Acta,\"v.1:no.1/2,4-v.3 (1990)\",good,9.5,yes\n".bytes
   at = Int(position) % bytes.size

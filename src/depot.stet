@@ -357,6 +357,7 @@ pub fn Depot.each_title<E>(self, group: Size, visit: fn(Title) fails E) {
     number < @journals.size
       and title.name == @journals[number].name
       and title.numbering == @journals[number].numbering
+      and title.partner_copies == @journals[number].partner_copies
       and are_volumes_of(title.volumes, number, @listed())
   }
 
@@ -380,6 +381,7 @@ pub fn Depot.each_title<E>(self, group: Size, visit: fn(Title) fails E) {
     show(visit, first + at, Title {
       name: journal.name,
       numbering: journal.numbering,
+      partner_copies: journal.partner_copies,
       volumes: volumes[title_starts[at]..title_starts[at + 1]],
     })
   }

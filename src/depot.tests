@@ -9,7 +9,11 @@ const edges = [1, 2, 13, 14, 60, 61, 62, 127, 128, 16_383, 16_384, 131_072, 131_
 fn journals_of(count: Int, last_issue: u32) -> List<Journal> {
   pattern = Pattern { first_volume: 1, last_volume: 1, first_issue: 1, last_issue }
   numbering = Numbering([pattern]) catch _ { panic("one volume's issues can be numbered") }
-  List.filled_by(count, at => Journal { name: "{at}", numbering: Builder(numbering).finish() })
+  List.filled_by(count, at => Journal {
+    name: "{at}",
+    numbering: Builder(numbering).finish(),
+    partner_copies: 0,
+  })
 }
 
 test "volumes come back as they were packed, in order of title, issues and barcode" (seed: u64) {

@@ -528,6 +528,41 @@ test "an extra has to be one that the titles file lists" with scenarios {
   expect_refused(botany_with_extras, header + rows, "v.csv:3: holdings: {message}")
 }
 
+const partners_header = "title,volumes,issues,partner_copies\n"
+const three_copies = "A1,Botany,v.1,good,40\nA2,Botany,v.1,good,45\nA3,Botany,v.1,good,50\n"
+
+test "a title's rows have to give one number of partner copies" with scenarios {
+  advice = "on line 2, so give all of its rows the same number"
+  (rows, message) = each(
+    (
+      "Botany,v.1,no.1-4,1\nLeaflets,,no.1-12,2\nBotany,v.2,no.1-6,2\n",
+      "t.csv:4: Botany: partner_copies is 2 here but 1 {advice}",
+    ),
+    (
+      "Botany,v.1-2,no.1-4,1\nBotany,v.1-2,index,\n",
+      "t.csv:3: Botany: partner_copies is 0 here but 1 {advice}",
+    ),
+    (
+      "Botany,v.1-2,no.1-4,yes\n",
+      "t.csv:2: partner_copies: expected a whole number from 0 to 99, or nothing",
+    ),
+  )
+
+  expect_refused(partners_header + rows, header + three_copies, message)
+}
+
+const botany_with_a_partner = partners_header + "Botany,v.1-2,no.1-4,1\nLeaflets,,no.1-12,\n"
+
+test "compare says nothing of partners" with scenarios {
+  rows = "A4,Botany,v.2,good,42\nA5,Botany,v.2:no.1-2,poor,20\n"
+  expected = """
+    title,volume,relation,other,shared,volume_issues,other_issues
+    Botany,A5,within,A4,2,2,4
+
+    """
+  expect_printed("compare", botany_with_a_partner, rows, expected)
+}
+
 test "a missing file or a wrong command line exits with 2" with scenarios {
   with_volumes("", () => {
     expect run_command("compare titles x")

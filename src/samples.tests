@@ -4,7 +4,7 @@ import ./depot { Depot }
 import ./full_numbering { Builder }
 import ./numbering { Numbering, Pattern, Span }
 import ./statement { no_volume }
-import ./volume { Grade, Title, Volume, Width }
+import ./volume { Grade, PartnerCopies, Title, Volume, Width }
 
 // A volume that owns its issues.
 pub data Sample { issues: List<Span>, grade: Grade, width: Width, must_stay: Bool = false }
@@ -62,8 +62,8 @@ const thousand_issues = Builder(Numbering([
 ])).finish()
 
 // A title with issues no.1 to no.1000.
-pub fn title_of(volumes: [Volume]) -> Title {
-  Title { name: "Acta", numbering: thousand_issues, volumes }
+pub fn title_of(volumes: [Volume], partner_copies: PartnerCopies = 0) -> Title {
+  Title { name: "Acta", numbering: thousand_issues, partner_copies, volumes }
 }
 
 pub fn spelled_out(title: Str, bound: Volume, branch: Str) -> Text {

@@ -49,11 +49,19 @@ pub fn Volume.end(self) -> Size {
   @issues[@issues.size - 1].end
 }
 
+// How many complete, sound runs of a title other libraries have promised to keep.
+pub type PartnerCopies = Int where 0 <= it <= 99
+
 // What the titles file says about a title.
-pub data Journal { numbering: FullNumbering, name: Text }
+pub data Journal { numbering: FullNumbering, name: Text, partner_copies: PartnerCopies }
 
 // A journal and its volumes, which are in order of their first issues.
-pub data Title { name: Str, numbering: read FullNumbering, volumes: [Volume] }
+pub data Title {
+  name: Str,
+  numbering: read FullNumbering,
+  partner_copies: PartnerCopies,
+  volumes: [Volume],
+}
 
 pub type Copies = Int where it >= 1
 
