@@ -563,6 +563,51 @@ test "compare says nothing of partners" with scenarios {
   expect_printed("compare", botany_with_a_partner, rows, expected)
 }
 
+const botany_and_leaflets = three_copies + """
+  A4,Botany,v.2,good,42
+  A5,Botany,v.2:no.1-2,poor,20
+  L1,Leaflets,no.1-6,good,10
+  L2,Leaflets,no.1-6,good,11
+  L3,Leaflets,no.1-6,good,12
+  L4,Leaflets,no.7-12,good,13
+  """
+
+test "a partner's copy counts toward --copies, for its own title alone" with scenarios {
+  expected = withdrawal_list.header + `"Botany","A3","","v.1","good","50.0","A1 + A2"` + "\n"
+  expect_printed("plan --copies 3 --csv", botany_with_a_partner, botany_and_leaflets, expected)
+}
+
+test "our last copy of an issue stays, even if partners keep all that are required" with scenarios {
+  titles = "{partners_header}Botany,v.1-3,no.1-4,{each(2, 3, 99)}\n"
+  rows = three_copies + "A4,Botany,v.2,poor,42\nA5,Botany,v.3,good,20\n"
+  expected = withdrawal_list.header + "Botany,A2,,v.1,good,45.0,A1\nBotany,A3,,v.1,good,50.0,A1\n"
+  expect_printed("plan --copies 2 --csv", titles, rows, expected)
+}
+
+test "a partner column of zeros and blanks changes nothing" with scenarios {
+  expected = """
+    Keeping 2 sound copies of each issue. Sound means good or better.
+
+    Botany
+      Withdraw A3 [v.1] good, 50 mm
+        covered by A1 [v.1] good
+        covered by A2 [v.1] good
+      Withdrawn: 1 of 3 volumes
+      Shelf space freed: 50 mm of 135 mm
+      Held by nobody: v.2 (6 issues)
+      Short of sound copies: none
+
+    All titles
+      Withdrawn: 1 of 3 volumes
+      Shelf space freed: 50 mm of 135 mm
+      Held by nobody: 6 issues
+      Short of sound copies: 0 issues
+
+    """
+  titles = partners_header + "Botany,v.1,no.1-4,0\nBotany,v.2,no.1-6,\n"
+  expect_printed("plan --copies 2", titles, three_copies, expected)
+}
+
 test "a missing file or a wrong command line exits with 2" with scenarios {
   with_volumes("", () => {
     expect run_command("compare titles x")

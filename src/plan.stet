@@ -2,7 +2,7 @@
 // directly, so a slip in the masks or the search can't put an unsafe withdrawal in a report.
 import masks
 import ./numbering { Span }
-import ./volume { Policy, Title, Volume, is_sound }
+import ./volume { Policy, Title, Volume, is_sound, own_share }
 
 // A decision is about a whole volume. A withdrawal has a range of the list of covers.
 pub type Decision = keep | withdraw(from: Size, to: Size)
@@ -25,11 +25,11 @@ pub inline fn Decisions.covers_of(self, volume: Size) -> [Size]? {
 
 pub type Plan {
   pub readonly title: read Title,
-  pub readonly policy: Policy,
+  pub readonly policy: Policy,  // Its copies include those that partners keep.
   pub readonly decided: Decisions,
   pub readonly was_mended: Bool = false,  // If so, the planner has a bug.
 }
-  claim is_safe(@title.volumes, @policy, @decided)
+  claim is_safe(@title.volumes, own_share(@policy, @title), @decided)
 
 // Makes a plan of any decisions at all, by keeping each volume whose withdrawal fails the check. So
 // a slip in the planner costs some shelf, and doesn't stop a list that's half printed.
@@ -38,21 +38,22 @@ pub fn Plan.mended(title: Title, policy: Policy, take decided: Decisions) -> Pla
 
   claim never panics
   claim identical(result.title, title) and result.policy == policy
-  claim result.was_mended == not is_safe(title.volumes, policy, old decided)
+  claim result.was_mended == not is_safe(title.volumes, own_share(policy, title), old decided)
   claim result.decided.covers == old decided.covers
   claim every at, decision in result.decided.by_volume {
     decision
-      == if may_go(title.volumes, policy, old decided, at) {
+      == if may_go(title.volumes, own_share(policy, title), old decided, at) {
         (old decided).by_volume[at]
       } else {
         :keep
       }
   }
 
-  if check_all(title.volumes, policy, decided) { return Plan { title, policy, decided } }
+  share = policy.own_share(title)
+  if check_all(title.volumes, share, decided) { return Plan { title, policy, decided } }
 
   by_volume = List<Decision>.filled_by(title.volumes.size, at => {
-    if check_one(title.volumes, policy, decided, at) { decided.by_volume[at] } else { :keep }
+    if check_one(title.volumes, share, decided, at) { decided.by_volume[at] } else { :keep }
   })
 
   Plan { title, policy, decided: Decisions { by_volume, covers: decided.covers }, was_mended: true }
@@ -310,10 +311,13 @@ spec fn sound_copies_after(plan: Plan, issue: Int, count: Int) -> Int {
     + Int(stays and holds(volume, issue) and is_sound(volume, plan.policy))
 }
 
-// An issue ends with the required number of sound copies, or else with all that it had.
+// An issue ends with the required number of sound copies, counting ours and the partners' together,
+// or else with all that it had. Whatever partners keep, our last sound copy stays.
 pub proof fn no_issue_is_left_short(plan: Plan, issue: Int) {
-  claim sound_copies_after(plan, issue, plan.title.volumes.size)
-    >= min(plan.policy.copies, sound_copies_before(plan, issue, plan.title.volumes.size))
+  spec had = sound_copies_before(plan, issue, plan.title.volumes.size)
+  spec left = sound_copies_after(plan, issue, plan.title.volumes.size)
+  claim left + plan.title.partner_copies >= plan.policy.copies or left >= had
+  claim left >= min(1, had)
 
   is_untouched_or_covered(plan, issue, plan.title.volumes.size)
 }
@@ -338,7 +342,8 @@ pub proof fn withdrawal_names_a_cover(plan: Plan, volume: Size) {
 proof fn is_untouched_or_covered(plan: Plan, issue: Int, count: Int) {
   require 0 <= count <= plan.title.volumes.size
   claim sound_copies_after(plan, issue, count) == sound_copies_before(plan, issue, count)
-    or sound_copies_after(plan, issue, plan.title.volumes.size) >= plan.policy.copies
+    or sound_copies_after(plan, issue, plan.title.volumes.size)
+      >= own_share(plan.policy, plan.title).copies
 
   if count == 0 { return }
   is_untouched_or_covered(plan, issue, count - 1)

@@ -2,12 +2,12 @@ import random
 import ./samples { Sample, bound, plain_issues, random_volumes, title_of, volumes_of }
 
 // Whether the first volume may go, with these covers, if the rest stay.
-fn allows(samples: [Sample], covers: [Size], copies: Int = 1) -> Bool {
+fn allows(samples: [Sample], covers: [Size], copies: Int = 1, partners: Int = 0) -> Bool {
   volumes = volumes_of(samples)
   var decisions = Decisions {}
   decisions.withdraw(covers)
   for _ in 1..volumes.size { decisions.keep() }
-  title = title_of(volumes)
+  title = title_of(volumes, partners)
   not Plan.mended(title, Policy { copies }, decisions).was_mended
 }
 
@@ -29,6 +29,20 @@ test "a cover has to be another volume that exists, is sound and is named once" 
   expect not allows([twin, twin], [0]) and not allows([twin, twin], [2])
   expect not allows([twin, twin], [1, 1], copies: 2)
   expect not allows([twin, bound([(0, 4)], grade: :fair)], [1])
+}
+
+test "partner copies count toward the copies that covers have to make up" {
+  twin = bound([(0, 4)])
+  expect allows([twin, twin], [1], copies: 3, partners: 2)
+  expect not allows([twin, twin], [1], copies: 3, partners: 1)
+}
+
+test "however many copies partners keep, a withdrawal needs a sound cover of our own" {
+  (twin, partners) = (bound([(0, 4)]), each(2, 3, 99))
+  expect allows([twin, twin], [1], 2, partners)
+  expect not allows([twin], [], 2, partners)
+  expect not allows([twin, bound([(0, 3)])], [1], 2, partners)
+  expect not allows([twin, bound([(0, 4)], grade: :poor)], [1], 2, partners)
 }
 
 test "a volume that's marked to keep can't go" {

@@ -69,7 +69,7 @@ pub fn print_plans(
   totals = print_groups(depot, (group, edit out) => {
     var sums = Totals {}, labels = Phrases()
     depot.each_title(group, title => {
-      planned = Plan.mended(title, policy, propose(title.volumes, policy))
+      planned = Plan.mended(title, policy, propose(title.volumes, policy.own_share(title)))
       if planned.was_mended { sums.mended.push(title.name) }
       sums.add(plan_report.add_section(edit out, planned, branches, edit labels))
     })
@@ -92,7 +92,7 @@ pub fn print_withdrawals(
   totals = print_groups(depot, (group, edit out) => {
     var sums = Totals {}
     depot.each_title(group, title => {
-      planned = Plan.mended(title, policy, propose(title.volumes, policy))
+      planned = Plan.mended(title, policy, propose(title.volumes, policy.own_share(title)))
       if planned.was_mended { sums.mended.push(title.name) }
       withdrawal_list.add_rows(edit out, planned, branches)
     })

@@ -38,7 +38,7 @@ fn last_end(volumes: [Volume]) -> Size {
 
 pub data Shortfall {
   unheld: List<Span>,  // These were published, but no volume has them.
-  short: List<Span>,   // These are held, but in fewer sound copies than are required.
+  short: List<Span>,   // These are held, but even with the partners' have too few sound copies.
 }
 
 // How many more copies an issue has than the one before it.
@@ -54,23 +54,24 @@ spec fn sound_copies_of(volumes: [Volume], policy: Policy, position: Int) -> Int
   volumes.count(volume => includes(volume.issues, position) and is_sound(volume, policy))
 }
 
-spec fn standing_of(volumes: [Volume], policy: Policy, position: Int) -> Standing {
+spec fn standing_of(title: Title, policy: Policy, position: Int) -> Standing {
   opaque
-  if not any volume in volumes { includes(volume.issues, position) } { return :unheld }
-  if sound_copies_of(volumes, policy, position) < policy.copies { :short } else { :enough }
+  if not any volume in title.volumes { includes(volume.issues, position) } { return :unheld }
+  copies = sound_copies_of(title.volumes, policy, position) + title.partner_copies
+  if copies < policy.copies { :short } else { :enough }
 }
 
 // Whether these are just the unheld and the short issues among the first `count`.
-pub spec fn Shortfall.is_of(self, volumes: [Volume], policy: Policy, count: Int) -> Bool {
+pub spec fn Shortfall.is_of(self, title: Title, policy: Policy, count: Int) -> Bool {
   are_apart(@unheld) and are_apart(@short) and every position: Size {
-    standing = standing_of(volumes, policy, position)
+    standing = standing_of(title, policy, position)
     includes(@unheld, position) == (position < count and standing is :unheld)
       and includes(@short, position) == (position < count and standing is :short)
   }
 }
 
 pub fn find_shortfall(title: Title, policy: Policy) -> Shortfall {
-  claim result.is_of(title.volumes, policy, title.numbering.issue_count)
+  claim result.is_of(title, policy, title.numbering.issue_count)
 
   changes = find_changes(title.volumes, policy)
   if changes.size - 1 > title.numbering.issue_count { panic("a volume only has published issues") }
@@ -81,21 +82,19 @@ pub fn find_shortfall(title: Title, policy: Policy) -> Shortfall {
     invariant held == copies_of(title.volumes, issue - 1)
     invariant sound == sound_copies_of(title.volumes, policy, issue - 1)
     invariant if issue == 0 { start == 0 and standing is :enough } else { start < issue }
-    invariant found.is_of(title.volumes, policy, start) and found.ends_before(standing, start)
-    invariant every position in start..issue {
-      standing_of(title.volumes, policy, position) == standing
-    }
+    invariant found.is_of(title, policy, start) and found.ends_before(standing, start)
+    invariant every position in start..issue { standing_of(title, policy, position) == standing }
 
     (held, sound) = (held + change.held, sound + change.sound)
     next: Standing = if held == 0 {
       :unheld
-    } else if sound < policy.copies {
+    } else if sound + title.partner_copies < policy.copies {
       :short
     } else {
       :enough
     }
 
-    prove next == standing_of(title.volumes, policy, issue)
+    prove next == standing_of(title, policy, issue)
     if next == standing { continue }
 
     found.add(standing, start, issue)
@@ -103,7 +102,7 @@ pub fn find_shortfall(title: Title, policy: Policy) -> Shortfall {
   }
 
   prove every position: Size {
-    if position >= changes.size - 1 { standing_of(title.volumes, policy, position) is :unheld }
+    if position >= changes.size - 1 { standing_of(title, policy, position) is :unheld }
   }
 
   found.add(:unheld, start, title.numbering.issue_count)

@@ -17,12 +17,13 @@ test "issues are missing before, between and after the holdings" {
 
 test "unheld and short issues match a plain expansion" (seed: u64) {
   volumes = random_volumes(seed, 10, 40, 6)
-  found = find_shortfall(title_of(volumes_of(volumes)), Policy { copies: 2 })
+  partners = each(0..4)
+  found = find_shortfall(title_of(volumes_of(volumes), partners), Policy { copies: 2 })
   plain = volumes.map(volume => (plain_issues(volume), volume.grade))
   for issue in 0..80 {
     grades =
       plain.filter_map(((issues, grade)) => if issues.has(issue) { some(grade) } else { none })
-    is_short = grades.size > 0 and grades.count(grade => grade is :good | :excellent) < 2
+    is_short = grades.size > 0 and grades.count(grade => grade is :good | :excellent) + partners < 2
     expect found.unheld.count(span => span.start <= issue < span.end) == Int(grades.is_empty())
     expect found.short.count(span => span.start <= issue < span.end) == Int(is_short)
   }

@@ -67,6 +67,25 @@ pub type Copies = Int where it >= 1
 
 pub data Policy { copies: Copies, worst_sound_grade: Grade = :good }
 
+// What our own shelves have to keep of a title, beside its partner copies. However many those are,
+// we keep one, since we never lose our last copy of an issue and a withdrawal has to name a cover.
+pub fn Policy.own_share(self, title: Title) -> Policy {
+  claim result == own_share(self, title)
+
+  Policy { ..self, copies: max(@copies - title.partner_copies, 1) }
+}
+
+pub spec fn own_share(policy: Policy, title: Title) -> Policy {
+  Policy {
+    copies: if title.partner_copies < policy.copies {
+      policy.copies - title.partner_copies
+    } else {
+      1
+    },
+    worst_sound_grade: policy.worst_sound_grade,
+  }
+}
+
 pub fn Policy.is_sound(self, volume: Volume) -> Bool {
   claim result == is_sound(volume, self)
 
