@@ -584,6 +584,99 @@ test "our last copy of an issue stays, even if partners keep all that are requir
   expect_printed("plan --copies 2 --csv", titles, rows, expected)
 }
 
+test "the report says which titles partners keep, and adds up all titles" with scenarios {
+  expected = """
+    Keeping 2 sound copies of each issue. Sound means good or better.
+
+    Botany
+      Kept by partners: 1 copy
+      Withdraw A2 [v.1] good, 45 mm
+        covered by A1 [v.1] good
+      Withdraw A3 [v.1] good, 50 mm
+        covered by A1 [v.1] good
+      Withdraw A5 [v.2:no.1-2] poor, 20 mm
+        covered by A4 [v.2] good
+      Withdrawn: 3 of 5 volumes
+      Shelf space freed: 115 mm of 197 mm
+      Held by nobody: none
+      Short of sound copies: none
+
+    Leaflets
+      Withdraw L3 [no.1-6] good, 12 mm
+        covered by L1 [no.1-6] good
+        covered by L2 [no.1-6] good
+      Withdrawn: 1 of 4 volumes
+      Shelf space freed: 12 mm of 46 mm
+      Held by nobody: none
+      Short of sound copies: no.7-12 (6 issues)
+
+    All titles
+      Withdrawn: 4 of 9 volumes
+      Shelf space freed: 127 mm of 243 mm
+      Held by nobody: 0 issues
+      Short of sound copies: 6 issues
+
+    """
+  expect_printed("plan --copies 2", botany_with_a_partner, botany_and_leaflets, expected)
+}
+
+test "partners' copies count whatever is sound, but not as held by us" with scenarios {
+  titles = "title,volumes,issues,Partner_Copies\nBotany,v.1-3,no.1-4,2\nBotany,v.1,suppl.1,2\n"
+  rows = """
+    B1,Botany,v.1 + suppl.1,fair,55
+    B2,Botany,v.1,good,40
+    B3,Botany,v.2,poor,41
+    B4,Botany,v.2:no.1-2,poor,21
+    """
+  expected = """
+    Keeping 3 sound copies of each issue. Sound means fair or better.
+
+    Botany
+      Kept by partners: 2 copies
+      Withdraw B2 [v.1] good, 40 mm
+        covered by B1 [v.1, v.1:suppl.1] fair
+      Withdrawn: 1 of 4 volumes
+      Shelf space freed: 40 mm of 157 mm
+      Held by nobody: v.3 (4 issues)
+      Short of sound copies: v.2 (4 issues)
+
+    All titles
+      Withdrawn: 1 of 4 volumes
+      Shelf space freed: 40 mm of 157 mm
+      Held by nobody: 4 issues
+      Short of sound copies: 4 issues
+
+    """
+  expect_printed("plan --copies 3 --sound fair", titles, rows, expected)
+}
+
+test "no issue is short if partners keep all the copies that are required" with scenarios {
+  partners = each(2, 3, 99)
+  rows =
+    "A1,Botany,v.1,good,45\nA2,Botany,v.1,poor,40\nA3,Botany,v.2,poor,20\nA4,Botany,v.2,fair,25\n"
+  expected = """
+    Keeping 2 sound copies of each issue. Sound means good or better.
+
+    Botany
+      Kept by partners: {partners} copies
+      Withdraw A2 [v.1] poor, 40 mm
+        covered by A1 [v.1] good
+      Withdrawn: 1 of 4 volumes
+      Shelf space freed: 40 mm of 130 mm
+      Held by nobody: v.3 (4 issues)
+      Short of sound copies: none
+
+    All titles
+      Withdrawn: 1 of 4 volumes
+      Shelf space freed: 40 mm of 130 mm
+      Held by nobody: 4 issues
+      Short of sound copies: 0 issues
+
+    """
+  titles = "{partners_header}Botany,v.1-3,no.1-4,{partners}\n"
+  expect_printed("plan --copies 2", titles, rows, expected)
+}
+
 test "a partner column of zeros and blanks changes nothing" with scenarios {
   expected = """
     Keeping 2 sound copies of each issue. Sound means good or better.

@@ -8,7 +8,7 @@ import ./plan { Decisions, Plan }
 import ./printing { barcode_text, longest_range, printable, put_grade, put_issues }
 import ./put { Phrases, wrote }
 import ./stock
-import ./volume { Millimeters, Policy, Title, Volume, Width }
+import ./volume { Millimeters, PartnerCopies, Policy, Title, Volume, Width }
 
 pub data Totals {
   volumes: Int = 0,
@@ -86,6 +86,7 @@ pub fn add_section(
   claim out.text()
     == old out.text()
       + "\n{printable(planned.title.name)}\n"
+      + partner_line(planned.title.partner_copies)
       + withdrawal_lines(planned, labels.texts(), volumes.size)
       + result.space_lines()
       + "  Held by nobody: "
@@ -102,6 +103,7 @@ pub fn add_section(
   }
 
   out.add("\n{printable(title.name)}\n")
+  add_partner_line(edit out, title.partner_copies)
   make_labels(edit labels, title, branches)
   add_withdrawals(edit out, planned, labels, edit totals)
   out.add(totals.space_lines())
@@ -110,6 +112,14 @@ pub fn add_section(
   out.add("  Short of sound copies: ")
   add_issue_list(edit out, title.numbering, shortfall.short)
   totals
+}
+
+fn add_partner_line(edit out: Output, copies: PartnerCopies) {
+  claim out.text() == old out.text() + partner_line(copies)
+
+  if copies > 0 {
+    out.add("  Kept by partners: {counted(copies, "copy", "copies")}\n")
+  }
 }
 
 // A label is written once for a withdrawn volume, and many times for one that covers others.

@@ -38,6 +38,10 @@ fn plain_issue_list(title: Title, issues: [Span]) -> Text {
 fn plain_section(planned: Plan, branches: [Text]) -> Text {
   title = planned.title
   var text = "\n{safe(title.name)}\n", withdrawn = 0, width: Millimeters = 0, freed: Millimeters = 0
+  if title.partner_copies > 0 {
+    text.add("  Kept by partners: {plain_counted(title.partner_copies, "copy", "copies")}\n")
+  }
+
   for at, each in title.volumes {
     width += each.width
     covers = planned.decided.covers_of(at) else continue
@@ -97,7 +101,7 @@ fn made_up_depot(seed: u64) -> Depot {
 
   // No name has a bar or begins with a line break, so none is taken for a ditto mark.
   var titles = csv.Writer.for_programs('|'), volumes = csv.Writer.for_programs('|')
-  titles.write_row(["title", "volumes", "issues"])
+  titles.write_row(["title", "volumes", "issues", "partner_copies"])
   volumes.write_row(["barcode", "title", "holdings", "condition", "width_mm", "branch"])
 
   places = (
@@ -108,14 +112,15 @@ fn made_up_depot(seed: u64) -> Depot {
   branches: List<Text> = ["", "East", made_up_name(edit rng, 0)]
   for title in 0..2 {
     name = made_up_name(edit rng, title)
-    titles.write_row([name, "", "no.98-100"])
-    titles.write_row([name, "v.9-10", "no.1-2"])
-    titles.write_row([name, "v.11", "no.9998-9999"])
-    titles.write_row([name, "v.10000-10001", "no.9999-10000"])
+    partners: Text = ["", "0", "1", "99"][rng.below(4)]
+    titles.write_row([name, "", "no.98-100", partners])
+    titles.write_row([name, "v.9-10", "no.1-2", partners])
+    titles.write_row([name, "v.11", "no.9998-9999", partners])
+    titles.write_row([name, "v.10000-10001", "no.9999-10000", partners])
     has_extras = rng.below(3) == 0
     if has_extras {
-      titles.write_row([name, "v.9-10", "suppl.1-2"])
-      titles.write_row([name, "v.9-10000", "index"])
+      titles.write_row([name, "v.9-10", "suppl.1-2", partners])
+      titles.write_row([name, "v.9-10000", "index", partners])
     }
 
     for number in 0..rng.below(16) {
@@ -160,7 +165,7 @@ test "the report and the withdrawal list are what plain code prints" (seed: u64)
   ])
   for group in depot.groups() {
     depot.each_title(group, title => {
-      planned = Plan.mended(title, policy, planner.propose(title.volumes, policy))
+      planned = Plan.mended(title, policy, planner.propose(title.volumes, policy.own_share(title)))
       expect not planned.was_mended
       _ = plan_report.add_section(
         edit report,

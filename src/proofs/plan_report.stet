@@ -37,6 +37,14 @@ spec fn is_label_of(
         + bound.grade.name
 }
 
+spec fn partner_line(copies: Int) -> [u8] {
+  opaque
+  if copies == 0 { return [] }
+  "  Kept by partners: "
+    + decimal_with_commas(copies)
+    + if copies == 1 { " copy\n" } else { " copies\n" }
+}
+
 // The lines for the withdrawals among the first `count` volumes.
 spec fn withdrawal_lines(planned: Plan, labels: [List<u8>], count: Int) -> [u8] {
   if not (0 < count <= min(planned.title.volumes.size, labels.size)) { return [] }
