@@ -16,6 +16,7 @@ GRADES = ["excellent"] * 4 + ["good"] * 11 + ["fair"] * 3 + ["poor"] * 2
 rng = random.Random(1)
 patterns = {}  # Each title's number of years, and its number of issues in a year.
 extras = collections.defaultdict(list)  # Each title's, in order. They're numbered after its issues.
+partners = collections.Counter()  # How many copies of each title they keep.
 volumes = {}
 
 # An index has the number 0, and a supplement the first volume 0. So these sort in order.
@@ -139,6 +140,18 @@ def write_depot(journals):
             out.writerow([barcode, v.title, statement(v), v.grade, v.width, "yes" * v.keep])
 
 
+def add_partners():
+    """Gives titles.csv the column. Partners keep fewer copies than are required, as many or more."""
+    for title in patterns:
+        partners[title] = rng.choice([0, 0, 1, 1, 2, 3, 4, 5, 99])
+    with open("titles.csv", newline="") as file:
+        header, *rows = csv.reader(file)
+    with open("titles.csv", "w", newline="") as file:
+        out = csv.writer(file)
+        out.writerow(header + ["partner_copies"])
+        out.writerows(row + [partners[row[0]] or rng.choice(["", "0"])] for row in rows)
+
+
 def run(command, *options):
     arguments = [os.environ["PROGRAM"], command, "titles.csv", "volumes.csv", *options]
     return subprocess.run(arguments, check=True, stdout=subprocess.PIPE, text=True).stdout
@@ -171,7 +184,8 @@ def audit_plan(holders, copies):
         for barcode, named in covers.items():
             assert all(is_sound(cover) and cover not in covers for cover in named), barcode
             for issue in volumes[barcode].issues:
-                assert len(named.intersection(holders[title][issue])) >= copies, barcode
+                ours = len(named.intersection(holders[title][issue]))
+                assert ours >= 1 and ours + partners[title] >= copies, barcode
 
         places = [[place(title, issue) for issue in volumes[barcode].issues] for barcode in covers]
         assert places == sorted(places, key=lambda each: (min(each), max(each))), title
@@ -183,19 +197,37 @@ def audit_plan(holders, copies):
 
         held = list(enumerate(holders[title]))
         assert listed_issues(title, section, "Held by nobody") == [i for i, by in held if not by]
-        short = [i for i, by in held if by and sum(map(is_sound, by)) < copies]
+        short = [i for i, by in held if by and sum(map(is_sound, by)) + partners[title] < copies]
         assert listed_issues(title, section, "Short of sound copies") == short
 
     total = sum(volume.width for volume in volumes.values())
     assert f"Shelf space freed: {freed:,} mm of {total:,} mm" in totals
     assert f"Withdrawn: {len(withdrawals):,} of {len(volumes):,} volumes" in totals
 
-    held = [by for title in holders.values() for by in title if by]
+    held = [(title, by) for title in holders for by in holders[title] if by]
     unheld = sum(map(len, holders.values())) - len(held)
     assert f"Held by nobody: {unheld:,} issues" in totals
-    short = sum(sum(map(is_sound, by)) < copies for by in held)
+    short = sum(sum(map(is_sound, by)) + partners[title] < copies for title, by in held)
     assert f"Short of sound copies: {short:,} issues" in totals
     return withdrawals
+
+
+def sections_of(copies):
+    """The lines under each title's name."""
+    _, *sections, _ = run("plan", "--copies", str(copies)).split("\n\n")
+    return {name: lines for name, *lines in map(str.splitlines, sections)}
+
+
+def audit_partners(alone, copies):
+    """Each title gets the plan that fewer copies gave it when no title had partners."""
+    for title, lines in sections_of(copies).items():
+        kept = partners[title]
+        if kept:
+            assert lines.pop(0) == f"  Kept by partners: {kept} {'copy' if kept == 1 else 'copies'}", title
+        if kept < copies:
+            assert lines == alone[copies - kept][title], title
+        else:
+            assert lines == alone[1][title][:-1] + ["  Short of sound copies: none"], title
 
 
 def audit_withdrawal_list(withdrawals, copies):
@@ -233,3 +265,10 @@ else:
     audit_comparison(holders)
     for copies in (1, 2, 3, 4, 5):
         audit_withdrawal_list(audit_plan(holders, copies), copies)
+
+    alone, compared = {copies: sections_of(copies) for copies in range(1, 7)}, run("compare")
+    add_partners()
+    assert run("compare") == compared
+    for copies in (1, 3, 6):
+        audit_withdrawal_list(audit_plan(holders, copies), copies)
+        audit_partners(alone, copies)
