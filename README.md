@@ -18,9 +18,10 @@ Part of what that prints:
       Held by nobody: v.3:no.7-8, v.5 (6 issues)
       Short of sound copies: v.4 (4 issues)
 
-`--copies` is the number of sound copies to keep of each issue. Sound means good or better, unless
-`--sound` names another grade. `--csv` prints just the withdrawal list, for a spreadsheet. `compare`
-lists each pair of volumes that share issues, how many they share, and whether one contains the other.
+`--copies` is the number of sound copies to keep of each issue, counting any that partner libraries
+keep. Sound means good or better, unless `--sound` names another grade. `--csv` prints just the
+withdrawal list, for a spreadsheet. `compare` lists each pair of volumes that share issues, how many
+they share, and whether one contains the other.
 
     tmp/runplan plan demo/titles.csv demo/volumes.csv --copies 2 --sound fair --csv
     tmp/runplan compare demo/titles.csv demo/volumes.csv
@@ -41,6 +42,7 @@ quoted cell may run over several lines, unless it begins with the separator or a
 | `title` | The journal's name |
 | `volumes` | A range such as `v.1-20`, or nothing if its issues have only numbers |
 | `issues` | The issues in each of those volumes, such as `no.1-12`, or an extra |
+| `partner_copies` (optional) | How many copies of the whole title our partners keep, from 0 to 99. A blank is 0 |
 
 An *extra* is a supplement or an index. Extras have rows of their own, in any order.
 
@@ -51,6 +53,15 @@ An *extra* is a supplement or an index. Extras have rows of their own, in any or
 
 A volume may have one row of supplements, and needs a row of ordinary issues too. So do the first and
 last volumes of an index, which may be listed only once.
+
+All of a title's rows have to give the same `partner_copies`, rows of extras too. Each row that
+differs from the title's first is refused. **A partner's promise is taken on trust:** each of its
+copies counts as complete, extras included, and as sound, whatever `--sound` says.
+
+With `--copies 3`, a title that has 1 partner copy is planned as it would be with `--copies 2`, and the
+report says `Kept by partners: 1 copy` under its name. Covers and "Held by nobody" speak only of our
+own shelves. If partners keep `--copies` or more, none of the title's issues is short. It still gets
+the withdrawals of `--copies 1`, since we never give up our last copy of an issue.
 
 **Volumes** has a row for each bound volume.
 
@@ -119,11 +130,11 @@ supplement stays, and an index to v.1-10 doesn't stand in for one to v.1-5. An e
 issues of its last volume, and books are listed in that order. A printed statement has its ordinary
 issues first, as in `v.3-4, v.3:suppl.1-2, v.3 index, v.4:suppl.1, v.1-5 index`, and never says `lacks`.
 
-A volume stays if it's marked `keep`, or has an issue that's short of sound copies. Among the rest,
-a search looks for the set that takes the least shelf, and prefers better condition in a tie. It
-follows at most 64 alternatives at once, so a title with many overlapping volumes may get a plan
-that's a little short of the best. On made-up depots of up to 60 branches, what stayed took at most
-0.6% more shelf than the least possible.
+A volume stays if it's marked `keep`, or has an issue that's short of sound copies or of which we have
+no sound copy. Among the rest, a search looks for the set that takes the least shelf, and prefers
+better condition in a tie. It follows at most 64 alternatives at once, so a title with many
+overlapping volumes may get a plan that's a little short of the best. On made-up depots of up to 60
+branches, what stayed took at most 0.6% more shelf than the least possible.
 
 ## Speed
 The volumes file is read in pieces on all cores, and each volume is packed into about 10 bytes and
@@ -145,7 +156,7 @@ bench/time.py tmp/runplan` times a build on them.
 
 Some input takes slower code, which gives the same answers:
 - A title in which a volume stretches over more than 32 issues, and any title if more than 4 copies
-  are required. Those use the general search.
+  of our own are required. Those use the general search.
 - A row with spaces around its cells, or with a barcode or a statement in an unusual form.
 - A row that names an extra or says what it lacks.
 - A printed statement that has to break at a skipped volume, or whose title has extras. With
@@ -166,18 +177,22 @@ supplements takes about 100 bytes too, whether or not anyone holds it.
 let a withdrawal stand just when it meets these rules, and to keep the volume otherwise
 (src/plan.stet):
 - Each volume has one decision, so it stays whole or goes whole. One that's marked `keep` stays.
-- Each withdrawal names different volumes that stay and are sound, and that have the required number
-  of copies of every issue in it.
+- Each withdrawal names different volumes that stay and are sound, and that have every issue in it.
+  Their copies of each and the partners' together come to at least `--copies`.
 
 **Proved** of every plan that's printed, whatever the planner chose:
-- Each issue is left with the required number of sound copies, or else with all that it had.
-- An issue that the depot held, in any condition, is still held.
+- Each issue is left with `--copies` sound copies, counting ours and the partners' together, or else
+  with all that it had.
+- An issue that the depot held, in any condition, is still held, however many copies partners keep.
+  If the depot had a sound copy, it still has one.
 
 Here and below, an issue may be an extra, unless it's called ordinary.
 
 **Only tested:** that the planner's own choices always pass the check, that no other volume could go,
 that a small title gets the best of all possible plans, that the fast search chooses what the
 general one does, and that supplements which are bound in get the plan that ordinary issues would.
+Also that a title with partner copies gets the very plan that a lower `--copies` would give it, and
+that the other titles' plans don't change.
 
 ### Reading
 **Proved:**
@@ -194,7 +209,8 @@ general one does, and that supplements which are bound in get the plan that ordi
   barcode that's repeated exactly, or with other capitals, spaces or leading zeros if both forms are
   simple, as `C101` and `0c 101` are (src/pieces.stet).
 - Each title is handed just the volumes that were packed for it, each once, with the same barcode,
-  issues, grade, width and mark to keep (src/depot.stet).
+  issues, grade, width and mark to keep. It gets the number of partner copies that was read for it
+  (src/depot.stet).
 
 **Checked on every run:** a volume's spans of issues are in order and don't overlap.
 
@@ -204,6 +220,7 @@ general one does, and that supplements which are bound in get the plan that ordi
   The fast one expands as it parses, so the proof about ranges doesn't cover it. The limit on a slash
   is part of parsing.
 - Which extras the rows of the titles file list, and when an extra or a `(lacks ...)` is refused.
+- Reading `partner_copies`, and refusing rows that differ in it.
 - Refusing ditto marks, and headings like `keep`.
 - Finding a file's rows and cells, all that the general reader makes of them, and how it notices a
   repeated barcode. It reads the titles file and any unusual row.
@@ -223,10 +240,11 @@ general one does, and that supplements which are bound in get the plan that ordi
 ### Printing
 **Proved,** of the text that's made for each title:
 - The report has a line for each withdrawal in the checked plan and for each of its covers, with that
-  volume's barcode, holdings and grade, and no other such line (src/plan_report.stet).
+  volume's barcode, holdings and grade, and no other such line. It gives the title's partner copies
+  under its name, just when there are any (src/plan_report.stet).
 - The space freed is the width of the withdrawn volumes. The issues held by nobody are just the
   published ones that no volume has, and the short ones just those that are held in too few sound
-  copies (src/stock.stet).
+  copies, counting the partners' (src/stock.stet).
 - The CSV has a row for each of the same withdrawals, with its barcode and those of its covers. A row
   that goes through the CSV writer may gain quotes and apostrophes (src/withdrawal_list.stet).
 - A run of ordinary issues is printed as several ranges just where one range would pass over a skipped
