@@ -172,13 +172,16 @@ may leave part of a list. Memory grows with the issues that come before a title'
 one that's 120 million issues into its run can take 1 GB or more. Each volume that has
 supplements takes about 100 bytes too, whether or not anyone holds it.
 
+The proofs of planning, comparing and printing start from the records as they were read. Much of that
+reading is only tested, and so is reading `--copies` and `--sound`.
+
 ### The plan
 **Checked on every run,** for each title before any of its plan is printed. The check is proved to
 let a withdrawal stand just when it meets these rules, and to keep the volume otherwise
 (src/plan.stet):
 - Each volume has one decision, so it stays whole or goes whole. One that's marked `keep` stays.
-- Each withdrawal names different volumes that stay and are sound, and that have every issue in it.
-  Their copies of each and the partners' together come to at least `--copies`.
+- Each withdrawal names covers, which are sound volumes that stay, and names none twice. Between them
+  they have every issue in it. With the partners' copies, they have at least `--copies` of each.
 
 **Proved** of every plan that's printed, whatever the planner chose:
 - Each issue is left with `--copies` sound copies, counting ours and the partners' together, or else
@@ -186,44 +189,53 @@ let a withdrawal stand just when it meets these rules, and to keep the volume ot
 - An issue that the depot held, in any condition, is still held, however many copies partners keep.
   If the depot had a sound copy, it still has one.
 
-Here and below, an issue may be an extra, unless it's called ordinary.
+So a plan is proved to be safe, but not to free any shelf. Here and below, an issue may be an extra,
+unless it's called ordinary.
 
-**Only tested:** that the planner's own choices always pass the check, that no other volume could go,
-that a small title gets the best of all possible plans, that the fast search chooses what the
-general one does, and that supplements which are bound in get the plan that ordinary issues would.
-Also that a title with partner copies gets the very plan that a lower `--copies` would give it, and
-that the other titles' plans don't change.
+**Only tested:**
+- That no other volume could go, and that a small title gets the best of all possible plans.
+- That the planner's own choices always pass the check, and that the fast search chooses what the
+  general one does.
+- That supplements which are bound in get the plan that ordinary issues would.
+- That a title with partner copies gets the very plan that a lower `--copies` would give it, and that
+  the other titles' plans don't change.
 
 ### Reading
+A *fast reader* takes the usual rows of the volumes file, which are most of them. A *general reader*
+takes the titles file, the other rows, and any file that the fast one has a doubt about. A *simple*
+barcode has at most 32 characters, starts with a letter or a digit, and has only ASCII letters, digits,
+spaces and `- . / : _`. A few of those don't count as simple, such as one that starts with `ID`.
+
 **Proved:**
 - A title's ordinary issues are just those in the ranges that its rows were parsed into, and they're
-  numbered in order. A statement's ranges expand to just the ordinary issues between their ends, and
-  never to one that it was parsed as lacking. A range that lacks nothing is refused just when an end
-  wasn't published or it passes over a skipped volume (src/numbering.stet).
+  numbered in order (src/numbering.stet).
+- In the general reader, a parsed statement holds just the ordinary issues in its ranges, and never one
+  that it lacks. If it lacks nothing, a range is refused just when an end wasn't published or it passes
+  over a skipped volume (src/numbering.stet). Which issues a usual row holds is only tested.
 - A parsed statement holds just the extras that it names. Each extra is numbered in order, after its
   last volume, and shares its number with nothing else. So it's covered only by copies of itself, and
   covers no ordinary issue (src/full_numbering.stet).
 - When the fast reader takes a usual row, the volume has the barcode, grade, width and mark to keep
   that its cells give. A title that's found by its exact spelling is the right one (src/rows.stet).
-- The fast reader never lists two volumes whose barcodes have the same hash. So it can't miss a
-  barcode that's repeated exactly, or with other capitals, spaces or leading zeros if both forms are
-  simple, as `C101` and `0c 101` are (src/pieces.stet).
-- Each title is handed just the volumes that were packed for it, each once, with the same barcode,
-  issues, grade, width and mark to keep. It gets the number of partner copies that was read for it
-  (src/depot.stet).
+- The fast reader never accepts a file in which a barcode is repeated exactly, or two simple ones
+  differ only in capitals, spaces or leading zeros, as `C101` and `0c 101` do (src/pieces.stet).
+  It leaves that file to the general reader, so the refusal itself is only tested.
+- Each title is handed just the volumes that the readers listed for it, each once, with the same
+  barcode, issues, grade, width and mark to keep. It gets the number of partner copies that was read
+  for it (src/depot.stet).
 
-**Checked on every run:** a volume's spans of issues are in order and don't overlap.
+**Checked on every run:** a volume's runs of issues are in order and don't overlap.
 
 **Only tested:**
 - Parsing a statement. Both readers are tried on statements that were written from known issues, and
   on other ways to cite one issue, and test/statements.stet compares them on 160 million short ones.
-  The fast one expands as it parses, so the proof about ranges doesn't cover it. The limit on a slash
-  is part of parsing.
+  The limit on a slash is part of parsing.
 - Which extras the rows of the titles file list, and when an extra or a `(lacks ...)` is refused.
 - Reading `partner_copies`, and refusing rows that differ in it.
 - Refusing ditto marks, and headings like `keep`.
-- Finding a file's rows and cells, all that the general reader makes of them, and how it notices a
-  repeated barcode. It reads the titles file and any unusual row.
+- Finding a file's rows and cells, and what the general reader makes of them, such as a grade or a
+  mark to keep.
+- Finding a title that's written with other capitals, or with spaces around it.
 - That a barcode is noticed when it's repeated in another form, such as with unseen characters.
 - That a volume keeps its branch, and that a title's volumes are in order.
 
@@ -232,10 +244,10 @@ that the other titles' plans don't change.
 - Both kinds of mask, and their overlap counts, match a plain expansion exactly (src/short_masks.stet
   and src/issue_masks.stet).
 - `compare` finds each pair of a title's volumes that share an issue, once, with the right counts and
-  the right relation. If the title's name and barcodes are ordinary, its rows are just that text
-  (src/comparison.stet).
+  the right relation. For most titles, the rows that it writes say just that (src/comparison.stet).
 
-**Only tested:** writing the rows of any other title, which the CSV writer does.
+**Only tested:** writing the rows of a title that has a barcode which isn't simple, or a name that the
+CSV writer guards against, such as one that looks like a formula.
 
 ### Printing
 **Proved,** of the text that's made for each title:
@@ -250,8 +262,8 @@ that the other titles' plans don't change.
 - A run of ordinary issues is printed as several ranges just where one range would pass over a skipped
   volume (src/numbering.stet). The extras that follow are just those that the statement is for
   (src/full_numbering.stet).
-- A barcode that the readers mark to be written as it is starts with a letter or a digit, and has only
-  those, spaces and `- . / : _`. So it can't be a formula, or end a cell or a line.
+- A barcode that the readers take for simple really is, so it can't be a formula, or end a cell or a
+  line. Keeping formulas out of other barcodes and of names is left to the CSV writer.
 
 **Checked on every run:** each piece of output is printed, once.
 
