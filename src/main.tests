@@ -224,6 +224,24 @@ test "a barcode that has lost its zeros isn't another copy" with scenarios {
   expect_refused(botany, header + rows, "v.csv:3: barcode: 12345 is already on line 2")
 }
 
+const botany_with_indexes = """
+  title,volumes,issues
+  Botany,v.1-10,no.1-12
+  Botany,v.1-5,index
+  Botany,v.6-10,index
+  """
+
+test "two indexes in one book aren't taken for an index and five volumes" with scenarios {
+  rows = """
+    B1,Botany,v.6,good,45
+    B2,Botany,"index v.1-5, v.6-10",good,20
+    B3,Botany,v.7,good,45
+    """
+  message = "v.csv:3: holdings: what follows index v.1-5 could be another index, so write index "
+    + "before each one, and put any ordinary issues first"
+  expect_refused(botany_with_indexes, header + rows, message)
+}
+
 test "records that only resemble the refused ones are read" with scenarios {
   volumes = """
     barcode,title,holdings,condition,width_mm,keep,keep_reason
