@@ -456,6 +456,47 @@ test "so is one with extras, which come last and in order" (seed: u64) {
   }
 }
 
+// A cataloger who has put the word before one index may not repeat it for the next.
+test "an index is never read as the volumes that it's for, however a book lists it" (seed: u64) {
+  var rng = random.new(seed)
+  published = "title,volumes,issues\nActa,v.1-9,no.1-4\nActa,v.1-9,suppl.\n"
+    + "Acta,v.1-3,index\nActa,v.4-6,index\nActa,v.7,index\n"
+  for _ in 0..20 {
+    var written = List<Text>(), meant = List<Text>(), word_came_first = false, is_unclear = false
+    for _ in 0..=rng.below(4) {
+      volumes = pick(edit rng, ["v.1-3", "v.4-6", "v.7"])
+      index = "{volumes} index"
+      match rng.below(5) {
+        0 => {
+          written.push("{pick(edit rng, ["index", "Index"])} {volumes}")
+          word_came_first = true
+        }
+        1 if word_came_first => {
+          written.push(volumes)
+          is_unclear = true
+        }
+        1 | 2 => written.push(index)
+        else => {
+          other = pick(edit rng, [volumes, "v.8:no.2", "v.9 + suppl.", "v.7 & index", "v.2 suppl."])
+          written.push(other)
+          meant.push(other)
+          is_unclear = is_unclear or (word_came_first and other != "v.2 suppl.")
+          continue
+        }
+      }
+
+      meant.push(index)
+    }
+
+    plain = read_holdings(meant.join(", "), published)
+    expect plain is not none
+
+    holdings = written.join(pick(edit rng, [", ", ";", " (1999), "]))
+    expected = if is_unclear { none } else { plain }
+    expect (holdings, read_holdings(holdings, published)) == (holdings, expected)
+  }
+}
+
 test "a book has just what its ranges leave, or else it's refused" (seed: u64) {
   var rng = random.new(seed)
   published = "title,volumes,issues\nActa,v.1-3,no.1-4\nActa,v.1-3,suppl.1\n"
