@@ -48,6 +48,8 @@
   `(lacks ...)`. A combined volume, such as `v.3/4`, is several volumes.
 - An extra's volume needs its `v.` or a colon, and so does whatever follows an extra. So
   `v.1-5, 6-10 index`, `v.3:suppl.1,2` and `v.3:suppl.1, no.4` are refused.
+- Only other extras may follow an index that has the word first. One that's added to a volume, as in
+  `v.3 + index, v.4`, doesn't have the word first.
 - An extra's date is read like an issue's, so it may name months.
 - `(lacks ...)` may name whole volumes. It can't begin with a bare number, since `(lacks 2)` could be
   a count. A range has at most one, at its end. Issues that have no volume count as a volume here, so

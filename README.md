@@ -105,6 +105,8 @@ or a range never includes an extra.
 
 Anything else, such as `v.381(9860)`, is refused and never guessed at. That includes:
 - `v.3, suppl.1`, `v.3-4 + index` and `v.3-4 suppl.`, which could mean several things.
+- Ordinary issues anywhere after an index that has the word first, since `index v.1-5, v.6-10` may
+  be two indexes. Write `index v.1-5, index v.6-10` if it is, or else `v.6-10, index v.1-5`.
 - An extra that the titles file doesn't list.
 - A `(lacks ...)` that names anything outside the range just before it, leaves nothing of that range,
   or names an issue that the statement includes elsewhere.

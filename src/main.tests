@@ -237,8 +237,8 @@ test "two indexes in one book aren't taken for an index and five volumes" with s
     B2,Botany,"index v.1-5, v.6-10",good,20
     B3,Botany,v.7,good,45
     """
-  message = "v.csv:3: holdings: what follows index v.1-5 could be another index, so write index "
-    + "before each one, and put any ordinary issues first"
+  message = "v.csv:3: holdings: what follows an index could be another, so write index before "
+    + "each one, as in index v.1-5, index v.6-10, and put any ordinary issues first"
   expect_refused(botany_with_indexes, header + rows, message)
 }
 

@@ -78,9 +78,19 @@ fn is_in_order(first: Point, last: Point) -> Bool {
 pub fn parse(statement: Str, published: read Numbering? = none) -> Statement {
   text = normalized(statement)
   var scanner = scan.new(text), found = Statement {}, previous: Point? = none
+  var has_word_first = false
   loop {
-    extras_before = found.extras.size
+    (parts_before, extras_before) = (found.parts.size, found.extras.size)
+    has_word_first = has_word_first or is_at(scanner, extra_captions)
     previous = found.read_item(edit scanner, previous, published)
+
+    // "index v.1-5, v.6-10" is more likely two indexes than an index and five volumes.
+    if has_word_first and found.parts.size > parts_before {
+      fail Unreadable {
+        message: "what follows an index could be another, so write index before each one, as in "
+          + "index v.1-5, index v.6-10, and put any ordinary issues first",
+      }
+    }
 
     if scanner.skip_to_token() is none { return found }
     if not eat_comma(edit scanner) { fail expected(scanner, "a comma or the end") }

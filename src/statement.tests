@@ -118,8 +118,15 @@ test "an extra that names its volumes is just that extra" {
       "v.1-10 (1990-99) INDEX (2000)",
     )
   ) == "[v.1-10 index]"
-  expect reading("v.3-4, v.4:suppl.1, index v.3, v.5:no.1, 6:suppl.2")
+  expect reading("v.3-4, v.4:suppl.1, v.5:no.1, index v.3, 6:suppl.2")
     == "v.3..v.4 v.5:no.1..v.5:no.1 [v.4:suppl.1] [v.3 index] [v.6:suppl.2]"
+}
+
+test "ordinary issues may come before any index, and after one that has the word last" {
+  expect reading("index v.1-5, {each("index v.6-10", "v.6-10 index")}")
+    == "[v.1-5 index] [v.6-10 index]"
+  expect reading("v.6, index v.1-5") == "v.6..v.6 [v.1-5 index]"
+  expect reading("v.1-5 index, v.6-10") == "v.6..v.10 [v.1-5 index]"
 }
 
 test "+ or & adds an extra to one whole volume" {
@@ -148,6 +155,9 @@ test "an extra that could mean several things is refused" {
     ("v.3:suppl.1, no.4", "expected v. after"),
     ("v.3 + suppl.1, 2", "expected v. after"),
     ("index v.1,2", "expected v. after"),
+    ("index v.1-5, v.6-10", "what follows an index"),
+    ("v.3-4, v.4:suppl.1, index v.3, v.5:no.1, 6:suppl.2", "what follows an index"),
+    ("index v.1-5, v.6-10 index; v.3:suppl.1, 7:2", "what follows an index"),
     ("v.3 + v.1-5 index", "expected suppl. or index"),
     ("v.3 + index v.1-5", "expected a comma"),
     ("v.3 suppl.1 + index", "expected a comma"),

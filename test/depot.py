@@ -87,6 +87,7 @@ def statement(volume):
         else:
             parts.append(rng.choice(["{} index", "Index {} (1999)"]).format(index_volumes(extra)))
     rng.shuffle(parts)
+    parts.sort(key=lambda part: part.startswith("Index"))  # No ordinary issues may follow one of these.
     return ", ".join(parts)
 
 

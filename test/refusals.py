@@ -13,6 +13,7 @@ BAD_ROWS = [
     ('B2,Botany,",v.2,good,40\n' + "B,Botany,,v.1,good,40\n" * 4000 + 'B3,Botany,",v.3,good,40\n', "ditto mark"),
     ("B2,Botany,East,v.5-7,good,40\n", "passes over v.6"),
     ("B2,Botany,East,v.3:no.1/5,good,40\n", "use a hyphen"),
+    ('B2,Botany,East,"index v.1-5, v.7-9",good,40\n', "write index before each"),
 ]
 
 
@@ -27,7 +28,7 @@ def expect_refused(rows, line, words, header=HEADER):
 
 
 with open("titles.csv", "w") as file:
-    file.write("title,volumes,issues\nBotany,v.1-5,no.1-12\nBotany,v.7-9,no.1-12\n")
+    file.write("title,volumes,issues\nBotany,v.1-5,no.1-12\nBotany,v.7-9,no.1-12\nBotany,v.1-5,index\n")
 
 near_cuts = [(cut - len(HEADER)) // len(ROWS[0]) + step for cut in CUTS for step in (-1, 0, 1)]
 for at in [0, *near_cuts, len(ROWS)]:
