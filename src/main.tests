@@ -242,6 +242,20 @@ test "two indexes in one book aren't taken for an index and five volumes" with s
   expect_refused(botany_with_indexes, header + rows, message)
 }
 
+test "a bare number that goes backwards doesn't cover earlier issues" with scenarios {
+  titles = botany + "Leaflets,,no.1-7100\n"
+  (cells, number, end) = each(
+    (`Botany,"v.3, 1-6 (1990)"`, "1", "v.3"),
+    (`Botany,"v.1:no.7-12, 2-5 (1991-1994)"`, "2", "v.1:no.12"),
+    (`Leaflets,"no.7,001-52"`, "001", "no.7"),
+  )
+
+  rows = "B1,Botany,v.1,good,45\nB2,Botany,v.2,good,45\nB3,{cells},good,20\n"
+  message = "v.csv:4: holdings: {number} doesn't come after {end}, so write v. or no. to say what "
+    + "it is, as in v.5, v.3 or v.3:no.1-6"
+  expect_refused(titles, header + rows, message)
+}
+
 test "records that only resemble the refused ones are read" with scenarios {
   volumes = """
     barcode,title,holdings,condition,width_mm,keep,keep_reason
