@@ -532,6 +532,54 @@ test "a book has just what its ranges leave, or else it's refused" (seed: u64) {
   }
 }
 
+// Lists some of the numbers from 2 to 9, in any order, with `caption` before the first item and
+// some others. Returns that, the same with every caption, and whether the bare ones all go forward.
+fn made_up_list(edit rng: random.Rng, caption: Str) -> (Text, Text, Bool) {
+  var written = "", in_full = List<Text>(), end = 0, goes_forward = true
+  for at in 0..2 + rng.below(2) {
+    first = 2 + rng.below(7)
+    last = first + rng.below(2)
+    is_bare = at > 0 and rng.below(4) > 0
+    if is_bare and first <= end { goes_forward = false }
+
+    if at > 0 {
+      written.add(pick(edit rng, [",", ", ", ";", "; ", " (1990), "]))
+    }
+
+    written.add(if is_bare { pick(edit rng, ["", "", "00"]) } else { caption })
+    written.add(if first == last { "{first}" } else { "{first}{pick(edit rng, ["-", "/"])}{last}" })
+    in_full.push("{caption}{first}-{last}")
+    end = last
+  }
+
+  (written, in_full.join(", "), goes_forward)
+}
+
+// Out of order, a bare number may be of another kind, or the rest of a large one.
+test "a list is read as if it had every caption, just when its bare numbers go forward" (
+  seed: u64,
+) {
+  var rng = random.new(seed)
+  published = "title,volumes,issues\nActa,,no.1-9\nActa,v.1-9,no.11-19\nActa,v.10,no.1-9\n"
+  for (form, caption) in [
+    ("#", "v."),
+    ("#", "no."),
+    ("#", "v.10:no."),
+    ("v.10, #", "v."),
+    ("v.1-10 (lacks #)", "v."),
+    ("v.10 (lacks #)", "no."),
+    ("v.9-10 (lacks #)", "10:"),
+  ] {
+    (written, in_full, goes_forward) = made_up_list(edit rng, caption)
+    plain = read_holdings(form.replace("#", in_full), published)
+    expect plain is not none
+
+    holdings = form.replace("#", written)
+    expected = if goes_forward { plain } else { none }
+    expect (holdings, read_holdings(holdings, published)) == (holdings, expected)
+  }
+}
+
 test "an issue with its year isn't taken for a long run of issues" {
   (form, last) = (each("no.3/#", "v.1:no.3/#", "v.1:1,3/#", "no.1-3/#"), each(3..=9))
   published = "title,volumes,issues\nActa,,no.1-120\nActa,v.1,no.1-120\n"
