@@ -54,6 +54,8 @@
 - `(lacks ...)` may name whole volumes. It can't begin with a bare number, since `(lacks 2)` could be
   a count. A range has at most one, at its end. Issues that have no volume count as a volume here, so
   `no.98-v.1 (lacks no.99)` is refused.
+- A number isn't bare if just a date comes between it and its colon, so `v.5, 3 (1990):2` is read.
+  An item ends where its range does, whatever it lacks.
 - `v.3, no.4` is refused, since it could mean one issue or a whole volume and more. So is a whole
   volume whose date names months.
 - A volume's date has only years from 1600 to 2099, and two digits after a slash have to be the next

@@ -107,6 +107,8 @@ Anything else, such as `v.381(9860)`, is refused and never guessed at. That incl
 - `v.3, suppl.1`, `v.3-4 + index` and `v.3-4 suppl.`, which could mean several things.
 - Ordinary issues anywhere after an index that has the word first, since `index v.1-5, v.6-10` may
   be two indexes. Write `index v.1-5, index v.6-10` if it is, or else `v.6-10, index v.1-5`.
+- A bare number after a comma that doesn't come after the item before it, as in `v.3, 1-6` or
+  `(lacks no.7,2)`. With a caption or a colon, as in `v.5, v.3` or `v.5:1-4, 3:5-6`, any order will do.
 - An extra that the titles file doesn't list.
 - A `(lacks ...)` that names anything outside the range just before it, leaves nothing of that range,
   or names an issue that the statement includes elsewhere.

@@ -25,8 +25,8 @@ fn restated(text: Str) -> Text { Numbering(sample_patterns).describe(expanded(te
 test "statements are put in order and merged" {
   expect restated("v.2:no.1-4") == "v.2"
   expect restated("v.4, v.2, v.3") == "v.2-4"
-  expect restated("v.1:no.3-4,1, v.2:no.1") == "v.1:no.1, v.1:no.3-v.2:no.1"
-  expect restated("v.1:no.1-3,2") == "v.1:no.1-3"
+  expect restated("v.1:no.3-4,no.1, v.2:no.1") == "v.1:no.1, v.1:no.3-v.2:no.1"
+  expect restated("v.1:no.1-3,no.2") == "v.1:no.1-3"
   expect restated("no.1-3") == "no.1-3"
   expect expanded("v.2-3") == [Span { start: 7, end: 13 }]
 }
@@ -49,7 +49,7 @@ test "so is a range that passes over a skipped volume" {
 
 test "what a range lacks is taken out of it" {
   expect restated("v.1 (lacks no.2)") == "v.1:no.1, v.1:no.3-4"
-  expect restated("v.1 (lacks no.4,1,1-2)") == "v.1:no.3"
+  expect restated("v.1 (lacks no.4,no.1,no.1-2)") == "v.1:no.3"
   expect restated("v.1-4 (lacks v.2, v.4:no.2), v.6") == "v.1, v.3:no.1-v.4:no.1, v.6"
   expect restated("no.1-3 (lacks no.1)") == "no.2-3"
   expect restated("v.1 (lacks no.4), v.1:no.3-4 (lacks no.4)") == "v.1:no.1-3"
@@ -67,7 +67,7 @@ test "a range can only lack some of its own issues, and none that's included els
   outside = "it lacks v.2:no.1, which isn't in the volume or range just before that note"
   expect refusal(each("v.1 (lacks v.2:no.1)", "v.2:no.1-2,4 (lacks no.1)", "v.2:2-4 (lacks v.2)"))
     == outside
-  expect refusal(each("v.1 (lacks v.1)", "v.2, v.3 (lacks no.2,1)"))
+  expect refusal(each("v.1 (lacks v.1)", "v.2, v.3 (lacks no.2,no.1)"))
     == "it lacks the whole of a volume or range, so leave that out"
   expect refusal(
     each(

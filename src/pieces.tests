@@ -55,7 +55,7 @@ fn made_up_cell(edit rng: random.Rng, column: Str, number: Int, is_leaflet: Bool
     )
     "Title" if is_leaflet => (["Leaflets, New Series"], ["leaflets, new series "])
     "Title" => (["Acta"], ["ACTA", "The \"Öl\" Times"])
-    "holdings" if is_leaflet => (["no.7", "no.1-300", "no.3/4,9"], ["no.9,3", "Nr 1 – 2"])
+    "holdings" if is_leaflet => (["no.7", "no.1-300", "no.3/4,9"], ["no.9,no.3", "Nr 1 – 2"])
     "holdings" => (["v.2", "v.1:no.3-7,9 (1990)", "v.3:7-4:6; v.6"], ["v.4, v.2", " v.13/14"])
     "condition" => (["excellent", "good", "Fair", "POOR"], [" good"])
     "width_mm" =>

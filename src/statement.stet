@@ -285,8 +285,21 @@ inline fn is_at_lacks(scanner: scan.Scanner) -> Bool {
   eat_lacks(edit ahead)
 }
 
+// `previous` is the end of the item before it.
 fn read_range(edit scanner: scan.Scanner, previous: Point?, published: read Numbering?) -> Range {
+  start = copy scanner
   from = read_unit(edit scanner, previous, published)
+
+  // In "v.3, 1-6" the numbers are more likely issues, and "no.7,001" is more likely one number.
+  if previous is some(end)
+      and is_in_order(from.first, end)
+      and bare_number_at(start) is some(written) {
+    fail Unreadable {
+      message: "{written} doesn't come after {end.text()}, so write v. or no. to say what it is, "
+        + "as in v.5, v.3 or v.3:no.1-6",
+    }
+  }
+
   if not scanner.eat_token("-") { return from }
 
   to = read_unit(edit scanner, from.last, published, range_start: from.first)
@@ -331,6 +344,13 @@ fn read_unit(
 // Whether a volume comes next, and is marked as one.
 fn is_at_volume(scanner: scan.Scanner) -> Bool {
   is_at(scanner, volume_captions) or is_at_volume_and_issue(scanner)
+}
+
+// Returns the number that comes next, unless it has a caption before it or a colon after it.
+fn bare_number_at(scanner: scan.Scanner) -> Text? {
+  var ahead = copy scanner
+  written = ahead.eat_word(digits)
+  if written.is_empty() or is_at_volume_and_issue(scanner) { none } else { written }
 }
 
 // Whether something like "4:6" or "4(1991):6" comes next.

@@ -27,6 +27,27 @@ test "a bare number continues at the level before it" {
   expect reading("v.3(1990):7-4(1991):6") == "v.3:no.7..v.4:no.6"
 }
 
+test "a bare number has to start after the end of the item before it" {
+  (statement, start) = each(
+    ("v.3, 3", "3 doesn't come after v.3,"),
+    ("v.3/4; 4-5", "4 doesn't come after v.4,"),
+    ("v.3, 3 no.2", "3 doesn't come after v.3,"),
+    ("v.5, 3-6:2", "3 doesn't come after v.5,"),
+    ("v.1:no.1-4,4-5", "4 doesn't come after v.1:no.4,"),
+    ("v.1-3:no.6, 5", "5 doesn't come after v.3:no.6,"),
+    ("no.1-9 (lacks no.8-9), 9", "9 doesn't come after no.9,"),
+    ("v.3 (lacks no.7,2)", "2 doesn't come after v.3:no.7,"),
+  )
+
+  expect reading(statement).first_bytes(start.size) == start
+}
+
+test "one with a caption or a colon may start anywhere" {
+  expect reading("v.5, v.3, 4") == "v.5..v.5 v.3..v.3 v.4..v.4"
+  expect reading("no.4, no.4") == "no.4..no.4 no.4..no.4"
+  expect reading("v.5:1-4, {each("3", "3 (1990)")}:5-6") == "v.5:no.1..v.5:no.4 v.3:no.5..v.3:no.6"
+}
+
 test "a combined number stands for all of its parts" {
   expect reading("v.3:no.7/8") == "v.3:no.7..v.3:no.8"
   expect reading("v.3:no.1/2-11/12") == "v.3:no.1..v.3:no.12"

@@ -22,7 +22,7 @@ pub simd fn expand(
 
   // A number with no caption continues at the level of the unit before it.
   var at = start, run = Run { start: 0, first_issue: 0, size: 0 }, is_in_issues = false
-  var range_start: Size = 0, previous = 0, is_range_end = false
+  var range_start: Size = 0, earliest = 0, is_range_end = false
   while at < end {
     unit_start = at
     var is_volume = text.load_le16(at) == word_of("v."), is_issue = false
@@ -87,9 +87,9 @@ pub simd fn expand(
       (first, last) = (first + number - run.first_issue, first + last_number - run.first_issue)
     }
 
-    // Going backward is wrong in a range, and between ranges it would take a sort.
-    if first < previous { return false }
-    previous = last
+    // Going backward is wrong in a range. Between ranges, so is any overlap if the number is bare.
+    if first < earliest { return false }
+    earliest = last
     if not is_range_end { range_start = first }
 
     if text[at] == '-' and not is_range_end {
@@ -104,6 +104,7 @@ pub simd fn expand(
     if at >= end { return at == end }
     if text[at] is not ',' | ';' { return false }
     at += 1 + Int(text[at + 1] == ' ')
+    earliest += 1
     is_range_end = false
   }
 

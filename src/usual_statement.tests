@@ -39,7 +39,7 @@ const usual_statements: List<Text> = [
   "v.1-3:no.6",
   "v.2:3 (1990:Sept. 3, 1990),5-3:1 (1990-1991)",
   "v.1990:no.2 (2001:Winter)",
-  "v.1:no.1-4,4-5",
+  "v.1:no.1-4,5-6",
   "v.1991 (1983-1984/85)",
 ]
 
@@ -115,7 +115,9 @@ type Cataloger { rng: random.Rng, text: Text = "", open_volume: Int? = none }
 fn Cataloger.add_one_of(edit self, choices: [Text]) { @text.add(choices[@rng.below(choices.size)]) }
 
 // Cites the issue at `position`, or its whole volume if the one at `beyond` isn't in that.
-fn Cataloger.cite(edit self, position: Int, beyond: Int) {
+// Returns whether it wrote a number with no caption or colon.
+fn Cataloger.cite(edit self, position: Int, beyond: Int) -> Bool {
+  var is_bare_issue = false
   (volume, number) = listed_issues[position]
   is_whole = listed_issues.get(beyond)?.0 != volume and @rng.below(2) == 0
   if is_whole or @open_volume != volume or @rng.below(3) == 0 {
@@ -125,16 +127,18 @@ fn Cataloger.cite(edit self, position: Int, beyond: Int) {
     @text.add("{volume}")
     @add_one_of(["", "", "", " (1990)", "(1990/91)"])
     @open_volume = none
-    if is_whole { return }
+    if is_whole { return is_bare }
 
     if is_bare { @add_one_of([":", ":no."]) } else { @add_one_of([":", ":no.", " No. ", "nr"]) }
     @open_volume = volume
   } else {
-    @add_one_of(["", "", "no."])
+    is_bare_issue = @rng.below(3) > 0
+    if not is_bare_issue { @text.add("no.") }
   }
 
   @text.add("{number}")
   @add_one_of(["", "", "", " (1990)", " (1990:Jan.-June)"])
+  is_bare_issue
 }
 
 test "both readers find just the issues that a statement was written from" (seed: u64) {
@@ -142,20 +146,23 @@ test "both readers find just the issues that a statement was written from" (seed
   for _ in 0..120 {
     var writer = Cataloger { rng: random.new(u64(rng.below(1 << 30))) }
     var is_held = List.filled(listed_issues.size, false), from = 0, passes_over = false
+    var end = -1, goes_back_bare = false
     for range in 0..=rng.below(3) {
       first = from + rng.below(listed_issues.size - from)
       last = first + 1 + rng.below(5)
       if range > 0 { writer.add_one_of([",", ", ", "; "]) }
-      if last < listed_issues.size {
-        writer.cite(first, beyond: first - 1)
+      is_range = last < listed_issues.size
+      is_bare = writer.cite(first, beyond: if is_range { first - 1 } else { first })
+      if is_bare and first <= end { goes_back_bare = true }
+      end = if is_range { last } else { first }
+      if is_range {
         writer.add_one_of(["-", "-", "-", " – "])
-        writer.cite(last, beyond: last + 1)
+        _ = writer.cite(last, beyond: last + 1)
         for position in first..=last { is_held[position] = true }
         for position in first..last {
           if listed_issues[position + 1].0 > listed_issues[position].0 + 1 { passes_over = true }
         }
       } else {
-        writer.cite(first, beyond: first)
         is_held[first] = true
       }
 
@@ -165,6 +172,12 @@ test "both readers find just the issues that a statement was written from" (seed
     var quick = List<Span>()
     text = concat([writer.text, ",", " ".repeat(64)])
     is_read_quickly = expand(text, 0, writer.text.size, listed_numbering, edit quick)
+    if goes_back_bare {
+      expect statement.parse(writer.text, listed_numbering) fails statement.Unreadable { .. }
+      expect (writer.text, is_read_quickly) == (writer.text, false)
+      continue
+    }
+
     parts = statement.parse(writer.text, listed_numbering).parts
     if passes_over {
       expect listed_numbering.expand(parts) fails :skipped(_)

@@ -14,6 +14,9 @@ BAD_ROWS = [
     ("B2,Botany,East,v.5-7,good,40\n", "passes over v.6"),
     ("B2,Botany,East,v.3:no.1/5,good,40\n", "use a hyphen"),
     ('B2,Botany,East,"index v.1-5, v.7-9",good,40\n', "write index before each"),
+    ('B2,Botany,East,"v.3, 1-5 (1990)",good,40\n', "write v. or no."),
+    ("B2,Botany,East,v.3:no.1-4;4-6,good,40\n", "write v. or no."),
+    ("B2,Botany,East,v.3 (lacks no.7;2),good,40\n", "write v. or no."),
 ]
 
 
