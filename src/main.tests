@@ -256,6 +256,19 @@ test "a bare number that goes backwards doesn't cover earlier issues" with scena
   expect_refused(titles, header + rows, message)
 }
 
+test "a ditto mark that a spreadsheet saved isn't the name of a journal" with scenarios {
+  mark = `""""`
+  titles = "title,volumes,issues\nBotany,v.1-3,no.1-12\n{mark},v.4-5,no.1-4\nGeology,v.1-9,no.1-4\n"
+  rows = """
+    B1,Botany,v.3,good,40
+    B2,{mark},v.4,good,30
+    G1,Geology,v.3,good,40
+    G2,{mark},v.4,good,35
+    """
+  message = "t.csv:3: title: it looks like a ditto mark, so write out what it stands for"
+  expect_refused(titles, header + rows, message)
+}
+
 test "records that only resemble the refused ones are read" with scenarios {
   volumes = """
     barcode,title,holdings,condition,width_mm,keep,keep_reason
