@@ -199,6 +199,40 @@ test "and a typed titles file has a title for each row, or is refused there" (se
   }
 }
 
+// Returns a cell with quotation marks and spaces, and whether it has anything else that shows.
+fn made_up_marks(edit rng: random.Rng) -> (Text, Bool) {
+  has_more = rng.below(3) == 0
+  var parts =
+    List.filled_by(1 + rng.below(3), _ => pick(edit rng, ["\"", "'", "“", "”", "\u{3003}"]))
+  for _ in 0..rng.below(3) {
+    parts.push(pick(edit rng, [" ", "\t", "\u{a0}", "\u{200b}"]))
+  }
+
+  if has_more { parts.push(pick(edit rng, ["a", "é", "-", "«"])) }
+  rng.shuffle(edit parts)
+  ("\"{parts.join("").replace("\"", "\"\"")}\"", has_more)
+}
+
+test "no title, barcode or branch is only quotation marks, though any other cell may be" (
+  seed: u64,
+) {
+  var rng = random.new(seed)
+  (cell, has_more) = made_up_marks(edit rng)
+  for row in ["{cell},Acta,,", "b,Acta,{cell},", "b,Acta,,{cell}"] {
+    text = "barcode,title,branch,note,holdings,condition,width_mm\n"
+      + "a,Acta,East,,v.1,good,9\n".repeat(rng.below(2))
+      + "{row},v.1,good,9\n"
+    expect (text, read_plainly(text) is not none) == (text, has_more or row.ends_with(cell))
+    expect (text, read_in_pieces(text)) == (text, read_plainly(text))
+  }
+
+  for row in ["{cell},", "Acta,{cell}"] {
+    text = "title,note,volumes,issues\n{row},v.1,no.1\n"
+    count = catalog.read_titles(text).journals.size catch _ { 0 }
+    expect (text, count) == (text, Int(has_more or row.ends_with(cell)))
+  }
+}
+
 test "rows that end in a carriage return alone don't hide a ditto mark" {
   text = each(
     "\",{header.trim()}\r\",{header},a,Acta,v.1,good,9\n",
