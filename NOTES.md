@@ -73,9 +73,11 @@
 - In either file, a quoted cell of several lines is taken for a ditto mark and refused if its text
   begins with the separator or a line break. Any kind of space before that is passed over, and a
   carriage return alone is a line break too.
+- Characters that can't be seen don't save a title, barcode or branch that otherwise has only
+  quotation marks. Other marks than README.md's five, such as `’` and `»`, are ordinary characters.
 - All of a file's bad rows are listed at once, up to a bad header or the first misplaced quote. A
-  ditto mark is such a quote. The titles file's rows are only checked against each other once all of
-  them can be read.
+  ditto mark that opens a cell is such a quote. The titles file's rows are only checked against each
+  other once all of them can be read.
 - Titles are reported in the order of the titles file, and volumes in the order of their issues. The
   order of the rows in the volumes file makes no difference.
 - An extra comes after the issues of its last volume: supplements first, by number, and then indexes,

@@ -32,7 +32,8 @@ mended. The exit code 4 means that the check below caught a bug in the planner. 
 and safe, but may keep more volumes than it has to.
 
 ## The two files
-Both are CSV in UTF-8, with a header row. Other columns are ignored. Ditto marks (`"`) are refused. A
+Both are CSV in UTF-8, with a header row. Other columns are ignored. Ditto marks (`"`) are refused,
+and so is a title, barcode or branch that has nothing but `"`, `'`, `“`, `”` or `〃`, spaces aside. A
 quoted cell may run over several lines, unless it begins with the separator or a line break.
 
 **Titles** says what was published. Give a title another row wherever its numbering changes.

@@ -52,7 +52,7 @@ pub fn read_titles(text: Str) -> Titles {
   // Many titles are numbered alike, so each pair of cells is only read once.
   var listings = Map<Text, Listing>(), known = Map<(Text, Text), Published>()
   each_row(text, title_headings, row => {
-    name = filled(cell(row, "title"), "title")
+    name = filled(written_out(cell(row, "title"), "title"), "title")
     cells: (Text, Text) = (cell(row, "volumes"), cell(row, "issues"))
     published = known.get_or_insert_by(cells, () => read_published(row))
     partner_copies = read_partner_copies(trimmed(row.cells, row.names.find("partner_copies")))
@@ -218,7 +218,7 @@ pub fn read_volumes(text: Str, titles: Titles) -> List<Piece> {
   var pieces = List<Piece>(), packer = Packer(titles.journals.size)
   var barcode_lines = Map<Text, Size>(), columns: Columns? = none
   each_row(text, volume_headings, row => {
-    barcode = filled(cell(row, "barcode"), "barcode")
+    barcode = checked_barcode(cell(row, "barcode"))
     first_line = barcode_lines.get_or_insert(barcodes.key(barcode), row.line)
     if first_line != row.line {
       fail BadRow { message: "barcode: {barcode} is already on line {first_line}" }
@@ -245,12 +245,8 @@ pub fn add_volume(edit packer: Packer, row: [Text], columns: Columns, titles: Ti
       and result == barcodes.fingerprint_of(added.barcode)
   }
 
-  barcode = trimmed(row, columns.barcode)
-  if not barcode.bytes.any(byte => byte.is_digit() or byte.is_letter()) {
-    _ = filled(barcodes.key(barcode), "barcode")
-  }
-
-  name = filled(trimmed(row, columns.title), "title")
+  barcode = checked_barcode(trimmed(row, columns.barcode))
+  name = filled(written_out(trimmed(row, columns.title), "title"), "title")
   title = titles.find(name) else fail BadRow { message: "title: {name} isn't in the titles file" }
 
   published = titles.journals[title].numbering
@@ -274,7 +270,7 @@ pub fn add_volume(edit packer: Packer, row: [Text], columns: Columns, titles: Ti
     else => fail BadRow { message: "keep: expected yes, no or nothing" }
   }
 
-  branch = packer.branch_number(trimmed(row, columns.branch))
+  branch = packer.branch_number(written_out(trimmed(row, columns.branch), "branch"))
   has_simple_barcode =
     barcodes.is_simple(concat([barcode, [0; barcodes.longest_simple]]), 0, barcode.size)
 
@@ -290,6 +286,16 @@ pub fn add_volume(edit packer: Packer, row: [Text], columns: Columns, titles: Ti
   })
 
   barcodes.fingerprint(barcode.bytes, has_simple_barcode)
+}
+
+fn checked_barcode(barcode: Str) -> Str {
+  from barcode
+
+  if not barcode.bytes.any(byte => byte.is_digit() or byte.is_letter()) {
+    _ = filled(barcodes.key(written_out(barcode, "barcode")), "barcode")
+  }
+
+  barcode
 }
 
 fn read_width(text: Str) -> Width? { Width.of(try volume.Millimeters.read(text)) }
@@ -417,5 +423,15 @@ fn filled(text: Str, column: Str) -> Str {
   from text
 
   if text.is_empty() { fail BadRow { message: "{column}: it's blank" } }
+  text
+}
+
+fn written_out(text: Str, column: Str) -> Str {
+  from text
+
+  if ditto.is_only_marks(text) {
+    fail BadRow { message: "{column}: it looks like a ditto mark, so write out what it stands for" }
+  }
+
   text
 }

@@ -72,6 +72,13 @@ test "a barcode that can't be seen at all is blank" {
   expect volume_problems(header + "\u{200b},Acta,v.1,good,9,\n") == ["2: barcode: it's blank"]
 }
 
+test "a saved ditto mark is called one on every row, and not a repeated or unknown name" {
+  advice = "it looks like a ditto mark, so write out what it stands for"
+  rows = "',Acta,v.1,good,9,\n',Acta,v.1,good,9,\nb,”,v.1,good,9,\n"
+  expect volume_problems(header + rows)
+    == ["2: barcode: {advice}", "3: barcode: {advice}", "4: title: {advice}"]
+}
+
 test "a barcode of zeros isn't blank, nor the same as one that is" {
   expect volume_problems(header + "\u{200b},Acta,v.1,good,9,\n000,Acta,v.1,good,9,\n")
     == ["2: barcode: it's blank"]

@@ -1,7 +1,23 @@
 // Finds a quote that was typed to mean "the same as above".
 //
 // To CSV it opens a cell, which the next such mark closes. That joins the start of one row to the
-// end of another, and the result has the right number of cells.
+// end of another, and the result has the right number of cells. A spreadsheet puts quotes around
+// the mark, and then it passes for a name.
+import ./spelling
+
+// Whether a cell has quotation marks, and nothing else that can be seen.
+pub fn is_only_marks(cell: Str) -> Bool {
+  var has_mark = false
+  for char in cell.chars {
+    if char is '"' | '\'' | '“' | '”' | '\u{3003}' {
+      has_mark = true
+    } else if not spelling.leaves_no_ink(char) {
+      return false
+    }
+  }
+
+  has_mark
+}
 
 // Returns where the first ditto mark is. The text starts outside quotes.
 pub fn first_mark(text: Str, separator: u8) -> Size? {

@@ -9,6 +9,7 @@ import ./barcodes
 import ./catalog { Columns, Titles }
 import ./cells { buffer_size }
 import ./depot { Facts, Packer }
+import ./ditto
 import ./name_cache { NameCache }
 import ./numbering { Span }
 import ./usual_statement
@@ -227,7 +228,9 @@ inline fn RowReader.read_usual_row(edit self, text: [u8], ends: [u16], known_tit
     text,
     place.start,
     place.end,
-  ) else @add_branch(text[place.start..place.end])
+  )
+    else @add_branch(text[place.start..place.end])
+    else return false
 
   @hashes.push(barcodes.simple_fingerprint(text, barcode.start, barcode.end))
 
@@ -249,8 +252,11 @@ fn RowReader.find_title(self, written: [u8]) -> u32? {
   u32.of(try @index.titles.find(unicode.trim(cells.unquoted(written))))
 }
 
-fn RowReader.add_branch(edit self, written: [u8]) -> u32 {
-  number = @packer.branch_number(unicode.trim(cells.unquoted(written)))
+fn RowReader.add_branch(edit self, written: [u8]) -> u32? {
+  name = cells.unquoted(written)
+  if ditto.is_only_marks(name) { return none }
+
+  number = @packer.branch_number(unicode.trim(name))
   @branches.add(written, number)
   number
 }

@@ -6,12 +6,16 @@ import unicode
 pub fn key(text: Str) -> Text {
   var seen = ""
   for char in text.chars {
-    if char.is_unsafe_to_print() or char == '\u{fffd}' or unicode.is_default_ignorable(char) {
-      continue
+    if not is_unseen(char) {
+      seen.push_char(if char.is_space() { ' ' } else { char })
     }
-
-    seen.push_char(if char.is_space() { ' ' } else { char })
   }
 
   unicode.name_key(seen)
 }
+
+fn is_unseen(char: Char) -> Bool {
+  char.is_unsafe_to_print() or char == '\u{fffd}' or unicode.is_default_ignorable(char)
+}
+
+pub fn leaves_no_ink(char: Char) -> Bool { char.is_space() or is_unseen(char) }

@@ -8,12 +8,14 @@ import collections
 import csv
 import itertools
 import os
+import re
 import string
 import subprocess
 
 ALL = string.ascii_letters + string.digits + string.punctuation + " "
 NEARLY_SIMPLE = string.ascii_letters + string.digits + " -./:_"
 WORDS = "TRUE false NULL sep NaN Infinity 1e10 1E-5 2027-01-08 1/2/2027 12:30:00 MAR12 0012345".split()
+REFUSED = re.compile("[\"']+")  # These are bad records, so they're never printed.
 
 
 def spellings(alphabet, sizes):
@@ -27,7 +29,7 @@ def barcode_lists():
     barcodes += WORDS + ["7" * size + end for size in range(6, 34) for end in ["", "-1", " -1"]]
     lists, seen = collections.defaultdict(list), collections.Counter()
     for barcode in dict.fromkeys(barcodes):
-        if barcode == barcode.strip():
+        if barcode == barcode.strip() and not REFUSED.fullmatch(barcode.replace(" ", "")):
             key = barcode.lower().replace(" ", "").lstrip("0")
             lists[seen[key]].append(barcode)
             seen[key] += 1

@@ -11,6 +11,9 @@ CUTS = [0xFF80, 1 << 20, 1 << 21]
 BAD_ROWS = [
     ('B2,Botany,",v.2,good,40\nB3,Botany,",v.3,good,40\n', "ditto mark"),
     ('B2,Botany,",v.2,good,40\n' + "B,Botany,,v.1,good,40\n" * 4000 + 'B3,Botany,",v.3,good,40\n', "ditto mark"),
+    ('B2,Botany,"""",v.2,good,40\n', "branch: it looks like a ditto mark"),
+    ('B2,"""",East,v.2,good,40\n', "title: it looks like a ditto mark"),
+    ("',Botany,East,v.2,good,40\n", "barcode: it looks like a ditto mark"),
     ("B2,Botany,East,v.5-7,good,40\n", "passes over v.6"),
     ("B2,Botany,East,v.3:no.1/5,good,40\n", "use a hyphen"),
     ('B2,Botany,East,"index v.1-5, v.7-9",good,40\n', "write index before each"),
