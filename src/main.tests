@@ -269,6 +269,14 @@ test "a ditto mark that a spreadsheet saved isn't the name of a journal" with sc
   expect_refused(titles, header + rows, message)
 }
 
+test "a barcode that a spreadsheet rewrote isn't another copy" with scenarios {
+  again = each("39015012345678.0", "3.90150E+13", "'39015012345678")
+  rows = "39015012345678,Botany,v.3,good,40\n{again},Botany,v.3,good,40\n"
+  message = "v.csv:3: barcode: {again} looks like a number that a spreadsheet rewrote, so import "
+    + "barcodes as text, and copy this one from its label"
+  expect_refused(botany, header + rows, message)
+}
+
 test "records that only resemble the refused ones are read" with scenarios {
   volumes = """
     barcode,title,holdings,condition,width_mm,keep,keep_reason
