@@ -294,6 +294,33 @@ test "two rows are one copy just when their barcodes have the same characters" (
   }
 }
 
+// Writes a number in one of the ways that a spreadsheet saves it.
+fn as_saved(edit rng: random.Rng, digits: Str) -> Text {
+  (kept, power) = (1 + rng.below(digits.size), (digits.size - 1).zero_pad(1 + rng.below(2)))
+  point = pick(edit rng, if kept > 1 { [".", ","] } else { ["", "", "."] })
+  pick(edit rng, [
+    "{digits}.{"0".repeat(1 + rng.below(3))}",
+    "{digits[..1]}{point}{digits[1..kept]}E+{power}",
+    "'{digits}",
+  ])
+}
+
+test "no copy is counted twice for having been through a spreadsheet" (seed: u64) {
+  var rng = random.new(seed)
+  digits = List.filled_by(1 + rng.below([3, 36][rng.below(2)]), _ => "{rng.below(10)}").join("")
+  saved = as_saved(edit rng, digits)
+
+  // With a letter anywhere in it, it was never a number.
+  at = rng.below(saved.size + 1)
+  for other in [saved, "{saved[..at]}a{saved[at..]}"] {
+    lead = Int(other.starts_with("'"))  // `respelled` may put zeros in front.
+    written = other[..lead] + respelled(edit rng, other[lead..])
+    text = "{header}{digits},Acta,v.1,good,9\n\"{written}\",Acta,v.1,good,9\n"
+    expect (text, read_plainly(text) is none) == (text, other == saved)
+    expect (text, read_in_pieces(text)) == (text, read_plainly(text))
+  }
+}
+
 test "other zeros and all punctuation tell copies apart, which stay in the order of their text" {
   codes: List<Text> = [
     "0.12", "000", "0070", "012", "07", "1.2", "102", "120", "A-12", "A012", "A12",
