@@ -29,6 +29,8 @@
   including tabs, and every other kind of space is the same. A barcode that has nothing else is blank.
 - Once those and its spaces are left out, zeros at the start of a barcode are ignored. `0` and `000`
   are the same barcode, and neither is blank. Barcodes are printed and ordered as they're written.
+- Those characters don't hide that a spreadsheet rewrote a barcode, either. The number before `E+` may
+  have a sign, and one point or comma anywhere, as in `4.E+13`. `3901.`, `3901,0` and `4E-13` are read.
 - A volume is a bad record if a range in its statement starts or ends at something that the titles
   file doesn't list.
 - So is one whose range, or whose slash, passes over a volume that the titles file skips between two

@@ -81,7 +81,11 @@ aren't lost.
 
 A barcode may be listed only once, whatever its case, its spaces or the zeros at its start, so
 `0012345` and `12345` are one copy. In a spreadsheet, import barcodes as text, both in this file and
-in the CSV that's printed. Otherwise it may drop their zeros and shorten the long ones.
+in the CSV that's printed. Otherwise it may drop their zeros and shorten the long ones. A barcode is
+refused if it looks rewritten in one of these ways, spaces aside:
+- Digits, a point and then only zeros, as in `3901.0`. `3901.5`, `1990.10` and `A1.0` are fine.
+- A number with `E+` or `e+` and digits, as in `3.90150E+13` or `3,9015E+13`. `12E4` is fine.
+- An apostrophe and then only digits, as in `'0123`.
 
 | Statement | Means |
 |-|-|

@@ -1,4 +1,5 @@
-// Tells simple barcodes from others, and shows from hashes alone that none is used twice.
+// Tells simple barcodes and rewritten ones from others, and shows from hashes alone that none is
+// used twice.
 part proofs/barcodes
 
 import masks
@@ -135,8 +136,42 @@ pub inline fn simple_fingerprint(text: [u8], start: Size, end: Size) -> u64 {
 // Two barcodes name the same copy if they have the same key. A label has spaces that a scanner
 // leaves out, and a spreadsheet drops the zeros at the start.
 pub fn key(barcode: Str) -> Text {
-  seen = spelling.key(barcode).replace(" ", "")
+  seen = as_seen(barcode)
   seen[past_zeros(seen, 0, seen.size)..]
+}
+
+fn as_seen(barcode: Str) -> Text { spelling.key(barcode).replace(" ", "") }
+
+// Whether it's a number as a spreadsheet saves one, such as 123.0, 1.23E+2 or '0123. The key can't
+// undo that, since digits may have been lost, and 123.0 may be what some other label says.
+pub fn is_rewritten(barcode: Str) -> Bool {
+  if not barcode.bytes.any(byte => byte is '.' | '+' | '\'') { return false }
+
+  seen = as_seen(barcode)
+  if seen.strip_prefix("'") is some(rest) { return are_digits(rest) }
+  (number, some(power)) = seen.cut_text("e+") else return has_zero_fraction(seen)
+
+  unsigned = number.strip_prefix("-") else number.trim_prefix("+")
+  (whole, fraction) = unsigned.cut(if unsigned.has(',') { ',' } else { '.' })
+  are_digits(whole + (fraction else "")) and are_digits(power)
+}
+
+fn are_digits(text: Str) -> Bool {
+  not text.is_empty() and text.bytes.all(byte => byte.is_digit())
+}
+
+const digits_and_spaces = ascii_set("0123456789 ")
+const zeros_and_spaces = ascii_set("0 ")
+
+// Whether it's digits, a point and zeros, which is the only rewritten form that can be simple.
+// Spaces may be anywhere but at its ends.
+pub inline fn has_zero_fraction(barcode: [u8]) -> Bool {
+  if barcode.last() != '0' { return false }
+
+  point = barcode.skip(0, digits_and_spaces)
+  point > 0
+    and barcode.get(point) == '.'
+    and barcode.skip(point + 1, zeros_and_spaces) == barcode.size
 }
 
 // Passes over the leading zeros of `text[start..end]`. If it's all zeros, one is left, so that it

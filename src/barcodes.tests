@@ -48,6 +48,16 @@ test "the usual barcodes are simple" {
   }
 }
 
+test "a number that a spreadsheet rewrote is told from a barcode that only resembles one" {
+  rewritten =
+    "0.0|12.000|1 2 . 0 0|3.90150E+13|3,9015E+13|4e+13|4.E+13|-4E+13|0E+0|4 E + 1|'0123|' 0"
+  for barcode in rewritten.split('|') { expect (barcode, is_rewritten(barcode)) == (barcode, true) }
+
+  others =
+    "3901.5|1990.10|A1.0|12E4|12.|.0|1.0.0|12,0|-1.0|E+13|.E+1|4E+|4E-13|4E+1.0|1.2,3E+4|'|'1.0|1'"
+  for barcode in others.split('|') { expect (barcode, is_rewritten(barcode)) == (barcode, false) }
+}
+
 test "a hash that's in two pieces is noticed, as are hashes that crowd together" {
   spread = List.filled_by(2000, number => hash(padded("b{number}"), 0, "b{number}".size))
   expect are_surely_distinct([Hashes(spread[..900]), Hashes(spread[900..])])

@@ -295,6 +295,13 @@ fn checked_barcode(barcode: Str) -> Str {
     _ = filled(barcodes.key(written_out(barcode, "barcode")), "barcode")
   }
 
+  if barcodes.is_rewritten(barcode) {
+    fail BadRow {
+      message: "barcode: {barcode} looks like a number that a spreadsheet rewrote, so import "
+        + "barcodes as text, and copy this one from its label",
+    }
+  }
+
   barcode
 }
 

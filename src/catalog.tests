@@ -79,6 +79,11 @@ test "a saved ditto mark is called one on every row, and not a repeated or unkno
     == ["2: barcode: {advice}", "3: barcode: {advice}", "4: title: {advice}"]
 }
 
+test "barcodes that a spreadsheet shortened alike are each called rewritten, and not repeated" {
+  problems = volume_problems(header + "3.9E+13,Acta,v.1,good,9,\n".repeat(2))
+  expect problems.map(problem => problem.contains("import barcodes as text")) == [true, true]
+}
+
 test "a barcode of zeros isn't blank, nor the same as one that is" {
   expect volume_problems(header + "\u{200b},Acta,v.1,good,9,\n000,Acta,v.1,good,9,\n")
     == ["2: barcode: it's blank"]

@@ -300,6 +300,37 @@ test "records that only resemble the refused ones are read" with scenarios {
   })
 }
 
+test "so are statements and barcodes that only resemble the refused ones" with scenarios {
+  mark = `""""`
+  volumes = """
+    barcode,title,holdings,condition,width_mm,note
+    K1,Botany,"v.3, 5-6",good,120,signed
+    K2,Botany,"index v.1-5, index v.6-10",good,20,{mark}
+    3901.5,Botany,"v.5, v.3",fair,80,
+    12E4,Botany,"v.3:no.2-3,5,9-10",fair,15,
+    1990.10,Botany,"v.5:1-4, 3:5-6",fair,20,
+    A1.0,Botany,"index v.1-5, v.6-10 index",fair,22,
+    B7,Botany,"v.6, index v.6-10",fair,50,
+    """
+  expected = """
+    title,barcode,branch,holdings,condition,width_mm,covered_by
+    Botany,3901.5,,"v.3, v.5",fair,80.0,K1
+    Botany,12E4,,"v.3:no.2-3, v.3:no.5, v.3:no.9-10",fair,15.0,K1
+    Botany,1990.10,,"v.3:no.5-6, v.5:no.1-4",fair,20.0,K1
+    Botany,A1.0,,"v.1-5 index, v.6-10 index",fair,22.0,K2
+    "Botany","B7","","v.6, v.6-10 index","fair","50.0","K1 + K2"
+
+    """
+  scenarios.run(
+    main,
+    autostart: false,
+    files: [("t.csv", botany_with_indexes), ("v.csv", volumes)],
+    () => {
+      expect run_command("plan t.csv v.csv --copies 1 --csv") == CommandResult { stdout: expected }
+    },
+  )
+}
+
 test "printed statements break at a volume that the titles file skips" with scenarios {
   titles = """
     title,volumes,issues
@@ -533,7 +564,7 @@ fn long_run(fifth: Str) -> Text {
       }
 
       width = 5 + 3 * names.size + rng.below(5)
-      rows.add("{branch}.{first},Acta,\"{names.join(", ")}\",good,{width}\n")
+      rows.add("b{branch}.{first},Acta,\"{names.join(", ")}\",good,{width}\n")
     }
   }
 

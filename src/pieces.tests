@@ -286,11 +286,11 @@ test "two rows are one copy just when their barcodes have the same characters" (
   for added in ["", pick(edit rng, characters)] {
     other = barcode + added
     is_same = added == "" or (are_zeros and added == "0")
-    text = header
-      + "\"{respelled(edit rng, barcode)}\",Acta,v.1,good,9\n"
-      + "\"{respelled(edit rng, other)}\",Acta,v.1,good,9\n"
-    expect (text, read_plainly(text) is none) == (text, is_same)
-    expect (text, read_in_pieces(text) is none) == (text, is_same)
+    written = [respelled(edit rng, barcode), respelled(edit rng, other)]
+    text = header + written.map(each => "\"{each}\",Acta,v.1,good,9\n").join("")
+    is_refused = is_same or written.any(each => barcodes.is_rewritten(each))
+    expect (text, read_plainly(text) is none) == (text, is_refused)
+    expect (text, read_in_pieces(text) is none) == (text, is_refused)
   }
 }
 

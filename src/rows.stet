@@ -209,6 +209,7 @@ inline fn RowReader.read_usual_row(edit self, text: [u8], ends: [u16], known_tit
 
   barcode = inside_cell(text, ends, @columns.barcode)
   if not barcodes.is_simple(text, barcode.start, barcode.end) { return false }
+  if barcodes.has_zero_fraction(text[barcode.start..barcode.end]) { return false }
   grade = usual_grade(text, inside_cell(text, ends, @columns.condition)) else return false
   tenths = usual_width(text, inside_cell(text, ends, @columns.width)) else return false
 

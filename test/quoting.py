@@ -15,7 +15,9 @@ import subprocess
 ALL = string.ascii_letters + string.digits + string.punctuation + " "
 NEARLY_SIMPLE = string.ascii_letters + string.digits + " -./:_"
 WORDS = "TRUE false NULL sep NaN Infinity 1e10 1E-5 2027-01-08 1/2/2027 12:30:00 MAR12 0012345".split()
-REFUSED = re.compile("[\"']+")  # These are bad records, so they're never printed.
+
+# Ditto marks and rewritten numbers are bad records, so they're never printed.
+REFUSED = re.compile(r"""["']+|\d+\.0+|'\d+""")
 
 
 def spellings(alphabet, sizes):

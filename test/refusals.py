@@ -2,6 +2,7 @@
 """Puts each record that could cost an only copy at the start of a large file, at its end, and where
 the fast reader cuts it into blocks and pieces.
 """
+import concurrent.futures
 import os
 import subprocess
 
@@ -14,6 +15,9 @@ BAD_ROWS = [
     ('B2,Botany,"""",v.2,good,40\n', "branch: it looks like a ditto mark"),
     ('B2,"""",East,v.2,good,40\n', "title: it looks like a ditto mark"),
     ("',Botany,East,v.2,good,40\n", "barcode: it looks like a ditto mark"),
+    ("00000007.0,Botany,East,v.2,good,40\n", "import barcodes as text"),
+    ("3.90150E+13,Botany,East,v.2,good,40\n", "import barcodes as text"),
+    ("'00000007,Botany,East,v.2,good,40\n", "import barcodes as text"),
     ("B2,Botany,East,v.5-7,good,40\n", "passes over v.6"),
     ("B2,Botany,East,v.3:no.1/5,good,40\n", "use a hyphen"),
     ('B2,Botany,East,"index v.1-5, v.7-9",good,40\n', "write index before each"),
@@ -23,12 +27,17 @@ BAD_ROWS = [
 ]
 
 
+def run(command):
+    arguments = [os.environ["PROGRAM"], *command, "titles.csv", "volumes.csv"]
+    return subprocess.run(arguments, capture_output=True, text=True)
+
+
 def expect_refused(rows, line, words, header=HEADER):
     with open("volumes.csv", "w") as file:
         file.write(header + "".join(rows))
-    for command in (["plan", "--copies", "1"], ["compare"]):
-        arguments = [os.environ["PROGRAM"], *command, "titles.csv", "volumes.csv"]
-        ran = subprocess.run(arguments, capture_output=True, text=True)
+    with concurrent.futures.ThreadPoolExecutor() as pool:
+        runs = pool.map(run, (["plan", "--copies", "1"], ["compare"]))
+    for ran in runs:
         assert (ran.returncode, ran.stdout, ran.stderr.count("\n")) == (1, "", 1), (line, words, ran.stderr)
         assert f"volumes.csv:{line}: " in ran.stderr and words in ran.stderr, (line, words, ran.stderr)
 
