@@ -141,9 +141,10 @@ issues first, as in `v.3-4, v.3:suppl.1-2, v.3 index, v.4:suppl.1, v.1-5 index`,
 
 A volume stays if it's marked `keep`, or has an issue that's short of sound copies or of which we have
 no sound copy. Among the rest, a search looks for the set that takes the least shelf, and prefers
-better condition in a tie. It follows at most 64 alternatives at once, so a title with many
-overlapping volumes may get a plan that's a little short of the best. On made-up depots of up to 60
-branches, what stayed took at most 0.6% more shelf than the least possible.
+better condition in a tie. It follows at most 64 alternatives at once, so on a title with many
+overlapping volumes it can miss the best plan. Such a title gets a second plan, which is as narrow as
+any that uses only books without gaps, and the narrower of the two stands. It's no gap to lack an issue
+that nobody holds, or that the books which have to stay already cover.
 
 ## Speed
 The volumes file is read in pieces on all cores, and each volume is packed into about 10 bytes and

@@ -1,6 +1,7 @@
 // Chooses the volumes of a title to keep, and the covers to name for the rest.
 //
 // The steps here work for any title. Most titles have short masks and take those of short_planner.
+import ./flow
 import ./issue_masks { IssueMasks }
 import ./overlap { Overlap }
 import ./plan { Decisions }
@@ -32,6 +33,10 @@ fn plan_short<n>(volumes: [Volume], policy: Policy) -> Decisions? {
     drop_spares(volumes, policy, selected.is_pinned, edit selected.is_kept)
   }
 
+  if selected.was_crowded {
+    improve(volumes, policy, selected.is_pinned, edit selected.is_kept)
+  }
+
   short_planner.decide<n>(volumes, policy, masks, selected.is_kept)
 }
 
@@ -40,13 +45,39 @@ fn plan_any(volumes: [Volume], policy: Policy) -> Decisions {
   is_pinned = find_pinned(volumes, policy)
   candidates = find_candidates(volumes, policy, is_pinned)
 
+  cover = cheapest_cover(masks, candidates, find_needs(volumes, policy, is_pinned))
+
   var is_kept = copy is_pinned
-  for at in cheapest_cover(masks, candidates, find_needs(volumes, policy, is_pinned)) {
-    is_kept[at] = true
-  }
+  for at in cover.kept { is_kept[at] = true }
 
   drop_spares(volumes, policy, is_pinned, edit is_kept)
+  if cover.was_crowded { improve(volumes, policy, is_pinned, edit is_kept) }
   decide(volumes, policy, masks, is_kept)
+}
+
+// A crowded search may end far from the best. A flow doesn't, unless the best has volumes with
+// gaps, so whichever of the two takes less shelf stands.
+fn improve(volumes: [Volume], policy: Policy, is_pinned: [Bool], edit is_kept: List<Bool>) {
+  candidates = find_candidates(volumes, policy, is_pinned).map(each => each.volume)
+  var other = copy is_pinned
+  for at in flow.narrowest_cover(volumes, candidates, find_needs(volumes, policy, is_pinned)) {
+    other[at] = true
+  }
+
+  drop_spares(volumes, policy, is_pinned, edit other)
+  if shelf_of(volumes, other) < shelf_of(volumes, is_kept) { is_kept = other }
+}
+
+// The total width of the kept volumes, and then their total wear.
+fn shelf_of(volumes: [Volume], is_kept: [Bool]) -> (Int, Int) {
+  var width = 0, wear = 0
+  for at, each in volumes {
+    if is_kept[at] {
+      (width, wear) = (width + each.width.units, wear + each.grade.wear)
+    }
+  }
+
+  (width, wear)
 }
 
 // A pinned volume stays whatever else does, because staff said so or it has an issue that's short.
@@ -89,7 +120,7 @@ fn find_candidates(volumes: [Volume], policy: Policy, is_pinned: [Bool]) -> List
 fn cost_of(volume: Volume) -> F64 { F64(volume.width.units) + F64(volume.grade.wear) / 1024.0 }
 
 // Gives up each kept volume that the others can do without, starting with the widest. The search
-// only leaves any if it had too many choices to follow.
+// only leaves any if it had too many choices to follow, and the flow if it kept a volume with gaps.
 fn drop_spares(volumes: [Volume], policy: Policy, is_pinned: [Bool], edit is_kept: [Bool]) {
   var copies = count_copies(volumes, at => is_kept[at] and policy.is_sound(volumes[at]))
   var order = List.filled_by(volumes.size, at => at).filter(at => is_kept[at] and not is_pinned[at])

@@ -101,6 +101,20 @@ test "and when the masks are short, with a few copies required or many" {
   expect_allowed_with_no_spare(volumes, each(1..6))
 }
 
+test "a crowded title never keeps more shelf than the search alone would" {
+  (samples, policy) = (random_volumes(u64(each(0..6)), 200, 60, 6), Policy { copies: each(4, 5) })
+  volumes = volumes_of(samples)
+  is_pinned = find_pinned(volumes, policy)
+  candidates = find_candidates(volumes, policy, is_pinned)
+  cover = cheapest_cover(IssueMasks(volumes), candidates, find_needs(volumes, policy, is_pinned))
+  expect cover.was_crowded
+
+  var searched = List.filled_by(volumes.size, at => is_pinned[at] or cover.kept.has(at))
+  drop_spares(volumes, policy, is_pinned, edit searched)
+  planned = decisions_for(samples, policy.copies).map(decision => decision is :keep)
+  expect shelf_and_wear(samples, planned) <= shelf_and_wear(samples, searched)
+}
+
 test "the short steps agree with the general ones" (seed: u64, sound: Grade) {
   _ = decisions_for(
     random_volumes(seed, 40, [9, 70, 400][Int(seed % 3)], 6),

@@ -42,11 +42,15 @@ type Search {
   rows_if_kept: List<Row> = [],
   moves: List<Move> = [],
   links: List<Link> = [],
+  was_crowded: Bool = false,
 }
+
+// `was_crowded` says that there were more choices than it could follow.
+pub data Cover { kept: List<Size>, was_crowded: Bool }
 
 // Returns the volumes to keep. `needs` has the number of copies that each issue needs, which the
 // candidates must be able to supply. They should be in order of their first issues.
-pub fn cheapest_cover(masks: IssueMasks, candidates: [Candidate], needs: [u32]) -> List<Size> {
+pub fn cheapest_cover(masks: IssueMasks, candidates: [Candidate], needs: [u32]) -> Cover {
   var search = Search {
     masks,
     needs,
@@ -66,7 +70,7 @@ pub fn cheapest_cover(masks: IssueMasks, candidates: [Candidate], needs: [u32]) 
     link = search.links[at].previous
   }
 
-  kept
+  Cover { kept, was_crowded: search.was_crowded }
 }
 
 fn Search.add_supply(edit self, candidate: Candidate) {
@@ -146,11 +150,13 @@ inline fn Search.make_best_moves(edit self, candidate: Candidate) {
   for row in @choices.rows { @next.rows.push(Row { ..row, needs: [0; lanes] }) }
 
   for move in @moves {
-    if @next.count == lanes { break }
-
     rows = if move.keeps { @rows_if_kept[..] } else { @choices.rows[..] }
     cost = @choices.costs[move.lane] + if move.keeps { candidate.cost } else { 0.0 }
     if @next.has_one_as_good(cost, rows, move.lane) { continue }
+    if @next.count == lanes {
+      @was_crowded = true
+      break
+    }
 
     lane = @next.count
     @next.count += 1
@@ -170,9 +176,9 @@ inline fn Search.make_best_moves(edit self, candidate: Candidate) {
 
 // Whether some choice costs no more than `cost`, and needs nothing that the lane of `rows` doesn't.
 inline fn Choices.has_one_as_good(self, cost: F64, rows: [Row], lane: Lane) -> Bool {
-  require @count < lanes
+  if @count == 0 { return false }
 
-  var as_good = bitmasks.bitmask_x64(k => @costs[k] <= cost) & ((u64(1) << @count) - 1)
+  var as_good = bitmasks.bitmask_x64(k => @costs[k] <= cost) & (u64.max_value() >> (lanes - @count))
   for at, row in @rows {
     if as_good == 0 { break }
     met = ~rows[at].needs[lane]

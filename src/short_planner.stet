@@ -6,8 +6,12 @@ import ./short_masks { ShortMasks, Tally, add_copy, are_positions, lanes }
 import ./short_search { cheapest_cover }
 import ./volume { Policy, Volume }
 
-// `may_have_spares` is false if no volume that's kept could be done without.
-pub data Selection { is_pinned: List<Bool>, is_kept: List<Bool>, may_have_spares: Bool }
+pub data Selection {
+  is_pinned: List<Bool>,
+  is_kept: List<Bool>,
+  was_crowded: Bool,      // The search had more choices than it could follow.
+  may_have_spares: Bool,  // If not, no volume that's kept could be done without.
+}
 
 // Chooses the volumes to keep, if n copies are required. Returns none if the search gives up.
 pub simd fn select<n>(volumes: [Volume], policy: Policy, all: ShortMasks) -> Selection? {
@@ -35,7 +39,7 @@ pub simd fn select<n>(volumes: [Volume], policy: Policy, all: ShortMasks) -> Sel
     may_have_spares = chosen.any(at => (all.bits[at] & ~copies.above(n, all.starts[at])) == 0)
   }
 
-  Selection { is_pinned, is_kept, may_have_spares }
+  Selection { is_pinned, is_kept, was_crowded: cover.was_crowded, may_have_spares }
 }
 
 // Every position is written, and the unwanted ones are written over, since a branch would often be

@@ -7,7 +7,7 @@ import ./stock { count_copies }
 import ./volume { Millimeters }
 
 // Every volume that's marked to keep is pinned, as is each that has an issue with too few copies.
-fn both_covers<n>(samples: [Sample]) -> (Cover?, List<u32>) {
+fn both_covers<n>(samples: [Sample]) -> (Cover?, Cover) {
   volumes = volumes_of(samples)
   copies = count_copies(volumes, _ => true)
   is_pinned = volumes.map(each => {
@@ -28,7 +28,8 @@ fn both_covers<n>(samples: [Sample]) -> (Cover?, List<u32>) {
   short = ShortMasks.of(volumes) else panic("these are short")
   pinned = Tally.of<n>(short, all.filter(at => is_pinned[at]), copies.size)
   found = cheapest_cover<n>(short.select(free), costs, pinned)
-  (found, plain.map(volume => u32(free.find(u32(volume)) else panic("it's a candidate"))))
+  kept = plain.kept.map(volume => u32(free.find(u32(volume)) else panic("it's a candidate")))
+  (found, Cover { kept, was_crowded: plain.was_crowded })
 }
 
 // Returns whether there were more choices than lanes.
@@ -40,8 +41,8 @@ fn expect_same_cover(samples: [Sample], copies: Int) -> Bool {
     else => both_covers<4>(samples)
   }
 
-  expect found?.kept == plain
-  found?.was_crowded == true
+  expect found == plain
+  plain.was_crowded
 }
 
 // Each branch binds the same run in lots of its own. With few prices, many choices tie.

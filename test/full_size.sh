@@ -1,6 +1,7 @@
 #!/bin/sh
 # Runs the built program on the depot that it's tuned on. The checksums are of what the plain program
-# printed before any tuning, so a change that's meant to alter the output has to alter them too.
+# printed before any tuning, but for four titles that the flow improves at 3 copies. A change that's
+# meant to alter the output has to alter them too.
 set -eu
 
 expect_checksum() {
@@ -20,10 +21,10 @@ expect_checksum "53739464 115321638" "the depot that bench/depot.py wrote" < vol
 
 expect_output "857786841 203988079" plan -c 1
 expect_output "3000623701 285867634" plan -c 2
-expect_output "1035942563 344187884" plan -c 3
+expect_output "2788690090 344168035" plan -c 3
 expect_output "4054015989 131179584" plan -c 1 --csv
 expect_output "742037773 148506528" plan -c 2 --csv
-expect_output "2635192728 151210558" plan -c 3 --csv
+expect_output "2086720335 151209279" plan -c 3 --csv
 expect_output "1683183367 986549494" compare
 
 # A copy that's listed twice is noticed, however far apart its rows are.
