@@ -10,7 +10,9 @@ import random
 import subprocess
 import sys
 
-# Issues are numbered from 0, and widths are in whole millimeters.
+# Issues are numbered from 0, twelve to a volume, and after the last come the volumes' supplements.
+# Widths are in whole millimeters.
+ISSUES = 312
 Book = collections.namedtuple("Book", "issues width grade keep", defaults=["good", False])
 
 
@@ -58,6 +60,12 @@ def worn(rng, books):
     return [book._replace(grade=rng.choice(grades), keep=rng.random() < 0.005) for book in books]
 
 
+def with_supplements(rng, books):
+    """Most volumes' supplements are held, in books of their own."""
+    volumes = [volume for volume in range(books[-1].issues[-1] // 12) if rng.random() < 0.8]
+    return books + [Book([ISSUES + volume], rng.randint(3, 9)) for volume in volumes for _ in range(rng.randint(4, 12))]
+
+
 def narrowest(books, copies):
     """The width of the best plan in which any book with gaps has to stay anyway, or else infinity.
 
@@ -101,14 +109,21 @@ def narrowest(books, copies):
     return width
 
 
+def name(issue):
+    return f"v.{issue // 12 + 1}:no.{issue % 12 + 1}" if issue < ISSUES else f"v.{issue - ISSUES + 1}:suppl.1"
+
+
 def write(titles):
     with open("titles.csv", "w") as file:
-        file.write("title,volumes,issues\n" + "".join(f"{title},,no.1-312\n" for title in range(len(titles))))
+        file.write("title,volumes,issues\n")
+        for title, books in enumerate(titles):
+            file.write(f"{title},v.1-26,no.1-12\n")
+            file.write(f"{title},v.1-26,suppl.1\n" * any(book.issues[-1] >= ISSUES for book in books))
     with open("volumes.csv", "w") as file:
         file.write("barcode,title,holdings,condition,width_mm,keep\n")
         for title, books in enumerate(titles):
             for at, book in enumerate(books):
-                holdings = ";".join(f"no.{issue + 1}" for issue in book.issues)
+                holdings = ";".join(map(name, book.issues))
                 file.write(f"{title}-{at},{title},{holdings},{book.grade},{book.width},{'yes' * book.keep}\n")
 
 
@@ -124,6 +139,7 @@ def kept_widths(titles, copies):
 def drawn_titles(count):
     rng = random.Random(1)
     titles = [kind(rng) for _ in range(count) for kind in (with_thin_run, mostly_lacking)]
+    titles = [with_supplements(rng, books) if rng.random() < 0.3 else books for books in titles]
     return [worn(rng, books) if rng.random() < 0.5 else books for books in titles]
 
 
