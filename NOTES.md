@@ -86,8 +86,8 @@
   by first volume. A printed statement has its ordinary issues first, and then its extras in order.
 - Nothing is printed until every record has been read. After that, titles are printed as their plans
   pass the check, so output is only complete if the exit code is 0 or 4.
-- When a title gets two plans, the second only stands if it takes less shelf, or the same with less
-  wear. So the second can never make a title keep more.
+- When a title gets several plans, a later one only stands if it takes less shelf, or the same with
+  less wear.
 - If a withdrawal that the planner chose fails the check, that volume stays and the rest of the plan
   stands. The title is named on standard error once everything has been printed.
 - A withdrawal names the retained volumes that share the most with it, until it's covered, and not

@@ -144,7 +144,8 @@ no sound copy. Among the rest, a search looks for the set that takes the least s
 better condition in a tie. It follows at most 64 alternatives at once, so on a title with many
 overlapping volumes it can miss the best plan. Such a title gets a second plan, which is as narrow as
 any that uses only books without gaps, and the narrower of the two stands. It's no gap to lack an issue
-that nobody holds, or that the books which have to stay already cover.
+that nobody holds, or that the books which have to stay already cover. A title with extras gets a third
+plan too, which covers its ordinary issues first, for when the extras are bound apart.
 
 ## Speed
 The volumes file is read in pieces on all cores, and each volume is packed into about 10 bytes and
@@ -206,7 +207,8 @@ unless it's called ordinary.
 - That no other volume could go, and that a small title gets the best of all possible plans.
 - That the planner's own choices always pass the check, and that the fast search chooses what the
   general one does.
-- That supplements which are bound in get the plan that ordinary issues would.
+- That supplements which are bound in get the plan that ordinary issues would, unless that third plan
+  is narrower.
 - That a title with partner copies gets the very plan that a lower `--copies` would give it, and that
   the other titles' plans don't change.
 

@@ -66,7 +66,7 @@ pub fn narrowest_cover(volumes: [Volume], candidates: [Size], needs: [u32]) -> L
 }
 
 // This is the Bellman-Ford method, with the nodes added one at a time. Few edges lead backward, and
-// not far, so only the last few nodes ever have to be gone over again.
+// not far, so it's mostly just the last few nodes that have to be gone over again.
 fn Network.find_ways(edit self) {
   count = @passes.size + 1
   @first_edges = List.filled(count, none)

@@ -9,7 +9,7 @@ import ./pieces
 import ./plan { Decisions }
 import ./planner
 import ./report
-import ./volume { Copies, Grade, Policy, Volume }
+import ./volume { Copies, Grade, Policy, Title }
 
 // Finds the bound journal volumes that a depot can withdraw.
 data Options { command: Command }
@@ -67,7 +67,7 @@ fn read_in_place(path: Path, titles: Titles) -> List<Piece>? {
   }
 }
 
-fn run(command: Command, propose: pure fn([Volume], Policy) -> Decisions) {
+fn run(command: Command, propose: pure fn(Title, Policy) -> Decisions) {
   match command {
     :plan(titles_file, volumes_file, options) => {
       policy = Policy { copies: options.copies, worst_sound_grade: options.sound }
@@ -91,7 +91,7 @@ fn complain(message: Str) { Log.line("runplan: {system.unquoted_line(message)}")
 fn main() -> u8 { run_with(planner.propose) }
 
 // Tests pass a planner that makes mistakes.
-fn run_with(propose: pure fn([Volume], Policy) -> Decisions) -> u8 {
+fn run_with(propose: pure fn(Title, Policy) -> Decisions) -> u8 {
   options = cli.read<Options>("runplan") catch e { return cli.report(e) }
   run(options.command, propose) catch failure {
     match failure {

@@ -916,9 +916,9 @@ test "a reader that goes away ends the tool with 141" with scenarios {
 }
 
 // It withdraws every volume but the last, and names that as the cover.
-fn careless_plan(volumes: [Volume], _policy: Policy) -> Decisions {
+fn careless_plan(title: Title, _policy: Policy) -> Decisions {
   var decided = Decisions {}
-  for _ in 1..volumes.size { decided.withdraw([volumes.size - 1]) }
+  for _ in 1..title.volumes.size { decided.withdraw([title.volumes.size - 1]) }
   decided.keep()
   decided
 }

@@ -3,30 +3,32 @@
 // The steps here work for any title. Most titles have short masks and take those of short_planner.
 import ./flow
 import ./issue_masks { IssueMasks }
+import ./numbering { Span }
 import ./overlap { Overlap }
 import ./plan { Decisions }
 import ./search { Candidate, cheapest_cover }
 import ./short_masks { ShortMasks }
 import ./short_planner
 import ./stock { count_copies }
-import ./volume { Policy, Volume }
+import ./volume { Policy, Title, Volume }
 
 // Nothing here is proved, so the result has to go through `Plan.mended`.
-pub fn propose(volumes: [Volume], policy: Policy) -> Decisions {
-  plan_if_short(volumes, policy) else plan_any(volumes, policy)
+pub fn propose(title: Title, policy: Policy) -> Decisions {
+  plan_if_short(title, policy) else plan_any(title, policy)
 }
 
-fn plan_if_short(volumes: [Volume], policy: Policy) -> Decisions? {
+fn plan_if_short(title: Title, policy: Policy) -> Decisions? {
   match policy.copies {
-    1 => plan_short<1>(volumes, policy)
-    2 => plan_short<2>(volumes, policy)
-    3 => plan_short<3>(volumes, policy)
-    4 => plan_short<4>(volumes, policy)
+    1 => plan_short<1>(title, policy)
+    2 => plan_short<2>(title, policy)
+    3 => plan_short<3>(title, policy)
+    4 => plan_short<4>(title, policy)
     else => none
   }
 }
 
-fn plan_short<n>(volumes: [Volume], policy: Policy) -> Decisions? {
+fn plan_short<n>(title: Title, policy: Policy) -> Decisions? {
+  volumes = title.volumes
   masks = try ShortMasks.of(volumes)
   var selected = try short_planner.select<n>(volumes, policy, masks)
   if selected.may_have_spares {
@@ -34,13 +36,14 @@ fn plan_short<n>(volumes: [Volume], policy: Policy) -> Decisions? {
   }
 
   if selected.was_crowded {
-    improve(volumes, policy, selected.is_pinned, edit selected.is_kept)
+    improve(title, policy, selected.is_pinned, edit selected.is_kept)
   }
 
   short_planner.decide<n>(volumes, policy, masks, selected.is_kept)
 }
 
-fn plan_any(volumes: [Volume], policy: Policy) -> Decisions {
+fn plan_any(title: Title, policy: Policy) -> Decisions {
+  volumes = title.volumes
   masks = IssueMasks(volumes)
   is_pinned = find_pinned(volumes, policy)
   candidates = find_candidates(volumes, policy, is_pinned)
@@ -51,21 +54,43 @@ fn plan_any(volumes: [Volume], policy: Policy) -> Decisions {
   for at in cover.kept { is_kept[at] = true }
 
   drop_spares(volumes, policy, is_pinned, edit is_kept)
-  if cover.was_crowded { improve(volumes, policy, is_pinned, edit is_kept) }
+  if cover.was_crowded { improve(title, policy, is_pinned, edit is_kept) }
   decide(volumes, policy, masks, is_kept)
 }
 
 // A crowded search may end far from the best. A flow doesn't, unless the best has volumes with
-// gaps, so whichever of the two takes less shelf stands.
-fn improve(volumes: [Volume], policy: Policy, is_pinned: [Bool], edit is_kept: List<Bool>) {
-  candidates = find_candidates(volumes, policy, is_pinned).map(each => each.volume)
-  var other = copy is_pinned
-  for at in flow.narrowest_cover(volumes, candidates, find_needs(volumes, policy, is_pinned)) {
-    other[at] = true
+// gaps, so whichever takes the least shelf stands.
+fn improve(title: Title, policy: Policy, is_pinned: [Bool], edit is_kept: List<Bool>) {
+  (volumes, published) = (title.volumes, title.numbering)
+  everything = [Span { start: 0, end: published.issue_count }]
+  var others: List<List<Bool>> = [with_cover_of(everything, volumes, policy, is_pinned)]
+
+  // An extra that's bound apart looks like a gap in each volume that passes over it, unless the
+  // ordinary issues are covered first.
+  if published.has_extras() {
+    ordinary = published.positions_of([Span { start: 0, end: published.ordinary.issue_count }])
+    first = with_cover_of(ordinary, volumes, policy, is_pinned)
+    others.push(with_cover_of(everything, volumes, policy, first))
   }
 
-  drop_spares(volumes, policy, is_pinned, edit other)
-  if shelf_of(volumes, other) < shelf_of(volumes, is_kept) { is_kept = other }
+  for edit other in others {
+    drop_spares(volumes, policy, is_pinned, edit other)
+    if shelf_of(volumes, other) < shelf_of(volumes, is_kept) { is_kept = copy other }
+  }
+}
+
+// Returns the volumes that are kept already, and those that the flow adds to cover these issues.
+fn with_cover_of(issues: [Span], volumes: [Volume], policy: Policy, is_kept: [Bool]) -> List<Bool> {
+  all_needs = find_needs(volumes, policy, is_kept)
+  var needs = List.filled(all_needs.size, u32(0))
+  for span in issues {
+    for issue in span.start..min(span.end, needs.size) { needs[issue] = all_needs[issue] }
+  }
+
+  candidates = find_candidates(volumes, policy, is_kept).map(each => each.volume)
+  var found = copy is_kept
+  for at in flow.narrowest_cover(volumes, candidates, needs) { found[at] = true }
+  found
 }
 
 // The total width of the kept volumes, and then their total wear.

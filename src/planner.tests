@@ -11,11 +11,11 @@ fn decisions_for(samples: [Sample], copies: Int = 1, sound: Grade = :good) -> Li
   volumes = volumes_of(samples)
   title = title_of(volumes)
   policy = Policy { copies, worst_sound_grade: sound }
-  decided = propose(volumes, policy)
+  decided = propose(title, policy)
   expect not Plan.mended(title, policy, decided).was_mended
 
   // A title that has short masks gets the same plan from the general steps.
-  expect decided == plan_any(volumes, policy)
+  expect decided == plan_any(title, policy)
   List<Outcome>.filled_by(volumes.size, at => {
     if decided.covers_of(at) is some(covers) { :withdraw(covers) } else { :keep }
   })

@@ -7,7 +7,7 @@ import ./output { Output }
 import ./plan { Decisions, Plan }
 import ./plan_report { Totals }
 import ./put { Phrases }
-import ./volume { Policy, Volume }
+import ./volume { Policy, Title }
 import ./withdrawal_list
 
 // Prints numbered pieces of output in order, though they may be finished in any.
@@ -62,14 +62,14 @@ fn print_groups(depot: Depot, add_group: pure fn(Size, edit Output) -> Totals) -
 pub fn print_plans(
   depot: Depot,
   policy: Policy,
-  propose: pure fn([Volume], Policy) -> Decisions,
+  propose: pure fn(Title, Policy) -> Decisions,
 ) -> List<Text> {
   io.write_stdout(plan_report.heading(policy))
   branches = plan_report.branch_phrases(depot.branches)
   totals = print_groups(depot, (group, edit out) => {
     var sums = Totals {}, labels = Phrases()
     depot.each_title(group, title => {
-      planned = Plan.mended(title, policy, propose(title.volumes, policy.own_share(title)))
+      planned = Plan.mended(title, policy, propose(title, policy.own_share(title)))
       if planned.was_mended { sums.mended.push(title.name) }
       sums.add(plan_report.add_section(edit out, planned, branches, edit labels))
     })
@@ -85,14 +85,14 @@ pub fn print_plans(
 pub fn print_withdrawals(
   depot: Depot,
   policy: Policy,
-  propose: pure fn([Volume], Policy) -> Decisions,
+  propose: pure fn(Title, Policy) -> Decisions,
 ) -> List<Text> {
   io.write_stdout(withdrawal_list.header)
   branches = withdrawal_list.Branches(depot.branches)
   totals = print_groups(depot, (group, edit out) => {
     var sums = Totals {}
     depot.each_title(group, title => {
-      planned = Plan.mended(title, policy, propose(title.volumes, policy.own_share(title)))
+      planned = Plan.mended(title, policy, propose(title, policy.own_share(title)))
       if planned.was_mended { sums.mended.push(title.name) }
       withdrawal_list.add_rows(edit out, planned, branches)
     })

@@ -10,7 +10,7 @@ import ./overlap { Overlap, relation_of }
 import ./planner
 import ./samples { random_volumes, title_of, volumes_of }
 import ./stock
-import ./volume { Grade, Millimeters, Title }
+import ./volume { Grade, Millimeters, Title, Volume }
 
 fn safe(text: [u8]) -> Text { printf.replace_control_chars(text.utf8_lossy()) }
 
@@ -165,7 +165,7 @@ test "the report and the withdrawal list are what plain code prints" (seed: u64)
   ])
   for group in depot.groups() {
     depot.each_title(group, title => {
-      planned = Plan.mended(title, policy, planner.propose(title.volumes, policy.own_share(title)))
+      planned = Plan.mended(title, policy, planner.propose(title, policy.own_share(title)))
       expect not planned.was_mended
       _ = plan_report.add_section(
         edit report,
@@ -196,7 +196,7 @@ test "there's room for a statement that breaks many times, and it's one cell of 
   policy = Policy { copies: 1 }
   for group in depot.groups() {
     depot.each_title(group, title => {
-      planned = Plan.mended(title, policy, planner.propose(title.volumes, policy))
+      planned = Plan.mended(title, policy, planner.propose(title, policy))
       branches = plan_report.branch_phrases(depot.branches)
       _ = plan_report.add_section(edit report, planned, branches, edit labels)
       withdrawal_list.add_rows(edit list, planned, withdrawal_list.Branches(depot.branches))
