@@ -132,6 +132,16 @@ Some mistakes still can't be noticed:
   is always a whole volume.
 - Punctuation tells barcodes apart, so a copy that's listed as both `A-12` and `A12` counts as two.
 - Other unknown headings are ignored, so a mark under one such as `hold` keeps nothing.
+- Two stray quotes can still join rows, as the notes `"Ex libris` and `height 12"` do. The books
+  between them are lost, and one may get another's holdings.
+- A comma splits a large number, so `no.1,050` is no.1 and no.50. A year after a comma may be read as
+  an issue, as in `no.101-124, 1990` if the title has a no.1990.
+- A bare number continues the item before it, so `v.3, 5-6` is three volumes, even if it was meant as
+  two issues. `(lacks ...)` and a closing `index` apply only to the last item, so `v.3,4 (lacks no.2)`
+  has all of v.3, and `v.1-5, v.6-10 index` has five whole volumes.
+- A date never shows a gap, or which index is meant. `v.3:no.1-12 (1990:Jan.-Mar., May-Dec.)` has
+  all twelve issues, and `v.10 + index (1981-1990)` has the index to v.10 alone.
+- A file that's cut short may look whole.
 
 ## How it chooses
 Each extra counts as one issue, in plans, totals and `compare`. So a book with the only copy of a
