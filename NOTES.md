@@ -1,11 +1,10 @@
 # Notes
 
 ## Open questions
-- **May a title leave our shelves when partners keep `--copies` or more of it?** Counting their copies
-  alone would withdraw all of ours, with no cover to name, which rules 1 and 3 forbid. So such a title
-  gets the withdrawals and covers of `--copies 1`: one sound copy of each issue stays, or every copy if
-  none is sound. Its quota is met, so none of its issues is reported as short. Letting more go is the
-  owner's decision.
+- **Does the limit of 1% hold where some branches bind a title's extras in, and others apart?** Rule 11
+  takes a book to have no gaps if it has every issue and extra from its first to its last. It also
+  holds for plans in which each book has just a run of ordinary issues, or just a run of extras. The
+  best plan may mix the two, and no quick method is sure to find that. Such titles kept up to 5.5% more.
 
 ## Rules that must always hold
 1. Withdrawals never take an issue below `--copies`, counting our sound copies and the partners'
@@ -21,6 +20,7 @@
    that same extra, and never covers an ordinary issue.
 9. A book never counts as a copy of an issue that it lacks.
 10. One title's partner copies never change the plan for another title.
+11. A title keeps at most 1% more shelf than the narrowest plan that uses only books without gaps.
 
 ## Other rules
 - Titles and barcodes are compared without regard to case or to spaces at either end. A barcode may
@@ -43,6 +43,8 @@
   to the same volume, the later one is bad.
 - A `partner_copies` cell may have spaces around it and zeros at its start, but no sign or point. A
   title's first row is the first in the file, even if it's a row of extras.
+- If partners keep `--copies` or more of a title and none of our copies of an issue is sound, all of
+  those stay.
 - Parts of issues can't be stated. A new series that starts its numbering again has to be a title of
   its own.
 - `v.3 suppl.` is that volume's only supplement, whatever its number.

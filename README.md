@@ -157,6 +157,22 @@ any that uses only books without gaps, and the narrower of the two stands. It's 
 that nobody holds, or that the books which have to stay already cover. A title with extras gets a third
 plan too, which covers its ordinary issues first, for when the extras are bound apart.
 
+`test/shelf.py 1000` draws 2,000 titles from up to 60 branches, with one run on thin paper or with
+most books lacking issues, and plans them at 1 to 5 copies. In the 9,420 cases that books without gaps
+could cover, **no plan kept more than the narrowest of those.**
+
+A plan that uses books with gaps can be narrower still, and may be missed. This is the worst excess
+over the best plan that an exact solver found, on 40 made-up titles of each kind, from 12 to 60
+branches and at 1 to 5 copies. The solver ran out of time in 35 of the 800 cases, so the true worst may
+be higher.
+
+| Kind of title | Worst excess |
+|-|-|
+| No gaps, and one run on thin paper | 0% |
+| The same, with supplements that some branches bound in and others apart | 5.5% |
+| 2 to 7 whole runs, and the rest lacking 5% to 20% of their issues | 5.9%, or 9.1% if books without gaps can't cover it |
+| Every run lacking that many | 10.5% |
+
 ## Speed
 The volumes file is read in pieces on all cores, and each volume is packed into about 10 bytes and
 its barcode. Titles are then planned or compared on all cores, and printed as they're finished.
@@ -167,10 +183,10 @@ thrown away. Saving the 1 GB that `compare` prints for it brings that to half a 
 
 | Command | Time |
 |-|-|
-| `plan --copies 1`, as the report or CSV | 0.17 s |
-| `plan --copies 2` | 0.19 s |
-| `plan --copies 3` | 0.24 s |
-| `compare` | 0.16 s |
+| `plan --copies 1`, as the report or CSV | 0.10 s |
+| `plan --copies 2` | 0.12 s |
+| `plan --copies 3` | 0.18 s |
+| `compare` | 0.11 s |
 
 `python3 bench/depot.py` writes that depot's two files in the current folder, and `python3
 bench/time.py tmp/runplan` times a build on them.
@@ -215,6 +231,8 @@ unless it's called ordinary.
 
 **Only tested:**
 - That no other volume could go, and that a small title gets the best of all possible plans.
+- That a plan is as narrow as any that uses only books without gaps, and that a second or third plan
+  never makes it wider.
 - That the planner's own choices always pass the check, and that the fast search chooses what the
   general one does.
 - That supplements which are bound in get the plan that ordinary issues would, unless that third plan
@@ -251,10 +269,11 @@ spaces and `- . / : _`. A few of those don't count as simple, such as one that s
 **Only tested:**
 - Parsing a statement. Both readers are tried on statements that were written from known issues, and
   on other ways to cite one issue, and test/statements.stet compares them on 160 million short ones.
-  The limit on a slash is part of parsing.
+  The limit on a slash is part of parsing, and so are the rules on bare numbers and on what may
+  follow an index.
 - Which extras the rows of the titles file list, and when an extra or a `(lacks ...)` is refused.
 - Reading `partner_copies`, and refusing rows that differ in it.
-- Refusing ditto marks, and headings like `keep`.
+- Refusing ditto marks, barcodes that a spreadsheet rewrote, and headings like `keep`.
 - Finding a file's rows and cells, and what the general reader makes of them, such as a grade or a
   mark to keep.
 - Finding a title that's written with other capitals, or with spaces around it.

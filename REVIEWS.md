@@ -1,4 +1,6 @@
 # Reviews
+Bugs 1 to 3 have since been fixed. Bare numbers that go backwards, and barcodes such as `3901.0` and
+`'0123`, are now refused too. The other points stand.
 
 ## 2027-01-09, at fbed61c
 Two bugs, both seen in the built program. Neither is in the partner copies.
