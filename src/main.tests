@@ -874,6 +874,32 @@ test "no issue is short if partners keep all the copies that are required" with 
   expect_printed("plan --copies 2", titles, rows, expected)
 }
 
+test "a title stays on our shelves when partners keep all the copies that are required"
+    with scenarios {
+  rows =
+    "A1,Botany,v.1,good,40\nA2,Botany,v.1,good,45\nA3,Botany,v.2,poor,45\nA4,Botany,v.2,poor,41\n"
+  expected = """
+    Keeping 2 sound copies of each issue. Sound means good or better.
+
+    Botany
+      Kept by partners: 2 copies
+      Withdraw A2 [v.1] good, 45 mm
+        covered by A1 [v.1] good
+      Withdrawn: 1 of 4 volumes
+      Shelf space freed: 45 mm of 171 mm
+      Held by nobody: v.3 (4 issues)
+      Short of sound copies: none
+
+    All titles
+      Withdrawn: 1 of 4 volumes
+      Shelf space freed: 45 mm of 171 mm
+      Held by nobody: 4 issues
+      Short of sound copies: 0 issues
+
+    """
+  expect_printed("plan --copies 2", "{partners_header}Botany,v.1-3,no.1-4,2\n", rows, expected)
+}
+
 test "a partner column of zeros and blanks changes nothing" with scenarios {
   expected = """
     Keeping 2 sound copies of each issue. Sound means good or better.
