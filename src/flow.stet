@@ -10,6 +10,7 @@
 // always an answer, and it's no wider than any that has no such volume.
 //
 // The library graph can find such a flow too, but it takes several times as long on one like this.
+import ./numbering { Span }
 import ./volume { Volume }
 
 // A node lies between two issues. Once a path has taken an edge, the edge leads backward and
@@ -44,17 +45,7 @@ pub fn narrowest_cover(volumes: [Volume], candidates: [Size], needs: [u32]) -> L
   scale = (1 << 61) / (total + 1) + 1
   for at in candidates {
     Volume { issues, width, grade, .. } = volumes[at]
-    var from = nodes[issues[0].start]
-    for k, span in issues {
-      to = nodes[span.end]
-      next_from = if k + 1 < issues.size { nodes[issues[k + 1].start] } else { nodes.size }
-      if next_from == to { continue }
-      if from < to {
-        network.edges.push(Edge { from, to, cost: width.units * scale + grade.wear, volume: at })
-      }
-
-      from = next_from
-    }
+    network.offer(at, issues, width.units * scale + grade.wear, nodes)
   }
 
   for _ in 0..paths {
@@ -63,6 +54,18 @@ pub fn narrowest_cover(volumes: [Volume], candidates: [Size], needs: [u32]) -> L
   }
 
   network.edges.filter(edge => edge.to < edge.from).map(edge => edge.volume)
+}
+
+// Adds an edge for each of a volume's spans. Those that meet at a node are joined.
+inline fn Network.offer(edit self, volume: Size, issues: [Span], cost: Int, nodes: [Size]) {
+  var from = nodes[issues[0].start]
+  for at, span in issues {
+    to = nodes[span.end]
+    next_from = if at + 1 < issues.size { nodes[issues[at + 1].start] } else { nodes.size }
+    if next_from == to { continue }
+    if from < to { @edges.push(Edge { from, to, cost, volume }) }
+    from = next_from
+  }
 }
 
 // This is the Bellman-Ford method, with the nodes added one at a time. Few edges lead backward, and
