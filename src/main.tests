@@ -7,14 +7,24 @@ import ./withdrawal_list
 const acta = "title,volumes,issues\nActa,v.1-3,no.1-4\n"
 const header = "barcode,title,holdings,condition,width_mm\n"
 
-// Runs a test's commands on a machine that has the files `titles` and `volumes`.
-fn with_volumes(rows: Str, scene: fn()) {
-  scenarios.run(
-    main,
-    autostart: false,
-    files: [("titles", acta), ("volumes", header + rows)],
-    scene,
-  )
+// Runs a scene on a machine that has the files t.csv and v.csv.
+fn with_files(titles: Str, volumes: Str, program: concurrent fn() -> u8, scene: fn()) {
+  scenarios.run(program, autostart: false, files: [("t.csv", titles), ("v.csv", volumes)], scene)
+}
+
+// Runs a command, such as "plan -c 1", on a titles file and a volumes file.
+fn run_on(titles: Str, volumes: Str, command: Str) -> CommandResult {
+  var ran = CommandResult {}
+  with_files(titles, volumes, main, () => { ran = run_command("{command} t.csv v.csv") })
+  ran
+}
+
+// Both commands have to refuse these files, with just this message.
+fn expect_refused(titles: Str, volumes: Str, message: Str) {
+  for command in ["plan --copies 1", "compare"] {
+    expect run_on(titles, volumes, command)
+      == CommandResult { exit_code: 1, stderr: "runplan: {message}\n" }
+  }
 }
 
 const three_bindings = """
@@ -49,9 +59,7 @@ test "plan prints the withdrawals, the space freed and the issues that nobody ho
 
     """
   rows = each(three_bindings, three_bindings.lines().reversed().join("\n"))
-  with_volumes(rows, () => {
-    expect run_command("plan titles volumes --copies 1") == CommandResult { stdout: expected }
-  })
+  expect run_on(acta, header + rows, "plan --copies 1") == CommandResult { stdout: expected }
 }
 
 test "--csv prints the withdrawal list" with scenarios {
@@ -61,30 +69,25 @@ test "--csv prints the withdrawal list" with scenarios {
     Acta,b,,v.1:no.3-v.2:no.2,excellent,1000.5,a + c
 
     """
-  with_volumes(three_bindings, () => {
-    ran = run_command("plan titles volumes -c 1 --csv")
-    expect ran.exit_code == 0 and ran.stderr == ""
+  ran = run_on(acta, header + three_bindings, "plan -c 1 --csv")
+  expect ran.exit_code == 0 and ran.stderr == ""
 
-    // The writer is free to add quotes, so this compares the cells.
-    expect csv.rows(ran.stdout, ',') == csv.rows(expected, ',')
-  })
+  // The writer is free to add quotes, so this compares the cells.
+  expect csv.rows(ran.stdout, ',') == csv.rows(expected, ',')
 }
 
 test "the options set the policy" with scenarios {
-  with_volumes(three_bindings, () => {
-    expect run_command("plan titles volumes -c 2").stdout.contains("Withdrawn: 0 of 5")
-    expect run_command("plan titles volumes -c 1 --sound excellent").stdout
-      .contains("Withdrawn: 0 of 5")
-    expect run_command("plan titles volumes -c 1 --sound fair").stdout.contains("copies: none")
-    expect run_command("plan titles volumes {each("", "-c 0", "-c 1 --sound ok")}").exit_code == 2
-  })
+  volumes = header + three_bindings
+  expect run_on(acta, volumes, "plan -c 2").stdout.contains("Withdrawn: 0 of 5")
+  expect run_on(acta, volumes, "plan -c 1 --sound excellent").stdout.contains("Withdrawn: 0 of 5")
+  expect run_on(acta, volumes, "plan -c 1 --sound fair").stdout.contains("copies: none")
+  expect run_on(acta, volumes, "plan {each("", "-c 0", "-c 1 --sound ok")}").exit_code == 2
 }
 
 test "a barcode can't forge a line of the plan" with scenarios {
-  with_volumes("a,Acta,v.1,good,9\n\"b\n  Withdraw a\",Acta,v.1,poor,9\n", () => {
-    lines = run_command("plan titles volumes -c 1").stdout.lines().map(line => "{line}")
-    expect lines.count(line => line.starts_with("  Withdraw ")) == 1
-  })
+  rows = "a,Acta,v.1,good,9\n\"b\n  Withdraw a\",Acta,v.1,poor,9\n"
+  printed = run_on(acta, header + rows, "plan -c 1").stdout
+  expect printed.lines().count(line => line.starts_with("  Withdraw ")) == 1
 }
 
 test "compare lists each pair that shares an issue, once" with scenarios {
@@ -106,9 +109,7 @@ test "compare lists each pair that shares an issue, once" with scenarios {
     Acta,d,within,e,2,2,4
 
     """
-  with_volumes(rows, () => {
-    expect run_command("compare titles volumes") == CommandResult { stdout: expected }
-  })
+  expect run_on(acta, header + rows, "compare") == CommandResult { stdout: expected }
 }
 
 test "titles are printed in their order, whichever is finished first" with scenarios {
@@ -123,37 +124,22 @@ test "titles are printed in their order, whichever is finished first" with scena
   }
 
   rows.add("\n".repeat(small_file))  // A small file would be left to one core.
-  command = each("compare", "plan -c 1 --csv", "plan -c 1")
-  scenarios.run(main, autostart: false, files: [("titles", titles), ("volumes", rows)], () => {
-    printed = run_command("{command} titles volumes").stdout
-    var names =
-      printed.lines().filter(line => line.starts_with("T")).map(line => "{line.first_bytes(2)}")
-    names.dedup()
-    expect names == order
-  })
+  printed = run_on(titles, rows, each("compare", "plan -c 1 --csv", "plan -c 1")).stdout
+  var names =
+    printed.lines().filter(line => line.starts_with("T")).map(line => "{line.first_bytes(2)}")
+  names.dedup()
+  expect names == order
 }
 
 test "bad records are all reported, and nothing is printed" with scenarios {
+  rows = "a,Acta,v.9,good,9\nb,Acta,v.1,good,9\nb,Acta,v.1,good,9\n"
   expected = """
-    runplan: volumes:2: holdings: v.9 isn't among the title's published issues
-    runplan: volumes:4: barcode: b is already on line 3
+    runplan: v.csv:2: holdings: v.9 isn't among the title's published issues
+    runplan: v.csv:4: barcode: b is already on line 3
 
     """
-  with_volumes("a,Acta,v.9,good,9\nb,Acta,v.1,good,9\nb,Acta,v.1,good,9\n", () => {
-    command = each("compare", "plan -c 1")
-    expect run_command("{command} titles volumes")
-      == CommandResult { exit_code: 1, stderr: expected }
-  })
-}
-
-// Both commands have to refuse these files, with just this message.
-fn expect_refused(titles: Str, volumes: Str, message: Str) {
-  scenarios.run(main, autostart: false, files: [("t.csv", titles), ("v.csv", volumes)], () => {
-    for command in ["plan --copies 1", "compare"] {
-      expect run_command("{command} t.csv v.csv")
-        == CommandResult { exit_code: 1, stderr: "runplan: {message}\n" }
-    }
-  })
+  expect run_on(acta, header + rows, each("compare", "plan -c 1"))
+    == CommandResult { exit_code: 1, stderr: expected }
 }
 
 const botany = "title,volumes,issues\nBotany,v.1-9,no.1-12\n"
@@ -295,9 +281,7 @@ test "records that only resemble the refused ones are read" with scenarios {
     Botany,0070,,v.5:no.9-10,good,8.0,000
 
     """
-  scenarios.run(main, autostart: false, files: [("t.csv", botany), ("v.csv", volumes)], () => {
-    expect run_command("plan t.csv v.csv --copies 1 --csv") == CommandResult { stdout: expected }
-  })
+  expect run_on(botany, volumes, "plan --copies 1 --csv") == CommandResult { stdout: expected }
 }
 
 test "so are statements and barcodes that only resemble the refused ones" with scenarios {
@@ -321,14 +305,8 @@ test "so are statements and barcodes that only resemble the refused ones" with s
     "Botany","B7","","v.6, v.6-10 index","fair","50.0","K1 + K2"
 
     """
-  scenarios.run(
-    main,
-    autostart: false,
-    files: [("t.csv", botany_with_indexes), ("v.csv", volumes)],
-    () => {
-      expect run_command("plan t.csv v.csv --copies 1 --csv") == CommandResult { stdout: expected }
-    },
-  )
+  expect run_on(botany_with_indexes, volumes, "plan --copies 1 --csv")
+    == CommandResult { stdout: expected }
 }
 
 test "printed statements break at a volume that the titles file skips" with scenarios {
@@ -376,22 +354,13 @@ test "printed statements break at a volume that the titles file skips" with scen
       Short of sound copies: 7 issues
 
     """
-  scenarios.run(
-    main,
-    autostart: false,
-    files: [("t.csv", titles), ("v.csv", header + rows)],
-    () => {
-      expect run_command("plan t.csv v.csv --copies 1") == CommandResult { stdout: expected }
-    },
-  )
+  expect run_on(titles, header + rows, "plan --copies 1") == CommandResult { stdout: expected }
 }
 
 test "a book doesn't cover an issue that it lacks" with scenarios {
   rows = "a,Acta,v.1 (lacks no.2),good,9\nb,Acta,v.1:no.2-3,poor,9\nc,Acta,v.1:no.3,poor,9\n"
-  with_volumes(rows, () => {
-    expect run_command("plan titles volumes -c 1 --csv")
-      == CommandResult { stdout: withdrawal_list.header + "Acta,c,,v.1:no.3,poor,9.0,a\n" }
-  })
+  expect run_on(acta, header + rows, "plan -c 1 --csv")
+    == CommandResult { stdout: withdrawal_list.header + "Acta,c,,v.1:no.3,poor,9.0,a\n" }
 }
 
 test "a range of several volumes has to say which one lacks an issue" with scenarios {
@@ -416,18 +385,8 @@ const botany_with_extras = """
   Botany,v.3,index
   """
 
-fn expect_printed(command: Str, titles: Str, rows: Str, stdout: Str) {
-  scenarios.run(
-    main,
-    autostart: false,
-    files: [("t.csv", titles), ("v.csv", header + rows)],
-    () => {
-      expect run_command("{command} t.csv v.csv") == CommandResult { stdout }
-    },
-  )
-}
-
 test "extras that no book names are held by nobody" with scenarios {
+  rows = "B1,Botany,v.2-5,good,80\nB2,Botany,v.3-4,poor,40\n"
   expected = """
     Keeping 1 sound copy of each issue. Sound means good or better.
 
@@ -446,12 +405,8 @@ test "extras that no book names are held by nobody" with scenarios {
       Short of sound copies: 0 issues
 
     """
-  expect_printed(
-    "plan -c 1",
-    botany_with_extras,
-    "B1,Botany,v.2-5,good,80\nB2,Botany,v.3-4,poor,40\n",
-    expected,
-  )
+  expect run_on(botany_with_extras, header + rows, "plan -c 1")
+    == CommandResult { stdout: expected }
 }
 
 test "a book with the only copy of a supplement stays, and covers other copies of its issues"
@@ -484,7 +439,8 @@ test "a book with the only copy of a supplement stays, and covers other copies o
       Short of sound copies: 1 issue
 
     """
-  expect_printed("plan --copies 1", botany_with_extras, rows, expected)
+  expect run_on(botany_with_extras, header + rows, "plan --copies 1")
+    == CommandResult { stdout: expected }
 }
 
 test "books that lack issues cover and are covered by just what they have" with scenarios {
@@ -502,7 +458,8 @@ test "books that lack issues cover and are covered by just what they have" with 
     Botany,L4,,"v.2:no.1-v.3:no.1, v.3:no.4-v.4:no.4",good,100.0,L5
 
     """
-  expect_printed("plan --copies 1 --csv", botany_with_extras, rows, expected)
+  expect run_on(botany_with_extras, header + rows, "plan --copies 1 --csv")
+    == CommandResult { stdout: expected }
 }
 
 test "compare counts each extra as one issue" with scenarios {
@@ -521,7 +478,7 @@ test "compare counts each extra as one issue" with scenarios {
     Botany,C5,overlaps,C6,1,2,3
 
     """
-  expect_printed("compare", botany_with_extras, rows, expected)
+  expect run_on(botany_with_extras, header + rows, "compare") == CommandResult { stdout: expected }
 }
 
 test "an extra is kept in as many copies as any issue" with scenarios {
@@ -548,7 +505,8 @@ test "an extra is kept in as many copies as any issue" with scenarios {
     "Zoology","Z3","","v.1-5 index","good","12.0","Z1 + Z2"
 
     """
-  expect_printed("plan --copies 2 --csv", titles, rows, expected)
+  expect run_on(titles, header + rows, "plan --copies 2 --csv")
+    == CommandResult { stdout: expected }
 }
 
 // A long run, as each of 12 branches bound it. Every fifth issue has the name `fifth`.
@@ -574,45 +532,25 @@ fn long_run(fifth: Str) -> Text {
 test "a long run with supplements bound in gets the plan that it would if they were issues"
     with scenarios {
   set_time_limit(120s)
-  texts: List<(Text, Text)> = [
-    ("t1", "title,volumes,issues\nActa,v.1-60,no.1-5\n"),
-    ("v1", header + long_run("no.5")),
-    ("t2", "title,volumes,issues\nActa,v.1-60,no.1-4\nActa,v.1-60,suppl.\n"),
-    ("v2", header + long_run("suppl.1")),
-  ]
-
   copies = each(1, 2)
-  scenarios.run(
-    main,
-    autostart: false,
-    files: texts.map(each => (each.0[..], each.1.bytes)),
-    () => {
-      lists = ["t1 v1", "t2 v2"].map(names => {
-        csv.rows(run_command("plan {names} -c {copies} --csv").stdout, ',')
-          .map(row => "{row[1]}: {row[6]}")
-      })
+  lists = [("no.1-5", "no.5"), ("no.1-4\nActa,v.1-60,suppl.", "suppl.1")].map(((issues, fifth)) => {
+    titles = "title,volumes,issues\nActa,v.1-60,{issues}\n"
+    ran = run_on(titles, header + long_run(fifth), "plan -c {copies} --csv")
+    csv.rows(ran.stdout, ',').map(row => "{row[1]}: {row[6]}")
+  })
 
-      expect lists[0].size > 100 and lists[0] == lists[1]
-    },
-  )
+  expect lists[0].size > 100 and lists[0] == lists[1]
 }
 
 // Plans a weekly whose issues have only numbers, and returns the barcodes of the books that stay.
 fn kept_of_weekly(issues: Int, rows: Str, copies: Int) -> Text {
-  var kept = rows.lines().map(row => "{row.cut(',').0}")
-  scenarios.run(
-    main,
-    autostart: false,
-    files: [("t.csv", "title,volumes,issues\nWeekly,,no.1-{issues}\n"), ("v.csv", header + rows)],
-    () => {
-      ran = run_command("plan t.csv v.csv --copies {copies} --csv")
-      expect ran.exit_code == 0
-      withdrawn = csv.rows(ran.stdout, ',').map(row => row[1])
-      kept.retain(barcode => not withdrawn.has(barcode))
-    },
-  )
+  titles = "title,volumes,issues\nWeekly,,no.1-{issues}\n"
+  ran = run_on(titles, header + rows, "plan --copies {copies} --csv")
+  expect ran.exit_code == 0
 
-  kept.join(" ")
+  withdrawn = csv.rows(ran.stdout, ',').map(row => row[1])
+  barcodes = rows.lines().map(row => "{row.cut(',').0}")
+  barcodes.filter(barcode => not withdrawn.has(barcode)).join(" ")
 }
 
 const two_whole_runs = """
@@ -757,7 +695,8 @@ test "compare says nothing of partners" with scenarios {
     Botany,A5,within,A4,2,2,4
 
     """
-  expect_printed("compare", botany_with_a_partner, rows, expected)
+  expect run_on(botany_with_a_partner, header + rows, "compare")
+    == CommandResult { stdout: expected }
 }
 
 const botany_and_leaflets = three_copies + """
@@ -771,14 +710,16 @@ const botany_and_leaflets = three_copies + """
 
 test "a partner's copy counts toward --copies, for its own title alone" with scenarios {
   expected = withdrawal_list.header + `"Botany","A3","","v.1","good","50.0","A1 + A2"` + "\n"
-  expect_printed("plan --copies 3 --csv", botany_with_a_partner, botany_and_leaflets, expected)
+  expect run_on(botany_with_a_partner, header + botany_and_leaflets, "plan --copies 3 --csv")
+    == CommandResult { stdout: expected }
 }
 
 test "our last copy of an issue stays, even if partners keep all that are required" with scenarios {
   titles = "{partners_header}Botany,v.1-3,no.1-4,{each(2, 3, 99)}\n"
   rows = three_copies + "A4,Botany,v.2,poor,42\nA5,Botany,v.3,good,20\n"
   expected = withdrawal_list.header + "Botany,A2,,v.1,good,45.0,A1\nBotany,A3,,v.1,good,50.0,A1\n"
-  expect_printed("plan --copies 2 --csv", titles, rows, expected)
+  expect run_on(titles, header + rows, "plan --copies 2 --csv")
+    == CommandResult { stdout: expected }
 }
 
 test "the report says which titles partners keep, and adds up all titles" with scenarios {
@@ -814,7 +755,8 @@ test "the report says which titles partners keep, and adds up all titles" with s
       Short of sound copies: 6 issues
 
     """
-  expect_printed("plan --copies 2", botany_with_a_partner, botany_and_leaflets, expected)
+  expect run_on(botany_with_a_partner, header + botany_and_leaflets, "plan --copies 2")
+    == CommandResult { stdout: expected }
 }
 
 test "partners' copies count whatever is sound, but not as held by us" with scenarios {
@@ -844,7 +786,8 @@ test "partners' copies count whatever is sound, but not as held by us" with scen
       Short of sound copies: 4 issues
 
     """
-  expect_printed("plan --copies 3 --sound fair", titles, rows, expected)
+  expect run_on(titles, header + rows, "plan --copies 3 --sound fair")
+    == CommandResult { stdout: expected }
 }
 
 test "no issue is short if partners keep all the copies that are required" with scenarios {
@@ -871,7 +814,7 @@ test "no issue is short if partners keep all the copies that are required" with 
 
     """
   titles = "{partners_header}Botany,v.1-3,no.1-4,{partners}\n"
-  expect_printed("plan --copies 2", titles, rows, expected)
+  expect run_on(titles, header + rows, "plan --copies 2") == CommandResult { stdout: expected }
 }
 
 test "a title stays on our shelves when partners keep all the copies that are required"
@@ -897,7 +840,8 @@ test "a title stays on our shelves when partners keep all the copies that are re
       Short of sound copies: 0 issues
 
     """
-  expect_printed("plan --copies 2", "{partners_header}Botany,v.1-3,no.1-4,2\n", rows, expected)
+  expect run_on("{partners_header}Botany,v.1-3,no.1-4,2\n", header + rows, "plan --copies 2")
+    == CommandResult { stdout: expected }
 }
 
 test "a partner column of zeros and blanks changes nothing" with scenarios {
@@ -921,21 +865,22 @@ test "a partner column of zeros and blanks changes nothing" with scenarios {
 
     """
   titles = partners_header + "Botany,v.1,no.1-4,0\nBotany,v.2,no.1-6,\n"
-  expect_printed("plan --copies 2", titles, three_copies, expected)
+  expect run_on(titles, header + three_copies, "plan --copies 2")
+    == CommandResult { stdout: expected }
 }
 
 test "a missing file or a wrong command line exits with 2" with scenarios {
-  with_volumes("", () => {
-    expect run_command("compare titles x")
+  with_files(acta, header, main, () => {
+    expect run_command("compare t.csv x")
       == CommandResult { exit_code: 2, stderr: "runplan: \"x\": no such file or folder\n" }
-    expect run_command("compare titles").exit_code == 2
+    expect run_command("compare t.csv").exit_code == 2
     expect run_command("--help").stdout.contains("usage")
   })
 }
 
 test "a reader that goes away ends the tool with 141" with scenarios {
-  with_volumes("", () => {
-    process = start_command("compare titles volumes")
+  with_files(acta, header, main, () => {
+    process = start_command("compare t.csv v.csv")
     process.close_output()
     expect process.wait_for_exit(1m) == 141
   })
@@ -957,19 +902,14 @@ test "a planner's mistake is left out and reported, and every title is still pri
   rows = header
     + "a,Acta,v.1,good,9\nb,Acta,v.2,good,9\nc,Acta,v.2,good,9\n"
     + "d,Annals,v.1,good,9\ne,Annals,v.1,good,9\n"
-  scenarios.run(
-    careless_main,
-    autostart: false,
-    files: [("titles", titles), ("volumes", rows)],
-    () => {
-      stderr = "runplan: Acta: a bug in the planner kept volumes that might have gone\n"
-      stdout = withdrawal_list.header + "Acta,b,,v.2,good,9.0,c\nAnnals,d,,v.1,good,9.0,e\n"
-      expect run_command("plan titles volumes -c 1 --csv")
-        == CommandResult { exit_code: 4, stdout, stderr }
+  with_files(titles, rows, careless_main, () => {
+    stderr = "runplan: Acta: a bug in the planner kept volumes that might have gone\n"
+    stdout = withdrawal_list.header + "Acta,b,,v.2,good,9.0,c\nAnnals,d,,v.1,good,9.0,e\n"
+    expect run_command("plan t.csv v.csv -c 1 --csv")
+      == CommandResult { exit_code: 4, stdout, stderr }
 
-      ran = run_command("plan titles volumes -c 1")
-      expect ran.exit_code == 4 and ran.stderr == stderr
-      expect ran.stdout.contains("All titles\n  Withdrawn: 2 of 5 volumes\n")
-    },
-  )
+    ran = run_command("plan t.csv v.csv -c 1")
+    expect ran.exit_code == 4 and ran.stderr == stderr
+    expect ran.stdout.contains("All titles\n  Withdrawn: 2 of 5 volumes\n")
+  })
 }
