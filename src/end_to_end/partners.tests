@@ -136,66 +136,54 @@ test "partners' copies count whatever is sound, but not as held by us" with scen
     == CommandResult { stdout: expected }
 }
 
-test "our last copy of an issue stays, even if partners keep all that are required" with scenarios {
-  titles = "{partners_header}Botany,v.1-3,no.1-4,{each(2, 3, 99)}\n"
-  rows = three_copies + "A4,Botany,v.2,poor,42\nA5,Botany,v.3,good,20\n"
-  expected = withdrawal_list.header + "Botany,A2,,v.1,good,45.0,A1\nBotany,A3,,v.1,good,50.0,A1\n"
-  expect run_on(titles, header + rows, "plan --copies 2 --csv")
-    == CommandResult { stdout: expected }
-}
-
-test "no issue is short if partners keep all the copies that are required" with scenarios {
+test "if partners keep every required copy, nothing is short and our last copies still stay"
+    with scenarios {
   partners = each(2, 3, 99)
-  rows =
-    "A1,Botany,v.1,good,45\nA2,Botany,v.1,poor,40\nA3,Botany,v.2,poor,20\nA4,Botany,v.2,fair,25\n"
-  expected = """
+  titles = "{partners_header}Botany,v.1-7,no.1-4,{partners}\n"
+
+  // We have spare copies of v.1-2, one copy of v.3-4, only unsound ones of v.4-6, and none of v.7.
+  rows = three_copies + """
+    B1,Botany,v.2,good,45
+    B2,Botany,v.2,poor,40
+    C1,Botany,v.3,good,20
+    D1,Botany,v.4,poor,42
+    E1,Botany,v.5,poor,20
+    E2,Botany,v.5,fair,25
+    F1,Botany,v.6,poor,45
+    F2,Botany,v.6,poor,41
+    """
+  report = """
     Keeping 2 sound copies of each issue. Sound means good or better.
 
     Botany
       Kept by partners: {partners} copies
-      Withdraw A2 [v.1] poor, 40 mm
-        covered by A1 [v.1] good
-      Withdrawn: 1 of 4 volumes
-      Shelf space freed: 40 mm of 130 mm
-      Held by nobody: v.3 (4 issues)
-      Short of sound copies: none
-
-    All titles
-      Withdrawn: 1 of 4 volumes
-      Shelf space freed: 40 mm of 130 mm
-      Held by nobody: 4 issues
-      Short of sound copies: 0 issues
-
-    """
-  titles = "{partners_header}Botany,v.1-3,no.1-4,{partners}\n"
-  expect run_on(titles, header + rows, "plan --copies 2") == CommandResult { stdout: expected }
-}
-
-test "a title stays on our shelves when partners keep all the copies that are required"
-    with scenarios {
-  rows =
-    "A1,Botany,v.1,good,40\nA2,Botany,v.1,good,45\nA3,Botany,v.2,poor,45\nA4,Botany,v.2,poor,41\n"
-  expected = """
-    Keeping 2 sound copies of each issue. Sound means good or better.
-
-    Botany
-      Kept by partners: 2 copies
       Withdraw A2 [v.1] good, 45 mm
         covered by A1 [v.1] good
-      Withdrawn: 1 of 4 volumes
-      Shelf space freed: 45 mm of 171 mm
-      Held by nobody: v.3 (4 issues)
+      Withdraw A3 [v.1] good, 50 mm
+        covered by A1 [v.1] good
+      Withdraw B2 [v.2] poor, 40 mm
+        covered by B1 [v.2] good
+      Withdrawn: 3 of 11 volumes
+      Shelf space freed: 135 mm of 413 mm
+      Held by nobody: v.7 (4 issues)
       Short of sound copies: none
 
     All titles
-      Withdrawn: 1 of 4 volumes
-      Shelf space freed: 45 mm of 171 mm
+      Withdrawn: 3 of 11 volumes
+      Shelf space freed: 135 mm of 413 mm
       Held by nobody: 4 issues
       Short of sound copies: 0 issues
 
     """
-  expect run_on("{partners_header}Botany,v.1-3,no.1-4,2\n", header + rows, "plan --copies 2")
-    == CommandResult { stdout: expected }
+  expect run_on(titles, header + rows, "plan --copies 2") == CommandResult { stdout: report }
+
+  list = withdrawal_list.header + """
+    Botany,A2,,v.1,good,45.0,A1
+    Botany,A3,,v.1,good,50.0,A1
+    Botany,B2,,v.2,poor,40.0,B1
+
+    """
+  expect run_on(titles, header + rows, "plan --copies 2 --csv") == CommandResult { stdout: list }
 }
 
 test "compare says nothing of partners" with scenarios {
