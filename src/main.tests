@@ -80,6 +80,48 @@ test "plan prints the withdrawals, the space freed and the issues that nobody ho
   expect run_on(acta, header + rows, "plan --copies 1") == CommandResult { stdout: expected }
 }
 
+test "plan keeps a marked book, or else the thinner, or else the less worn" with scenarios {
+  titles = "title,volumes,issues\nActa,v.1-3,no.1-4\nAnnals,v.1,no.1-2\n"
+  volumes = """
+    barcode,title,branch,holdings,condition,width_mm,keep
+    A1,Acta,East,v.1,good,40,
+    A2,Acta,West,v.1,excellent,40,no
+    B1,Acta,,v.2,excellent,40.1,
+    B2,Acta,East,v.2,good,40,
+    C1,Acta,East,v.3,good,30,
+    C2,Acta,West,v.3,good,1000.5,YES
+    """
+  expected = """
+    Keeping 1 sound copy of each issue. Sound means good or better.
+
+    Acta
+      Withdraw A1 (East) [v.1] good, 40 mm
+        covered by A2 (West) [v.1] excellent
+      Withdraw B1 [v.2] excellent, 40.1 mm
+        covered by B2 (East) [v.2] good
+      Withdraw C1 (East) [v.3] good, 30 mm
+        covered by C2 (West) [v.3] good
+      Withdrawn: 3 of 6 volumes
+      Shelf space freed: 110.1 mm of 1,190.6 mm
+      Held by nobody: none
+      Short of sound copies: none
+
+    Annals
+      Withdrawn: 0 of 0 volumes
+      Shelf space freed: 0 mm of 0 mm
+      Held by nobody: v.1 (2 issues)
+      Short of sound copies: none
+
+    All titles
+      Withdrawn: 3 of 6 volumes
+      Shelf space freed: 110.1 mm of 1,190.6 mm
+      Held by nobody: 2 issues
+      Short of sound copies: 0 issues
+
+    """
+  expect run_on(titles, volumes, "plan --copies 1") == CommandResult { stdout: expected }
+}
+
 test "--csv prints the withdrawal list" with scenarios {
   expected = """
     title,barcode,branch,holdings,condition,width_mm,covered_by
@@ -102,10 +144,53 @@ test "the options set the policy" with scenarios {
   expect run_on(acta, volumes, "plan {each("", "-c 0", "-c 1 --sound ok")}").exit_code == 2
 }
 
+test "five copies are the thinnest five, and wear only settles a tie" with scenarios {
+  titles = "title,volumes,issues\nWeekly,,no.1-52\n"
+  rows = """
+    W1,Weekly,no.1-52,fair,50
+    W2,Weekly,no.1-52,good,50
+    W3,Weekly,no.1-52,good,50
+    W4,Weekly,no.1-52,good,50
+    W5,Weekly,no.1-52,fair,51
+    W6,Weekly,no.1-52,good,51
+    W7,Weekly,no.1-52,excellent,51.1
+    W8,Weekly,no.1-52,poor,20
+    """
+  expected = """
+    title,barcode,branch,holdings,condition,width_mm,covered_by
+    "Weekly","W5","","no.1-52","fair","51.0","W1 + W2 + W3 + W4 + W6"
+    "Weekly","W7","","no.1-52","excellent","51.1","W1 + W2 + W3 + W4 + W6"
+    "Weekly","W8","","no.1-52","poor","20.0","W1 + W2 + W3 + W4 + W6"
+
+    """
+  expect run_on(titles, header + rows, "plan --copies 5 --sound fair --csv")
+    == CommandResult { stdout: expected }
+}
+
+test "--copies 0 is a wrong command line" with scenarios {
+  ran = run_on(acta, header + "B1,Acta,v.1,good,40\nB2,Acta,v.1,good,45\n", "plan --copies 0")
+  expect ran.exit_code == 2 and ran.stdout == "" and ran.stderr.contains("copies")
+}
+
 test "a barcode can't forge a line of the plan" with scenarios {
   rows = "a,Acta,v.1,good,9\n\"b\n  Withdraw a\",Acta,v.1,poor,9\n"
   printed = run_on(acta, header + rows, "plan -c 1").stdout
   expect printed.lines().count(line => line.starts_with("  Withdraw ")) == 1
+}
+
+test "a barcode or a branch can't put a formula in the CSV" with scenarios {
+  titles = "title,volumes,issues\nActa,v.1,no.1-4\n"
+  volumes = """
+    barcode,title,branch,holdings,condition,width_mm
+    A1,Acta,East,v.1,good,40
+    =A2,Acta,@West,v.1,poor,45
+    """
+  expected = """
+    title,barcode,branch,holdings,condition,width_mm,covered_by
+    "Acta","'=A2","'@West","v.1","poor","45.0","A1"
+
+    """
+  expect run_on(titles, volumes, "plan --copies 1 --csv") == CommandResult { stdout: expected }
 }
 
 test "compare lists each pair that shares an issue, once" with scenarios {

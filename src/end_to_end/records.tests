@@ -13,6 +13,37 @@ test "bad records are all reported, and nothing is printed" with scenarios {
     == CommandResult { exit_code: 1, stderr: expected }
 }
 
+test "a repeated barcode is reported before its row's other faults, even if its first row is bad"
+    with scenarios {
+  rows = "B1,Acta,v.9,good,40\nB2,Acta,v.1,ok,40\nb 1,Annals,v.1,good,40\n"
+  expected = """
+    runplan: v.csv:2: holdings: v.9 isn't among the title's published issues
+    runplan: v.csv:3: condition: expected excellent, good, fair or poor
+    runplan: v.csv:4: barcode: b 1 is already on line 2
+
+    """
+  expect run_on(acta, header + rows, "plan --copies 1")
+    == CommandResult { exit_code: 1, stderr: expected }
+}
+
+test "each file may have its own separator, order of columns and capitals" with scenarios {
+  titles = "title|volumes|issues\nActa|v.1-3|no.1-4\n"
+  volumes = "\u{feff}Title;Barcode;Holdings;Condition;Width_mm\r\nACTA;e;v.2;good;9\r\n;;;;\r\n"
+    + "Acta;a;v.1;good;9\r\n acta ;b;Vol. 1 Nr. 1-4;Poor;9\r\n"
+    + "Acta;c;v.1:4-2:3;good;9\r\nActa;d;v.2:no.1/2;good;9\r\n"
+  expected = """
+    title,volume,relation,other,shared,volume_issues,other_issues
+    Acta,a,same,b,4,4,4
+    Acta,a,overlaps,c,1,4,4
+    Acta,b,overlaps,c,1,4,4
+    Acta,c,contains,d,2,4,2
+    Acta,c,overlaps,e,3,4,4
+    Acta,d,within,e,2,2,4
+
+    """
+  expect run_on(titles, volumes, "compare") == CommandResult { stdout: expected }
+}
+
 test "ditto marks don't give one volume the holdings of the next" with scenarios {
   volumes = """
     barcode,title,branch,holdings,condition,width_mm
@@ -107,5 +138,38 @@ test "so are statements and barcodes that only resemble the refused ones" with s
 
     """
   expect run_on(botany_with_indexes, volumes, "plan --copies 1 --csv")
+    == CommandResult { stdout: expected }
+}
+
+test "odd numbers, a branch named ’ and a heading like keep among the titles are read"
+    with scenarios {
+  titles = "title,volumes,issues,Keep?\nActa,v.1,no.1-4,yes\n"
+  volumes = """
+    barcode,title,branch,holdings,condition,width_mm
+    3901.,Acta,’,v.1,excellent,45
+    "3901,0",Acta,East,v.1,good,40
+    4E-13,Acta,,v.1:no.2,fair,5
+    """
+  expected = """
+    Keeping 1 sound copy of each issue. Sound means excellent or better.
+
+    Acta
+      Withdraw 3901,0 (East) [v.1] good, 40 mm
+        covered by 3901. (’) [v.1] excellent
+      Withdraw 4E-13 [v.1:no.2] fair, 5 mm
+        covered by 3901. (’) [v.1] excellent
+      Withdrawn: 2 of 3 volumes
+      Shelf space freed: 45 mm of 90 mm
+      Held by nobody: none
+      Short of sound copies: none
+
+    All titles
+      Withdrawn: 2 of 3 volumes
+      Shelf space freed: 45 mm of 90 mm
+      Held by nobody: 0 issues
+      Short of sound copies: 0 issues
+
+    """
+  expect run_on(titles, volumes, "plan --copies 1 --sound excellent")
     == CommandResult { stdout: expected }
 }

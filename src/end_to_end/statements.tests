@@ -107,6 +107,25 @@ test "a book doesn't cover an issue that it lacks" with scenarios {
     == CommandResult { stdout: withdrawal_list.header + "Acta,c,,v.1:no.3,poor,9.0,a\n" }
 }
 
+test "an issue may be no.0, and a range may run from plain numbers into a volume" with scenarios {
+  titles = "title,volumes,issues\nActa,,no.98-100\nActa,v.1-2,no.0-3\n"
+  rows = """
+    A1,Acta,"v.2 (lacks no.0,2)",good,20
+    A2,Acta,"v.2:no.1,3",poor,15
+    A3,Acta,v.2:no.0-1,poor,15
+    A4,Acta,no.99-v.1,good,50
+    A5,Acta,no.100-v.1:no.0,fair,12
+    """
+  expected = """
+    title,barcode,branch,holdings,condition,width_mm,covered_by
+    Acta,A5,,no.100-v.1:no.0,fair,12.0,A4
+    Acta,A2,,"v.2:no.1, v.2:no.3",poor,15.0,A1
+
+    """
+  expect run_on(titles, header + rows, "plan --copies 1 --csv")
+    == CommandResult { stdout: expected }
+}
+
 test "books that lack issues cover and are covered by just what they have" with scenarios {
   rows = """
     L1,Botany,v.1 (1988) (lacks no.2),good,30
