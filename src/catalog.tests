@@ -1,5 +1,6 @@
 import random
 import ./depot { Depot }
+import ./readers { read_in_pieces, read_plainly }
 import ./samples { contents }
 
 const titles_file = """
@@ -94,6 +95,27 @@ test "a mark to keep isn't lost for something unseen in its column's name" {
   titles = read_titles(titles_file)
   found = read_volumes(header.replace("keep", name) + "a,Acta,v.1,good,9,yes", titles)
   expect contents(Depot(titles.journals, found)) == ["Acta|a||0..4|good|9.0|true"]
+}
+
+test "two columns can only have the same name if they're ignored" {
+  name = each("note", "barcode", "title", "holdings", "condition", "width_mm", "branch", "keep")
+  text = "{name},{name.upper_ascii()},{readers.header},,a,Acta,v.1,good,9\n"
+  expect (read_plainly(text) is not none) == (name == "note")
+  expect read_in_pieces(text) == read_plainly(text)
+}
+
+test "a heading like keep is refused just when there's no keep column" {
+  name = each("Keep?", "must_KEEP", "Housekeeping", "retain", "Retained by", "ke\u{200b}ep it")
+  expect read_plainly("{name},{readers.header}yes,a,Acta,v.1,good,9\n") is none
+  expect read_in_pieces("{name},{readers.header}yes,a,Acta,v.1,good,9\n") is none
+
+  for text in [
+    "{name},Keep,{readers.header}yes,,a,Acta,v.1,good,9\n",
+    "kept,{readers.header}yes,a,Acta,v.1,good,9\n",
+  ] {
+    expect read_plainly(text) == some(["Acta|a||0..12|good|9.0|false"])
+    expect read_in_pieces(text) == read_plainly(text)
+  }
 }
 
 test "a heading like keep is named on the header's line, whatever the rows are full of" {

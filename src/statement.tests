@@ -1,3 +1,7 @@
+import random
+import ./catalog
+import ./readers { header, made_up_title, pick, read_holdings, read_in_pieces, read_plainly }
+
 // Writes out both ends of each range, or else the reason for refusing the statement.
 fn reading(statement: Str) -> Text {
   found = parse(statement) catch e { return e.message }
@@ -240,4 +244,216 @@ table Token | text: Str {
 test "any statement is read or refused" (tokens: List<Token>, noise: Text) {
   expect not reading("v.1" + tokens.map(token => token.text).join("")).is_empty()
   expect not reading("no.1 ({noise})").is_empty()
+}
+
+test "an issue with no volume is refused in a title that has volumes" {
+  text = "{header}a,Acta,no.1,good,9\n"
+  expect read_in_pieces(text) is none and read_plainly(text) is none
+}
+
+test "a range is refused just when it could hold a volume that was forgotten" (seed: u64) {
+  var rng = random.new(seed)
+  (published, issues) = made_up_title(edit rng)
+  listed = issues.map(issue => issue.0).filter(volume => volume != no_volume)
+  for _ in 0..5 {
+    first = rng.below(issues.size)
+    last = min(first + rng.below(9), issues.size - 1)
+    holdings = "{issues[first].1}-{issues[last].1}"
+    var forgotten: Int? = none
+    for volume in reverse max(issues[first].0, listed[0])..issues[last].0 {
+      if not listed.has(volume) { forgotten = volume }
+    }
+
+    found = read_holdings(holdings, published)
+    if forgotten is some(volume) {
+      text = "{header}a,Acta,{holdings},good,9\n"
+      expect found is none
+      _ = catalog.read_volumes(text, catalog.read_titles(published)) catch e {
+        expect e.problems[0].message.contains("passes over v.{volume},")
+      }
+    } else {
+      expect found == some(["Acta|a||{first}..{last + 1}|good|9.0|false"])
+    }
+  }
+}
+
+// A cataloger who has put the word before one index may not repeat it for the next.
+test "an index is never read as the volumes that it's for, however a book lists it" (seed: u64) {
+  var rng = random.new(seed)
+  published = "title,volumes,issues\nActa,v.1-9,no.1-4\nActa,v.1-9,suppl.\n"
+    + "Acta,v.1-3,index\nActa,v.4-6,index\nActa,v.7,index\n"
+  for _ in 0..20 {
+    var written = List<Text>(), meant = List<Text>(), word_came_first = false, is_unclear = false
+    for _ in 0..=rng.below(4) {
+      volumes = pick(edit rng, ["v.1-3", "v.4-6", "v.7"])
+      index = "{volumes} index"
+      match rng.below(5) {
+        0 => {
+          written.push("{pick(edit rng, ["index", "Index"])} {volumes}")
+          word_came_first = true
+        }
+        1 if word_came_first => {
+          written.push(volumes)
+          is_unclear = true
+        }
+        1 | 2 => written.push(index)
+        else => {
+          other = pick(edit rng, [volumes, "v.8:no.2", "v.9 + suppl.", "v.7 & index", "v.2 suppl."])
+          written.push(other)
+          meant.push(other)
+          is_unclear = is_unclear or (word_came_first and other != "v.2 suppl.")
+          continue
+        }
+      }
+
+      meant.push(index)
+    }
+
+    plain = read_holdings(meant.join(", "), published)
+    expect plain is not none
+
+    holdings = written.join(pick(edit rng, [", ", ";", " (1999), "]))
+    expected = if is_unclear { none } else { plain }
+    expect (holdings, read_holdings(holdings, published)) == (holdings, expected)
+  }
+}
+
+test "a book has just what its ranges leave, or else it's refused" (seed: u64) {
+  var rng = random.new(seed)
+  published = "title,volumes,issues\nActa,v.1-3,no.1-4\nActa,v.1-3,suppl.1\n"
+  names = List.filled_by(12, at => "v.{at / 4 + 1}:no.{at % 4 + 1}")
+  for _ in 0..20 {
+    var parts = List<Text>(), held = Set<Int>(), lacked = Set<Int>(), is_bad = false
+    for _ in 0..=rng.below(3) {
+      first = rng.below(12)
+      last = min(first + rng.below(7), 11)
+      var notes = List<Text>(), gaps = Set<Int>()
+      for _ in 0..rng.below(3) {
+        from = (first - 1 + rng.below(last - first + 3)).clamp(0, 11)
+        to = min(from + rng.below(2), 11)
+        notes.push("{names[from]}-{names[to]}")
+        for issue in from..=to { gaps.add(issue) }
+      }
+
+      left = List.filled_by(last - first + 1, at => first + at).filter(issue => not gaps.has(issue))
+      is_bad = is_bad or left.is_empty() or gaps.any(issue => not (first <= issue <= last))
+      held.extend(left)
+      lacked.add_all(gaps)
+      note = if notes.is_empty() { "" } else { " (lacks {notes.join(", ")})" }
+      parts.push("{names[first]}-{names[last]}{note}")
+    }
+
+    expected = if is_bad or held.has_any(lacked) {
+      none
+    } else {
+      read_holdings(held.map(issue => names[issue]).join(", "), published)
+    }
+
+    expect (parts, read_holdings(parts.join(", "), published)) == (parts, expected)
+  }
+}
+
+// Lists some of the numbers from 2 to 9, in any order, with `caption` before the first item and
+// some others. Returns that, the same with every caption, and whether the bare ones all go forward.
+fn made_up_list(edit rng: random.Rng, caption: Str) -> (Text, Text, Bool) {
+  var written = "", in_full = List<Text>(), end = 0, goes_forward = true
+  for at in 0..2 + rng.below(2) {
+    first = 2 + rng.below(7)
+    last = first + rng.below(2)
+    is_bare = at > 0 and rng.below(4) > 0
+    if is_bare and first <= end { goes_forward = false }
+
+    if at > 0 {
+      written.add(pick(edit rng, [",", ", ", ";", "; ", " (1990), "]))
+    }
+
+    written.add(if is_bare { pick(edit rng, ["", "", "00"]) } else { caption })
+    written.add(if first == last { "{first}" } else { "{first}{pick(edit rng, ["-", "/"])}{last}" })
+    in_full.push("{caption}{first}-{last}")
+    end = last
+  }
+
+  (written, in_full.join(", "), goes_forward)
+}
+
+// Out of order, a bare number may be of another kind, or the rest of a large one.
+test "a list is read as if it had every caption, just when its bare numbers go forward" (
+  seed: u64,
+) {
+  var rng = random.new(seed)
+  published = "title,volumes,issues\nActa,,no.1-9\nActa,v.1-9,no.11-19\nActa,v.10,no.1-9\n"
+  for (form, caption) in [
+    ("#", "v."),
+    ("#", "no."),
+    ("#", "v.10:no."),
+    ("v.10, #", "v."),
+    ("v.1-10 (lacks #)", "v."),
+    ("v.10 (lacks #)", "no."),
+    ("v.9-10 (lacks #)", "10:"),
+  ] {
+    (written, in_full, goes_forward) = made_up_list(edit rng, caption)
+    plain = read_holdings(form.replace("#", in_full), published)
+    expect plain is not none
+
+    holdings = form.replace("#", written)
+    expected = if goes_forward { plain } else { none }
+    expect (holdings, read_holdings(holdings, published)) == (holdings, expected)
+  }
+}
+
+test "an issue with its year isn't taken for a long run of issues" {
+  (form, last) = (each("no.3/#", "v.1:no.3/#", "v.1:1,3/#", "no.1-3/#"), each(3..=9))
+  published = "title,volumes,issues\nActa,,no.1-120\nActa,v.1,no.1-120\n"
+  expect (read_holdings(form.replace("#", "{last}"), published) is none) == (last > 6)
+}
+
+// The ways that people cite one issue, whether or not README.md allows them.
+fn citations(volume: Int, number: Int, year: Int) -> List<Text> {
+  [
+    "v.{volume}:no.{number} ({year})",
+    "v.{volume}({year}):{number}",
+    "v.{volume}({number})",
+    "Vol. {volume} ({number})",
+    "v.{volume}({number}) ({year})",
+    "v.{volume} ({year}) ({number})",
+    "v.{volume} ({year}:{number})",
+    "v.{volume} ({year}-{number})",
+    "v.{volume} ({year}, {number})",
+    "v.{volume} ({year}/{number.zero_pad(2)})",
+    "v.{volume} ({number}/{year})",
+    "v.{volume}/{number}",
+    "v.{volume}/{number} ({year})",
+    "v.{volume}.{number}",
+    "v.{volume} {number}",
+    "v.{volume}, no.{number}",
+  ]
+}
+
+test "however one issue is cited, it's refused or read as just that issue" (seed: u64) {
+  var rng = random.new(seed)
+
+  // A weekly that numbers its issues straight through passes the numbers that look like years.
+  first = [1, 1, 80, 990, 1590, 1900 + rng.below(200), 9860][rng.below(7)]
+  published = "title,volumes,issues\nActa,v.1-120,no.{first}-{first + 25}\n"
+  (volume, number, year) = (1 + rng.below(20), first + rng.below(26), 1665 + rng.below(400))
+  just_that = read_holdings("v.{volume}:no.{number}", published)
+  expect just_that is not none
+
+  // In 2005/06, the standard way to write two years, nothing could show that no.6 was meant.
+  if number == (year + 1) % 100 { return }
+  for cited in citations(volume, number, year) {
+    expect (cited, read_holdings(cited, published) else just_that) == (cited, just_that)
+  }
+}
+
+test "a whole volume may have any year that isn't one of its issues" (seed: u64) {
+  var rng = random.new(seed)
+  (year, first) = (1665 + rng.below(400), [1, 1600, 9860][rng.below(3)])
+  published = "title,volumes,issues\nActa,v.1-9,no.{first}-{first + 25}\n"
+  whole = read_holdings("v.3", published)
+  expect whole is not none
+  next = year + 1
+  for date in ["{year}", "{year}-{next}", "{year}/{next}", "{year}/{(next % 100).zero_pad(2)}"] {
+    expect (date, read_holdings("v.3 ({date})", published)) == (date, whole)
+  }
 }
