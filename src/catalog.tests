@@ -16,8 +16,8 @@ fn listed(bad: BadRecords) -> List<Text> {
   bad.problems.map(problem => "{problem.line}: {problem.message}")
 }
 
-fn title_problems(rows: Str) -> List<Text> {
-  _ = read_titles("title,volumes,issues\n{rows}") catch e { return listed(e) }
+fn title_problems(rows: Str, headings: Str = "title,volumes,issues\n") -> List<Text> {
+  _ = read_titles(headings + rows) catch e { return listed(e) }
   []
 }
 
@@ -308,11 +308,6 @@ fn partner_copies_in(text: Str) -> List<Int> {
   read_titles(text).journals.map(journal => Int(journal.partner_copies))
 }
 
-fn partner_problems(rows: Str) -> List<Text> {
-  _ = read_titles(partners_header + rows) catch e { return listed(e) }
-  []
-}
-
 test "titles that are numbered alike each have their own partner copies" {
   copies = each(0..100)
   expect partner_copies_in("{partners_header}A,v.1,no.1,{copies}\nB,v.1,no.1,\nC,v.1,no.1,3")
@@ -336,7 +331,7 @@ test "the heading of partner copies is matched like the others" {
 test "partner copies have to be digits, from 0 to 99" {
   copies =
     each("yes", "100", "-1", "-0", "+1", "1.0", "1e1", "1_0", "1 0", "0x1", "２", "9".repeat(30))
-  expect partner_problems("A,v.1,no.1,{copies}")
+  expect title_problems("A,v.1,no.1,{copies}", partners_header)
     == ["2: partner_copies: expected a whole number from 0 to 99, or nothing"]
 }
 
@@ -350,7 +345,7 @@ test "each row is refused whose partner copies differ from those of its title's 
     B,v.1,suppl.,
     """
   advice = "so give all of its rows the same number"
-  expect partner_problems(rows) == [
+  expect title_problems(rows, partners_header) == [
     "4: A: partner_copies is 2 here but 1 on line 2, {advice}",
     "5: A: partner_copies is 2 here but 1 on line 2, {advice}",
     "7: B: partner_copies is 0 here but 2 on line 3, {advice}",
@@ -358,14 +353,14 @@ test "each row is refused whose partner copies differ from those of its title's 
 }
 
 test "a title's other faults don't hide a row whose partner copies differ" {
-  expect partner_problems("A,v.1,no.1,\nA,v.1,no.1,1") == [
+  expect title_problems("A,v.1,no.1,\nA,v.1,no.1,1", partners_header) == [
     "2: A: v.1 is in two rows",
     "3: A: partner_copies is 1 here but 0 on line 2, so give all of its rows the same number",
   ]
 }
 
 test "no row is taken for its title's first because that one can't be read" {
-  expect partner_problems("A,v.1,no.1,one\nA,v.2,no.1,2\nA,v.3,no.1,1")
+  expect title_problems("A,v.1,no.1,one\nA,v.2,no.1,2\nA,v.3,no.1,1", partners_header)
     == ["2: partner_copies: expected a whole number from 0 to 99, or nothing"]
 }
 

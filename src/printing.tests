@@ -3,6 +3,18 @@ import ./catalog
 import ./numbering { add_span }
 import ./readers { made_up_title, read_holdings }
 
+// Prints a statement of these issues, which both readers have to read back as the same ones.
+fn printed_and_read_back(published: Str, known: FullNumbering, spans: [Span]) -> Text {
+  var out = List.filled(longest_range * (known.count_parts(spans) + 1), u8(0))
+  end = put_issues(edit out, 0, known, spans)
+  printed = out[..end].utf8_lossy()
+  expect printed.count(",") + 1 == known.count_parts(spans)
+
+  expected = spans.map(span => "{span.start}..{span.end}").join(" ")
+  expect read_holdings(printed, published) == some(["Acta|a||{expected}|good|9.0|false"])
+  printed
+}
+
 test "any printed statement is accepted, and reads back as the same issues" (seed: u64) {
   var rng = random.new(seed), spans = List<Span>()
   (published, issues) = made_up_title(edit rng)
@@ -12,13 +24,7 @@ test "any printed statement is accepted, and reads back as the same issues" (see
 
   titles = catalog.read_titles(published)
   known = titles.journals[0].numbering
-  var out = List.filled(longest_range * (known.count_parts(spans) + 1), u8(0))
-  end = put_issues(edit out, 0, known, spans)
-  printed = out[..end].utf8_lossy()
-  expect printed == known.describe(spans) and printed.count(",") + 1 == known.count_parts(spans)
-
-  expected = spans.map(span => "{span.start}..{span.end}").join(" ")
-  expect read_holdings(printed, published) == some(["Acta|a||{expected}|good|9.0|false"])
+  expect printed_and_read_back(published, known, spans) == known.describe(spans)
 }
 
 // An ordinary issue has its position among those.
@@ -87,13 +93,6 @@ test "so is one with extras, which come last and in order" (seed: u64) {
     }
 
     if held.is_empty() { continue }
-    var out = List.filled(longest_range * (known.count_parts(spans) + 1), u8(0))
-    end = put_issues(edit out, 0, known, spans)
-    printed = out[..end].utf8_lossy()
-    expect printed == plain_statement(known.ordinary, held)
-    expect printed.count(",") + 1 == known.count_parts(spans)
-
-    expected = spans.map(span => "{span.start}..{span.end}").join(" ")
-    expect read_holdings(printed, published) == some(["Acta|a||{expected}|good|9.0|false"])
+    expect printed_and_read_back(published, known, spans) == plain_statement(known.ordinary, held)
   }
 }
