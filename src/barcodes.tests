@@ -27,13 +27,13 @@ test "a simple barcode is printed as it is, whichever bytes are in it" {
   }
 }
 
-test "and whichever two it starts with" {
+test "a simple barcode is printed as it is, whichever two bytes it starts with" {
   for first in u8('0')..=u8('z') {
     for second in u8(' ')..=u8('z') { expect_safe_if_simple("{Char(first)}{Char(second)}7") }
   }
 }
 
-test "and however they're put together" {
+test "a simple barcode is printed as it is, however its kinds of byte are put together" {
   set_time_limit(120s)
   kinds = "a1 -./:_".chars.map(kind => "{kind}")
   for code in 0..1 << 12 {

@@ -57,13 +57,13 @@ test "a copy that's listed twice isn't counted twice" {
     == ["3: barcode: B1 is already on line 2"]
 }
 
-test "nor is one whose barcode only differs in what can't be seen" {
+test "a barcode is repeated if it only differs in what can't be seen" {
   again = each("\u{feff}b 1", "b 1\u{200b}", "b\u{a0}1", "b \u{1}1", "b \u{fffd}1", "\u{200e} b 1")
   expect volume_problems(header + "b 1,Acta,v.1,good,9,\n{again},Acta,v.1,good,9,\n")
     == ["3: barcode: {again} is already on line 2"]
 }
 
-test "nor is one that was both typed from its label and scanned" {
+test "a copy that was both typed from its label and scanned isn't counted twice" {
   again = each("39015012", "3  9015 012", "3\t9015\t012")
   expect volume_problems(header + "3 9015 012,Acta,v.1,good,9,\n{again},Acta,v.1,good,9,\n")
     == ["3: barcode: {again} is already on line 2"]

@@ -7,7 +7,7 @@ test "a cell of several lines is a ditto mark if it begins with the separator or
   expect first_mark("\"a\",\"{cell}{each("\",b\n", "")}", ',') == 4
 }
 
-test "no other cell is" {
+test "a cell on one line, or one that begins with other text, isn't a ditto mark" {
   cell = each("", " ", ",a", "a,\nb", ";a\nb", " é\n", "\"\"\n", "a\"\",\n")
   expect first_mark("a,\"{cell}\",\n\"b\"\n", ',') is none
 }
@@ -71,7 +71,7 @@ test "a typed file has a volume for each row, or is refused at its first ditto m
   }
 }
 
-test "and a typed titles file has a title for each row, or is refused there" (seed: u64) {
+test "a typed titles file has a title for each row, or is refused at its first mark" (seed: u64) {
   var rng = random.new(seed)
   for _ in 0..10 {
     var rows: List<List<Text>> = [["title", "volumes", "issues"]]

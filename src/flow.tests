@@ -24,7 +24,7 @@ fn shelf_of(volumes: [Sample], needs: [u32], set: Int) -> (Int, Int)? {
   if left.all(need => need <= 0) { (width, wear) } else { none }
 }
 
-test "it meets every need, and no set of volumes without gaps is better" (seed: u64) {
+test "the flow meets every need, and no set of volumes without gaps is better" (seed: u64) {
   var rng = random.new(seed)
   volumes = random_volumes(seed, 8, 7, 4).map(volume => {
     Sample { ..volume, issues: volume.issues.first_items(if rng.below(4) == 0 { 3 } else { 1 }) }

@@ -42,7 +42,7 @@ test "masks, overlaps and containment match a plain expansion" (seed: u64, count
   expect_plain_answers(if seed % 2 == 0 { volumes } else { volumes.reversed() })
 }
 
-test "runs that start and end at the edges of words" {
+test "masks match a plain expansion for runs that start and end at the edges of words" {
   edges = [0, 1, 31, 32, 33, 63, 64, 65, 128]
   var volumes: List<Sample> = [bound([(0, 1), (31, 32), (4095, 4097)])]
   for at, start in edges {

@@ -42,7 +42,7 @@ test "an issue that was never published is refused" {
   expect expanded(text) fails NumberingError.not_published(_)
 }
 
-test "so is a range that passes over a skipped volume" {
+test "a range that passes over a skipped volume is refused" {
   text = each("v.4-6", "v.4/6", "no.3-v.6:no.3", "v.1, v.4:no.2-v.6", "v.3/4-6")
   expect expanded(text) fails NumberingError.skipped(5)
 }

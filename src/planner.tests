@@ -91,11 +91,11 @@ test "a plan is allowed, and no other volume could go" (seed: u64, copies: FewCo
   expect_allowed_with_no_spare(random_volumes(seed, 30, 50, 8), copies)
 }
 
-test "the same holds when there are more choices than the search can follow" {
+test "a plan is allowed and has no spare, with more choices than the search can follow" {
   expect_allowed_with_no_spare(random_volumes(u64(each(0..8)), 200, 90, 12), each(2, 4))
 }
 
-test "and when the masks are short, with a few copies required or many" {
+test "a crowded plan from short masks is allowed and has no spare, for few copies or many" {
   volumes = random_volumes(u64(each(0..6)), 200, 60, 6)
   expect ShortMasks.of(volumes_of(volumes)) is not none
   expect_allowed_with_no_spare(volumes, each(1..6))

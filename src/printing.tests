@@ -74,7 +74,7 @@ fn plain_statement(ordinary: Numbering, held: [Item]) -> Text {
   ([ordinary.describe(issues)] + extras).filter(part => not part.is_empty()).join(", ")
 }
 
-test "so is one with extras, which come last and in order" (seed: u64) {
+test "a printed statement has its extras last and in order, and reads back the same" (seed: u64) {
   var rng = random.new(seed)
   (ordinary_rows, issues) = made_up_title(edit rng)
   (extra_rows, items) = made_up_extras(edit rng, issues)

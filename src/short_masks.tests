@@ -28,7 +28,7 @@ test "masks and overlaps match a plain expansion" (seed: u64, count: VolumeCount
   expect_plain_answers(random_volumes(seed, count, [2, 100][Int(seed % 2)], 6))
 }
 
-test "volumes that stretch over all 32 issues, up to the last that can be numbered" {
+test "a short mask may stretch over all 32 issues, up to the last that can be numbered" {
   base = each(0, Int(u32.max_value()) - 65)
   expect_plain_answers([0, 1, 31, 32, 33].flat_map(offset => {
     start = base + offset

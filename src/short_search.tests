@@ -71,15 +71,15 @@ fn bound_runs(seed: u64, branches: Int, issues: Int, prices: Int) -> List<Sample
   samples.sorted_by(each => each.issues[0].start)
 }
 
-test "it keeps what the other search keeps, of scattered volumes" (seed: u64) {
+test "the short search keeps what the general one does, of scattered volumes" (seed: u64) {
   _ = expect_same_cover(random_volumes(seed, 30, [5, 40, 300][Int(seed % 3)], 6), 1 + Int(seed % 4))
 }
 
-test "it keeps what the other search keeps, of runs with many ties" (seed: u64) {
+test "the short search keeps what the general one does, of runs with many ties" (seed: u64) {
   _ = expect_same_cover(bound_runs(seed, 7, 50, 1 + Int(seed % 3)), 1 + Int(seed % 4))
 }
 
-test "it drops the same choices when there are too many" {
+test "both searches drop the same choices when there are too many" {
   seed = u64(each(0..6))
   expect expect_same_cover(bound_runs(seed, 40, 60, [1, 2, 9][Int(seed % 3)]), each(3, 4))
 }
@@ -92,6 +92,6 @@ test "costs may add up to more than 32 bits" {
   _ = expect_same_cover(widened(bound_runs(u64(each(0..4)), 6, 300, 3), 501), each(1, 2))
 }
 
-test "it gives up on costs that are too far apart for 32 bits" {
+test "the short search gives up on costs that are too far apart for 32 bits" {
   expect both_covers<1>(widened(bound_runs(1, 4, 50, 3), 100_000)).0 is none
 }

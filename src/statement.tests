@@ -12,7 +12,7 @@ fn reading(statement: Str) -> Text {
 
 fn ends_of(range: Range) -> Text { "{range.first.text()}..{range.last.text()}" }
 
-test "volumes, issues and ranges" {
+test "volumes, issues and ranges are read with both of their ends" {
   expect reading("v.3") == "v.3..v.3"
   expect reading("v.3-5") == "v.3..v.5"
   expect reading("v.3:no.2") == "v.3:no.2..v.3:no.2"
@@ -46,7 +46,7 @@ test "a bare number has to start after the end of the item before it" {
   expect reading(statement).first_bytes(start.size) == start
 }
 
-test "one with a caption or a colon may start anywhere" {
+test "an item with a caption or a colon may start before the end of the one before it" {
   expect reading("v.5, v.3, 4") == "v.5..v.5 v.3..v.3 v.4..v.4"
   expect reading("no.4, no.4") == "no.4..no.4 no.4..no.4"
   expect reading("v.5:1-4, {each("3", "3 (1990)")}:5-6") == "v.5:no.1..v.5:no.4 v.3:no.5..v.3:no.6"
@@ -83,7 +83,7 @@ test "the date of several whole volumes may end in a two-digit year" {
   expect reading("{each("v.3-5", "v.3-v.5", "v.3/5", "v.3 (1990)-5")} ({date})") == "v.3..v.5"
 }
 
-test "no other volume's date may, and it has no other short year" {
+test "a short year is refused anywhere but at the end of several whole volumes' date" {
   statement = each(
     "v.3 (1990-92)",
     "v.3-3 (1990-92)",
@@ -113,7 +113,7 @@ test "a note says what the range just before it lacks" {
     == "v.1..v.1 v.3:no.1..v.3:no.6 less v.3:no.2..v.3:no.2 v.3:no.9..v.3:no.9"
 }
 
-test "the note has to name volumes if the range has several" {
+test "a note of what's lacking has to name volumes if the range has several" {
   range = each("v.3-4", "v.3/4", "v.3:no.7-v.4:no.1", "no.1-v.1")
   expect reading("{range} (lacks no.2)").starts_with("say which volume lacks it")
 }
@@ -211,7 +211,7 @@ test "what could be read as more than is held is refused" {
   expect reading("v.1-3:no.1-6") == `expected a comma or the end at "-6"`
 }
 
-test "other mistakes are refused" {
+test "a statement that's malformed, backwards or too large is refused" {
   expect reading("") == "expected v. or no. at the end"
   expect reading("3") == `expected v. or no. at "3"`
   expect reading("v.3 + maps") == `expected suppl. or index at "maps"`

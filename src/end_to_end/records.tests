@@ -95,7 +95,8 @@ test "a mark to keep under another heading isn't ignored" with scenarios {
   expect_refused(botany, volumes, message)
 }
 
-test "records that only resemble the refused ones are read" with scenarios {
+test "notes, headings, slashes and zeros that only resemble the refused ones are read"
+    with scenarios {
   volumes = """
     barcode,title,holdings,condition,width_mm,keep,keep_reason
     A012,Botany,v.1,good,40,yes,"index bound in,
@@ -116,7 +117,8 @@ test "records that only resemble the refused ones are read" with scenarios {
   expect run_on(botany, volumes, "plan --copies 1 --csv") == CommandResult { stdout: expected }
 }
 
-test "so are statements and barcodes that only resemble the refused ones" with scenarios {
+test "indexes, bare numbers and decimal barcodes that only resemble the refused ones are read"
+    with scenarios {
   mark = `""""`
   volumes = """
     barcode,title,holdings,condition,width_mm,note
