@@ -1,6 +1,7 @@
 import random
-import ./catalog
-import ./readers { header, pick, read_in_pieces, read_plainly, titles_file }
+import ./readers { header, pick, read_in_pieces, read_plainly, sample_titles }
+import ./titles_file { read_titles }
+import ./volumes_file { read_volumes }
 
 test "a cell of several lines is a ditto mark if it begins with the separator or a line break" {
   cell = each(",a\nb", "\n", "\r\na", ",a\rb", "  ,\n", "\t\u{a0}\n", ",\"\"\n")
@@ -56,7 +57,7 @@ fn typed(edit rng: random.Rng, rows: [List<Text>], is_marked: [Bool]) -> (Text, 
 
 test "a typed file has a volume for each row, or is refused at its first ditto mark" (seed: u64) {
   var rng = random.new(seed)
-  titles = catalog.read_titles(titles_file)
+  titles = read_titles(sample_titles)
   for _ in 0..10 {
     var rows: List<List<Text>> = [["barcode", "title", "holdings", "condition", "width_mm"]]
     for number in 0..=rng.below(6) { rows.push(["b{number}", "Acta", "v.1", "good", "9"]) }
@@ -65,7 +66,7 @@ test "a typed file has a volume for each row, or is refused at its first ditto m
     count = if first_mark is none { some(rows.size - 1) } else { none }
     expect (text, read_plainly(text)?.size) == (text, count)
     expect (text, read_in_pieces(text, 20 + rng.below(200))?.size) == (text, count)
-    _ = catalog.read_volumes(text, titles) catch e {
+    _ = read_volumes(text, titles) catch e {
       expect (text, some(e.problems[0].line)) == (text, first_mark)
     }
   }
@@ -78,7 +79,7 @@ test "a typed titles file has a title for each row, or is refused at its first m
     for number in 0..=rng.below(6) { rows.push(["T{number}", "v.1", "no.1-4"]) }
     (text, first_mark) = typed(edit rng, rows, rows.map(_ => rng.below(4) == 0))
 
-    titles = catalog.read_titles(text) catch e {
+    titles = read_titles(text) catch e {
       expect (text, some(e.problems[0].line)) == (text, first_mark)
       continue
     }
@@ -125,7 +126,7 @@ test "no title, barcode or branch is only quotation marks, though any other cell
 
   for row in ["{cell},", "Acta,{cell}"] {
     text = "title,note,volumes,issues\n{row},v.1,no.1\n"
-    count = catalog.read_titles(text).journals.size catch _ { 0 }
+    count = read_titles(text).journals.size catch _ { 0 }
     expect (text, count) == (text, Int(has_more or row.ends_with(cell)))
   }
 }

@@ -3,13 +3,15 @@ import cli
 import cores
 import io
 import system
-import ./catalog { BadRecords, Titles }
 import ./depot { Depot, Piece }
 import ./pieces
 import ./plan { Decisions }
 import ./planner
+import ./records { BadRecords, Problem }
 import ./report
+import ./titles_file { Titles, read_titles }
 import ./volume { Copies, Grade, Policy, Title }
+import ./volumes_file { read_volumes }
 
 // Finds the bound journal volumes that a depot can withdraw.
 data Options { command: Command }
@@ -28,7 +30,7 @@ Options is cli.Cli { command as "COMMAND" }
 PlanOptions is cli.Cli { copies as "-c --copies N", sound as "--sound" }
 
 type Failure =
-  | bad_records(file: Text, problems: List<catalog.Problem>)
+  | bad_records(file: Text, problems: List<Problem>)
   | read_failed(io.Error)
   | write_failed(io.Error)
   | mended(titles: List<Text>)
@@ -43,9 +45,9 @@ fn read_file<T: Owned>(file: cli.File, parse: fn(Str) -> T fails BadRecords | io
 }
 
 fn load(titles_file: cli.File, volumes_file: cli.File) -> Depot {
-  titles = read_file(titles_file, text => catalog.read_titles(text))
+  titles = read_file(titles_file, text => read_titles(text))
   volumes = read_in_place(volumes_file.path(), titles) else read_file(volumes_file, text => {
-    pieces.read_all(:memory(text.bytes), text.size, titles) else catalog.read_volumes(text, titles)
+    pieces.read_all(:memory(text.bytes), text.size, titles) else read_volumes(text, titles)
   })
 
   Depot(take titles.journals, volumes)

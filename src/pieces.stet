@@ -1,16 +1,18 @@
 // Reads the volumes file in pieces, on all cores, without holding all of it.
 //
 // This only succeeds with a file that has nothing wrong with it. At the first doubt it gives up,
-// and leaves it to catalog's reader to say what's wrong and on which lines.
+// and leaves it to the module volumes_file to say what's wrong and on which lines.
 import cores
 import csv
 import io
 import ./barcodes { Hashes }
-import ./catalog { Columns, Titles, volume_headings }
 import ./cells { buffer_size, largest_block }
 import ./depot { Piece, listed_in }
 import ./ditto
+import ./records
 import ./rows { RowReader, TitleIndex, fingerprints }
+import ./titles_file { Titles }
+import ./volumes_file { Columns, volume_headings }
 
 pub type Source = file(read io.File) | memory([u8])
 
@@ -89,11 +91,11 @@ fn read_layout(source: Source) -> Layout? {
   header_size = 1 + try buffer[..count].find('\n')
   header = try buffer[..header_size].utf8()
 
-  separator = catalog.separator_of(header, volume_headings)
+  separator = records.separator_of(header, volume_headings)
   if ditto.first_mark(header, separator) is not none { return none }
 
   var reader = csv.reader(header, separator)
-  names = catalog.read_header(edit reader, volume_headings) catch _ { return none }
+  names = records.read_header(edit reader, volume_headings) catch _ { return none }
   Layout { separator, columns: try Columns.of(names), column_count: names.size, header_size }
 }
 

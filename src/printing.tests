@@ -1,7 +1,7 @@
 import random
-import ./catalog
 import ./numbering { add_span }
 import ./readers { made_up_title, read_holdings }
+import ./titles_file { read_titles }
 
 // Prints a statement of these issues, which both readers have to read back as the same ones.
 fn printed_and_read_back(published: Str, known: FullNumbering, spans: [Span]) -> Text {
@@ -22,7 +22,7 @@ test "any printed statement is accepted, and reads back as the same issues" (see
     if at == 0 or rng.below(5) > 0 { add_span(edit spans, Span { start: at, end: at + 1 }) }
   }
 
-  titles = catalog.read_titles(published)
+  titles = read_titles(published)
   known = titles.journals[0].numbering
   expect printed_and_read_back(published, known, spans) == known.describe(spans)
 }
@@ -79,7 +79,7 @@ test "a printed statement has its extras last and in order, and reads back the s
   (ordinary_rows, issues) = made_up_title(edit rng)
   (extra_rows, items) = made_up_extras(edit rng, issues)
   published = ordinary_rows + extra_rows
-  titles = catalog.read_titles(published)
+  titles = read_titles(published)
   known = titles.journals[0].numbering
   expect known.issue_count == items.size
 

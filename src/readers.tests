@@ -1,12 +1,13 @@
 // Helpers for the tests that put a file through both the general reader and the fast one.
 import random
-import ./catalog
 import ./depot { Depot }
 import ./pieces { Sizes }
 import ./samples { contents }
 import ./statement { Point, no_volume }
+import ./titles_file { read_titles }
+import ./volumes_file { read_volumes }
 
-pub const titles_file = """
+pub const sample_titles = """
   title,volumes,issues
   Acta,v.1-9,no.1-12
   "Leaflets, New Series",,no.1-500
@@ -20,9 +21,9 @@ pub const header = "barcode,title,holdings,condition,width_mm\n"
 pub fn pick(edit rng: random.Rng, choices: [Text]) -> Text { choices[rng.below(choices.size)] }
 
 // Returns a line for each volume that the general reader finds, or none if it refuses the file.
-pub fn read_plainly(text: [u8], published: Str = titles_file) -> List<Text>? {
-  titles = catalog.read_titles(published)
-  found = catalog.read_volumes(try text.utf8(), titles) catch _ { return none }
+pub fn read_plainly(text: [u8], published: Str = sample_titles) -> List<Text>? {
+  titles = read_titles(published)
+  found = read_volumes(try text.utf8(), titles) catch _ { return none }
   contents(Depot(titles.journals, found))
 }
 
@@ -31,9 +32,9 @@ pub fn read_in_pieces(
   text: [u8],
   piece: Size = 64,
   block: Size = 400,
-  published: Str = titles_file,
+  published: Str = sample_titles,
 ) -> List<Text>? {
-  titles = catalog.read_titles(published)
+  titles = read_titles(published)
   found = try pieces.read_all(:memory(text), text.size, titles, Sizes { piece, block })
   contents(Depot(titles.journals, found))
 }

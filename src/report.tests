@@ -3,14 +3,15 @@
 import csv
 import printf
 import random
-import ./catalog
 import ./issue_masks { IssueMasks }
 import ./numbering { Span, count_issues }
 import ./overlap { Overlap, relation_of }
 import ./planner
 import ./samples { random_volumes, title_of, volumes_of }
 import ./stock
+import ./titles_file { read_titles }
 import ./volume { Grade, Millimeters, Title, Volume }
+import ./volumes_file { read_volumes }
 
 fn safe(text: [u8]) -> Text { printf.replace_control_chars(text.utf8_lossy()) }
 
@@ -150,8 +151,8 @@ fn made_up_depot(seed: u64) -> Depot {
     }
   }
 
-  known = catalog.read_titles(titles.take_text())
-  Depot(known.journals, catalog.read_volumes(volumes.take_text(), known))
+  known = read_titles(titles.take_text())
+  Depot(known.journals, read_volumes(volumes.take_text(), known))
 }
 
 test "the report and the withdrawal list are what plain code prints" (seed: u64) {
@@ -186,11 +187,11 @@ test "the report and the withdrawal list are what plain code prints" (seed: u64)
 test "there's room for a statement that breaks many times, and it's one cell of the CSV" {
   numbers = List.filled_by(2500, at => 1_000_000_000 + 2 * at)
   rows = numbers.map(number => "Acta,v.{number},no.1\nAnnals,v.{number},no.1\n").join("")
-  known = catalog.read_titles("title,volumes,issues\n{rows}")
+  known = read_titles("title,volumes,issues\n{rows}")
   all = numbers.map(number => "v.{number}").join(", ")
   volumes = "barcode,title,holdings,condition,width_mm\n"
     + "a,Acta,\"{all}\",good,9\nb,Acta,\"{all}\",poor,9\n"
-  depot = Depot(known.journals, catalog.read_volumes(volumes, known))
+  depot = Depot(known.journals, read_volumes(volumes, known))
 
   var report = Output(), list = Output(), labels = Phrases()
   policy = Policy { copies: 1 }

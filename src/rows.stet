@@ -1,19 +1,21 @@
 // Reads the rows of the volumes file, once their cells have been found.
 //
 // A row that's written in the usual way is read from its bytes, with nothing allocated. Any other
-// goes to the module catalog, which has all the rules.
+// goes to the module volumes_file, which has all the rules.
 part proofs/rows
 
 import unicode
 import ./barcodes
-import ./catalog { Columns, Titles }
 import ./cells { buffer_size }
 import ./depot { Facts, Packer }
 import ./ditto
 import ./name_cache { NameCache }
 import ./numbering { Span }
+import ./records
+import ./titles_file { Titles }
 import ./usual_statement
 import ./volume { Grade, Millimeters, Volume }
+import ./volumes_file { Columns }
 import ./words { first_bytes, is_numeral, read_digits, small_letters, word_of }
 
 // Finds a title that's spelled just as it is in the titles file.
@@ -145,8 +147,8 @@ inline fn is_line_end(byte: u8) -> Bool { (byte == '\n') | (byte == '\r') }
 
 fn RowReader.read_any_row(edit self, text: [u8], ends: [u16]) -> Bool {
   row = List.filled_by(ends.size - 1, column => cells.unquoted(written_in(text, ends, column)))
-  if catalog.is_blank(row) { return true }
-  @hashes.push(catalog.add_volume(edit @packer, row, @columns, @index.titles) catch _ {
+  if records.is_blank(row) { return true }
+  @hashes.push(volumes_file.add_volume(edit @packer, row, @columns, @index.titles) catch _ {
     return false
   })
 

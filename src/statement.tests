@@ -1,6 +1,7 @@
 import random
-import ./catalog
 import ./readers { header, made_up_title, pick, read_holdings, read_in_pieces, read_plainly }
+import ./titles_file { read_titles }
+import ./volumes_file { read_volumes }
 
 // Writes out both ends of each range, or else the reason for refusing the statement.
 fn reading(statement: Str) -> Text {
@@ -268,7 +269,7 @@ test "a range is refused just when it could hold a volume that was forgotten" (s
     if forgotten is some(volume) {
       text = "{header}a,Acta,{holdings},good,9\n"
       expect found is none
-      _ = catalog.read_volumes(text, catalog.read_titles(published)) catch e {
+      _ = read_volumes(text, read_titles(published)) catch e {
         expect e.problems[0].message.contains("passes over v.{volume},")
       }
     } else {
