@@ -89,14 +89,15 @@ fn read_layout(source: Source) -> Layout? {
   var buffer = List.filled(largest_block, u8(0))
   count = source.read_at(0, edit buffer)
   header_size = 1 + try buffer[..count].find('\n')
-  header = try buffer[..header_size].utf8()
+  line = try buffer[..header_size].utf8()
 
-  separator = records.separator_of(header, volume_headings)
-  if ditto.first_mark(header, separator) is not none { return none }
+  separator = records.separator_of(line, volume_headings)
+  if ditto.first_mark(line, separator) is not none { return none }
 
-  var reader = csv.reader(header, separator)
-  names = records.read_header(edit reader, volume_headings) catch _ { return none }
-  Layout { separator, columns: try Columns.of(names), column_count: names.size, header_size }
+  var reader = csv.reader(line, separator)
+  header = records.read_header(edit reader, volume_headings) catch _ { return none }
+  columns = Columns.of(header) catch _ { return none }
+  Layout { separator, columns, column_count: header.column_count(), header_size }
 }
 
 // Returns where the first line starts that's at `from` or after it, if that's nearby.

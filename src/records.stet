@@ -13,46 +13,37 @@ pub data BadRow { message: Text }
 // The columns that a file must have, and those that it may. Any others are ignored.
 pub data Headings { required: List<Text>, optional: List<Text> = [] }
 
-// Reads the first row that isn't blank, and returns the keys of its names.
-pub fn read_header(edit reader: csv.Reader, headings: Headings) -> List<Text> {
-  names = read_names(edit reader, headings)
-  if headings.optional.has("keep") and not names.has("keep") {
-    similar = reader.row.filter(name => looks_like_keep(name)).map(name => unicode.trim(name))
-    if not similar.is_empty() {
-      fail BadRow {
-        message: "marks under {similar.join(" or ")} would be ignored, so name that column keep, "
-          + "or add a keep column if it means something else",
-      }
-    }
-  }
+// A header that has every required heading, and none twice that isn't ignored.
+pub type Header { pub readonly written: List<Text>, keys: List<Text> }
 
-  names
+pub fn Header.column_count(self) -> Size { @keys.size }
+
+pub fn Header.optional_column(self, heading: Str) -> Size? { @keys.find(heading) }
+
+pub fn Header.required_column(self, heading: Str) -> Size {
+  @keys.find(heading) else panic("the header was checked")
 }
 
-fn looks_like_keep(heading: Str) -> Bool {
-  key = spelling.key(heading)
-  key.contains("keep") or key.contains("retain")
-}
-
-// The part of `read_header` that a wrong separator would fail.
-fn read_names(edit reader: csv.Reader, headings: Headings) -> List<Text> {
-  var names = List<Text>()
-  while names.is_empty() and reader.next() {
-    if not is_blank(reader.row) { names = reader.row.map(name => spelling.key(name)) }
+// Reads the first row that isn't blank.
+pub fn read_header(edit reader: csv.Reader, headings: Headings) -> Header {
+  var written = List<Text>()
+  while written.is_empty() and reader.next() {
+    if not is_blank(reader.row) { written = reader.row }
   }
 
-  missing = headings.required.filter(heading => not names.has(heading))
+  keys = written.map(heading => spelling.key(heading))
+  missing = headings.required.filter(heading => not keys.has(heading))
   if not missing.is_empty() {
     fail BadRow { message: "the header lacks {missing.join(", ")}" }
   }
 
   for heading in headings.required + headings.optional {
-    if names.count(name => name == heading) > 1 {
+    if keys.count(key => key == heading) > 1 {
       fail BadRow { message: "two columns are named {heading}" }
     }
   }
 
-  names
+  Header { written, keys }
 }
 
 const separators: List<csv.Separator> = [',', ';', '\t', '|']
@@ -61,7 +52,7 @@ const separators: List<csv.Separator> = [',', ';', '\t', '|']
 pub fn separator_of(text: Str, headings: Headings) -> csv.Separator {
   for separator in separators {
     var reader = csv.reader(text, separator)
-    _ = read_names(edit reader, headings) catch _ { continue }
+    _ = read_header(edit reader, headings) catch _ { continue }
     return separator
   }
 
@@ -78,7 +69,13 @@ const ditto_message = "this quote looks like a ditto mark, so write out what eac
 
 // Handles each row that isn't blank, and then fails if any was bad. After a bad header or a
 // misplaced quote there's no telling the cells apart, so it stops there.
-pub fn each_row(text: Str, headings: Headings, handle: fn(Row) fails BadRow) {
+// `handle` gets the row's line, its cells, and the columns that `find_columns` found in the header.
+pub fn each_row<C: Plain>(
+  text: Str,
+  headings: Headings,
+  find_columns: fn(Header) -> C fails BadRow,
+  handle: fn(Size, [Text], C) fails BadRow,
+) {
   separator = separator_of(text, headings)
 
   // The text is cut after a ditto mark, so that the reader finds it unclosed and gives its line.
@@ -86,10 +83,14 @@ pub fn each_row(text: Str, headings: Headings, handle: fn(Row) fails BadRow) {
   readable = if mark is some(at) { text[..at + 1] } else { text }
   var reader = csv.reader(readable, separator), problems = List<Problem>()
   {
-    names = read_header(edit reader, headings)
+    header = read_header(edit reader, headings)
+    columns = find_columns(header)
     while reader.next() {
       if is_blank(reader.row) { continue }
-      handle(Row.of(reader, names)) catch e {
+      {
+        check_cell_count(reader.row, header)
+        handle(reader.line, reader.row, columns)
+      } catch e {
         problems.push(Problem { line: reader.line, message: e.message })
       }
     }
@@ -107,23 +108,12 @@ pub fn each_row(text: Str, headings: Headings, handle: fn(Row) fails BadRow) {
   if not problems.is_empty() { fail BadRecords { problems } }
 }
 
-pub data Row { line: Size, names: [Text], cells: [Text] } where cells.size == names.size
-
-fn Row.of(reader: csv.Reader, names: [Text]) -> Row {
-  from reader, names
-
-  if reader.row.size != names.size {
+fn check_cell_count(row: [Text], header: Header) {
+  if row.size != header.column_count() {
     fail BadRow { message: "a row has a different number of cells than the header" }
   }
-
-  Row { line: reader.line, names, cells: reader.row }
 }
 
-pub fn cell(row: Row, column: Str) -> Str {
-  from row
-
-  trimmed(row.cells, row.names.find(column) else panic("the header was checked"))
-}
-
-// An optional column that the file lacks reads as empty.
-pub fn trimmed(row: [Text], column: Size?) -> Str { unicode.trim(row[column else return ""]) }
+// Returns a cell without the spaces around it. An optional column that the file lacks reads as
+// empty.
+pub fn cell(row: [Text], column: Size?) -> Str { unicode.trim(row[column else return ""]) }

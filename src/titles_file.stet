@@ -3,13 +3,25 @@ import unicode
 import ./cell_checks { filled, read_partner_copies, read_statement, written_out }
 import ./full_numbering { Builder, ExtraError, FullNumbering }
 import ./numbering { Numbering, Pattern }
-import ./records { BadRecords, BadRow, Headings, Problem, Row, cell, each_row, trimmed }
+import ./records { BadRecords, BadRow, Header, Headings, Problem, cell, each_row }
 import ./statement { Extra, Range, Series, no_volume }
 import ./volume { Journal, PartnerCopies }
 
 const title_headings = Headings {
   required: ["title", "volumes", "issues"],
   optional: ["partner_copies"],
+}
+
+// Where the titles file has each of its columns.
+type Columns { title: Size, volumes: Size, issues: Size, partner_copies: Size? }
+
+fn Columns.of(header: Header) -> Columns {
+  Columns {
+    title: header.required_column("title"),
+    volumes: header.required_column("volumes"),
+    issues: header.required_column("issues"),
+    partner_copies: header.optional_column("partner_copies"),
+  }
 }
 
 // What one row of the titles file says was published.
@@ -34,28 +46,26 @@ pub fn Titles.find(self, name: Str) -> Size? { @positions.get(unicode.name_key(n
 pub fn read_titles(text: Str) -> Titles {
   // Many titles are numbered alike, so each pair of cells is only read once.
   var listings = Map<Text, Listing>(), known = Map<(Text, Text), Published>()
-  each_row(text, title_headings, row => {
-    name = filled(written_out(cell(row, "title"), "title"), "title")
-    cells: (Text, Text) = (cell(row, "volumes"), cell(row, "issues"))
-    published = known.get_or_insert_by(cells, () => read_published(row))
-    partner_copies = read_partner_copies(trimmed(row.cells, row.names.find("partner_copies")))
-      else fail BadRow {
-        message: "partner_copies: expected a whole number from 0 to 99, or nothing",
-      }
+  each_row(text, title_headings, Columns.of, (line, row, columns) => {
+    name = filled(written_out(cell(row, columns.title), "title"), "title")
+    (volumes, issues) = (cell(row, columns.volumes), cell(row, columns.issues))
+    cells: (Text, Text) = (volumes, issues)
+    published = known.get_or_insert_by(cells, () => read_published(volumes, issues))
+    partner_copies = read_partner_copies(cell(row, columns.partner_copies)) else fail BadRow {
+      message: "partner_copies: expected a whole number from 0 to 99, or nothing",
+    }
 
     edit listing = listings.get_or_insert(unicode.name_key(name), Listing {
       name,
-      first_line: row.line,
+      first_line: line,
       partner_copies,
     })
 
-    if partner_copies != listing.partner_copies {
-      listing.differing.push((row.line, partner_copies))
-    }
+    if partner_copies != listing.partner_copies { listing.differing.push((line, partner_copies)) }
 
     match published {
       :issues(pattern) => listing.patterns.push(pattern)
-      :extras(extra) => listing.extras.push((row.line, extra))
+      :extras(extra) => listing.extras.push((line, extra))
     }
   })
 
@@ -113,16 +123,14 @@ fn Listing.problem(self, line: Int, message: Str) -> Problem {
   Problem { line, message: "{@name}: {message}" }
 }
 
-fn read_published(row: Row) -> Published {
-  (first_volume, last_volume) = if cell(row, "volumes").is_empty() {
+fn read_published(volumes: Str, issues: Str) -> Published {
+  (first_volume, last_volume) = if volumes.is_empty() {
     (no_volume, no_volume)
   } else {
-    read_volume_range(row)
+    read_volume_range(volumes)
   }
 
-  extra = statement.parse_extra(cell(row, "issues")) catch e {
-    fail BadRow { message: "issues: {e.message}" }
-  }
+  extra = statement.parse_extra(issues) catch e { fail BadRow { message: "issues: {e.message}" } }
 
   if extra is some((kind, numbers)) {
     if first_volume == no_volume {
@@ -135,7 +143,7 @@ fn read_published(row: Row) -> Published {
     return :extras(Extra { series, numbers })
   }
 
-  if only_range(row, "issues") is some(range)
+  if only_range(issues, "issues") is some(range)
       and range.last.volume == no_volume
       and range.first.issue is some(first_issue)
       and range.last.issue is some(last_issue) {
@@ -145,8 +153,8 @@ fn read_published(row: Row) -> Published {
   fail BadRow { message: "issues: expected one range, such as no.1-12" }
 }
 
-fn read_volume_range(row: Row) -> (Int, Int) {
-  if only_range(row, "volumes") is some(range)
+fn read_volume_range(volumes: Str) -> (Int, Int) {
+  if only_range(volumes, "volumes") is some(range)
       and range.first.issue is none
       and range.last.issue is none {
     return (range.first.volume, range.last.volume)
@@ -156,8 +164,8 @@ fn read_volume_range(row: Row) -> (Int, Int) {
 }
 
 // Returns none if the cell has anything besides one range.
-fn only_range(row: Row, column: Str) -> Range? {
-  stated = read_statement(cell(row, column), column)
+fn only_range(text: Str, column: Str) -> Range? {
+  stated = read_statement(text, column)
   if stated.parts is [part] and part.lacks.is_empty() and stated.extras.is_empty() {
     part.range
   } else {

@@ -1,10 +1,12 @@
 // The general reader of the volumes file, which has a row for each bound volume.
+import unicode
 import ./barcodes
 import ./cell_checks { checked_barcode, filled, read_statement, read_width, written_out }
 import ./depot { Packer, Piece }
 import ./full_numbering { ExtraError }
 import ./numbering
-import ./records { BadRow, Headings, cell, each_row, trimmed }
+import ./records { BadRow, Header, Headings, cell, each_row }
+import ./spelling
 import ./titles_file { Titles }
 import ./volume { Grade, Volume }
 
@@ -24,16 +26,35 @@ pub data Columns {
   keep: Size?,
 }
 
-pub fn Columns.of(names: [Text]) -> Columns? {
+pub fn Columns.of(header: Header) -> Columns {
+  keep = header.optional_column("keep")
+  if keep is none { check_nothing_like_keep(header.written) }
+
   Columns {
-    barcode: try names.find("barcode"),
-    title: try names.find("title"),
-    holdings: try names.find("holdings"),
-    condition: try names.find("condition"),
-    width: try names.find("width_mm"),
-    branch: names.find("branch"),
-    keep: names.find("keep"),
+    barcode: header.required_column("barcode"),
+    title: header.required_column("title"),
+    holdings: header.required_column("holdings"),
+    condition: header.required_column("condition"),
+    width: header.required_column("width_mm"),
+    branch: header.optional_column("branch"),
+    keep,
   }
+}
+
+// An unknown column is ignored, so a book that's marked under "Keep?" could be withdrawn.
+fn check_nothing_like_keep(headings: [Text]) {
+  similar = headings.filter(each => looks_like_keep(each)).map(each => unicode.trim(each))
+  if not similar.is_empty() {
+    fail BadRow {
+      message: "marks under {similar.join(" or ")} would be ignored, so name that column keep, "
+        + "or add a keep column if it means something else",
+    }
+  }
+}
+
+fn looks_like_keep(heading: Str) -> Bool {
+  key = spelling.key(heading)
+  key.contains("keep") or key.contains("retain")
 }
 
 const rows_per_piece = 16_384
@@ -42,16 +63,15 @@ const rows_per_piece = 16_384
 // wrong with one.
 pub fn read_volumes(text: Str, titles: Titles) -> List<Piece> {
   var pieces = List<Piece>(), packer = Packer(titles.journals.size)
-  var barcode_lines = Map<Text, Size>(), columns: Columns? = none
-  each_row(text, volume_headings, row => {
-    barcode = checked_barcode(cell(row, "barcode"))
-    first_line = barcode_lines.get_or_insert(barcodes.key(barcode), row.line)
-    if first_line != row.line {
+  var barcode_lines = Map<Text, Size>()
+  each_row(text, volume_headings, Columns.of, (line, row, columns) => {
+    barcode = checked_barcode(cell(row, columns.barcode))
+    first_line = barcode_lines.get_or_insert(barcodes.key(barcode), line)
+    if first_line != line {
       fail BadRow { message: "barcode: {barcode} is already on line {first_line}" }
     }
 
-    if columns is none { columns = Columns.of(row.names) }
-    _ = add_volume(edit packer, row.cells, columns else panic("the header was checked"), titles)
+    _ = add_volume(edit packer, row, columns, titles)
     if packer.count() == rows_per_piece {
       pieces.push(replace(edit packer, Packer(titles.journals.size)).finish())
     }
@@ -71,12 +91,12 @@ pub fn add_volume(edit packer: Packer, row: [Text], columns: Columns, titles: Ti
       and result == barcodes.fingerprint_of(added.barcode)
   }
 
-  barcode = checked_barcode(trimmed(row, columns.barcode))
-  name = filled(written_out(trimmed(row, columns.title), "title"), "title")
+  barcode = checked_barcode(cell(row, columns.barcode))
+  name = filled(written_out(cell(row, columns.title), "title"), "title")
   title = titles.find(name) else fail BadRow { message: "title: {name} isn't in the titles file" }
 
   published = titles.journals[title].numbering
-  stated = read_statement(trimmed(row, columns.holdings), "holdings", published.ordinary)
+  stated = read_statement(cell(row, columns.holdings), "holdings", published.ordinary)
   issues = published.expand(stated) catch failure {
     message = match failure {
       numbering.NumberingError(e) => e.message()
@@ -86,17 +106,17 @@ pub fn add_volume(edit packer: Packer, row: [Text], columns: Columns, titles: Ti
     fail BadRow { message: "holdings: {message}" }
   }
 
-  grade = Grade.from_name(trimmed(row, columns.condition).lower_ascii())
+  grade = Grade.from_name(cell(row, columns.condition).lower_ascii())
     else fail BadRow { message: "condition: expected excellent, good, fair or poor" }
-  width = read_width(trimmed(row, columns.width))
+  width = read_width(cell(row, columns.width))
     else fail BadRow { message: "width_mm: expected a width above 0, such as 42 or 42.5" }
-  must_stay = match trimmed(row, columns.keep).lower_ascii() {
+  must_stay = match cell(row, columns.keep).lower_ascii() {
     "yes" => true
     "no" | "" => false
     else => fail BadRow { message: "keep: expected yes, no or nothing" }
   }
 
-  branch = packer.branch_number(written_out(trimmed(row, columns.branch), "branch"))
+  branch = packer.branch_number(written_out(cell(row, columns.branch), "branch"))
   has_simple_barcode =
     barcodes.is_simple(concat([barcode, [0; barcodes.longest_simple]]), 0, barcode.size)
 
