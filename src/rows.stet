@@ -6,6 +6,7 @@ part proofs/rows
 
 import unicode
 import ./barcodes
+import ./cell_checks { read_barcode }
 import ./cells { buffer_size }
 import ./depot { Facts, Packer }
 import ./ditto
@@ -148,11 +149,14 @@ inline fn is_line_end(byte: u8) -> Bool { (byte == '\n') | (byte == '\r') }
 fn RowReader.read_any_row(edit self, text: [u8], ends: [u16]) -> Bool {
   row = List.filled_by(ends.size - 1, column => cells.unquoted(written_in(text, ends, column)))
   if records.is_blank(row) { return true }
-  @hashes.push(volumes_file.add_volume(edit @packer, row, @columns, @index.titles) catch _ {
-    return false
-  })
 
-  true
+  {
+    barcode = read_barcode(records.cell(row, @columns.barcode))
+    @hashes.push(volumes_file.add_volume(edit @packer, barcode, row, @columns, @index.titles))
+    true
+  } catch _ {
+    false
+  }
 }
 
 // `ends` starts with the end before the row.

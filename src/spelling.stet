@@ -19,3 +19,5 @@ fn is_unseen(char: Char) -> Bool {
 }
 
 pub fn leaves_no_ink(char: Char) -> Bool { char.is_space() or is_unseen(char) }
+
+pub fn is_blank(text: Str) -> Bool { text.chars.all(char => leaves_no_ink(char)) }

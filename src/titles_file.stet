@@ -1,6 +1,6 @@
 // Reads the titles file, which says what each journal published.
 import unicode
-import ./cell_checks { filled, read_partner_copies, read_statement, written_out }
+import ./cell_checks { read_partner_copies, read_statement, read_title }
 import ./full_numbering { Builder, ExtraError, FullNumbering }
 import ./numbering { Numbering, Pattern }
 import ./records { BadRecords, BadRow, Header, Headings, Problem, cell, each_row }
@@ -47,14 +47,11 @@ pub fn read_titles(text: Str) -> Titles {
   // Many titles are numbered alike, so each pair of cells is only read once.
   var listings = Map<Text, Listing>(), known = Map<(Text, Text), Published>()
   each_row(text, title_headings, Columns.of, (line, row, columns) => {
-    name = filled(written_out(cell(row, columns.title), "title"), "title")
+    name = read_title(cell(row, columns.title))
     (volumes, issues) = (cell(row, columns.volumes), cell(row, columns.issues))
     cells: (Text, Text) = (volumes, issues)
     published = known.get_or_insert_by(cells, () => read_published(volumes, issues))
-    partner_copies = read_partner_copies(cell(row, columns.partner_copies)) else fail BadRow {
-      message: "partner_copies: expected a whole number from 0 to 99, or nothing",
-    }
-
+    partner_copies = read_partner_copies(cell(row, columns.partner_copies))
     edit listing = listings.get_or_insert(unicode.name_key(name), Listing {
       name,
       first_line: line,

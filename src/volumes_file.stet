@@ -1,14 +1,16 @@
 // The general reader of the volumes file, which has a row for each bound volume.
 import unicode
 import ./barcodes
-import ./cell_checks { checked_barcode, filled, read_statement, read_width, written_out }
+import ./cell_checks {
+  Barcode, read_barcode, read_branch, read_grade, read_keep, read_statement, read_title, read_width,
+}
 import ./depot { Packer, Piece }
-import ./full_numbering { ExtraError }
-import ./numbering
+import ./full_numbering { ExtraError, FullNumbering }
+import ./numbering { NumberingError, Span }
 import ./records { BadRow, Header, Headings, cell, each_row }
 import ./spelling
 import ./titles_file { Titles }
-import ./volume { Grade, Volume }
+import ./volume { Volume }
 
 pub const volume_headings = Headings {
   required: ["barcode", "title", "holdings", "condition", "width_mm"],
@@ -65,13 +67,13 @@ pub fn read_volumes(text: Str, titles: Titles) -> List<Piece> {
   var pieces = List<Piece>(), packer = Packer(titles.journals.size)
   var barcode_lines = Map<Text, Size>()
   each_row(text, volume_headings, Columns.of, (line, row, columns) => {
-    barcode = checked_barcode(cell(row, columns.barcode))
-    first_line = barcode_lines.get_or_insert(barcodes.key(barcode), line)
+    barcode = read_barcode(cell(row, columns.barcode))
+    first_line = barcode_lines.get_or_insert(barcodes.key(barcode.text), line)
     if first_line != line {
-      fail BadRow { message: "barcode: {barcode} is already on line {first_line}" }
+      fail BadRow { message: "barcode: {barcode.text} is already on line {first_line}" }
     }
 
-    _ = add_volume(edit packer, row, columns, titles)
+    _ = add_volume(edit packer, barcode, row, columns, titles)
     if packer.count() == rows_per_piece {
       pieces.push(replace(edit packer, Packer(titles.journals.size)).finish())
     }
@@ -81,8 +83,15 @@ pub fn read_volumes(text: Str, titles: Titles) -> List<Piece> {
   pieces
 }
 
-// Checks all of a row, except that its barcode is new, and returns the barcode's fingerprint.
-pub fn add_volume(edit packer: Packer, row: [Text], columns: Columns, titles: Titles) -> u64 {
+// Checks the rest of a row, and returns the barcode's fingerprint. It's up to the caller to see
+// that the barcode is new.
+pub fn add_volume(
+  edit packer: Packer,
+  barcode: Barcode,
+  row: [Text],
+  columns: Columns,
+  titles: Titles,
+) -> u64 {
   claim if fails { packer.listed() == old packer.listed() }
   claim if succeeds {
     packer.listed().last() is some(added)
@@ -91,38 +100,21 @@ pub fn add_volume(edit packer: Packer, row: [Text], columns: Columns, titles: Ti
       and result == barcodes.fingerprint_of(added.barcode)
   }
 
-  barcode = checked_barcode(cell(row, columns.barcode))
-  name = filled(written_out(cell(row, columns.title), "title"), "title")
+  name = read_title(cell(row, columns.title))
   title = titles.find(name) else fail BadRow { message: "title: {name} isn't in the titles file" }
-
-  published = titles.journals[title].numbering
-  stated = read_statement(cell(row, columns.holdings), "holdings", published.ordinary)
-  issues = published.expand(stated) catch failure {
-    message = match failure {
-      numbering.NumberingError(e) => e.message()
-      ExtraError(e) => e.message()
-    }
-
-    fail BadRow { message: "holdings: {message}" }
-  }
-
-  grade = Grade.from_name(cell(row, columns.condition).lower_ascii())
-    else fail BadRow { message: "condition: expected excellent, good, fair or poor" }
+  issues = read_holdings(cell(row, columns.holdings), titles.journals[title].numbering)
+  grade = read_grade(cell(row, columns.condition))
   width = read_width(cell(row, columns.width))
-    else fail BadRow { message: "width_mm: expected a width above 0, such as 42 or 42.5" }
-  must_stay = match cell(row, columns.keep).lower_ascii() {
-    "yes" => true
-    "no" | "" => false
-    else => fail BadRow { message: "keep: expected yes, no or nothing" }
-  }
+  must_stay = read_keep(cell(row, columns.keep))
+  branch = packer.branch_number(read_branch(cell(row, columns.branch)))
 
-  branch = packer.branch_number(written_out(cell(row, columns.branch), "branch"))
+  bytes = barcode.text.bytes
   has_simple_barcode =
-    barcodes.is_simple(concat([barcode, [0; barcodes.longest_simple]]), 0, barcode.size)
+    barcodes.is_simple(concat([bytes, [0; barcodes.longest_simple]]), 0, bytes.size)
 
   // allow(slow-guard): a volume has few spans.
   packer.add(title, Volume {
-    barcode: barcode.bytes,
+    barcode: bytes,
     branch,
     issues,
     grade,
@@ -131,5 +123,17 @@ pub fn add_volume(edit packer: Packer, row: [Text], columns: Columns, titles: Ti
     has_simple_barcode,
   })
 
-  barcodes.fingerprint(barcode.bytes, has_simple_barcode)
+  barcodes.fingerprint(bytes, has_simple_barcode)
+}
+
+fn read_holdings(text: Str, published: FullNumbering) -> List<Span> {
+  stated = read_statement(text, "holdings", published.ordinary)
+  published.expand(stated) catch failure {
+    message = match failure {
+      NumberingError(e) => e.message()
+      ExtraError(e) => e.message()
+    }
+
+    fail BadRow { message: "holdings: {message}" }
+  }
 }
