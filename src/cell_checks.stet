@@ -1,10 +1,11 @@
 // Reads what one cell of either file says, or fails with what's wrong with it.
 import ./barcodes
 import ./ditto
+import ./holdings { Statement }
 import ./numbering { Numbering }
 import ./records { BadRow }
 import ./spelling
-import ./statement { Statement }
+import ./statement
 import ./volume { Grade, Millimeters, PartnerCopies, Width }
 
 // A barcode that has passed the checks which don't depend on other rows.

@@ -8,11 +8,11 @@
 // alone. A position in that one is called an ordinal here.
 part proofs/full_numbering
 
+import ./holdings { Extra, Numbers, Series, Statement }
 import ./numbering {
   Citation, Numbering, NumberingError, Span, add_span, are_apart, includes, is_held, is_lacked,
   merged,
 }
-import ./statement { Extra, Numbers, Series, Statement }
 
 // A series is at positions `start..end`, and follows `issues_before` ordinary issues.
 type Slot { series: Series, first_number: u32, issues_before: Size, start: Size, end: Size }

@@ -1,5 +1,6 @@
+import ./holdings { Kind, no_volume }
 import ./numbering { Pattern }
-import ./statement { Kind, no_volume }
+import ./statement
 
 fn supplements(first_volume: u32, last_volume: u32, first: u32, last: u32) -> Extra {
   Extra {

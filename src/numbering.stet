@@ -2,7 +2,7 @@
 // in the order of publication. A position is also the issue's bit in a mask.
 part proofs/numbering
 
-import ./statement { Part, Point, Range, no_volume }
+import ./holdings { Part, Point, Range, no_volume }
 
 // The issues at positions `start..end`.
 pub data Span { start: Size, end: Size } where start < end

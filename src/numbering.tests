@@ -1,3 +1,5 @@
+import ./statement
+
 // It began without volumes, went from 4 issues a year to 2, skipped v.5, and then numbered on.
 const sample_patterns: List<Pattern> = [
   Pattern { first_volume: 6, last_volume: 6, first_issue: 3, last_issue: 5 },

@@ -4,9 +4,9 @@ part proofs/printing
 import csv
 import printf
 import ./full_numbering { FullNumbering }
+import ./holdings { no_volume }
 import ./numbering { Numbering, Place, Span }
 import ./put { wrote }
-import ./statement { no_volume }
 import ./volume { Grade, Volume }
 import ./words { word_of }
 

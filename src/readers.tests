@@ -1,9 +1,9 @@
 // Helpers for the tests that put a file through both the general reader and the fast one.
 import random
 import ./depot { Depot }
+import ./holdings { Point, no_volume }
 import ./pieces { Sizes }
 import ./samples { contents }
-import ./statement { Point, no_volume }
 import ./titles_file { read_titles }
 import ./volumes_file { read_volumes }
 

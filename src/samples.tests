@@ -2,8 +2,8 @@
 import random
 import ./depot { Depot }
 import ./full_numbering { Builder }
+import ./holdings { no_volume }
 import ./numbering { Numbering, Pattern, Span }
-import ./statement { no_volume }
 import ./volume { Grade, PartnerCopies, Title, Volume, Width }
 
 // A volume that owns its issues.

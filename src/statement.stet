@@ -3,32 +3,11 @@
 // Anything that isn't understood is refused. Skipping a note such as "(no.3 is lost)" would count
 // a copy that isn't on the shelf.
 import scan
+import ./dates { is_issue_date, years_in, years_with_short_end }
+import ./holdings {
+  Extra, Kind, Numbers, Part, Point, Range, Series, Statement, is_in_order, no_volume,
+}
 import ./numbering { Numbering, NumberingError }
-
-// The volume of an issue that has only a number. It sorts before every numbered volume.
-pub const no_volume = -1
-
-// One end of a range. It's the whole volume if it has no issue.
-pub data Point { volume: Int where no_volume <= it <= u32.max_value(), issue: u32? }
-
-// Every issue from `first` to `last`, both included.
-pub data Range { first: Point, last: Point } where is_in_order(first, last)
-
-// A range, less the issues that it's said to lack.
-pub data Part { range: Range, lacks: List<Range> = [] }
-
-pub type Kind = supplement | index
-
-// One index, or all the supplements to a volume.
-pub data Series { kind: Kind, first_volume: u32, last_volume: u32 }
-  where first_volume <= last_volume
-
-pub data Numbers { first: u32, last: u32 } where first <= last
-
-// An index, or some supplements. With no numbers, it's the only one in its series.
-pub data Extra { series: Series, numbers: Numbers? }
-
-pub data Statement { parts: List<Part> = [], extras: List<Extra> = [] }
 
 pub data Unreadable { message: Text }
 
@@ -37,41 +16,10 @@ pub const longest_combined = 4
 
 const digits = ascii_set("0123456789")
 const letters = ascii_set_where(c => c is 'a'..='z')
-const date_punctuation = ascii_set(" -/:.,")
 
 const volume_captions: List<Text> = ["vol", "v"]
 const issue_captions: List<Text> = ["no", "nr"]
 const extra_captions: List<Text> = ["suppl", "index"]
-
-pub const parts_of_year: List<Text> = [
-  "january", "february", "march", "april", "may", "june", "july", "august", "september", "october",
-  "november", "december", "spring", "summer", "autumn", "fall", "winter",
-]
-
-pub fn Point.text(self) -> Text {
-  issue = @issue else return "v.{@volume}"
-  if @volume == no_volume { "no.{issue}" } else { "v.{@volume}:no.{issue}" }
-}
-
-pub fn Series.text(self) -> Text {
-  ending = if @first_volume == @last_volume { "" } else { "-{@last_volume}" }
-  "v.{@first_volume}{ending}{if @kind is :index { " index" } else { ":suppl." }}"
-}
-
-pub fn Numbers.count(self) -> Size { Int(@last) - @first + 1 }
-
-pub fn Extra.text(self) -> Text {
-  if @series.kind is :supplement and @numbers is some(numbers) {
-    ending = if numbers.first == numbers.last { "" } else { "-{numbers.last}" }
-    return "{@series.text()}{numbers.first}{ending}"
-  }
-
-  @series.text()
-}
-
-fn is_in_order(first: Point, last: Point) -> Bool {
-  (Int(first.volume), first.issue else 0) <= (Int(last.volume), last.issue else u32.max_value())
-}
 
 // Given what was `published`, it also refuses a whole volume that could be a citation of one issue,
 // and a slash that passes over a skipped volume.
@@ -82,7 +30,7 @@ pub fn parse(statement: Str, published: read Numbering? = none) -> Statement {
   loop {
     (parts_before, extras_before) = (found.parts.size, found.extras.size)
     has_word_first = has_word_first or is_at(scanner, extra_captions)
-    previous = found.read_item(edit scanner, previous, published)
+    previous = read_item(edit found, edit scanner, previous, published)
 
     // "index v.1-5, v.6-10" is more likely two indexes than an index and five volumes.
     if has_word_first and found.parts.size > parts_before {
@@ -104,8 +52,8 @@ pub fn parse(statement: Str, published: read Numbering? = none) -> Statement {
 }
 
 // Reads up to the next comma, and returns the point that a bare number would go on from.
-inline fn Statement.read_item(
-  edit self,
+inline fn read_item(
+  edit found: Statement,
   edit scanner: scan.Scanner,
   previous: Point?,
   published: read Numbering?,
@@ -117,7 +65,7 @@ inline fn Statement.read_item(
 
     volumes = read_numbers(edit scanner, volume_captions, "a volume number")
     series = Series { kind: :index, first_volume: volumes.first, last_volume: volumes.last }
-    @extras.push(Extra { series, numbers: none })
+    found.extras.push(Extra { series, numbers: none })
     return Point { volume: volumes.last, issue: none }
   }
 
@@ -129,11 +77,11 @@ inline fn Statement.read_item(
 
     // "v.1-5, 6-10 index" is more likely two indexes than five volumes and an index.
     if not is_at_volume(start) { fail Unreadable { message: no_volume_message } }
-    @extras.push(extra)
+    found.extras.push(extra)
     return range.last
   }
 
-  @parts.push(Part { range, lacks: read_lacks(edit scanner, range, published) })
+  found.parts.push(Part { range, lacks: read_lacks(edit scanner, range, published) })
   while scanner.eat_token("+") or scanner.eat_token("&") {
     if range.first != range.last or range.first.issue is not none {
       fail Unreadable {
@@ -142,7 +90,7 @@ inline fn Statement.read_item(
       }
     }
 
-    @extras.push(read_extra_of(edit scanner, range))
+    found.extras.push(read_extra_of(edit scanner, range))
   }
 
   range.last
@@ -482,60 +430,6 @@ inline fn volume_years(written: Text?, may_end_short: Bool) -> List<u32> {
     else fail Unreadable {
       message: "({date}) isn't a year or a range of years, such as 1990, 1990/91 or 1990-1992",
     }
-}
-
-// Two digits can only stand for the next year, since "1990/06" is a month or an issue.
-fn years_in(date: Str) -> List<u32>? {
-  var scanner = scan.new(date), years = List<u32>()
-  loop {
-    year = try year_of(scanner.eat_word(digits))
-    years.push(year)
-    if scanner.eat_token("/") {
-      second = scanner.eat_word(digits)
-      if second != ((year + 1) % 100).zero_pad(2) { years.push(try year_of(second)) }
-    }
-
-    if not (scanner.eat_token("-") or scanner.eat_token(",")) {
-      return if scanner.skip_to_token() is none { years } else { none }
-    }
-  }
-}
-
-// Reads a date such as "1990-92". After one volume, that could be a year and an issue.
-fn years_with_short_end(date: Str) -> List<u32>? {
-  (before, after) = date.cut_last('-')
-  written = (try after).trim()
-  if written.size != 2 { return none }
-
-  years = try years_in(before)
-  previous = Int(try years.last())
-  year = previous + (Int(try written.parse_digits(10)) - previous).floor_mod(100)
-  if is_year(year) { years + [u32(year)] } else { none }
-}
-
-fn year_of(written: Str) -> u32? {
-  if written.size == 4 and written.to_int() is some(number) and is_year(number) {
-    return u32(number)
-  }
-
-  none
-}
-
-// The first periodicals came out in the 1600s. Other numbers are issues, as in "v.381(9860)".
-pub inline fn is_year(number: Int) -> Bool { 1600 <= number < 2100 }
-
-// Accepts numbers, months and seasons, if there's a year among them.
-fn is_issue_date(date: Str) -> Bool {
-  var has_year = false
-  for word in date.split_in(date_punctuation) {
-    if word.bytes.all(byte => byte.is_digit()) {
-      if word.size == 4 { has_year = true }
-    } else if word.size < 3 or not parts_of_year.any(name => name.starts_with(word)) {
-      return false
-    }
-  }
-
-  has_year
 }
 
 fn expected(scanner: scan.Scanner, what: Str) -> Unreadable {

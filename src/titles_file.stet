@@ -2,9 +2,10 @@
 import unicode
 import ./cell_checks { read_partner_copies, read_statement, read_title }
 import ./full_numbering { Builder, ExtraError, FullNumbering }
+import ./holdings { Extra, Range, Series, no_volume }
 import ./numbering { Numbering, Pattern }
 import ./records { BadRecords, BadRow, Header, Headings, Problem, cell, each_row }
-import ./statement { Extra, Range, Series, no_volume }
+import ./statement
 import ./volume { Journal, PartnerCopies }
 
 const title_headings = Headings {

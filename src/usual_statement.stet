@@ -2,8 +2,10 @@
 //
 // It gives up on any other, including every one that's wrong. The module statement has the whole
 // grammar, and this must agree with it wherever it doesn't give up.
+import ./dates { is_year, parts_of_year }
+import ./holdings { no_volume }
 import ./numbering { Numbering, Run, Span, add_span }
-import ./statement { is_year, longest_combined, no_volume, parts_of_year }
+import ./statement { longest_combined }
 import ./words { first_bytes, is_digits, read_digits, small_letters, word_of }
 
 // Replaces `spans` with the issues in `text[start..end]`, or returns false. The byte at `end` is a

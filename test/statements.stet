@@ -1,8 +1,9 @@
 // Tries every short way to go on with a statement, and checks that the fast reader gives up on it
 // or expands it as the whole grammar does. There are too many for a test that isn't optimized.
 import error
+import /src/holdings { no_volume }
 import /src/numbering { Numbering, Pattern, Span }
-import /src/statement { no_volume }
+import /src/statement
 import /src/usual_statement
 
 const published = Numbering([
