@@ -21,54 +21,100 @@ const volume_captions: List<Text> = ["vol", "v"]
 const issue_captions: List<Text> = ["no", "nr"]
 const extra_captions: List<Text> = ["suppl", "index"]
 
+// What a statement has from one comma to the next.
+type Item =
+  | issues(part: Part, added: List<Extra>)  // Such as "v.3-4" or "v.3 + suppl.1".
+  | extra(Extra)                            // Such as "v.3:suppl.1" or "index v.1-10".
+
+fn Item.end(self) -> Point {
+  match self {
+    :issues(part, _) => part.range.last
+    :extra(extra) => Point { volume: extra.series.last_volume, issue: none }
+  }
+}
+
+fn Item.ends_in_extra(self) -> Bool {
+  match self {
+    :issues(_, added) => not added.is_empty()
+    :extra(_) => true
+  }
+}
+
 // Given what was `published`, it also refuses a whole volume that could be a citation of one issue,
 // and a slash that passes over a skipped volume.
 pub fn parse(statement: Str, published: read Numbering? = none) -> Statement {
   text = normalized(statement)
   var scanner = scan.new(text), found = Statement {}, previous: Point? = none
-  var has_word_first = false
-  loop {
-    (parts_before, extras_before) = (found.parts.size, found.extras.size)
-    has_word_first = has_word_first or is_at(scanner, extra_captions)
-    previous = read_item(edit found, edit scanner, previous, published)
-
-    // "index v.1-5, v.6-10" is more likely two indexes than an index and five volumes.
-    if has_word_first and found.parts.size > parts_before {
-      fail Unreadable {
-        message: "what follows an index could be another, so write index before each one, as in "
-          + "index v.1-5, index v.6-10, and put any ordinary issues first",
+  while not is_at(scanner, extra_captions) {
+    item = read_item(edit scanner, previous, published)
+    has_more = eat_comma_after(edit scanner, item)
+    previous = item.end()
+    match take item {
+      :issues(part, added) => {
+        found.parts.push(part)
+        found.extras.extend(added)
       }
+      :extra(extra) => found.extras.push(extra)
     }
 
-    if scanner.skip_to_token() is none { return found }
-    if not eat_comma(edit scanner) { fail expected(scanner, "a comma or the end") }
+    if not has_more { return found }
+  }
 
-    // In "v.3:suppl.1,2", the 2 could be a supplement, an issue or a volume.
-    if found.extras.size > extras_before
-        and not (is_at_volume(scanner) or is_at(scanner, extra_captions)) {
-      fail expected(scanner, "v. after a supplement or an index,")
+  found.extras.extend(read_closing_extras(edit scanner, published))
+  found
+}
+
+// Reads the rest of a statement, from an index that has the word first. It may only have extras,
+// since "index v.1-5, v.6-10" is more likely two indexes than an index and five volumes.
+fn read_closing_extras(edit scanner: scan.Scanner, published: read Numbering?) -> List<Extra> {
+  var extras = List<Extra>(), previous: Point? = none
+  loop {
+    item = if is_at(scanner, extra_captions) {
+      Item.extra(read_index_with_word_first(edit scanner))
+    } else {
+      read_item(edit scanner, previous, published)
     }
+
+    :extra(extra) = item else fail Unreadable {
+      message: "what follows an index could be another, so write index before each one, as in "
+        + "index v.1-5, index v.6-10, and put any ordinary issues first",
+    }
+
+    extras.push(extra)
+    if not eat_comma_after(edit scanner, item) { return extras }
+    previous = item.end()
   }
 }
 
-// Reads up to the next comma, and returns the point that a bare number would go on from.
+// Returns false at the end of the statement.
+inline fn eat_comma_after(edit scanner: scan.Scanner, item: Item) -> Bool {
+  if scanner.skip_to_token() is none { return false }
+  if not eat_comma(edit scanner) { fail expected(scanner, "a comma or the end") }
+
+  // In "v.3:suppl.1,2", the 2 could be a supplement, an issue or a volume.
+  if item.ends_in_extra() and not (is_at_volume(scanner) or is_at(scanner, extra_captions)) {
+    fail expected(scanner, "v. after a supplement or an index,")
+  }
+
+  true
+}
+
+fn read_index_with_word_first(edit scanner: scan.Scanner) -> Extra {
+  if not (eat_caption(edit scanner, ["index"]) and eat_caption(edit scanner, volume_captions)) {
+    fail Unreadable { message: no_volume_message }
+  }
+
+  volumes = read_numbers(edit scanner, volume_captions, "a volume number")
+  series = Series { kind: :index, first_volume: volumes.first, last_volume: volumes.last }
+  Extra { series, numbers: none }
+}
+
+// Reads an item that begins with a range. `previous` is the end of the item before it.
 inline fn read_item(
-  edit found: Statement,
   edit scanner: scan.Scanner,
   previous: Point?,
   published: read Numbering?,
-) -> Point? {
-  if is_at(scanner, extra_captions) {
-    if not (eat_caption(edit scanner, ["index"]) and eat_caption(edit scanner, volume_captions)) {
-      fail Unreadable { message: no_volume_message }
-    }
-
-    volumes = read_numbers(edit scanner, volume_captions, "a volume number")
-    series = Series { kind: :index, first_volume: volumes.first, last_volume: volumes.last }
-    found.extras.push(Extra { series, numbers: none })
-    return Point { volume: volumes.last, issue: none }
-  }
-
+) -> Item {
   start = copy scanner
   range = read_range(edit scanner, previous, published)
   if is_at_extra(scanner) {
@@ -77,11 +123,11 @@ inline fn read_item(
 
     // "v.1-5, 6-10 index" is more likely two indexes than five volumes and an index.
     if not is_at_volume(start) { fail Unreadable { message: no_volume_message } }
-    found.extras.push(extra)
-    return range.last
+    return :extra(extra)
   }
 
-  found.parts.push(Part { range, lacks: read_lacks(edit scanner, range, published) })
+  part = Part { range, lacks: read_lacks(edit scanner, range, published) }
+  var added = List<Extra>()
   while scanner.eat_token("+") or scanner.eat_token("&") {
     if range.first != range.last or range.first.issue is not none {
       fail Unreadable {
@@ -90,10 +136,10 @@ inline fn read_item(
       }
     }
 
-    found.extras.push(read_extra_of(edit scanner, range))
+    added.push(read_extra_of(edit scanner, range))
   }
 
-  range.last
+  :issues(part, added)
 }
 
 const no_volume_message = "say which volume the extra belongs to, as in v.3:suppl.1 or "
