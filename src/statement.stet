@@ -260,14 +260,15 @@ inline fn read_lacks(
     if not is_at(scanner, issue_captions) { fail expected(scanner, "v. or no.") }
   }
 
-  var lacks = List<Range>()
-  loop {
-    previous = lacks.last()?.last else Point { volume: range.first.volume, issue: 0 }
-    lacks.push(read_range(edit scanner, previous, published))
-
-    if scanner.eat_token(")") { return lacks }
+  // In "v.3 (lacks no.2)", the issue is one of v.3.
+  first = read_unit(edit scanner, :issues_of(range.first.volume), published)
+  var lacks: List<Range> = [read_rest_of_range(edit scanner, first, published)]
+  while not scanner.eat_token(")") {
     if not eat_comma(edit scanner) { fail expected(scanner, "a comma or a closing parenthesis") }
+    lacks.push(read_range(edit scanner, lacks.last()?.last, published))
   }
+
+  lacks
 }
 
 inline fn eat_lacks(edit scanner: scan.Scanner) -> Bool {
@@ -282,7 +283,7 @@ inline fn is_at_lacks(scanner: scan.Scanner) -> Bool {
 // `previous` is the end of the item before it.
 fn read_range(edit scanner: scan.Scanner, previous: Point?, published: read Numbering?) -> Range {
   start = copy scanner
-  from = read_unit(edit scanner, previous, published)
+  from = read_unit(edit scanner, level_after(previous), published)
 
   // In "v.3, 1-6" the numbers are more likely issues, and "no.7,001" is more likely one number.
   if previous is some(end)
@@ -294,9 +295,18 @@ fn read_range(edit scanner: scan.Scanner, previous: Point?, published: read Numb
     }
   }
 
+  read_rest_of_range(edit scanner, from, published)
+}
+
+// Reads any hyphen and end that follow a range's first unit.
+inline fn read_rest_of_range(
+  edit scanner: scan.Scanner,
+  from: Range,
+  published: read Numbering?,
+) -> Range {
   if not scanner.eat_token("-") { return from }
 
-  to = read_unit(edit scanner, from.last, published, range_start: from.first)
+  to = read_unit(edit scanner, level_after(from.last), published, range_start: from.first)
   if to != from { _ = range_of(from.last, to.first) }
   range_of(from.first, to.last)
 }
@@ -309,11 +319,18 @@ inline fn range_of(first: Point, last: Point) -> Range {
   Range { first, last }
 }
 
+// What a number stands for if it isn't marked as a volume. At the start, it needs a caption.
+type Level = start | volumes | issues_of(volume: Int)
+
+fn level_after(previous: Point?) -> Level {
+  end = previous else return :start
+  if end.issue is none { :volumes } else { :issues_of(end.volume) }
+}
+
 // Reads one volume or issue, which is a range because it may be a combined one, such as "no.7/8".
-// A number with no caption continues at the level of `previous`.
 fn read_unit(
   edit scanner: scan.Scanner,
-  previous: Point?,
+  level: Level,
   published: read Numbering?,
   range_start: Point? = none,
 ) -> Range {
@@ -321,18 +338,18 @@ fn read_unit(
     return read_volume(edit scanner, published, range_start)
   }
 
-  before = previous else {
-    if not eat_issue_caption(edit scanner) { fail expected(scanner, "v. or no.") }
-    return read_issue(edit scanner, no_volume)
+  match level {
+    :start => {
+      if not eat_issue_caption(edit scanner) { fail expected(scanner, "v. or no.") }
+      read_issue(edit scanner, no_volume)
+    }
+    :issues_of(volume) if not is_at_volume_and_issue(scanner) => {
+      _ = eat_issue_caption(edit scanner)
+      read_issue(edit scanner, volume)
+    }
+    // "v.3, no.4" is refused here, since catalogers use it to mean one issue and not all of v.3.
+    :volumes | :issues_of(_) => read_volume(edit scanner, published, range_start)
   }
-
-  // "v.3, no.4" is refused here, since catalogers use it to mean one issue and not all of v.3.
-  if before.issue is none or is_at_volume_and_issue(scanner) {
-    return read_volume(edit scanner, published, range_start)
-  }
-
-  _ = eat_issue_caption(edit scanner)
-  read_issue(edit scanner, before.volume)
 }
 
 // Whether a volume comes next, and is marked as one.
