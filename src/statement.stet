@@ -376,42 +376,79 @@ fn is_at_volume_and_issue(scanner: scan.Scanner) -> Bool {
   ahead.eat_token(":")
 }
 
+// A volume as it's written, such as "3" or "3/4 (1990)". `second` is the number after its slash.
+type WrittenVolume { first: u32, second: u32?, date: Text? }
+
+inline fn WrittenVolume.last(self) -> u32 { @second else @first }
+
+// Reads a volume from its number on, with any issue that follows.
 fn read_volume(
   edit scanner: scan.Scanner,
   published: read Numbering?,
   range_start: Point?,
 ) -> Range {
   (first, second) = read_combined(edit scanner, "a volume number")
-  last = second else first
-  date = read_date(edit scanner)
+  written = WrittenVolume { first, second, date: read_date(edit scanner) }
   has_extra = is_at_extra(scanner)
-  has_issue = first == last and not has_extra and eat_before_issue(edit scanner)
-
-  ends_several =
-    first < last or (range_start is some(start) and start.issue is none and start.volume < first)
-  var later_numbers = volume_years(date, may_end_short: ends_several and not has_issue)
-  if has_issue { return read_issue(edit scanner, first) }
-
-  // This comes first, since the advice below would lead to a range that's refused too. An index
-  // may pass over a skipped volume.
-  if not has_extra and published?.first_skipped(first, last) is some(volume) {
-    fail Unreadable { message: NumberingError.skipped(volume).message() }
+  if first == written.last() and not has_extra and eat_before_issue(edit scanner) {
+    _ = written.years(may_end_short: false)
+    return read_issue(edit scanner, first)
   }
 
-  // "v.3/7" and "v.147(1990)" are also ways to cite one issue.
-  if second is not none { later_numbers.push(last) }
-  for number in later_numbers {
-    for volume in [first, last] {
-      if published?.has_issue(volume, number) == true {
-        fail Unreadable {
-          message: "{number} could be an issue of v.{volume}, so write v.{volume}:no.{number} "
-            + "if it is, or else the volumes alone, as in v.3 or v.3-4",
-        }
+  written.check_whole(range_start, has_extra, published)
+  range_of(Point { volume: first, issue: none }, Point { volume: written.last(), issue: none })
+}
+
+// Refuses a volume that no issue follows, unless it surely means all that it seems to.
+inline fn WrittenVolume.check_whole(
+  self,
+  range_start: Point?,
+  has_extra: Bool,
+  published: read Numbering?,
+) {
+  years = @years(may_end_short: @ends_several(range_start))
+  known = published else return
+
+  // An index may pass over a skipped volume. For anything else this comes first, since the advice
+  // on a citation would lead to a range that's refused too.
+  if not has_extra { @check_none_skipped(known) }
+
+  // "v.147(1990)" and "v.3/7" are also ways to cite one issue.
+  for year in years { @check_not_an_issue(year, known) }
+  if @second is some(number) { @check_not_an_issue(number, known) }
+}
+
+// Whether it's the last of several whole volumes.
+inline fn WrittenVolume.ends_several(self, range_start: Point?) -> Bool {
+  @first < @last() or (range_start is some(start) and start.issue is none and start.volume < @first)
+}
+
+// Returns the years in its date, if it has one. That may have nothing else, since "v.5(3)" is one
+// issue and "v.5 (1990:Jan.-June)" is half a volume.
+inline fn WrittenVolume.years(self, may_end_short: Bool) -> List<u32> {
+  date = @date else return []
+  years_in(date)
+    else (if may_end_short { years_with_short_end(date) } else { none })
+    else fail Unreadable {
+      message: "({date}) isn't a year or a range of years, such as 1990, 1990/91 or 1990-1992",
+    }
+}
+
+inline fn WrittenVolume.check_none_skipped(self, published: Numbering) {
+  if published.first_skipped(@first, @last()) is some(volume) {
+    fail Unreadable { message: NumberingError.skipped(volume).message() }
+  }
+}
+
+inline fn WrittenVolume.check_not_an_issue(self, number: u32, published: Numbering) {
+  for volume in [@first, @last()] {
+    if published.has_issue(volume, number) {
+      fail Unreadable {
+        message: "{number} could be an issue of v.{volume}, so write v.{volume}:no.{number} "
+          + "if it is, or else the volumes alone, as in v.3 or v.3-4",
       }
     }
   }
-
-  range_of(Point { volume: first, issue: none }, Point { volume: last, issue: none })
 }
 
 // Eats a colon, a caption or both.
@@ -482,17 +519,6 @@ inline fn read_date(edit scanner: scan.Scanner) -> Text? {
   date: Text = scanner.eat_until(')')
   if not scanner.eat(")") { fail expected(scanner, "a closing parenthesis") }
   date
-}
-
-// Returns the years in a volume's date, if it has one. It may have nothing else, since "v.5(3)" is
-// one issue and "v.5 (1990:Jan.-June)" is half a volume.
-inline fn volume_years(written: Text?, may_end_short: Bool) -> List<u32> {
-  date = written else return []
-  years_in(date)
-    else (if may_end_short { years_with_short_end(date) } else { none })
-    else fail Unreadable {
-      message: "({date}) isn't a year or a range of years, such as 1990, 1990/91 or 1990-1992",
-    }
 }
 
 fn expected(scanner: scan.Scanner, what: Str) -> Unreadable {
