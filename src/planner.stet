@@ -1,5 +1,8 @@
 // Chooses the volumes of a title to keep, and the covers to name for the rest.
 //
+// A search selects the volumes, `settle` lets rival plans replace its choice if it was crowded, and
+// `decide` names the covers.
+//
 // The steps here work for any title. Most titles have short masks and take those of short_planner.
 import ./flow
 import ./issue_masks { IssueMasks }
@@ -8,7 +11,7 @@ import ./overlap { Overlap }
 import ./plan { Decisions }
 import ./search { Candidate, cheapest_cover }
 import ./short_masks { ShortMasks }
-import ./short_planner
+import ./short_planner { Selection }
 import ./stock { count_copies }
 import ./volume { Policy, Title, Volume }
 
@@ -28,55 +31,59 @@ fn plan_if_short(title: Title, policy: Policy) -> Decisions? {
 }
 
 fn plan_short<n>(title: Title, policy: Policy) -> Decisions? {
-  volumes = title.volumes
-  masks = try ShortMasks.of(volumes)
-  var selected = try short_planner.select<n>(volumes, policy, masks)
-  if selected.may_have_spares {
-    drop_spares(volumes, policy, selected.is_pinned, edit selected.is_kept)
-  }
-
-  if selected.was_crowded {
-    improve(title, policy, selected.is_pinned, edit selected.is_kept)
-  }
-
-  short_planner.decide<n>(volumes, policy, masks, selected.is_kept)
+  masks = try ShortMasks.of(title.volumes)
+  selected = try short_planner.select<n>(title.volumes, policy, masks)
+  short_planner.decide<n>(title.volumes, policy, masks, settle(title, policy, selected))
 }
 
 fn plan_any(title: Title, policy: Policy) -> Decisions {
-  volumes = title.volumes
-  masks = IssueMasks(volumes)
+  masks = IssueMasks(title.volumes)
+  selected = select(title.volumes, policy, masks)
+  decide(title.volumes, policy, masks, settle(title, policy, selected))
+}
+
+fn select(volumes: [Volume], policy: Policy, masks: IssueMasks) -> Selection {
   is_pinned = find_pinned(volumes, policy)
   candidates = find_candidates(volumes, policy, is_pinned)
-
+    .map(at => Candidate { volume: at, cost: cost_of(volumes[at]) })
   cover = cheapest_cover(masks, candidates, find_needs(volumes, policy, is_pinned))
 
   var is_kept = copy is_pinned
   for at in cover.kept { is_kept[at] = true }
-
-  drop_spares(volumes, policy, is_pinned, edit is_kept)
-  if cover.was_crowded { improve(title, policy, is_pinned, edit is_kept) }
-  decide(volumes, policy, masks, is_kept)
+  Selection { is_pinned, is_kept, was_crowded: cover.was_crowded, may_have_spares: true }
 }
 
-// A crowded search may end far from the best. A flow doesn't, unless the best has volumes with
-// gaps, so whichever takes the least shelf stands.
-fn improve(title: Title, policy: Policy, is_pinned: [Bool], edit is_kept: List<Bool>) {
+// Returns the volumes that stay. A crowded search may end far from the best, so then its rivals are
+// tried too. The plan that takes the least shelf stands, or the earliest of those that tie.
+fn settle(title: Title, policy: Policy, take selected: Selection) -> List<Bool> {
+  volumes = title.volumes
+  Selection { is_pinned, is_kept, was_crowded, may_have_spares } = take selected
+  var best = is_kept
+  if may_have_spares { drop_spares(volumes, policy, is_pinned, edit best) }
+  if not was_crowded { return best }
+
+  var rivals = rival_plans(title, policy, is_pinned)
+  for edit rival in rivals {
+    drop_spares(volumes, policy, is_pinned, edit rival)
+    if shelf_of(volumes, rival) < shelf_of(volumes, best) { best = copy rival }
+  }
+
+  best
+}
+
+// Returns one plan by a flow, which is near the best unless that has volumes with gaps, and a
+// second if the title has extras.
+fn rival_plans(title: Title, policy: Policy, is_pinned: [Bool]) -> List<List<Bool>> {
   (volumes, published) = (title.volumes, title.numbering)
   everything = [Span { start: 0, end: published.issue_count }]
-  var others: List<List<Bool>> = [with_cover_of(everything, volumes, policy, is_pinned)]
+  all_at_once = with_cover_of(everything, volumes, policy, is_pinned)
+  if not published.has_extras() { return [all_at_once] }
 
   // An extra that's bound apart looks like a gap in each volume that passes over it, unless the
   // ordinary issues are covered first.
-  if published.has_extras() {
-    ordinary = published.positions_of([Span { start: 0, end: published.ordinary.issue_count }])
-    first = with_cover_of(ordinary, volumes, policy, is_pinned)
-    others.push(with_cover_of(everything, volumes, policy, first))
-  }
-
-  for edit other in others {
-    drop_spares(volumes, policy, is_pinned, edit other)
-    if shelf_of(volumes, other) < shelf_of(volumes, is_kept) { is_kept = copy other }
-  }
+  ordinary = published.positions_of([Span { start: 0, end: published.ordinary.issue_count }])
+  ordinary_first = with_cover_of(ordinary, volumes, policy, is_pinned)
+  [all_at_once, with_cover_of(everything, volumes, policy, ordinary_first)]
 }
 
 // Returns the volumes that are kept already, and those that the flow adds to cover these issues.
@@ -87,7 +94,7 @@ fn with_cover_of(issues: [Span], volumes: [Volume], policy: Policy, is_kept: [Bo
     for issue in span.start..min(span.end, needs.size) { needs[issue] = all_needs[issue] }
   }
 
-  candidates = find_candidates(volumes, policy, is_kept).map(each => each.volume)
+  candidates = find_candidates(volumes, policy, is_kept)
   var found = copy is_kept
   for at in flow.narrowest_cover(volumes, candidates, needs) { found[at] = true }
   found
@@ -120,22 +127,22 @@ fn fewest_copies(volume: Volume, copies: [u32]) -> u32 {
   fewest
 }
 
-// Returns the number of sound copies that each issue needs beyond those that are pinned.
-fn find_needs(volumes: [Volume], policy: Policy, is_pinned: [Bool]) -> List<u32> {
-  pinned = count_copies(volumes, at => policy.is_sound(volumes[at]) and is_pinned[at])
+// Returns the number of sound copies that each issue needs beyond those that are kept already.
+fn find_needs(volumes: [Volume], policy: Policy, is_kept: [Bool]) -> List<u32> {
+  kept = count_copies(volumes, at => policy.is_sound(volumes[at]) and is_kept[at])
   var needs = count_copies(volumes, at => policy.is_sound(volumes[at]))
   for issue, edit need in needs {
-    need = u32(max(min(Int(need), policy.copies) - pinned[issue], 0))
+    need = u32(max(min(Int(need), policy.copies) - kept[issue], 0))
   }
 
   needs
 }
 
-fn find_candidates(volumes: [Volume], policy: Policy, is_pinned: [Bool]) -> List<Candidate> {
-  var candidates = List<Candidate>()
+// Returns the volumes that could meet those needs.
+fn find_candidates(volumes: [Volume], policy: Policy, is_kept: [Bool]) -> List<Size> {
+  var candidates = List<Size>()
   for at, each in volumes {
-    if is_pinned[at] or not policy.is_sound(each) { continue }
-    candidates.push(Candidate { volume: at, cost: cost_of(each) })
+    if policy.is_sound(each) and not is_kept[at] { candidates.push(at) }
   }
 
   candidates

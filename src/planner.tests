@@ -104,15 +104,12 @@ test "a crowded plan from short masks is allowed and has no spare, for few copie
 test "a crowded title never keeps more shelf than the search alone would" {
   (samples, policy) = (random_volumes(u64(each(0..6)), 200, 60, 6), Policy { copies: each(4, 5) })
   volumes = volumes_of(samples)
-  is_pinned = find_pinned(volumes, policy)
-  candidates = find_candidates(volumes, policy, is_pinned)
-  cover = cheapest_cover(IssueMasks(volumes), candidates, find_needs(volumes, policy, is_pinned))
-  expect cover.was_crowded
+  var searched = select(volumes, policy, IssueMasks(volumes))
+  expect searched.was_crowded
 
-  var searched = List.filled_by(volumes.size, at => is_pinned[at] or cover.kept.has(at))
-  drop_spares(volumes, policy, is_pinned, edit searched)
+  drop_spares(volumes, policy, searched.is_pinned, edit searched.is_kept)
   planned = decisions_for(samples, policy.copies).map(decision => decision is :keep)
-  expect shelf_and_wear(samples, planned) <= shelf_and_wear(samples, searched)
+  expect shelf_and_wear(samples, planned) <= shelf_and_wear(samples, searched.is_kept)
 }
 
 test "the short steps agree with the general ones" (seed: u64, sound: Grade) {
