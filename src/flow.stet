@@ -10,6 +10,7 @@
 // always an answer, and it's no wider than any that has no such volume.
 //
 // The library graph can find such a flow too, but it takes several times as long on one like this.
+import ./cost { Cost }
 import ./numbering { Span }
 import ./volume { Volume }
 
@@ -44,8 +45,7 @@ pub fn narrowest_cover(volumes: [Volume], candidates: [Size], needs: [u32]) -> L
   total = candidates.sum(at => volumes[at].width.units * volumes[at].issues.size)
   scale = (1 << 61) / (total + 1) + 1
   for at in candidates {
-    Volume { issues, width, grade, .. } = volumes[at]
-    network.offer(at, issues, width.units * scale + grade.wear, nodes)
+    network.offer(at, volumes[at].issues, Cost.of(volumes[at]).scaled(scale), nodes)
   }
 
   for _ in 0..paths {

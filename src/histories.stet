@@ -3,6 +3,7 @@
 // That search sorts its choices by rank at every step. The order only matters between two choices
 // that are otherwise the same, and when there are too many. So ranks are only worked out then,
 // with the same sums in the same order, which round the same way.
+import ./cost { in_tenths }
 import ./short_masks { ShortMasks, reach }
 
 // A history is its latest link. Link 0 is the one that has kept nothing.
@@ -21,9 +22,6 @@ pub type Histories {
   unranked: List<History> = [],
   pub readonly steps_back: Int = 0,  // How much work it has taken to settle ties.
 }
-
-// A cost is a whole number of these to a tenth of a millimeter.
-pub const cost_scale = 1024
 
 pub fn Histories.new(candidates: ShortMasks, costs: [Int]) -> Histories {
   var histories = Histories { candidates, costs }
@@ -60,9 +58,7 @@ pub inline fn Histories.rank_with_gain(edit self, history: History, gain: F64) -
   rank
 }
 
-inline fn rank_after(before: F64, cost: Int, gain: F64) -> F64 {
-  before + F64(cost) / F64(cost_scale) - gain
-}
+inline fn rank_after(before: F64, cost: Int, gain: F64) -> F64 { before + in_tenths(cost) - gain }
 
 // Returns those sums for many choices at once, if each keeps this candidate.
 pub inline fn Histories.gains<count>(
@@ -116,7 +112,7 @@ simd fn find_prices(candidates: ShortMasks, costs: [Int]) -> List<F64> {
   var prices = List.filled(Int(candidates.starts[costs.size - 1]) + reach, F64.infinity())
   for at, cost in costs {
     (start, bits) = (Int(candidates.starts[at]), candidates.bits[at])
-    price = F64(cost) / F64(cost_scale) / F64(bits.count_ones())
+    price = in_tenths(cost) / F64(bits.count_ones())
     edit window = prices[start..start + reach]
     var row = [0.0; reach]
     for k in 0..reach { row[k] = window[k] }

@@ -4,6 +4,7 @@
 // `decide` names the covers.
 //
 // The steps here work for any title. Most titles have short masks and take those of short_planner.
+import ./cost { Cost, in_tenths, search_cost }
 import ./flow
 import ./issue_masks { IssueMasks }
 import ./numbering { Span }
@@ -45,7 +46,7 @@ fn plan_any(title: Title, policy: Policy) -> Decisions {
 fn select(volumes: [Volume], policy: Policy, masks: IssueMasks) -> Selection {
   is_pinned = find_pinned(volumes, policy)
   candidates = find_candidates(volumes, policy, is_pinned)
-    .map(at => Candidate { volume: at, cost: cost_of(volumes[at]) })
+    .map(at => Candidate { volume: at, cost: in_tenths(search_cost(volumes[at])) })
   cover = cheapest_cover(masks, candidates, find_needs(volumes, policy, is_pinned))
 
   var is_kept = copy is_pinned
@@ -54,7 +55,7 @@ fn select(volumes: [Volume], policy: Policy, masks: IssueMasks) -> Selection {
 }
 
 // Returns the volumes that stay. A crowded search may end far from the best, so then its rivals are
-// tried too. The plan that takes the least shelf stands, or the earliest of those that tie.
+// tried too. The plan that costs least stands, or the earliest of those that tie.
 fn settle(title: Title, policy: Policy, take selected: Selection) -> List<Bool> {
   volumes = title.volumes
   Selection { is_pinned, is_kept, was_crowded, may_have_spares } = take selected
@@ -65,7 +66,7 @@ fn settle(title: Title, policy: Policy, take selected: Selection) -> List<Bool> 
   var rivals = rival_plans(title, policy, is_pinned)
   for edit rival in rivals {
     drop_spares(volumes, policy, is_pinned, edit rival)
-    if shelf_of(volumes, rival) < shelf_of(volumes, best) { best = copy rival }
+    if Cost.of_kept(volumes, rival) < Cost.of_kept(volumes, best) { best = copy rival }
   }
 
   best
@@ -98,18 +99,6 @@ fn with_cover_of(issues: [Span], volumes: [Volume], policy: Policy, is_kept: [Bo
   var found = copy is_kept
   for at in flow.narrowest_cover(volumes, candidates, needs) { found[at] = true }
   found
-}
-
-// The total width of the kept volumes, and then their total wear.
-fn shelf_of(volumes: [Volume], is_kept: [Bool]) -> (Int, Int) {
-  var width = 0, wear = 0
-  for at, each in volumes {
-    if is_kept[at] {
-      (width, wear) = (width + each.width.units, wear + each.grade.wear)
-    }
-  }
-
-  (width, wear)
 }
 
 // A pinned volume stays whatever else does, because staff said so or it has an issue that's short.
@@ -148,15 +137,12 @@ fn find_candidates(volumes: [Volume], policy: Policy, is_kept: [Bool]) -> List<S
   candidates
 }
 
-// Wear only settles ties: it takes 1,024 grades to outweigh a tenth of a millimeter.
-fn cost_of(volume: Volume) -> F64 { F64(volume.width.units) + F64(volume.grade.wear) / 1024.0 }
-
 // Gives up each kept volume that the others can do without, starting with the widest. The search
 // only leaves any if it had too many choices to follow, and the flow if it kept a volume with gaps.
 fn drop_spares(volumes: [Volume], policy: Policy, is_pinned: [Bool], edit is_kept: [Bool]) {
   var copies = count_copies(volumes, at => is_kept[at] and policy.is_sound(volumes[at]))
   var order = List.filled_by(volumes.size, at => at).filter(at => is_kept[at] and not is_pinned[at])
-  order.sort_by(at => (volumes[at].width, volumes[at].grade.wear))
+  order.sort_by(at => Cost.of(volumes[at]))
 
   for at in reverse order {
     if fewest_copies(volumes[at], copies) <= policy.copies { continue }

@@ -1,6 +1,6 @@
 // The steps of the module planner, for a title with short masks. They give the same answers.
 import masks
-import ./histories { cost_scale }
+import ./cost { search_cost }
 import ./plan { Decisions }
 import ./short_masks { ShortMasks, Tally, add_copy, are_positions, lanes }
 import ./short_search { cheapest_cover }
@@ -26,7 +26,7 @@ pub simd fn select<n>(volumes: [Volume], policy: Policy, all: ShortMasks) -> Sel
 
   pinned = positions_where(volumes.size, at => is_sound[at] & is_pinned[at])
   candidates = positions_where(volumes.size, at => is_sound[at] & (not is_pinned[at]))
-  costs = candidates.map(at => volumes[at].width.units * cost_scale + volumes[at].grade.wear)
+  costs = candidates.map(at => search_cost(volumes[at]))
   cover = try cheapest_cover<n>(all.select(candidates), costs, Tally.of<n>(all, pinned, end))
 
   var is_kept = copy is_pinned

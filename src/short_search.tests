@@ -1,5 +1,5 @@
 import random
-import ./histories { cost_scale }
+import ./cost { in_tenths, search_cost }
 import ./issue_masks { IssueMasks }
 import ./samples { Sample, bound, random_volumes, volumes_of }
 import ./search { Candidate }
@@ -16,12 +16,12 @@ fn both_covers<n>(samples: [Sample]) -> (Cover?, Cover) {
 
   all = List.filled_by(volumes.size, at => u32(at))
   free = all.filter(at => not is_pinned[at])
-  costs = free.map(at => volumes[at].width.units * cost_scale + volumes[at].grade.wear)
+  costs = free.map(at => search_cost(volumes[at]))
 
   needs = count_copies(volumes, at => is_pinned[at]).map(count => u32(max(n - count, 0)))
   plain = search.cheapest_cover(
     IssueMasks(volumes),
-    List.filled_by(free.size, at => Candidate { volume: free[at], cost: F64(costs[at]) / 1024.0 }),
+    List.filled_by(free.size, at => Candidate { volume: free[at], cost: in_tenths(costs[at]) }),
     List.filled_by(needs.size, issue => if copies[issue] < n { 0 } else { needs[issue] }),
   )
 
