@@ -3,6 +3,7 @@ import cli
 import cores
 import io
 import system
+import ./comparison_jobs
 import ./depot { Depot, Piece }
 import ./pieces
 import ./plan { Decisions }
@@ -82,7 +83,8 @@ fn run(command: Command, propose: pure fn(Title, Policy) -> Decisions) {
 
       if not mended.is_empty() { fail Failure.mended(mended.sorted()) }
     }
-    :compare(titles_file, volumes_file) => report.print_comparison(load(titles_file, volumes_file))
+    :compare(titles_file, volumes_file) =>
+      comparison_jobs.print_comparison(load(titles_file, volumes_file))
   } catch io.Error(e) {
     fail Failure.write_failed(e)
   }

@@ -3,6 +3,7 @@
 import csv
 import printf
 import random
+import ./comparison { Comparison }
 import ./issue_masks { IssueMasks }
 import ./numbering { Span, count_issues }
 import ./overlap { Overlap, relation_of }
