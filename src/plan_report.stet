@@ -17,7 +17,6 @@ pub data Totals {
   freed: Millimeters = 0,
   unheld_issues: Int = 0,
   short_issues: Int = 0,
-  mended: List<Text> = [],  // The titles for which the planner's choices failed the check.
 }
 
 pub fn Totals.add(edit self, more: Totals) {
@@ -27,7 +26,6 @@ pub fn Totals.add(edit self, more: Totals) {
   @freed += more.freed
   @unheld_issues += more.unheld_issues
   @short_issues += more.short_issues
-  @mended.extend(more.mended)
 }
 
 fn Totals.space_lines(self) -> Text {

@@ -10,36 +10,6 @@ import ./put { Phrases }
 import ./volume { Policy, Title }
 import ./withdrawal_list
 
-// Has `add_group` write about each group, prints that, and returns the sum of its totals.
-fn print_groups(depot: Depot, add_group: pure fn(Size, edit Output) -> Totals) -> Totals {
-  // A large group is started early, so that what comes after it doesn't have to be held for long.
-  var schedule = List<(Int, Size)>(), before = 0
-  for group in depot.groups() {
-    size = depot.packed_size(group)
-    schedule.push((before - 4 * size, group))
-    before += size
-  }
-
-  schedule.sort()
-  (printer, totals) = cores.fold(
-    schedule,
-    :any_order,
-    (Printer(), Totals {}),
-    ((_, group)) => {
-      var out = Output()
-      sums = add_group(group, edit out)
-      (group, out, sums)
-    },
-    (edit state, take done) => {
-      state.1.add(done.2)
-      state.0.add(done.0, take done.1)
-    },
-  )
-
-  printer.finish(schedule.size)
-  totals
-}
-
 // Prints a section for each title, and then the totals. Returns the titles whose plans were mended.
 pub fn print_plans(
   depot: Depot,
@@ -48,19 +18,19 @@ pub fn print_plans(
 ) -> List<Text> {
   io.write_stdout(plan_report.heading(policy))
   branches = plan_report.branch_phrases(depot.branches)
-  totals = print_groups(depot, (group, edit out) => {
+  by_group = print_groups(depot, (group, edit out) => {
     var sums = Totals {}, labels = Phrases()
-    depot.each_title(group, title => {
-      planned = Plan.mended(title, policy, propose(title, policy.own_share(title)))
-      if planned.was_mended { sums.mended.push(title.name) }
+    mended = each_plan(depot, group, policy, propose, planned => {
       sums.add(plan_report.add_section(edit out, planned, branches, edit labels))
     })
 
-    sums
+    (sums, mended)
   })
 
+  var totals = Totals {}
+  for (sums, _) in by_group { totals.add(sums) }
   io.write_stdout(totals.closing())
-  totals.mended
+  by_group.flat_map(((_, mended)) => mended)
 }
 
 // Prints a CSV row for each withdrawal. Returns the titles whose plans were mended.
@@ -71,16 +41,66 @@ pub fn print_withdrawals(
 ) -> List<Text> {
   io.write_stdout(withdrawal_list.header)
   branches = withdrawal_list.Branches(depot.branches)
-  totals = print_groups(depot, (group, edit out) => {
-    var sums = Totals {}
-    depot.each_title(group, title => {
-      planned = Plan.mended(title, policy, propose(title, policy.own_share(title)))
-      if planned.was_mended { sums.mended.push(title.name) }
+  mended = print_groups(depot, (group, edit out) => {
+    each_plan(depot, group, policy, propose, planned => {
       withdrawal_list.add_rows(edit out, planned, branches)
     })
-
-    sums
   })
 
-  totals.mended
+  mended.flatten()
+}
+
+// Calls `visit` with the checked plan of each title in a group. Returns the titles for which the
+// planner's choices failed the check.
+fn each_plan(
+  depot: Depot,
+  group: Size,
+  policy: Policy,
+  propose: pure fn(Title, Policy) -> Decisions,
+  visit: fn(Plan),
+) -> List<Text> {
+  var mended = List<Text>()
+  depot.each_title(group, title => {
+    // The planner knows nothing of partners, so it's only asked for our own share of the copies.
+    // A Plan takes the whole policy and counts theirs itself, since its proofs are about the total.
+    proposed = propose(title, policy.own_share(title))
+    planned = Plan.mended(title, policy, proposed)
+    if planned.was_mended { mended.push(title.name) }
+    visit(planned)
+  })
+
+  mended
+}
+
+// Has `add_group` write about each group, and prints that. Returns its results, in any order.
+fn print_groups<T: Owned + Copy>(
+  depot: Depot,
+  add_group: pure fn(Size, edit Output) -> T,
+) -> List<T> {
+  // A large group is started early, so that what comes after it doesn't have to be held for long.
+  var schedule = List<(Int, Size)>(), before = 0
+  for group in depot.groups() {
+    size = depot.packed_size(group)
+    schedule.push((before - 4 * size, group))
+    before += size
+  }
+
+  schedule.sort()
+  (printer, results) = cores.fold(
+    schedule,
+    :any_order,
+    (Printer(), List<T>()),
+    ((_, group)) => {
+      var out = Output()
+      result = add_group(group, edit out)
+      (group, out, result)
+    },
+    (edit state, take done) => {
+      state.1.push(take done.2)
+      state.0.add(done.0, take done.1)
+    },
+  )
+
+  printer.finish(schedule.size)
+  results
 }
