@@ -288,6 +288,8 @@ fn is_part_distinct(pieces: [Hashes], number: Size) -> Bool {
   true
 }
 
+// An empty slot is 0, so a hash is stored with its lowest bit set. Two that differ only in that bit
+// then look the same, which just leaves the file to the general reader.
 inline fn add_if_new(edit slots: [u64], last_slot: Size, hashed: u64) -> Bool {
   claim if result {
     is_in(slots, last_slot, hashed) and not is_in(old slots, last_slot, hashed)

@@ -106,6 +106,12 @@ type Header {
   flags: u8,
 }
 
+// These are the bits of a volume's flags. The lowest two are its grade's position in `Grade.all`.
+const grade_mask = 0b0011
+const must_stay_flag = 0b0100
+const simple_barcode_flag = 0b1000
+const flags_mask = 0b1111
+
 // A header takes 6 bytes and a span 3, unless a number is too large for its bits. Then those bytes
 // are zero, as a width or a span's size never is, and all the numbers follow in full.
 const longest_header = 6 + 33
@@ -124,7 +130,11 @@ pub inline fn Packer.add(edit self, title: Size, volume: Volume) {
     tenths: u32(volume.width.units),
     barcode_size: volume.barcode.size,
     span_count: volume.issues.size,
-    flags: u8(Int(volume.has_simple_barcode) * 8 + Int(volume.must_stay) * 4 + Int(volume.grade)),
+    flags: u8(
+      Int(volume.has_simple_barcode) * simple_barcode_flag
+        + Int(volume.must_stay) * must_stay_flag
+        + Int(volume.grade)
+    ),
   }
 
   spec row = Row { facts: facts_of(title, volume), header }
@@ -174,7 +184,7 @@ inline fn put_header(edit out: [u8], at: Size, header: Header) -> Size {
       and span_count < 1 << 4 {
     low = title + (barcode_size << 8) + (span_count << 14) + (Int(tenths) << 18)
     bytes.store_le32(0, u32(low))
-    bytes.store_le16(4, u16((Int(branch) << 4) + (flags & 15)))
+    bytes.store_le16(4, u16((Int(branch) << 4) + (flags & flags_mask)))
     return at + 6
   }
 
@@ -205,7 +215,7 @@ inline fn read_header(records: [u8], edit at: Size) -> Header {
       tenths: low >> 18,
       barcode_size: (low >> 8) & 63,
       span_count: (low >> 14) & 15,
-      flags: u8(high & 15),
+      flags: u8(high & flags_mask),
     }
   }
 
@@ -448,10 +458,10 @@ inline fn Entry.volume(
     barcode: @barcode,
     branch: @branch,
     issues: spans[@first_span..@first_span + @span_count],
-    grade: Grade.all[@flags & 3],
+    grade: Grade.all[@flags & grade_mask],
     width: Millimeters.units(@width),
-    must_stay: (@flags & 4) != 0,
-    has_simple_barcode: (@flags & 8) != 0,
+    must_stay: (@flags & must_stay_flag) != 0,
+    has_simple_barcode: (@flags & simple_barcode_flag) != 0,
   }
 }
 

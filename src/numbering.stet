@@ -1,5 +1,7 @@
-// A title's numbering says which issues were published, and gives each a position, counting from 0
-// in the order of publication. A position is also the issue's bit in a mask.
+// A title's numbering says which ordinary issues were published, and gives each a position,
+// counting from 0 in the order of publication. Volumes and masks use the positions of
+// full_numbering instead, which counts the extras too, so the two only agree in a title that has
+// none.
 part proofs/numbering
 
 import ./holdings { Part, Point, Range, no_volume }

@@ -1,8 +1,7 @@
 // A counting sort.
-
-// The positions, in order, of those among the first `count` that have this key.
 part proofs/ordering
 
+// The positions, in order, of those among the first `count` that have this key.
 pub spec fn positions_of(keys: [Size], key: Int, count: Int) -> [Int] {
   claim every at in result { 0 <= at < min(count, keys.size) and keys[at] == key }
   claim if 0 <= count <= keys.size { result.size == keys[..count].count(each => each == key) }

@@ -84,12 +84,21 @@ pub simd fn cheapest_cover<n>(candidates: ShortMasks, costs: [Int], pinned: Tall
       search.decide<64>(step, edit histories)
     }
 
-    if histories.steps_back > 300 * (at + 1000) { return none }
+    if histories.steps_back > most_steps_back(at) { return none }
   }
 
   // Nothing is needed now, so only the cheapest choice is left.
   best = search.choices.histories[search.choices.live.trailing_zeros()]
   Cover { kept: histories.kept(best), was_crowded: search.was_crowded }
+}
+
+// Settling a tie walks back through two histories, so on a long title with many ties the work can
+// grow with the square of its length. The other search's doesn't, so it takes over past this limit.
+// Each candidate adds to the limit, and the head start lets a few early ties pass. The numbers only
+// affect the speed, since both searches keep the same volumes.
+inline fn most_steps_back(candidates_done: Size) -> Int {
+  (steps_each, head_start) = (300, 1000)
+  steps_each * (candidates_done + head_start)
 }
 
 // A rank is rounded twice for each volume that's kept. This says that all those errors in two ranks
