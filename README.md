@@ -314,5 +314,5 @@ CSV writer guards against, such as one that looks like a formula.
 - That direct CSV has the quotes that the CSV writer would give it. test/quoting.py compares the two on
   340,000 barcodes, which include all the simple ones of up to three characters.
 - Passing titles between these steps on all cores, and adding up the totals for all titles.
-  test/depot.py audits all three outputs of the built program against plain sets, and
+  test/audit.py audits all three outputs of the built program against plain sets, and
   test/full_size.sh compares those for the large depot with the untuned program's.

@@ -1,15 +1,11 @@
 #!/usr/bin/env python3
-"""Runs the built program on a made-up depot, and audits all that it prints with plain sets.
-
-With a number as its argument, it only writes titles.csv and volumes.csv, with that many journals.
-"""
+"""Runs the built program on a made-up depot, and audits all that it prints with plain sets."""
 import collections
 import csv
 import os
 import random
 import re
 import subprocess
-import sys
 
 Volume = collections.namedtuple("Volume", "title issues grade width keep")
 GRADES = ["excellent"] * 4 + ["good"] * 11 + ["fair"] * 3 + ["poor"] * 2
@@ -254,22 +250,19 @@ def audit_comparison(holders):
     assert not shared
 
 
-if len(sys.argv) > 1:
-    write_depot(int(sys.argv[1]))
-else:
-    write_depot(100)
-    holders = {title: [[] for _ in range(total_issues(title) + len(extras[title]))] for title in patterns}
-    for barcode, volume in volumes.items():
-        for issue in volume.issues:
-            holders[volume.title][issue].append(barcode)
+write_depot(100)
+holders = {title: [[] for _ in range(total_issues(title) + len(extras[title]))] for title in patterns}
+for barcode, volume in volumes.items():
+    for issue in volume.issues:
+        holders[volume.title][issue].append(barcode)
 
-    audit_comparison(holders)
-    for copies in (1, 2, 3, 4, 5):
-        audit_withdrawal_list(audit_plan(holders, copies), copies)
+audit_comparison(holders)
+for copies in (1, 2, 3, 4, 5):
+    audit_withdrawal_list(audit_plan(holders, copies), copies)
 
-    alone, compared = {copies: sections_of(copies) for copies in range(1, 7)}, run("compare")
-    add_partners()
-    assert run("compare") == compared
-    for copies in (1, 3, 6):
-        audit_withdrawal_list(audit_plan(holders, copies), copies)
-        audit_partners(alone, copies)
+alone, compared = {copies: sections_of(copies) for copies in range(1, 7)}, run("compare")
+add_partners()
+assert run("compare") == compared
+for copies in (1, 3, 6):
+    audit_withdrawal_list(audit_plan(holders, copies), copies)
+    audit_partners(alone, copies)
