@@ -202,6 +202,9 @@ Some input takes slower code, which gives the same answers:
 - A file with a bad record, a blank row above its header, or a blank row that has the wrong number of
   cells. It's read again on one core.
 
+Books of scattered issues can make a very large title much slower. Fifty of them made a 150-year daily
+from 60 branches take 15 seconds at `--copies 2`.
+
 ## What's proved, and what isn't
 A proof covers every input on which the code returns. Only the check of a plan is also proved never
 to panic. A panic elsewhere, or running out of memory, ends the program with a nonzero exit code and

@@ -27,8 +27,8 @@ def lacking(rng, books, share):
     return [Book(issues, book.width - len(book.issues) + len(issues)) for book, issues in zip(books, held) if issues]
 
 
-def reviewed_titles():
-    """The examples in REVIEWS.md."""
+def hard_titles():
+    """The search alone keeps about a fifth too much of these: one has a thin run, and two have many gaps."""
     thick = [book for size in range(1, 37) for book in run_of(240, size, lambda count: 5 + 3 * count)]
     yield thick + run_of(240, 24, lambda count: 5 + count)
     for branches in (20, 60):
@@ -144,7 +144,7 @@ def drawn_titles(count):
 
 
 def main(count):
-    titles, excesses = [*reviewed_titles(), *drawn_titles(count)], []
+    titles, excesses = [*hard_titles(), *drawn_titles(count)], []
     write(titles)
     for copies in range(1, 6):
         for title, kept in enumerate(kept_widths(titles, copies)):
