@@ -30,7 +30,8 @@ These are the ones that neither SPEC.md nor README.md gives.
   don't hide a rewritten barcode. Nor do they hide a title, barcode or branch of quotation marks.
 - A barcode can't be repeated even under another title. Its leading zeros are dropped after its spaces,
   so `0` and `0 00` are the same, and neither is blank. It's printed and ordered as it's written. In a
-  rewritten one, the number before `E+` may have a sign, and one point or comma anywhere, as in `4.E+13`.
+  rewritten one, the number before `E+` may have a sign, and one point or comma anywhere, as in
+  `4.E+13`.
 - In telling whether a quoted cell of several lines begins with the separator or a line break, any kind
   of space is passed over, and a carriage return alone is a line break too.
 - All of a file's bad rows are listed at once, up to a bad header or the first misplaced quote. A

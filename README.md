@@ -1,22 +1,54 @@
 # Duplicate Journal Run Planner
 
-`runplan` compares a depot's bound journal volumes issue by issue, and finds which can be withdrawn
-even though branches bound them differently. It prints the withdrawal list, the retained volumes
-that cover each withdrawal, the shelf space freed and the issues that nobody holds.
+A library depot gets the same journals from many branches, each with its own gaps and its own way of
+binding them. `runplan` compares those volumes issue by issue, and finds which can be withdrawn. It
+prints the withdrawal list, the retained volumes that cover each withdrawal, the shelf space freed and
+the issues that nobody holds.
+
+## Running it
+It reads two CSV files, one that says what each journal published and one that lists the bound volumes.
+From the top of the project, these commands build it and plan the small depot in demo/:
 
     stet build -o tmp/runplan
     tmp/runplan plan demo/titles.csv demo/volumes.csv --copies 1
 
-Part of what that prints:
+The second one prints this:
+
+    Keeping 1 sound copy of each issue. Sound means good or better.
 
     Coastal Botany
+      Withdraw E201 (East) [v.1:no.1-6] good, 29 mm
+        covered by C101 (Central) [v.1] good
+      Withdraw H301 (Harbor) [v.1-2] fair, 92 mm
+        covered by C101 (Central) [v.1] good
+        covered by C102 (Central) [v.2] excellent
       Withdraw E202 (East) [v.1:no.7-v.2:no.6] good, 52 mm
         covered by C101 (Central) [v.1] good
         covered by C102 (Central) [v.2] excellent
+      Withdraw E203 (East) [v.2:no.7-v.3:no.6] poor, 53 mm
+        covered by C102 (Central) [v.2] excellent
+        covered by C103 (Central) [v.3:no.1-6, v.3:no.9-12] good
+      Withdraw H302 (Harbor) [v.3:no.1-4] good, 19.5 mm
+        covered by C103 (Central) [v.3:no.1-6, v.3:no.9-12] good
       Withdrawn: 5 of 9 volumes
       Shelf space freed: 245.5 mm of 420.5 mm
       Held by nobody: v.3:no.7-8, v.5 (6 issues)
       Short of sound copies: v.4 (4 issues)
+
+    Mill History Leaflets
+      Withdraw H310 (Harbor) [no.13-36, no.41-42] excellent, 33 mm
+        covered by C110 (Central) [no.1-24] good
+        covered by C111 (Central) [no.25-48] good
+      Withdrawn: 1 of 4 volumes
+      Shelf space freed: 33 mm of 111 mm
+      Held by nobody: no.49-60 (12 issues)
+      Short of sound copies: none
+
+    All titles
+      Withdrawn: 6 of 13 volumes
+      Shelf space freed: 278.5 mm of 531.5 mm
+      Held by nobody: 18 issues
+      Short of sound copies: 4 issues
 
 `--copies` is the number of sound copies to keep of each issue, counting any that partner libraries
 keep. Sound means good or better, unless `--sound` names another grade. `--csv` prints just the
@@ -31,12 +63,28 @@ if the output couldn't be written. Bad rows are listed by line, and no plan is p
 mended. The exit code 4 means that the check below caught a bug in the planner. The list is then whole
 and safe, but may keep more volumes than it has to.
 
+## What's proved, and what's only tested
+**A printed plan is proved to be safe, for the records as they were read.** Each issue is left with
+`--copies` sound copies, counting the partners', or else with every sound copy that it had. No issue is
+lost, no volume is split, and each withdrawal names retained volumes that cover it. The planner itself
+isn't proved. Its choices go through a proved check on every run, which keeps any volume that mustn't go.
+
+It's also proved that the overlap counts match a plain count of the issues, and that each title's space
+freed and issues held by nobody are right.
+
+**Much of the reading is only tested,** including how a holdings statement is parsed. So are how much
+shelf a plan frees, and the totals for all titles. The program can't notice some
+[mistakes in the records](#mistakes-that-cant-be-noticed), and those can cost an only copy.
+
+The [last section](#the-proofs-and-tests-in-detail) says just what each proof covers.
+
 ## The two files
 Both are CSV in UTF-8, with a header row. Other columns are ignored. Ditto marks (`"`) are refused,
 and so is a title, barcode or branch that has nothing but `"`, `'`, `“`, `”` or `〃`, spaces aside. A
 quoted cell may run over several lines, unless it begins with the separator or a line break.
 
-**Titles** says what was published. Give a title another row wherever its numbering changes.
+### The titles file
+This file says what was published. Give a title another row wherever its numbering changes.
 
 | Column | Holds |
 |-|-|
@@ -64,7 +112,8 @@ report says `Kept by partners: 1 copy` under its name. Covers and "Held by nobod
 own shelves. If partners keep `--copies` or more, none of the title's issues is short. It still gets
 the withdrawals of `--copies 1`, since we never give up our last copy of an issue.
 
-**Volumes** has a row for each bound volume.
+### The volumes file
+This file has a row for each bound volume.
 
 | Column | Holds |
 |-|-|
@@ -83,10 +132,13 @@ A barcode may be listed only once, whatever its case, its spaces or the zeros at
 `0012345` and `12345` are one copy. In a spreadsheet, import barcodes as text, both in this file and
 in the CSV that's printed. Otherwise it may drop their zeros and shorten the long ones. A barcode is
 refused if it looks rewritten in one of these ways, spaces aside:
-- Digits, a point and then only zeros, as in `3901.0`. `3901.5`, `1990.10` and `A1.0` are fine.
-- A number with `E+` or `e+` and digits, as in `3.90150E+13` or `3,9015E+13`. `12E4` is fine.
+- Digits, a point and then only zeros, as in `3901.0`. `3901.5`, `1990.10`, `A1.0`, `3901.` and
+  `3901,0` are fine.
+- A number with `E+` or `e+` and digits, as in `3.90150E+13` or `3,9015E+13`. `12E4` and `4E-13` are
+  fine.
 - An apostrophe and then only digits, as in `'0123`.
 
+### Holdings statements
 | Statement | Means |
 |-|-|
 | `v.3`, `v.3-5` | Whole volumes |
@@ -125,7 +177,7 @@ there too. An index's name may pass over a skipped volume.
 In either file, a slash joins at most four issues or volumes, so `no.1/4` is read and `no.3/90` is
 refused. Use a hyphen for a longer run.
 
-Some mistakes still can't be noticed:
+### Mistakes that can't be noticed
 - An extra that's bound in but not recorded can't be protected. A book marked `v.3` may be withdrawn
   even if it has the only copy of a supplement.
 - `no.9/10` is always two issues, even if it was meant as issue 9 of 2010. Likewise `v.5 (2005/06)`
@@ -157,12 +209,15 @@ any that uses only books without gaps, and the narrower of the two stands. It's 
 that nobody holds, or that the books which have to stay already cover. A title with extras gets a third
 plan too, which covers its ordinary issues first, for when the extras are bound apart.
 
-`test/shelf.py 1000` draws 2,000 titles from up to 60 branches, with one run on thin paper or with
-most books lacking issues, and plans them at 1 to 5 copies. In the 9,420 cases that books without gaps
+The command below draws 2,000 titles from up to 60 branches, with one run on thin paper or with most
+books lacking issues, and plans them at 1 to 5 copies. In the 9,420 cases that books without gaps
 could cover, **no plan kept more than the narrowest of those.**
 
-A plan that uses books with gaps can be narrower still, and may be missed. This is the worst excess
-over the best plan that an exact solver found, on 40 made-up titles of each kind, from 12 to 60
+    (cd tmp && PROGRAM=./runplan ../test/shelf.py 1000)
+
+A plan that uses books with gaps can be narrower still, and may be missed. So may one that mixes books
+which have their supplements bound in with others which have them apart. The table gives the worst
+excess over the best plan that an exact solver found, on 40 made-up titles of each kind, from 12 to 60
 branches and at 1 to 5 copies. The solver ran out of time in 35 of the 800 cases, so the true worst may
 be higher.
 
@@ -173,7 +228,7 @@ be higher.
 | 2 to 7 whole runs, and the rest lacking 5% to 20% of their issues | 5.9%, or 9.1% if books without gaps can't cover it |
 | Every run lacking that many | 10.5% |
 
-## Speed
+## Speed and memory
 The volumes file is read in pieces on all cores, and each volume is packed into about 10 bytes and
 its barcode. Titles are then planned or compared on all cores, and printed as they're finished.
 Masks are compared 16 volumes at a time with vector instructions.
@@ -188,8 +243,9 @@ thrown away. Saving the 1 GB that `compare` prints for it brings that to half a 
 | `plan --copies 3` | 0.18 s |
 | `compare` | 0.11 s |
 
-`python3 bench/depot.py` writes that depot's two files in the current folder, and `python3
-bench/time.py tmp/runplan` times a build on them.
+This writes that depot's two files in tmp/, and times the build on them:
+
+    (cd tmp && python3 ../bench/depot.py && python3 ../bench/time.py ./runplan)
 
 Some input takes slower code, which gives the same answers:
 - A title in which a volume stretches over more than 32 issues, and any title if more than 4 copies
@@ -205,19 +261,23 @@ Some input takes slower code, which gives the same answers:
 Books of scattered issues can make a very large title much slower. Fifty of them made a 150-year daily
 from 60 branches take 15 seconds at `--copies 2`.
 
-## What's proved, and what isn't
-A proof covers every input on which the code returns. Only the check of a plan is also proved never
-to panic. A panic elsewhere, or running out of memory, ends the program with a nonzero exit code and
-may leave part of a list. Memory grows with the issues that come before a title's last volume, so
-one that's 120 million issues into its run can take 1 GB or more. Each volume that has
-supplements takes about 100 bytes too, whether or not anyone holds it.
+Memory grows with the issues that come before a title's last volume, so one that's 120 million issues
+into its run can take 1 GB or more. Each volume that has supplements takes about 100 bytes too,
+whether or not anyone holds it.
 
+## The proofs and tests in detail
 The proofs of planning, comparing and printing start from the records as they were read. Much of that
 reading is only tested, and so is reading `--copies` and `--sound`.
 
+A proof covers every input on which the code returns. Only the check of a plan is also proved never
+to panic. A panic elsewhere, or running out of memory, ends the program with a nonzero exit code and
+may leave part of a list.
+
+`stet prove --thorough` checks the proofs, and `stet test --thorough --scripts` runs the tests.
+
 ### The plan
-**Checked on every run,** for each title before any of its plan is printed. The check is proved to
-let a withdrawal stand just when it meets these rules, and to keep the volume otherwise
+**Checked on every run:** each title's plan is checked before any of it is printed. The check is proved
+to let a withdrawal stand just when it meets these rules, and to keep the volume otherwise
 (src/plan.stet):
 - Each volume has one decision, so it stays whole or goes whole. One that's marked `keep` stays.
 - Each withdrawal names covers, which are sound volumes that stay, and names none twice. Between them
@@ -233,15 +293,15 @@ So a plan is proved to be safe, but not to free any shelf. Here and below, an is
 unless it's called ordinary.
 
 **Only tested:**
-- That no other volume could go, and that a small title gets the best of all possible plans.
-- That a plan is as narrow as any that uses only books without gaps, and that a second or third plan
-  never makes it wider.
-- That the planner's own choices always pass the check, and that the fast search chooses what the
-  general one does.
-- That supplements which are bound in get the plan that ordinary issues would, unless that third plan
-  is narrower.
-- That a title with partner copies gets the very plan that a lower `--copies` would give it, and that
-  the other titles' plans don't change.
+- No other volume could go, and a small title gets the best of all possible plans.
+- A plan is as narrow as any that uses only books without gaps, and a second or third plan never makes
+  it wider.
+- The planner's own choices always pass the check, and the fast search chooses what the general one
+  does.
+- Supplements which are bound in get the plan that ordinary issues would, unless that third plan is
+  narrower.
+- A title with partner copies gets the very plan that a lower `--copies` would give it, and the other
+  titles' plans don't change.
 
 ### Reading
 A *fast reader* takes the usual rows of the volumes file, which are most of them. A *general reader*
@@ -270,18 +330,18 @@ spaces and `- . / : _`. A few of those don't count as simple, such as one that s
 **Checked on every run:** a volume's runs of issues are in order and don't overlap.
 
 **Only tested:**
-- Parsing a statement. Both readers are tried on statements that were written from known issues, and
-  on other ways to cite one issue, and test/statements.stet compares them on 160 million short ones.
-  The limit on a slash is part of parsing, and so are the rules on bare numbers and on what may
-  follow an index.
-- Which extras the rows of the titles file list, and when an extra or a `(lacks ...)` is refused.
-- Reading `partner_copies`, and refusing rows that differ in it.
-- Refusing ditto marks, barcodes that a spreadsheet rewrote, and headings like `keep`.
-- Finding a file's rows and cells, and what the general reader makes of them, such as a grade or a
-  mark to keep.
-- Finding a title that's written with other capitals, or with spaces around it.
-- That a barcode is noticed when it's repeated in another form, such as with unseen characters.
-- That a volume keeps its branch, and that a title's volumes are in order.
+- Statements are parsed as this page says, including the limit on a slash and the rules on bare numbers
+  and on what may follow an index. Both readers are tried on statements that were written from known
+  issues, and on other ways to cite one issue, and test/statements.stet compares them on 160 million
+  short ones.
+- A title has the extras that its rows list, and a bad extra or `(lacks ...)` is refused.
+- `partner_copies` is read correctly, and rows that differ in it are refused.
+- Ditto marks, barcodes that a spreadsheet rewrote, and headings like `keep` are refused.
+- A file's rows and cells are found, and the general reader makes the right thing of each, such as a
+  grade or a mark to keep.
+- A title is found when it's written with other capitals, or with spaces around it.
+- A barcode is noticed when it's repeated in another form, such as with unseen characters.
+- A volume keeps its branch, and a title's volumes are in order.
 
 ### Comparing
 **Proved:**
@@ -290,8 +350,8 @@ spaces and `- . / : _`. A few of those don't count as simple, such as one that s
 - `compare` finds each pair of a title's volumes that share an issue, once, with the right counts and
   the right relation. For most titles, the rows that it writes say just that (src/comparison.stet).
 
-**Only tested:** writing the rows of a title that has a barcode which isn't simple, or a name that the
-CSV writer guards against, such as one that looks like a formula.
+**Only tested:** the rows are also right for a title that has a barcode which isn't simple, or a name
+that the CSV writer guards against, such as one that looks like a formula.
 
 ### Printing
 **Proved,** of the text that's made for each title:
@@ -312,10 +372,11 @@ CSV writer guards against, such as one that looks like a formula.
 **Checked on every run:** each piece of output is printed, once.
 
 **Only tested:**
-- That a printed statement reads back as the same issues, the order and the runs of its extras, and
-  the printed names of branches.
-- That direct CSV has the quotes that the CSV writer would give it. test/quoting.py compares the two on
+- A printed statement reads back as the same issues, with its extras in the right order and runs, and
+  branches are printed under the right names.
+- Direct CSV has the quotes that the CSV writer would give it. test/quoting.py compares the two on
   340,000 barcodes, which include all the simple ones of up to three characters.
-- Passing titles between these steps on all cores, and adding up the totals for all titles.
-  test/audit.py audits all three outputs of the built program against plain sets, and
-  test/full_size.sh compares those for the large depot with the untuned program's.
+- Titles are passed correctly between these steps on all cores, and the totals for all titles add up.
+  test/audit.py audits all three outputs of the built program against plain sets.
+- The outputs for the large depot match the checksums in test/full_size.sh. Those are the untuned
+  program's, except for the two at `--copies 3`, where four titles have since been given a better plan.
