@@ -391,6 +391,7 @@ fn read_volume(
   written = WrittenVolume { first, second, date: read_date(edit scanner) }
   has_extra = is_at_extra(scanner)
   if first == written.last() and not has_extra and eat_before_issue(edit scanner) {
+    // The years aren't needed, but this refuses a date that has anything else.
     _ = written.years(may_end_short: false)
     return read_issue(edit scanner, first)
   }
