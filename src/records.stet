@@ -69,12 +69,12 @@ const ditto_message = "this quote looks like a ditto mark, so write out what eac
 
 // Handles each row that isn't blank, and then fails if any was bad. After a bad header or a
 // misplaced quote there's no telling the cells apart, so it stops there.
-// `handle` gets the row's line, its cells, and the columns that `find_columns` found in the header.
+// `handle` also gets the columns that `find_columns` found in the header.
 pub fn each_row<C: Plain>(
   text: Str,
   headings: Headings,
   find_columns: fn(Header) -> C fails BadRow,
-  handle: fn(Size, [Text], C) fails BadRow,
+  handle: fn(Row, C) fails BadRow,
 ) {
   separator = separator_of(text, headings)
 
@@ -87,10 +87,7 @@ pub fn each_row<C: Plain>(
     columns = find_columns(header)
     while reader.next() {
       if is_blank(reader.row) { continue }
-      {
-        check_cell_count(reader.row, header)
-        handle(reader.line, reader.row, columns)
-      } catch e {
+      handle(Row.of(reader, header), columns) catch e {
         problems.push(Problem { line: reader.line, message: e.message })
       }
     }
@@ -108,10 +105,17 @@ pub fn each_row<C: Plain>(
   if not problems.is_empty() { fail BadRecords { problems } }
 }
 
-fn check_cell_count(row: [Text], header: Header) {
-  if row.size != header.column_count() {
+pub data Row { line: Size, column_count: Size, cells: [Text] } where cells.size == column_count
+
+fn Row.of(reader: csv.Reader, header: Header) -> Row {
+  from reader
+
+  column_count = header.column_count()
+  if reader.row.size != column_count {
     fail BadRow { message: "a row has a different number of cells than the header" }
   }
+
+  Row { line: reader.line, column_count, cells: reader.row }
 }
 
 // Returns a cell without the spaces around it. An optional column that the file lacks reads as

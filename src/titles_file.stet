@@ -47,23 +47,25 @@ pub fn Titles.find(self, name: Str) -> Size? { @positions.get(unicode.name_key(n
 pub fn read_titles(text: Str) -> Titles {
   // Many titles are numbered alike, so each pair of cells is only read once.
   var listings = Map<Text, Listing>(), known = Map<(Text, Text), Published>()
-  each_row(text, title_headings, Columns.of, (line, row, columns) => {
-    name = read_title(cell(row, columns.title))
-    (volumes, issues) = (cell(row, columns.volumes), cell(row, columns.issues))
+  each_row(text, title_headings, Columns.of, (row, columns) => {
+    name = read_title(cell(row.cells, columns.title))
+    (volumes, issues) = (cell(row.cells, columns.volumes), cell(row.cells, columns.issues))
     cells: (Text, Text) = (volumes, issues)
     published = known.get_or_insert_by(cells, () => read_published(volumes, issues))
-    partner_copies = read_partner_copies(cell(row, columns.partner_copies))
+    partner_copies = read_partner_copies(cell(row.cells, columns.partner_copies))
     edit listing = listings.get_or_insert(unicode.name_key(name), Listing {
       name,
-      first_line: line,
+      first_line: row.line,
       partner_copies,
     })
 
-    if partner_copies != listing.partner_copies { listing.differing.push((line, partner_copies)) }
+    if partner_copies != listing.partner_copies {
+      listing.differing.push((row.line, partner_copies))
+    }
 
     match published {
       :issues(pattern) => listing.patterns.push(pattern)
-      :extras(extra) => listing.extras.push((line, extra))
+      :extras(extra) => listing.extras.push((row.line, extra))
     }
   })
 

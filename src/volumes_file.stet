@@ -66,14 +66,14 @@ const rows_per_piece = 16_384
 pub fn read_volumes(text: Str, titles: Titles) -> List<Piece> {
   var pieces = List<Piece>(), packer = Packer(titles.journals.size)
   var barcode_lines = Map<Text, Size>()
-  each_row(text, volume_headings, Columns.of, (line, row, columns) => {
-    barcode = read_barcode(cell(row, columns.barcode))
-    first_line = barcode_lines.get_or_insert(barcodes.key(barcode.text), line)
-    if first_line != line {
+  each_row(text, volume_headings, Columns.of, (row, columns) => {
+    barcode = read_barcode(cell(row.cells, columns.barcode))
+    first_line = barcode_lines.get_or_insert(barcodes.key(barcode.text), row.line)
+    if first_line != row.line {
       fail BadRow { message: "barcode: {barcode.text} is already on line {first_line}" }
     }
 
-    _ = add_volume(edit packer, barcode, row, columns, titles)
+    _ = add_volume(edit packer, barcode, row.cells, columns, titles)
     if packer.count() == rows_per_piece {
       pieces.push(replace(edit packer, Packer(titles.journals.size)).finish())
     }
